@@ -1,0 +1,19 @@
+// What the tests that run the whole server have in common.
+import server/scenarios { TestClient, anonymous, as_user }
+import ./main
+
+pub fn with_server(scene: fn()) { scenarios.run(main.main, scene) }
+
+pub fn sign_up(name: Str) -> TestClient { enter("/join", name) }
+
+pub fn log_in(name: Str) -> TestClient { enter("/login", name) }
+
+fn enter(path: Str, name: Str) -> TestClient {
+  as_user(name).with_login(anonymous().post(path, "name={name}&password={name}+password", :form))
+}
+
+// Its loads go up by 10 kg, since one of its 2.5 kg plates went overboard.
+pub const rig_gym = `
+  {"name":"Rig","bars":[{"name":"Olympic","kind":"barbell","kg":20}],
+   "plates":[{"kg":20,"count":4},{"kg":10,"count":2},{"kg":5,"count":2},{"kg":2.5,"count":1}]}
+  `

@@ -1,0 +1,48 @@
+// The stored data, and the rules that it follows. Rows are kept in memory, and each change is
+// synced to a log on disk before its response is sent.
+import server/saved_state { Tx }
+import server/store
+import ./gym { Gym }
+
+// Anyone who knows this row's id may read it, and only its author may change it.
+pub data Authored<T> { author: Text, content: T }
+
+pub data ByAuthor { author: store.Index<Text> }
+
+pub ByAuthor is store.Indexes<Text, Authored<Gym>> {
+  fn add_keys(edit self, _id: Text, row: Authored<Gym>) { @author.add(row.author) }
+}
+
+pub type State {
+  pub gyms: store.Table<Text, Authored<Gym>, store.InMemory, ByAuthor> = store.Table(),
+}
+
+pub State is store.Tables
+
+pub const database = saved_state.Database<State>.new()
+
+// Deletes a removed member's data. The library calls it as that member.
+pub fn State.remove_member(edit self, edit tx: Tx, _member_id: Str) {
+  State { gyms: _ } = self  // A new table won't compile until it's listed here.
+  for id in @gyms.all_with_key(it => it.author, tx.user_id).keys() { @gyms.remove(id) }
+}
+
+pub State is saved_state.Stored {
+  keeps_members = true
+
+  // This runs after every change, whichever route made it. If a rule is broken, nothing is saved.
+  fn rules(before: State, after: State, edit tx: Tx) {
+    State { gyms } = after  // A new table won't compile until it's listed here.
+    user = tx.user_id
+
+    only_own_gyms = gyms.all_old_rows(before.gyms, row => row.author == user)
+      and gyms.all_new_values(before.gyms, row => row.author, author => author == user)
+    tx.guard_rule("only its keeper can change a gym", only_own_gyms)
+
+    tx.guard_rule(
+      "a member keeps at most 100 gyms",
+      gyms.count_by(it => it.author, user) <= 100,
+      message: "You have too many gyms.",
+    )
+  }
+}

@@ -1,0 +1,37 @@
+// These tests break each rule in `State.rules` on purpose. The routes never do, so nothing else
+// would notice if a rule were weakened or removed.
+
+// Returns whether the rules let `user_id` make this edit to a State that has Ann's rows.
+fn is_allowed(user_id: Str, make_edit: fn(edit State)) -> Bool {
+  var before = State {}
+  add_rows(edit before, "ann")
+  var after = copy before, tx = saved_state.fake_tx(user_id, Moment.epoch())
+  make_edit(edit after)
+  saved_state.run_rules(before, after, edit tx)
+  tx.broken_rule is none
+}
+
+fn add_rows(edit state: State, member: Str) { put_gym(edit state, member, member) }
+
+fn put_gym(edit state: State, id: Str, author: Str) {
+  state.gyms.put(id, Authored { author, content: Gym { name: "Rig", bars: [], plates: [] } })
+}
+
+test "only its keeper can change a gym" {
+  expect is_allowed("ann", state => state.gyms.remove("ann"))
+  expect not is_allowed("bo", state => state.gyms.remove("ann"))
+  expect not is_allowed("bo", state => put_gym(edit state, "ann", "bo"))
+  expect not is_allowed("bo", state => put_gym(edit state, "new", "ann"))
+}
+
+test "a member keeps at most 100 gyms" {
+  expect is_allowed("ann", state => for i in 1..100 { put_gym(edit state, "{i}", "ann") })
+  expect not is_allowed("ann", state => for i in 1..101 { put_gym(edit state, "{i}", "ann") })
+}
+
+test "a removed member's rows are deleted, and nobody else's are" {
+  var state = State {}, tx = saved_state.fake_tx("ann", Moment.epoch())
+  for member in ["ann", "bo"] { add_rows(edit state, member) }
+  state.remove_member(edit tx, "ann")
+  expect state.gyms.all().keys() == ["bo"]
+}

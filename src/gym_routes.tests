@@ -25,3 +25,22 @@ test "equipment that makes no sense is refused" with scenarios {
     }
   })
 }
+
+test "any member who has its id reads a gym, and only its keeper changes it" with scenarios {
+  with_server(() => {
+    (kim, ann) = (sign_up("kim"), sign_up("ann"))
+    path = "/gyms/{kim.post("/gyms", rig_gym).text_at("id")}"
+    expect kim.get("/gyms").text_at("gyms.0.name") == "Rig"
+    expect ann.get("/gyms").int_at("gyms.size") == 0
+    expect scenarios.anonymous().get(path).status() == 401
+
+    renamed = rig_gym.replace("Rig", "Deck 2")
+    expect ann.put(path, renamed).status() == 403 and ann.delete(path).status() == 403
+    expect ann.get(path).text_at("name") == "Rig"
+    expect kim.put(path, renamed).status() == 200
+    expect ann.get(path).text_at("name") == "Deck 2"
+
+    expect kim.delete(path).status() == 204
+    expect ann.get(path).status() == 404 and kim.put(path, renamed).status() == 404
+  })
+}

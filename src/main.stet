@@ -11,11 +11,13 @@ import server/members
 import server/saved_state
 import ./accounts
 import ./gym_routes
+import ./program_routes
 import ./state { database }
 
 fn add_routes(edit router: http.Router<Text>) {
   accounts.add_routes(edit router)
   gym_routes.add_routes(edit router)
+  program_routes.add_routes(edit router)
   router.health("/healthz", () => true)
 }
 

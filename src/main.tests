@@ -2,17 +2,24 @@
 import server/access_test { Customer }
 import server/request_search
 import server/scenarios { day, wait }
-import ./scenes { log_in, rig_gym, sign_up, with_server }
+import ./scenes { hitch, log_in, rig_gym, sign_up, with_server }
 
 fn set_up_customer(name: Str) -> Customer {
   (member, spare) = (sign_up(name), log_in(name))
-  _ = member.post("/gyms", rig_gym.replace("Rig", "{name} gym"))
+  (gym, program) = (rig_gym.replace("Rig", "{name} gym"), hitch.replace("Hitch", "{name} program"))
+  gym_id = member.post("/gyms", gym).text_at("id")
+  program_id = member.post("/programs", program).text_at("id")
+  expect member.put("/gyms/{gym_id}", gym).status() == 200
+  expect member.put("/programs/{program_id}", program).status() == 200
   Customer { people: [member], leavers: [(spare, spare.new_request("POST", "/logout", ""))] }
 }
 
 test "each route keeps members apart" with scenarios {
   set_time_limit(5m)
-  access_test.run(with_server, set_up_customer, [:shared_input("GET /gyms/:id", "id")])
+  access_test.run(with_server, set_up_customer, [
+    :shared_input("GET /gyms/:id", "id"),
+    :shared_input("GET /programs/:id", "id"),
+  ])
 }
 
 // This fails if a generated request breaks a rule in state.stet, causes a panic or gets a 500.

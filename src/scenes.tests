@@ -17,3 +17,13 @@ pub const rig_gym = `
   {"name":"Rig","bars":[{"name":"Olympic","kind":"barbell","kg":20}],
    "plates":[{"kg":20,"count":4},{"kg":10,"count":2},{"kg":5,"count":2},{"kg":2.5,"count":1}]}
   `
+
+pub const hitch = `
+  {"name":"Hitch","long_break":{"days":14,"lower_by_percent":20},
+   "exercises":[
+     {"name":"Squat","bar":"barbell","start_kg":60,"reps":5,"step_kg":5,"substitutes":["Wall sit"]},
+     {"name":"Floor press","bar":"barbell","start_kg":40,"reps":8,"safe_in_rough_weather":true},
+     {"name":"Wall sit","reps":1,"rest_seconds":60,"safe_in_rough_weather":true}],
+   "workouts":[{"name":"A","blocks":[
+     {"exercise":"Squat","sets":3,"min_sets":2},{"exercise":"Floor press","sets":2}]}]}
+  `

@@ -3,18 +3,21 @@
 import server/saved_state { Tx }
 import server/store
 import ./gym { Gym }
+import ./program { Program }
 
 // Anyone who knows this row's id may read it, and only its author may change it.
 pub data Authored<T> { author: Text, content: T }
 
-pub data ByAuthor { author: store.Index<Text> }
+pub data ByAuthor<T> { author: store.Index<Text> }
 
-pub ByAuthor is store.Indexes<Text, Authored<Gym>> {
-  fn add_keys(edit self, _id: Text, row: Authored<Gym>) { @author.add(row.author) }
+pub ByAuthor<T: Copy + Owned> is store.Indexes<Text, Authored<T>> {
+  fn add_keys(edit self, _id: Text, row: Authored<T>) { @author.add(row.author) }
 }
 
 pub type State {
-  pub gyms: store.Table<Text, Authored<Gym>, store.InMemory, ByAuthor> = store.Table(),
+  pub gyms: store.Table<Text, Authored<Gym>, store.InMemory, ByAuthor<Gym>> = store.Table(),
+  pub programs: store.Table<Text, Authored<Program>, store.InMemory, ByAuthor<Program>> =
+    store.Table(),
 }
 
 pub State is store.Tables
@@ -23,8 +26,9 @@ pub const database = saved_state.Database<State>.new()
 
 // Deletes a removed member's data. The library calls it as that member.
 pub fn State.remove_member(edit self, edit tx: Tx, _member_id: Str) {
-  State { gyms: _ } = self  // A new table won't compile until it's listed here.
+  State { gyms: _, programs: _ } = self  // A new table won't compile until it's listed here.
   for id in @gyms.all_with_key(it => it.author, tx.user_id).keys() { @gyms.remove(id) }
+  for id in @programs.all_with_key(it => it.author, tx.user_id).keys() { @programs.remove(id) }
 }
 
 pub State is saved_state.Stored {
@@ -32,7 +36,7 @@ pub State is saved_state.Stored {
 
   // This runs after every change, whichever route made it. If a rule is broken, nothing is saved.
   fn rules(before: State, after: State, edit tx: Tx) {
-    State { gyms } = after  // A new table won't compile until it's listed here.
+    State { gyms, programs } = after  // A new table won't compile until it's listed here.
     user = tx.user_id
 
     only_own_gyms = gyms.all_old_rows(before.gyms, row => row.author == user)
@@ -43,6 +47,16 @@ pub State is saved_state.Stored {
       "a member keeps at most 100 gyms",
       gyms.count_by(it => it.author, user) <= 100,
       message: "You have too many gyms.",
+    )
+
+    only_own_programs = programs.all_old_rows(before.programs, row => row.author == user)
+      and programs.all_new_values(before.programs, row => row.author, author => author == user)
+    tx.guard_rule("only its coach can change a program", only_own_programs)
+
+    tx.guard_rule(
+      "a member has at most 100 programs",
+      programs.count_by(it => it.author, user) <= 100,
+      message: "You have too many programs.",
     )
   }
 }

@@ -1,5 +1,6 @@
 // These tests break each rule in `State.rules` on purpose. The routes never do, so nothing else
 // would notice if a rule were weakened or removed.
+import ./samples
 
 // Returns whether the rules let `user_id` make this edit to a State that has Ann's rows.
 fn is_allowed(user_id: Str, make_edit: fn(edit State)) -> Bool {
@@ -11,7 +12,14 @@ fn is_allowed(user_id: Str, make_edit: fn(edit State)) -> Bool {
   tx.broken_rule is none
 }
 
-fn add_rows(edit state: State, member: Str) { put_gym(edit state, member, member) }
+fn add_rows(edit state: State, member: Str) {
+  put_gym(edit state, member, member)
+  put_program(edit state, member, member)
+}
+
+fn put_program(edit state: State, id: Str, author: Str) {
+  state.programs.put(id, Authored { author, content: samples.program_of([samples.squat()]) })
+}
 
 fn put_gym(edit state: State, id: Str, author: Str) {
   state.gyms.put(id, Authored { author, content: Gym { name: "Rig", bars: [], plates: [] } })
@@ -29,9 +37,21 @@ test "a member keeps at most 100 gyms" {
   expect not is_allowed("ann", state => for i in 1..101 { put_gym(edit state, "{i}", "ann") })
 }
 
+test "only its coach can change a program" {
+  expect is_allowed("ann", state => state.programs.remove("ann"))
+  expect not is_allowed("bo", state => state.programs.remove("ann"))
+  expect not is_allowed("bo", state => put_program(edit state, "ann", "bo"))
+  expect not is_allowed("bo", state => put_program(edit state, "new", "ann"))
+}
+
+test "a member has at most 100 programs" {
+  expect is_allowed("ann", state => for i in 1..100 { put_program(edit state, "{i}", "ann") })
+  expect not is_allowed("ann", state => for i in 1..101 { put_program(edit state, "{i}", "ann") })
+}
+
 test "a removed member's rows are deleted, and nobody else's are" {
   var state = State {}, tx = saved_state.fake_tx("ann", Moment.epoch())
   for member in ["ann", "bo"] { add_rows(edit state, member) }
   state.remove_member(edit tx, "ann")
-  expect state.gyms.all().keys() == ["bo"]
+  expect state.gyms.all().keys() == ["bo"] and state.programs.all().keys() == ["bo"]
 }

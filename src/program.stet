@@ -1,0 +1,60 @@
+// A training program, as its coach writes it.
+import json { Json }
+import ./values { Kg, Name, PositiveKg, are_distinct, key_of }
+
+pub type Reps = Int where 1 <= it <= 1_000
+pub type Effort = Int where 1 <= it <= 10  // At 10, the lifter had nothing left.
+pub type SetCount = Int where 1 <= it <= 20
+pub type Seconds = Int where 0 <= it <= 3_600
+pub type Percent = Int where 1 <= it <= 99
+pub type Days = Int where 1 <= it <= 3_650
+
+pub type Substitutes = List<Name> where it.size <= 5
+
+pub data Exercise {
+  name: Name,
+  bar: Name? = none,  // A kind of bar. Without one, the exercise uses body weight alone.
+  start_kg: Kg = 0,
+  reps: Reps,
+  effort: Effort = 8,  // A set that's easier than this earns a step.
+  step_kg: Kg = 2.5,
+  max_jump_kg: Kg = 10,
+  back_off_percent: Percent = 10,  // How much comes off after a failed set.
+  set_seconds: Seconds = 60,
+  rest_seconds: Seconds = 120,
+  safe_in_rough_weather: Bool = false,
+  substitutes: Substitutes = [],  // Other exercises of the program, best first.
+} where (bar is none) == (start_kg == 0), "must have both a bar and a start_kg, or neither"
+
+pub Exercise is Json
+
+// When time is short, a block isn't started unless `min_sets` of it fit.
+pub data Block { exercise: Name, sets: SetCount, min_sets: SetCount = 1 }
+  where min_sets <= sets, "can't have more min_sets than sets"
+
+pub type Blocks = List<Block> where 1 <= it.size <= 20
+
+// Its blocks are done in order, and the first matter most.
+pub data Workout { name: Name, blocks: Blocks }
+
+pub data LongBreak { days: Days, lower_by_percent: Percent }
+
+pub type Exercises = List<Exercise>
+  where it.size <= 100 and are_distinct(it.map(each => Text(each.name))),
+    "must be at most 100 exercises, each with its own name"
+
+pub type Workouts = List<Workout>
+  where 1 <= it.size <= 50 and are_distinct(it.map(each => Text(each.name))),
+    "must be 1 to 50 workouts, each with its own name"
+
+pub data Program { name: Name, long_break: LongBreak, exercises: Exercises, workouts: Workouts }
+  where defines_all(exercises, workouts),
+    "has a block or a substitute that isn't one of its exercises"
+
+pub Program is Json
+
+fn defines_all(exercises: [Exercise], workouts: [Workout]) -> Bool {
+  defined = Set.of(exercises.map(exercise => key_of(exercise.name)))
+  exercises.all(exercise => exercise.substitutes.all(name => defined.has(key_of(name))))
+    and workouts.all(workout => workout.blocks.all(block => defined.has(key_of(block.exercise))))
+}

@@ -1,0 +1,35 @@
+import server/scenarios
+import ./scenes { hitch, sign_up, with_server }
+
+test "any member who has its id reads a program, and only its coach changes it" with scenarios {
+  with_server(() => {
+    (cal, ann) = (sign_up("cal"), sign_up("ann"))
+    path = "/programs/{cal.post("/programs", hitch).text_at("id")}"
+    expect cal.get("/programs").text_at("programs.0.name") == "Hitch"
+    expect ann.get("/programs").int_at("programs.size") == 0
+    expect ann.get(path).json_at("exercises.0.safe_in_rough_weather") == "false"
+
+    longer = hitch.replace(`"days":14`, `"days":21`)
+    expect ann.put(path, longer).status() == 403 and ann.delete(path).status() == 403
+    expect cal.put(path, longer).status() == 200
+    expect ann.get(path).int_at("long_break.days") == 21
+    expect cal.delete(path).status() == 204 and ann.get(path).status() == 404
+  })
+}
+
+test "a program that can't be followed is refused" with scenarios {
+  with_server(() => {
+    cal = sign_up("cal")
+    for (good, bad, reason) in [
+      (`["Wall sit"]`, `["Lunge"]`, "isn't one of its exercises"),
+      (`"exercise":"Squat"`, `"exercise":"Lunge"`, "isn't one of its exercises"),
+      (`"name":"Floor press"`, `"name":"SQUAT"`, "its own name"),
+      (`"start_kg":60,`, "", "both a bar and a start_kg"),
+      (`"min_sets":2`, `"min_sets":4`, "more min_sets than sets"),
+      (`"lower_by_percent":20`, `"lower_by_percent":0`, "lower_by_percent"),
+    ] {
+      reply = cal.post("/programs", hitch.replace(good, bad))
+      expect reply.status() == 400 and reply.contains(reason)
+    }
+  })
+}

@@ -1,0 +1,94 @@
+// Chooses how heavy an exercise's next set should be, from its last one and the time since. The
+// plates come into it later.
+import ./program { Effort, Exercise, LongBreak, Percent }
+import ./values { Kg, Weight, max_kg }
+
+pub type RepsDone = Int where 0 <= it <= 1_000
+pub type Outcome = failed | held | easy
+
+// `goal_kg` is what the lifter had earned by then. It's more than `kg` if the plates or the coach's
+// largest jump held them back, and so it carries their progress to a gym with other plates.
+pub data LastSet { kg: Kg, goal_kg: Kg, outcome: Outcome, at: Moment }
+
+pub type Reason = first_time | same_load | step_up | back_off | long_break
+
+// The load is the heaviest that can be built up to `aim_kg`. If even the lightest bar is heavier,
+// that bar will do, up to `ceiling_kg`.
+pub data Target { goal_kg: Kg, aim_kg: Kg, ceiling_kg: Kg, reason: Reason }
+  where aim_kg <= ceiling_kg
+
+pub fn outcome_of(exercise: Exercise, reps: RepsDone, effort: Effort) -> Outcome {
+  claim (result is :failed) == (reps < exercise.reps)
+
+  if reps < exercise.reps { :failed } else if effort < exercise.effort { :easy } else { :held }
+}
+
+// Rules 2, 3 and 4 of NOTES.md, for a set of `kg` that follows `last`.
+pub spec fn may_follow(
+  kg: Kg,
+  last: LastSet?,
+  exercise: Exercise,
+  rule: LongBreak,
+  now: Moment,
+) -> Bool {
+  match last {
+    none => kg <= exercise.start_kg
+    some(set) => (set.outcome is not :failed or kg <= set.kg)
+      and (now - set.at < 24h * rule.days
+        or 100 * kg.units <= (100 - rule.lower_by_percent) * set.kg.units)
+      and kg.units <= set.kg.units + exercise.max_jump_kg.units
+  }
+}
+
+pub fn target_after(last: LastSet?, exercise: Exercise, rule: LongBreak, now: Moment) -> Target {
+  claim may_follow(result.ceiling_kg, last, exercise, rule, now)
+
+  // A break takes off no more than the coach said, and a set that was completed costs nothing.
+  claim if last is some(set) and set.outcome is not :failed {
+    if now - set.at >= 24h * rule.days {
+      result.aim_kg.units == (100 - rule.lower_by_percent) * set.kg.units / 100
+    } else {
+      result.aim_kg >= set.kg
+    }
+  }
+
+  set = last else return exactly(exercise.start_kg, :first_time)
+  usual = target_without_break(set, exercise)
+  if now - set.at < 24h * rule.days { return usual }
+  Target { ..usual.capped_at(lowered(set.kg, rule.lower_by_percent)), reason: :long_break }
+}
+
+fn target_without_break(last: LastSet, exercise: Exercise) -> Target {
+  highest = raised(last.kg, exercise.max_jump_kg)
+  match last.outcome {
+    :failed => Target {
+      ..exactly(lowered(last.kg, exercise.back_off_percent), :back_off),
+      ceiling_kg: last.kg,
+    }
+    :held => Target { ..exactly(last.kg, :same_load), ceiling_kg: highest }
+    :easy => {
+      // Steps add up until coarse plates can make them, but easy sets in a gym that has run out of
+      // plates earn nothing beyond one jump.
+      earned = max(last.goal_kg, last.kg)
+      aim_kg = min(raised(earned, exercise.step_kg), highest)
+      Target { goal_kg: max(earned, aim_kg), aim_kg, ceiling_kg: highest, reason: :step_up }
+    }
+  }
+}
+
+pub fn Target.capped_at(self, cap: Kg) -> Target {
+  Target {
+    goal_kg: min(@goal_kg, cap),
+    aim_kg: min(@aim_kg, cap),
+    ceiling_kg: min(@ceiling_kg, cap),
+    reason: @reason,
+  }
+}
+
+fn exactly(kg: Kg, reason: Reason) -> Target {
+  Target { goal_kg: kg, aim_kg: kg, ceiling_kg: kg, reason }
+}
+
+fn raised(kg: Kg, by_kg: Kg) -> Kg { min(kg + by_kg, max_kg) }
+
+fn lowered(kg: Kg, percent: Percent) -> Kg { Weight.units(kg.units * (100 - percent) / 100) }

@@ -1,0 +1,38 @@
+import ./samples { squat, two_weeks }
+
+fn after(kg: Kg, goal_kg: Kg, outcome: Outcome, away: Duration = 2m) -> Target {
+  last = LastSet { kg, goal_kg, outcome, at: Moment.epoch() }
+  target_after(last, squat(), two_weeks, Moment.epoch() + away)
+}
+
+test "a set is failed if it's short of its repetitions, whatever the effort" {
+  expect outcome_of(squat(), 4, 1) == :failed
+  expect outcome_of(squat(), 5, 8) == :held and outcome_of(squat(), 9, 10) == :held
+  expect outcome_of(squat(), 5, 7) == :easy
+}
+
+test "the load starts at the coach's, and then follows the last set" {
+  expect target_after(none, squat(), two_weeks, Moment.epoch()).aim_kg == 60
+  expect after(100, 100, :easy).aim_kg == 102.5
+  expect after(100, 105, :held).aim_kg == 100
+  expect after(100, 105, :failed)
+    == Target { goal_kg: 90, aim_kg: 90, ceiling_kg: 100, reason: :back_off }
+  expect after(1_000, 1_000, :easy).aim_kg == 1_000
+}
+
+test "steps that the plates couldn't make add up, as far as one jump" {
+  expect after(100, 105, :easy).aim_kg == 107.5
+  expect after(100, 110, :easy).goal_kg == 110
+}
+
+test "a lifter whose other gym is too light climbs back to their goal in jumps" {
+  expect after(60, 100, :easy)
+    == Target { goal_kg: 100, aim_kg: 70, ceiling_kg: 70, reason: :step_up }
+}
+
+test "a long break starts on the coach's day, and is measured from what was lifted" {
+  expect after(100, 110, :easy, 24h * 14 - 1ms).reason == :step_up
+  expect after(100, 110, :easy, 24h * each(14, 15, 36_500)) == exactly(80, :long_break)
+  expect after(100, 100, :failed, 24h * 14) == exactly(80, :long_break)
+  expect after(100, 100, :failed, -24h * 30).aim_kg == 90  // The clock was set back.
+}

@@ -58,3 +58,10 @@ fn defines_all(exercises: [Exercise], workouts: [Workout]) -> Bool {
   exercises.all(exercise => exercise.substitutes.all(name => defined.has(key_of(name))))
     and workouts.all(workout => workout.blocks.all(block => defined.has(key_of(block.exercise))))
 }
+
+// `name` has to come from one of this program's blocks or substitutes.
+pub fn Program.exercise(self, name: Str) -> Exercise {
+  key = key_of(name)
+  @exercises.first_where(exercise => key_of(exercise.name) == key)
+    else panic("a program defines each exercise that it names")
+}

@@ -1,0 +1,59 @@
+import ./samples { gym_with, program_of, squat }
+
+const start = Moment.epoch()
+
+fn rig() -> Gym { gym_with([(20, 4), (10, 2), (5, 2)]) }
+
+fn press() -> Exercise {
+  Exercise { name: "Press", bar: "barbell", start_kg: 35, reps: 8 }
+}
+
+fn session_of(exercises: [Exercise]) -> Session {
+  program = program_of(exercises)
+  Session(program, program.workouts[0], "rig", start)
+}
+
+fn last_squat(kg: Kg, outcome: Outcome, ago: Duration = 24h) -> LastSets {
+  Map.of_pairs([("squat", LastSet { kg, goal_kg: kg, outcome, at: start - ago })])
+}
+
+fn next_kg(exercise: Exercise, last_sets: LastSets) -> Kg? {
+  var session = session_of([exercise])
+  session.replan(last_sets, rig(), start)
+  session.next?.kg()
+}
+
+test "the blocks are done in order, and then the session is over" {
+  var session = session_of([squat(), press()]), given = List<Text>()
+  session.replan(Map(), rig(), start)
+  while copy session.next is some(set) {
+    given.push("{set.exercise.name} {set.kg()}")
+    session.complete(set, :held, start)
+    session.replan(Map(), rig(), start)
+  }
+
+  expect given == List<Text>.filled(3, "Squat 60.00") + List<Text>.filled(3, "Press 30.00")
+}
+
+test "the empty bar is given if the target is lower, unless a rule forbids it" {
+  expect next_kg(squat(), last_squat(20, :failed)) == 20
+  expect next_kg(squat(), last_squat(15, :held)) == 20
+  expect next_kg(squat(), last_squat(15, :failed)) is none
+  expect next_kg(squat(), last_squat(20, :held, 24h * 14)) is none
+}
+
+test "an exercise whose bar isn't there is left out, and the plan says so" {
+  var session = session_of([Exercise { ..squat(), bar: "trap bar" }, press()])
+  session.replan(Map(), rig(), start)
+  expect session.plan[0] == Planned { exercise: "Squat", sets_left: 0, cut_for: :no_equipment }
+  expect session.next?.exercise.name == "Press"
+}
+
+test "a failed set earns a longer rest, and caps the load for the rest of the session" {
+  var session = session_of([squat()])
+  session.replan(Map(), rig(), start)
+  session.complete(session.next else panic("there's a first set"), :failed, start)
+  expect session.rest_seconds == 180
+  session.replan(last_squat(70, :easy), rig(), start)
+  expect session.next?.kg() == 60
+}

@@ -21,6 +21,18 @@ spec fn stock_of(rack: [Plates], kg: PositiveKg) -> Int {
   rack.sum(plates => if plates.kg == kg { plates.count } else { 0 })
 }
 
+// A keeper may have changed the gym since this load was worked out.
+pub fn Loading.is_still_in(self, gym: Gym) -> Bool {
+  claim result == is_buildable(self, gym)
+
+  gym.bars.has(@bar)
+    and @kg.units == @bar.kg.units + 2 * @per_side.sum(kg => kg.units)
+    and @per_side.all(kg => {
+      stock = gym.plates.sum(plates => if plates.kg == kg { Int(plates.count) } else { 0 })
+      2 * @per_side.count(plate => plate == kg) <= stock
+    })
+}
+
 pub fn is_of_kind(bar: Bar, kind: Str) -> Bool { key_of(bar.kind) == key_of(kind) }
 
 // Returns the heaviest load that's at most `limit`, or none if every bar of that kind is heavier.

@@ -38,3 +38,10 @@ test "no load that can be built is closer" (counts: [Few; 5], limit: Limit) {
   found = heaviest(gym_with(plates), "barbell", limit)
   expect found?.kg.units == loads.filter(load => load <= limit).map(load => load.units).max()
 }
+
+test "a load stops being buildable when one of its plates or its bar goes" {
+  load = heaviest(gym_with([(10, 4), (5, 2)]), "barbell", 60) else panic("the bar is there")
+  expect load.is_still_in(gym_with([(10, 4)]))
+  expect not load.is_still_in(gym_with([(10, 3), (5, 8)]))
+  expect not load.is_still_in(Gym { ..gym_with([(10, 4)]), bars: [] })
+}

@@ -1,0 +1,126 @@
+// What one lifter's next set depends on. Only this module can change it, and each method that does
+// works out the next set again.
+import server/store
+import ./gym { Gym }
+import ./program { Effort }
+import ./progression { LastSet, RepsDone }
+import ./session { LastSets, Prescription, Session }
+import ./values { key_of }
+import ./loading
+
+// A session that's left open ends after a shift, so its loads can't be picked up after a break.
+const session_lifetime = 12h
+
+pub type Lifter {
+  pub readonly last_sets: LastSets = Map(),
+  pub readonly session: Session? = none,
+
+  // This goes up with each new prescription, so that a report can't be taken for another set.
+  pub readonly set_number: Size = 0,
+}
+
+pub Lifter is store.Row
+pub Lifter is Equal
+
+pub type Refusal = no_session | already_lifting | not_the_next_set
+
+pub fn Lifter.current(self, now: Moment) -> read Session? {
+  claim (result is not none) == (@session is some(open) and now - open.started_at < 12h)
+
+  if @session is some(open) and now - open.started_at < session_lifetime { open } else { none }
+}
+
+// The set to show. There's none if the keeper has since taken away something that it needs.
+pub fn Lifter.next_set(self, gym: Gym, now: Moment) -> Prescription? {
+  claim if result is some(set) {
+    @session?.next == result and if set.loading is some(load) { loading.is_buildable(load, gym) }
+  }
+
+  set = try @current(now)?.next
+  if set.loading is some(load) and not load.is_still_in(gym) { none } else { set }
+}
+
+spec fn Lifter.is_safe(self, gym: Gym, now: Moment) -> Bool {
+  if @session is some(open) and open.next is some(set) { open.allows(set, @last_sets, gym, now) }
+}
+
+pub fn Lifter.start(edit self, take new: Session, gym: Gym, now: Moment) {
+  claim if succeeds { @is_safe(gym, now) }
+  claim identical(@last_sets, old @last_sets)
+
+  if @current(now)?.next is not none { fail Refusal.already_lifting }
+  @go_on_with(new, gym, now)
+}
+
+// Works out the next set again, from the gym as it is now.
+pub fn Lifter.adjust(edit self, gym: Gym, now: Moment) {
+  claim if succeeds { @is_safe(gym, now) }
+  claim identical(@last_sets, old @last_sets)
+
+  open = copy @current(now) else fail Refusal.no_session
+  @go_on_with(open, gym, now)
+}
+
+// Takes the lifter's report of set `number`, and returns that set.
+pub fn Lifter.report(
+  edit self,
+  number: Int,
+  reps: RepsDone,
+  effort: Effort,
+  gym: Gym,
+  now: Moment,
+) -> Prescription {
+  claim if succeeds { @is_safe(gym, now) }
+
+  // It's the set that was prescribed, and the same report can't be taken again.
+  claim if succeeds {
+    (old @session)?.next == result and number == old @set_number and @set_number > number
+  }
+
+  // Later sets follow from this one, and other exercises aren't affected.
+  claim if succeeds {
+    @last_sets.get(key_of(result.exercise.name)) is some(last)
+      and last.kg == result.kg()
+      and last.at == now
+      and (last.outcome is :failed) == (reps < result.exercise.reps)
+  }
+
+  claim if succeeds {
+    every key: Text {
+      key == key_of(result.exercise.name) or @last_sets.get(key) == (old @last_sets).get(key)
+    }
+  }
+
+  // The harm: nobody who has just failed is told to add weight.
+  claim if succeeds and reps < result.exercise.reps and @session?.next is some(next) {
+    key_of(next.exercise.name) != key_of(result.exercise.name) or next.kg() <= result.kg()
+  }
+
+  var open = copy @current(now) else fail Refusal.no_session
+  set = copy open.next else fail Refusal.not_the_next_set
+  if number != @set_number { fail Refusal.not_the_next_set }
+  outcome = progression.outcome_of(set.exercise, reps, effort)
+  @last_sets[key_of(set.exercise.name)] = LastSet {
+    kg: set.kg(),
+    goal_kg: set.goal_kg,
+    outcome,
+    at: now,
+  }
+
+  open.complete(set, outcome, now)
+  @go_on_with(open, gym, now)
+  set
+}
+
+pub fn Lifter.end(edit self, now: Moment) {
+  claim identical(@last_sets, old @last_sets)
+
+  if @current(now) is none { fail Refusal.no_session }
+  @session = none
+}
+
+fn Lifter.go_on_with(edit self, take open: Session, gym: Gym, now: Moment) {
+  open.replan(@last_sets, gym, now)
+  @session = open
+  @set_number += 1
+}

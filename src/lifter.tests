@@ -1,0 +1,60 @@
+import ./samples { gym_with, program_of, squat }
+import ./values { Kg }
+
+const monday = Moment.epoch()
+
+fn rig() -> Gym { gym_with([(20, 4), (10, 2), (5, 2)]) }
+
+fn home() -> Gym { gym_with([(20, 4), (10, 2), (5, 2), (2.5, 2), (1.25, 2)]) }
+
+fn Lifter.start_squats(edit self, gym: Gym, now: Moment) {
+  program = program_of([squat()])
+  @start(Session(program, program.workouts[0], "gym", now), gym, now)
+}
+
+// Does a whole session, with `reps` in each set at an easy effort, and returns its loads.
+fn Lifter.squats(edit self, reps: [RepsDone; 3], gym: Gym, now: Moment) -> List<Kg> {
+  @start_squats(gym, now)
+  var loads = List<Kg>()
+  for count in reps { loads.push(@report(@set_number, count, 6, gym, now).kg()) }
+  loads
+}
+
+test "progress goes with the lifter from gym to gym, and is lowered once by a break" {
+  var ann = Lifter {}
+  expect ann.squats([5, 5, 5], home(), monday) == [60, 62.5, 65]
+  expect ann.squats([5, 5, 5], rig(), monday + 48h) == [60, 70, 70]
+  expect ann.squats([5, 5, 3], home(), monday + 96h) == [75, 77.5, 80]
+  expect ann.squats([5, 5, 5], home(), monday + 144h) == [70, 72.5, 75]
+  expect ann.squats([5, 5, 5], home(), monday + 24h * 20) == [60, 62.5, 65]
+}
+
+test "a report counts once, and only for the set that's next" {
+  var ann = Lifter {}
+  expect ann.report(0, 5, 8, rig(), monday) fails :no_session
+  ann.start_squats(rig(), monday)
+  expect ann.start_squats(rig(), monday) fails :already_lifting
+  number = ann.set_number
+  _ = ann.report(number, 5, 8, rig(), monday)
+  expect ann.report(number, 5, 8, rig(), monday) fails :not_the_next_set
+  ann.end(monday)
+  expect ann.end(monday) fails :no_session
+}
+
+test "a set whose plates have gone isn't shown, but may still be reported" {
+  var ann = Lifter {}
+  ann.start_squats(rig(), monday)
+  fewer = gym_with([(10, 2)])
+  expect ann.next_set(fewer, monday) is none
+  expect ann.report(ann.set_number, 5, 8, fewer, monday).kg() == 60
+  expect ann.next_set(fewer, monday)?.kg() == 40
+}
+
+test "a session that's left open ends after twelve hours" {
+  var ann = Lifter {}
+  ann.start_squats(rig(), monday)
+  expect ann.next_set(rig(), monday + 12h - 1ms) is not none
+  expect ann.next_set(rig(), monday + 12h) is none
+  expect ann.adjust(rig(), monday + 12h) fails :no_session
+  ann.start_squats(rig(), monday + 12h)
+}

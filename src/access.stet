@@ -1,8 +1,11 @@
 // Who may do what. Handlers find rows through these functions, and don't test the caller
 // themselves.
 import error
+import server/http
+import server/private_rows { Reader }
 import server/saved_state { Tx }
-import ./state { Authored }
+import ./lifter { Lifter }
+import ./state { Authored, State }
 
 // Fails unless the row exists, and the change is made for its author.
 pub fn check_author<T>(row: Authored<T>?, tx: Tx) {
@@ -10,4 +13,26 @@ pub fn check_author<T>(row: Authored<T>?, tx: Tx) {
 
   existing = row else fail error.not_found()
   if existing.author != tx.user_id { fail error.forbidden(code: "not_the_author") }
+}
+
+// Who is asking. The field is private, so that a handler can't read anyone else's training.
+pub check Viewer { reader: Reader }
+
+pub fn viewer_for(caller: http.SignedIn<Text>) -> Viewer {
+  claim result.reader.owner == caller.id
+
+  Viewer { reader: private_rows.read_as(caller.id) }
+}
+
+// Who a change is for, which a handler can't set.
+pub fn writer_for(tx: Tx) -> Viewer {
+  claim result.reader.owner == tx.user_id
+
+  Viewer { reader: private_rows.read_as(tx.user_id) }
+}
+
+// A member who has never trained has no row yet.
+pub fn Viewer.lifter(self, state: State) -> Lifter {
+  stored = state.lifters.get(@reader.owner) else return Lifter.new()
+  stored.read(@reader) else panic("a lifter's row is stored under its owner")
 }

@@ -22,6 +22,8 @@ pub type Lifter {
 pub Lifter is store.Row
 pub Lifter is Equal
 
+pub fn Lifter.new() -> Lifter { Lifter {} }
+
 pub type Refusal = no_session | already_lifting | not_the_next_set
 
 pub fn Lifter.current(self, now: Moment) -> read Session? {

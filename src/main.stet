@@ -8,16 +8,24 @@ import server/auth
 import server/config
 import server/http
 import server/members
+import server/private_rows
 import server/saved_state
+import ./access
 import ./accounts
 import ./gym_routes
 import ./program_routes
+import ./session_routes
 import ./state { database }
+
+// A lifter's training can only be read for that lifter, once they've signed in or in a change
+// that's made for them. That takes this claim and those on the two functions that it names.
+claim never uses private_rows.read_as except [access.viewer_for, access.writer_for]
 
 fn add_routes(edit router: http.Router<Text>) {
   accounts.add_routes(edit router)
   gym_routes.add_routes(edit router)
   program_routes.add_routes(edit router)
+  session_routes.add_routes(edit router)
   router.health("/healthz", () => true)
 }
 

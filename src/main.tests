@@ -11,6 +11,11 @@ fn set_up_customer(name: Str) -> Customer {
   program_id = member.post("/programs", program).text_at("id")
   expect member.put("/gyms/{gym_id}", gym).status() == 200
   expect member.put("/programs/{program_id}", program).status() == 200
+  first = member.post(
+    "/session",
+    `{"program":"P","gym":"G","workout":"A"}`.replace("P", program_id).replace("G", gym_id),
+  )
+  expect scenes.report(member, first, 5, 6).status() == 200
   Customer { people: [member], leavers: [(spare, spare.new_request("POST", "/logout", ""))] }
 }
 
@@ -19,6 +24,8 @@ test "each route keeps members apart" with scenarios {
   access_test.run(with_server, set_up_customer, [
     :shared_input("GET /gyms/:id", "id"),
     :shared_input("GET /programs/:id", "id"),
+    :shared_input("POST /session", "gym"),
+    :shared_input("POST /session", "program"),
   ])
 }
 

@@ -65,3 +65,7 @@ pub fn Program.exercise(self, name: Str) -> Exercise {
   @exercises.first_where(exercise => key_of(exercise.name) == key)
     else panic("a program defines each exercise that it names")
 }
+
+pub fn Program.workout(self, name: Str) -> Workout? {
+  @workouts.first_where(workout => key_of(workout.name) == key_of(name))
+}

@@ -1,5 +1,6 @@
 // What the tests that run the whole server have in common.
-import server/scenarios { TestClient, anonymous, as_user }
+import json
+import server/scenarios { Reply, TestClient, anonymous, as_user }
 import ./main
 
 pub fn with_server(scene: fn()) { scenarios.run(main.main, scene) }
@@ -27,3 +28,24 @@ pub const hitch = `
    "workouts":[{"name":"A","blocks":[
      {"exercise":"Squat","sets":3,"min_sets":2},{"exercise":"Floor press","sets":2}]}]}
   `
+
+// Kim keeps the rig's gym, and Cal has written the program that Ann follows.
+pub data Crew { kim: TestClient, cal: TestClient, ann: TestClient, gym: Text, program: Text }
+
+pub fn crew() -> Crew {
+  (kim, cal) = (sign_up("kim"), sign_up("cal"))
+  gym = kim.post("/gyms", rig_gym).text_at("id")
+  Crew { kim, cal, ann: sign_up("ann"), gym, program: cal.post("/programs", hitch).text_at("id") }
+}
+
+// Starts a session for Ann. `more` is further JSON fields, each after a comma.
+pub fn Crew.start(self, more: Str = "") -> Reply {
+  @ann.post("/session", "\{\"program\":\"{@program}\",\"workout\":\"a\",\"gym\":\"{@gym}\"{more}}")
+}
+
+// Reports the set that `shown` prescribed.
+pub fn report(lifter: TestClient, shown: Reply, reps: Int, effort: Int) -> Reply {
+  body =
+    json.object().put("number", shown.int_at("next.number")).put("reps", reps).put("effort", effort)
+  lifter.post("/session/sets", body.finish())
+}

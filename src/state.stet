@@ -1,8 +1,10 @@
 // The stored data, and the rules that it follows. Rows are kept in memory, and each change is
 // synced to a log on disk before its response is sent.
+import server/private_rows { Private }
 import server/saved_state { Tx }
 import server/store
 import ./gym { Gym }
+import ./lifter { Lifter }
 import ./program { Program }
 
 // Anyone who knows this row's id may read it, and only its author may change it.
@@ -18,6 +20,7 @@ pub type State {
   pub gyms: store.Table<Text, Authored<Gym>, store.InMemory, ByAuthor<Gym>> = store.Table(),
   pub programs: store.Table<Text, Authored<Program>, store.InMemory, ByAuthor<Program>> =
     store.Table(),
+  pub lifters: store.Table<Text, Private<Lifter>> = store.Table(),  // by member
 }
 
 pub State is store.Tables
@@ -26,9 +29,11 @@ pub const database = saved_state.Database<State>.new()
 
 // Deletes a removed member's data. The library calls it as that member.
 pub fn State.remove_member(edit self, edit tx: Tx, _member_id: Str) {
-  State { gyms: _, programs: _ } = self  // A new table won't compile until it's listed here.
+  // A new table won't compile until it's listed here.
+  State { gyms: _, programs: _, lifters: _ } = self
   for id in @gyms.all_with_key(it => it.author, tx.user_id).keys() { @gyms.remove(id) }
   for id in @programs.all_with_key(it => it.author, tx.user_id).keys() { @programs.remove(id) }
+  @lifters.remove(tx.user_id)
 }
 
 pub State is saved_state.Stored {
@@ -36,7 +41,7 @@ pub State is saved_state.Stored {
 
   // This runs after every change, whichever route made it. If a rule is broken, nothing is saved.
   fn rules(before: State, after: State, edit tx: Tx) {
-    State { gyms, programs } = after  // A new table won't compile until it's listed here.
+    State { gyms, programs, lifters } = after  // A new table won't compile until it's listed here.
     user = tx.user_id
 
     only_own_gyms = gyms.all_old_rows(before.gyms, row => row.author == user)
@@ -58,5 +63,9 @@ pub State is saved_state.Stored {
       programs.count_by(it => it.author, user) <= 100,
       message: "You have too many programs.",
     )
+
+    only_own_training = lifters.all_changes(before.lifters, (member, _, _) => member == user)
+      and lifters.all_new_values(before.lifters, row => row.owner, owner => owner == user)
+    tx.guard_rule("only a lifter can change their training", only_own_training)
   }
 }

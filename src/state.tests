@@ -15,6 +15,7 @@ fn is_allowed(user_id: Str, make_edit: fn(edit State)) -> Bool {
 fn add_rows(edit state: State, member: Str) {
   put_gym(edit state, member, member)
   put_program(edit state, member, member)
+  state.lifters.put(member, Private(member, Lifter()))
 }
 
 fn put_program(edit state: State, id: Str, author: Str) {
@@ -49,9 +50,16 @@ test "a member has at most 100 programs" {
   expect not is_allowed("ann", state => for i in 1..101 { put_program(edit state, "{i}", "ann") })
 }
 
+test "only a lifter can change their training" {
+  expect is_allowed("ann", state => state.lifters.remove("ann"))
+  expect not is_allowed("bo", state => state.lifters.remove("ann"))
+  expect not is_allowed("bo", state => state.lifters.put("bo", Private("ann", Lifter())))
+}
+
 test "a removed member's rows are deleted, and nobody else's are" {
   var state = State {}, tx = saved_state.fake_tx("ann", Moment.epoch())
   for member in ["ann", "bo"] { add_rows(edit state, member) }
   state.remove_member(edit tx, "ann")
   expect state.gyms.all().keys() == ["bo"] and state.programs.all().keys() == ["bo"]
+  expect state.lifters.all().keys() == ["bo"]
 }

@@ -1,0 +1,64 @@
+import server/scenarios { Reply, day, wait }
+import ./scenes { crew, hitch, report, rig_gym, with_server }
+
+fn next_of(reply: Reply) -> Text {
+  "{reply.text_at("next.exercise")} {reply.json_at("next.kg")}"
+}
+
+test "each report is answered with the next load, the plate changes and the rest" with scenarios {
+  with_server(() => {
+    rig = crew()
+    var shown = rig.start()
+    expect shown.status() == 201 and next_of(shown) == "Squat 60.00"
+    expect rig.start().status() == 409
+
+    shown = report(rig.ann, shown, 5, 6)
+    expect next_of(shown) == "Squat 60.00" and shown.int_at("next.rest_seconds") == 120
+    shown = report(rig.ann, shown, 5, 6)
+    expect next_of(shown) == "Squat 70.00" and shown.json_at("next.per_side") == "[20.00,5.00]"
+    expect shown.json_at("next.changes") == `{"take_off":[],"put_on":[5.00]}`
+    expect rig.ann.get("/session").body == shown.body
+
+    shown = report(rig.ann, shown, 5, 9)
+    expect next_of(shown) == "Floor press 40.00"
+    expect shown.json_at("next.changes") == `{"take_off":[5.00,20.00],"put_on":[10.00]}`
+    for _ in 0..2 { shown = report(rig.ann, shown, 8, 8) }
+    expect shown.text_at("status") == "finished" and shown.json_at("next") == "null"
+    expect next_of(rig.start()) == "Squat 70.00"
+  })
+}
+
+test "a failed set and a long break both count in another coach's program" with scenarios {
+  with_server(() => {
+    var rig = crew()
+    expect next_of(report(rig.ann, rig.start(), 3, 10)) == "Squat 50.00"
+    expect rig.ann.delete("/session").status() == 204
+
+    heavier = hitch.replace("Squat", "SQUAT").replace(`"start_kg":60`, `"start_kg":100`)
+    rig.program = rig.kim.post("/programs", heavier).text_at("id")
+    expect next_of(rig.start()) == "SQUAT 50.00"
+
+    wait(day * 14)
+    expect rig.ann.get("/session").status() == 404
+    back = rig.start()
+    expect next_of(back) == "SQUAT 40.00" and back.text_at("next.reason") == "long_break"
+  })
+}
+
+test "a load isn't shown once the keeper has taken its plates away" with scenarios {
+  with_server(() => {
+    rig = crew()
+    _ = rig.start()
+    _ = rig.kim.put("/gyms/{rig.gym}", rig_gym.replace(`"count":4`, `"count":1`))
+    stale = rig.ann.get("/session")
+    expect stale.text_at("status") == "gym_changed" and stale.json_at("next") == "null"
+    shown = rig.ann.patch("/session", `{}`)
+    expect next_of(shown) == "Squat 50.00"
+
+    expect rig.kim.delete("/gyms/{rig.gym}").status() == 204
+    last = report(rig.ann, shown, 5, 8)
+    expect last.status() == 200 and last.text_at("plan.1.cut_for") == "no_equipment"
+    expect rig.ann.delete("/session").status() == 204
+    expect rig.start().text_at("field") == "gym"
+  })
+}

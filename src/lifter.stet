@@ -4,7 +4,7 @@ import server/store
 import ./gym { Gym }
 import ./program { Effort }
 import ./progression { LastSet, RepsDone }
-import ./session { LastSets, Prescription, Session }
+import ./session { Conditions, LastSets, Prescription, Session }
 import ./values { key_of }
 import ./loading
 
@@ -54,12 +54,17 @@ pub fn Lifter.start(edit self, take new: Session, gym: Gym, now: Moment) {
   @go_on_with(new, gym, now)
 }
 
-// Works out the next set again, from the gym as it is now.
-pub fn Lifter.adjust(edit self, gym: Gym, now: Moment) {
+// Works out the next set again, for new conditions and the gym as it is now.
+pub fn Lifter.adjust(edit self, conditions: Conditions, gym: Gym, now: Moment) {
+  claim if succeeds and conditions.weather == :rough and @session?.next is some(set) {
+    set.exercise.safe_in_rough_weather
+  }
+
   claim if succeeds { @is_safe(gym, now) }
   claim identical(@last_sets, old @last_sets)
 
-  open = copy @current(now) else fail Refusal.no_session
+  var open = copy @current(now) else fail Refusal.no_session
+  open.set_conditions(conditions)
   @go_on_with(open, gym, now)
 }
 

@@ -55,6 +55,6 @@ test "a session that's left open ends after twelve hours" {
   ann.start_squats(rig(), monday)
   expect ann.next_set(rig(), monday + 12h - 1ms) is not none
   expect ann.next_set(rig(), monday + 12h) is none
-  expect ann.adjust(rig(), monday + 12h) fails :no_session
+  expect ann.adjust(Conditions {}, rig(), monday + 12h) fails :no_session
   ann.start_squats(rig(), monday + 12h)
 }

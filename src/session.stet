@@ -9,9 +9,15 @@ import ./values { Kg, Name, key_of }
 // Each exercise's last set in any gym and any program, by `key_of` its name.
 pub type LastSets = Map<Text, LastSet>
 
-// A block of the workout. It has a copy of the exercise, so the coach's edits wait for the next
+// A block of the workout. It has copies of its exercises, so the coach's edits wait for the next
 // session.
-pub data Slot { exercise: Exercise, sets: SetCount, min_sets: SetCount, done: Size = 0 }
+pub data Slot {
+  exercise: Exercise,
+  substitutes: List<Exercise>,
+  sets: SetCount,
+  min_sets: SetCount,
+  done: Size = 0,
+}
 
 // A set that the lifter has been told to do. One that uses body weight has no `loading`.
 pub data Prescription {
@@ -24,11 +30,19 @@ pub data Prescription {
 
 pub fn Prescription.kg(self) -> Kg { @loading?.kg else 0 }
 
-pub type Shortfall = no_equipment
-pub Shortfall is Json
+pub type Weather = calm | rough
 
-// What's left of a slot. If that's fewer sets than the coach wrote, `cut_for` says why.
-pub data Planned { exercise: Name, sets_left: Size, cut_for: Shortfall? = none }
+// Why an exercise can't be done now.
+pub type Obstacle = rough_weather | no_bar | bar_too_heavy
+
+// What's left of a slot. One that has an obstacle and no substitute is left out.
+pub data Planned is Json {
+  exercise: Name,
+  sets_done: Size = 0,
+  sets_left: Size = 0,
+  obstacle: Obstacle? = none,
+  substitute: Name? = none,
+}
 
 pub data Session {
   gym_id: Text,
@@ -36,6 +50,7 @@ pub data Session {
   long_break: LongBreak,
   slots: List<Slot>,
   started_at: Moment,
+  weather: Weather = :calm,
   rest_until: Moment,
   rest_seconds: Size = 0,
   lightest_failed: Map<Text, Kg> = Map(),  // by `key_of` the exercise's name
@@ -47,10 +62,10 @@ pub data Session {
 const extra_rest_after_failure = 60
 
 pub fn Session.new(program: Program, workout: Workout, gym_id: Str, now: Moment) -> Session {
-  slots = workout.blocks.map(block => Slot {
-    exercise: program.exercise(block.exercise),
-    sets: block.sets,
-    min_sets: block.min_sets,
+  slots = workout.blocks.map(block => {
+    exercise = program.exercise(block.exercise)
+    substitutes = exercise.substitutes.map(name => program.exercise(name))
+    Slot { exercise, substitutes, sets: block.sets, min_sets: block.min_sets }
   })
 
   Session {
@@ -63,6 +78,14 @@ pub fn Session.new(program: Program, workout: Workout, gym_id: Str, now: Moment)
   }
 }
 
+// What a lifter may say as a session starts, or at any point in it. What's left out stays as it
+// was.
+pub data Conditions is Json { weather: Weather? = none }
+
+pub fn Session.set_conditions(edit self, conditions: Conditions) {
+  if conditions.weather is some(weather) { @weather = weather }
+}
+
 // The rules of NOTES.md, as far as they're about which set comes next.
 pub spec fn Session.allows(
   self,
@@ -71,7 +94,13 @@ pub spec fn Session.allows(
   gym: Gym,
   now: Moment,
 ) -> Bool {
-  @allows_kg(set.exercise, set.kg(), last_sets, now) and is_equipped(set, gym)
+  @allows_kg(set.exercise, set.kg(), last_sets, now)
+    and @suits_weather(set.exercise)
+    and is_equipped(set, gym)
+}
+
+spec fn Session.suits_weather(self, exercise: Exercise) -> Bool {
+  @weather is :calm or exercise.safe_in_rough_weather
 }
 
 spec fn Session.allows_kg(
@@ -96,44 +125,74 @@ pub spec fn is_equipped(set: Prescription, gym: Gym) -> Bool {
 
 // An exercise that can be done now, with the most that its next set should weigh.
 data Choice { exercise: Exercise, limit_kg: Kg, target: Target }
+type Prospect = possible(Choice) | blocked(Obstacle)
+
+// How a slot can be done now. If its own exercise has an `obstacle`, the choice is a substitute.
+data Pick { choice: Choice?, obstacle: Obstacle? }
 
 // Works out the rest of the session again, and its next set.
 pub fn Session.replan(edit self, last_sets: LastSets, gym: Gym, now: Moment) {
   claim if @next is some(set) { @allows(set, last_sets, gym, now) }
   claim identical(self, Session { ..old self, plan: @plan, next: @next })
 
-  choices = @slots.map(slot => @choice_of(slot.exercise, last_sets, gym, now))
-  @plan = List.filled_by(@slots.size, at => planned(@slots[at], choices[at]))
+  picks = @slots.map(slot => @pick(slot, last_sets, gym, now))
+  @plan = List.filled_by(@slots.size, at => planned(@slots[at], picks[at]))
   @next = none
   at = @plan.find_where(line => line.sets_left > 0) else return
-  choice = choices[at] else panic("a slot with no exercise has no sets")
+  choice = picks[at].choice else panic("a slot with no exercise has no sets")
   @next = prescribe(at, choice, gym)
 }
 
-fn Session.choice_of(
+fn Session.pick(self, slot: Slot, last_sets: LastSets, gym: Gym, now: Moment) -> Pick {
+  claim if result.choice is some(choice) {
+    @allows_kg(choice.exercise, choice.limit_kg, last_sets, now) and @suits_weather(choice.exercise)
+  }
+
+  obstacle = match @prospect(slot.exercise, last_sets, gym, now) {
+    :possible(choice) => return Pick { choice, obstacle: none }
+    :blocked(why) => why
+  }
+
+  for substitute in slot.substitutes {
+    if @prospect(substitute, last_sets, gym, now) is :possible(choice) {
+      return Pick { choice, obstacle }
+    }
+  }
+
+  Pick { choice: none, obstacle }
+}
+
+fn Session.prospect(
   self,
   exercise: Exercise,
   last_sets: LastSets,
   gym: Gym,
   now: Moment,
-) -> Choice? {
-  claim if result is some(choice) { @allows_kg(choice.exercise, choice.limit_kg, last_sets, now) }
+) -> Prospect {
+  claim if result is :possible(choice) {
+    @allows_kg(choice.exercise, choice.limit_kg, last_sets, now) and @suits_weather(choice.exercise)
+  }
 
+  if @weather is :rough and not exercise.safe_in_rough_weather { return :blocked(:rough_weather) }
   key = key_of(exercise.name)
   var target = progression.target_after(last_sets.get(key), exercise, @long_break, now)
   if @lightest_failed.get(key) is some(failed) { target = target.capped_at(failed) }
-  kind = exercise.bar else return Choice { exercise, limit_kg: 0, target }
-  lightest = try gym.bars.filter(bar => is_of_kind(bar, kind)).min_by(bar => bar.kg)
-  if lightest.kg > target.ceiling_kg { return none }
-  Choice { exercise, limit_kg: max(target.aim_kg, lightest.kg), target }
+  kind = exercise.bar else return :possible(Choice { exercise, limit_kg: 0, target })
+  lightest = gym.bars.filter(bar => is_of_kind(bar, kind)).min_by(bar => bar.kg)
+    else return :blocked(:no_bar)
+  if lightest.kg > target.ceiling_kg { return :blocked(:bar_too_heavy) }
+  :possible(Choice { exercise, limit_kg: max(target.aim_kg, lightest.kg), target })
 }
 
-fn planned(slot: Slot, choice: Choice?) -> Planned {
-  sets_left = slot.sets - slot.done
-  if sets_left == 0 { return Planned { exercise: slot.exercise.name, sets_left } }
-  chosen = choice
-    else return Planned { exercise: slot.exercise.name, sets_left: 0, cut_for: :no_equipment }
-  Planned { exercise: chosen.exercise.name, sets_left }
+fn planned(slot: Slot, pick: Pick) -> Planned {
+  line = Planned { exercise: slot.exercise.name, sets_done: slot.done }
+  if slot.done == slot.sets { return line }
+  Planned {
+    ..line,
+    sets_left: if pick.choice is none { 0 } else { slot.sets - slot.done },
+    obstacle: pick.obstacle,
+    substitute: if pick.obstacle is none { none } else { pick.choice?.exercise.name },
+  }
 }
 
 fn prescribe(slot: Size, choice: Choice, gym: Gym) -> Prescription {

@@ -45,7 +45,7 @@ test "the empty bar is given if the target is lower, unless a rule forbids it" {
 test "an exercise whose bar isn't there is left out, and the plan says so" {
   var session = session_of([Exercise { ..squat(), bar: "trap bar" }, press()])
   session.replan(Map(), rig(), start)
-  expect session.plan[0] == Planned { exercise: "Squat", sets_left: 0, cut_for: :no_equipment }
+  expect session.plan[0] == Planned { exercise: "Squat", obstacle: :no_bar }
   expect session.next?.exercise.name == "Press"
 }
 
@@ -56,4 +56,22 @@ test "a failed set earns a longer rest, and caps the load for the rest of the se
   expect session.rest_seconds == 180
   session.replan(last_squat(70, :easy), rig(), start)
   expect session.next?.kg() == 60
+}
+
+test "an exercise is swapped for its first substitute that can be done" {
+  safe = Exercise { ..press(), safe_in_rough_weather: true }
+  var session = session_of([
+    Exercise { ..squat(), substitutes: ["Press", "Trap", "Floor press"] },
+    press(),
+    Exercise { ..safe, name: "Trap", bar: "trap bar" },
+    Exercise { ..safe, name: "Floor press" },
+  ])
+
+  session.replan(last_squat(15, :failed), rig(), start)
+  expect session.plan[0].obstacle == :bar_too_heavy and session.next?.exercise.name == "Press"
+
+  session.set_conditions(Conditions { weather: :rough })
+  session.replan(Map(), rig(), start)
+  expect session.plan[0].substitute == "Floor press" and session.next?.kg() == 30
+  expect session.plan[1] == Planned { exercise: "Press", obstacle: :rough_weather }
 }

@@ -4,7 +4,7 @@ import ./gym { Gym }
 import ./lifter { Lifter }
 import ./plate_changes { PlateChanges }
 import ./progression { Reason }
-import ./session { Planned, Prescription, Session }
+import ./session { Planned, Prescription, Session, Weather }
 import ./values { Kg, PositiveKg }
 
 type Status = lifting | gym_changed | finished
@@ -23,10 +23,13 @@ data NextSet {
   rest_until: Moment,
 }
 
+NextSet is Json { writes_null = true }
+
 pub data SessionReply {
   status: Status,
   gym: Text,
   workout: Text,
+  weather: Weather,
   next: NextSet?,
   plan: List<Planned>,
 }
@@ -45,7 +48,14 @@ pub fn of(lifter: Lifter, gym: Gym, now: Moment) -> SessionReply? {
     :finished
   }
 
-  SessionReply { status, gym: open.gym_id, workout: open.workout, next, plan: open.plan }
+  SessionReply {
+    status,
+    gym: open.gym_id,
+    workout: open.workout,
+    weather: open.weather,
+    next,
+    plan: open.plan,
+  }
 }
 
 fn describe(set: Prescription, number: Int, open: Session) -> NextSet {

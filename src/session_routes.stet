@@ -1,5 +1,6 @@
 // The routes by which a lifter goes through a session.
 import error
+import format { Flat }
 import json { Json }
 import server/http { Request, Response, SignedIn }
 import server/private_rows { Private }
@@ -10,7 +11,7 @@ import ./gym { Gym }
 import ./lifter { Lifter, Refusal }
 import ./program { Effort }
 import ./progression { RepsDone }
-import ./session { Session }
+import ./session { Conditions, Session }
 import ./session_reply { SessionReply }
 import ./state { database, State }
 import ./values { Name }
@@ -23,7 +24,7 @@ pub fn add_routes(edit router: http.Router<Text>) {
   router.write("DELETE /session", end)
 }
 
-data Start is Json { program: Text, workout: Name, gym: Text }
+data Start is Json { program: Text, workout: Name, gym: Text, conditions: Flat<Conditions> }
 
 fn start(caller: SignedIn<Text>, request: Request, wanted: Start) -> Response {
   database.write(request, caller, (state, tx) => {
@@ -31,10 +32,10 @@ fn start(caller: SignedIn<Text>, request: Request, wanted: Start) -> Response {
       error.check_field("program", state.programs.get(wanted.program), "wasn't found").content
     workout = error.check_field("workout", program.workout(wanted.workout), "isn't in that program")
     gym = error.check_field("gym", state.gyms.get(wanted.gym), "wasn't found").content
+    var new = Session(program, workout, wanted.gym, tx.now)
+    new.set_conditions(wanted.conditions.value)
     var lifter = access.writer_for(tx).lifter(state)
-    lifter.start(Session(program, workout, wanted.gym, tx.now), gym, tx.now) catch why {
-      fail refused(why)
-    }
+    lifter.start(new, gym, tx.now) catch why { fail refused(why) }
 
     save(edit state, tx, lifter)
     http.json_of(201, reply(lifter, gym, tx.now))
@@ -49,11 +50,11 @@ fn show(caller: SignedIn<Text>, request: Request) -> SessionReply {
   })
 }
 
-fn adjust(caller: SignedIn<Text>, request: Request) -> Response {
+fn adjust(caller: SignedIn<Text>, request: Request, conditions: Conditions) -> Response {
   database.write(request, caller, (state, tx) => {
     var lifter = access.writer_for(tx).lifter(state)
     gym = gym_of(state, lifter)
-    lifter.adjust(gym, tx.now) catch why { fail refused(why) }
+    lifter.adjust(conditions, gym, tx.now) catch why { fail refused(why) }
     save(edit state, tx, lifter)
     http.json_of(200, reply(lifter, gym, tx.now))
   })

@@ -57,8 +57,24 @@ test "a load isn't shown once the keeper has taken its plates away" with scenari
 
     expect rig.kim.delete("/gyms/{rig.gym}").status() == 204
     last = report(rig.ann, shown, 5, 8)
-    expect last.status() == 200 and last.text_at("plan.1.cut_for") == "no_equipment"
+    expect last.status() == 200 and last.text_at("plan.1.obstacle") == "no_bar"
     expect rig.ann.delete("/session").status() == 204
     expect rig.start().text_at("field") == "gym"
+  })
+}
+
+test "rough weather swaps an exercise until the sea is calm again" with scenarios {
+  with_server(() => {
+    rig = crew()
+    first = rig.start(`,"weather":"rough"`)
+    expect next_of(first) == "Wall sit 0.00" and first.json_at("next.bar") == "null"
+    expect first.text_at("plan.0.obstacle") == "rough_weather"
+    expect next_of(report(rig.ann, first, 1, 5)) == "Wall sit 0.00"
+    expect next_of(rig.ann.patch("/session", `{}`)) == "Wall sit 0.00"
+
+    calm = rig.ann.patch("/session", `{"weather":"calm"}`)
+    expect next_of(calm) == "Squat 60.00" and calm.int_at("plan.0.sets_left") == 2
+    expect next_of(rig.ann.patch("/session", `{"weather":"rough"}`)) == "Wall sit 0.00"
+    expect report(rig.ann, calm, 5, 8).status() == 409
   })
 }

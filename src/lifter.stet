@@ -64,7 +64,7 @@ pub fn Lifter.adjust(edit self, conditions: Conditions, gym: Gym, now: Moment) {
   claim identical(@last_sets, old @last_sets)
 
   var open = copy @current(now) else fail Refusal.no_session
-  open.set_conditions(conditions)
+  open.set_conditions(conditions, now)
   @go_on_with(open, gym, now)
 }
 

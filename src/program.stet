@@ -5,7 +5,8 @@ import ./values { Kg, Name, PositiveKg, are_distinct, key_of }
 pub type Reps = Int where 1 <= it <= 1_000
 pub type Effort = Int where 1 <= it <= 10  // At 10, the lifter had nothing left.
 pub type SetCount = Int where 1 <= it <= 20
-pub type Seconds = Int where 0 <= it <= 3_600
+pub type Seconds = Int where 1 <= it <= 3_600
+pub type RestSeconds = Int where 0 <= it <= 3_600
 pub type Percent = Int where 1 <= it <= 99
 pub type Days = Int where 1 <= it <= 3_650
 
@@ -21,7 +22,7 @@ pub data Exercise {
   max_jump_kg: Kg = 10,
   back_off_percent: Percent = 10,  // How much comes off after a failed set.
   set_seconds: Seconds = 60,
-  rest_seconds: Seconds = 120,
+  rest_seconds: RestSeconds = 120,
   safe_in_rough_weather: Bool = false,
   substitutes: Substitutes = [],  // Other exercises of the program, best first.
 } where (bar is none) == (start_kg == 0), "must have both a bar and a start_kg, or neither"

@@ -4,6 +4,7 @@ import ./gym { Gym }
 import ./loading { Loading, is_buildable, is_of_kind }
 import ./program { Exercise, LongBreak, Program, SetCount, Workout }
 import ./progression { LastSet, Outcome, Reason, Target, may_follow }
+import ./trimming { Want }
 import ./values { Kg, Name, key_of }
 
 // Each exercise's last set in any gym and any program, by `key_of` its name.
@@ -40,6 +41,7 @@ pub data Planned is Json {
   exercise: Name,
   sets_done: Size = 0,
   sets_left: Size = 0,
+  sets_trimmed: Size = 0,  // for lack of time
   obstacle: Obstacle? = none,
   substitute: Name? = none,
 }
@@ -51,6 +53,7 @@ pub data Session {
   slots: List<Slot>,
   started_at: Moment,
   weather: Weather = :calm,
+  deadline: Moment? = none,
   rest_until: Moment,
   rest_seconds: Size = 0,
   lightest_failed: Map<Text, Kg> = Map(),  // by `key_of` the exercise's name
@@ -78,11 +81,17 @@ pub fn Session.new(program: Program, workout: Workout, gym_id: Str, now: Moment)
   }
 }
 
+pub type Minutes = Int where 0 <= it <= 720
+
 // What a lifter may say as a session starts, or at any point in it. What's left out stays as it
 // was.
-pub data Conditions is Json { weather: Weather? = none }
+pub data Conditions is Json {
+  weather: Weather? = none,
+  minutes: Minutes?? = none,  // The time that they have from now. A null lifts the limit.
+}
 
-pub fn Session.set_conditions(edit self, conditions: Conditions) {
+pub fn Session.set_conditions(edit self, conditions: Conditions, now: Moment) {
+  if conditions.minutes is some(limit) { @deadline = limit.map(minutes => now + 1m * minutes) }
   if conditions.weather is some(weather) { @weather = weather }
 }
 
@@ -137,6 +146,10 @@ pub fn Session.replan(edit self, last_sets: LastSets, gym: Gym, now: Moment) {
 
   picks = @slots.map(slot => @pick(slot, last_sets, gym, now))
   @plan = List.filled_by(@slots.size, at => planned(@slots[at], picks[at]))
+  if @deadline is some(deadline) {
+    trim(edit @plan, @slots, picks, deadline - max(now, @rest_until))
+  }
+
   @next = none
   at = @plan.find_where(line => line.sets_left > 0) else return
   choice = picks[at].choice else panic("a slot with no exercise has no sets")
@@ -192,6 +205,30 @@ fn planned(slot: Slot, pick: Pick) -> Planned {
     sets_left: if pick.choice is none { 0 } else { slot.sets - slot.done },
     obstacle: pick.obstacle,
     substitute: if pick.obstacle is none { none } else { pick.choice?.exercise.name },
+  }
+}
+
+// Each set takes its own time and then its rest. The last needs no rest, and since it isn't known
+// yet which set that is, the shortest rest is given back.
+fn trim(edit plan: List<Planned>, slots: [Slot], picks: [Pick], time_left: Duration) {
+  var wants = List<Want>(), rests = List<Int>()
+  for at, slot in slots {
+    exercise = picks[at].choice?.exercise else slot.exercise
+    sets = plan[at].sets_left
+    wants.push(Want {
+      sets,
+      least: (slot.min_sets - slot.done).clamp(0, sets),
+      seconds_each: exercise.set_seconds + exercise.rest_seconds,
+      is_started: slot.done > 0,
+    })
+
+    if sets > 0 { rests.push(exercise.rest_seconds) }
+  }
+
+  shortest_rest = rests.min() else return
+  for at, grant in trimming.fit(wants, max(time_left, 0s).seconds() + shortest_rest) {
+    plan[at].sets_left = grant.sets
+    plan[at].sets_trimmed = grant.want.sets - grant.sets
   }
 }
 

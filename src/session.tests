@@ -70,8 +70,33 @@ test "an exercise is swapped for its first substitute that can be done" {
   session.replan(last_squat(15, :failed), rig(), start)
   expect session.plan[0].obstacle == :bar_too_heavy and session.next?.exercise.name == "Press"
 
-  session.set_conditions(Conditions { weather: :rough })
+  session.set_conditions(Conditions { weather: :rough }, start)
   session.replan(Map(), rig(), start)
   expect session.plan[0].substitute == "Floor press" and session.next?.kg() == 30
   expect session.plan[1] == Planned { exercise: "Press", obstacle: :rough_weather }
+}
+
+type Pace = Int where 1 <= it <= 400
+type Short = Minutes where it <= 45
+
+test "a lifter who keeps the coach's pace does the whole plan, and finishes in time" (
+  paces: [Pace; 4],
+  minutes: Short,
+) {
+  var session = session_of([
+    Exercise { ..squat(), set_seconds: paces[0], rest_seconds: paces[1] },
+    Exercise { ..press(), set_seconds: paces[2], rest_seconds: paces[3] },
+  ])
+
+  session.set_conditions(Conditions { minutes: some(some(minutes)) }, start)
+  session.replan(Map(), rig(), start)
+  promised = session.plan.sum(line => line.sets_left)
+  while copy session.next is some(set) {
+    done_at = session.rest_until + 1s * set.exercise.set_seconds
+    expect done_at <= start + 1m * minutes
+    session.complete(set, :held, done_at)
+    session.replan(Map(), rig(), done_at)
+  }
+
+  expect session.slots.sum(slot => slot.done) >= promised
 }

@@ -30,6 +30,7 @@ pub data SessionReply {
   gym: Text,
   workout: Text,
   weather: Weather,
+  deadline: Moment?,
   next: NextSet?,
   plan: List<Planned>,
 }
@@ -53,6 +54,7 @@ pub fn of(lifter: Lifter, gym: Gym, now: Moment) -> SessionReply? {
     gym: open.gym_id,
     workout: open.workout,
     weather: open.weather,
+    deadline: open.deadline,
     next,
     plan: open.plan,
   }

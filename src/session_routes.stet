@@ -33,7 +33,7 @@ fn start(caller: SignedIn<Text>, request: Request, wanted: Start) -> Response {
     workout = error.check_field("workout", program.workout(wanted.workout), "isn't in that program")
     gym = error.check_field("gym", state.gyms.get(wanted.gym), "wasn't found").content
     var new = Session(program, workout, wanted.gym, tx.now)
-    new.set_conditions(wanted.conditions.value)
+    new.set_conditions(wanted.conditions.value, tx.now)
     var lifter = access.writer_for(tx).lifter(state)
     lifter.start(new, gym, tx.now) catch why { fail refused(why) }
 

@@ -78,3 +78,19 @@ test "rough weather swaps an exercise until the sea is calm again" with scenario
     expect report(rig.ann, calm, 5, 8).status() == 409
   })
 }
+
+test "a short session is trimmed, and again when the time changes" with scenarios {
+  with_server(() => {
+    rig = crew()
+    first = rig.start(`,"minutes":11`)
+    expect first.int_at("plan.0.sets_left") == 3 and first.int_at("plan.1.sets_trimmed") == 1
+
+    wait(4m)  // The first set took three minutes too long.
+    late = report(rig.ann, first, 5, 8)
+    expect late.int_at("plan.0.sets_left") == 1 and late.int_at("plan.1.sets_left") == 1
+
+    expect rig.ann.patch("/session", `{"minutes":0}`).text_at("status") == "finished"
+    free = rig.ann.patch("/session", `{"minutes":null}`)
+    expect free.int_at("plan.0.sets_left") == 2 and free.int_at("plan.1.sets_left") == 2
+  })
+}

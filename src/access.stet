@@ -2,7 +2,7 @@
 // themselves.
 import error
 import server/http
-import server/private_rows { Reader }
+import server/private_rows { Private, Reader }
 import server/saved_state { Tx }
 import ./lifter { Lifter }
 import ./state { Authored, State }
@@ -34,5 +34,10 @@ pub fn writer_for(tx: Tx) -> Viewer {
 // A member who has never trained has no row yet.
 pub fn Viewer.lifter(self, state: State) -> Lifter {
   stored = state.lifters.get(@reader.owner) else return Lifter.new()
-  stored.read(@reader) else panic("a lifter's row is stored under its owner")
+  @own(stored)
+}
+
+// Opens a row that was found under the viewer's own id.
+pub fn Viewer.own<T: Copy>(self, stored: Private<T>) -> T {
+  stored.read(@reader) else panic("a private row is stored under its owner")
 }

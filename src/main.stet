@@ -14,6 +14,7 @@ import ./access
 import ./accounts
 import ./gym_routes
 import ./program_routes
+import ./progress_routes
 import ./session_routes
 import ./state { database }
 
@@ -26,6 +27,7 @@ fn add_routes(edit router: http.Router<Text>) {
   gym_routes.add_routes(edit router)
   program_routes.add_routes(edit router)
   session_routes.add_routes(edit router)
+  progress_routes.add_routes(edit router)
   router.health("/healthz", () => true)
 }
 

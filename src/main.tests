@@ -16,6 +16,7 @@ fn set_up_customer(name: Str) -> Customer {
     `{"program":"P","gym":"G","workout":"A"}`.replace("P", program_id).replace("G", gym_id),
   )
   expect scenes.report(member, first, 5, 6).status() == 200
+  expect member.get("/sets?exercise=squat").int_at("sets.size") == 1
   Customer { people: [member], leavers: [(spare, spare.new_request("POST", "/logout", ""))] }
 }
 

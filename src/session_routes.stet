@@ -10,11 +10,15 @@ import ./access
 import ./gym { Gym }
 import ./lifter { Lifter, Refusal }
 import ./program { Effort }
+import ./progress { LoggedSet }
 import ./progression { RepsDone }
 import ./session { Conditions, Session }
 import ./session_reply { SessionReply }
 import ./state { database, State }
-import ./values { Name }
+import ./values { Name, key_of }
+
+// A lifter's row has the last set of each exercise, and every report writes it all.
+const max_exercises = 1_000
 
 pub fn add_routes(edit router: http.Router<Text>) {
   router.write("POST /session", start)
@@ -66,9 +70,20 @@ fn take_report(caller: SignedIn<Text>, request: Request, done: Report) -> Respon
   database.write(request, caller, (state, tx) => {
     var lifter = access.writer_for(tx).lifter(state)
     gym = gym_of(state, lifter)
-    _ = lifter.report(done.number, done.reps, done.effort, gym, tx.now) catch why {
+    gym_id = copy lifter.session?.gym_id else fail refused(:no_session)
+    set = lifter.report(done.number, done.reps, done.effort, gym, tx.now) catch why {
       fail refused(why)
     }
+
+    log_set(edit state, edit tx, LoggedSet {
+      exercise: set.exercise.name,
+      gym: gym_id,
+      kg: set.kg(),
+      reps: done.reps,
+      effort: done.effort,
+      failed: progression.outcome_of(set.exercise, done.reps, done.effort) is :failed,
+      at: tx.now,
+    })
 
     save(edit state, tx, lifter)
     http.json_of(200, reply(lifter, gym, tx.now))
@@ -95,7 +110,16 @@ fn gym_of(state: State, lifter: Lifter) -> Gym {
 }
 
 fn save(edit state: State, tx: Tx, lifter: Lifter) {
+  if lifter.last_sets.size > max_exercises {
+    fail error.conflict("you have too many exercises", code: "too_many_exercises")
+  }
+
   state.lifters.put(tx.user_id, Private(tx.user_id, lifter))
+}
+
+fn log_set(edit state: State, edit tx: Tx, set: LoggedSet) {
+  id = tx.new_id()
+  state.sets.insert((tx.user_id, key_of(set.exercise), id), Private(tx.user_id, set))
 }
 
 fn reply(lifter: Lifter, gym: Gym, now: Moment) -> SessionReply {

@@ -16,6 +16,21 @@ fn add_rows(edit state: State, member: Str) {
   put_gym(edit state, member, member)
   put_program(edit state, member, member)
   state.lifters.put(member, Private(member, Lifter()))
+  put_set(edit state, member, 0, member)
+}
+
+fn put_set(edit state: State, member: Str, number: Int, owner: Str) {
+  set = LoggedSet {
+    exercise: "Squat",
+    gym: "rig",
+    kg: 60,
+    reps: 5,
+    effort: 8,
+    failed: false,
+    at: Moment.epoch(),
+  }
+
+  state.sets.put((member, "squat", "{number}"), Private(owner, set))
 }
 
 fn put_program(edit state: State, id: Str, author: Str) {
@@ -56,10 +71,28 @@ test "only a lifter can change their training" {
   expect not is_allowed("bo", state => state.lifters.put("bo", Private("ann", Lifter())))
 }
 
+test "only a lifter can change their log" {
+  expect is_allowed("ann", state => put_set(edit state, "ann", 1, "ann"))
+  expect not is_allowed("bo", state => put_set(edit state, "ann", 1, "bo"))
+  expect not is_allowed("bo", state => put_set(edit state, "bo", 1, "ann"))
+}
+
+test "a lifter logs at most 100,000 sets" {
+  set_time_limit(120s)
+  expect is_allowed("ann", state => for i in 1..100_000 { put_set(edit state, "ann", i, "ann") })
+  expect not is_allowed(
+    "ann",
+    state => for i in 1..100_001 { put_set(edit state, "ann", i, "ann") },
+  )
+}
+
 test "a removed member's rows are deleted, and nobody else's are" {
   var state = State {}, tx = saved_state.fake_tx("ann", Moment.epoch())
   for member in ["ann", "bo"] { add_rows(edit state, member) }
-  state.remove_member(edit tx, "ann")
+  for i in 1..1_500 { put_set(edit state, "ann", i, "ann") }
+  expect state.remove_member(edit tx, "ann")
+  expect not state.remove_member(edit tx, "ann")
+  expect state.sets.size() == 1 and state.sets.count_under("bo") == 1
   expect state.gyms.all().keys() == ["bo"] and state.programs.all().keys() == ["bo"]
   expect state.lifters.all().keys() == ["bo"]
 }

@@ -3,7 +3,8 @@
 ## Open questions
 SPEC.md is a brief, so these were decided without the owner.
 - **What if a rule asks for less than the lightest bar?** After a long break from an empty bar, no
-  lower load exists. The rules win: the lifter gets a substitute, or the exercise is left out.
+  lower load exists. The rules win: the lifter gets a substitute, or the exercise is left out. They
+  bring it back by logging a set of their own, which later loads then follow.
 - **How long does a failed set hold the load down?** For the next set of that exercise, whenever and
   wherever that is, and for the rest of the session. After that the load may climb again.
 - **What is the coach's "stated amount"?** A percentage of the last load lifted, after a number of

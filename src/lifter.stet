@@ -3,9 +3,9 @@
 import server/store
 import ./gym { Gym }
 import ./program { Effort }
-import ./progression { LastSet, RepsDone }
+import ./progression { LastSet, Outcome, RepsDone }
 import ./session { Conditions, LastSets, Prescription, Session }
-import ./values { key_of }
+import ./values { Kg, key_of }
 import ./loading
 
 // A session that's left open ends after a shift, so its loads can't be picked up after a break.
@@ -117,6 +117,28 @@ pub fn Lifter.report(
   open.complete(set, outcome, now)
   @go_on_with(open, gym, now)
   set
+}
+
+// Takes a set that the lifter chose for themselves. `gym` is their session's, if they have one.
+pub fn Lifter.add_own_set(edit self, exercise: Str, kg: Kg, failed: Bool, gym: Gym, now: Moment) {
+  claim @is_safe(gym, now)
+  claim @last_sets.get(key_of(exercise)) is some(last)
+    and last.kg == kg
+    and last.at == now
+    and (last.outcome is :failed) == failed
+  claim every key: Text {
+    key == key_of(exercise) or @last_sets.get(key) == (old @last_sets).get(key)
+  }
+
+  outcome: Outcome = if failed { :failed } else { :held }
+  @last_sets[key_of(exercise)] = LastSet { kg, goal_kg: kg, outcome, at: now }
+  var open = copy @current(now) else {
+    @session = none  // It may have expired, and then its next set is out of date.
+    return
+  }
+
+  if failed { open.note_failure(key_of(exercise), kg) }
+  @go_on_with(open, gym, now)
 }
 
 pub fn Lifter.end(edit self, now: Moment) {

@@ -17,6 +17,7 @@ fn set_up_customer(name: Str) -> Customer {
   )
   expect scenes.report(member, first, 5, 6).status() == 200
   expect member.get("/sets?exercise=squat").int_at("sets.size") == 1
+  expect member.post("/sets", scenes.own_set(gym_id, "Curl", 20, failed: false)).status() == 201
   Customer { people: [member], leavers: [(spare, spare.new_request("POST", "/logout", ""))] }
 }
 
@@ -27,6 +28,7 @@ test "each route keeps members apart" with scenarios {
     :shared_input("GET /programs/:id", "id"),
     :shared_input("POST /session", "gym"),
     :shared_input("POST /session", "program"),
+    :shared_input("POST /sets", "gym"),
   ])
 }
 

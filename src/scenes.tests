@@ -49,3 +49,15 @@ pub fn report(lifter: TestClient, shown: Reply, reps: Int, effort: Int) -> Reply
     json.object().put("number", shown.int_at("next.number")).put("reps", reps).put("effort", effort)
   lifter.post("/session/sets", body.finish())
 }
+
+// The body for POST /sets.
+pub fn own_set(gym: Str, exercise: Str, kg: Int, failed: Bool) -> Text {
+  json.object()
+    .put("exercise", exercise)
+    .put("gym", gym)
+    .put("kg", kg)
+    .put("reps", 5)
+    .put("effort", 8)
+    .put("failed", failed)
+    .finish()
+}

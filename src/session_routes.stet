@@ -1,8 +1,8 @@
-// The routes by which a lifter goes through a session.
+// The routes by which a lifter goes through a session, and reports sets.
 import error
 import format { Flat }
 import json { Json }
-import server/http { Request, Response, SignedIn }
+import server/http { Created, Reply, Request, Response, SignedIn }
 import server/private_rows { Private }
 import server/saved_state { Tx }
 import server/verbs { Verbs }
@@ -15,7 +15,7 @@ import ./progression { RepsDone }
 import ./session { Conditions, Session }
 import ./session_reply { SessionReply }
 import ./state { database, State }
-import ./values { Name, key_of }
+import ./values { Kg, Name, key_of }
 
 // A lifter's row has the last set of each exercise, and every report writes it all.
 const max_exercises = 1_000
@@ -26,6 +26,7 @@ pub fn add_routes(edit router: http.Router<Text>) {
   router.write("PATCH /session", adjust)
   router.write("POST /session/sets", take_report)
   router.write("DELETE /session", end)
+  router.write("POST /sets", take_own_set)
 }
 
 data Start is Json { program: Text, workout: Name, gym: Text, conditions: Flat<Conditions> }
@@ -96,6 +97,28 @@ fn end(caller: SignedIn<Text>, request: Request) -> Response {
     lifter.end(tx.now) catch why { fail refused(why) }
     save(edit state, tx, lifter)
     http.empty(204)
+  })
+}
+
+data OwnSet is Json {
+  exercise: Name,
+  gym: Text,
+  kg: Kg,
+  reps: RepsDone,
+  effort: Effort,
+  failed: Bool,
+} where failed or reps > 0, "can't have no reps unless it failed"
+
+fn take_own_set(caller: SignedIn<Text>, request: Request, own: OwnSet) -> Response {
+  database.write(request, caller, (state, tx) => {
+    OwnSet { exercise, gym, kg, reps, effort, failed } = own
+    _ = error.check_field("gym", state.gyms.get(gym), "wasn't found")
+    var lifter = access.writer_for(tx).lifter(state)
+    lifter.add_own_set(exercise, kg, failed, gym_of(state, lifter), tx.now)
+    set = LoggedSet { exercise, gym, kg, reps, effort, failed, at: tx.now }
+    log_set(edit state, edit tx, set)
+    save(edit state, tx, lifter)
+    Created(set).respond()
   })
 }
 

@@ -1,7 +1,7 @@
-import server/scenarios { Reply, day, wait }
-import ./scenes { crew, hitch, report, rig_gym, with_server }
+import server/scenarios { day, wait }
+import ./scenes { crew, hitch, own_set, report, rig_gym, with_server }
 
-fn next_of(reply: Reply) -> Text {
+fn next_of(reply: scenarios.Reply) -> Text {
   "{reply.text_at("next.exercise")} {reply.json_at("next.kg")}"
 }
 
@@ -93,4 +93,38 @@ test "a short session is trimmed, and again when the time changes" with scenario
     free = rig.ann.patch("/session", `{"minutes":null}`)
     expect free.int_at("plan.0.sets_left") == 2 and free.int_at("plan.1.sets_left") == 2
   })
+}
+
+test "a set of the lifter's own brings back an exercise that a break put below the bar"
+    with scenarios {
+  with_server(() => {
+    rig = crew()
+    empty_bar = own_set(rig.gym, "squat", 20, failed: false)
+    expect rig.ann.post("/sets", empty_bar).status() == 201
+    wait(day * 14)
+    expect rig.start().text_at("plan.0.obstacle") == "bar_too_heavy"
+    expect rig.ann.post("/sets", empty_bar).status() == 201
+    expect next_of(rig.ann.get("/session")) == "Squat 20.00"
+    expect rig.ann.get("/progress").int_at("exercises.0.sets") == 2
+  })
+}
+
+test "a failed set of the lifter's own caps their session" with scenarios {
+  with_server(() => {
+    rig = crew()
+    _ = rig.start()
+    _ = rig.ann.post("/sets", own_set(rig.gym, "Squat", 50, failed: true))
+    expect next_of(rig.ann.get("/session")) == "Squat 40.00"
+    _ = rig.ann.post("/sets", own_set(rig.gym, "Squat", 70, failed: false))
+    expect next_of(rig.ann.get("/session")) == "Squat 50.00"
+  })
+}
+
+test "a lifter has at most 1,000 exercises" {
+  var state = State {}, ann = Lifter()
+  (tx, nowhere) = (saved_state.fake_tx("ann", Moment.epoch()), gym_of(state, ann))
+  for i in 0..1_000 { ann.add_own_set("{i}", 20, false, nowhere, Moment.epoch()) }
+  save(edit state, tx, ann)
+  ann.add_own_set("one more", 20, false, nowhere, Moment.epoch())
+  expect save(edit state, tx, ann) fails error.Error { status: 409, .. }
 }

@@ -58,3 +58,59 @@ test "a session that's left open ends after twelve hours" {
   expect ann.adjust(Conditions {}, rig(), monday + 12h) fails :no_session
   ann.start_squats(rig(), monday + 12h)
 }
+
+type Place = at_sea | at_home
+type Days = Int where 0 <= it <= 20
+type Count = RepsDone where 3 <= it <= 7
+type Step = arrive(Place, Days) | lift(Count, Effort) | switch_weather(session.Weather) | leave
+
+// What an onlooker would write down, with nothing taken from the Lifter but its prescriptions.
+data Seen { exercise: Text, kg: Kg, failed: Bool, at: Moment, visit: Int }
+
+fn expect_fair(set: Prescription, seen: [Seen], visit: Int, now: Moment) {
+  earlier = seen.filter(each => each.exercise == set.exercise.name)
+  last = earlier.last() else return
+  expect set.kg() <= last.kg + 10
+  if last.failed { expect set.kg() <= last.kg }
+  if now - last.at >= 24h * 14 { expect set.kg() * 10 <= last.kg * 8 }
+  for each in earlier {
+    if each.failed and each.visit == visit { expect set.kg() <= each.kg }
+  }
+}
+
+test "no history of hitches and sets leads to a load that breaks a rule" (steps: List<Step>) {
+  press = program.Exercise { ..squat(), name: "Press", start_kg: 25, safe_in_rough_weather: true }
+  plan = program_of([program.Exercise { ..squat(), substitutes: ["Press"] }, press])
+  var ann = Lifter {}, gym = rig(), now = monday, seen = List<Seen>(), visit = 0, is_rough = false
+  for step in steps {
+    match step {
+      :arrive(place, days) => {
+        now += 24h * days
+        if ann.current(now) is not none { ann.end(now) }
+        gym = if place is :at_sea { rig() } else { home() }
+        visit += 1
+        is_rough = false
+        ann.start(Session(plan, plan.workouts[0], "gym", now), gym, now)
+      }
+      :lift(reps, effort) => if ann.next_set(gym, now) is some(set) {
+        _ = ann.report(ann.set_number, reps, effort, gym, now)
+        seen.push(Seen {
+          exercise: set.exercise.name,
+          kg: set.kg(),
+          failed: reps < 5,
+          at: now,
+          visit,
+        })
+      }
+      :switch_weather(weather) => if ann.current(now) is not none {
+        is_rough = weather is :rough
+        ann.adjust(Conditions { weather }, gym, now)
+      }
+      :leave => if ann.current(now) is not none { ann.end(now) }
+    }
+
+    set = ann.next_set(gym, now) else continue
+    expect_fair(set, seen, visit, now)
+    expect set.exercise.name == "Press" or not is_rough
+  }
+}

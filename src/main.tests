@@ -1,8 +1,10 @@
 // Tests that cover every route, on a simulated network, disk and clock.
+import tasks
 import server/access_test { Customer }
 import server/request_search
-import server/scenarios { day, wait }
-import ./scenes { hitch, log_in, rig_gym, sign_up, with_server }
+import server/scenarios { day, power_loss, start, wait }
+import server/two_worlds
+import ./scenes { crew, hitch, log_in, rig_gym, sign_up, with_server }
 
 fn set_up_customer(name: Str) -> Customer {
   (member, spare) = (sign_up(name), log_in(name))
@@ -43,5 +45,83 @@ test "an old login needs the password to delete the account" with scenarios {
     wait(day)
     expect ann.delete("/me").status() == 403
     expect ann.call("DELETE", "/me", `{"password":"ann password"}`).status() == 204
+  })
+}
+
+test "nobody else can tell that Ann has trained, not even her coach or her keeper" with scenarios {
+  set_time_limit(5m)
+  two_worlds.run(with_server, worlds => {
+    rig = crew()
+    _ = worlds.secretly(
+      owner: rig.ann,
+      outsiders: [rig.cal, rig.kim, scenarios.anonymous()],
+      () => scenes.report(rig.ann, rig.start(), 3, 10),
+    )
+    worlds.also_get(["/sets?exercise=squat"])
+  })
+}
+
+test "when a phone and a watch report the same set at once, it counts once" with scenarios {
+  with_server(() => {
+    rig = crew()
+    shown = rig.start()
+    statuses = simulate(
+      only: [],
+      () => tasks.map_index(2, _ => scenes.report(rig.ann, shown, 5, 8).status()),
+    )
+    expect statuses.sorted() == [200, 409]
+    expect rig.ann.get("/sets?exercise=squat").int_at("sets.size") == 1
+  })
+}
+
+test "when the keeper removes plates during a report, the old load isn't shown afterward"
+    with scenarios {
+  with_server(() => {
+    rig = crew()
+    shown = rig.start()
+    fewer = rig_gym.replace(`"count":4`, `"count":0`)
+    statuses = simulate(only: [], () => tasks.map_index(2, i => {
+      reply = if i == 0 {
+        scenes.report(rig.ann, shown, 5, 8)
+      } else {
+        rig.kim.put("/gyms/{rig.gym}", fewer)
+      }
+
+      reply.status()
+    }))
+
+    expect statuses == [200, 200]
+    after = rig.ann.get("/session")
+    expect after.text_at("status") == "gym_changed" or after.json_at("next.kg") == "50.00"
+  })
+}
+
+// This runs many times, each with a crash, a power loss or a disk fault at a different point.
+test "whatever fails, a failed set that's sent again is recorded once, and lowers the next"
+    with scenarios {
+  set_time_limit(5m)
+  with_server(() => {
+    rig = crew()
+    shown = rig.start()
+    first = simulate(() => scenes.report(rig.ann, shown, 3, 10))
+    was_saved = rig.ann.get("/sets?exercise=squat").int_at("sets.size") == 1
+    if first.end is :status(200) { expect was_saved }
+    expect scenes.report(rig.ann, shown, 3, 10).status() == if was_saved { 409 } else { 200 }
+
+    power_loss()
+    start([])
+    expect rig.ann.get("/sets?exercise=squat").int_at("sets.size") == 1
+    expect rig.ann.get("/session").json_at("next.kg") == "50.00"
+  })
+}
+
+test "a keeper who leaves takes their gym along, and lifters keep their progress" with scenarios {
+  with_server(() => {
+    rig = crew()
+    _ = scenes.report(rig.ann, rig.start(), 5, 8)
+    expect rig.kim.delete("/me").status() == 204
+    expect scenarios.becomes_true(10m, () => rig.ann.get("/gyms/{rig.gym}").status() == 404)
+    expect rig.ann.get("/session").text_at("status") == "gym_changed"
+    expect rig.ann.get("/progress").int_at("exercises.0.sets") == 1
   })
 }

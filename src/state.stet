@@ -54,7 +54,8 @@ pub State is saved_state.Stored {
 
     only_own_gyms = gyms.all_old_rows(before.gyms, row => row.author == user)
       and gyms.all_new_values(before.gyms, row => row.author, author => author == user)
-    tx.guard_rule("only its keeper can change a gym", only_own_gyms)
+    kept_only_own_gyms = tx.keeps_rule("only its keeper can change a gym", only_own_gyms)
+    proved require kept_only_own_gyms
 
     tx.guard_rule(
       "a member keeps at most 100 gyms",
@@ -64,7 +65,8 @@ pub State is saved_state.Stored {
 
     only_own_programs = programs.all_old_rows(before.programs, row => row.author == user)
       and programs.all_new_values(before.programs, row => row.author, author => author == user)
-    tx.guard_rule("only its coach can change a program", only_own_programs)
+    kept_only_own_programs = tx.keeps_rule("only its coach can change a program", only_own_programs)
+    proved require kept_only_own_programs
 
     tx.guard_rule(
       "a member has at most 100 programs",
@@ -74,11 +76,14 @@ pub State is saved_state.Stored {
 
     only_own_training = lifters.all_changes(before.lifters, (member, _, _) => member == user)
       and lifters.all_new_values(before.lifters, row => row.owner, owner => owner == user)
-    tx.guard_rule("only a lifter can change their training", only_own_training)
+    kept_only_own_training =
+      tx.keeps_rule("only a lifter can change their training", only_own_training)
+    proved require kept_only_own_training
 
     only_own_sets = sets.all_changes(before.sets, ((member, _, _), _, _) => member == user)
       and sets.all_new_values(before.sets, row => row.owner, owner => owner == user)
-    tx.guard_rule("only a lifter can change their log", only_own_sets)
+    kept_only_own_sets = tx.keeps_rule("only a lifter can change their log", only_own_sets)
+    proved require kept_only_own_sets
 
     tx.guard_rule(
       "a lifter logs at most 100,000 sets",

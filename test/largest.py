@@ -1,0 +1,70 @@
+#!/usr/bin/env python3
+"""Takes the built server through the longest workout, in the largest gym, and kills it halfway."""
+import time
+from collections import Counter
+
+from client import Server
+
+# Weights with no common step, and a load near the limit, are the most work to search.
+GYM = {
+    "name": "Largest",
+    "bars": [{"name": f"Bar {i}", "kind": "barbell", "kg": 5 + i} for i in range(20)],
+    "plates": [{"kg": (1 + 37 * i) / 100, "count": 100} for i in range(30)],
+}
+PROGRAM = {
+    "name": "Largest",
+    "long_break": {"days": 14, "lower_by_percent": 10},
+    "exercises": [
+        {
+            "name": f"Lift {i}",
+            "bar": "barbell",
+            "start_kg": 990,
+            "reps": 5,
+            "safe_in_rough_weather": i == 99,
+            "substitutes": [f"Lift {j}" for j in range(95, 100)],
+        }
+        for i in range(100)
+    ],
+    "workouts": [
+        {"name": f"Day {day}", "blocks": [{"exercise": f"Lift {i}", "sets": 20} for i in range(20)]}
+        for day in range(50)
+    ],
+}
+
+
+def hundredths(kg):
+    return round(kg * 100)
+
+
+def check_load(given):
+    bar = next(bar for bar in GYM["bars"] if bar["name"] == given["bar"])
+    side = [hundredths(kg) for kg in given["per_side"]]
+    assert hundredths(given["kg"]) == hundredths(bar["kg"]) + 2 * sum(side)
+    stock = {hundredths(plates["kg"]): plates["count"] for plates in GYM["plates"]}
+    assert all(2 * count <= stock[kg] for kg, count in Counter(side).items())
+
+
+with Server() as server:
+    server.sign_up("ann")
+    gym = server.call("POST", "/gyms", GYM, 201)["id"]
+    program = server.call("POST", "/programs", PROGRAM, 201)["id"]
+    wanted = {"program": program, "workout": "Day 49", "gym": gym, "weather": "rough"}
+    session = server.call("POST", "/session", wanted, 201)
+
+    began = time.monotonic()
+    for done in range(400):
+        if done == 200:
+            server.kill()
+            server.start()
+            assert server.call("GET", "/session") == session
+        check_load(session["next"])
+        report = {"number": session["next"]["number"], "reps": 5, "effort": 6}
+        session = server.call("POST", "/session/sets", report)
+
+    print(f"{(time.monotonic() - began) / 400 * 1000:.1f} ms a set")
+    assert session["status"] == "finished"
+    [lift] = server.call("GET", "/progress")["exercises"]
+    assert (lift["exercise"], lift["sets"], lift["best"]["kg"]) == ("Lift 99", 400, 1000)
+
+    server.process.terminate()
+    assert server.process.wait(30) == 0

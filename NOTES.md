@@ -23,3 +23,34 @@ SPEC.md is a brief, so these were decided without the owner.
 5. In rough weather, I'm only given exercises that my coach marked as safe for it.
 6. A set that I report is recorded once, and isn't lost.
 7. Nobody else sees or changes my training, or changes my gyms and programs.
+
+## Other rules
+- An exercise is known by its name, ignoring case, in every gym and program. It has one history, so
+  heavy triples and light sets of twelve need different names.
+- A completed set at or above the coach's effort keeps the load. Extra repetitions earn nothing.
+- Loads are rounded down to the plates. Steps that the plates can't make add up until they can, or
+  until the lifter reaches a gym that can, but never to more than one jump above an easy set.
+- Easy sets in a gym that's too light don't lose what was earned. The lifter climbs back in jumps.
+- If the target is below the lightest bar, that bar is given, unless it's above the starting load of
+  a new exercise or would break rule 2, 3 or 4.
+- A long break starts at exactly the coach's number of days, and lowers the load once, however long
+  it was. After a failed set too, the larger of the two reductions applies.
+- Of two bars that make the same load, the first listed is used. Heavy plates go on first. A load is
+  on one bar, so pairs of dumbbells, and the length of a sleeve, aren't modeled.
+- Plate changes start from the last prescribed set that was reported. If the bar changes, they name
+  the `previous_bar` and strip it. A session starts with empty bars.
+- A failed set adds a minute to the rest. The rest is advice, and an early report is taken.
+- When time is short, each block in order gets its `min_sets`, if they fit, before any gets more. A
+  block that has been started keeps what fits. This is worked out again after each set.
+- A substitute has its own history and repetitions, and its sets count toward the block that it
+  stands in for. Its own substitutes aren't tried.
+- A lifter has one session at a time, and it ends 12 hours after it starts. It keeps the program as
+  it was at the start, and follows the gym as it changes. A deleted gym has no equipment.
+- Each new prescription has a new number, and a report with another number gets 409. A set whose
+  plates were taken away can still be reported, until the session is planned again.
+- A set of the lifter's own counts as done now. It becomes the last set even if it was a warm-up,
+  earns no step, and doesn't count toward a block. A logged set can't be edited.
+- A member who leaves takes their gyms, programs and training with them. Others keep their own logs.
+- A load is at most 1,000 kg. A gym has up to 20 bars and 30 weights of plate, 100 of each. A program
+  has up to 100 exercises with 5 substitutes each, and 50 workouts of 20 blocks of 20 sets, in a
+  request of 64 KiB. A member has up to 100 gyms, 100 programs, 1,000 exercises and 100,000 sets.

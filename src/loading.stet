@@ -1,4 +1,6 @@
 // Finds the loads that a gym's bars and plates can make.
+part proofs/loading
+
 import ./gym { Bar, Gym, Plates }
 import ./values { Kg, PositiveKg, key_of }
 
@@ -19,6 +21,15 @@ spec fn has_pairs_for(rack: [Plates], side: [PositiveKg]) -> Bool {
 
 spec fn stock_of(rack: [Plates], kg: PositiveKg) -> Int {
   rack.sum(plates => if plates.kg == kg { plates.count } else { 0 })
+}
+
+// No load on that kind of bar, and up to `limit`, can be built heavier than `kg`.
+pub spec fn is_closest(kg: Kg, gym: Gym, kind: Str, limit: Kg) -> Bool {
+  every other: Loading {
+    if is_buildable(other, gym) and is_of_kind(other.bar, kind) and other.kg <= limit {
+      other.kg <= kg
+    }
+  }
 }
 
 // A keeper may have changed the gym since this load was worked out.
@@ -42,16 +53,31 @@ pub fn heaviest(gym: Gym, kind: Str, limit: Kg) -> Loading? {
     is_buildable(loading, gym) and is_of_kind(loading.bar, kind) and loading.kg <= limit
   }
 
+  claim if result is some(loading) { is_closest(loading.kg, gym, kind, limit) }
   claim (result is none) == every bar in gym.bars { not is_of_kind(bar, kind) or bar.kg > limit }
 
   rack = gym.plates.sorted_by(plates => plates.kg.units)
   kinds_needed = kinds_needed_for_each_weight(rack, limit.units / 2)
   var best: Loading? = none
-  for bar in gym.bars {
+  for at, bar in gym.bars {
+    invariant every i in 0..at {
+      if is_of_kind(gym.bars[i], kind) and gym.bars[i].kg <= limit {
+        best is some(found) and leaves_no_room(found.kg, gym.bars[i], rack, limit)
+      }
+    }
+
     if not is_of_kind(bar, kind) or bar.kg > limit { continue }
     loading = load_bar(bar, rack, kinds_needed, limit)
     if best is some(earlier) and earlier.kg >= loading.kg { continue }
     best = loading
+  }
+
+  prove every other: Loading {
+    if is_buildable(other, gym) {
+      can_make(rack, rack.size, other.per_side.sum(kg => kg.units))
+    }
+  } by {
+    sorted_rack_makes(gym.plates, rack, other.per_side)
   }
 
   best
@@ -61,11 +87,34 @@ pub fn heaviest(gym: Gym, kind: Str, limit: Kg) -> Loading? {
 // this works out every weight that one side can have, in hundredths of a kilogram. For each, it
 // gives how many of the rack's first entries it takes to make it, or none if it can't be made.
 fn kinds_needed_for_each_weight(rack: [Plates], most: Size) -> List<Int?> {
+  claim result.size == most + 1 and lists_weights(result, rack, rack.size)
+
   var kinds_needed = List<Int?>.filled(most + 1, none)
   kinds_needed[0] = 0
   for index, plates in rack {
+    invariant kinds_needed.size == most + 1 and lists_weights(kinds_needed, rack, index)
+
+    spec earlier = kinds_needed
     var pairs_used = List.filled(most + 1, 0)
-    for weight in plates.kg.units..=most {
+    for weight in plates.kg.units..most + 1 {
+      invariant kinds_needed.size == most + 1 and pairs_used.size == most + 1
+      invariant every w in 0..=most {
+        if w >= weight or earlier[w] is not none {
+          kinds_needed[w] == earlier[w] and pairs_used[w] == 0
+        } else {
+          kinds_needed[w] is none or kinds_needed[w] == index + 1
+        }
+      }
+
+      invariant every w in 0..min(weight, most + 1) {
+        every pairs in 0..=plates.count / 2 {
+          can_make_with(rack, index, pairs, w)
+            == (kinds_needed[w] is not none and pairs_used[w] <= pairs)
+        }
+      }
+
+      invariant every w in 0..=most { 0 <= pairs_used[w] <= plates.count / 2 }
+
       rest = weight - plates.kg.units
       if kinds_needed[weight] is none
           and kinds_needed[rest] is not none
@@ -83,6 +132,8 @@ fn kinds_needed_for_each_weight(rack: [Plates], most: Size) -> List<Int?> {
 // lighter ones can make up the rest.
 fn load_bar(bar: Bar, rack: [Plates], kinds_needed: [Int?], limit: Kg) -> Loading {
   require bar.kg <= limit
+  proved require lists_weights(kinds_needed, rack, rack.size)
+  claim leaves_no_room(result.kg, bar, rack, limit)
   claim result.bar == bar and result.kg <= limit and has_pairs_for(rack, result.per_side)
   claim result.kg.units == bar.kg.units + 2 * result.per_side.sum(kg => kg.units)
 
@@ -92,13 +143,18 @@ fn load_bar(bar: Bar, rack: [Plates], kinds_needed: [Int?], limit: Kg) -> Loadin
   var per_side = List<PositiveKg>(), left = side
   for index, plates in reverse rack {
     invariant 0 <= left <= side and per_side.sum(kg => kg.units) == side - left
+    invariant can_make(rack, index, left)
     invariant every kg: PositiveKg {
       2 * per_side.count(plate => plate == kg) <= stock_of(rack[index..], kg)
     }
 
     var pairs = min(plates.count / 2, left / plates.kg.units)
+    proof only_what_fits(rack, index, plates.count / 2, pairs, left)
     while pairs > 0
         and not (kinds_needed[left - pairs * plates.kg.units] is some(kinds) and kinds <= index) {
+      invariant pairs >= 0 and can_make_with(rack, index, pairs, left)
+
+      proof one_pair_fewer(rack, index, pairs, left)
       pairs -= 1
     }
 

@@ -23,10 +23,11 @@ spec fn stock_of(rack: [Plates], kg: PositiveKg) -> Int {
   rack.sum(plates => if plates.kg == kg { plates.count } else { 0 })
 }
 
-// No load on that kind of bar, and up to `limit`, can be built heavier than `kg`.
-pub spec fn is_closest(kg: Kg, gym: Gym, kind: Str, limit: Kg) -> Bool {
+// No load on that kind of bar can be built that's over `kg` and within `limit`, which is in
+// hundredths of a kilogram.
+pub spec fn is_closest(kg: Kg, gym: Gym, kind: Str, limit: Int) -> Bool {
   every other: Loading {
-    if is_buildable(other, gym) and is_of_kind(other.bar, kind) and other.kg <= limit {
+    if is_buildable(other, gym) and is_of_kind(other.bar, kind) and other.kg.units <= limit {
       other.kg <= kg
     }
   }
@@ -53,7 +54,7 @@ pub fn heaviest(gym: Gym, kind: Str, limit: Kg) -> Loading? {
     is_buildable(loading, gym) and is_of_kind(loading.bar, kind) and loading.kg <= limit
   }
 
-  claim if result is some(loading) { is_closest(loading.kg, gym, kind, limit) }
+  claim if result is some(loading) { is_closest(loading.kg, gym, kind, limit.units) }
   claim (result is none) == every bar in gym.bars { not is_of_kind(bar, kind) or bar.kg > limit }
 
   rack = gym.plates.sorted_by(plates => plates.kg.units)

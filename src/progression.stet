@@ -19,6 +19,7 @@ pub data Target { goal_kg: Kg, aim_kg: Kg, ceiling_kg: Kg, reason: Reason }
 
 pub fn outcome_of(exercise: Exercise, reps: RepsDone, effort: Effort) -> Outcome {
   claim (result is :failed) == (reps < exercise.reps)
+  claim (result is :easy) == (reps >= exercise.reps and effort < exercise.effort)
 
   if reps < exercise.reps { :failed } else if effort < exercise.effort { :easy } else { :held }
 }
@@ -40,8 +41,40 @@ pub spec fn may_follow(
   }
 }
 
+// The load that the coach's numbers call for, in hundredths of a kilogram. The case for a long
+// break is rule 3.
+pub spec fn called_for(last: LastSet?, exercise: Exercise, rule: LongBreak, now: Moment) -> Int {
+  set = last else return exercise.start_kg.units
+  if now - set.at >= 24h * rule.days {
+    after_break = (100 - rule.lower_by_percent) * set.kg.units / 100
+    after_failure = (100 - exercise.back_off_percent) * set.kg.units / 100
+    return if set.outcome is :failed { min(after_break, after_failure) } else { after_break }
+  }
+
+  match set.outcome {
+    :failed => (100 - exercise.back_off_percent) * set.kg.units / 100
+    :held => set.kg.units
+    :easy => min(
+      max(set.goal_kg, set.kg).units + exercise.step_kg.units,
+      min(set.kg.units + exercise.max_jump_kg.units, 100_000),
+    )
+  }
+}
+
 pub fn target_after(last: LastSet?, exercise: Exercise, rule: LongBreak, now: Moment) -> Target {
   claim may_follow(result.ceiling_kg, last, exercise, rule, now)
+  claim every kg: Kg {
+    if may_follow(kg, last, exercise, rule, now) { kg <= result.ceiling_kg }
+  }
+
+  claim result.aim_kg.units == called_for(last, exercise, rule, now)
+
+  // Only an easy set carries a goal over, so what was earned before a break or a failure is gone.
+  claim if last is some(set) and set.outcome is :easy and now - set.at < 24h * rule.days {
+    result.goal_kg == max(result.aim_kg, max(set.goal_kg, set.kg))
+  } else {
+    result.goal_kg == result.aim_kg
+  }
 
   // A break takes off no more than the coach said, and a set that was completed costs nothing.
   claim if last is some(set) and set.outcome is not :failed {

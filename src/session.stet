@@ -1,9 +1,9 @@
 // One visit to a gym: what's left of the workout, and which set comes next.
 import json { Json }
 import ./gym { Gym }
-import ./loading { Loading, is_buildable, is_of_kind }
+import ./loading { Loading, is_buildable, is_closest, is_of_kind }
 import ./program { Exercise, LongBreak, Program, SetCount, Workout }
-import ./progression { LastSet, Outcome, Reason, Target, may_follow }
+import ./progression { LastSet, Outcome, Reason, Target, called_for, may_follow }
 import ./trimming { Want }
 import ./values { Kg, Name, key_of }
 
@@ -106,6 +106,22 @@ pub spec fn Session.allows(
   @allows_kg(set.exercise, set.kg(), last_sets, now)
     and @suits_weather(set.exercise)
     and is_equipped(set, gym)
+    and is_rounded_from(@aim(set.exercise, last_sets, now), set, gym)
+}
+
+// What the coach's numbers call for, but no more than was failed earlier in this session.
+spec fn Session.aim(self, exercise: Exercise, last_sets: LastSets, now: Moment) -> Int {
+  key = key_of(exercise.name)
+  usual = called_for(last_sets.get(key), exercise, @long_break, now)
+  if @lightest_failed.get(key) is some(failed) { min(usual, failed.units) } else { usual }
+}
+
+// The load is the heaviest that can be built up to `aim`, or the lightest bar if that's over it.
+pub spec fn is_rounded_from(aim: Int, set: Prescription, gym: Gym) -> Bool {
+  kind = set.exercise.bar else return true
+  is_closest(set.kg(), gym, kind, aim)
+    and (set.kg().units <= aim
+      or every bar in gym.bars { not is_of_kind(bar, kind) or bar.kg >= set.kg() })
 }
 
 spec fn Session.suits_weather(self, exercise: Exercise) -> Bool {
@@ -136,6 +152,26 @@ pub spec fn is_equipped(set: Prescription, gym: Gym) -> Bool {
 data Choice { exercise: Exercise, limit_kg: Kg, target: Target }
 type Prospect = possible(Choice) | blocked(Obstacle)
 
+spec fn Session.is_right_choice(
+  self,
+  choice: Choice,
+  last_sets: LastSets,
+  gym: Gym,
+  now: Moment,
+) -> Bool {
+  @allows_kg(choice.exercise, choice.limit_kg, last_sets, now)
+    and @suits_weather(choice.exercise)
+    and choice.target.aim_kg.units == @aim(choice.exercise, last_sets, now)
+    and has_right_limit(choice, gym)
+}
+
+spec fn has_right_limit(choice: Choice, gym: Gym) -> Bool {
+  kind = choice.exercise.bar else return true
+  choice.limit_kg == choice.target.aim_kg
+    or (choice.limit_kg > choice.target.aim_kg
+      and every bar in gym.bars { not is_of_kind(bar, kind) or bar.kg >= choice.limit_kg })
+}
+
 // How a slot can be done now. If its own exercise has an `obstacle`, the choice is a substitute.
 data Pick { choice: Choice?, obstacle: Obstacle? }
 
@@ -157,9 +193,7 @@ pub fn Session.replan(edit self, last_sets: LastSets, gym: Gym, now: Moment) {
 }
 
 fn Session.pick(self, slot: Slot, last_sets: LastSets, gym: Gym, now: Moment) -> Pick {
-  claim if result.choice is some(choice) {
-    @allows_kg(choice.exercise, choice.limit_kg, last_sets, now) and @suits_weather(choice.exercise)
-  }
+  claim if result.choice is some(choice) { @is_right_choice(choice, last_sets, gym, now) }
 
   obstacle = match @prospect(slot.exercise, last_sets, gym, now) {
     :possible(choice) => return Pick { choice, obstacle: none }
@@ -182,9 +216,7 @@ fn Session.prospect(
   gym: Gym,
   now: Moment,
 ) -> Prospect {
-  claim if result is :possible(choice) {
-    @allows_kg(choice.exercise, choice.limit_kg, last_sets, now) and @suits_weather(choice.exercise)
-  }
+  claim if result is :possible(choice) { @is_right_choice(choice, last_sets, gym, now) }
 
   if @weather is :rough and not exercise.safe_in_rough_weather { return :blocked(:rough_weather) }
   key = key_of(exercise.name)
@@ -235,6 +267,7 @@ fn trim(edit plan: List<Planned>, slots: [Slot], picks: [Pick], time_left: Durat
 fn prescribe(slot: Size, choice: Choice, gym: Gym) -> Prescription {
   claim is_equipped(result, gym) and result.kg() <= choice.limit_kg
   claim result.exercise == choice.exercise
+  claim if has_right_limit(choice, gym) { is_rounded_from(choice.target.aim_kg.units, result, gym) }
 
   Choice { exercise, limit_kg, target } = choice
   load = exercise.bar.map(

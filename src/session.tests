@@ -42,6 +42,14 @@ test "the empty bar is given if the target is lower, unless a rule forbids it" {
   expect next_kg(squat(), last_squat(20, :held, 24h * 14)) is none
 }
 
+test "a restart is the coach's amount lower, or the back-off if that's more, and then rounded" {
+  away = 24h * 14
+  expect next_kg(squat(), last_squat(100, each(Outcome.all), away)) == 80
+  expect next_kg(squat(), last_squat(99.99, :held, away)) == 70
+  expect next_kg(Exercise { ..squat(), back_off_percent: 40 }, last_squat(100, :failed, away)) == 60
+  expect next_kg(Exercise { ..squat(), back_off_percent: 40 }, last_squat(25, :failed, away)) == 20
+}
+
 test "an exercise whose bar isn't there is left out, and the plan says so" {
   var session = session_of([Exercise { ..squat(), bar: "trap bar" }, press()])
   session.replan(Map(), rig(), start)

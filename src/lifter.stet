@@ -42,12 +42,12 @@ pub fn Lifter.next_set(self, gym: Gym, now: Moment) -> Prescription? {
   if set.loading is some(load) and not load.is_still_in(gym) { none } else { set }
 }
 
-spec fn Lifter.is_safe(self, gym: Gym, now: Moment) -> Bool {
-  if @session is some(open) and open.next is some(set) { open.allows(set, @last_sets, gym, now) }
+pub spec fn Lifter.is_planned(self, gym: Gym, now: Moment) -> Bool {
+  if @session is some(open) { open.is_planned(@last_sets, gym, now) }
 }
 
 pub fn Lifter.start(edit self, take new: Session, gym: Gym, now: Moment) {
-  claim if succeeds { @is_safe(gym, now) }
+  claim if succeeds { @is_planned(gym, now) }
   claim identical(@last_sets, old @last_sets)
 
   if @current(now)?.next is not none { fail Refusal.already_lifting }
@@ -60,7 +60,7 @@ pub fn Lifter.adjust(edit self, conditions: Conditions, gym: Gym, now: Moment) {
     set.exercise.safe_in_rough_weather
   }
 
-  claim if succeeds { @is_safe(gym, now) }
+  claim if succeeds { @is_planned(gym, now) }
   claim identical(@last_sets, old @last_sets)
 
   var open = copy @current(now) else fail Refusal.no_session
@@ -77,7 +77,7 @@ pub fn Lifter.report(
   gym: Gym,
   now: Moment,
 ) -> Prescription {
-  claim if succeeds { @is_safe(gym, now) }
+  claim if succeeds { @is_planned(gym, now) }
 
   // It's the set that was prescribed, and the same report can't be taken again.
   claim if succeeds {
@@ -121,7 +121,7 @@ pub fn Lifter.report(
 
 // Takes a set that the lifter chose for themselves. `gym` is their session's, if they have one.
 pub fn Lifter.add_own_set(edit self, exercise: Str, kg: Kg, failed: Bool, gym: Gym, now: Moment) {
-  claim @is_safe(gym, now)
+  claim @is_planned(gym, now)
   claim @last_sets.get(key_of(exercise)) is some(last)
     and last.kg == kg
     and last.at == now

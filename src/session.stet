@@ -1,4 +1,6 @@
 // One visit to a gym: what's left of the workout, and which set comes next.
+part session_rules
+
 import json { Json }
 import ./gym { Gym }
 import ./loading { Loading, is_buildable, is_closest, is_of_kind }
@@ -95,59 +97,6 @@ pub fn Session.set_conditions(edit self, conditions: Conditions, now: Moment) {
   if conditions.weather is some(weather) { @weather = weather }
 }
 
-// The rules of NOTES.md, as far as they're about which set comes next.
-pub spec fn Session.allows(
-  self,
-  set: Prescription,
-  last_sets: LastSets,
-  gym: Gym,
-  now: Moment,
-) -> Bool {
-  @allows_kg(set.exercise, set.kg(), last_sets, now)
-    and @suits_weather(set.exercise)
-    and is_equipped(set, gym)
-    and is_rounded_from(@aim(set.exercise, last_sets, now), set, gym)
-}
-
-// What the coach's numbers call for, but no more than was failed earlier in this session.
-spec fn Session.aim(self, exercise: Exercise, last_sets: LastSets, now: Moment) -> Int {
-  key = key_of(exercise.name)
-  usual = called_for(last_sets.get(key), exercise, @long_break, now)
-  if @lightest_failed.get(key) is some(failed) { min(usual, failed.units) } else { usual }
-}
-
-// The load is the heaviest that can be built up to `aim`, or the lightest bar if that's over it.
-pub spec fn is_rounded_from(aim: Int, set: Prescription, gym: Gym) -> Bool {
-  kind = set.exercise.bar else return true
-  is_closest(set.kg(), gym, kind, aim)
-    and (set.kg().units <= aim
-      or every bar in gym.bars { not is_of_kind(bar, kind) or bar.kg >= set.kg() })
-}
-
-spec fn Session.suits_weather(self, exercise: Exercise) -> Bool {
-  @weather is :calm or exercise.safe_in_rough_weather
-}
-
-spec fn Session.allows_kg(
-  self,
-  exercise: Exercise,
-  kg: Kg,
-  last_sets: LastSets,
-  now: Moment,
-) -> Bool {
-  key = key_of(exercise.name)
-  may_follow(kg, last_sets.get(key), exercise, @long_break, now)
-    and if @lightest_failed.get(key) is some(failed) { kg <= failed }
-}
-
-pub spec fn is_equipped(set: Prescription, gym: Gym) -> Bool {
-  match set.exercise.bar {
-    none => set.loading is none
-    some(kind) =>
-      set.loading is some(load) and is_buildable(load, gym) and is_of_kind(load.bar, kind)
-  }
-}
-
 // An exercise that can be done now, with the most that its next set should weigh.
 data Choice { exercise: Exercise, limit_kg: Kg, target: Target }
 type Prospect = possible(Choice) | blocked(Obstacle)
@@ -177,7 +126,7 @@ data Pick { choice: Choice?, obstacle: Obstacle? }
 
 // Works out the rest of the session again, and its next set.
 pub fn Session.replan(edit self, last_sets: LastSets, gym: Gym, now: Moment) {
-  claim if @next is some(set) { @allows(set, last_sets, gym, now) }
+  claim @is_planned(last_sets, gym, now)
   claim identical(self, Session { ..old self, plan: @plan, next: @next })
 
   picks = @slots.map(slot => @pick(slot, last_sets, gym, now))
@@ -194,13 +143,18 @@ pub fn Session.replan(edit self, last_sets: LastSets, gym: Gym, now: Moment) {
 
 fn Session.pick(self, slot: Slot, last_sets: LastSets, gym: Gym, now: Moment) -> Pick {
   claim if result.choice is some(choice) { @is_right_choice(choice, last_sets, gym, now) }
+  claim if slot.done < slot.sets {
+    result.choice?.exercise == @exercise_for(slot, last_sets, gym, now)
+  }
 
   obstacle = match @prospect(slot.exercise, last_sets, gym, now) {
     :possible(choice) => return Pick { choice, obstacle: none }
     :blocked(why) => why
   }
 
-  for substitute in slot.substitutes {
+  for at, substitute in slot.substitutes {
+    invariant every i in 0..at { not @can_do(slot.substitutes[i], last_sets, gym, now) }
+
     if @prospect(substitute, last_sets, gym, now) is :possible(choice) {
       return Pick { choice, obstacle }
     }
@@ -216,7 +170,10 @@ fn Session.prospect(
   gym: Gym,
   now: Moment,
 ) -> Prospect {
-  claim if result is :possible(choice) { @is_right_choice(choice, last_sets, gym, now) }
+  claim (result is :possible(_)) == @can_do(exercise, last_sets, gym, now)
+  claim if result is :possible(choice) {
+    choice.exercise == exercise and @is_right_choice(choice, last_sets, gym, now)
+  }
 
   if @weather is :rough and not exercise.safe_in_rough_weather { return :blocked(:rough_weather) }
   key = key_of(exercise.name)
@@ -243,8 +200,28 @@ fn planned(slot: Slot, pick: Pick) -> Planned {
 // Each set takes its own time and then its rest. The last needs no rest, and since it isn't known
 // yet which set that is, the shortest rest is given back.
 fn trim(edit plan: List<Planned>, slots: [Slot], picks: [Pick], time_left: Duration) {
+  proved require plan.size == slots.size and picks.size == slots.size
+  claim plan.size == slots.size
+  claim every at in 0..plan.size { plan[at].sets_left <= (old plan)[at].sets_left }
+  claim if every line in plan { line.sets_left == 0 } {
+    every at in 0..plan.size {
+      if (old plan)[at].sets_left > 0 and picks[at].choice is some(choice) {
+        time_left.seconds() < least_seconds(slots[at], choice.exercise)
+      }
+    }
+  }
+
   var wants = List<Want>(), rests = List<Int>()
   for at, slot in slots {
+    invariant wants.size == at and every rest in rests { rest >= 0 }
+    invariant every i in 0..at {
+      wants[i].sets == plan[i].sets_left
+        and (plan[i].sets_left == 0 or rests.size > 0)
+        and if picks[i].choice is some(choice) {
+          trimming.first_step(wants[i]) <= least_seconds(slots[i], choice.exercise)
+        }
+    }
+
     exercise = picks[at].choice?.exercise else slot.exercise
     sets = plan[at].sets_left
     wants.push(Want {

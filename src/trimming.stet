@@ -28,6 +28,10 @@ pub fn fit(wants: [Want], seconds: Size) -> List<Grant> {
     grant.sets == grant.want.sets or seconds_for(result) + next_step(grant) > seconds
   }
 
+  claim if every grant in result { grant.sets == 0 } {
+    every want in wants { want.sets == 0 or first_step(want) > seconds }
+  }
+
   var grants = List<Grant>(), left = seconds
   for want in wants {
     invariant left >= 0 and left == seconds - seconds_for(grants)
@@ -61,3 +65,6 @@ spec fn next_step(grant: Grant) -> Int {
   grant.want.seconds_each
     * if grant.want.is_started { 1 } else { max(grant.want.least - grant.sets, 1) }
 }
+
+// The same, for a block that has been given nothing.
+pub spec fn first_step(want: Want) -> Int { next_step(Grant { want, sets: 0 }) }

@@ -1,0 +1,122 @@
+// What the claims ask of a session's next set. None of this runs.
+part of session
+
+// The next set keeps the rules and is the one that's due, and there is one unless nothing is due.
+pub spec fn Session.is_planned(self, last_sets: LastSets, gym: Gym, now: Moment) -> Bool {
+  match @next {
+    some(set) => @allows(set, last_sets, gym, now) and @is_due(set, last_sets, gym, now)
+    none => every slot in @slots {
+      if @exercise_for(slot, last_sets, gym, now) is some(exercise) {
+        @is_out_of_time(slot, exercise, now)
+      }
+    }
+  }
+}
+
+// The rules of NOTES.md, as far as they're about which set comes next.
+pub spec fn Session.allows(
+  self,
+  set: Prescription,
+  last_sets: LastSets,
+  gym: Gym,
+  now: Moment,
+) -> Bool {
+  @allows_kg(set.exercise, set.kg(), last_sets, now)
+    and @suits_weather(set.exercise)
+    and is_equipped(set, gym)
+    and is_rounded_from(@aim(set.exercise, last_sets, now), set, gym)
+}
+
+// What the coach's numbers call for, but no more than was failed earlier in this session.
+spec fn Session.aim(self, exercise: Exercise, last_sets: LastSets, now: Moment) -> Int {
+  key = key_of(exercise.name)
+  usual = called_for(last_sets.get(key), exercise, @long_break, now)
+  if @lightest_failed.get(key) is some(failed) { min(usual, failed.units) } else { usual }
+}
+
+// The load is the heaviest that can be built up to `aim`, or the lightest bar if that's over it.
+pub spec fn is_rounded_from(aim: Int, set: Prescription, gym: Gym) -> Bool {
+  kind = set.exercise.bar else return true
+  is_closest(set.kg(), gym, kind, aim)
+    and (set.kg().units <= aim
+      or every bar in gym.bars { not is_of_kind(bar, kind) or bar.kg >= set.kg() })
+}
+
+spec fn Session.suits_weather(self, exercise: Exercise) -> Bool {
+  @weather is :calm or exercise.safe_in_rough_weather
+}
+
+spec fn Session.allows_kg(
+  self,
+  exercise: Exercise,
+  kg: Kg,
+  last_sets: LastSets,
+  now: Moment,
+) -> Bool {
+  key = key_of(exercise.name)
+  may_follow(kg, last_sets.get(key), exercise, @long_break, now)
+    and if @lightest_failed.get(key) is some(failed) { kg <= failed }
+}
+
+pub spec fn is_equipped(set: Prescription, gym: Gym) -> Bool {
+  match set.exercise.bar {
+    none => set.loading is none
+    some(kind) =>
+      set.loading is some(load) and is_buildable(load, gym) and is_of_kind(load.bar, kind)
+  }
+}
+
+// The set is from the first block that has something to do, unless time is short.
+spec fn Session.is_due(
+  self,
+  set: Prescription,
+  last_sets: LastSets,
+  gym: Gym,
+  now: Moment,
+) -> Bool {
+  set.slot < @slots.size
+    and @exercise_for(@slots[set.slot], last_sets, gym, now) == set.exercise
+    and if @deadline is none {
+      every at in 0..set.slot { @exercise_for(@slots[at], last_sets, gym, now) is none }
+    }
+}
+
+// A block's own exercise if that can be done, or else the first substitute that can.
+spec fn Session.exercise_for(
+  self,
+  slot: Slot,
+  last_sets: LastSets,
+  gym: Gym,
+  now: Moment,
+) -> Exercise? {
+  if slot.done >= slot.sets { return none }
+  if @can_do(slot.exercise, last_sets, gym, now) { return slot.exercise }
+  at = try slot.substitutes.find_where(exercise => @can_do(exercise, last_sets, gym, now))
+  slot.substitutes[at]
+}
+
+// Some load would keep the rules, if only an empty bar.
+spec fn Session.can_do(
+  self,
+  exercise: Exercise,
+  last_sets: LastSets,
+  gym: Gym,
+  now: Moment,
+) -> Bool {
+  @suits_weather(exercise)
+    and if exercise.bar is some(kind) {
+      any bar in gym.bars {
+        is_of_kind(bar, kind) and @allows_kg(exercise, bar.kg, last_sets, now)
+      }
+    }
+}
+
+// After the rest, there's no time for the block's `min_sets`, or for one more if it was started.
+spec fn Session.is_out_of_time(self, slot: Slot, exercise: Exercise, now: Moment) -> Bool {
+  @deadline is some(deadline)
+    and (deadline - max(now, @rest_until)).seconds() < least_seconds(slot, exercise)
+}
+
+spec fn least_seconds(slot: Slot, exercise: Exercise) -> Int {
+  (exercise.set_seconds + exercise.rest_seconds) * if slot.done > 0 { 1 } else { slot.min_sets }
+}

@@ -18,6 +18,16 @@ pub type Lifter {
   // This goes up with each new prescription, so that a report can't be taken for another set.
   pub readonly set_number: Size = 0,
 }
+  // A set's number is never used again.
+  claim every method {
+    @set_number >= old @set_number
+      and (@set_number > old @set_number or @session is none or identical(@session, old @session))
+  }
+
+  // Once a session has started, nothing changes its gym or its copies of the coach's program.
+  claim every method except [start, go_on_with] {
+    if @session is some(open) { (old @session) is some(was) and open.continues(was) }
+  }
 
 pub Lifter is store.Row
 pub Lifter is Equal
@@ -28,6 +38,7 @@ pub type Refusal = no_session | already_lifting | not_the_next_set
 
 pub fn Lifter.current(self, now: Moment) -> read Session? {
   claim (result is not none) == (@session is some(open) and now - open.started_at < 12h)
+  claim result is none or identical(result, @session)
 
   if @session is some(open) and now - open.started_at < session_lifetime { open } else { none }
 }
@@ -47,7 +58,13 @@ pub spec fn Lifter.is_planned(self, gym: Gym, now: Moment) -> Bool {
 }
 
 pub fn Lifter.start(edit self, take new: Session, gym: Gym, now: Moment) {
+  claim fails == ((old self).current(now)?.next is not none)
   claim if succeeds { @is_planned(gym, now) }
+  claim if succeeds {
+    @session is some(open)
+      and identical(open, Session { ..old new, plan: open.plan, next: open.next })
+  }
+
   claim identical(@last_sets, old @last_sets)
 
   if @current(now)?.next is not none { fail Refusal.already_lifting }
@@ -60,8 +77,21 @@ pub fn Lifter.adjust(edit self, conditions: Conditions, gym: Gym, now: Moment) {
     set.exercise.safe_in_rough_weather
   }
 
+  claim fails == ((old self).current(now) is none)
   claim if succeeds { @is_planned(gym, now) }
   claim identical(@last_sets, old @last_sets)
+  claim if succeeds {
+    (old @session) is some(was)
+      and @session is some(open)
+      and open.heeds(conditions, was.weather, was.deadline, now)
+      and identical(open, Session {
+        ..was,
+        weather: open.weather,
+        deadline: open.deadline,
+        plan: open.plan,
+        next: open.next,
+      })
+  }
 
   var open = copy @current(now) else fail Refusal.no_session
   open.set_conditions(conditions, now)
@@ -77,7 +107,17 @@ pub fn Lifter.report(
   gym: Gym,
   now: Moment,
 ) -> Prescription {
+  claim succeeds == ((old self).current(now)?.next is not none and number == old @set_number)
+  claim if fails { identical(self, old self) }
   claim if succeeds { @is_planned(gym, now) }
+  claim if succeeds {
+    (old @session) is some(was)
+      and @session is some(open)
+      and open.weather == was.weather
+      and open.deadline == was.deadline
+      and open.remembers(was, result.exercise.name, result.kg(), reps < result.exercise.reps)
+      and open.counts(was, result, reps < result.exercise.reps, now)
+  }
 
   // It's the set that was prescribed, and the same report can't be taken again.
   claim if succeeds {
@@ -88,8 +128,10 @@ pub fn Lifter.report(
   claim if succeeds {
     @last_sets.get(key_of(result.exercise.name)) is some(last)
       and last.kg == result.kg()
+      and last.goal_kg == result.goal_kg
       and last.at == now
       and (last.outcome is :failed) == (reps < result.exercise.reps)
+      and last.outcome == progression.outcome_of(result.exercise, reps, effort)
   }
 
   claim if succeeds {
@@ -124,10 +166,22 @@ pub fn Lifter.add_own_set(edit self, exercise: Str, kg: Kg, failed: Bool, gym: G
   claim @is_planned(gym, now)
   claim @last_sets.get(key_of(exercise)) is some(last)
     and last.kg == kg
+    and last.goal_kg == kg
     and last.at == now
-    and (last.outcome is :failed) == failed
+    and last.outcome == if failed { Outcome.failed } else { Outcome.held }
   claim every key: Text {
     key == key_of(exercise) or @last_sets.get(key) == (old @last_sets).get(key)
+  }
+
+  claim if (old self).current(now) is some(was) {
+    @session is some(open)
+      and open.remembers(was, exercise, kg, failed)
+      and identical(open, Session {
+        ..was,
+        lightest_failed: open.lightest_failed,
+        plan: open.plan,
+        next: open.next,
+      })
   }
 
   outcome: Outcome = if failed { :failed } else { :held }
@@ -142,6 +196,7 @@ pub fn Lifter.add_own_set(edit self, exercise: Str, kg: Kg, failed: Bool, gym: G
 }
 
 pub fn Lifter.end(edit self, now: Moment) {
+  claim if succeeds { @session is none }
   claim identical(@last_sets, old @last_sets)
 
   if @current(now) is none { fail Refusal.no_session }

@@ -60,13 +60,25 @@ fn defines_all(exercises: [Exercise], workouts: [Workout]) -> Bool {
     and workouts.all(workout => workout.blocks.all(block => defined.has(key_of(block.exercise))))
 }
 
+// `exercise` is what the coach wrote under this name.
+pub spec fn Program.defines(self, name: Str, exercise: Exercise) -> Bool {
+  @exercises.has(exercise) and key_of(exercise.name) == key_of(name)
+}
+
 // `name` has to come from one of this program's blocks or substitutes.
 pub fn Program.exercise(self, name: Str) -> Exercise {
+  claim @defines(name, result)
+
   key = key_of(name)
   @exercises.first_where(exercise => key_of(exercise.name) == key)
     else panic("a program defines each exercise that it names")
 }
 
 pub fn Program.workout(self, name: Str) -> Workout? {
+  claim match result {
+    some(found) => @workouts.has(found) and key_of(found.name) == key_of(name)
+    none => every workout in @workouts { key_of(workout.name) != key_of(name) }
+  }
+
   @workouts.first_where(workout => key_of(workout.name) == key_of(name))
 }

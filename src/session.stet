@@ -4,7 +4,7 @@ part session_rules
 import json { Json }
 import ./gym { Gym }
 import ./loading { Loading, is_buildable, is_closest, is_of_kind }
-import ./program { Exercise, LongBreak, Program, SetCount, Workout }
+import ./program { Block, Exercise, LongBreak, Program, SetCount, Workout }
 import ./progression { LastSet, Outcome, Reason, Target, called_for, may_follow }
 import ./trimming { Want }
 import ./values { Kg, Name, key_of }
@@ -67,20 +67,25 @@ pub data Session {
 const extra_rest_after_failure = 60
 
 pub fn Session.new(program: Program, workout: Workout, gym_id: Str, now: Moment) -> Session {
-  slots = workout.blocks.map(block => {
-    exercise = program.exercise(block.exercise)
-    substitutes = exercise.substitutes.map(name => program.exercise(name))
-    Slot { exercise, substitutes, sets: block.sets, min_sets: block.min_sets }
-  })
+  claim result.follows(program, workout) and result.is_new(now) and result.gym_id == gym_id
+  claim result.weather is :calm and result.deadline is none
 
   Session {
     gym_id,
     workout: workout.name,
     long_break: program.long_break,
-    slots,
+    slots: workout.blocks.map(block => slot_for(block, program)),
     started_at: now,
     rest_until: now,
   }
+}
+
+fn slot_for(block: Block, program: Program) -> Slot {
+  claim is_copy_of(result, block, program) and result.done == 0
+
+  exercise = program.exercise(block.exercise)
+  substitutes = exercise.substitutes.map(name => program.exercise(name))
+  Slot { exercise, substitutes, sets: block.sets, min_sets: block.min_sets }
 }
 
 pub type Minutes = Int where 0 <= it <= 720

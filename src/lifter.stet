@@ -49,6 +49,10 @@ pub fn Lifter.next_set(self, gym: Gym, now: Moment) -> Prescription? {
     @session?.next == result and if set.loading is some(load) { loading.is_buildable(load, gym) }
   }
 
+  claim if @current(now)?.next is some(set) and result is none {
+    set.loading is some(load) and not loading.is_buildable(load, gym)
+  }
+
   set = try @current(now)?.next
   if set.loading is some(load) and not load.is_still_in(gym) { none } else { set }
 }

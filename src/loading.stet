@@ -15,7 +15,7 @@ pub spec fn is_buildable(loading: Loading, gym: Gym) -> Bool {
     and has_pairs_for(gym.plates, loading.per_side)
 }
 
-spec fn has_pairs_for(rack: [Plates], side: [PositiveKg]) -> Bool {
+pub spec fn has_pairs_for(rack: [Plates], side: [PositiveKg]) -> Bool {
   every kg in side { 2 * side.count(plate => plate == kg) <= stock_of(rack, kg) }
 }
 

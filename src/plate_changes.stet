@@ -11,7 +11,25 @@ pub data PlateChanges is Json {
   put_on: List<PositiveKg> = [],
 }
 
+// Each plate that comes off is the outermost at the time, and a bar that's given up is left empty.
+// Then the plates that go on make `after`.
+pub spec fn PlateChanges.lead_to(self, before: Loading?, after: Loading) -> Bool {
+  earlier =
+    before else return @previous_bar is none and @take_off.size == 0 and @put_on == after.per_side
+  kept = earlier.per_side.size - @take_off.size
+  kept >= 0
+    and @take_off == earlier.per_side[kept..].reversed()
+    and earlier.per_side[..kept] + @put_on == after.per_side
+    and if earlier.bar == after.bar {
+      @previous_bar is none
+    } else {
+      @previous_bar == earlier.bar.name and kept == 0
+    }
+}
+
 pub fn between(before: Loading?, after: Loading) -> PlateChanges {
+  claim result.lead_to(before, after)
+
   earlier = before else return PlateChanges { put_on: after.per_side }
   if earlier.bar != after.bar {
     return PlateChanges {

@@ -2,6 +2,7 @@
 import json { Json }
 import ./gym { Gym }
 import ./lifter { Lifter }
+import ./loading
 import ./plate_changes { PlateChanges }
 import ./progression { Reason }
 import ./session { Planned, Prescription, Session, Weather }
@@ -37,8 +38,55 @@ pub data SessionReply {
 
 pub SessionReply is Json { writes_null = true }
 
+// The reply has the lifter's next set as it was prescribed, unless the gym can no longer build it.
+pub spec fn SessionReply.shows(self, lifter: Lifter, gym: Gym) -> Bool {
+  open = lifter.session else return false
+  @gym == open.gym_id
+    and @weather == open.weather
+    and @deadline == open.deadline
+    and @plan == open.plan
+    and match (open.next, @next) {
+      (some(set), some(shown)) => @status is :lifting
+        and shown.number == lifter.set_number
+        and shown.describes(set, open)
+        and shown.can_be_loaded_in(gym)
+      (some(set), none) => @status is :gym_changed
+        and set.loading is some(load)
+        and not loading.is_buildable(load, gym)
+      (none, none) => @status is :finished
+      (none, some(_)) => false
+    }
+}
+
+spec fn NextSet.describes(self, set: Prescription, open: Session) -> Bool {
+  @exercise == set.exercise.name
+    and @reps == set.exercise.reps
+    and @effort == set.exercise.effort
+    and @rest_seconds == open.rest_seconds
+    and @rest_until == open.rest_until
+    and match set.loading {
+      none => @kg == 0 and @bar is none and @changes == PlateChanges {}
+      some(load) => @kg == load.kg
+        and @bar == load.bar.name
+        and @per_side == load.per_side
+        and @changes.lead_to(open.on_the_bar, load)
+    }
+}
+
+// Rule 1, for someone who has only the reply: they find that bar, and two of each plate that's
+// listed, and then they're lifting `kg`.
+spec fn NextSet.can_be_loaded_in(self, gym: Gym) -> Bool {
+  name = @bar else return @kg == 0 and @per_side.size == 0
+  loading.has_pairs_for(gym.plates, @per_side) and any bar in gym.bars {
+    bar.name == name and @kg.units == bar.kg.units + 2 * @per_side.sum(kg => kg.units)
+  }
+}
+
 // Returns none if the lifter has no session.
 pub fn of(lifter: Lifter, gym: Gym, now: Moment) -> SessionReply? {
+  claim (result is none) == (lifter.current(now) is none)
+  claim if result is some(reply) { reply.shows(lifter, gym) }
+
   open = try lifter.current(now)
   next = lifter.next_set(gym, now).map(set => describe(set, lifter.set_number, open))
   status: Status = if next is not none {

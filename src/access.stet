@@ -37,6 +37,9 @@ pub fn Viewer.lifter(self, state: State) -> Lifter {
   @own(stored)
 }
 
+// Opens a row, unless it's someone else's.
+pub fn Viewer.open<T>(self, stored: Private<T>) -> read T? { stored.read(@reader) }
+
 // Opens a row that was found under the viewer's own id.
 pub fn Viewer.own<T: Copy>(self, stored: Private<T>) -> T {
   stored.read(@reader) else panic("a private row is stored under its owner")

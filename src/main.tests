@@ -126,3 +126,14 @@ test "a keeper who leaves takes their gym along, and lifters keep their progress
     expect rig.ann.get("/progress").int_at("exercises.0.sets") == 1
   })
 }
+
+// Her gym goes in the same change as her log, so it would stay if the rules kept the log.
+test "a lifter who has logged sets can still leave" with scenarios {
+  with_server(() => {
+    var rig = crew()
+    rig.gym = rig.ann.post("/gyms", rig_gym).text_at("id")
+    _ = scenes.report(rig.ann, rig.start(), 5, 8)
+    expect rig.ann.delete("/me").status() == 204
+    expect scenarios.becomes_true(10m, () => rig.kim.get("/gyms/{rig.gym}").status() == 404)
+  })
+}

@@ -3,10 +3,13 @@
 import server/private_rows { Private }
 import server/saved_state { Tx }
 import server/store
+import ./access
 import ./gym { Gym }
 import ./lifter { Lifter }
 import ./program { Program }
 import ./progress { LoggedSet }
+import ./session { LastSets }
+import ./values { key_of }
 
 // Anyone who knows this row's id may read it, and only its author may change it.
 pub data Authored<T> { author: Text, content: T }
@@ -31,9 +34,13 @@ pub State is store.Tables
 
 pub const database = saved_state.Database<State>.new()
 
+fn has_left(tx: Tx) -> Bool { tx.members.get(tx.user_id) is none }
+
 // Deletes a batch of a removed member's data, and returns whether there's more. The library calls
 // it as that member.
 pub fn State.remove_member(edit self, edit tx: Tx, _member_id: Str) -> Bool {
+  require has_left(tx)
+
   // A new table won't compile until it's listed here.
   State { gyms: _, programs: _, lifters: _, sets: _ } = self
   for id in @gyms.all_with_key(it => it.author, tx.user_id).keys() { @gyms.remove(id) }
@@ -90,5 +97,71 @@ pub State is saved_state.Stored {
       sets.count_under(user) <= 100_000,
       message: "Your log is full.",
     )
+
+    is_leaving = has_left(tx)
+    log_is_fixed =
+      sets.all_changes(before.sets, (_, was, now) => was is none or (now is none and is_leaving))
+    kept_log_is_fixed = tx.keeps_rule("a logged set stays until its lifter leaves", log_is_fixed)
+    proved require kept_log_is_fixed
+
+    one_set = sets.size() <= before.sets.size() + 1
+    kept_one_set = tx.keeps_rule("a change logs at most one set", one_set)
+    proved require kept_one_set
+
+    // Loads follow from the last sets, so the next two rules tie those to the log.
+    viewer = access.writer_for(tx)
+    logged_is_last = sets.all_changes(before.sets, ((_, exercise, _), _, now) => {
+      if now is some(row) {
+        viewer.open(row) is some(set)
+          and key_of(set.exercise) == exercise
+          and set.at == tx.now
+          and lifters.get(user) is some(stored)
+          and viewer.open(stored) is some(lifter)
+          and lifter.last_sets.get(exercise) is some(last)
+          and (last.kg, last.at, last.outcome is :failed) == (set.kg, set.at, set.failed)
+      } else {
+        true
+      }
+    })
+
+    kept_logged_is_last = tx.keeps_rule("a new set becomes its exercise's last", logged_is_last)
+    proved require kept_logged_is_last
+
+    last_is_logged = lifters.all_changes(before.lifters, (_, was, now) => {
+      if now is none { return is_leaving }
+      moved_between(last_sets_in(was, viewer), last_sets_in(now, viewer)).all(exercise => {
+        sets.count_under((user, exercise)) > before.sets.count_under((user, exercise))
+      })
+    })
+
+    kept_last_is_logged = tx.keeps_rule("a last set only moves when one is logged", last_is_logged)
+    proved require kept_last_is_logged
   }
+}
+
+const no_sets: LastSets = Map()
+
+fn last_sets_in(row: Private<Lifter>?, viewer: access.Viewer) -> read LastSets {
+  if row is some(stored) and viewer.open(stored) is some(lifter) {
+    lifter.last_sets
+  } else {
+    no_sets
+  }
+}
+
+// The exercises whose last set was added, changed or dropped.
+fn moved_between(before: LastSets, after: LastSets) -> List<Text> {
+  claim every key in result { before.get(key) != after.get(key) }
+  claim every key: Text { before.get(key) == after.get(key) or result.has(key) }
+
+  var moved = List<Text>()
+  for key, last in after {
+    if before.get(key) != last { moved.push(key) }
+  }
+
+  for key, _ in before {
+    if not after.has(key) { moved.push(key) }
+  }
+
+  moved
 }

@@ -31,8 +31,15 @@ pub fn writer_for(tx: Tx) -> Viewer {
   Viewer { reader: private_rows.read_as(tx.user_id) }
 }
 
+pub spec fn Viewer.stored_lifter(self, state: State) -> Lifter? {
+  stored = try state.lifters.row(@reader.owner)
+  @open(stored)
+}
+
 // A member who has never trained has no row yet.
 pub fn Viewer.lifter(self, state: State) -> Lifter {
+  claim identical(result, @stored_lifter(state) else Lifter.new())
+
   stored = state.lifters.get(@reader.owner) else return Lifter.new()
   @own(stored)
 }

@@ -40,8 +40,11 @@ pub SessionReply is Json { writes_null = true }
 
 // The reply has the lifter's next set as it was prescribed, unless the gym can no longer build it.
 pub spec fn SessionReply.shows(self, lifter: Lifter, gym: Gym) -> Bool {
+  opaque
+
   open = lifter.session else return false
   @gym == open.gym_id
+    and @workout == open.workout
     and @weather == open.weather
     and @deadline == open.deadline
     and @plan == open.plan
@@ -62,6 +65,7 @@ spec fn NextSet.describes(self, set: Prescription, open: Session) -> Bool {
   @exercise == set.exercise.name
     and @reps == set.exercise.reps
     and @effort == set.exercise.effort
+    and @reason == set.reason
     and @rest_seconds == open.rest_seconds
     and @rest_until == open.rest_until
     and match set.loading {

@@ -32,63 +32,142 @@ pub fn add_routes(edit router: http.Router<Text>) {
 data Start is Json { program: Text, workout: Name, gym: Text, conditions: Flat<Conditions> }
 
 fn start(caller: SignedIn<Text>, request: Request, wanted: Start) -> Response {
-  database.write(request, caller, (state, tx) => {
-    program =
-      error.check_field("program", state.programs.get(wanted.program), "wasn't found").content
-    workout = error.check_field("workout", program.workout(wanted.workout), "isn't in that program")
-    gym = error.check_field("gym", state.gyms.get(wanted.gym), "wasn't found").content
-    var new = Session(program, workout, wanted.gym, tx.now)
-    new.set_conditions(wanted.conditions.value, tx.now)
-    var lifter = access.writer_for(tx).lifter(state)
-    lifter.start(new, gym, tx.now) catch why { fail refused(why) }
+  database.write(
+    request,
+    caller,
+    (state, tx) => http.json_of(201, start_in(edit state, tx, wanted)),
+  )
+}
 
-    save(edit state, tx, lifter)
-    http.json_of(201, reply(lifter, gym, tx.now))
-  })
+// A claim can't see through `database.write`, so each change has a function of its own.
+fn start_in(edit state: State, tx: Tx, wanted: Start) -> SessionReply {
+  claim if succeeds { shows_new_plan(result, state, tx) }
+  claim if succeeds {
+    session_in(state, tx) is some(open)
+      and open.is_new(tx.now)
+      and open.gym_id == wanted.gym
+      and open.heeds(wanted.conditions.value, :calm, none, tx.now)
+      and state.programs.row(wanted.program) is some(program)
+      and program.content.workout(wanted.workout) is some(workout)
+      and open.follows(program.content, workout)
+  }
+
+  program = error.check_field("program", state.programs.get(wanted.program), "wasn't found").content
+  workout = error.check_field("workout", program.workout(wanted.workout), "isn't in that program")
+  gym = error.check_field("gym", state.gyms.get(wanted.gym), "wasn't found").content
+  var new = Session(program, workout, wanted.gym, tx.now)
+  new.set_conditions(wanted.conditions.value, tx.now)
+  var lifter = access.writer_for(tx).lifter(state)
+  lifter.start(new, gym, tx.now) catch why { fail refused(why) }
+
+  save(edit state, tx, lifter)
+  reply(lifter, gym, tx.now)
 }
 
 fn show(caller: SignedIn<Text>, request: Request) -> SessionReply {
   now = Clock.now()
-  database.read(request, state => {
-    lifter = access.viewer_for(caller).lifter(state)
-    reply(lifter, gym_of(state, lifter), now)
-  })
+  database.read(request, state => show_in(state, access.viewer_for(caller), now))
+}
+
+fn show_in(state: State, viewer: access.Viewer, now: Moment) -> SessionReply {
+  claim succeeds
+    == (viewer.stored_lifter(state) is some(lifter) and lifter.current(now) is not none)
+  claim if succeeds {
+    viewer.stored_lifter(state) is some(lifter)
+      and lifter.session is some(open)
+      and result.shows(lifter, state.gym_at(open.gym_id))
+  }
+
+  lifter = viewer.lifter(state)
+  reply(lifter, state.gym_of(lifter), now)
 }
 
 fn adjust(caller: SignedIn<Text>, request: Request, conditions: Conditions) -> Response {
-  database.write(request, caller, (state, tx) => {
-    var lifter = access.writer_for(tx).lifter(state)
-    gym = gym_of(state, lifter)
-    lifter.adjust(conditions, gym, tx.now) catch why { fail refused(why) }
-    save(edit state, tx, lifter)
-    http.json_of(200, reply(lifter, gym, tx.now))
-  })
+  database.write(
+    request,
+    caller,
+    (state, tx) => http.json_of(200, adjust_in(edit state, tx, conditions)),
+  )
+}
+
+fn adjust_in(edit state: State, tx: Tx, conditions: Conditions) -> SessionReply {
+  claim if succeeds { shows_new_plan(result, state, tx) }
+  claim if succeeds {
+    session_in(old state, tx) is some(was)
+      and session_in(state, tx) is some(open)
+      and open.continues(was)
+      and open.heeds(conditions, was.weather, was.deadline, tx.now)
+      and identical(open.lightest_failed, was.lightest_failed)
+  }
+
+  var lifter = access.writer_for(tx).lifter(state)
+  gym = state.gym_of(lifter)
+  lifter.adjust(conditions, gym, tx.now) catch why { fail refused(why) }
+  save(edit state, tx, lifter)
+  reply(lifter, gym, tx.now)
 }
 
 data Report is Json { number: Int, reps: RepsDone, effort: Effort }
 
 fn take_report(caller: SignedIn<Text>, request: Request, done: Report) -> Response {
   database.write(request, caller, (state, tx) => {
-    var lifter = access.writer_for(tx).lifter(state)
-    gym = gym_of(state, lifter)
-    gym_id = copy lifter.session?.gym_id else fail refused(:no_session)
-    set = lifter.report(done.number, done.reps, done.effort, gym, tx.now) catch why {
-      fail refused(why)
-    }
-
-    log_set(edit state, edit tx, LoggedSet {
-      exercise: set.exercise.name,
-      gym: gym_id,
-      kg: set.kg(),
-      reps: done.reps,
-      effort: done.effort,
-      failed: progression.outcome_of(set.exercise, done.reps, done.effort) is :failed,
-      at: tx.now,
-    })
-
-    save(edit state, tx, lifter)
-    http.json_of(200, reply(lifter, gym, tx.now))
+    id = tx.new_id()
+    http.json_of(200, report_in(edit state, tx, id, done))
   })
+}
+
+fn report_in(edit state: State, tx: Tx, id: Str, done: Report) -> SessionReply {
+  claim if succeeds { shows_new_plan(result, state, tx) }
+
+  // Rule 6: the set that had this number is logged as it was reported, and the number is used up.
+  claim if succeeds {
+    lifter_in(old state, tx)?.set_number == done.number
+      and lifter_in(state, tx) is some(lifter)
+      and lifter.set_number > done.number
+  }
+
+  claim if succeeds {
+    session_in(old state, tx) is some(was)
+      and was.next is some(set)
+      and adds_to_log(old state, state, tx, id, LoggedSet {
+        exercise: set.exercise.name,
+        gym: was.gym_id,
+        kg: set.kg(),
+        reps: done.reps,
+        effort: done.effort,
+        failed: done.reps < set.exercise.reps,
+        at: tx.now,
+      })
+  }
+
+  claim if succeeds {
+    session_in(old state, tx) is some(was)
+      and was.next is some(set)
+      and session_in(state, tx) is some(open)
+      and open.continues(was)
+      and open.heeds(Conditions {}, was.weather, was.deadline, tx.now)
+      and open.remembers(was, set.exercise.name, set.kg(), done.reps < set.exercise.reps)
+  }
+
+  var lifter = access.writer_for(tx).lifter(state)
+  gym = state.gym_of(lifter)
+  gym_id = copy lifter.session?.gym_id else fail refused(:no_session)
+  set = lifter.report(done.number, done.reps, done.effort, gym, tx.now) catch why {
+    fail refused(why)
+  }
+
+  log_set(edit state, tx, id, LoggedSet {
+    exercise: set.exercise.name,
+    gym: gym_id,
+    kg: set.kg(),
+    reps: done.reps,
+    effort: done.effort,
+    failed: progression.outcome_of(set.exercise, done.reps, done.effort) is :failed,
+    at: tx.now,
+  })
+
+  save(edit state, tx, lifter)
+  reply(lifter, gym, tx.now)
 }
 
 fn end(caller: SignedIn<Text>, request: Request) -> Response {
@@ -111,28 +190,57 @@ data OwnSet is Json {
 
 fn take_own_set(caller: SignedIn<Text>, request: Request, own: OwnSet) -> Response {
   database.write(request, caller, (state, tx) => {
-    OwnSet { exercise, gym, kg, reps, effort, failed } = own
-    _ = error.check_field("gym", state.gyms.get(gym), "wasn't found")
-    var lifter = access.writer_for(tx).lifter(state)
-    lifter.add_own_set(exercise, kg, failed, gym_of(state, lifter), tx.now)
-    set = LoggedSet { exercise, gym, kg, reps, effort, failed, at: tx.now }
-    log_set(edit state, edit tx, set)
-    save(edit state, tx, lifter)
-    Created(set).respond()
+    id = tx.new_id()
+    Created(own_set_in(edit state, tx, id, own)).respond()
   })
 }
 
-// The session's gym as it is now. If it's been deleted, no equipment is known to be there, but the
-// lifter can still report the set that they were doing.
-fn gym_of(state: State, lifter: Lifter) -> Gym {
-  if lifter.session is some(open) and state.gyms.get(open.gym_id) is some(row) {
-    return row.content
+fn own_set_in(edit state: State, tx: Tx, id: Str, own: OwnSet) -> LoggedSet {
+  claim if succeeds {
+    adds_to_log(old state, state, tx, id, result)
+      and (result.exercise, result.gym, result.kg) == (own.exercise, own.gym, own.kg)
+      and (result.reps, result.effort, result.failed) == (own.reps, own.effort, own.failed)
   }
 
-  Gym { name: "No gym", bars: [], plates: [] }
+  claim if succeeds and session_in(state, tx) is some(open) {
+    session_in(old state, tx) is some(was)
+      and open.continues(was)
+      and open.heeds(Conditions {}, was.weather, was.deadline, tx.now)
+      and open.remembers(was, own.exercise, own.kg, own.failed)
+  }
+
+  OwnSet { exercise, gym, kg, reps, effort, failed } = own
+  _ = error.check_field("gym", state.gyms.get(gym), "wasn't found")
+  var lifter = access.writer_for(tx).lifter(state)
+  lifter.add_own_set(exercise, kg, failed, state.gym_of(lifter), tx.now)
+  set = LoggedSet { exercise, gym, kg, reps, effort, failed, at: tx.now }
+  log_set(edit state, tx, id, set)
+  save(edit state, tx, lifter)
+  set
+}
+
+spec fn lifter_in(state: State, tx: Tx) -> Lifter? { access.writer_for(tx).stored_lifter(state) }
+
+spec fn session_in(state: State, tx: Tx) -> Session? { lifter_in(state, tx)?.session }
+
+// The reply shows the session that was saved, which was planned for its gym as that is now.
+spec fn shows_new_plan(reply: SessionReply, state: State, tx: Tx) -> Bool {
+  lifter_in(state, tx) is some(lifter)
+    and lifter.session is some(open)
+    and lifter.is_planned(state.gym_at(open.gym_id), tx.now)
+    and reply.shows(lifter, state.gym_at(open.gym_id))
+}
+
+spec fn adds_to_log(before: State, after: State, tx: Tx, id: Str, set: LoggedSet) -> Bool {
+  key: (Text, Text, Text) = (tx.user_id, key_of(set.exercise), id)
+  before.sets.row(key) is none
+    and after.sets.row(key) is some(row)
+    and access.writer_for(tx).open(row) == set
 }
 
 fn save(edit state: State, tx: Tx, lifter: Lifter) {
+  claim if succeeds { identical(lifter_in(state, tx), some(lifter)) }
+
   if lifter.last_sets.size > max_exercises {
     fail error.conflict("you have too many exercises", code: "too_many_exercises")
   }
@@ -140,12 +248,14 @@ fn save(edit state: State, tx: Tx, lifter: Lifter) {
   state.lifters.put(tx.user_id, Private(tx.user_id, lifter))
 }
 
-fn log_set(edit state: State, edit tx: Tx, set: LoggedSet) {
-  id = tx.new_id()
+fn log_set(edit state: State, tx: Tx, id: Str, set: LoggedSet) {
   state.sets.insert((tx.user_id, key_of(set.exercise), id), Private(tx.user_id, set))
 }
 
 fn reply(lifter: Lifter, gym: Gym, now: Moment) -> SessionReply {
+  claim succeeds == (lifter.current(now) is not none)
+  claim if succeeds { result.shows(lifter, gym) }
+
   session_reply.of(lifter, gym, now) else fail refused(:no_session)
 }
 

@@ -122,7 +122,7 @@ test "a failed set of the lifter's own caps their session" with scenarios {
 
 test "a lifter has at most 1,000 exercises" {
   var state = State {}, ann = Lifter()
-  (tx, nowhere) = (saved_state.fake_tx("ann", Moment.epoch()), gym_of(state, ann))
+  (tx, nowhere) = (saved_state.fake_tx("ann", Moment.epoch()), state.gym_of(ann))
   for i in 0..1_000 { ann.add_own_set("{i}", 20, false, nowhere, Moment.epoch()) }
   save(edit state, tx, ann)
   ann.add_own_set("one more", 20, false, nowhere, Moment.epoch())

@@ -34,6 +34,21 @@ pub State is store.Tables
 
 pub const database = saved_state.Database<State>.new()
 
+// If a gym has been deleted, no equipment is known to be there, but a lifter can still report the
+// set that they were doing.
+pub fn State.gym_at(self, id: Str) -> Gym {
+  claim if @gyms.row(id) is some(row) { result == row.content } else { result.bars.size == 0 }
+
+  @gyms.get(id)?.content else no_gym()
+}
+
+// The session's gym as it is now.
+pub fn State.gym_of(self, lifter: Lifter) -> Gym {
+  if lifter.session is some(open) { @gym_at(open.gym_id) } else { no_gym() }
+}
+
+fn no_gym() -> Gym { Gym { name: "No gym", bars: [], plates: [] } }
+
 fn has_left(tx: Tx) -> Bool { tx.members.get(tx.user_id) is none }
 
 // Deletes a batch of a removed member's data, and returns whether there's more. The library calls

@@ -1,0 +1,182 @@
+// A slow, plain version of the training rules, written from NOTES.md. It shares no code with the
+// server, and works everything out from the log. Weights are in hundredths of a kilogram.
+
+// There are few choices of each thing, so that generated steps keep meeting one another.
+pub type Lift = squat | press | row
+pub type Kind = barbell | trap
+
+pub table Bar | kind: Kind | weight: Int {
+  olympic     | :barbell   | 2_000
+  short       | :barbell   | 1_500
+  hex         | :trap      | 2_500
+}
+
+pub const plate_weights = [2_500, 1_500, 500, 113]
+
+pub type Count = Int where 0 <= it <= 5
+pub data Gym { missing_bars: [Bool; 3], plates: [Count; 4] }
+
+pub fn Gym.bars(self) -> List<Bar> { Bar.all.filter(bar => not @missing_bars[Int(bar)]) }
+
+// Every load on that kind of bar, found by trying each number of pairs of each plate.
+fn Gym.loads(self, kind: Kind) -> List<Int> {
+  var loads = @bars().filter(bar => bar.kind == kind).map(bar => bar.weight)
+  for at, weight in plate_weights {
+    for load in copy loads {
+      for pairs in 1..=@plates[at] / 2 { loads.push(load + 2 * pairs * weight) }
+    }
+  }
+
+  loads
+}
+
+pub fn Gym.has(self, bar: Bar, side: [Int]) -> Bool {
+  @bars().has(bar) and side.all(weight => {
+    plate_weights.find(weight) is some(at) and 2 * side.count(each => each == weight) <= @plates[at]
+  })
+}
+
+pub table Load | weight: Int {
+  middling     | 6_000
+  heavy        | 9_750
+  odd          | 4_321
+  empty_bar    | 2_000
+  light        | 1_000
+}
+
+pub table Gain | weight: Int {
+  large        | 1_000
+  small        | 250
+  huge         | 3_000
+  nothing      | 0
+}
+
+pub table Cut | percent: Int {
+  tenth       | 10
+  third       | 33
+  slight      | 1
+  most        | 60
+}
+
+pub table Equipment | kind: Kind? {
+  barbell           | some(:barbell)
+  also_barbell      | some(:barbell)
+  trap              | some(:trap)
+  body              | none
+}
+
+pub type Few = Int where 1 <= it <= 3
+
+pub data Exercise {
+  equipment: Equipment,
+  start: Load,
+  step: Gain,
+  jump: Gain,
+  back_off: Cut,
+  rest_minutes: Few,
+  is_safe: Bool,
+  substitutes: [Lift; 2],
+}
+
+// Every exercise has these.
+pub const reps = 5
+pub const effort = 8
+pub const set_seconds = 30
+
+pub data Block { lift: Lift, min_sets: Few, extra_sets: Few }
+
+pub fn Block.sets(self) -> Int { @min_sets + @extra_sets }
+
+pub data Program { break_days: Few, lower_by: Cut, exercises: [Exercise; 3], blocks: [Block; 3] }
+
+pub type Outcome = failed | held | easy
+
+// A line of the log. `goal` is what the lifter had earned, which the plates may not have made.
+pub data Done { lift: Lift, weight: Int, goal: Int, outcome: Outcome, at: Moment }
+
+// `log_start` is how long the log was when the session started.
+pub data Session {
+  program: Program,
+  log_start: Size,
+  is_rough: Bool = false,
+  deadline: Moment? = none,
+  rest_until: Moment,
+  done: [Int; 3] = [0; 3],
+}
+
+pub data Due { lift: Lift, weight: Int, goal: Int }
+
+// The set of this exercise that's due, or none if it can't be done.
+fn Session.set_of(self, lift: Lift, log: [Done], gym: Gym, now: Moment) -> Due? {
+  exercise = @program.exercises[Int(lift)]
+  if @is_rough and not exercise.is_safe { return none }
+  var aim = if exercise.equipment is :body { 0 } else { exercise.start.weight }
+  var goal = aim, most = aim, caps = List<Int>()
+  if log.last_where(done => done.lift == lift) is some(last) {
+    most = if last.outcome is :failed { last.weight } else { last.weight + exercise.jump.weight }
+    earned = max(last.goal, last.weight)
+    aim = match last.outcome {
+      :failed => last.weight * (100 - exercise.back_off.percent) / 100
+      :held => last.weight
+      :easy => min(earned + exercise.step.weight, most)
+    }
+
+    goal = if last.outcome is :easy { max(earned, aim) } else { aim }
+    if now - last.at >= 24h * @program.break_days {
+      caps.push(last.weight * (100 - @program.lower_by.percent) / 100)
+    }
+  }
+
+  for done in log[@log_start..] {
+    if done.lift == lift and done.outcome is :failed { caps.push(done.weight) }
+  }
+
+  for cap in caps {
+    aim = min(aim, cap)
+    goal = min(goal, cap)
+    most = min(most, cap)
+  }
+
+  kind = exercise.equipment.kind else return Due { lift, weight: 0, goal }
+  allowed = gym.loads(kind).filter(load => load <= most)
+  weight = try (allowed.filter(load => load <= aim).max() else allowed.min())
+  Due { lift, weight, goal }
+}
+
+// What's due in each block, if anything is.
+pub fn Session.due(self, log: [Done], gym: Gym, now: Moment) -> List<Due?> {
+  List.filled_by(3, at => {
+    block = @program.blocks[at]
+    if @done[at] == block.sets() { return none }
+    [first, second] = @program.exercises[Int(block.lift)].substitutes
+    [block.lift, first, second].filter_map(lift => @set_of(lift, log, gym, now)).first()
+  })
+}
+
+// How many sets of each block are kept. Sets are added one at a time for as long as they fit.
+pub fn Session.sets_kept(self, due: [Due?], now: Moment) -> List<Int> {
+  wanted = List.filled_by(3, at => if due[at] is none {
+    0
+  } else {
+    @program.blocks[at].sets() - @done[at]
+  })
+
+  deadline = @deadline else return wanted
+  rests = due.map(set => set.map(it => 1m * @program.exercises[Int(it.lift)].rest_minutes))
+  last_rest = rests.filter_map(rest => rest).min() else return wanted
+  var left = deadline - max(now, @rest_until) + last_rest, kept = List.filled(3, 0)
+  for is_extra in [false, true] {
+    for at, block in @program.blocks {
+      one_set = 1s * set_seconds + (rests[at] else continue)
+      if @done[at] + kept[at] == 0 and left < one_set * block.min_sets { continue }
+      while kept[at] < wanted[at]
+          and (is_extra or @done[at] + kept[at] < block.min_sets)
+          and one_set <= left {
+        kept[at] += 1
+        left -= one_set
+      }
+    }
+  }
+
+  kept
+}

@@ -61,6 +61,16 @@ pub spec fn called_for(last: LastSet?, exercise: Exercise, rule: LongBreak, now:
   }
 }
 
+// Only an easy set carries a goal over, so what was earned before a break or a failure is gone.
+pub spec fn earned_by(last: LastSet?, exercise: Exercise, rule: LongBreak, now: Moment) -> Int {
+  aim = called_for(last, exercise, rule, now)
+  if last is some(set) and set.outcome is :easy and now - set.at < 24h * rule.days {
+    max(aim, max(set.goal_kg, set.kg).units)
+  } else {
+    aim
+  }
+}
+
 pub fn target_after(last: LastSet?, exercise: Exercise, rule: LongBreak, now: Moment) -> Target {
   claim may_follow(result.ceiling_kg, last, exercise, rule, now)
   claim every kg: Kg {
@@ -68,13 +78,7 @@ pub fn target_after(last: LastSet?, exercise: Exercise, rule: LongBreak, now: Mo
   }
 
   claim result.aim_kg.units == called_for(last, exercise, rule, now)
-
-  // Only an easy set carries a goal over, so what was earned before a break or a failure is gone.
-  claim if last is some(set) and set.outcome is :easy and now - set.at < 24h * rule.days {
-    result.goal_kg == max(result.aim_kg, max(set.goal_kg, set.kg))
-  } else {
-    result.goal_kg == result.aim_kg
-  }
+  claim result.goal_kg.units == earned_by(last, exercise, rule, now)
 
   // A break takes off no more than the coach said, and a set that was completed costs nothing.
   claim if last is some(set) and set.outcome is not :failed {

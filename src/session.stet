@@ -5,7 +5,7 @@ import json { Json }
 import ./gym { Gym }
 import ./loading { Loading, is_buildable, is_closest, is_of_kind }
 import ./program { Block, Exercise, LongBreak, Program, SetCount, Workout }
-import ./progression { LastSet, Outcome, Reason, Target, called_for, may_follow }
+import ./progression { LastSet, Outcome, Reason, Target, called_for, earned_by, may_follow }
 import ./trimming { Want }
 import ./values { Kg, Name, key_of }
 
@@ -116,6 +116,7 @@ spec fn Session.is_right_choice(
   @allows_kg(choice.exercise, choice.limit_kg, last_sets, now)
     and @suits_weather(choice.exercise)
     and choice.target.aim_kg.units == @aim(choice.exercise, last_sets, now)
+    and choice.target.goal_kg.units == @goal(choice.exercise, last_sets, now)
     and has_right_limit(choice, gym)
 }
 
@@ -248,7 +249,7 @@ fn trim(edit plan: List<Planned>, slots: [Slot], picks: [Pick], time_left: Durat
 
 fn prescribe(slot: Size, choice: Choice, gym: Gym) -> Prescription {
   claim is_equipped(result, gym) and result.kg() <= choice.limit_kg
-  claim result.exercise == choice.exercise
+  claim result.exercise == choice.exercise and result.goal_kg == choice.target.goal_kg
   claim if has_right_limit(choice, gym) { is_rounded_from(choice.target.aim_kg.units, result, gym) }
 
   Choice { exercise, limit_kg, target } = choice

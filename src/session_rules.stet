@@ -25,12 +25,20 @@ pub spec fn Session.allows(
     and @suits_weather(set.exercise)
     and is_equipped(set, gym)
     and is_rounded_from(@aim(set.exercise, last_sets, now), set, gym)
+    and set.goal_kg.units == @goal(set.exercise, last_sets, now)
 }
 
 // What the coach's numbers call for, but no more than was failed earlier in this session.
 spec fn Session.aim(self, exercise: Exercise, last_sets: LastSets, now: Moment) -> Int {
   key = key_of(exercise.name)
   usual = called_for(last_sets.get(key), exercise, @long_break, now)
+  if @lightest_failed.get(key) is some(failed) { min(usual, failed.units) } else { usual }
+}
+
+// The same, for the goal that the set carries on to the next.
+spec fn Session.goal(self, exercise: Exercise, last_sets: LastSets, now: Moment) -> Int {
+  key = key_of(exercise.name)
+  usual = earned_by(last_sets.get(key), exercise, @long_break, now)
   if @lightest_failed.get(key) is some(failed) { min(usual, failed.units) } else { usual }
 }
 

@@ -6,6 +6,17 @@ import server/scenarios { day, power_loss, start, wait }
 import server/two_worlds
 import ./scenes { crew, hitch, log_in, rig_gym, sign_up, with_server }
 
+// A program with every optional field. The tests make up bodies from it, with one value for each
+// field's name, so it has to be called what its exercise is, or no block would find that.
+const every_field = `
+  {"name":"Squat","long_break":{"days":14,"lower_by_percent":20},
+   "exercises":[
+     {"name":"Squat","bar":"barbell","start_kg":60,"reps":5,"effort":7,"step_kg":5,
+      "max_jump_kg":20,"back_off_percent":15,"set_seconds":45,"rest_seconds":90,
+      "safe_in_rough_weather":true,"substitutes":["Squat"]}],
+   "workouts":[{"name":"A","blocks":[{"exercise":"Squat","sets":3,"min_sets":2}]}]}
+  `
+
 fn set_up_customer(name: Str) -> Customer {
   (member, spare) = (sign_up(name), log_in(name))
   (gym, program) = (rig_gym.replace("Rig", "{name} gym"), hitch.replace("Hitch", "{name} program"))
@@ -20,6 +31,9 @@ fn set_up_customer(name: Str) -> Customer {
   expect scenes.report(member, first, 5, 6).status() == 200
   expect member.get("/sets?exercise=squat").int_at("sets.size") == 1
   expect member.post("/sets", scenes.own_set(gym_id, "Curl", 20, failed: false)).status() == 201
+  full = every_field.replace("Squat", "{name} lift")
+  full_id = member.post("/programs", full).text_at("id")
+  expect member.put("/programs/{full_id}", full).status() == 200
   Customer { people: [member], leavers: [(spare, spare.new_request("POST", "/logout", ""))] }
 }
 
@@ -32,6 +46,23 @@ test "each route keeps members apart" with scenarios {
     :shared_input("POST /session", "program"),
     :shared_input("POST /sets", "gym"),
   ])
+}
+
+// The test above adds one optional field at a time, so it notes that it can't send `bar` or
+// `start_kg`, which are refused unless they come together.
+test "an exercise's bar and starting load are kept apart too" with scenarios {
+  with_server(() => {
+    rig = crew()
+    before = rig.cal.get("/programs/{rig.program}").body
+    for (outsider, status) in [(rig.kim, 403), (rig.ann, 403), (scenarios.anonymous(), 401)] {
+      expect outsider.put("/programs/{rig.program}", every_field).status() == status
+    }
+
+    heavier = hitch.replace(`"start_kg":60`, `"start_kg":100`)
+    expect rig.kim.post("/programs", heavier).status() == 201
+    expect rig.cal.get("/programs/{rig.program}").body == before
+    expect rig.start().json_at("next.kg") == "60.00"
+  })
 }
 
 // This fails if a generated request breaks a rule in state.stet, causes a panic or gets a 500.
@@ -56,8 +87,17 @@ test "nobody else can tell that Ann has trained, not even her coach or her keepe
     _ = worlds.secretly(
       owner: rig.ann,
       outsiders: [rig.cal, rig.kim, scenarios.anonymous()],
-      () => scenes.report(rig.ann, rig.start(), 3, 10),
+      () => {
+        _ = rig.ann.post("/sets", scenes.own_set(rig.gym, "Curl", 20, failed: false))
+        scenes.report(rig.ann, rig.start(), 3, 10)
+      },
     )
+
+    // A program's names have to agree, so the test can't make up this request itself.
+    for (outsider, status) in [(rig.cal, 200), (rig.kim, 403), (scenarios.anonymous(), 401)] {
+      expect outsider.put("/programs/{rig.program}", every_field).status() == status
+    }
+
     worlds.also_get(["/sets?exercise=squat"])
   })
 }

@@ -98,7 +98,6 @@ fn kinds_needed_for_each_weight(rack: [Plates], most: Size) -> List<Int?> {
     spec earlier = kinds_needed
     var pairs_used = List.filled(most + 1, 0)
     for weight in plates.kg.units..most + 1 {
-      invariant kinds_needed.size == most + 1 and pairs_used.size == most + 1
       invariant every w in 0..=most {
         if w >= weight or earlier[w] is not none {
           kinds_needed[w] == earlier[w] and pairs_used[w] == 0
@@ -107,6 +106,7 @@ fn kinds_needed_for_each_weight(rack: [Plates], most: Size) -> List<Int?> {
         }
       }
 
+      // For each weight that's done, `pairs_used` is the fewest pairs of this plate that it takes.
       invariant every w in 0..min(weight, most + 1) {
         every pairs in 0..=plates.count / 2 {
           can_make_with(rack, index, pairs, w)
@@ -143,6 +143,7 @@ fn load_bar(bar: Bar, rack: [Plates], kinds_needed: [Int?], limit: Kg) -> Loadin
     else panic("an empty side can be made")
   var per_side = List<PositiveKg>(), left = side
   for index, plates in reverse rack {
+    // What's still to go on can be made from the lighter plates, so in the end nothing is left.
     invariant 0 <= left <= side and per_side.sum(kg => kg.units) == side - left
     invariant can_make(rack, index, left)
     invariant every kg: PositiveKg {

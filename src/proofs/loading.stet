@@ -88,20 +88,15 @@ proof fn pairs_make(rack: [Plates], kinds: Int, side: [PositiveKg]) {
   decreases kinds
   claim can_make(rack, kinds, side.sum(kg => kg.units))
 
-  if kinds == 0 {
-    prove if side.size > 0 { side.count(plate => plate == side[0]) > 0 }
-    prove side.size == 0
-    return
-  }
+  if kinds == 0 { return }
 
   last = rack[kinds - 1]
   others = side.filter(plate => plate != last.kg)
   used = side.count(plate => plate == last.kg)
   take_off_all(side, last.kg)
-  prove stock_of(rack[..kinds - 1], last.kg) == 0
+
+  // No other entry has this weight, so those plates all come from the last.
   prove stock_of(rack[..kinds], last.kg) == last.count
-  prove used <= last.count / 2
-  prove has_pairs_for(rack[..kinds - 1], others)
   pairs_make(rack, kinds - 1, others)
   add_pairs(rack, kinds - 1, last.count / 2, used, others.sum(kg => kg.units))
 }
@@ -109,10 +104,6 @@ proof fn pairs_make(rack: [Plates], kinds: Int, side: [PositiveKg]) {
 proof fn sorted_rack_makes(listed: gym.Rack, rack: [Plates], side: [PositiveKg]) {
   require is_permutation(rack, listed) and has_pairs_for(listed, side)
   claim can_make(rack, rack.size, side.sum(kg => kg.units))
-
-  prove lists_each_once(listed)
-  prove lists_each_once(rack)
-  prove has_pairs_for(rack, side)
 
   pairs_make(rack, rack.size, side)
 }

@@ -97,7 +97,7 @@ fn kinds_needed_for_each_weight(rack: [Plates], most: Size) -> List<Int?> {
 
     spec earlier = kinds_needed
     var pairs_used = List.filled(most + 1, 0)
-    for weight in plates.kg.units..most + 1 {
+    for weight in plates.kg.units..=most {
       invariant every w in 0..=most {
         if w >= weight or earlier[w] is not none {
           kinds_needed[w] == earlier[w] and pairs_used[w] == 0

@@ -9,6 +9,9 @@ SPEC.md is a brief, so these were decided without the owner.
   wherever that is, and for the rest of the session. After that the load may climb again.
 - **What is the coach's "stated amount"?** A percentage of the last load lifted, after a number of
   days that the coach also states. The days are counted for each exercise.
+- **What if a long break begins while a set is waiting?** A set that was prescribed just before the
+  coach's number of days keeps its load until it's reported or the session is planned again, which
+  can be up to 12 hours later. Once it's reported, the lifter hasn't had a break.
 - **Who is a coach or a keeper?** Whoever writes the program or lists the gym, so lifters can list
   their home gyms. They share it by giving out its id, which can't be taken back.
 - **May a coach see a lifter's progress?** No. Only the lifter does.
@@ -50,6 +53,7 @@ SPEC.md is a brief, so these were decided without the owner.
   plates were taken away can still be reported, until the session is planned again.
 - A set of the lifter's own counts as done now. It becomes the last set even if it was a warm-up,
   earns no step, and doesn't count toward a block. A logged set can't be edited.
+- A login lasts 30 days, so a lifter has to log in again after a long hitch.
 - A member who leaves takes their gyms, programs and training with them. Others keep their own logs.
 - A load is at most 1,000 kg. A gym has up to 20 bars and 30 weights of plate, 100 of each. A program
   has up to 100 exercises with 5 substitutes each, and 50 workouts of 20 blocks of 20 sets, in a

@@ -75,32 +75,72 @@ NOTES.md has the finer rules.
 
 ## What's proved
 
-Whenever a set is prescribed:
-- Its bar is in the gym, the gym has a pair for each plate on a side, and they add up to the load.
-  Each time that it's shown, that's checked again against the gym as it is then.
-- It's no heavier than the last set of that exercise, if that one failed.
-- After a long break, it's lower than the last set by at least the coach's percentage.
-- It's no more than the coach's largest jump above the last set, or than the starting load if
-  it's the first.
-- If the session's weather is rough, the coach marked the exercise as safe for it.
+The numbers are those of the rules in NOTES.md.
 
-Also:
-- A report becomes that exercise's last set, changes no other's, and moves the set's number on.
-- Given the seconds available, trimming keeps no more than fits, and cuts nothing that would
-  fit, apart from a block whose `min_sets` don't.
-- No route changes another member's gyms, programs or training, or opens their training. That trusts
-  the library's sign-in and store.
+Whenever a set is prescribed:
+- Its bar is in the gym, the gym has a pair for each plate on a side, and they add up to the load (1).
+- It's no heavier than the last set of that exercise if that one failed, or than any that failed
+  earlier in the session (2).
+- After a long break, it's the heaviest load that the gym can build that's lower than the last set
+  by the coach's percentage (3). If that set failed and the back-off is larger, the back-off is taken
+  instead. If no bar is that light, it's the lightest bar, which still has to be lower by the
+  break's percentage.
+- At other times, it's what the coach's start, step or back-off calls for, or a load that failed
+  earlier in the session if that's less, rounded in the same way.
+- It's no more than the coach's largest jump above the last set, or than the starting load if
+  it's the first (4).
+- If the weather is rough, the coach marked the exercise as safe for it (5).
+- It's from a block that has sets left, and with no time limit, from the first that can be done. It's
+  that block's own exercise if some load of that would keep the rules, or else the first such
+  substitute.
+
+A session only has no next set if each block is done, can't be done within the rules, or has no time
+for its `min_sets` with their rests, or for one more set once it's been started.
+
+For the changes that `POST /session`, `PATCH /session`, `POST /session/sets` and `POST /sets` make:
+- The session's exercises, substitutes, sets and long break are those of the stored program as it
+  starts, and they stay so. Its weather and deadline are what the lifter last said, and the loads
+  that cap it are the ones that they failed in it.
+- A report is logged with the prescribed load and the repetitions and effort that were sent, and its
+  number is used up (6). A set of the lifter's own is logged as it was sent.
+
+For the replies to `POST`, `PATCH` and `GET /session`, and to a report:
+- The `kg`, `bar` and `per_side` are the prescription's, and can be built in the gym as it's stored
+  at that moment. A set is only held back, as `gym_changed`, if it can't be.
+- Taking off `take_off` and putting on `put_on` turns the last reported set's plates into `per_side`.
+- Except for `GET`, the set has just been worked out, for that gym and that time.
+
+For every route, including any that's added later:
+- A logged set is never edited, and is only deleted once its lifter has left. A change logs at most
+  one, which becomes that exercise's last set, and a last set moves in no other way (6).
+- No route changes another member's gyms, programs or training, or opens their training (7).
+
+Also, given the seconds available, trimming keeps no more than fits, and cuts nothing that would fit,
+apart from a block whose `min_sets` don't.
+
+### Where the proofs stop
+- They trust the library's sign-in, store and JSON, and say nothing of a request that panics.
+- The claims on a session's route begin with the request that was read, and end with the reply's
+  record. The few lines around them, which read the clock and send that record, are only tested. A
+  new route of that kind needs claims of its own.
+- The code and the claims both use `key_of` to say which names are the same, and that's only tested.
+- A set is judged by the time that it was prescribed, and not by when it's shown (see NOTES.md).
+- A server that refused every write would meet the routes' claims. It's proved that the training
+  rules take a report of the next set, and tested that the routes do.
 
 ## What's only tested
 
-- That a set is prescribed whenever one can be, and that its load is the closest that the plates
-  allow. The load is compared with a list of every possible one.
-- The size of steps and back-offs, that a failure caps the rest of the session, and which names count
-  as the same exercise.
-- The choice of substitutes, the plate changes, the rests, how many seconds are available for
-  trimming, and the totals in `/progress`.
-- The routes: that they give the rules the right gym, program, weather and time, and send what the
-  rules chose. That a report is logged once through races, crashes and power failures.
+src/histories.tests takes the server through generated programs, gyms and histories, and compares its
+sets, plans and log with a plain model. The histories have the lifter's own sets, changes of plates,
+program and weather, time limits, breaks, repeated reports and crashes. That and the other tests cover:
+- How many seconds are available for trimming, which block comes next when time is short, and the
+  counts and obstacles in `plan`.
+- That gyms and programs are saved as they were sent, and what `/sets` and `/progress` show.
+- A set's `reason`, which bar and plates are chosen when several make the load, and that plate
+  changes leave on what can stay.
+- That a report is logged once through races, crashes and power failures.
+- That no reply lets an outsider tell that someone has trained. The access test can't make up a
+  program with a `bar` and a `start_kg`, and says so in a note, so a scene covers those two.
 
 Ranges and quotas are checked at run time. test/largest.py runs the largest gym and workout through
 the built server, and slow/full_log.py fills a lifter's log.

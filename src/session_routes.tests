@@ -120,6 +120,37 @@ test "a failed set of the lifter's own caps their session" with scenarios {
   })
 }
 
+test "failing at a load of the lifter's own choosing doesn't raise their next" with scenarios {
+  with_server(() => {
+    rig = crew()
+    too_heavy = own_set(rig.gym, "Squat", 130, failed: true)
+    _ = rig.ann.post("/sets", too_heavy)
+    first = rig.start()
+    expect next_of(first) == "Squat 60.00"  // That's the coach's starting load.
+
+    _ = report(rig.ann, first, 5, 8)
+    _ = rig.ann.post("/sets", too_heavy)
+    second = rig.ann.get("/session")
+    expect next_of(second) == "Squat 60.00"
+
+    expect next_of(report(rig.ann, second, 3, 10)) == "Squat 50.00"
+    _ = rig.ann.delete("/session")
+    _ = rig.ann.post("/sets", too_heavy)
+    expect next_of(rig.start()) == "Squat 50.00"
+  })
+}
+
+test "failing at the old load after a long break doesn't undo the lower restart" with scenarios {
+  with_server(() => {
+    rig = crew()
+    _ = rig.ann.post("/sets", own_set(rig.gym, "Squat", 100, failed: false))
+    wait(day * 14)
+    _ = rig.ann.post("/sets", own_set(rig.gym, "Squat", 100, failed: true))
+    back = rig.start()
+    expect next_of(back) == "Squat 80.00" and back.text_at("next.reason") == "long_break"
+  })
+}
+
 test "a lifter has at most 1,000 exercises" {
   var state = State {}, ann = Lifter()
   (tx, nowhere) = (saved_state.fake_tx("ann", Moment.epoch()), state.gym_of(ann))

@@ -3,7 +3,7 @@
 import server/store
 import ./gym { Gym }
 import ./program { Effort }
-import ./progression { LastSet, Outcome, RepsDone }
+import ./progression { LastSet, Outcome, RepsDone, never_asks_more }
 import ./session { Conditions, LastSets, Prescription, Session }
 import ./values { Kg, key_of }
 import ./loading
@@ -175,6 +175,11 @@ pub fn Lifter.add_own_set(edit self, exercise: Str, kg: Kg, failed: Bool, gym: G
     and last.outcome == if failed { Outcome.failed } else { Outcome.held }
   claim every key: Text {
     key == key_of(exercise) or @last_sets.get(key) == (old @last_sets).get(key)
+  }
+
+  // The harm: nobody is given more weight for having failed.
+  claim if failed {
+    never_asks_more(@last_sets.get(key_of(exercise)), (old @last_sets).get(key_of(exercise)))
   }
 
   claim if (old self).current(now) is some(was) {

@@ -62,14 +62,24 @@ test "a session that's left open ends after twelve hours" {
 type Place = at_sea | at_home
 type Days = Int where 0 <= it <= 20
 type Count = RepsDone where 3 <= it <= 7
-type Step = arrive(Place, Days) | lift(Count, Effort) | switch_weather(session.Weather) | leave
+
+type Step =
+  | arrive(Place, Days)
+  | lift(Count, Effort)
+  | fail_own_squat(Kg)
+  | switch_weather(session.Weather)
+  | leave
 
 // What an onlooker would write down, with nothing taken from the Lifter but its prescriptions.
 data Seen { exercise: Text, kg: Kg, failed: Bool, at: Moment, visit: Int }
 
 fn expect_fair(set: Prescription, seen: [Seen], visit: Int, now: Moment) {
   earlier = seen.filter(each => each.exercise == set.exercise.name)
-  last = earlier.last() else return
+  last = earlier.last() else {
+    expect set.kg() <= set.exercise.start_kg
+    return
+  }
+
   expect set.kg() <= last.kg + 10
   if last.failed { expect set.kg() <= last.kg }
   if now - last.at >= 24h * 14 { expect set.kg() * 10 <= last.kg * 8 }
@@ -102,6 +112,8 @@ test "no history of hitches and sets leads to a load that breaks a rule" (steps:
           visit,
         })
       }
+      // The onlooker doesn't see this, so it can't excuse a load that breaks a rule.
+      :fail_own_squat(kg) => ann.add_own_set("Squat", kg, true, gym, now)
       :switch_weather(weather) => if ann.current(now) is not none {
         is_rough = weather is :rough
         ann.adjust(Conditions { weather }, gym, now)

@@ -71,6 +71,16 @@ pub spec fn earned_by(last: LastSet?, exercise: Exercise, rule: LongBreak, now: 
   }
 }
 
+// In any program and on any day, `last` calls for no more than `other`, and allows no more.
+pub spec fn never_asks_more(last: LastSet?, other: LastSet?) -> Bool {
+  every exercise: Exercise, rule: LongBreak, now: Moment, kg: Kg {
+    called_for(last, exercise, rule, now) <= called_for(other, exercise, rule, now)
+      and if may_follow(kg, last, exercise, rule, now) {
+        may_follow(kg, other, exercise, rule, now)
+      }
+  }
+}
+
 pub fn target_after(last: LastSet?, exercise: Exercise, rule: LongBreak, now: Moment) -> Target {
   claim may_follow(result.ceiling_kg, last, exercise, rule, now)
   claim every kg: Kg {

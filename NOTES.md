@@ -53,6 +53,9 @@ SPEC.md is a brief, so these were decided without the owner.
   plates were taken away can still be reported, until the session is planned again.
 - A set of the lifter's own counts as done now. It becomes the last set even if it was a warm-up,
   earns no step, and doesn't count toward a block. A logged set can't be edited.
+- A failed set of the lifter's own can only lower their next load, and doesn't end a long break.
+  That load is the back-off from it, or what the set before it calls for without a step, if that's
+  less. Several in a row count as one, at the lightest load and the time of the first.
 - A login lasts 30 days, so a lifter has to log in again after a long hitch.
 - A member who leaves takes their gyms, programs and training with them. Others keep their own logs.
 - A load is at most 1,000 kg. A gym has up to 20 bars and 30 weights of plate, 100 of each. A program

@@ -107,7 +107,15 @@ fn Run.let_happen(edit self, event: Event) {
 
       expect @ann.post("/sets", body).status() == 201
       outcome: Outcome = if failed { :failed } else { :held }
-      @log.push(Done { lift, weight: load.weight, goal: load.weight, outcome, at: Clock.now() })
+      @log.push(Done {
+        lift,
+        weight: load.weight,
+        goal: load.weight,
+        outcome,
+        at: Clock.now(),
+        is_own: true,
+      })
+
       if @visit is not none { @expect_planned(@ann.get("/session")) }
     }
     :restock(gym, replans) => {

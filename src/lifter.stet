@@ -134,6 +134,7 @@ pub fn Lifter.report(
       and last.kg == result.kg()
       and last.goal_kg == result.goal_kg
       and last.at == now
+      and last.attempts is none
       and (last.outcome is :failed) == (reps < result.exercise.reps)
       and last.outcome == progression.outcome_of(result.exercise, reps, effort)
   }
@@ -173,8 +174,8 @@ pub fn Lifter.add_own_set(edit self, exercise: Str, kg: Kg, failed: Bool, gym: G
     and last.goal_kg == kg
     and last.at == now
     and last.outcome == if failed { Outcome.failed } else { Outcome.held }
-  claim every key: Text {
-    key == key_of(exercise) or @last_sets.get(key) == (old @last_sets).get(key)
+  claim every other: Text {
+    other == key_of(exercise) or @last_sets.get(other) == (old @last_sets).get(other)
   }
 
   // The harm: nobody is given more weight for having failed.
@@ -193,14 +194,14 @@ pub fn Lifter.add_own_set(edit self, exercise: Str, kg: Kg, failed: Bool, gym: G
       })
   }
 
-  outcome: Outcome = if failed { :failed } else { :held }
-  @last_sets[key_of(exercise)] = LastSet { kg, goal_kg: kg, outcome, at: now }
+  key = key_of(exercise)
+  @last_sets[key] = progression.after_own_set(@last_sets.get(key), kg, failed, now)
   var open = copy @current(now) else {
     @session = none  // It may have expired, and then its next set is out of date.
     return
   }
 
-  if failed { open.note_failure(key_of(exercise), kg) }
+  if failed { open.note_failure(key, kg) }
   @go_on_with(open, gym, now)
 }
 

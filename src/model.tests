@@ -92,7 +92,14 @@ pub data Program { break_days: Few, lower_by: Cut, exercises: [Exercise; 3], blo
 pub type Outcome = failed | held | easy
 
 // A line of the log. `goal` is what the lifter had earned, which the plates may not have made.
-pub data Done { lift: Lift, weight: Int, goal: Int, outcome: Outcome, at: Moment }
+pub data Done {
+  lift: Lift,
+  weight: Int,
+  goal: Int,
+  outcome: Outcome,
+  at: Moment,
+  is_own: Bool = false,
+}
 
 // `log_start` is how long the log was when the session started.
 pub data Session {
@@ -112,7 +119,15 @@ fn Session.set_of(self, lift: Lift, log: [Done], gym: Gym, now: Moment) -> Due? 
   if @is_rough and not exercise.is_safe { return none }
   var aim = if exercise.equipment is :body { 0 } else { exercise.start.weight }
   var goal = aim, most = aim, caps = List<Int>()
-  if log.last_where(done => done.lift == lift) is some(last) {
+
+  // Failed sets of the lifter's own at the end of the log earn nothing, and only set caps.
+  var sets = log.filter(done => done.lift == lift), attempts = List<Done>()
+  while copy sets.last() is some(done) and done.is_own and done.outcome is :failed {
+    attempts.push(done)
+    _ = sets.pop()
+  }
+
+  if sets.last() is some(last) {
     most = if last.outcome is :failed { last.weight } else { last.weight + exercise.jump.weight }
     earned = max(last.goal, last.weight)
     aim = match last.outcome {
@@ -124,6 +139,16 @@ fn Session.set_of(self, lift: Lift, log: [Done], gym: Gym, now: Moment) -> Due? 
     goal = if last.outcome is :easy { max(earned, aim) } else { aim }
     if now - last.at >= 24h * @program.break_days {
       caps.push(last.weight * (100 - @program.lower_by.percent) / 100)
+    }
+  }
+
+  if attempts.map(done => done.weight).min() is some(lightest) {
+    if sets.last() is some(last) { aim = min(aim, last.weight) }
+    aim = min(aim, lightest * (100 - exercise.back_off.percent) / 100)
+    goal = aim
+    caps.push(lightest)
+    if attempts.any(done => now - done.at >= 24h * @program.break_days) {
+      caps.push(lightest * (100 - @program.lower_by.percent) / 100)
     }
   }
 

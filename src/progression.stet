@@ -8,7 +8,42 @@ pub type Outcome = failed | held | easy
 
 // `goal_kg` is what the lifter had earned by then. It's more than `kg` if the plates or the coach's
 // largest jump held them back, and so it carries their progress to a gym with other plates.
-pub data LastSet { kg: Kg, goal_kg: Kg, outcome: Outcome, at: Moment }
+pub data LastSet { kg: Kg, goal_kg: Kg, outcome: Outcome, at: Moment, attempts: Attempts? = none }
+  where attempts is none
+    or (attempts is some(all)
+      and outcome is :failed
+      and all.lightest_kg <= kg
+      and all.first_at <= at)
+
+// An attempt is a failed set of the lifter's own, whose load may be far more than they can lift. So
+// if the last sets were attempts, the next load is the lower of two: what follows from the set
+// before them, and what follows from failing the lightest.
+pub data Attempts { before: EarlierSet?, lightest_kg: Kg, first_at: Moment }
+pub data EarlierSet { kg: Kg, failed: Bool, at: Moment }
+
+fn Attempts.set_before(self) -> LastSet? {
+  @before.map(set => without_goal(set.kg, set.failed, set.at))
+}
+
+fn Attempts.as_one_set(self) -> LastSet { without_goal(@lightest_kg, true, @first_at) }
+
+fn without_goal(kg: Kg, failed: Bool, at: Moment) -> LastSet {
+  LastSet { kg, goal_kg: kg, outcome: if failed { :failed } else { :held }, at }
+}
+
+// The last set, once the lifter has followed `last` with one of their own.
+pub fn after_own_set(last: LastSet?, kg: Kg, failed: Bool, now: Moment) -> LastSet {
+  own = without_goal(kg, failed, now)
+  if not failed { return own }
+  so_far = last?.attempts else Attempts {
+    before: last.map(set => EarlierSet { kg: set.kg, failed: set.outcome is :failed, at: set.at }),
+    lightest_kg: kg,
+    first_at: now,
+  }
+
+  (lightest_kg, first_at) = (min(so_far.lightest_kg, kg), min(so_far.first_at, now))
+  LastSet { ..own, attempts: Attempts { ..so_far, lightest_kg, first_at } }
+}
 
 pub type Reason = first_time | same_load | step_up | back_off | long_break
 
@@ -32,6 +67,20 @@ pub spec fn may_follow(
   rule: LongBreak,
   now: Moment,
 ) -> Bool {
+  may_follow_set(kg, last, exercise, rule, now)
+    and if last?.attempts is some(attempts) {
+      may_follow_set(kg, attempts.set_before(), exercise, rule, now)
+        and may_follow_set(kg, attempts.as_one_set(), exercise, rule, now)
+    }
+}
+
+spec fn may_follow_set(
+  kg: Kg,
+  last: LastSet?,
+  exercise: Exercise,
+  rule: LongBreak,
+  now: Moment,
+) -> Bool {
   match last {
     none => kg <= exercise.start_kg
     some(set) => (set.outcome is not :failed or kg <= set.kg)
@@ -44,6 +93,14 @@ pub spec fn may_follow(
 // The load that the coach's numbers call for, in hundredths of a kilogram. The case for a long
 // break is rule 3.
 pub spec fn called_for(last: LastSet?, exercise: Exercise, rule: LongBreak, now: Moment) -> Int {
+  attempts = last?.attempts else return called_for_by_set(last, exercise, rule, now)
+  min(
+    called_for_by_set(attempts.set_before(), exercise, rule, now),
+    called_for_by_set(attempts.as_one_set(), exercise, rule, now),
+  )
+}
+
+spec fn called_for_by_set(last: LastSet?, exercise: Exercise, rule: LongBreak, now: Moment) -> Int {
   set = last else return exercise.start_kg.units
   if now - set.at >= 24h * rule.days {
     after_break = (100 - rule.lower_by_percent) * set.kg.units / 100
@@ -99,6 +156,17 @@ pub fn target_after(last: LastSet?, exercise: Exercise, rule: LongBreak, now: Mo
     }
   }
 
+  attempts = last?.attempts else return target_after_set(last, exercise, rule, now)
+  due = target_after_set(attempts.set_before(), exercise, rule, now)
+  backed_off = target_after_set(attempts.as_one_set(), exercise, rule, now)
+  reason = if due.reason is :long_break { due.reason } else { backed_off.reason }
+  Target {
+    ..exactly(min(due.aim_kg, backed_off.aim_kg), reason),
+    ceiling_kg: min(due.ceiling_kg, backed_off.ceiling_kg),
+  }
+}
+
+fn target_after_set(last: LastSet?, exercise: Exercise, rule: LongBreak, now: Moment) -> Target {
   set = last else return exactly(exercise.start_kg, :first_time)
   usual = target_without_break(set, exercise)
   if now - set.at < 24h * rule.days { return usual }

@@ -84,6 +84,19 @@ test "an exercise is swapped for its first substitute that can be done" {
   expect session.plan[1] == Planned { exercise: "Press", obstacle: :rough_weather }
 }
 
+test "sets that fit are kept, though another block has a shorter rest" {
+  plank = Exercise { name: "Plank", reps: 1, rest_seconds: 0 }
+
+  // Two squats take four minutes, since the last needs no rest, and two planks before them take
+  // two.
+  for (exercises, minutes, kept) in [([squat(), plank], 4, [2, 0]), ([plank, squat()], 6, [2, 2])] {
+    var session = session_of(exercises)
+    session.set_conditions(Conditions { minutes: some(some(minutes)) }, start)
+    session.replan(Map(), rig(), start)
+    expect session.plan.map(line => line.sets_left) == kept
+  }
+}
+
 type Pace = Int where 1 <= it <= 400
 type Short = Minutes where it <= 45
 

@@ -187,21 +187,31 @@ pub fn Session.sets_kept(self, due: [Due?], now: Moment) -> List<Int> {
   })
 
   deadline = @deadline else return wanted
-  rests = due.map(set => set.map(it => 1m * @program.exercises[Int(it.lift)].rest_minutes))
-  last_rest = rests.filter_map(rest => rest).min() else return wanted
-  var left = deadline - max(now, @rest_until) + last_rest, kept = List.filled(3, 0)
+  var kept = List.filled(3, 0)
   for is_extra in [false, true] {
     for at, block in @program.blocks {
-      one_set = 1s * set_seconds + (rests[at] else continue)
-      if @done[at] + kept[at] == 0 and left < one_set * block.min_sets { continue }
-      while kept[at] < wanted[at]
-          and (is_extra or @done[at] + kept[at] < block.min_sets)
-          and one_set <= left {
-        kept[at] += 1
-        left -= one_set
+      while kept[at] < wanted[at] and (is_extra or @done[at] + kept[at] < block.min_sets) {
+        var more = copy kept
+        more[at] += if @done[at] + kept[at] == 0 { block.min_sets } else { 1 }
+        if @end_of(more, due, now) > deadline { break }
+        kept = more
       }
     }
   }
 
   kept
+}
+
+// When a lifter who keeps the coach's pace would put the bar down for the last time.
+fn Session.end_of(self, sets: [Int], due: [Due?], now: Moment) -> Moment {
+  var ready = max(now, @rest_until), end = now
+  for at, count in sets {
+    set = due[at] else continue
+    for _ in 0..count {
+      end = ready + 1s * set_seconds
+      ready = end + 1m * @program.exercises[Int(set.lift)].rest_minutes
+    }
+  }
+
+  end
 }

@@ -121,3 +121,36 @@ test "a lifter who keeps the coach's pace does the whole plan, and finishes in t
 
   expect session.slots.sum(slot => slot.done) >= promised
 }
+
+// How long that many sets of each exercise take, up to the end of the last.
+fn seconds_for(sets: [Int], exercises: [Exercise]) -> Int {
+  var clock = 0, end = 0
+  for at, exercise in exercises {
+    for _ in 0..sets[at] {
+      end = clock + exercise.set_seconds
+      clock = end + exercise.rest_seconds
+    }
+  }
+
+  end
+}
+
+test "a plan ends in time, and wouldn't if any more were kept" (paces: [Pace; 6], minutes: Short) {
+  exercises = List.filled_by(3, at => Exercise {
+    name: "{at}",
+    reps: 5,
+    set_seconds: paces[2 * at],
+    rest_seconds: paces[2 * at + 1],
+  })
+
+  var session = session_of(exercises)
+  session.set_conditions(Conditions { minutes: some(some(minutes)) }, start)
+  session.replan(Map(), rig(), start)
+  kept = session.plan.map(line => Int(line.sets_left))
+  expect seconds_for(kept, exercises) <= 60 * minutes
+  for at, slot in session.slots {
+    var more = copy kept
+    more[at] = max(kept[at] + 1, slot.min_sets)
+    expect kept[at] == slot.sets or seconds_for(more, exercises) > 60 * minutes
+  }
+}

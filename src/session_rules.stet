@@ -125,8 +125,10 @@ spec fn Session.is_out_of_time(self, slot: Slot, exercise: Exercise, now: Moment
     and (deadline - max(now, @rest_until)).seconds() < least_seconds(slot, exercise)
 }
 
+// Those sets, and the rests between them.
 spec fn least_seconds(slot: Slot, exercise: Exercise) -> Int {
-  (exercise.set_seconds + exercise.rest_seconds) * if slot.done > 0 { 1 } else { slot.min_sets }
+  sets = if slot.done > 0 { 1 } else { slot.min_sets }
+  sets * exercise.set_seconds + (sets - 1) * exercise.rest_seconds
 }
 
 // The session's copies are what the coach wrote for this workout.

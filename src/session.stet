@@ -203,8 +203,7 @@ fn planned(slot: Slot, pick: Pick) -> Planned {
   }
 }
 
-// Each set takes its own time and then its rest. The last needs no rest, and since it isn't known
-// yet which set that is, the shortest rest is given back.
+// Cuts the plan down to the time that's left once the lifter has rested.
 fn trim(edit plan: List<Planned>, slots: [Slot], picks: [Pick], time_left: Duration) {
   proved require plan.size == slots.size and picks.size == slots.size
   claim plan.size == slots.size
@@ -217,12 +216,11 @@ fn trim(edit plan: List<Planned>, slots: [Slot], picks: [Pick], time_left: Durat
     }
   }
 
-  var wants = List<Want>(), rests = List<Int>()
+  var wants = List<Want>()
   for at, slot in slots {
-    invariant wants.size == at and every rest in rests { rest >= 0 }
+    invariant wants.size == at
     invariant every i in 0..at {
       wants[i].sets == plan[i].sets_left
-        and (plan[i].sets_left == 0 or rests.size > 0)
         and if picks[i].choice is some(choice) {
           trimming.first_step(wants[i]) <= least_seconds(slots[i], choice.exercise)
         }
@@ -233,15 +231,13 @@ fn trim(edit plan: List<Planned>, slots: [Slot], picks: [Pick], time_left: Durat
     wants.push(Want {
       sets,
       least: (slot.min_sets - slot.done).clamp(0, sets),
-      seconds_each: exercise.set_seconds + exercise.rest_seconds,
+      set_seconds: exercise.set_seconds,
+      rest_seconds: exercise.rest_seconds,
       is_started: slot.done > 0,
     })
-
-    if sets > 0 { rests.push(exercise.rest_seconds) }
   }
 
-  shortest_rest = rests.min() else return
-  for at, grant in trimming.fit(wants, max(time_left, 0s).seconds() + shortest_rest) {
+  for at, grant in trimming.fit(wants, max(time_left, 0s).seconds()) {
     plan[at].sets_left = grant.sets
     plan[at].sets_trimmed = grant.want.sets - grant.sets
   }

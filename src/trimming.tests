@@ -1,5 +1,5 @@
 fn block(sets: Sets, least: Sets, minutes_each: Int = 1) -> Want {
-  Want { sets, least, seconds_each: minutes_each * 60, is_started: false }
+  Want { sets, least, set_seconds: minutes_each * 60, rest_seconds: 0, is_started: false }
 }
 
 fn kept(wants: [Want], minutes: Size) -> List<Sets> {

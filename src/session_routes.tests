@@ -120,6 +120,22 @@ test "a failed set of the lifter's own caps their session" with scenarios {
   })
 }
 
+test "a set's reason doesn't promise a load that it isn't aimed at" with scenarios {
+  with_server(() => {
+    rig = crew()
+    _ = rig.start()
+    _ = rig.ann.post("/sets", own_set(rig.gym, "Squat", 50, failed: true))
+    _ = rig.ann.post("/sets", own_set(rig.gym, "Squat", 70, failed: false))
+    capped = rig.ann.get("/session")
+    expect next_of(capped) == "Squat 50.00" and capped.text_at("next.reason") == "back_off"
+    again = report(rig.ann, capped, 5, 5)
+    expect next_of(again) == "Squat 50.00" and again.text_at("next.reason") == "same_load"
+
+    unloaded = report(rig.ann, rig.ann.patch("/session", `{"weather":"rough"}`), 1, 5)
+    expect next_of(unloaded) == "Wall sit 0.00" and unloaded.text_at("next.reason") == "same_load"
+  })
+}
+
 test "failing at a load of the lifter's own choosing doesn't raise their next" with scenarios {
   with_server(() => {
     rig = crew()

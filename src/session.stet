@@ -118,6 +118,7 @@ spec fn Session.is_right_choice(
     and choice.target.aim_kg.units == @aim(choice.exercise, last_sets, now)
     and choice.target.goal_kg.units == @goal(choice.exercise, last_sets, now)
     and has_right_limit(choice, gym)
+    and @is_true_reason(choice.target.reason, choice.exercise, last_sets, now)
 }
 
 spec fn has_right_limit(choice: Choice, gym: Gym) -> Bool {

@@ -26,6 +26,26 @@ pub spec fn Session.allows(
     and is_equipped(set, gym)
     and is_rounded_from(@aim(set.exercise, last_sets, now), set, gym)
     and set.goal_kg.units == @goal(set.exercise, last_sets, now)
+    and @is_true_reason(set.reason, set.exercise, last_sets, now)
+}
+
+// A reason that names a direction is right about how the aim compares with the last set.
+spec fn Session.is_true_reason(
+  self,
+  reason: Reason,
+  exercise: Exercise,
+  last_sets: LastSets,
+  now: Moment,
+) -> Bool {
+  last = last_sets.get(key_of(exercise.name)) else return reason is :first_time
+  aim = if exercise.bar is none { 0 } else { @aim(exercise, last_sets, now) }
+  match reason {
+    :first_time => false
+    :step_up => aim > last.kg.units
+    :same_load => aim == last.kg.units
+    :back_off => aim < last.kg.units
+    :long_break => aim <= last.kg.units
+  }
 }
 
 // What the coach's numbers call for, but no more than was failed earlier in this session.

@@ -49,8 +49,7 @@ pub type Reason = first_time | same_load | step_up | back_off | long_break
 
 // The load is the heaviest that can be built up to `aim_kg`. If even the lightest bar is heavier,
 // that bar will do, up to `ceiling_kg`.
-pub data Target { goal_kg: Kg, aim_kg: Kg, ceiling_kg: Kg, reason: Reason }
-  where aim_kg <= ceiling_kg
+pub data Target { goal_kg: Kg, aim_kg: Kg, ceiling_kg: Kg } where aim_kg <= ceiling_kg
 
 pub fn outcome_of(exercise: Exercise, reps: RepsDone, effort: Effort) -> Outcome {
   claim (result is :failed) == (reps < exercise.reps)
@@ -159,34 +158,33 @@ pub fn target_after(last: LastSet?, exercise: Exercise, rule: LongBreak, now: Mo
   attempts = last?.attempts else return target_after_set(last, exercise, rule, now)
   due = target_after_set(attempts.set_before(), exercise, rule, now)
   backed_off = target_after_set(attempts.as_one_set(), exercise, rule, now)
-  reason = if due.reason is :long_break { due.reason } else { backed_off.reason }
   Target {
-    ..exactly(min(due.aim_kg, backed_off.aim_kg), reason),
+    ..exactly(min(due.aim_kg, backed_off.aim_kg)),
     ceiling_kg: min(due.ceiling_kg, backed_off.ceiling_kg),
   }
 }
 
 fn target_after_set(last: LastSet?, exercise: Exercise, rule: LongBreak, now: Moment) -> Target {
-  set = last else return exactly(exercise.start_kg, :first_time)
+  set = last else return exactly(exercise.start_kg)
   usual = target_without_break(set, exercise)
   if now - set.at < 24h * rule.days { return usual }
-  Target { ..usual.capped_at(lowered(set.kg, rule.lower_by_percent)), reason: :long_break }
+  usual.capped_at(lowered(set.kg, rule.lower_by_percent))
 }
 
 fn target_without_break(last: LastSet, exercise: Exercise) -> Target {
   highest = raised(last.kg, exercise.max_jump_kg)
   match last.outcome {
     :failed => Target {
-      ..exactly(lowered(last.kg, exercise.back_off_percent), :back_off),
+      ..exactly(lowered(last.kg, exercise.back_off_percent)),
       ceiling_kg: last.kg,
     }
-    :held => Target { ..exactly(last.kg, :same_load), ceiling_kg: highest }
+    :held => Target { ..exactly(last.kg), ceiling_kg: highest }
     :easy => {
       // Steps add up until coarse plates can make them, but easy sets in a gym that has run out of
       // plates earn nothing beyond one jump.
       earned = max(last.goal_kg, last.kg)
       aim_kg = min(raised(earned, exercise.step_kg), highest)
-      Target { goal_kg: max(earned, aim_kg), aim_kg, ceiling_kg: highest, reason: :step_up }
+      Target { goal_kg: max(earned, aim_kg), aim_kg, ceiling_kg: highest }
     }
   }
 }
@@ -196,13 +194,18 @@ pub fn Target.capped_at(self, cap: Kg) -> Target {
     goal_kg: min(@goal_kg, cap),
     aim_kg: min(@aim_kg, cap),
     ceiling_kg: min(@ceiling_kg, cap),
-    reason: @reason,
   }
 }
 
-fn exactly(kg: Kg, reason: Reason) -> Target {
-  Target { goal_kg: kg, aim_kg: kg, ceiling_kg: kg, reason }
+// Says why a set that follows `last` is aimed at `aim_kg`, which is after any cap.
+pub fn reason_for(aim_kg: Kg, last: LastSet?, rule: LongBreak, now: Moment) -> Reason {
+  set = last else return :first_time
+  since = if set.attempts is some(all) { all.before?.at else all.first_at } else { set.at }
+  if now - since >= 24h * rule.days { return :long_break }
+  if aim_kg > set.kg { :step_up } else if aim_kg < set.kg { :back_off } else { :same_load }
 }
+
+fn exactly(kg: Kg) -> Target { Target { goal_kg: kg, aim_kg: kg, ceiling_kg: kg } }
 
 fn raised(kg: Kg, by_kg: Kg) -> Kg { min(kg + by_kg, max_kg) }
 

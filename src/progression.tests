@@ -15,8 +15,7 @@ test "the load starts at the coach's, and then follows the last set" {
   expect target_after(none, squat(), two_weeks, Moment.epoch()).aim_kg == 60
   expect after(100, 100, :easy).aim_kg == 102.5
   expect after(100, 105, :held).aim_kg == 100
-  expect after(100, 105, :failed)
-    == Target { goal_kg: 90, aim_kg: 90, ceiling_kg: 100, reason: :back_off }
+  expect after(100, 105, :failed) == Target { goal_kg: 90, aim_kg: 90, ceiling_kg: 100 }
   expect after(1_000, 1_000, :easy).aim_kg == 1_000
 }
 
@@ -26,13 +25,23 @@ test "steps that the plates couldn't make add up, as far as one jump" {
 }
 
 test "a lifter whose other gym is too light climbs back to their goal in jumps" {
-  expect after(60, 100, :easy)
-    == Target { goal_kg: 100, aim_kg: 70, ceiling_kg: 70, reason: :step_up }
+  expect after(60, 100, :easy) == Target { goal_kg: 100, aim_kg: 70, ceiling_kg: 70 }
 }
 
 test "a long break starts on the coach's day, and is measured from what was lifted" {
-  expect after(100, 110, :easy, 24h * 14 - 1ms).reason == :step_up
-  expect after(100, 110, :easy, 24h * each(14, 15, 36_500)) == exactly(80, :long_break)
-  expect after(100, 100, :failed, 24h * 14) == exactly(80, :long_break)
+  expect after(100, 110, :easy, 24h * 14 - 1ms).aim_kg == 110
+  expect after(100, 110, :easy, 24h * each(14, 15, 36_500)) == exactly(80)
+  expect after(100, 100, :failed, 24h * 14) == exactly(80)
   expect after(100, 100, :failed, -24h * 30).aim_kg == 90  // The clock was set back.
+}
+
+test "the reason is the way that the load is aimed, unless it's the first or follows a break" {
+  start = Moment.epoch()
+  last = LastSet { kg: 100, goal_kg: 100, outcome: :easy, at: start }
+  eve = start + 24h * 14 - 1ms
+  expect reason_for(60, none, two_weeks, start) == :first_time
+  expect reason_for(110, last, two_weeks, eve) == :step_up
+  expect reason_for(100, last, two_weeks, eve) == :same_load
+  expect reason_for(90, last, two_weeks, eve) == :back_off
+  expect reason_for(80, last, two_weeks, start + 24h * each(14, 15, 36_500)) == :long_break
 }

@@ -103,7 +103,7 @@ pub fn Session.set_conditions(edit self, conditions: Conditions, now: Moment) {
 }
 
 // An exercise that can be done now, with the most that its next set should weigh.
-data Choice { exercise: Exercise, limit_kg: Kg, target: Target }
+data Choice { exercise: Exercise, limit_kg: Kg, target: Target, reason: Reason }
 type Prospect = possible(Choice) | blocked(Obstacle)
 
 spec fn Session.is_right_choice(
@@ -118,7 +118,7 @@ spec fn Session.is_right_choice(
     and choice.target.aim_kg.units == @aim(choice.exercise, last_sets, now)
     and choice.target.goal_kg.units == @goal(choice.exercise, last_sets, now)
     and has_right_limit(choice, gym)
-    and @is_true_reason(choice.target.reason, choice.exercise, last_sets, now)
+    and @is_true_reason(choice.reason, choice.exercise, last_sets, now)
 }
 
 spec fn has_right_limit(choice: Choice, gym: Gym) -> Bool {
@@ -184,13 +184,16 @@ fn Session.prospect(
 
   if @weather is :rough and not exercise.safe_in_rough_weather { return :blocked(:rough_weather) }
   key = key_of(exercise.name)
-  var target = progression.target_after(last_sets.get(key), exercise, @long_break, now)
+  last = last_sets.get(key)
+  var target = progression.target_after(last, exercise, @long_break, now)
   if @lightest_failed.get(key) is some(failed) { target = target.capped_at(failed) }
-  kind = exercise.bar else return :possible(Choice { exercise, limit_kg: 0, target })
+  aim_kg: Kg = if exercise.bar is none { 0 } else { target.aim_kg }
+  reason = progression.reason_for(aim_kg, last, @long_break, now)
+  kind = exercise.bar else return :possible(Choice { exercise, limit_kg: 0, target, reason })
   lightest = gym.bars.filter(bar => is_of_kind(bar, kind)).min_by(bar => bar.kg)
     else return :blocked(:no_bar)
   if lightest.kg > target.ceiling_kg { return :blocked(:bar_too_heavy) }
-  :possible(Choice { exercise, limit_kg: max(target.aim_kg, lightest.kg), target })
+  :possible(Choice { exercise, limit_kg: max(aim_kg, lightest.kg), target, reason })
 }
 
 fn planned(slot: Slot, pick: Pick) -> Planned {
@@ -249,11 +252,11 @@ fn prescribe(slot: Size, choice: Choice, gym: Gym) -> Prescription {
   claim result.exercise == choice.exercise and result.goal_kg == choice.target.goal_kg
   claim if has_right_limit(choice, gym) { is_rounded_from(choice.target.aim_kg.units, result, gym) }
 
-  Choice { exercise, limit_kg, target } = choice
+  Choice { exercise, limit_kg, target, reason } = choice
   load = exercise.bar.map(
     kind => loading.heaviest(gym, kind, limit_kg) else panic("the lightest bar is within the limit")
   )
-  Prescription { slot, exercise, loading: load, goal_kg: target.goal_kg, reason: target.reason }
+  Prescription { slot, exercise, loading: load, goal_kg: target.goal_kg, reason }
 }
 
 // Counts a prescribed set as done, and starts the rest that follows it.

@@ -69,6 +69,7 @@ pub fn fit(wants: [Want], seconds: Size) -> List<Grant> {
   }
 
   for at, want in wants {
+    // The extra sets never take the plan past its time.
     invariant is_for(grants, wants) and seconds_for(grants) <= seconds
     invariant every i, grant in grants {
       is_worth_doing(grant)

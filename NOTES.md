@@ -2,6 +2,17 @@
 
 ## Open questions
 SPEC.md is a brief, so these were decided without the owner.
+- **Should every completed set of the lifter's own decide the next load?** It does. So one
+  repetition at 140 kg turns five at 60 into five at 140, past the coach's largest jump, and a
+  warm-up at 20 turns 120 into 20. The alternative is to follow only those near the coach's
+  repetitions, or to let the lifter mark a set as only for the log.
+- **What if one name is done both with a bar and without?** It has one history. After a body-weight
+  "Squat" the last load is 0, so a barbell "Squat" is left out as `bar_too_heavy` until the lifter
+  logs a set of their own. The alternative is a history for each kind of bar.
+- **Should a set keep its number when planning again doesn't change it?** It doesn't. A lifter who
+  does a set, changes their minutes or logs a set of their own, and only then reports it, gets the
+  same 409 as for a repeat. An app that takes that to mean "saved" loses the set, even a failed one.
+- **Should a login outlast a hitch?** It ends after 30 days, even if it's in use.
 - **What if a rule asks for less than the lightest bar?** After a long break from an empty bar, no
   lower load exists. The rules win: the lifter gets a substitute, or the exercise is left out. They
   bring it back by logging a set of their own, which later loads then follow.
@@ -44,7 +55,8 @@ SPEC.md is a brief, so these were decided without the owner.
   the `previous_bar` and strip it. A session starts with empty bars.
 - A failed set adds a minute to the rest. The rest is advice, and an early report is taken.
 - When time is short, each block in order gets its `min_sets`, if they fit, before any gets more. A
-  block that has been started keeps what fits. This is worked out again after each set.
+  block that has been started keeps what fits, and the session's last set needs no rest. This is
+  worked out again after each set.
 - A substitute has its own history and repetitions, and its sets count toward the block that it
   stands in for. Its own substitutes aren't tried.
 - A lifter has one session at a time, and it ends 12 hours after it starts. It keeps the program as
@@ -56,8 +68,8 @@ SPEC.md is a brief, so these were decided without the owner.
 - A failed set of the lifter's own can only lower their next load, and doesn't end a long break.
   That load is the back-off from it, or what the set before it calls for without a step, if that's
   less. Several in a row count as one, at the lightest load and the time of the first.
-- A login lasts 30 days, so a lifter has to log in again after a long hitch.
 - A member who leaves takes their gyms, programs and training with them. Others keep their own logs.
 - A load is at most 1,000 kg. A gym has up to 20 bars and 30 weights of plate, 100 of each. A program
   has up to 100 exercises with 5 substitutes each, and 50 workouts of 20 blocks of 20 sets, in a
   request of 64 KiB. A member has up to 100 gyms, 100 programs, 1,000 exercises and 100,000 sets.
+  Past the last two, a set is still prescribed, but its report is refused.

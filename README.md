@@ -50,14 +50,18 @@ api /progress
 | `POST /session/sets` | Reports the next set by its `number`, with `reps` and `effort` (1 to 10), and answers with the one after. |
 | `PATCH /session` | Plans again, with any new `weather` or `minutes` from now. Null minutes lift the limit. |
 | `DELETE /session` | Ends it. |
-| `POST /sets` | Logs a set of your own: `exercise`, `gym`, `kg`, `reps`, `effort` and `failed`. Later loads follow from it. |
+| `POST /sets` | Logs a set of your own: `exercise`, `gym`, `kg`, `reps`, `effort` and `failed`. Later loads follow from it, though a failed one can only lower them. |
 | `GET /sets?exercise=NAME` | Lists your sets, newest first. Pass a page's `next` as `from`. |
 | `GET /progress` | Each exercise's sets, volume, best set and last set, overall and by gym. |
 
 A session's `status` is `lifting`, `finished` or `gym_changed`. The last means that the keeper has
 taken away something that the next set needs, and `PATCH /session` with `{}` gets a new one.
 `per_side`, `take_off` and `put_on` are the plates for one side, in the order that they're handled.
-A set's `reason` says which way the load was aimed, before it was rounded down to the plates.
+A set's `reason` says which way the load was aimed from the last set, before it was rounded to the
+plates: `step_up`, `same_load` or `back_off`, unless it's the `first_time` or follows a `long_break`.
+
+On a bad connection, send each write with an `Idempotency-Key` header, so that a repeat gets the
+first reply. Without one, a set that's sent twice to `POST /sets` is logged twice.
 
 A block has an `exercise`, `sets` and `min_sets` (1). An exercise has a `name`, `reps` and these:
 
@@ -88,14 +92,19 @@ Whenever a set is prescribed:
 - At other times, it's what the coach's start, step or back-off calls for, or a load that failed
   earlier in the session if that's less, rounded in the same way.
 - It's no more than the coach's largest jump above the last set, or than the starting load if
-  it's the first (4).
+  it's the first (4). That last set may be one that the lifter chose and completed, at any load.
+- After failed sets of the lifter's own, it may be lower than those exact loads. It keeps rules 2 to
+  4 for the set before them too, and is aimed no higher than it would have been without them. How
+  much lower is only tested.
+- A `reason` of `step_up`, `same_load` or `back_off` is true of where the load was aimed.
 - If the weather is rough, the coach marked the exercise as safe for it (5).
 - It's from a block that has sets left, and with no time limit, from the first that can be done. It's
   that block's own exercise if some load of that would keep the rules, or else the first such
   substitute.
 
-A session only has no next set if each block is done, can't be done within the rules, or has no time
-for its `min_sets` with their rests, or for one more set once it's been started.
+When a session is planned, it only has no next set if each block is done, can't be done within the
+rules, or is out of time. That means no time for its `min_sets` and the rests between them, or for
+one more set once it's been started.
 
 For the changes that `POST /session`, `PATCH /session`, `POST /session/sets` and `POST /sets` make:
 - The session's exercises, substitutes, sets and long break are those of the stored program as it
@@ -113,10 +122,10 @@ For the replies to `POST`, `PATCH` and `GET /session`, and to a report:
 For every route, including any that's added later:
 - A logged set is never edited, and is only deleted once its lifter has left. A change logs at most
   one, which becomes that exercise's last set, and a last set moves in no other way (6).
-- No route changes another member's gyms, programs or training, or opens their training (7).
+- No route changes another member's gyms, programs or training, or opens their sets or session (7).
 
-Also, given the seconds available, trimming keeps no more than fits, and cuts nothing that would fit,
-apart from a block whose `min_sets` don't.
+Also, given the time left and each block's pace, trimming keeps only sets that end in time, and cuts
+none that would, apart from a block whose `min_sets` wouldn't.
 
 ### Where the proofs stop
 - They trust the library's sign-in, store and JSON, and say nothing of a request that panics.
@@ -125,6 +134,9 @@ apart from a block whose `min_sets` don't.
   new route of that kind needs claims of its own.
 - The code and the claims both use `key_of` to say which names are the same, and that's only tested.
 - A set is judged by the time that it was prescribed, and not by when it's shown (see NOTES.md).
+- A repeat with the same `Idempotency-Key` gets the first reply, even if the gym has changed since.
+- The log is filed by member, exercise and time, and a route could read those without opening a set.
+  It's only tested that none shows them to anyone else.
 - A server that refused every write would meet the routes' claims. It's proved that the training
   rules take a report of the next set, and tested that the routes do.
 
@@ -133,11 +145,11 @@ apart from a block whose `min_sets` don't.
 src/histories.tests takes the server through generated programs, gyms and histories, and compares its
 sets, plans and log with a plain model. The histories have the lifter's own sets, changes of plates,
 program and weather, time limits, breaks, repeated reports and crashes. That and the other tests cover:
-- How many seconds are available for trimming, which block comes next when time is short, and the
-  counts and obstacles in `plan`.
+- That trimming is given the right time and paces, which block comes next when time is short, and
+  the counts and obstacles in `plan`.
 - That gyms and programs are saved as they were sent, and what `/sets` and `/progress` show.
-- A set's `reason`, which bar and plates are chosen when several make the load, and that plate
-  changes leave on what can stay.
+- When the `reason` is `long_break`, which bar and plates are chosen when several make the load, and
+  that plate changes leave on what can stay.
 - That a report is logged once through races, crashes and power failures.
 - That no reply lets an outsider tell that someone has trained. The access test can't make up a
   program with a `bar` and a `start_kg`, and says so in a note, so a scene covers those two.

@@ -29,19 +29,37 @@ pub const hitch = `
      {"exercise":"Squat","sets":3,"min_sets":2},{"exercise":"Floor press","sets":2}]}]}
   `
 
-// Kim keeps the rig's gym, and Cal has written the program that Ann follows.
+// Its loads go up by 2.5 kg.
+pub const home_gym = `
+  {"name":"Home","bars":[{"name":"Olympic","kind":"barbell","kg":20}],
+   "plates":[{"kg":20,"count":8},{"kg":10,"count":2},{"kg":5,"count":2},{"kg":2.5,"count":2},
+             {"kg":1.25,"count":2}]}
+  `
+
+pub const squats = `
+  {"name":"Squats","long_break":{"days":14,"lower_by_percent":20},
+   "exercises":[
+     {"name":"Squat","bar":"barbell","start_kg":60,"reps":5,"substitutes":["Split squat"]},
+     {"name":"Split squat","reps":5,"safe_in_rough_weather":true}],
+   "workouts":[{"name":"A","blocks":[{"exercise":"Squat","sets":5}]}]}
+  `
+
+// Kim keeps the gym, and Cal has written the program that Ann follows.
 pub data Crew { kim: TestClient, cal: TestClient, ann: TestClient, gym: Text, program: Text }
 
-pub fn crew() -> Crew {
+pub fn crew(gym_body: Str = rig_gym, program_body: Str = hitch) -> Crew {
   (kim, cal) = (sign_up("kim"), sign_up("cal"))
-  gym = kim.post("/gyms", rig_gym).text_at("id")
-  Crew { kim, cal, ann: sign_up("ann"), gym, program: cal.post("/programs", hitch).text_at("id") }
+  gym = kim.post("/gyms", gym_body).text_at("id")
+  program = cal.post("/programs", program_body).text_at("id")
+  Crew { kim, cal, ann: sign_up("ann"), gym, program }
 }
 
 // Starts a session for Ann. `more` is further JSON fields, each after a comma.
 pub fn Crew.start(self, more: Str = "") -> Reply {
   @ann.post("/session", "\{\"program\":\"{@program}\",\"workout\":\"a\",\"gym\":\"{@gym}\"{more}}")
 }
+
+pub fn Crew.end(self) { expect @ann.delete("/session").status() == 204 }
 
 // Reports the set that `shown` prescribed.
 pub fn report(lifter: TestClient, shown: Reply, reps: Int, effort: Int) -> Reply {
@@ -50,14 +68,21 @@ pub fn report(lifter: TestClient, shown: Reply, reps: Int, effort: Int) -> Reply
   lifter.post("/session/sets", body.finish())
 }
 
-// The body for POST /sets.
-pub fn own_set(gym: Str, exercise: Str, kg: Int, failed: Bool) -> Text {
-  json.object()
+// The body for POST /sets. It leaves `working` out unless that's true.
+pub fn own_set(
+  gym: Str,
+  exercise: Str,
+  kg: Int,
+  failed: Bool,
+  working: Bool = false,
+  reps: Int = 5,
+) -> Text {
+  body = json.object()
     .put("exercise", exercise)
     .put("gym", gym)
     .put("kg", kg)
-    .put("reps", 5)
+    .put("reps", reps)
     .put("effort", 8)
     .put("failed", failed)
-    .finish()
+  if working { body.put("working", true).finish() } else { body.finish() }
 }

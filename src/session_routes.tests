@@ -1,8 +1,17 @@
 import server/scenarios { day, wait }
-import ./scenes { crew, hitch, own_set, report, rig_gym, with_server }
+import ./scenes { Crew, crew, hitch, home_gym, own_set, report, rig_gym, squats, with_server }
 
 fn next_of(reply: scenarios.Reply) -> Text {
   "{reply.text_at("next.exercise")} {reply.json_at("next.kg")}"
+}
+
+fn next_and_reason(reply: scenarios.Reply) -> Text {
+  "{next_of(reply)} {reply.text_at("next.reason")}"
+}
+
+// Logs a set of Ann's own.
+fn Crew.squat(self, kg: Int, failed: Bool = false, working: Bool = false, reps: Int = 5) {
+  expect @ann.post("/sets", own_set(@gym, "Squat", kg, failed, working, reps)).status() == 201
 }
 
 test "each report is answered with the next load, the plate changes and the rest" with scenarios {
@@ -164,6 +173,43 @@ test "failing at the old load after a long break doesn't undo the lower restart"
     _ = rig.ann.post("/sets", own_set(rig.gym, "Squat", 100, failed: true))
     back = rig.start()
     expect next_of(back) == "Squat 80.00" and back.text_at("next.reason") == "long_break"
+  })
+}
+
+test "a heavy single and a warm-up are only for the record, and a working set isn't"
+    with scenarios {
+  with_server(() => {
+    home = crew(home_gym, squats)
+    second = report(home.ann, home.start(), 5, 8)
+    for (reps, kg) in [(1, 140), (10, 20)] {
+      home.squat(kg, reps: reps)
+      shown = home.ann.get("/session")
+      expect next_and_reason(shown) == "Squat 60.00 same_load"
+      expect shown.int_at("next.number") == second.int_at("next.number")
+    }
+
+    totals = home.ann.get("/progress")
+    expect totals.int_at("exercises.0.sets") == 3
+    expect totals.json_at("exercises.0.best.kg") == "140.00"
+
+    home.squat(100, working: true)
+    heavier = home.ann.get("/session")
+    expect next_of(heavier) == "Squat 100.00"
+    expect heavier.int_at("next.number") > second.int_at("next.number")
+  })
+}
+
+test "a set for the record clears no failure, and doesn't put off a long break" with scenarios {
+  with_server(() => {
+    home = crew(home_gym, squats)
+    _ = report(home.ann, home.start(), 3, 10)
+    home.end()
+    wait(day * 13)
+    home.squat(80)
+    expect next_and_reason(home.start()) == "Squat 52.50 back_off"
+    home.end()
+    wait(day)
+    expect next_and_reason(home.start()) == "Squat 47.50 long_break"
   })
 }
 

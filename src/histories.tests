@@ -21,7 +21,7 @@ type Event =
   | nothing
   | pause(Pause)
   | come_back(Pause, program: Which, gym: Which, is_rough: Bool, minutes: Minutes?)
-  | own_set(Lift, Load, failed: Bool)
+  | own_set(Lift, Load, failed: Bool, working: Bool)
   | restock(Gym, replans: Bool)
   | rewrite(Which, Program)
   | set_weather(is_rough: Bool)
@@ -95,7 +95,7 @@ fn Run.let_happen(edit self, event: Event) {
       expect @ann.delete("/session").status() == if @visit is none { 404 } else { 204 }
       @begin(program, gym, is_rough, minutes)
     }
-    :own_set(lift, load, failed) => {
+    :own_set(lift, load, failed, working) => {
       body = object([
         ("exercise", json.quote(lift.name.upper_ascii())),
         ("gym", json.quote(@gym_ids[0])),
@@ -103,8 +103,11 @@ fn Run.let_happen(edit self, event: Event) {
         ("reps", "{model.reps}"),
         ("effort", "1"),
         ("failed", "{failed}"),
+        ("working", "{working}"),
       ])
 
+      before = @ann.get("/session")
+      is_for_record = not failed and not working
       expect @ann.post("/sets", body).status() == 201
       outcome: Outcome = if failed { :failed } else { :held }
       @log.push(Done {
@@ -114,9 +117,12 @@ fn Run.let_happen(edit self, event: Event) {
         outcome,
         at: Clock.now(),
         is_own: true,
+        is_for_record,
       })
 
-      if @visit is not none { @expect_planned(@ann.get("/session")) }
+      if @visit is none { return }
+      after = @ann.get("/session")
+      if is_for_record { expect after.body == before.body } else { @expect_planned(after) }
     }
     :restock(gym, replans) => {
       which = @visit?.gym else 0
@@ -200,7 +206,7 @@ fn Run.lift(edit self, outcome: Outcome) {
   reply = @ann.post("/session/sets", body)
   expect reply.status() == 200
 
-  Due { lift, weight, goal } = given.set
+  Due { lift, weight, goal, reason: _ } = given.set
   extra_minutes = if outcome is :failed { 1 } else { 0 }
   rest = 1m * (visit.session.program.exercises[Int(lift)].rest_minutes + extra_minutes)
   visit.session.rest_until = Clock.now() + rest
@@ -241,6 +247,7 @@ fn Run.expect_planned(edit self, reply: Reply) {
   set = due[block] else panic("a block with sets has something due")
   expect reply.text_at("next.exercise") == set.lift.name
   expect reply.json_at("next.kg") == kg(set.weight)
+  expect reply.text_at("next.reason") == set.reason
   loaded = loaded_in(reply)
   expect loaded?.bar.kind == visit.session.program.exercises[Int(set.lift)].equipment.kind
   if loaded is some(load) {

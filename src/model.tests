@@ -99,6 +99,7 @@ pub data Done {
   outcome: Outcome,
   at: Moment,
   is_own: Bool = false,
+  is_for_record: Bool = false,
 }
 
 // `log_start` is how long the log was when the session started.
@@ -111,7 +112,7 @@ pub data Session {
   done: [Int; 3] = [0; 3],
 }
 
-pub data Due { lift: Lift, weight: Int, goal: Int }
+pub data Due { lift: Lift, weight: Int, goal: Int, reason: Text }
 
 // The set of this exercise that's due, or none if it can't be done.
 fn Session.set_of(self, lift: Lift, log: [Done], gym: Gym, now: Moment) -> Due? {
@@ -120,8 +121,10 @@ fn Session.set_of(self, lift: Lift, log: [Done], gym: Gym, now: Moment) -> Due? 
   var aim = if exercise.equipment is :body { 0 } else { exercise.start.weight }
   var goal = aim, most = aim, caps = List<Int>()
 
+  history = log.filter(done => done.lift == lift and not done.is_for_record)
+
   // Failed sets of the lifter's own at the end of the log earn nothing, and only set caps.
-  var sets = log.filter(done => done.lift == lift), attempts = List<Done>()
+  var sets = copy history, attempts = List<Done>()
   while copy sets.last() is some(done) and done.is_own and done.outcome is :failed {
     attempts.push(done)
     _ = sets.pop()
@@ -162,10 +165,19 @@ fn Session.set_of(self, lift: Lift, log: [Done], gym: Gym, now: Moment) -> Due? 
     most = min(most, cap)
   }
 
-  kind = exercise.equipment.kind else return Due { lift, weight: 0, goal }
+  is_break = (sets.last() else attempts.last()) is some(since)
+    and now - since.at >= 24h * @program.break_days
+  kind = exercise.equipment.kind
+    else return Due { lift, weight: 0, goal, reason: reason(0, history, is_break) }
   allowed = gym.loads(kind).filter(load => load <= most)
   weight = try (allowed.filter(load => load <= aim).max() else allowed.min())
-  Due { lift, weight, goal }
+  Due { lift, weight, goal, reason: reason(aim, history, is_break) }
+}
+
+fn reason(aim: Int, history: [Done], is_break: Bool) -> Text {
+  last = history.last() else return "first_time"
+  if is_break { return "long_break" }
+  if aim > last.weight { "step_up" } else if aim < last.weight { "back_off" } else { "same_load" }
 }
 
 // What's due in each block, if anything is.

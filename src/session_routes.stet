@@ -186,6 +186,7 @@ data OwnSet is Json {
   reps: RepsDone,
   effort: Effort,
   failed: Bool,
+  working: Bool = false,
 } where failed or reps > 0, "can't have no reps unless it failed"
 
 fn take_own_set(caller: SignedIn<Text>, request: Request, own: OwnSet) -> Response {
@@ -202,6 +203,12 @@ fn own_set_in(edit state: State, tx: Tx, id: Str, own: OwnSet) -> LoggedSet {
       and (result.reps, result.effort, result.failed) == (own.reps, own.effort, own.failed)
   }
 
+  // The harm: a set that's only for the record touches nothing that a load follows from, and
+  // leaves the set that's waiting as it is.
+  claim if not own.failed and not own.working {
+    identical(lifter_in(state, tx), lifter_in(old state, tx))
+  }
+
   claim if succeeds and session_in(state, tx) is some(open) {
     session_in(old state, tx) is some(was)
       and open.continues(was)
@@ -209,7 +216,7 @@ fn own_set_in(edit state: State, tx: Tx, id: Str, own: OwnSet) -> LoggedSet {
       and open.remembers(was, own.exercise, own.kg, own.failed)
   }
 
-  OwnSet { exercise, gym, kg, reps, effort, failed } = own
+  OwnSet { exercise, gym, kg, reps, effort, failed, working: _ } = own
   _ = error.check_field("gym", state.gyms.get(gym), "wasn't found")
   var lifter = access.writer_for(tx).lifter(state)
   lifter.add_own_set(exercise, kg, failed, state.gym_of(lifter), tx.now)

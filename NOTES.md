@@ -2,10 +2,6 @@
 
 ## Open questions
 SPEC.md is a brief, so these were decided without the owner.
-- **Should every completed set of the lifter's own decide the next load?** It does. So one
-  repetition at 140 kg turns five at 60 into five at 140, past the coach's largest jump, and a
-  warm-up at 20 turns 120 into 20. The alternative is to follow only those near the coach's
-  repetitions, or to let the lifter mark a set as only for the log.
 - **What if one name is done both with a bar and without?** It has one history. After a body-weight
   "Squat" the last load is 0, so a barbell "Squat" is left out as `bar_too_heavy` until the lifter
   logs a set of their own. The alternative is a history for each kind of bar.
@@ -15,7 +11,7 @@ SPEC.md is a brief, so these were decided without the owner.
 - **Should a login outlast a hitch?** It ends after 30 days, even if it's in use.
 - **What if a rule asks for less than the lightest bar?** After a long break from an empty bar, no
   lower load exists. The rules win: the lifter gets a substitute, or the exercise is left out. They
-  bring it back by logging a set of their own, which later loads then follow.
+  bring it back by logging a working set, which later loads then follow.
 - **How long does a failed set hold the load down?** For the next set of that exercise, whenever and
   wherever that is, and for the rest of the session. After that the load may climb again.
 - **What is the coach's "stated amount"?** A percentage of the last load lifted, after a number of
@@ -37,6 +33,7 @@ SPEC.md is a brief, so these were decided without the owner.
 5. In rough weather, I'm only given exercises that my coach marked as safe for it.
 6. A set that I report is recorded once, and isn't lost.
 7. Nobody else sees or changes my training, or changes my gyms and programs.
+8. A set that's only for the record never changes a load that I'm given.
 
 ## Other rules
 - An exercise is known by its name, ignoring case, in every gym and program. It has one history, so
@@ -63,8 +60,10 @@ SPEC.md is a brief, so these were decided without the owner.
   it was at the start, and follows the gym as it changes. A deleted gym has no equipment.
 - Each new prescription has a new number, and a report with another number gets 409. A set whose
   plates were taken away can still be reported, until the session is planned again.
-- A set of the lifter's own counts as done now. It becomes the last set even if it was a warm-up,
-  earns no step, and doesn't count toward a block. A logged set can't be edited.
+- A set of the lifter's own counts as done now, earns no step, and doesn't count toward a block. A
+  working set becomes the last set, whatever its load. A logged set can't be edited.
+- A set that's only for the record doesn't plan the session again. Replies don't say which sets were
+  only for the record.
 - A failed set of the lifter's own can only lower their next load, and doesn't end a long break.
   That load is the back-off from it, or what the set before it calls for without a step, if that's
   less. Several in a row count as one, at the lightest load and the time of the first.

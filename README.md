@@ -50,7 +50,7 @@ api /progress
 | `POST /session/sets` | Reports the next set by its `number`, with `reps` and `effort` (1 to 10), and answers with the one after. |
 | `PATCH /session` | Plans again, with any new `weather` or `minutes` from now. Null minutes lift the limit. |
 | `DELETE /session` | Ends it. |
-| `POST /sets` | Logs a set of your own: `exercise`, `gym`, `kg`, `reps`, `effort` and `failed`. Later loads follow from it, though a failed one can only lower them. |
+| `POST /sets` | Logs a set of your own: `exercise`, `gym`, `kg`, `reps`, `effort` and `failed`. It may have `working` (false). |
 | `GET /sets?exercise=NAME` | Lists your sets, newest first. Pass a page's `next` as `from`. |
 | `GET /progress` | Each exercise's sets, volume, best set and last set, overall and by gym. |
 
@@ -59,6 +59,11 @@ taken away something that the next set needs, and `PATCH /session` with `{}` get
 `per_side`, `take_off` and `put_on` are the plates for one side, in the order that they're handled.
 A set's `reason` says which way the load was aimed from the last set, before it was rounded to the
 plates: `step_up`, `same_load` or `back_off`, unless it's the `first_time` or follows a `long_break`.
+
+Later loads follow from a completed set of your own only if it has `"working": true`. Any other, such
+as a warm-up or a heavy single, is only for the record. It's listed and totalled, and counts toward
+the limits, but it changes no load or reason, clears no failure, and doesn't end or put off a long
+break. A failed set counts whatever `working` says, and can only lower your loads.
 
 On a bad connection, send each write with an `Idempotency-Key` header, so that a repeat gets the
 first reply. Without one, a set that's sent twice to `POST /sets` is logged twice.
@@ -92,7 +97,7 @@ Whenever a set is prescribed:
 - At other times, it's what the coach's start, step or back-off calls for, or a load that failed
   earlier in the session if that's less, rounded in the same way.
 - It's no more than the coach's largest jump above the last set, or than the starting load if
-  it's the first (4). That last set may be one that the lifter chose and completed, at any load.
+  it's the first (4). That last set may be a working set of the lifter's own, at any load.
 - After failed sets of the lifter's own, it may be lower than those exact loads. It keeps rules 2 to
   4 for the set before them too, and is aimed no higher than it would have been without them. How
   much lower is only tested.
@@ -111,7 +116,8 @@ For the changes that `POST /session`, `PATCH /session`, `POST /session/sets` and
   starts, and they stay so. Its weather and deadline are what the lifter last said, and the loads
   that cap it are the ones that they failed in it.
 - A report is logged with the prescribed load and the repetitions and effort that were sent, and its
-  number is used up (6). A set of the lifter's own is logged as it was sent.
+  number is used up (6). A set of the lifter's own is logged as it was sent, and is only for the
+  record if it's neither failed nor `working`.
 
 For the replies to `POST`, `PATCH` and `GET /session`, and to a report:
 - The `kg`, `bar` and `per_side` are the prescription's, and can be built in the gym as it's stored
@@ -121,7 +127,9 @@ For the replies to `POST`, `PATCH` and `GET /session`, and to a report:
 
 For every route, including any that's added later:
 - A logged set is never edited, and is only deleted once its lifter has left. A change logs at most
-  one, which becomes that exercise's last set, and a last set moves in no other way (6).
+  one, which becomes that exercise's last set unless it's only for the record, and a last set moves
+  in no other way (6).
+- A change that logs a set for the record leaves the lifter's session and last sets as they were (8).
 - No route changes another member's gyms, programs or training, or opens their sets or session (7).
 
 Also, given the time left and each block's pace, trimming keeps only sets that end in time, and cuts

@@ -22,7 +22,7 @@ with Server() as server:
 
     def add_set(exercise, gym, status=201):
         own = {"exercise": f"Lift {exercise}", "gym": gym, "kg": 1000, "reps": 1000, "effort": 8}
-        server.call("POST", "/sets", {**own, "failed": False}, status)
+        server.call("POST", "/sets", {**own, "failed": False, "working": True}, status)
 
     timed("99,000 sets of 20 exercises", lambda: [add_set(i % 20, gyms[i % 3 % 2]) for i in range(99_000)])
     timed("a set each of 1,000 exercises", lambda: [add_set(i, gyms[0]) for i in range(1_000)])

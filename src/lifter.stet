@@ -166,7 +166,8 @@ pub fn Lifter.report(
   set
 }
 
-// Takes a set that the lifter chose for themselves. `gym` is their session's, if they have one.
+// Takes a working or a failed set that the lifter chose for themselves. `gym` is their session's,
+// if they have one.
 pub fn Lifter.add_own_set(edit self, exercise: Str, kg: Kg, failed: Bool, gym: Gym, now: Moment) {
   claim @is_planned(gym, now)
   claim @last_sets.get(key_of(exercise)) is some(last)

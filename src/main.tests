@@ -30,7 +30,10 @@ fn set_up_customer(name: Str) -> Customer {
   )
   expect scenes.report(member, first, 5, 6).status() == 200
   expect member.get("/sets?exercise=squat").int_at("sets.size") == 1
-  expect member.post("/sets", scenes.own_set(gym_id, "Curl", 20, failed: false)).status() == 201
+  for working in [false, true] {
+    expect member.post("/sets", scenes.own_set(gym_id, "Curl", 20, false, working)).status() == 201
+  }
+
   full = every_field.replace("Squat", "{name} lift")
   full_id = member.post("/programs", full).text_at("id")
   expect member.put("/programs/{full_id}", full).status() == 200
@@ -88,7 +91,10 @@ test "nobody else can tell that Ann has trained, not even her coach or her keepe
       owner: rig.ann,
       outsiders: [rig.cal, rig.kim, scenarios.anonymous()],
       () => {
-        _ = rig.ann.post("/sets", scenes.own_set(rig.gym, "Curl", 20, failed: false))
+        for working in [false, true] {
+          _ = rig.ann.post("/sets", scenes.own_set(rig.gym, "Curl", 20, false, working))
+        }
+
         scenes.report(rig.ann, rig.start(), 3, 10)
       },
     )

@@ -1,10 +1,11 @@
 // The sets that a lifter has done, and what they add up to.
 import json { Json }
+import server/store
 import ./program { Effort }
 import ./progression { RepsDone }
 import ./values { Kg, Name, Weight }
 
-pub data LoggedSet is Json {
+pub data LoggedSet {
   exercise: Name,
   gym: Text,
   kg: Kg,
@@ -12,7 +13,11 @@ pub data LoggedSet is Json {
   effort: Effort,
   failed: Bool,
   at: Moment,
-}
+  is_for_record: Bool = false,  // It's listed and totalled, but no load follows from it.
+} where not (failed and is_for_record)
+
+pub LoggedSet is Json { skip is_for_record }
+pub LoggedSet is store.Row
 
 // `best` is the heaviest set that wasn't failed. A tie goes to more repetitions, and then to the
 // earlier set.

@@ -186,7 +186,7 @@ data OwnSet is Json {
   reps: RepsDone,
   effort: Effort,
   failed: Bool,
-  working: Bool = false,
+  working: Bool = false,  // Whether later loads follow from it. A failed set counts either way.
 } where failed or reps > 0, "can't have no reps unless it failed"
 
 fn take_own_set(caller: SignedIn<Text>, request: Request, own: OwnSet) -> Response {
@@ -201,6 +201,7 @@ fn own_set_in(edit state: State, tx: Tx, id: Str, own: OwnSet) -> LoggedSet {
     adds_to_log(old state, state, tx, id, result)
       and (result.exercise, result.gym, result.kg) == (own.exercise, own.gym, own.kg)
       and (result.reps, result.effort, result.failed) == (own.reps, own.effort, own.failed)
+      and result.is_for_record == not (own.failed or own.working)
   }
 
   // The harm: a set that's only for the record touches nothing that a load follows from, and
@@ -216,12 +217,16 @@ fn own_set_in(edit state: State, tx: Tx, id: Str, own: OwnSet) -> LoggedSet {
       and open.remembers(was, own.exercise, own.kg, own.failed)
   }
 
-  OwnSet { exercise, gym, kg, reps, effort, failed, working: _ } = own
+  OwnSet { exercise, gym, kg, reps, effort, failed, working } = own
   _ = error.check_field("gym", state.gyms.get(gym), "wasn't found")
+  is_for_record = not failed and not working
+  set = LoggedSet { exercise, gym, kg, reps, effort, failed, at: tx.now, is_for_record }
+  log_set(edit state, tx, id, set)
+
+  // Even planning again could change a load, if time has passed or the gym has changed.
+  if is_for_record { return set }
   var lifter = access.writer_for(tx).lifter(state)
   lifter.add_own_set(exercise, kg, failed, state.gym_of(lifter), tx.now)
-  set = LoggedSet { exercise, gym, kg, reps, effort, failed, at: tx.now }
-  log_set(edit state, tx, id, set)
   save(edit state, tx, lifter)
   set
 }
@@ -246,17 +251,19 @@ spec fn adds_to_log(before: State, after: State, tx: Tx, id: Str, set: LoggedSet
 }
 
 fn save(edit state: State, tx: Tx, lifter: Lifter) {
-  claim if succeeds { identical(lifter_in(state, tx), some(lifter)) }
-
-  if lifter.last_sets.size > max_exercises {
-    fail error.conflict("you have too many exercises", code: "too_many_exercises")
-  }
+  claim identical(lifter_in(state, tx), some(lifter))
 
   state.lifters.put(tx.user_id, Private(tx.user_id, lifter))
 }
 
 fn log_set(edit state: State, tx: Tx, id: Str, set: LoggedSet) {
-  state.sets.insert((tx.user_id, key_of(set.exercise), id), Private(tx.user_id, set))
+  key = key_of(set.exercise)
+  is_new = state.sets.count_under((tx.user_id, key)) == 0
+  if is_new and state.count_exercises(tx.user_id) >= max_exercises {
+    fail error.conflict("you have too many exercises", code: "too_many_exercises")
+  }
+
+  state.sets.insert((tx.user_id, key, id), Private(tx.user_id, set))
 }
 
 fn reply(lifter: Lifter, gym: Gym, now: Moment) -> SessionReply {

@@ -1,5 +1,7 @@
 import server/scenarios { day, wait }
+import ./samples
 import ./scenes { Crew, crew, hitch, home_gym, own_set, report, rig_gym, squats, with_server }
+import ./state { Authored }
 
 fn next_of(reply: scenarios.Reply) -> Text {
   "{reply.text_at("next.exercise")} {reply.json_at("next.kg")}"
@@ -104,11 +106,11 @@ test "a short session is trimmed, and again when the time changes" with scenario
   })
 }
 
-test "a set of the lifter's own brings back an exercise that a break put below the bar"
+test "a working set of the lifter's own brings back an exercise that a break put below the bar"
     with scenarios {
   with_server(() => {
     rig = crew()
-    empty_bar = own_set(rig.gym, "squat", 20, failed: false)
+    empty_bar = own_set(rig.gym, "squat", 20, failed: false, working: true)
     expect rig.ann.post("/sets", empty_bar).status() == 201
     wait(day * 14)
     expect rig.start().text_at("plan.0.obstacle") == "bar_too_heavy"
@@ -124,7 +126,7 @@ test "a failed set of the lifter's own caps their session" with scenarios {
     _ = rig.start()
     _ = rig.ann.post("/sets", own_set(rig.gym, "Squat", 50, failed: true))
     expect next_of(rig.ann.get("/session")) == "Squat 40.00"
-    _ = rig.ann.post("/sets", own_set(rig.gym, "Squat", 70, failed: false))
+    _ = rig.ann.post("/sets", own_set(rig.gym, "Squat", 70, failed: false, working: true))
     expect next_of(rig.ann.get("/session")) == "Squat 50.00"
   })
 }
@@ -134,7 +136,7 @@ test "a set's reason doesn't promise a load that it isn't aimed at" with scenari
     rig = crew()
     _ = rig.start()
     _ = rig.ann.post("/sets", own_set(rig.gym, "Squat", 50, failed: true))
-    _ = rig.ann.post("/sets", own_set(rig.gym, "Squat", 70, failed: false))
+    _ = rig.ann.post("/sets", own_set(rig.gym, "Squat", 70, failed: false, working: true))
     capped = rig.ann.get("/session")
     expect next_of(capped) == "Squat 50.00" and capped.text_at("next.reason") == "back_off"
     again = report(rig.ann, capped, 5, 5)
@@ -168,7 +170,7 @@ test "failing at a load of the lifter's own choosing doesn't raise their next" w
 test "failing at the old load after a long break doesn't undo the lower restart" with scenarios {
   with_server(() => {
     rig = crew()
-    _ = rig.ann.post("/sets", own_set(rig.gym, "Squat", 100, failed: false))
+    _ = rig.ann.post("/sets", own_set(rig.gym, "Squat", 100, failed: false, working: true))
     wait(day * 14)
     _ = rig.ann.post("/sets", own_set(rig.gym, "Squat", 100, failed: true))
     back = rig.start()
@@ -213,11 +215,38 @@ test "a set for the record clears no failure, and doesn't put off a long break" 
   })
 }
 
-test "a lifter has at most 1,000 exercises" {
-  var state = State {}, ann = Lifter()
-  (tx, nowhere) = (saved_state.fake_tx("ann", Moment.epoch()), state.gym_of(ann))
-  for i in 0..1_000 { ann.add_own_set("{i}", 20, false, nowhere, Moment.epoch()) }
-  save(edit state, tx, ann)
-  ann.add_own_set("one more", 20, false, nowhere, Moment.epoch())
-  expect save(edit state, tx, ann) fails error.Error { status: 409, .. }
+test "a set for the record leaves the next set as it is, though planning again wouldn't"
+    with scenarios {
+  with_server(() => {
+    home = crew(home_gym, squats)
+    _ = report(home.ann, home.start(), 5, 8)
+    home.end()
+    wait(day * 14 - 1h)
+    first = home.start(`,"minutes":30`)
+    wait(2h)
+    home.squat(20)
+    expect next_of(first) == "Squat 60.00" and home.ann.get("/session").body == first.body
+    expect not home.ann.get("/sets?exercise=squat").contains("record")
+  })
+}
+
+fn add_own(edit state: State, member: Str, exercise: Name, id: Int, working: Bool) {
+  own = OwnSet { exercise, gym: "rig", kg: 20, reps: 5, effort: 8, failed: false, working }
+  _ = own_set_in(edit state, saved_state.fake_tx(member, Moment.epoch()), "{id}", own)
+}
+
+test "a lifter has at most 1,000 exercises, counting those that are only for the record" {
+  var state = State {}
+  state.gyms.put("rig", Authored { author: "kim", content: samples.gym_with([]) })
+  for member in ["al", "bo"] { add_own(edit state, member, "Curl", 0, true) }
+  for i in 0..10 { add_own(edit state, "ann", "1", 1_000 + i, false) }
+  for i in 0..1_000 { add_own(edit state, "ann", "{i}", i, working: i % 10 == 0) }
+  for id, working in [false, true] {
+    expect add_own(edit state, "ann", "one more", 2_000, working) fails error.Error {
+      status: 409,
+      ..,
+    }
+
+    add_own(edit state, "ann", "999", 2_000 + id, working)
+  }
 }

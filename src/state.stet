@@ -49,6 +49,17 @@ pub fn State.gym_of(self, lifter: Lifter) -> Gym {
 
 fn no_gym() -> Gym { Gym { name: "No gym", bars: [], plates: [] } }
 
+// How many exercises a member's log has. This reads one key of each, and skips its other sets.
+pub fn State.count_exercises(self, member: Str) -> Size {
+  var count = 0, found = @sets.all().under(member).limit(1).keys()
+  while copy found is [(_, exercise, _)] {
+    count += 1
+    found = @sets.all().under(member).after((member, exercise)).limit(1).keys()
+  }
+
+  count
+}
+
 fn has_left(tx: Tx) -> Bool { tx.members.get(tx.user_id) is none }
 
 // Deletes a batch of a removed member's data, and returns whether there's more. The library calls
@@ -123,17 +134,18 @@ pub State is saved_state.Stored {
     kept_one_set = tx.keeps_rule("a change logs at most one set", one_set)
     proved require kept_one_set
 
-    // Loads follow from the last sets, so the next two rules tie those to the log.
+    // Loads follow from the last sets, so the next three rules tie those to the log.
     viewer = access.writer_for(tx)
     logged_is_last = sets.all_changes(before.sets, ((_, exercise, _), _, now) => {
       if now is some(row) {
         viewer.open(row) is some(set)
           and key_of(set.exercise) == exercise
           and set.at == tx.now
-          and lifters.get(user) is some(stored)
-          and viewer.open(stored) is some(lifter)
-          and lifter.last_sets.get(exercise) is some(last)
-          and (last.kg, last.at, last.outcome is :failed) == (set.kg, set.at, set.failed)
+          and (set.is_for_record
+            or (lifters.get(user) is some(stored)
+              and viewer.open(stored) is some(lifter)
+              and lifter.last_sets.get(exercise) is some(last)
+              and (last.kg, last.at, last.outcome is :failed) == (set.kg, set.at, set.failed)))
       } else {
         true
       }
@@ -151,6 +163,14 @@ pub State is saved_state.Stored {
 
     kept_last_is_logged = tx.keeps_rule("a last set only moves when one is logged", last_is_logged)
     proved require kept_last_is_logged
+
+    only_recorded = sets.all_changes(before.sets, (_, _, now) => {
+      is_for_record = now is some(row) and viewer.open(row) is some(set) and set.is_for_record
+      not is_for_record or lifters.all_changes(before.lifters, (_, _, _) => false)
+    })
+
+    kept_only_recorded = tx.keeps_rule("a set for the record changes no training", only_recorded)
+    proved require kept_only_recorded
   }
 }
 

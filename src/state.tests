@@ -166,6 +166,17 @@ test "a last set only moves when one is logged" {
   expect broken_by_member((state, ann) => state.lifters.remove(ann)) == rule
 }
 
+test "a set for the record changes no training" {
+  warm_up = LoggedSet { ..squat(), kg: 20, is_for_record: true }
+  expect broken_by("ann", state => put_set(edit state, "ann", 1, "ann", warm_up)) is none
+  broken = broken_by("ann", state => {
+    put_set(edit state, "ann", 1, "ann", warm_up)
+    put_lifter(edit state, "ann", warm_up)
+  })
+
+  expect broken == "a set for the record changes no training"
+}
+
 test "a removed member's rows are deleted, and nobody else's are" {
   var state = State {}, tx = saved_state.fake_tx("ann", now)
   for member in ["ann", "bo"] { add_rows(edit state, member) }

@@ -1,4 +1,4 @@
-import server/scenarios { day, wait }
+import server/scenarios { day, kill, wait }
 import ./samples
 import ./scenes { Crew, crew, hitch, home_gym, own_set, report, rig_gym, squats, with_server }
 import ./state { Authored }
@@ -10,6 +10,10 @@ fn next_of(reply: scenarios.Reply) -> Text {
 fn next_and_reason(reply: scenarios.Reply) -> Text {
   "{next_of(reply)} {reply.text_at("next.reason")}"
 }
+
+fn number_of(reply: scenarios.Reply) -> Int { reply.int_at("next.number") }
+
+fn refusal(reply: scenarios.Reply) -> Text { "{reply.status()} {reply.text_at("error")}" }
 
 // Logs a set of Ann's own.
 fn Crew.squat(self, kg: Int, failed: Bool = false, working: Bool = false, reps: Int = 5) {
@@ -187,7 +191,7 @@ test "a heavy single and a warm-up are only for the record, and a working set is
       home.squat(kg, reps: reps)
       shown = home.ann.get("/session")
       expect next_and_reason(shown) == "Squat 60.00 same_load"
-      expect shown.int_at("next.number") == second.int_at("next.number")
+      expect number_of(shown) == number_of(second)
     }
 
     totals = home.ann.get("/progress")
@@ -197,7 +201,7 @@ test "a heavy single and a warm-up are only for the record, and a working set is
     home.squat(100, working: true)
     heavier = home.ann.get("/session")
     expect next_of(heavier) == "Squat 100.00"
-    expect heavier.int_at("next.number") > second.int_at("next.number")
+    expect number_of(heavier) > number_of(second)
   })
 }
 
@@ -227,6 +231,48 @@ test "a set for the record leaves the next set as it is, though planning again w
     home.squat(20)
     expect next_of(first) == "Squat 60.00" and home.ann.get("/session").body == first.body
     expect not home.ann.get("/sets?exercise=squat").contains("record")
+  })
+}
+
+test "a set is still taken after the minutes change, and its repeat is told apart" with scenarios {
+  with_server(() => {
+    home = crew(home_gym, squats)
+    first = home.start()
+    expect number_of(home.ann.patch("/session", `{"minutes":30}`)) == number_of(first)
+    second = report(home.ann, first, 3, 10)
+    expect next_of(second) == "Squat 52.50" and number_of(second) > number_of(first)
+    expect report(home.ann, second, 5, 8).status() == 200
+    expect refusal(report(home.ann, first, 3, 10)) == "409 already_reported"
+
+    kill()
+    scenarios.start([])
+    expect refusal(report(home.ann, first, 3, 10)) == "409 already_reported"
+    expect home.ann.get("/sets?exercise=squat").int_at("sets.size") == 2
+  })
+}
+
+test "a set that's swapped out and back has a new number, and the old one wasn't reported"
+    with scenarios {
+  with_server(() => {
+    home = crew(home_gym, squats)
+    first = home.start()
+    rough = home.ann.patch("/session", `{"weather":"rough"}`)
+    expect next_of(rough) == "Split squat 0.00" and number_of(rough) > number_of(first)
+    calm = home.ann.patch("/session", `{"weather":"calm"}`)
+    expect next_of(calm) == "Squat 60.00" and number_of(calm) > number_of(rough)
+    expect refusal(report(home.ann, first, 5, 8)) == "409 not_the_next_set"
+    expect home.ann.get("/progress").int_at("exercises.size") == 0
+  })
+}
+
+test "a repeat is known as one when no sets are left, but not in the next session" with scenarios {
+  with_server(() => {
+    home = crew(home_gym, squats.replace(`"sets":5`, `"sets":1`))
+    only = home.start()
+    expect report(home.ann, only, 5, 8).text_at("status") == "finished"
+    expect refusal(report(home.ann, only, 5, 8)) == "409 already_reported"
+    expect number_of(home.start()) > number_of(only)
+    expect refusal(report(home.ann, only, 5, 8)) == "409 not_the_next_set"
   })
 }
 

@@ -7,6 +7,7 @@ import ./scenes { log_in, sign_up, with_server }
 
 type Weight = Decimal(2)
 type Which = Int where 0 <= it <= 1
+type Offset = Int where -6 <= it <= 1
 type Minutes = Int where 0 <= it <= 25
 
 table Pause | time: Duration {
@@ -27,6 +28,7 @@ type Event =
   | set_weather(is_rough: Bool)
   | set_minutes(Minutes?)
   | repeat_report
+  | wrong_number(Offset)  // from the newest that was given
   | crash
 
 // Something happens, and then the lifter does their next set, if they have one.
@@ -61,6 +63,7 @@ data Visit {
   began: Moment,
   given: Given? = none,
   on_the_bar: Loaded? = none,
+  reported: List<Int> = [],
 }
 
 data Run {
@@ -72,7 +75,8 @@ data Run {
   program_ids: List<Text>,
   visit: Visit? = none,
   log: List<Done> = [],
-  last_report: Text? = none,
+  numbers_given: List<Int> = [],
+  last_reported: Int? = none,
 }
 
 fn Run.new(gyms: [Gym; 2], programs: [Program; 2]) -> Run {
@@ -141,14 +145,28 @@ fn Run.let_happen(edit self, event: Event) {
       deadline = deadline_in(minutes)
       @adjust([time_limit(minutes)], session => session.deadline = deadline)
     }
-    :repeat_report => if @last_report is some(body) {
-      expect @ann.post("/session/sets", body).status() == if @visit is none { 404 } else { 409 }
+    :repeat_report => if @last_reported is some(number) { @expect_refused(number) }
+    :wrong_number(offset) => {
+      number = (@numbers_given.last() else 0) + offset
+      if number != @visit?.given?.number { @expect_refused(number) }
     }
     :crash => {
       kill()
       start([])
     }
   }
+}
+
+fn Run.expect_refused(self, number: Int) {
+  before = @ann.get("/session")
+  reply = @ann.post("/session/sets", report_body(number, model.reps, model.effort))
+  expect "{reply.status()} {reply.text_at("error")}" == match @visit {
+    none => "404 no_session"
+    some(visit) if visit.reported.has(number) => "409 already_reported"
+    some(_) => "409 not_the_next_set"
+  }
+
+  expect @ann.get("/session").body == before.body
 }
 
 fn Run.let_pass(edit self, pause: Pause) {
@@ -202,8 +220,7 @@ fn Run.lift(edit self, outcome: Outcome) {
     :easy => (model.reps, model.effort - 1)
   }
 
-  body = object([("number", "{given.number}"), ("reps", "{reps}"), ("effort", "{effort}")])
-  reply = @ann.post("/session/sets", body)
+  reply = @ann.post("/session/sets", report_body(given.number, reps, effort))
   expect reply.status() == 200
 
   Due { lift, weight, goal, reason: _ } = given.set
@@ -212,7 +229,8 @@ fn Run.lift(edit self, outcome: Outcome) {
   visit.session.rest_until = Clock.now() + rest
   visit.session.done[given.block] += 1
   if given.loaded is not none { visit.on_the_bar = given.loaded }
-  @last_report = body
+  visit.reported.push(given.number)
+  @last_reported = given.number
   @log.push(Done { lift, weight, goal, outcome, at: Clock.now() })
   if reply.text_at("status") == "lifting" {
     expect reply.int_at("next.rest_seconds") == rest.seconds()
@@ -238,7 +256,7 @@ fn Run.expect_planned(edit self, reply: Reply) {
     kept == session.sets_kept(due, now)
   })
 
-  visit.given = none
+  waiting = visit.given.take()
   block = kept.find_where(sets => sets > 0) else {
     expect reply.text_at("status") == "finished"
     return
@@ -255,7 +273,15 @@ fn Run.expect_planned(edit self, reply: Reply) {
     expect side_after_changes(reply, visit.on_the_bar, load.bar) == load.side
   }
 
-  visit.given = Given { number: reply.int_at("next.number"), block, set, loaded }
+  number = reply.int_at("next.number")
+  if waiting is some(was) and (was.block, was.set.lift, was.loaded) == (block, set.lift, loaded) {
+    expect number == was.number
+  } else {
+    expect not @numbers_given.has(number)
+    @numbers_given.push(number)
+  }
+
+  visit.given = Given { number, block, set, loaded }
 }
 
 fn loaded_in(reply: Reply) -> Loaded? {
@@ -324,6 +350,10 @@ fn weather(is_rough: Bool) -> (Text, Text) {
 
 fn time_limit(minutes: Minutes?) -> (Text, Text) {
   ("minutes", minutes.map(count => "{count}") else "null")
+}
+
+fn report_body(number: Int, reps: Int, effort: Int) -> Text {
+  object([("number", "{number}"), ("reps", "{reps}"), ("effort", "{effort}")])
 }
 
 fn gym_body(gym: Gym) -> Text {

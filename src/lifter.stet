@@ -61,9 +61,18 @@ pub spec fn Lifter.is_planned(self, gym: Gym, now: Moment) -> Bool {
   if @session is some(open) { open.is_planned(@last_sets, gym, now) }
 }
 
+// The lifter would do just the same for either: the block, the exercise, the bar and the plates.
+spec fn Lifter.has_same_next_set(self, was: Lifter) -> Bool {
+  @session?.next is some(set)
+    and was.session?.next is some(earlier)
+    and set.slot == earlier.slot
+    and set.exercise == earlier.exercise
+    and set.loading == earlier.loading
+}
+
 pub fn Lifter.start(edit self, take new: Session, gym: Gym, now: Moment) {
   claim fails == ((old self).current(now)?.next is not none)
-  claim if succeeds { @is_planned(gym, now) }
+  claim if succeeds { @is_planned(gym, now) and @set_number > old @set_number }
   claim if succeeds {
     @session is some(open)
       and identical(open, Session { ..old new, plan: open.plan, next: open.next })
@@ -83,6 +92,10 @@ pub fn Lifter.adjust(edit self, conditions: Conditions, gym: Gym, now: Moment) {
 
   claim fails == ((old self).current(now) is none)
   claim if succeeds { @is_planned(gym, now) }
+  claim if succeeds {
+    (@set_number == old @set_number) == @has_same_next_set(old self)
+  }
+
   claim identical(@last_sets, old @last_sets)
   claim if succeeds {
     (old @session) is some(was)
@@ -186,6 +199,7 @@ pub fn Lifter.add_own_set(edit self, exercise: Str, kg: Kg, failed: Bool, gym: G
 
   claim if (old self).current(now) is some(was) {
     @session is some(open)
+      and (@set_number == old @set_number) == @has_same_next_set(old self)
       and open.remembers(was, exercise, kg, failed)
       and identical(open, Session {
         ..was,

@@ -112,11 +112,28 @@ test "when a phone and a watch report the same set at once, it counts once" with
   with_server(() => {
     rig = crew()
     shown = rig.start()
-    statuses = simulate(
-      only: [],
-      () => tasks.map_index(2, _ => scenes.report(rig.ann, shown, 5, 8).status()),
-    )
-    expect statuses.sorted() == [200, 409]
+    replies = simulate(only: [], () => tasks.map_index(2, _ => scenes.report(rig.ann, shown, 5, 8)))
+    expect replies.map(reply => reply.status()).sorted() == [200, 409]
+    expect replies.any(reply => reply.contains("already_reported"))
+    expect rig.ann.get("/sets?exercise=squat").int_at("sets.size") == 1
+  })
+}
+
+test "a report that crosses a change of minutes is taken" with scenarios {
+  with_server(() => {
+    rig = crew()
+    shown = rig.start()
+    statuses = simulate(only: [], () => tasks.map_index(2, i => {
+      reply = if i == 0 {
+        rig.ann.patch("/session", `{"minutes":30}`)
+      } else {
+        scenes.report(rig.ann, shown, 5, 8)
+      }
+
+      reply.status()
+    }))
+
+    expect statuses == [200, 200]
     expect rig.ann.get("/sets?exercise=squat").int_at("sets.size") == 1
   })
 }
@@ -153,7 +170,9 @@ test "whatever fails, a failed set that's sent again is recorded once, and lower
     first = simulate(() => scenes.report(rig.ann, shown, 3, 10))
     was_saved = rig.ann.get("/sets?exercise=squat").int_at("sets.size") == 1
     if first.end is :status(200) { expect was_saved }
-    expect scenes.report(rig.ann, shown, 3, 10).status() == if was_saved { 409 } else { 200 }
+    again = scenes.report(rig.ann, shown, 3, 10)
+    expect again.status() == if was_saved { 409 } else { 200 }
+    expect again.contains("already_reported") == was_saved
 
     power_loss()
     start([])

@@ -5,9 +5,6 @@ SPEC.md is a brief, so these were decided without the owner.
 - **What if one name is done both with a bar and without?** It has one history. After a body-weight
   "Squat" the last load is 0, so a barbell "Squat" is left out as `bar_too_heavy` until the lifter
   logs a set of their own. The alternative is a history for each kind of bar.
-- **Should a set keep its number when planning again doesn't change it?** It doesn't. A lifter who
-  does a set, changes their minutes or logs a set of their own, and only then reports it, gets the
-  same 409 as for a repeat. An app that takes that to mean "saved" loses the set, even a failed one.
 - **Should a login outlast a hitch?** It ends after 30 days, even if it's in use.
 - **What if a rule asks for less than the lightest bar?** After a long break from an empty bar, no
   lower load exists. The rules win: the lifter gets a substitute, or the exercise is left out. They
@@ -34,6 +31,7 @@ SPEC.md is a brief, so these were decided without the owner.
 6. A set that I report is recorded once, and isn't lost.
 7. Nobody else sees or changes my training, or changes my gyms and programs.
 8. A set that's only for the record never changes a load that I'm given.
+9. I'm told `already_reported` only if that set is in my log, and it's there once.
 
 ## Other rules
 - An exercise is known by its name, ignoring case, in every gym and program. It has one history, so
@@ -58,8 +56,8 @@ SPEC.md is a brief, so these were decided without the owner.
   stands in for. Its own substitutes aren't tried.
 - A lifter has one session at a time, and it ends 12 hours after it starts. It keeps the program as
   it was at the start, and follows the gym as it changes. A deleted gym has no equipment.
-- Each new prescription has a new number, and a report with another number gets 409. A set whose
-  plates were taken away can still be reported, until the session is planned again.
+- A set whose plates were taken away can still be reported, until the session is planned again. A
+  bar that the keeper has edited in any way is another bar, so its set then gets a new number.
 - A set of the lifter's own counts as done now, earns no step, and doesn't count toward a block. A
   working set becomes the last set, whatever its load. A logged set can't be edited.
 - A set that's only for the record doesn't plan the session again. Replies don't say which sets were

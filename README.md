@@ -60,6 +60,15 @@ taken away something that the next set needs, and `PATCH /session` with `{}` get
 A set's `reason` says which way the load was aimed from the last set, before it was rounded to the
 plates: `step_up`, `same_load` or `back_off`, unless it's the `first_time` or follows a `long_break`.
 
+When a session is planned again, the next set keeps its `number` if its block, exercise, bar and
+plates are unchanged. Otherwise it gets a number that was never used, as it does after each report
+and in each new session. A report with a wrong number changes nothing, and gets 409 with an `error`:
+
+| `error` | Meaning |
+|-|-|
+| `already_reported` | That number was taken in this session, so the set is in your log. You get this even if no sets are left. |
+| `not_the_next_set` | It's any other wrong number, even one from an earlier session, so don't take the set as saved. |
+
 Later loads follow from a completed set of your own only if it has `"working": true`. Any other, such
 as a warm-up or a heavy single, is only for the record. It's listed and totalled, and counts toward
 the limits, but it changes no load or reason, clears no failure, and doesn't end or put off a long
@@ -115,6 +124,11 @@ For the changes that `POST /session`, `PATCH /session`, `POST /session/sets` and
 - The session's exercises, substitutes, sets and long break are those of the stored program as it
   starts, and they stay so. Its weather and deadline are what the lifter last said, and the loads
   that cap it are the ones that they failed in it.
+- The next set keeps its number if its block, exercise, bar and plates are unchanged, and it wasn't
+  just reported and isn't in a new session. Otherwise its number has never been used.
+- The training rules refuse a report as `already_reported` exactly when its number was taken in this
+  session. A number is taken at most once, in the change that logs its set (9). That each refusal is
+  sent with its own `error` is only tested.
 - A report is logged with the prescribed load and the repetitions and effort that were sent, and its
   number is used up (6). A set of the lifter's own is logged as it was sent, and is only for the
   record if it's neither failed nor `working`.
@@ -152,7 +166,8 @@ none that would, apart from a block whose `min_sets` wouldn't.
 
 src/histories.tests takes the server through generated programs, gyms and histories, and compares its
 sets, plans and log with a plain model. The histories have the lifter's own sets, changes of plates,
-program and weather, time limits, breaks, repeated reports and crashes. That and the other tests cover:
+program and weather, time limits, breaks, repeated and late reports, and crashes. That and the other
+tests cover:
 - That trimming is given the right time and paces, which block comes next when time is short, and
   the counts and obstacles in `plan`.
 - That gyms and programs are saved as they were sent, and what `/sets` and `/progress` show.

@@ -15,14 +15,24 @@ pub type Lifter {
   pub readonly last_sets: LastSets = Map(),
   pub readonly session: Session? = none,
 
-  // This goes up with each new prescription, so that a report can't be taken for another set.
+  // This goes up whenever the next set is a different one, so that a report can't be taken for
+  // another set.
   pub readonly set_number: Size = 0,
+  pub readonly reported: List<Size> = [],  // the numbers that were taken in the latest session
 }
-  // A set's number is never used again.
-  claim every method {
+  // A number that was taken can't be taken again.
+  claim every number in @reported { number < @set_number }
+
+  // A number is never used for another set.
+  claim every method except [go_on_with] {
     @set_number >= old @set_number
-      and (@set_number > old @set_number or @session is none or identical(@session, old @session))
+      and (@set_number > old @set_number
+        or @session is none
+        or identical(@session, old @session)
+        or @has_same_next_set(old self))
   }
+
+  claim every method except [start, report] { @reported == old @reported }
 
   // Once a session has started, nothing changes its gym or its copies of the coach's program.
   claim every method except [start, go_on_with] {
@@ -34,7 +44,7 @@ pub Lifter is Equal
 
 pub fn Lifter.new() -> Lifter { Lifter {} }
 
-pub type Refusal = no_session | already_lifting | not_the_next_set
+pub type Refusal = no_session | already_lifting | already_reported | not_the_next_set
 
 pub fn Lifter.current(self, now: Moment) -> read Session? {
   claim (result is not none) == (@session is some(open) and now - open.started_at < 12h)
@@ -71,8 +81,10 @@ spec fn Lifter.has_same_next_set(self, was: Lifter) -> Bool {
 }
 
 pub fn Lifter.start(edit self, take new: Session, gym: Gym, now: Moment) {
+  proved require new.next is none
   claim fails == ((old self).current(now)?.next is not none)
   claim if succeeds { @is_planned(gym, now) and @set_number > old @set_number }
+  claim if succeeds { @reported.is_empty() } else { @reported == old @reported }
   claim if succeeds {
     @session is some(open)
       and identical(open, Session { ..old new, plan: open.plan, next: open.next })
@@ -81,6 +93,7 @@ pub fn Lifter.start(edit self, take new: Session, gym: Gym, now: Moment) {
   claim identical(@last_sets, old @last_sets)
 
   if @current(now)?.next is not none { fail Refusal.already_lifting }
+  @reported.clear()
   @go_on_with(new, gym, now)
 }
 
@@ -126,6 +139,13 @@ pub fn Lifter.report(
 ) -> Prescription {
   claim succeeds == ((old self).current(now)?.next is not none and number == old @set_number)
   claim if fails { identical(self, old self) }
+
+  // The harm: nobody is told that a set was saved unless it was taken, nor the other way round.
+  claim if succeeds { @reported == old @reported + [number] }
+  claim if (old self).current(now) is not none {
+    (fails Refusal.already_reported) == (old @reported).any(taken => taken == number)
+  }
+
   claim if succeeds { @is_planned(gym, now) }
   claim if succeeds {
     (old @session) is some(was)
@@ -164,7 +184,8 @@ pub fn Lifter.report(
   }
 
   var open = copy @current(now) else fail Refusal.no_session
-  set = copy open.next else fail Refusal.not_the_next_set
+  if @reported.any(taken => taken == number) { fail Refusal.already_reported }
+  set = open.next.take() else fail Refusal.not_the_next_set
   if number != @set_number { fail Refusal.not_the_next_set }
   outcome = progression.outcome_of(set.exercise, reps, effort)
   @last_sets[key_of(set.exercise.name)] = LastSet {
@@ -176,6 +197,7 @@ pub fn Lifter.report(
 
   open.complete(set, outcome, now)
   @go_on_with(open, gym, now)
+  @reported.push(number)
   set
 }
 
@@ -228,8 +250,11 @@ pub fn Lifter.end(edit self, now: Moment) {
   @session = none
 }
 
+// A set that's waiting in `open` may have been done already, so it keeps its number if it stays.
 fn Lifter.go_on_with(edit self, take open: Session, gym: Gym, now: Moment) {
+  waiting = copy open.next
   open.replan(@last_sets, gym, now)
+  stays = waiting is some(was) and open.next is some(set) and set.is_same_set(was)
+  if not stays { @set_number += 1 }
   @session = open
-  @set_number += 1
 }

@@ -36,9 +36,22 @@ test "a report counts once, and only for the set that's next" {
   expect ann.start_squats(rig(), monday) fails :already_lifting
   number = ann.set_number
   _ = ann.report(number, 5, 8, rig(), monday)
-  expect ann.report(number, 5, 8, rig(), monday) fails :not_the_next_set
+  expect ann.report(number, 5, 8, rig(), monday) fails :already_reported
+  expect ann.report(each(-1, 0, number + 2), 5, 8, rig(), monday) fails :not_the_next_set
   ann.end(monday)
   expect ann.end(monday) fails :no_session
+}
+
+test "a set keeps its number for a new reason, but not for the same load from other plates" {
+  var ann = Lifter {}
+  ann.start_squats(rig(), monday)
+  number = ann.set_number
+  ann.add_own_set("Squat", 60, false, rig(), monday)
+  ann.add_own_set("Squat", 140, true, rig(), monday)
+  ann.adjust(Conditions {}, home(), monday)
+  expect ann.set_number == number and ann.session?.next?.reason == :back_off
+  ann.adjust(Conditions {}, gym_with([(10, 4)]), monday)
+  expect ann.set_number > number and ann.session?.next?.kg() == 60
 }
 
 test "a set whose plates have gone isn't shown, but may still be reported" {

@@ -33,6 +33,11 @@ pub data Prescription {
 
 pub fn Prescription.kg(self) -> Kg { @loading?.kg else 0 }
 
+// Whether the lifter would do the same for both. Their goals and reasons may differ.
+pub fn Prescription.is_same_set(self, other: Prescription) -> Bool {
+  @slot == other.slot and @exercise == other.exercise and @loading == other.loading
+}
+
 pub type Weather = calm | rough
 
 // Why an exercise can't be done now.

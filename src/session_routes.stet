@@ -124,6 +124,8 @@ fn report_in(edit state: State, tx: Tx, id: Str, done: Report) -> SessionReply {
     lifter_in(old state, tx)?.set_number == done.number
       and lifter_in(state, tx) is some(lifter)
       and lifter.set_number > done.number
+      and lifter_in(old state, tx) is some(was)
+      and lifter.reported == was.reported + [done.number]
   }
 
   claim if succeeds {
@@ -277,6 +279,7 @@ fn refused(why: Refusal) -> error.Error {
   match why {
     :no_session => error.new(404, "you have no session", code: "no_session")
     :already_lifting => error.conflict("finish or end your session first", code: "already_lifting")
+    :already_reported => error.conflict("that set is in your log", code: "already_reported")
     :not_the_next_set =>
       error.conflict("that isn't the number of your next set", code: "not_the_next_set")
   }

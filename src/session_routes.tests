@@ -276,6 +276,50 @@ test "a repeat is known as one when no sets are left, but not in the next sessio
   })
 }
 
+fn stopping_at_empty_bar(program: Str) -> Text {
+  program.replace(`"lower_by_percent":20`, `"lower_by_percent":20,"stop_at_empty_bar":true`)
+}
+
+// Ann does one set at the program's starting load, and comes back to `gym` three weeks later.
+fn back_after_a_break(program: Str, gym: Str = home_gym) -> scenarios.Reply {
+  home = crew(home_gym, program)
+  _ = report(home.ann, home.start(), 5, 8)
+  expect home.kim.put("/gyms/{home.gym}", gym).status() == 200
+  wait(day * 21)
+  home.start()
+}
+
+fn for_a_novice() -> Text { squats.replace(`"start_kg":60`, `"start_kg":22.5`) }
+
+test "a coach can have a long break stop at the empty bar" with scenarios {
+  with_server(() => {
+    back = back_after_a_break(stopping_at_empty_bar(for_a_novice()))
+    expect next_and_reason(back) == "Squat 20.00 long_break"
+    expect back.json_at("next.per_side") == "[]"
+  })
+}
+
+test "the empty bar isn't given unless the coach says so, or if it's over the last set"
+    with scenarios {
+  (program, gym) = each(
+    (for_a_novice(), Text(home_gym)),
+    (stopping_at_empty_bar(for_a_novice()), home_gym.replace(`"kg":20}]`, `"kg":25}]`)),
+  )
+
+  with_server(() => {
+    back = back_after_a_break(program, gym)
+    expect next_of(back) == "Split squat 0.00"
+    expect back.text_at("plan.0.obstacle") == "bar_too_heavy"
+  })
+}
+
+test "stopping at the empty bar changes nothing where the percentage can be met" with scenarios {
+  program = each(Text(squats), stopping_at_empty_bar(squats))
+  with_server(() => {
+    expect next_and_reason(back_after_a_break(program)) == "Squat 47.50 long_break"
+  })
+}
+
 fn add_own(edit state: State, member: Str, exercise: Name, id: Int, working: Bool) {
   own = OwnSet { exercise, gym: "rig", kg: 20, reps: 5, effort: 8, failed: false, working }
   _ = own_set_in(edit state, saved_state.fake_tx(member, Moment.epoch()), "{id}", own)

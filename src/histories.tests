@@ -384,6 +384,7 @@ fn program_body(program: Program) -> Text {
       object([
         ("days", "{program.break_days}"),
         ("lower_by_percent", "{program.lower_by.percent}"),
+        ("stop_at_empty_bar", "{program.stop_at_empty_bar}"),
       ]),
     ),
     ("exercises", list(Lift.all.map(lift => exercise_body(lift, program.exercises[Int(lift)])))),

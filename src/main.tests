@@ -9,7 +9,7 @@ import ./scenes { crew, hitch, log_in, rig_gym, sign_up, with_server }
 // A program with every optional field. The tests make up bodies from it, with one value for each
 // field's name, so it has to be called what its exercise is, or no block would find that.
 const every_field = `
-  {"name":"Squat","long_break":{"days":14,"lower_by_percent":20},
+  {"name":"Squat","long_break":{"days":14,"lower_by_percent":20,"stop_at_empty_bar":true},
    "exercises":[
      {"name":"Squat","bar":"barbell","start_kg":60,"reps":5,"effort":7,"step_kg":5,
       "max_jump_kg":20,"back_off_percent":15,"set_seconds":45,"rest_seconds":90,

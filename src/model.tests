@@ -87,7 +87,13 @@ pub data Block { lift: Lift, min_sets: Few, extra_sets: Few }
 
 pub fn Block.sets(self) -> Int { @min_sets + @extra_sets }
 
-pub data Program { break_days: Few, lower_by: Cut, exercises: [Exercise; 3], blocks: [Block; 3] }
+pub data Program {
+  break_days: Few,
+  lower_by: Cut,
+  stop_at_empty_bar: Bool,
+  exercises: [Exercise; 3],
+  blocks: [Block; 3],
+}
 
 pub type Outcome = failed | held | easy
 
@@ -119,7 +125,7 @@ fn Session.set_of(self, lift: Lift, log: [Done], gym: Gym, now: Moment) -> Due? 
   exercise = @program.exercises[Int(lift)]
   if @is_rough and not exercise.is_safe { return none }
   var aim = if exercise.equipment is :body { 0 } else { exercise.start.weight }
-  var goal = aim, most = aim, caps = List<Int>()
+  var goal = aim, most = aim, caps = List<Int>(), restarts = List<Int>()
 
   history = log.filter(done => done.lift == lift and not done.is_for_record)
 
@@ -141,7 +147,8 @@ fn Session.set_of(self, lift: Lift, log: [Done], gym: Gym, now: Moment) -> Due? 
 
     goal = if last.outcome is :easy { max(earned, aim) } else { aim }
     if now - last.at >= 24h * @program.break_days {
-      caps.push(last.weight * (100 - @program.lower_by.percent) / 100)
+      restarts.push(last.weight * (100 - @program.lower_by.percent) / 100)
+      caps.push(last.weight)
     }
   }
 
@@ -151,7 +158,7 @@ fn Session.set_of(self, lift: Lift, log: [Done], gym: Gym, now: Moment) -> Due? 
     goal = aim
     caps.push(lightest)
     if attempts.any(done => now - done.at >= 24h * @program.break_days) {
-      caps.push(lightest * (100 - @program.lower_by.percent) / 100)
+      restarts.push(lightest * (100 - @program.lower_by.percent) / 100)
     }
   }
 
@@ -159,17 +166,22 @@ fn Session.set_of(self, lift: Lift, log: [Done], gym: Gym, now: Moment) -> Due? 
     if done.lift == lift and done.outcome is :failed { caps.push(done.weight) }
   }
 
-  for cap in caps {
+  for cap in caps { most = min(most, cap) }
+  for cap in caps + restarts {
     aim = min(aim, cap)
     goal = min(goal, cap)
-    most = min(most, cap)
   }
 
   is_break = (sets.last() else attempts.last()) is some(since)
     and now - since.at >= 24h * @program.break_days
   kind = exercise.equipment.kind
     else return Due { lift, weight: 0, goal, reason: reason(0, history, is_break) }
-  allowed = gym.loads(kind).filter(load => load <= most)
+  loads = gym.loads(kind)
+  allowed = loads.filter(load => {
+    is_excused = @program.stop_at_empty_bar and load == loads.min()
+    load <= most and (is_excused or restarts.all(restart => load <= restart))
+  })
+
   weight = try (allowed.filter(load => load <= aim).max() else allowed.min())
   Due { lift, weight, goal, reason: reason(aim, history, is_break) }
 }

@@ -38,7 +38,11 @@ pub type Blocks = List<Block> where 1 <= it.size <= 20
 // Its blocks are done in order, and the first matter most.
 pub data Workout { name: Name, blocks: Blocks }
 
-pub data LongBreak { days: Days, lower_by_percent: Percent }
+pub data LongBreak {
+  days: Days,
+  lower_by_percent: Percent,
+  stop_at_empty_bar: Bool = false,  // If every bar is too heavy for that, the lightest will do.
+}
 
 pub type Exercises = List<Exercise>
   where it.size <= 100 and are_distinct(it.map(each => Text(each.name))),

@@ -58,7 +58,8 @@ pub fn outcome_of(exercise: Exercise, reps: RepsDone, effort: Effort) -> Outcome
   if reps < exercise.reps { :failed } else if effort < exercise.effort { :easy } else { :held }
 }
 
-// Rules 2, 3 and 4 of NOTES.md, for a set of `kg` that follows `last`.
+// Rules 2, 3 and 4 of NOTES.md, for a set of `kg` that follows `last`. Only an empty bar is given
+// above what's `called_for`, so only that can make use of `stop_at_empty_bar`.
 pub spec fn may_follow(
   kg: Kg,
   last: LastSet?,
@@ -84,7 +85,8 @@ spec fn may_follow_set(
     none => kg <= exercise.start_kg
     some(set) => (set.outcome is not :failed or kg <= set.kg)
       and (now - set.at < 24h * rule.days
-        or 100 * kg.units <= (100 - rule.lower_by_percent) * set.kg.units)
+        or 100 * kg.units <= (100 - rule.lower_by_percent) * set.kg.units
+        or (rule.stop_at_empty_bar and kg <= set.kg))
       and kg.units <= set.kg.units + exercise.max_jump_kg.units
   }
 }

@@ -232,3 +232,25 @@ pub spec fn Session.counts(
       @slots[at].done == was.slots[at].done + if at == set.slot { 1 } else { 0 }
     }
 }
+
+// The harm: after a long break, nobody lifts more than the coach's percentage leaves, unless it's
+// an empty bar that the coach said would do, and it's no heavier than their last set.
+pub proof fn restarts_lower(
+  session: Session,
+  set: Prescription,
+  last_sets: LastSets,
+  gym: Gym,
+  now: Moment,
+) {
+  require session.allows(set, last_sets, gym, now)
+
+  spec rule = session.long_break
+  claim if last_sets.get(key_of(set.exercise.name)) is some(last)
+      and now - last.at >= 24h * rule.days
+      and 100 * set.kg().units > (100 - rule.lower_by_percent) * last.kg.units {
+    rule.stop_at_empty_bar
+      and set.kg() <= last.kg
+      and set.loading is some(load)
+      and load.per_side.is_empty()
+  }
+}

@@ -6,9 +6,9 @@ SPEC.md is a brief, so these were decided without the owner.
   "Squat" the last load is 0, so a barbell "Squat" is left out as `bar_too_heavy` until the lifter
   logs a set of their own. The alternative is a history for each kind of bar.
 - **Should a login outlast a hitch?** It ends after 30 days, even if it's in use.
-- **What if a rule asks for less than the lightest bar?** After a long break from an empty bar, no
-  lower load exists. The rules win: the lifter gets a substitute, or the exercise is left out. They
-  bring it back by logging a working set, which later loads then follow.
+- **What if a rule asks for less than the lightest bar?** Unless it's a long break that the coach
+  lets stop at the empty bar, the rules win: the lifter gets a substitute, or the exercise is left
+  out. They bring it back by logging a working set, which later loads then follow.
 - **How long does a failed set hold the load down?** For the next set of that exercise, whenever and
   wherever that is, and for the rest of the session. After that the load may climb again.
 - **What is the coach's "stated amount"?** A percentage of the last load lifted, after a number of
@@ -25,7 +25,8 @@ SPEC.md is a brief, so these were decided without the owner.
 ## What must always hold
 1. I can build every load I'm given from a bar and plates that are in this gym, the same on each side.
 2. After I fail a set, I'm not given a heavier one of that exercise.
-3. After a long break, I restart lower by the amount that my coach stated.
+3. After a long break, I restart lower by the amount that my coach stated, which may stop at the
+   empty bar.
 4. I'm never given a bigger jump in load than my coach allows.
 5. In rough weather, I'm only given exercises that my coach marked as safe for it.
 6. A set that I report is recorded once, and isn't lost.

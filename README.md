@@ -77,6 +77,11 @@ break. A failed set counts whatever `working` says, and can only lower your load
 On a bad connection, send each write with an `Idempotency-Key` header, so that a repeat gets the
 first reply. Without one, a set that's sent twice to `POST /sets` is logged twice.
 
+A program's `long_break` has `days` and `lower_by_percent`, and may have `stop_at_empty_bar` (false).
+If that's true, and the percentage calls for less than the gym's lightest bar of that kind, you get
+that bar, empty, with the reason `long_break`. It still has to be no heavier than your last set, and
+keep every other rule. Otherwise the exercise is swapped or left out, as `bar_too_heavy`.
+
 A block has an `exercise`, `sets` and `min_sets` (1). An exercise has a `name`, `reps` and these:
 
 | Field | Default | Meaning |
@@ -102,7 +107,8 @@ Whenever a set is prescribed:
 - After a long break, it's the heaviest load that the gym can build that's lower than the last set
   by the coach's percentage (3). If that set failed and the back-off is larger, the back-off is taken
   instead. If no bar is that light, it's the lightest bar, which still has to be lower by the
-  break's percentage.
+  break's percentage. With `stop_at_empty_bar`, that empty bar need only be no heavier than the last
+  set.
 - At other times, it's what the coach's start, step or back-off calls for, or a load that failed
   earlier in the session if that's less, rounded in the same way.
 - It's no more than the coach's largest jump above the last set, or than the starting load if

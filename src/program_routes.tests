@@ -8,6 +8,7 @@ test "any member who has its id reads a program, and only its coach changes it" 
     expect cal.get("/programs").text_at("programs.0.name") == "Hitch"
     expect ann.get("/programs").int_at("programs.size") == 0
     expect ann.get(path).json_at("exercises.0.safe_in_rough_weather") == "false"
+    expect ann.get(path).json_at("long_break.stop_at_empty_bar") == "false"
 
     longer = hitch.replace(`"days":14`, `"days":21`)
     expect ann.put(path, longer).status() == 403 and ann.delete(path).status() == 403

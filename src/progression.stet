@@ -170,7 +170,8 @@ fn target_after_set(last: LastSet?, exercise: Exercise, rule: LongBreak, now: Mo
   set = last else return exactly(exercise.start_kg)
   usual = target_without_break(set, exercise)
   if now - set.at < 24h * rule.days { return usual }
-  usual.capped_at(lowered(set.kg, rule.lower_by_percent))
+  restart = usual.capped_at(lowered(set.kg, rule.lower_by_percent))
+  if rule.stop_at_empty_bar { Target { ..restart, ceiling_kg: set.kg } } else { restart }
 }
 
 fn target_without_break(last: LastSet, exercise: Exercise) -> Target {

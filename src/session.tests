@@ -42,6 +42,21 @@ test "the empty bar is given if the target is lower, unless a rule forbids it" {
   expect next_kg(squat(), last_squat(20, :held, 24h * 14)) is none
 }
 
+test "a break stops at the empty bar only if that keeps every other rule" {
+  away = 24h * 14
+  var session = session_of([squat()])
+  session.long_break.stop_at_empty_bar = true
+  session.replan(last_squat(each(20, 24.99), each(Outcome.all), away), rig(), start)
+  expect session.next?.kg() == 20 and session.next?.reason == :long_break
+
+  session.replan(last_squat(19.99, :easy, away), rig(), start)
+  expect session.plan[0].obstacle == :bar_too_heavy
+
+  session.note_failure("squat", 15)
+  session.replan(last_squat(22.5, :held, away), rig(), start)
+  expect session.plan[0].obstacle == :bar_too_heavy
+}
+
 test "a restart is the coach's amount lower, or the back-off if that's more, and then rounded" {
   away = 24h * 14
   expect next_kg(squat(), last_squat(100, each(Outcome.all), away)) == 80

@@ -320,6 +320,53 @@ test "stopping at the empty bar changes nothing where the percentage can be met"
   })
 }
 
+// Ann has a session of one body-weight Squat, which is completed at 5 repetitions.
+fn Crew.squat_unloaded(self, reps: Int) {
+  unloaded = squats.replace(`"bar":"barbell","start_kg":60,`, "")
+  at_sea = Crew { ..self, program: @cal.post("/programs", unloaded).text_at("id") }
+  set = at_sea.start()
+  expect next_of(set) == "Squat 0.00" and report(@ann, set, reps, 8).status() == 200
+  @end()
+}
+
+test "a body-weight set doesn't count toward the bar's load" with scenarios {
+  with_server(() => {
+    home = crew(home_gym, squats)
+    home.squat_unloaded(5)
+    first = home.start()
+    expect next_and_reason(first) == "Squat 60.00 first_time"
+    _ = report(home.ann, first, 5, 6)
+    home.end()
+    home.squat_unloaded(5)
+    expect next_and_reason(home.start()) == "Squat 62.50 step_up"
+  })
+}
+
+test "a failed body-weight set rules out the bar until a set is completed" with scenarios {
+  with_server(() => {
+    home = crew(home_gym, squats)
+    _ = report(home.ann, home.start(), 5, 8)
+    home.end()
+    home.squat_unloaded(3)
+    expect home.start().text_at("plan.0.obstacle") == "bar_too_heavy"
+    home.end()
+    home.squat_unloaded(5)
+    expect next_and_reason(home.start()) == "Squat 60.00 same_load"
+  })
+}
+
+test "a body-weight set doesn't put off the bar's long break" with scenarios {
+  with_server(() => {
+    home = crew(home_gym, squats)
+    _ = report(home.ann, home.start(), 5, 8)
+    home.end()
+    wait(day * 13)
+    home.squat_unloaded(5)
+    wait(day)
+    expect next_and_reason(home.start()) == "Squat 47.50 long_break"
+  })
+}
+
 fn add_own(edit state: State, member: Str, exercise: Name, id: Int, working: Bool) {
   own = OwnSet { exercise, gym: "rig", kg: 20, reps: 5, effort: 8, failed: false, working }
   _ = own_set_in(edit state, saved_state.fake_tx(member, Moment.epoch()), "{id}", own)

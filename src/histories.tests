@@ -22,7 +22,7 @@ type Event =
   | nothing
   | pause(Pause)
   | come_back(Pause, program: Which, gym: Which, is_rough: Bool, minutes: Minutes?)
-  | own_set(Lift, Load, failed: Bool, working: Bool)
+  | own_set(Lift, Load?, failed: Bool, working: Bool)  // With no load, it's at 0 kg.
   | restock(Gym, replans: Bool)
   | rewrite(Which, Program)
   | set_weather(is_rough: Bool)
@@ -100,10 +100,11 @@ fn Run.let_happen(edit self, event: Event) {
       @begin(program, gym, is_rough, minutes)
     }
     :own_set(lift, load, failed, working) => {
+      weight = load?.weight else 0
       body = object([
         ("exercise", json.quote(lift.name.upper_ascii())),
         ("gym", json.quote(@gym_ids[0])),
-        ("kg", kg(load.weight)),
+        ("kg", kg(weight)),
         ("reps", "{model.reps}"),
         ("effort", "1"),
         ("failed", "{failed}"),
@@ -116,8 +117,8 @@ fn Run.let_happen(edit self, event: Event) {
       outcome: Outcome = if failed { :failed } else { :held }
       @log.push(Done {
         lift,
-        weight: load.weight,
-        goal: load.weight,
+        weight,
+        goal: weight,
         outcome,
         at: Clock.now(),
         is_own: true,

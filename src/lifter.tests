@@ -1,5 +1,5 @@
 import ./samples { gym_with, program_of, squat }
-import ./values { Kg }
+import ./values { Kg, PositiveKg }
 
 const monday = Moment.epoch()
 
@@ -137,5 +137,45 @@ test "no history of hitches and sets leads to a load that breaks a rule" (steps:
     set = ann.next_set(gym, now) else continue
     expect_fair(set, seen, visit, now)
     expect set.exercise.name == "Press" or not is_rough
+  }
+}
+
+type Between = lift(Count, Effort) | own(PositiveKg, failed: Bool) | unloaded(failed: Bool)
+
+// Bo does just what Ann does, apart from the sets at 0 kg.
+test "sets at 0 kg change nothing for the bar, unless a failed one rules it out" (
+  steps: List<(Days, Between)>,
+) {
+  var ann = Lifter {}, bo = Lifter {}, now = monday, is_ruled_out = false
+  for (days, step) in steps {
+    now += 24h * days
+    match step {
+      :unloaded(failed) => {
+        ann.add_own_set("Squat", 0, failed, home(), now)
+        is_ruled_out = failed
+      }
+      :own(kg, failed) => {
+        ann.add_own_set("Squat", kg, failed, home(), now)
+        bo.add_own_set("Squat", kg, failed, home(), now)
+        if not failed { is_ruled_out = false }
+      }
+      :lift(_, _) => {}
+    }
+
+    ann.start_squats(home(), now)
+    bo.start_squats(home(), now)
+    if is_ruled_out {
+      expect ann.session?.plan.first()?.obstacle == :bar_too_heavy
+    } else {
+      expect ann.next_set(home(), now) == bo.next_set(home(), now)
+    }
+
+    if step is :lift(reps, effort) and ann.next_set(home(), now) is not none {
+      _ = ann.report(ann.set_number, reps, effort, home(), now)
+      _ = bo.report(bo.set_number, reps, effort, home(), now)
+    }
+
+    ann.end(now)
+    bo.end(now)
   }
 }

@@ -127,7 +127,15 @@ fn Session.set_of(self, lift: Lift, log: [Done], gym: Gym, now: Moment) -> Due? 
   var aim = if exercise.equipment is :body { 0 } else { exercise.start.weight }
   var goal = aim, most = aim, caps = List<Int>(), restarts = List<Int>()
 
-  history = log.filter(done => done.lift == lift and not done.is_for_record)
+  var history = log.filter(done => done.lift == lift and not done.is_for_record)
+  if exercise.equipment is not :body {
+    for done in reverse history {
+      if done.outcome is not :failed { break }
+      if done.weight == 0 { return none }
+    }
+
+    history.retain(done => done.weight > 0)
+  }
 
   // Failed sets of the lifter's own at the end of the log earn nothing, and only set caps.
   var sets = copy history, attempts = List<Done>()

@@ -2,15 +2,17 @@
 
 ## Open questions
 SPEC.md is a brief, so these were decided without the owner.
-- **What if one name is done both with a bar and without?** It has one history. After a body-weight
-  "Squat" the last load is 0, so a barbell "Squat" is left out as `bar_too_heavy` until the lifter
-  logs a set of their own. The alternative is a history for each kind of bar.
+- **What about stored data from before the bar had a history of its own?** Only each exercise's last
+  set was kept, and the log isn't judged again. If that set was completed at 0 kg, the bar starts at
+  `start_kg`, even if the log has a lighter or a failed set with the bar before it. A number that was
+  taken back then gets `not_the_next_set`, though its session may still be open.
 - **Should a login outlast a hitch?** It ends after 30 days, even if it's in use.
 - **What if a rule asks for less than the lightest bar?** Unless it's a long break that the coach
   lets stop at the empty bar, the rules win: the lifter gets a substitute, or the exercise is left
   out. They bring it back by logging a working set, which later loads then follow.
 - **How long does a failed set hold the load down?** For the next set of that exercise, whenever and
-  wherever that is, and for the rest of the session. After that the load may climb again.
+  wherever that is, and for the rest of the session. After that the load may climb again. A set at
+  0 kg doesn't count as the next after one with a bar.
 - **What is the coach's "stated amount"?** A percentage of the last load lifted, after a number of
   days that the coach also states. The days are counted for each exercise.
 - **What if a long break begins while a set is waiting?** A set that was prescribed just before the
@@ -35,8 +37,8 @@ SPEC.md is a brief, so these were decided without the owner.
 9. I'm told `already_reported` only if that set is in my log, and it's there once.
 
 ## Other rules
-- An exercise is known by its name, ignoring case, in every gym and program. It has one history, so
-  heavy triples and light sets of twelve need different names.
+- An exercise is known by its name, ignoring case, in every gym and program. So heavy triples and
+  light sets of twelve need different names.
 - A completed set at or above the coach's effort keeps the load. Extra repetitions earn nothing.
 - Loads are rounded down to the plates. Steps that the plates can't make add up until they can, or
   until the lifter reaches a gym that can, but never to more than one jump above an easy set.

@@ -74,6 +74,11 @@ as a warm-up or a heavy single, is only for the record. It's listed and totalled
 the limits, but it changes no load or reason, clears no failure, and doesn't end or put off a long
 break. A failed set counts whatever `working` says, and can only lower your loads.
 
+One name may be done both with a bar and without. With a bar, the load, the reason and the days of a
+break follow from your sets above 0 kg, and with none you start at `start_kg`. But a failed set at
+0 kg rules out the bar, as `bar_too_heavy`, for the rest of that session, and until you next complete
+a prescribed or working set of that name.
+
 On a bad connection, send each write with an `Idempotency-Key` header, so that a repeat gets the
 first reply. Without one, a set that's sent twice to `POST /sets` is logged twice.
 
@@ -98,12 +103,14 @@ NOTES.md has the finer rules.
 
 ## What's proved
 
-The numbers are those of the rules in NOTES.md.
+The numbers are those of the rules in NOTES.md. The last set is never one that's only for the record,
+and for an exercise with a bar, it's the last above 0 kg.
 
 Whenever a set is prescribed:
 - Its bar is in the gym, the gym has a pair for each plate on a side, and they add up to the load (1).
 - It's no heavier than the last set of that exercise if that one failed, or than any that failed
   earlier in the session (2).
+- It has no bar if a set at 0 kg has failed and none has been completed since (2).
 - After a long break, it's the heaviest load that the gym can build that's lower than the last set
   by the coach's percentage (3). If that set failed and the back-off is larger, the back-off is taken
   instead. If no bar is that light, it's the lightest bar, which still has to be lower by the
@@ -179,6 +186,7 @@ tests cover:
 - That gyms and programs are saved as they were sent, and what `/sets` and `/progress` show.
 - When the `reason` is `long_break`, which bar and plates are chosen when several make the load, and
   that plate changes leave on what can stay.
+- That last sets which an earlier release stored are read as they were.
 - That a report is logged once through races, crashes and power failures.
 - That no reply lets an outsider tell that someone has trained. The access test can't make up a
   program with a `bar` and a `start_kg`, and says so in a note, so a scene covers those two.

@@ -2,6 +2,7 @@
 // works out the next set again.
 import server/store
 import ./gym { Gym }
+import ./history { History }
 import ./program { Effort }
 import ./progression { LastSet, Outcome, RepsDone, never_asks_more }
 import ./session { Conditions, LastSets, Prescription, Session }
@@ -65,6 +66,10 @@ pub fn Lifter.next_set(self, gym: Gym, now: Moment) -> Prescription? {
 
   set = try @current(now)?.next
   if set.loading is some(load) and not load.is_still_in(gym) { none } else { set }
+}
+
+spec fn Lifter.history_of(self, exercise: Str) -> History {
+  @last_sets.get(key_of(exercise)) else History()
 }
 
 pub spec fn Lifter.is_planned(self, gym: Gym, now: Moment) -> Bool {
@@ -163,13 +168,22 @@ pub fn Lifter.report(
 
   // Later sets follow from this one, and other exercises aren't affected.
   claim if succeeds {
-    @last_sets.get(key_of(result.exercise.name)) is some(last)
+    @history_of(result.exercise.name).last is some(last)
       and last.kg == result.kg()
       and last.goal_kg == result.goal_kg
       and last.at == now
       and last.attempts is none
       and (last.outcome is :failed) == (reps < result.exercise.reps)
       and last.outcome == progression.outcome_of(result.exercise, reps, effort)
+      and (last.kg == 0 or @history_of(result.exercise.name).last_loaded == last)
+  }
+
+  claim if succeeds {
+    @history_of(result.exercise.name).follows(
+      (old self).history_of(result.exercise.name),
+      result.kg(),
+      reps < result.exercise.reps,
+    )
   }
 
   claim if succeeds {
@@ -188,13 +202,8 @@ pub fn Lifter.report(
   set = open.next.take() else fail Refusal.not_the_next_set
   if number != @set_number { fail Refusal.not_the_next_set }
   outcome = progression.outcome_of(set.exercise, reps, effort)
-  @last_sets[key_of(set.exercise.name)] = LastSet {
-    kg: set.kg(),
-    goal_kg: set.goal_kg,
-    outcome,
-    at: now,
-  }
-
+  last = LastSet { kg: set.kg(), goal_kg: set.goal_kg, outcome, at: now }
+  @last_sets.get_or_insert(key_of(set.exercise.name), History()).add(last)
   open.complete(set, outcome, now)
   @go_on_with(open, gym, now)
   @reported.push(number)
@@ -205,7 +214,8 @@ pub fn Lifter.report(
 // if they have one.
 pub fn Lifter.add_own_set(edit self, exercise: Str, kg: Kg, failed: Bool, gym: Gym, now: Moment) {
   claim @is_planned(gym, now)
-  claim @last_sets.get(key_of(exercise)) is some(last)
+  claim @history_of(exercise).follows((old self).history_of(exercise), kg, failed)
+  claim @history_of(exercise).last is some(last)
     and last.kg == kg
     and last.goal_kg == kg
     and last.at == now
@@ -216,7 +226,11 @@ pub fn Lifter.add_own_set(edit self, exercise: Str, kg: Kg, failed: Bool, gym: G
 
   // The harm: nobody is given more weight for having failed.
   claim if failed {
-    never_asks_more(@last_sets.get(key_of(exercise)), (old @last_sets).get(key_of(exercise)))
+    never_asks_more(@history_of(exercise).last, (old self).history_of(exercise).last)
+      and never_asks_more(
+        @history_of(exercise).last_loaded,
+        (old self).history_of(exercise).last_loaded,
+      )
   }
 
   claim if (old self).current(now) is some(was) {
@@ -232,7 +246,7 @@ pub fn Lifter.add_own_set(edit self, exercise: Str, kg: Kg, failed: Bool, gym: G
   }
 
   key = key_of(exercise)
-  @last_sets[key] = progression.after_own_set(@last_sets.get(key), kg, failed, now)
+  @last_sets.get_or_insert(key, History()).add_own(kg, failed, now)
   var open = copy @current(now) else {
     @session = none  // It may have expired, and then its next set is out of date.
     return

@@ -21,7 +21,7 @@ pub data LastSet { kg: Kg, goal_kg: Kg, outcome: Outcome, at: Moment, attempts: 
 pub data Attempts { before: EarlierSet?, lightest_kg: Kg, first_at: Moment }
 pub data EarlierSet { kg: Kg, failed: Bool, at: Moment }
 
-fn Attempts.set_before(self) -> LastSet? {
+pub fn Attempts.set_before(self) -> LastSet? {
   @before.map(set => without_goal(set.kg, set.failed, set.at))
 }
 

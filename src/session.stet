@@ -3,14 +3,15 @@ part session_rules
 
 import json { Json }
 import ./gym { Gym }
+import ./history { History }
 import ./loading { Loading, is_buildable, is_closest, is_of_kind }
 import ./program { Block, Exercise, LongBreak, Program, SetCount, Workout }
 import ./progression { LastSet, Outcome, Reason, Target, called_for, earned_by, may_follow }
 import ./trimming { Want }
 import ./values { Kg, Name, key_of }
 
-// Each exercise's last set in any gym and any program, by `key_of` its name.
-pub type LastSets = Map<Text, LastSet>
+// Each exercise's last sets in any gym and any program, by `key_of` its name.
+pub type LastSets = Map<Text, History>
 
 // A block of the workout. It has copies of its exercises, so the coach's edits wait for the next
 // session.
@@ -189,7 +190,8 @@ fn Session.prospect(
 
   if @weather is :rough and not exercise.safe_in_rough_weather { return :blocked(:rough_weather) }
   key = key_of(exercise.name)
-  last = last_sets.get(key)
+  past = last_sets.get(key) else History()
+  last = if exercise.bar is none { past.last } else { past.last_loaded }
   var target = progression.target_after(last, exercise, @long_break, now)
   if @lightest_failed.get(key) is some(failed) { target = target.capped_at(failed) }
   aim_kg: Kg = if exercise.bar is none { 0 } else { target.aim_kg }
@@ -197,7 +199,7 @@ fn Session.prospect(
   kind = exercise.bar else return :possible(Choice { exercise, limit_kg: 0, target, reason })
   lightest = gym.bars.filter(bar => is_of_kind(bar, kind)).min_by(bar => bar.kg)
     else return :blocked(:no_bar)
-  if lightest.kg > target.ceiling_kg { return :blocked(:bar_too_heavy) }
+  if past.rules_out_bar or lightest.kg > target.ceiling_kg { return :blocked(:bar_too_heavy) }
   :possible(Choice { exercise, limit_kg: max(aim_kg, lightest.kg), target, reason })
 }
 

@@ -14,7 +14,9 @@ fn session_of(exercises: [Exercise]) -> Session {
 }
 
 fn last_squat(kg: Kg, outcome: Outcome, ago: Duration = 24h) -> LastSets {
-  Map.of_pairs([("squat", LastSet { kg, goal_kg: kg, outcome, at: start - ago })])
+  var squats = History()
+  squats.add(LastSet { kg, goal_kg: kg, outcome, at: start - ago })
+  Map.of_pairs([("squat", squats)])
 }
 
 fn next_kg(exercise: Exercise, last_sets: LastSets) -> Kg? {

@@ -355,6 +355,24 @@ test "a failed body-weight set rules out the bar until a set is completed" with 
   })
 }
 
+test "a failed set at 0 kg rules out the bar all session, and one for the record doesn't end that"
+    with scenarios {
+  with_server(() => {
+    home = crew(home_gym, stopping_at_empty_bar(squats))
+    home.squat(0, failed: true)
+    home.squat(60)
+    expect home.start().text_at("plan.0.obstacle") == "bar_too_heavy"
+    home.squat(50, working: true)
+    expect next_of(home.ann.get("/session")) == "Squat 50.00"
+
+    home.squat(0, failed: true)
+    home.squat(0, working: true)
+    expect home.ann.get("/session").text_at("plan.0.obstacle") == "bar_too_heavy"
+    home.end()
+    expect next_and_reason(home.start()) == "Squat 50.00 same_load"
+  })
+}
+
 test "a body-weight set doesn't put off the bar's long break" with scenarios {
   with_server(() => {
     home = crew(home_gym, squats)

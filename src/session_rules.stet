@@ -29,6 +29,12 @@ pub spec fn Session.allows(
     and @is_true_reason(set.reason, set.exercise, last_sets, now)
 }
 
+// The set that this exercise's load and reason follow from. With a bar, it's one above 0 kg.
+spec fn last_set_for(exercise: Exercise, last_sets: LastSets) -> LastSet? {
+  past = try last_sets.get(key_of(exercise.name))
+  if exercise.bar is none { past.last } else { past.last_loaded }
+}
+
 // A reason that names a direction is right about how the aim compares with the last set.
 spec fn Session.is_true_reason(
   self,
@@ -37,7 +43,7 @@ spec fn Session.is_true_reason(
   last_sets: LastSets,
   now: Moment,
 ) -> Bool {
-  last = last_sets.get(key_of(exercise.name)) else return reason is :first_time
+  last = last_set_for(exercise, last_sets) else return reason is :first_time
   aim = if exercise.bar is none { 0 } else { @aim(exercise, last_sets, now) }
   match reason {
     :first_time => false
@@ -51,14 +57,14 @@ spec fn Session.is_true_reason(
 // What the coach's numbers call for, but no more than was failed earlier in this session.
 spec fn Session.aim(self, exercise: Exercise, last_sets: LastSets, now: Moment) -> Int {
   key = key_of(exercise.name)
-  usual = called_for(last_sets.get(key), exercise, @long_break, now)
+  usual = called_for(last_set_for(exercise, last_sets), exercise, @long_break, now)
   if @lightest_failed.get(key) is some(failed) { min(usual, failed.units) } else { usual }
 }
 
 // The same, for the goal that the set carries on to the next.
 spec fn Session.goal(self, exercise: Exercise, last_sets: LastSets, now: Moment) -> Int {
   key = key_of(exercise.name)
-  usual = earned_by(last_sets.get(key), exercise, @long_break, now)
+  usual = earned_by(last_set_for(exercise, last_sets), exercise, @long_break, now)
   if @lightest_failed.get(key) is some(failed) { min(usual, failed.units) } else { usual }
 }
 
@@ -82,7 +88,8 @@ spec fn Session.allows_kg(
   now: Moment,
 ) -> Bool {
   key = key_of(exercise.name)
-  may_follow(kg, last_sets.get(key), exercise, @long_break, now)
+  may_follow(kg, last_set_for(exercise, last_sets), exercise, @long_break, now)
+    and (kg == 0 or last_sets.get(key)?.rules_out_bar != true)
     and if @lightest_failed.get(key) is some(failed) { kg <= failed }
 }
 
@@ -245,12 +252,27 @@ pub proof fn restarts_lower(
   require session.allows(set, last_sets, gym, now)
 
   spec rule = session.long_break
-  claim if last_sets.get(key_of(set.exercise.name)) is some(last)
+  claim if last_set_for(set.exercise, last_sets) is some(last)
       and now - last.at >= 24h * rule.days
       and 100 * set.kg().units > (100 - rule.lower_by_percent) * last.kg.units {
     rule.stop_at_empty_bar
       and set.kg() <= last.kg
       and set.loading is some(load)
       and load.per_side.is_empty()
+  }
+}
+
+// The harm: nobody is given more than they last failed, whether or not that set had a bar.
+pub proof fn never_adds_to_a_failure(
+  session: Session,
+  set: Prescription,
+  last_sets: LastSets,
+  gym: Gym,
+  now: Moment,
+) {
+  require session.allows(set, last_sets, gym, now)
+  claim if last_sets.get(key_of(set.exercise.name))?.last is some(last)
+      and last.outcome is :failed {
+    set.kg() <= last.kg
   }
 }

@@ -144,7 +144,7 @@ pub State is saved_state.Stored {
           and (set.is_for_record
             or (lifters.get(user) is some(stored)
               and viewer.open(stored) is some(lifter)
-              and lifter.last_sets.get(exercise) is some(last)
+              and lifter.last_sets.get(exercise)?.last is some(last)
               and (last.kg, last.at, last.outcome is :failed) == (set.kg, set.at, set.failed)))
       } else {
         true

@@ -1,0 +1,32 @@
+import ./progression { Outcome }
+
+const monday = Moment.epoch()
+
+// What the last release stored after this set and then these failed sets of the lifter's own.
+fn stored(kg: Kg, outcome: Outcome, attempts: [Kg]) -> LastSet {
+  var last = LastSet { kg, goal_kg: kg, outcome, at: monday }
+  for at, attempt in attempts { last = after_own_set(last, attempt, true, monday + 1h * at) }
+  last
+}
+
+test "a stored last set is kept, and is the bar's too if every set was loaded" (
+  kg: Kg,
+  outcome: Outcome,
+  attempts: List<Kg>,
+) {
+  last = stored(kg, outcome, attempts)
+  history = History.upgrade(last)
+  expect history.last == last
+  if kg > 0 and not attempts.has(0) {
+    expect history.last_loaded == last and not history.rules_out_bar
+  }
+}
+
+test "a stored set at 0 kg only rules out the bar if it failed" {
+  completed = History.upgrade(stored(0, :held, []))
+  expect completed.last_loaded is none and not completed.rules_out_bar
+  expect History.upgrade(stored(0, :failed, each([], [50]))).rules_out_bar
+
+  attempted = History.upgrade(stored(60, :held, [0]))
+  expect attempted.last_loaded == stored(60, :held, []) and attempted.rules_out_bar
+}

@@ -177,10 +177,10 @@ none that would, apart from a block whose `min_sets` wouldn't.
 
 ## What's only tested
 
-src/histories.tests takes the server through generated programs, gyms and histories, and compares its
-sets, plans and log with a plain model. The histories have the lifter's own sets, changes of plates,
-program and weather, time limits, breaks, repeated and late reports, and crashes. That and the other
-tests cover:
+src/histories.tests takes the server through generated programs, gyms and histories, and compares
+its sets, reasons, plans and log with a plain model. The histories have the lifter's own sets,
+changes of plates, program and weather, time limits, breaks, repeated and late reports, and crashes.
+That and the other tests cover:
 - That trimming is given the right time and paces, which block comes next when time is short, and
   the counts and obstacles in `plan`.
 - That gyms and programs are saved as they were sent, and what `/sets` and `/progress` show.

@@ -77,7 +77,7 @@ pub spec fn Lifter.is_planned(self, gym: Gym, now: Moment) -> Bool {
 }
 
 // The lifter would do just the same for either: the block, the exercise, the bar and the plates.
-spec fn Lifter.has_same_next_set(self, was: Lifter) -> Bool {
+pub spec fn Lifter.has_same_next_set(self, was: Lifter) -> Bool {
   @session?.next is some(set)
     and was.session?.next is some(earlier)
     and set.slot == earlier.slot

@@ -43,6 +43,12 @@ fn start(caller: SignedIn<Text>, request: Request, wanted: Start) -> Response {
 fn start_in(edit state: State, tx: Tx, wanted: Start) -> SessionReply {
   claim if succeeds { shows_new_plan(result, state, tx) }
   claim if succeeds {
+    lifter_in(state, tx) is some(lifter)
+      and lifter.set_number > (lifter_in(old state, tx)?.set_number else 0)
+      and lifter.reported.is_empty()
+  }
+
+  claim if succeeds {
     session_in(state, tx) is some(open)
       and open.is_new(tx.now)
       and open.gym_id == wanted.gym
@@ -92,6 +98,7 @@ fn adjust(caller: SignedIn<Text>, request: Request, conditions: Conditions) -> R
 
 fn adjust_in(edit state: State, tx: Tx, conditions: Conditions) -> SessionReply {
   claim if succeeds { shows_new_plan(result, state, tx) }
+  claim if succeeds { numbers_fairly(old state, state, tx) }
   claim if succeeds {
     session_in(old state, tx) is some(was)
       and session_in(state, tx) is some(open)
@@ -212,6 +219,10 @@ fn own_set_in(edit state: State, tx: Tx, id: Str, own: OwnSet) -> LoggedSet {
     identical(lifter_in(state, tx), lifter_in(old state, tx))
   }
 
+  claim if succeeds and not result.is_for_record and session_in(state, tx) is not none {
+    numbers_fairly(old state, state, tx)
+  }
+
   claim if succeeds and session_in(state, tx) is some(open) {
     session_in(old state, tx) is some(was)
       and open.continues(was)
@@ -243,6 +254,18 @@ spec fn shows_new_plan(reply: SessionReply, state: State, tx: Tx) -> Bool {
     and lifter.session is some(open)
     and lifter.is_planned(state.gym_at(open.gym_id), tx.now)
     and reply.shows(lifter, state.gym_at(open.gym_id))
+}
+
+// Planning again left an unchanged set its number, gave any other a new one, and took none.
+spec fn numbers_fairly(before: State, after: State, tx: Tx) -> Bool {
+  lifter_in(before, tx) is some(was)
+    and lifter_in(after, tx) is some(lifter)
+    and lifter.reported == was.reported
+    and if lifter.has_same_next_set(was) {
+      lifter.set_number == was.set_number
+    } else {
+      lifter.set_number > was.set_number
+    }
 }
 
 spec fn adds_to_log(before: State, after: State, tx: Tx, id: Str, set: LoggedSet) -> Bool {

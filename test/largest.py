@@ -51,6 +51,7 @@ with Server() as server:
     wanted = {"program": program, "workout": "Day 49", "gym": gym, "weather": "rough"}
     session = server.call("POST", "/session", wanted, 201)
 
+    first = {"number": session["next"]["number"], "reps": 5, "effort": 6}
     began = time.monotonic()
     for done in range(400):
         if done == 200:
@@ -63,6 +64,8 @@ with Server() as server:
 
     print(f"{(time.monotonic() - began) / 400 * 1000:.1f} ms a set")
     assert session["status"] == "finished"
+    for repeat in [first, report]:
+        assert server.call("POST", "/session/sets", repeat, 409)["error"] == "already_reported"
     [lift] = server.call("GET", "/progress")["exercises"]
     assert (lift["exercise"], lift["sets"], lift["best"]["kg"]) == ("Lift 99", 400, 1000)
 

@@ -5,7 +5,16 @@ SPEC.md is a brief, so these were decided without the owner.
 - **What about stored data from before the bar had a history of its own?** Only each exercise's last
   set was kept, and the log isn't judged again. If that set was completed at 0 kg, the bar starts at
   `start_kg`, even if the log has a lighter or a failed set with the bar before it. A number that was
-  taken back then gets `not_the_next_set`, though its session may still be open.
+  taken back then gets `not_the_next_set`, though its session may still be open. A body-weight
+  set from before `max_reps` isn't judged again either, so the first target after it is `reps`.
+- **What if a lifter has only done light sets?** Their history without those is empty, so they're due
+  at least `start_kg`, as a `first_time`, however long they've been away. Likewise, once that history
+  has had a long break, another break doesn't lower it again. Rule 10 asks for both.
+- **Which steps does an ordinary set carry on?** Those of the history that was followed, or those of
+  the history without light sets if they're more. Otherwise a hard light set could cost a lifter the
+  load that they were climbing back to, against rule 10.
+- **Are the two histories compared before or after a failed load caps them?** After, since the cap is
+  part of `due_kg`. If it holds both down, that's a tie, which only affects the `reason`.
 - **Should a login outlast a hitch?** It ends after 30 days, even if it's in use.
 - **What if a rule asks for less than the lightest bar?** Unless it's a long break that the coach
   lets stop at the empty bar, the rules win: the lifter gets a substitute, or the exercise is left
@@ -13,8 +22,8 @@ SPEC.md is a brief, so these were decided without the owner.
 - **How long does a failed set hold the load down?** For the next set of that exercise, whenever and
   wherever that is, and for the rest of the session. After that the load may climb again. A set at
   0 kg doesn't count as the next after one with a bar.
-- **What is the coach's "stated amount"?** A percentage of the last load lifted, after a number of
-  days that the coach also states. The days are counted for each exercise.
+- **What is the coach's "stated amount"?** A percentage of the last load in the history that's
+  followed, after a number of days that the coach also states. The days are counted for each exercise.
 - **What if a long break begins while a set is waiting?** A set that was prescribed just before the
   coach's number of days keeps its load until it's reported or the session is planned again, which
   can be up to 12 hours later. Once it's reported, the lifter hasn't had a break.
@@ -35,16 +44,26 @@ SPEC.md is a brief, so these were decided without the owner.
 7. Nobody else sees or changes my training, or changes my gyms and programs.
 8. A set that's only for the record never changes a load that I'm given.
 9. I'm told `already_reported` only if that set is in my log, and it's there once.
+10. Light sets that I complete never leave me due less than my other sets alone would.
+11. A light set never counts for more than was due.
+
+A set with a bar is light if its `target_reps` is above the coach's `reps`. I have two histories: one
+counts each completed light set at its worth, and the other leaves those out. Rules 3 and 4 are
+measured in the one that's due more, so a load may be far above the last that was on the bar.
 
 ## Other rules
 - An exercise is known by its name, ignoring case, in every gym and program. So heavy triples and
   light sets of twelve need different names.
-- A completed set at or above the coach's effort keeps the load. Extra repetitions earn nothing.
+- A completed set at or above the coach's effort keeps the load. Repetitions beyond the target earn
+  nothing.
 - Loads are rounded down to the plates. Steps that the plates can't make add up until they can, or
   until the lifter reaches a gym that can, but never to more than one jump above an easy set.
-- Easy sets in a gym that's too light don't lose what was earned. The lifter climbs back in jumps.
-- If the target is below the lightest bar, that bar is given, unless it's above the starting load of
-  a new exercise or would break rule 2, 3 or 4.
+- Easy sets in a gym that's too light don't lose what was earned. Unless the other history is due
+  more, the lifter climbs back in jumps.
+- If less is due than the lightest bar, that bar is given, unless it's above the starting load of a
+  new exercise or would break rule 2, 3 or 4. The other history isn't tried.
+- A body-weight target counts its long break from the last prescribed set without a bar. The `reason`
+  counts from the last set of any kind, so the two may disagree.
 - A long break starts at exactly the coach's number of days, and lowers the load once, however long
   it was. After a failed set too, the larger of the two reductions applies.
 - Of two bars that make the same load, the first listed is used. Heavy plates go on first. A load is
@@ -55,8 +74,8 @@ SPEC.md is a brief, so these were decided without the owner.
 - When time is short, each block in order gets its `min_sets`, if they fit, before any gets more. A
   block that has been started keeps what fits, and the session's last set needs no rest. This is
   worked out again after each set.
-- A substitute has its own history and repetitions, and its sets count toward the block that it
-  stands in for. Its own substitutes aren't tried.
+- A substitute has its own history, repetitions and target, and its sets count toward the block that
+  it stands in for. Its own substitutes aren't tried.
 - A lifter has one session at a time, and it ends 12 hours after it starts. It keeps the program as
   it was at the start, and follows the gym as it changes. A deleted gym has no equipment.
 - A set whose plates were taken away can still be reported, until the session is planned again. A

@@ -11,8 +11,8 @@ import ./scenes { crew, hitch, log_in, rig_gym, sign_up, with_server }
 const every_field = `
   {"name":"Squat","long_break":{"days":14,"lower_by_percent":20,"stop_at_empty_bar":true},
    "exercises":[
-     {"name":"Squat","bar":"barbell","start_kg":60,"reps":5,"effort":7,"step_kg":5,
-      "max_jump_kg":20,"back_off_percent":15,"set_seconds":45,"rest_seconds":90,
+     {"name":"Squat","bar":"barbell","start_kg":60,"reps":5,"max_reps":20,"effort":7,
+      "step_kg":5,"max_jump_kg":20,"back_off_percent":15,"set_seconds":45,"rest_seconds":90,
       "safe_in_rough_weather":true,"substitutes":["Squat"]}],
    "workouts":[{"name":"A","blocks":[{"exercise":"Squat","sets":3,"min_sets":2}]}]}
   `

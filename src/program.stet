@@ -17,7 +17,8 @@ pub data Exercise {
   bar: Name? = none,  // A kind of bar. Without one, the exercise uses body weight alone.
   start_kg: Kg = 0,
   reps: Reps,
-  effort: Effort = 8,  // A set that's easier than this earns a step.
+  max_reps: Reps? = none,  // With this, more repetitions may be asked for in place of more weight.
+  effort: Effort = 8,      // A set that's easier than this earns a step.
   step_kg: Kg = 2.5,
   max_jump_kg: Kg = 10,
   back_off_percent: Percent = 10,  // How much comes off after a failed set.
@@ -25,7 +26,10 @@ pub data Exercise {
   rest_seconds: RestSeconds = 120,
   safe_in_rough_weather: Bool = false,
   substitutes: Substitutes = [],  // Other exercises of the program, best first.
-} where (bar is none) == (start_kg == 0), "must have both a bar and a start_kg, or neither"
+}
+  where (bar is none) == (start_kg == 0), "must have both a bar and a start_kg, or neither",
+    max_reps is none or (max_reps is some(most) and most > reps),
+    "must have a max_reps that's above its reps"
 
 pub Exercise is Json
 

@@ -1,5 +1,5 @@
 import server/scenarios
-import ./scenes { hitch, sign_up, with_server }
+import ./scenes { hitch, sign_up, squats, with_server }
 
 test "any member who has its id reads a program, and only its coach changes it" with scenarios {
   with_server(() => {
@@ -33,4 +33,25 @@ test "a program that can't be followed is refused" with scenarios {
       expect reply.status() == 400 and reply.contains(reason)
     }
   })
+}
+
+test "max_reps is a whole number above the exercise's reps, and at most 1,000" with scenarios {
+  with_server(() => {
+    cal = sign_up("cal")
+    for most in ["5", "4", "7.5", "1001", "0", "-6"] {
+      expect cal.post("/programs", squats_up_to(most)).status() == 400
+    }
+
+    expect cal.get("/programs").int_at("programs.size") == 0
+    for most in ["6", "1000"] {
+      saved = cal.get("/programs/{cal.post("/programs", squats_up_to(most)).text_at("id")}")
+      expect saved.json_at("exercises.0.max_reps") == most
+    }
+
+    expect not cal.post("/programs", squats).contains("max_reps")
+  })
+}
+
+fn squats_up_to(max_reps: Str) -> Text {
+  squats.replace(`"start_kg":60`, `"start_kg":60,"max_reps":` + max_reps)
 }

@@ -224,7 +224,7 @@ fn Run.lift(edit self, outcome: Outcome) {
   reply = @ann.post("/session/sets", report_body(given.number, reps, effort))
   expect reply.status() == 200
 
-  Due { lift, weight, goal, reason: _ } = given.set
+  Due { lift, weight, goal, .. } = given.set
   extra_minutes = if outcome is :failed { 1 } else { 0 }
   rest = 1m * (visit.session.program.exercises[Int(lift)].rest_minutes + extra_minutes)
   visit.session.rest_until = Clock.now() + rest
@@ -266,6 +266,7 @@ fn Run.expect_planned(edit self, reply: Reply) {
   set = due[block] else panic("a block with sets has something due")
   expect reply.text_at("next.exercise") == set.lift.name
   expect reply.json_at("next.kg") == kg(set.weight)
+  expect reply.json_at("next.due_kg") == kg(set.aim)
   expect reply.text_at("next.reason") == set.reason
   loaded = loaded_in(reply)
   expect loaded?.bar.kind == visit.session.program.exercises[Int(set.lift)].equipment.kind

@@ -40,8 +40,33 @@ pub type Lifter {
     if @session is some(open) { (old @session) is some(was) and open.continues(was) }
   }
 
-pub Lifter is store.Row
 pub Lifter is Equal
+
+pub Lifter is store.Row {
+  version = 2
+
+  // A waiting set had no `due_kg`. It was aimed at its goal, unless that was over one jump away.
+  fn upgrade(take old: LifterV1) -> Lifter {
+    LifterV1 { last_sets, session, set_number, reported } = take old
+    var waiting = session
+    if edit waiting is some(open) and edit open.next is some(set) and set.loading is not none {
+      last = last_sets.get(key_of(set.exercise.name))?.last_loaded
+      set.due_kg = min(set.goal_kg, (last?.kg else set.goal_kg) + set.exercise.max_jump_kg)
+    }
+
+    Lifter { last_sets, session: waiting, set_number, reported }
+  }
+}
+
+type LifterV1 {
+  last_sets: LastSets = Map(),
+  session: Session? = none,
+  set_number: Size = 0,
+  reported: List<Size> = [],
+}
+  claim every number in @reported { number < @set_number }
+
+pub LifterV1 is store.Row
 
 pub fn Lifter.new() -> Lifter { Lifter {} }
 

@@ -118,7 +118,7 @@ pub data Session {
   done: [Int; 3] = [0; 3],
 }
 
-pub data Due { lift: Lift, weight: Int, goal: Int, reason: Text }
+pub data Due { lift: Lift, weight: Int, aim: Int, goal: Int, reason: Text }
 
 // The set of this exercise that's due, or none if it can't be done.
 fn Session.set_of(self, lift: Lift, log: [Done], gym: Gym, now: Moment) -> Due? {
@@ -183,7 +183,7 @@ fn Session.set_of(self, lift: Lift, log: [Done], gym: Gym, now: Moment) -> Due? 
   is_break = (sets.last() else attempts.last()) is some(since)
     and now - since.at >= 24h * @program.break_days
   kind = exercise.equipment.kind
-    else return Due { lift, weight: 0, goal, reason: reason(0, history, is_break) }
+    else return Due { lift, weight: 0, aim: 0, goal, reason: reason(0, history, is_break) }
   loads = gym.loads(kind)
   allowed = loads.filter(load => {
     is_excused = @program.stop_at_empty_bar and load == loads.min()
@@ -191,7 +191,7 @@ fn Session.set_of(self, lift: Lift, log: [Done], gym: Gym, now: Moment) -> Due? 
   })
 
   weight = try (allowed.filter(load => load <= aim).max() else allowed.min())
-  Due { lift, weight, goal, reason: reason(aim, history, is_break) }
+  Due { lift, weight, aim, goal, reason: reason(aim, history, is_break) }
 }
 
 fn reason(aim: Int, history: [Done], is_break: Bool) -> Text {

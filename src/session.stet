@@ -28,13 +28,14 @@ pub data Prescription {
   slot: Size,
   exercise: Exercise,
   loading: Loading?,
+  due_kg: Kg = 0,  // The load that it's aimed at, before that's rounded to the plates.
   goal_kg: Kg,
   reason: Reason,
 }
 
 pub fn Prescription.kg(self) -> Kg { @loading?.kg else 0 }
 
-// Whether the lifter would do the same for both. Their goals and reasons may differ.
+// Whether the lifter would do the same for both. What's due, and why, may differ.
 pub fn Prescription.is_same_set(self, other: Prescription) -> Bool {
   @slot == other.slot and @exercise == other.exercise and @loading == other.loading
 }
@@ -263,7 +264,8 @@ fn prescribe(slot: Size, choice: Choice, gym: Gym) -> Prescription {
   load = exercise.bar.map(
     kind => loading.heaviest(gym, kind, limit_kg) else panic("the lightest bar is within the limit")
   )
-  Prescription { slot, exercise, loading: load, goal_kg: target.goal_kg, reason }
+  due_kg: Kg = if exercise.bar is none { 0 } else { target.aim_kg }
+  Prescription { slot, exercise, loading: load, due_kg, goal_kg: target.goal_kg, reason }
 }
 
 // Counts a prescribed set as done, and starts the rest that follows it.

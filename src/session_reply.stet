@@ -16,6 +16,7 @@ data NextSet {
   reps: Int,
   effort: Int,
   kg: Kg,
+  due_kg: Kg,
   reason: Reason,
   bar: Text?,
   per_side: List<PositiveKg>,
@@ -65,6 +66,7 @@ spec fn NextSet.describes(self, set: Prescription, open: Session) -> Bool {
   @exercise == set.exercise.name
     and @reps == set.exercise.reps
     and @effort == set.exercise.effort
+    and @due_kg == set.due_kg
     and @reason == set.reason
     and @rest_seconds == open.rest_seconds
     and @rest_until == open.rest_until
@@ -119,6 +121,7 @@ fn describe(set: Prescription, number: Int, open: Session) -> NextSet {
     reps: set.exercise.reps,
     effort: set.exercise.effort,
     kg: set.kg(),
+    due_kg: set.due_kg,
     reason: set.reason,
     bar: set.loading?.bar.name,
     per_side: set.loading?.per_side else [],

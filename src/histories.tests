@@ -105,7 +105,7 @@ fn Run.let_happen(edit self, event: Event) {
         ("exercise", json.quote(lift.name.upper_ascii())),
         ("gym", json.quote(@gym_ids[0])),
         ("kg", kg(weight)),
-        ("reps", "{model.reps}"),
+        ("reps", "5"),
         ("effort", "1"),
         ("failed", "{failed}"),
         ("working", "{working}"),
@@ -160,7 +160,7 @@ fn Run.let_happen(edit self, event: Event) {
 
 fn Run.expect_refused(self, number: Int) {
   before = @ann.get("/session")
-  reply = @ann.post("/session/sets", report_body(number, model.reps, model.effort))
+  reply = @ann.post("/session/sets", report_body(number, 5, model.effort))
   expect "{reply.status()} {reply.text_at("error")}" == match @visit {
     none => "404 no_session"
     some(visit) if visit.reported.has(number) => "409 already_reported"
@@ -215,10 +215,11 @@ fn Run.adjust(edit self, fields: [(Text, Text)], change: fn(edit Session)) {
 fn Run.lift(edit self, outcome: Outcome) {
   edit visit = @visit else return
   given = visit.given.take() else return
+  exercise = visit.session.program.exercises[Int(given.set.lift)]
   (reps, effort) = match outcome {
-    :failed => (model.reps - 1, 1)
-    :held => (model.reps, model.effort)
-    :easy => (model.reps, model.effort - 1)
+    :failed => (exercise.range.reps - 1, 1)
+    :held => (exercise.range.reps, model.effort)
+    :easy => (exercise.range.reps, model.effort - 1)
   }
 
   reply = @ann.post("/session/sets", report_body(given.number, reps, effort))
@@ -226,7 +227,7 @@ fn Run.lift(edit self, outcome: Outcome) {
 
   Due { lift, weight, goal, .. } = given.set
   extra_minutes = if outcome is :failed { 1 } else { 0 }
-  rest = 1m * (visit.session.program.exercises[Int(lift)].rest_minutes + extra_minutes)
+  rest = 1m * (exercise.rest_minutes + extra_minutes)
   visit.session.rest_until = Clock.now() + rest
   visit.session.done[given.block] += 1
   if given.loaded is not none { visit.on_the_bar = given.loaded }
@@ -267,6 +268,7 @@ fn Run.expect_planned(edit self, reply: Reply) {
   expect reply.text_at("next.exercise") == set.lift.name
   expect reply.json_at("next.kg") == kg(set.weight)
   expect reply.json_at("next.due_kg") == kg(set.aim)
+  expect reply.int_at("next.target_reps") == set.target
   expect reply.text_at("next.reason") == set.reason
   loaded = loaded_in(reply)
   expect loaded?.bar.kind == visit.session.program.exercises[Int(set.lift)].equipment.kind
@@ -276,7 +278,9 @@ fn Run.expect_planned(edit self, reply: Reply) {
   }
 
   number = reply.int_at("next.number")
-  if waiting is some(was) and (was.block, was.set.lift, was.loaded) == (block, set.lift, loaded) {
+  if waiting is some(was)
+      and (was.block, was.set.lift, was.loaded) == (block, set.lift, loaded)
+      and was.set.target == set.target {
     expect number == was.number
   } else {
     expect not @numbers_given.has(number)
@@ -400,7 +404,8 @@ fn exercise_body(lift: Lift, exercise: model.Exercise) -> Text {
     ("name", json.quote(lift.name)),
     ("bar", kind.map(it => json.quote(it.name)) else "null"),
     ("start_kg", if kind is none { "0" } else { kg(exercise.start.weight) }),
-    ("reps", "{model.reps}"),
+    ("reps", "{exercise.range.reps}"),
+    ("max_reps", exercise.range.max_reps.map(most => "{most}") else "null"),
     ("effort", "{model.effort}"),
     ("step_kg", kg(exercise.step.weight)),
     ("max_jump_kg", kg(exercise.jump.weight)),

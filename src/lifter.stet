@@ -101,13 +101,15 @@ pub spec fn Lifter.is_planned(self, gym: Gym, now: Moment) -> Bool {
   if @session is some(open) { open.is_planned(@last_sets, gym, now) }
 }
 
-// The lifter would do just the same for either: the block, the exercise, the bar and the plates.
+// The lifter would do just the same for either: the block, the exercise, the bar, the plates and
+// the target.
 pub spec fn Lifter.has_same_next_set(self, was: Lifter) -> Bool {
   @session?.next is some(set)
     and was.session?.next is some(earlier)
     and set.slot == earlier.slot
     and set.exercise == earlier.exercise
     and set.loading == earlier.loading
+    and set.extra_reps == earlier.extra_reps
 }
 
 pub fn Lifter.start(edit self, take new: Session, gym: Gym, now: Moment) {

@@ -65,10 +65,22 @@ pub table Equipment | kind: Kind? {
   body              | none
 }
 
+pub table Range   | reps: Int | max_reps: Int? {
+  five_to_twenty  | 5         | some(20)
+  five            | 5         | none
+  five_to_seven   | 5         | some(7)
+  ten_to_fourteen | 10        | some(14)
+  three           | 3         | none
+}
+
+// The nearest that a target may be to `reps`.
+fn Range.nearest(self, reps: Int) -> Int { max(@reps, min(reps, @max_reps else @reps)) }
+
 pub type Few = Int where 1 <= it <= 3
 
 pub data Exercise {
   equipment: Equipment,
+  range: Range,
   start: Load,
   step: Gain,
   jump: Gain,
@@ -79,7 +91,6 @@ pub data Exercise {
 }
 
 // Every exercise has these.
-pub const reps = 5
 pub const effort = 8
 pub const set_seconds = 30
 
@@ -118,7 +129,7 @@ pub data Session {
   done: [Int; 3] = [0; 3],
 }
 
-pub data Due { lift: Lift, weight: Int, aim: Int, goal: Int, reason: Text }
+pub data Due { lift: Lift, weight: Int, target: Int, aim: Int, goal: Int, reason: Text }
 
 // The set of this exercise that's due, or none if it can't be done.
 fn Session.set_of(self, lift: Lift, log: [Done], gym: Gym, now: Moment) -> Due? {
@@ -182,8 +193,16 @@ fn Session.set_of(self, lift: Lift, log: [Done], gym: Gym, now: Moment) -> Due? 
 
   is_break = (sets.last() else attempts.last()) is some(since)
     and now - since.at >= 24h * @program.break_days
-  kind = exercise.equipment.kind
-    else return Due { lift, weight: 0, aim: 0, goal, reason: reason(0, history, is_break) }
+  range = exercise.range
+  kind = exercise.equipment.kind else return Due {
+    lift,
+    weight: 0,
+    target: range.reps,
+    aim: 0,
+    goal,
+    reason: reason(0, history, is_break),
+  }
+
   loads = gym.loads(kind)
   allowed = loads.filter(load => {
     is_excused = @program.stop_at_empty_bar and load == loads.min()
@@ -191,7 +210,8 @@ fn Session.set_of(self, lift: Lift, log: [Done], gym: Gym, now: Moment) -> Due? 
   })
 
   weight = try (allowed.filter(load => load <= aim).max() else allowed.min())
-  Due { lift, weight, aim, goal, reason: reason(aim, history, is_break) }
+  target = range.nearest(aim * (30 + range.reps) / weight - 30)
+  Due { lift, weight, target, aim, goal, reason: reason(aim, history, is_break) }
 }
 
 fn reason(aim: Int, history: [Done], is_break: Bool) -> Text {

@@ -61,6 +61,13 @@ pub fn Crew.start(self, more: Str = "") -> Reply {
 
 pub fn Crew.end(self) { expect @ann.delete("/session").status() == 204 }
 
+// Logs a set of Ann's own.
+pub fn Crew.squat(self, kg: Int, failed: Bool = false, working: Bool = false, reps: Int = 5) {
+  expect @ann.post("/sets", own_set(@gym, "Squat", kg, failed, working, reps)).status() == 201
+}
+
+pub fn number_of(reply: Reply) -> Int { reply.int_at("next.number") }
+
 // Reports the set that `shown` prescribed.
 pub fn report(lifter: TestClient, shown: Reply, reps: Int, effort: Int) -> Reply {
   body =

@@ -7,6 +7,7 @@ import ./history { History }
 import ./loading { Loading, is_buildable, is_closest, is_of_kind }
 import ./program { Block, Exercise, LongBreak, Program, SetCount, Workout }
 import ./progression { LastSet, Outcome, Reason, Target, called_for, earned_by, may_follow }
+import ./repetitions { ExtraReps }
 import ./trimming { Want }
 import ./values { Kg, Name, key_of }
 
@@ -29,15 +30,21 @@ pub data Prescription {
   exercise: Exercise,
   loading: Loading?,
   due_kg: Kg = 0,  // The load that it's aimed at, before that's rounded to the plates.
+  extra_reps: ExtraReps = 0,
   goal_kg: Kg,
   reason: Reason,
 }
 
 pub fn Prescription.kg(self) -> Kg { @loading?.kg else 0 }
 
+pub fn Prescription.target_reps(self) -> Int { @exercise.reps + @extra_reps }
+
 // Whether the lifter would do the same for both. What's due, and why, may differ.
 pub fn Prescription.is_same_set(self, other: Prescription) -> Bool {
-  @slot == other.slot and @exercise == other.exercise and @loading == other.loading
+  @slot == other.slot
+    and @exercise == other.exercise
+    and @loading == other.loading
+    and @extra_reps == other.extra_reps
 }
 
 pub type Weather = calm | rough
@@ -110,7 +117,14 @@ pub fn Session.set_conditions(edit self, conditions: Conditions, now: Moment) {
 }
 
 // An exercise that can be done now, with the most that its next set should weigh.
-data Choice { exercise: Exercise, limit_kg: Kg, target: Target, reason: Reason }
+data Choice {
+  exercise: Exercise,
+  limit_kg: Kg,
+  extra_reps: ExtraReps,
+  target: Target,
+  reason: Reason,
+}
+
 type Prospect = possible(Choice) | blocked(Obstacle)
 
 spec fn Session.is_right_choice(
@@ -197,11 +211,21 @@ fn Session.prospect(
   if @lightest_failed.get(key) is some(failed) { target = target.capped_at(failed) }
   aim_kg: Kg = if exercise.bar is none { 0 } else { target.aim_kg }
   reason = progression.reason_for(aim_kg, last, @long_break, now)
-  kind = exercise.bar else return :possible(Choice { exercise, limit_kg: 0, target, reason })
+  kind = exercise.bar
+    else return :possible(Choice { exercise, limit_kg: 0, extra_reps: 0, target, reason })
   lightest = gym.bars.filter(bar => is_of_kind(bar, kind)).min_by(bar => bar.kg)
     else return :blocked(:no_bar)
   if past.rules_out_bar or lightest.kg > target.ceiling_kg { return :blocked(:bar_too_heavy) }
-  :possible(Choice { exercise, limit_kg: max(aim_kg, lightest.kg), target, reason })
+  extra_reps = extra_reps_in(gym, kind, exercise, aim_kg)
+  :possible(Choice { exercise, limit_kg: max(aim_kg, lightest.kg), extra_reps, target, reason })
+}
+
+// The repetitions that make up for this gym's plates. Searching those is most of a plan's work, so
+// it's only done here if the coach allows any.
+fn extra_reps_in(gym: Gym, kind: Str, exercise: Exercise, due_kg: Kg) -> ExtraReps {
+  if exercise.max_reps is none { return 0 }
+  load = loading.heaviest(gym, kind, due_kg) else return 0  // Even an empty bar is more.
+  repetitions.extra_with_bar(exercise, due_kg, load.kg)
 }
 
 fn planned(slot: Slot, pick: Pick) -> Planned {
@@ -260,12 +284,20 @@ fn prescribe(slot: Size, choice: Choice, gym: Gym) -> Prescription {
   claim result.exercise == choice.exercise and result.goal_kg == choice.target.goal_kg
   claim if has_right_limit(choice, gym) { is_rounded_from(choice.target.aim_kg.units, result, gym) }
 
-  Choice { exercise, limit_kg, target, reason } = choice
+  Choice { exercise, limit_kg, extra_reps, target, reason } = choice
   load = exercise.bar.map(
     kind => loading.heaviest(gym, kind, limit_kg) else panic("the lightest bar is within the limit")
   )
   due_kg: Kg = if exercise.bar is none { 0 } else { target.aim_kg }
-  Prescription { slot, exercise, loading: load, due_kg, goal_kg: target.goal_kg, reason }
+  Prescription {
+    slot,
+    exercise,
+    loading: load,
+    due_kg,
+    extra_reps,
+    goal_kg: target.goal_kg,
+    reason,
+  }
 }
 
 // Counts a prescribed set as done, and starts the rest that follows it.

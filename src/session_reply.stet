@@ -14,6 +14,7 @@ data NextSet {
   number: Int,
   exercise: Text,
   reps: Int,
+  target_reps: Int,
   effort: Int,
   kg: Kg,
   due_kg: Kg,
@@ -65,6 +66,7 @@ pub spec fn SessionReply.shows(self, lifter: Lifter, gym: Gym) -> Bool {
 spec fn NextSet.describes(self, set: Prescription, open: Session) -> Bool {
   @exercise == set.exercise.name
     and @reps == set.exercise.reps
+    and @target_reps == set.exercise.reps + set.extra_reps
     and @effort == set.exercise.effort
     and @due_kg == set.due_kg
     and @reason == set.reason
@@ -119,6 +121,7 @@ fn describe(set: Prescription, number: Int, open: Session) -> NextSet {
     number,
     exercise: set.exercise.name,
     reps: set.exercise.reps,
+    target_reps: set.target_reps(),
     effort: set.exercise.effort,
     kg: set.kg(),
     due_kg: set.due_kg,

@@ -1,6 +1,8 @@
 import server/scenarios { day, kill, wait }
 import ./samples
-import ./scenes { Crew, crew, hitch, home_gym, own_set, report, rig_gym, squats, with_server }
+import ./scenes {
+  Crew, crew, hitch, home_gym, number_of, own_set, report, rig_gym, squats, with_server,
+}
 import ./state { Authored }
 
 fn next_of(reply: scenarios.Reply) -> Text {
@@ -11,14 +13,7 @@ fn next_and_reason(reply: scenarios.Reply) -> Text {
   "{next_of(reply)} {reply.text_at("next.reason")}"
 }
 
-fn number_of(reply: scenarios.Reply) -> Int { reply.int_at("next.number") }
-
 fn refusal(reply: scenarios.Reply) -> Text { "{reply.status()} {reply.text_at("error")}" }
-
-// Logs a set of Ann's own.
-fn Crew.squat(self, kg: Int, failed: Bool = false, working: Bool = false, reps: Int = 5) {
-  expect @ann.post("/sets", own_set(@gym, "Squat", kg, failed, working, reps)).status() == 201
-}
 
 test "each report is answered with the next load, the plate changes and the rest" with scenarios {
   with_server(() => {

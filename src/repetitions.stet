@@ -1,0 +1,18 @@
+// Chooses how many repetitions to try for. A target is given as its extra repetitions, which are
+// those above the coach's `reps`.
+import ./program { Exercise }
+import ./values { Kg, PositiveKg }
+
+pub type ExtraReps = Int where 0 <= it <= 999
+
+// Two sets are as hard as each other if they have the same load × (30 + repetitions).
+const base_reps = 30
+
+// Makes up for a bar that has `kg` on it when `due_kg` is due.
+pub fn extra_with_bar(exercise: Exercise, due_kg: Kg, kg: PositiveKg) -> ExtraReps {
+  extra_for(exercise, due_kg.units * (base_reps + exercise.reps) / kg.units - base_reps)
+}
+
+fn extra_for(exercise: Exercise, target: Int) -> ExtraReps {
+  target.clamp(exercise.reps, exercise.max_reps else exercise.reps) - exercise.reps
+}

@@ -31,8 +31,11 @@ type Event =
   | wrong_number(Offset)  // from the newest that was given
   | crash
 
+// How many repetitions a set that isn't failed gets.
+type Reach = target | over_target | under_target | coachs_reps
+
 // Something happens, and then the lifter does their next set, if they have one.
-data Turn { event: Event, outcome: Outcome }
+data Turn { event: Event, outcome: Outcome, reach: Reach }
 
 test "the server gives the model's sets, and logs each once" (
   gyms: [Gym; 2],
@@ -46,7 +49,7 @@ test "the server gives the model's sets, and logs each once" (
       run.let_happen(turn.event)
       if run.visit is none { run.begin(0, 0, false, none) }
       run.expect_shown()
-      run.lift(turn.outcome)
+      run.lift(turn.outcome, turn.reach)
     }
 
     run.expect_log()
@@ -212,20 +215,26 @@ fn Run.adjust(edit self, fields: [(Text, Text)], change: fn(edit Session)) {
   @expect_planned(reply)
 }
 
-fn Run.lift(edit self, outcome: Outcome) {
+fn Run.lift(edit self, outcome: Outcome, reach: Reach) {
   edit visit = @visit else return
   given = visit.given.take() else return
   exercise = visit.session.program.exercises[Int(given.set.lift)]
+  enough = match reach {
+    :target => given.set.target
+    :over_target => given.set.target + 3
+    :under_target => max(given.set.target - 1, exercise.range.reps)
+    :coachs_reps => exercise.range.reps
+  }
+
   (reps, effort) = match outcome {
     :failed => (exercise.range.reps - 1, 1)
-    :held => (exercise.range.reps, model.effort)
-    :easy => (exercise.range.reps, model.effort - 1)
+    :held => (enough, model.effort)
+    :easy => (enough, model.effort - 1)
   }
 
   reply = @ann.post("/session/sets", report_body(given.number, reps, effort))
   expect reply.status() == 200
 
-  Due { lift, weight, goal, .. } = given.set
   extra_minutes = if outcome is :failed { 1 } else { 0 }
   rest = 1m * (exercise.rest_minutes + extra_minutes)
   visit.session.rest_until = Clock.now() + rest
@@ -233,7 +242,7 @@ fn Run.lift(edit self, outcome: Outcome) {
   if given.loaded is not none { visit.on_the_bar = given.loaded }
   visit.reported.push(given.number)
   @last_reported = given.number
-  @log.push(Done { lift, weight, goal, outcome, at: Clock.now() })
+  @log.push(visit.session.judge(given.set, reps, effort < model.effort, Clock.now()))
   if reply.text_at("status") == "lifting" {
     expect reply.int_at("next.rest_seconds") == rest.seconds()
   }

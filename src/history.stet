@@ -5,21 +5,34 @@ import ./values { Kg }
 
 pub type History {
   pub readonly last: LastSet? = none,
-  pub readonly last_loaded: LastSet? = none,  // as if the sets at 0 kg hadn't been done
+
+  // As if the sets at 0 kg, and the completed light ones, hadn't been done.
+  pub readonly last_loaded: LastSet? = none,
+
+  // The same, with each completed light set at its worth. It's none while the two don't differ.
+  pub readonly last_at_worth: LastSet? = none,
 
   // A set at 0 kg has failed, and no set has been completed since.
   pub readonly rules_out_bar: Bool = false,
 }
-  // So the bar can't miss the last set if it was loaded, or if it failed.
+  // So the bar can't miss the last set if it was loaded, and neither history can if it failed.
   claim if @last is some(set) {
-    if set.kg > 0 {
-      @last_loaded is some(loaded)
-        and (loaded.kg, loaded.goal_kg) == (set.kg, set.goal_kg)
-        and (loaded.outcome, loaded.at) == (set.outcome, set.at)
-    } else {
+    if set.kg == 0 {
       @rules_out_bar == (set.outcome is :failed)
+    } else if @last_at_worth is none {
+      is_same(@last_loaded, set)
+    } else if set.outcome is :failed {
+      is_same(@last_loaded, set) and is_same(@last_at_worth, set)
+    } else {
+      @last_at_worth is some(counted) and (counted.outcome, counted.at) == (set.outcome, set.at)
     }
   }
+
+fn is_same(kept: LastSet?, set: LastSet) -> Bool {
+  kept is some(other)
+    and (other.kg, other.goal_kg) == (set.kg, set.goal_kg)
+    and (other.outcome, other.at) == (set.outcome, set.at)
+}
 
 pub History is Equal
 
@@ -43,21 +56,44 @@ pub History is store.Row {
 
 pub fn History.new() -> History { History {} }
 
+// The last set with a bar, in the history that counts light sets.
+pub fn History.last_counted(self) -> LastSet? { @last_at_worth else @last_loaded }
+
 // Since `was`, one set of `kg` was done. At 0 kg, all that it can do to the bar is to rule it out
 // by failing, and then only a completed set brings the bar back.
 pub spec fn History.follows(self, was: History, kg: Kg, failed: Bool) -> Bool {
-  (kg > 0 or @last_loaded == was.last_loaded)
+  (kg > 0 or (@last_loaded == was.last_loaded and @last_at_worth == was.last_at_worth))
     and @rules_out_bar == if failed { kg == 0 or was.rules_out_bar } else { false }
 }
 
 pub fn History.add(edit self, set: LastSet) {
   @last = set
-  if set.kg > 0 { @last_loaded = set }
+  if set.kg > 0 {
+    @last_loaded = set
+    @last_at_worth = none
+  }
+
   @rules_out_bar = set.outcome is :failed and (set.kg == 0 or @rules_out_bar)
+}
+
+pub fn History.add_light(edit self, set: LastSet, worth_kg: Kg) {
+  require set.outcome is not :failed
+
+  @last = set
+  @last_at_worth = LastSet { ..set, kg: worth_kg }
+  @rules_out_bar = false
 }
 
 pub fn History.add_own(edit self, kg: Kg, failed: Bool, now: Moment) {
   @last = after_own_set(@last, kg, failed, now)
-  if kg > 0 { @last_loaded = after_own_set(@last_loaded, kg, failed, now) }
+  if kg > 0 {
+    @last_loaded = after_own_set(@last_loaded, kg, failed, now)
+    @last_at_worth = if failed {
+      @last_at_worth.map(set => after_own_set(set, kg, true, now))
+    } else {
+      none
+    }
+  }
+
   @rules_out_bar = failed and (kg == 0 or @rules_out_bar)
 }

@@ -8,6 +8,7 @@ import ./progression { LastSet, Outcome, RepsDone, never_asks_more }
 import ./session { Conditions, LastSets, Prescription, Session }
 import ./values { Kg, key_of }
 import ./loading
+import ./repetitions
 
 // A session that's left open ends after a shift, so its loads can't be picked up after a break.
 const session_lifetime = 12h
@@ -201,7 +202,8 @@ pub fn Lifter.report(
       and last.at == now
       and last.attempts is none
       and (last.outcome is :failed) == (reps < result.exercise.reps)
-      and last.outcome == progression.outcome_of(result.exercise, reps, effort)
+      and last.outcome
+        == progression.outcome_of(result.exercise, result.target_reps(), reps, effort)
       and (last.kg == 0 or @history_of(result.exercise.name).last_loaded == last)
   }
 
@@ -228,9 +230,15 @@ pub fn Lifter.report(
   if @reported.any(taken => taken == number) { fail Refusal.already_reported }
   set = open.next.take() else fail Refusal.not_the_next_set
   if number != @set_number { fail Refusal.not_the_next_set }
-  outcome = progression.outcome_of(set.exercise, reps, effort)
+  outcome = progression.outcome_of(set.exercise, set.target_reps(), reps, effort)
   last = LastSet { kg: set.kg(), goal_kg: set.goal_kg, outcome, at: now }
-  @last_sets.get_or_insert(key_of(set.exercise.name), History()).add(last)
+  edit past = @last_sets.get_or_insert(key_of(set.exercise.name), History())
+  if set.is_light() and outcome is not :failed {
+    past.add_light(last, repetitions.worth(set.exercise, set.kg(), set.counted(reps)))
+  } else {
+    past.add(last)
+  }
+
   open.complete(set, outcome, now)
   @go_on_with(open, gym, now)
   @reported.push(number)

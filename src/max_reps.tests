@@ -1,5 +1,5 @@
 // Scenes in which a lifter is asked for more repetitions than the coach's `reps`.
-import server/scenarios { Reply, day, wait }
+import server/scenarios { Reply, day, kill, wait }
 import ./scenes { Crew, crew, home_gym, number_of, report, with_server }
 
 // Every gym has one 20 kg barbell.
@@ -13,6 +13,12 @@ fn gym_with(plates: Str) -> Text {
 // It stops at 60 kg.
 const small = gym_with(`{"kg":10,"count":2},{"kg":5,"count":4}`)
 
+// It stops at 80 kg.
+const middle = gym_with(`{"kg":20,"count":2},{"kg":10,"count":2}`)
+
+// It goes up by 20 kg.
+const coarse = gym_with(`{"kg":20,"count":6},{"kg":10,"count":2}`)
+
 const ten_squats = `
   {"name":"Squats","long_break":{"days":14,"lower_by_percent":20},
    "exercises":[{"name":"Squat","bar":"barbell","start_kg":140,"reps":5,"max_reps":20}],
@@ -20,6 +26,8 @@ const ten_squats = `
   `
 
 fn squats_from(start_kg: Int) -> Text { ten_squats.replace("140", "{start_kg}") }
+
+fn without_max_reps(program: Str) -> Text { program.replace(`,"max_reps":20`, "") }
 
 // Starts a new session for Ann in that gym.
 fn Crew.visit(self, gym: Str, more: Str = "") -> Reply {
@@ -62,5 +70,141 @@ test "a set keeps its number for a new due_kg, but not for a new target" with sc
     rig.squat(70, working: true)
     expect next_of(rig.ann.get("/session")) == "10 at 60.00, due 70.00, same_load"
     expect report(rig.ann, first, 20, 8).text_at("error") == "not_the_next_set"
+  })
+}
+
+test "a light set costs nothing at home, and doesn't put off the heavy sets' break" with scenarios {
+  with_server(() => {
+    rig = opening(squats_from(140))
+    wait(day * 7)
+    light = rig.visit(small)
+    expect next_of(light) == "20 at 60.00, due 140.00, same_load"
+    _ = report(rig.ann, light, 25, 8)
+    logged = rig.ann.get("/sets?exercise=squat")
+    expect logged.int_at("sets.0.reps") == 25 and logged.json_at("sets.0.kg") == "60.00"
+    expect rig.ann.get("/progress").json_at("exercises.0.volume_kg") == "2200.00"
+
+    wait(day)
+    expect next_of(rig.visit(home_gym)) == "5 at 140.00, due 140.00, same_load"
+    kill()
+    scenarios.start([])
+    expect next_of(rig.visit(home_gym)) == "5 at 140.00, due 140.00, same_load"
+    wait(day * 6)
+    expect next_of(rig.visit(home_gym)) == "5 at 110.00, due 112.00, long_break"
+  })
+}
+
+test "without max_reps, a set in a small gym is an ordinary one" with scenarios {
+  with_server(() => {
+    rig = opening(without_max_reps(squats_from(140)))
+    wait(day * 7)
+    set = rig.visit(small)
+    expect next_of(set) == "5 at 60.00, due 140.00, same_load"
+    _ = report(rig.ann, set, 25, 8)
+    wait(day)
+    expect next_of(rig.visit(home_gym)) == "5 at 60.00, due 60.00, same_load"
+  })
+}
+
+// A week after opening at 100 kg, Ann reports this for 13 at 80 kg. Returns the reply too.
+fn after_a_light_set(reps: Int, effort: Int) -> (Crew, Reply) {
+  rig = opening(squats_from(100))
+  wait(day * 7)
+  light = rig.visit(middle)
+  expect next_of(light) == "13 at 80.00, due 100.00, same_load"
+  (rig, report(rig.ann, light, reps, effort))
+}
+
+test "a light set's worth holds off a break, and stops at its target" with scenarios {
+  reps = each(13, 20)
+  with_server(() => {
+    (rig, _) = after_a_light_set(reps, 8)
+    wait(day * 7)
+    expect next_of(rig.visit(home_gym)) == "5 at 97.50, due 98.29, same_load"
+    wait(day * 7)
+    expect next_of(rig.visit(home_gym)) == "5 at 80.00, due 80.00, long_break"
+  })
+}
+
+test "an easy light set earns a step, in every program" with scenarios {
+  with_server(() => {
+    (rig, next) = after_a_light_set(13, 6)
+    expect next_of(next) == "14 at 80.00, due 102.50, step_up"
+    wait(day)
+    expect next_of(rig.visit(home_gym)) == "5 at 102.50, due 102.50, step_up"
+
+    program = rig.kim.post("/programs", without_max_reps(ten_squats)).text_at("id")
+    expect next_of(Crew { ..rig, program }.visit(home_gym)) == "5 at 102.50, due 102.50, step_up"
+  })
+}
+
+test "a light set that's short of its target is worth less, but isn't failed" with scenarios {
+  with_server(() => {
+    (rig, next) = after_a_light_set(9, 6)
+    expect next_of(next) == "13 at 80.00, due 100.00, same_load"
+    expect rig.ann.get("/sets?exercise=squat").json_at("sets.0.failed") == "false"
+    wait(day * 7)
+    expect next_of(rig.visit(home_gym)) == "5 at 87.50, due 89.15, same_load"
+  })
+}
+
+test "repetitions carry a lifter from one coarse load to the next" with scenarios {
+  with_server(() => {
+    rig = crew(coarse, squats_from(100))
+    var shown = report(rig.ann, rig.start(), 4, 8)
+    for expected in [
+      "9 at 80.00, due 90.00, back_off",
+      "10 at 80.00, due 92.50, step_up",
+      "11 at 80.00, due 95.00, step_up",
+      "12 at 80.00, due 97.50, step_up",
+      "5 at 100.00, due 100.00, step_up",
+      "5 at 100.00, due 100.00, same_load",  // That load was failed in this session.
+    ] {
+      expect next_of(shown) == expected
+      shown = report(rig.ann, shown, shown.int_at("next.target_reps"), 6)
+    }
+  })
+}
+
+test "a lifter's own sets act on both histories" with scenarios {
+  with_server(() => {
+    rig = opening(squats_from(140))
+    wait(day)
+    second = report(rig.ann, rig.visit(small), 20, 8)
+    rig.squat(150, failed: true)
+    lowered = rig.ann.get("/session")
+    expect next_of(lowered) == "20 at 60.00, due 135.00, back_off"
+    expect number_of(lowered) == number_of(second)
+
+    rig.squat(70, working: true)
+    working = rig.ann.get("/session")
+    expect next_of(working) == "10 at 60.00, due 70.00, same_load"
+    expect number_of(working) > number_of(second)
+  })
+}
+
+test "a hard light set doesn't cost a lifter the load that they were climbing back to"
+    with scenarios {
+  with_server(() => {
+    rig = opening(without_max_reps(ten_squats))
+    _ = report(rig.ann, rig.visit(small), 5, 6)
+    expect rig.cal.put("/programs/{rig.program}", ten_squats).status() == 200
+    light = rig.visit(gym_with(`{"kg":15,"count":2}`))
+    expect next_of(light) == "19 at 50.00, due 70.00, step_up"
+    _ = report(rig.ann, light, 19, 8)
+
+    // Both histories are due 70 kg, so the reason is the first's.
+    tied = rig.visit(home_gym)
+    expect next_of(tied) == "5 at 70.00, due 70.00, same_load"
+    expect next_of(report(rig.ann, tied, 5, 6)) == "5 at 80.00, due 80.00, step_up"
+  })
+}
+
+test "a lifter who has only done light sets is still due the starting load" with scenarios {
+  with_server(() => {
+    rig = crew(small, ten_squats)
+    _ = report(rig.ann, rig.start(), 20, 8)
+    wait(day * 21)
+    expect next_of(rig.visit(home_gym)) == "5 at 140.00, due 140.00, first_time"
   })
 }

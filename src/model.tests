@@ -115,6 +115,7 @@ pub data Done {
   goal: Int,
   outcome: Outcome,
   at: Moment,
+  worth: Int? = none,  // if it was light, and completed
   is_own: Bool = false,
   is_for_record: Bool = false,
 }
@@ -135,9 +136,6 @@ pub data Due { lift: Lift, weight: Int, target: Int, aim: Int, goal: Int, reason
 fn Session.set_of(self, lift: Lift, log: [Done], gym: Gym, now: Moment) -> Due? {
   exercise = @program.exercises[Int(lift)]
   if @is_rough and not exercise.is_safe { return none }
-  var aim = if exercise.equipment is :body { 0 } else { exercise.start.weight }
-  var goal = aim, most = aim, caps = List<Int>(), restarts = List<Int>()
-
   var history = log.filter(done => done.lift == lift and not done.is_for_record)
   if exercise.equipment is not :body {
     for done in reverse history {
@@ -147,6 +145,34 @@ fn Session.set_of(self, lift: Lift, log: [Done], gym: Gym, now: Moment) -> Due? 
 
     history.retain(done => done.weight > 0)
   }
+
+  counted = history.map(done => Done { ..done, weight: done.worth else done.weight })
+  first = @aim_after(counted, lift, log, now)
+  second = @aim_after(history.filter(done => done.worth is none), lift, log, now)
+  followed = if second.aim > first.aim { second } else { first }
+  Aim { aim, goal, most, restarts, reason } = followed
+  range = exercise.range
+  kind = exercise.equipment.kind
+    else return Due { lift, weight: 0, target: range.reps, aim: 0, goal, reason }
+  loads = gym.loads(kind)
+  allowed = loads.filter(load => {
+    is_excused = @program.stop_at_empty_bar and load == loads.min()
+    load <= most and (is_excused or restarts.all(restart => load <= restart))
+  })
+
+  weight = try (allowed.filter(load => load <= aim).max() else allowed.min())
+  target = range.nearest(aim * (30 + range.reps) / weight - 30)
+  carried = if target > range.reps { goal } else { max(goal, second.goal) }
+  Due { lift, weight, target, aim, goal: carried, reason }
+}
+
+// What one history calls for. No load may be over `most`, and only an empty bar over a restart.
+data Aim { aim: Int, goal: Int, most: Int, restarts: List<Int>, reason: Text }
+
+fn Session.aim_after(self, history: [Done], lift: Lift, log: [Done], now: Moment) -> Aim {
+  exercise = @program.exercises[Int(lift)]
+  var aim = if exercise.equipment is :body { 0 } else { exercise.start.weight }
+  var goal = aim, most = aim, caps = List<Int>(), restarts = List<Int>()
 
   // Failed sets of the lifter's own at the end of the log earn nothing, and only set caps.
   var sets = copy history, attempts = List<Done>()
@@ -193,31 +219,34 @@ fn Session.set_of(self, lift: Lift, log: [Done], gym: Gym, now: Moment) -> Due? 
 
   is_break = (sets.last() else attempts.last()) is some(since)
     and now - since.at >= 24h * @program.break_days
-  range = exercise.range
-  kind = exercise.equipment.kind else return Due {
-    lift,
-    weight: 0,
-    target: range.reps,
-    aim: 0,
-    goal,
-    reason: reason(0, history, is_break),
-  }
-
-  loads = gym.loads(kind)
-  allowed = loads.filter(load => {
-    is_excused = @program.stop_at_empty_bar and load == loads.min()
-    load <= most and (is_excused or restarts.all(restart => load <= restart))
-  })
-
-  weight = try (allowed.filter(load => load <= aim).max() else allowed.min())
-  target = range.nearest(aim * (30 + range.reps) / weight - 30)
-  Due { lift, weight, target, aim, goal, reason: reason(aim, history, is_break) }
+  if exercise.equipment is :body { aim = 0 }
+  Aim { aim, goal, most, restarts, reason: reason_for(aim, history, is_break) }
 }
 
-fn reason(aim: Int, history: [Done], is_break: Bool) -> Text {
+fn reason_for(aim: Int, history: [Done], is_break: Bool) -> Text {
   last = history.last() else return "first_time"
   if is_break { return "long_break" }
   if aim > last.weight { "step_up" } else if aim < last.weight { "back_off" } else { "same_load" }
+}
+
+// The line that's logged when this set is reported with `reps`, at an effort that's `is_low` or
+// not.
+pub fn Session.judge(self, set: Due, reps: Int, is_low: Bool, now: Moment) -> Done {
+  Due { lift, weight, goal, target, .. } = set
+  least = @program.exercises[Int(lift)].range.reps
+  if reps < least {
+    return Done { lift, weight, goal, outcome: :failed, at: now }
+  }
+
+  var worth: Int? = none
+  if weight > 0 and target > least {
+    var enough = weight
+    while enough * (30 + least) < weight * (30 + min(reps, target)) { enough += 1 }
+    worth = enough
+  }
+
+  outcome: Outcome = if is_low and reps >= target { :easy } else { :held }
+  Done { lift, weight, goal, outcome, at: now, worth }
 }
 
 // What's due in each block, if anything is.

@@ -51,11 +51,12 @@ pub type Reason = first_time | same_load | step_up | back_off | long_break
 // that bar will do, up to `ceiling_kg`.
 pub data Target { goal_kg: Kg, aim_kg: Kg, ceiling_kg: Kg } where aim_kg <= ceiling_kg
 
-pub fn outcome_of(exercise: Exercise, reps: RepsDone, effort: Effort) -> Outcome {
+pub fn outcome_of(exercise: Exercise, target_reps: Int, reps: RepsDone, effort: Effort) -> Outcome {
   claim (result is :failed) == (reps < exercise.reps)
-  claim (result is :easy) == (reps >= exercise.reps and effort < exercise.effort)
+  claim (result is :easy) == (reps >= max(exercise.reps, target_reps) and effort < exercise.effort)
 
-  if reps < exercise.reps { :failed } else if effort < exercise.effort { :easy } else { :held }
+  if reps < exercise.reps { return :failed }
+  if reps >= target_reps and effort < exercise.effort { :easy } else { :held }
 }
 
 // Rules 2, 3 and 4 of NOTES.md, for a set of `kg` that follows `last`. Only an empty bar is given

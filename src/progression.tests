@@ -6,9 +6,15 @@ fn after(kg: Kg, goal_kg: Kg, outcome: Outcome, away: Duration = 2m) -> Target {
 }
 
 test "a set is failed if it's short of its repetitions, whatever the effort" {
-  expect outcome_of(squat(), 4, 1) == :failed
-  expect outcome_of(squat(), 5, 8) == :held and outcome_of(squat(), 9, 10) == :held
-  expect outcome_of(squat(), 5, 7) == :easy
+  expect outcome_of(squat(), 5, 4, 1) == :failed
+  expect outcome_of(squat(), 5, 5, 8) == :held and outcome_of(squat(), 5, 9, 10) == :held
+  expect outcome_of(squat(), 5, 5, 7) == :easy
+}
+
+test "a set is only easy if it reaches its target, but isn't failed for missing that" {
+  expect outcome_of(squat(), 13, 4, 1) == :failed
+  expect outcome_of(squat(), 13, each(5, 12), 1) == :held
+  expect outcome_of(squat(), 13, each(13, 20), 7) == :easy
 }
 
 test "the load starts at the coach's, and then follows the last set" {

@@ -1,7 +1,8 @@
 // Chooses how many repetitions to try for. A target is given as its extra repetitions, which are
 // those above the coach's `reps`.
 import ./program { Exercise }
-import ./values { Kg, PositiveKg }
+import ./progression { RepsDone }
+import ./values { Kg, PositiveKg, Weight }
 
 pub type ExtraReps = Int where 0 <= it <= 999
 
@@ -11,6 +12,11 @@ const base_reps = 30
 // Makes up for a bar that has `kg` on it when `due_kg` is due.
 pub fn extra_with_bar(exercise: Exercise, due_kg: Kg, kg: PositiveKg) -> ExtraReps {
   extra_for(exercise, due_kg.units * (base_reps + exercise.reps) / kg.units - base_reps)
+}
+
+// The load that would be as hard for the coach's `reps` as `done` repetitions of `kg` are.
+pub fn worth(exercise: Exercise, kg: Kg, done: RepsDone) -> Kg {
+  Weight.units((kg.units * (base_reps + done)).ceil_div(base_reps + exercise.reps))
 }
 
 fn extra_for(exercise: Exercise, target: Int) -> ExtraReps {

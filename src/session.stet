@@ -6,7 +6,9 @@ import ./gym { Gym }
 import ./history { History }
 import ./loading { Loading, is_buildable, is_closest, is_of_kind }
 import ./program { Block, Exercise, LongBreak, Program, SetCount, Workout }
-import ./progression { LastSet, Outcome, Reason, Target, called_for, earned_by, may_follow }
+import ./progression {
+  LastSet, Outcome, Reason, RepsDone, Target, called_for, earned_by, may_follow,
+}
 import ./repetitions { ExtraReps }
 import ./trimming { Want }
 import ./values { Kg, Name, key_of }
@@ -38,6 +40,11 @@ pub data Prescription {
 pub fn Prescription.kg(self) -> Kg { @loading?.kg else 0 }
 
 pub fn Prescription.target_reps(self) -> Int { @exercise.reps + @extra_reps }
+
+pub fn Prescription.is_light(self) -> Bool { @loading is not none and @extra_reps > 0 }
+
+// Repetitions beyond the target earn nothing.
+pub fn Prescription.counted(self, reps: RepsDone) -> RepsDone { min(reps, @target_reps()) }
 
 // Whether the lifter would do the same for both. What's due, and why, may differ.
 pub fn Prescription.is_same_set(self, other: Prescription) -> Bool {
@@ -120,8 +127,9 @@ pub fn Session.set_conditions(edit self, conditions: Conditions, now: Moment) {
 data Choice {
   exercise: Exercise,
   limit_kg: Kg,
+  due_kg: Kg,
   extra_reps: ExtraReps,
-  target: Target,
+  goal_kg: Kg,
   reason: Reason,
 }
 
@@ -136,16 +144,16 @@ spec fn Session.is_right_choice(
 ) -> Bool {
   @allows_kg(choice.exercise, choice.limit_kg, last_sets, now)
     and @suits_weather(choice.exercise)
-    and choice.target.aim_kg.units == @aim(choice.exercise, last_sets, now)
-    and choice.target.goal_kg.units == @goal(choice.exercise, last_sets, now)
+    and choice.due_kg.units == @aim(choice.exercise, last_sets, now)
+    and choice.goal_kg.units == @goal(choice.exercise, last_sets, now)
     and has_right_limit(choice, gym)
     and @is_true_reason(choice.reason, choice.exercise, last_sets, now)
 }
 
 spec fn has_right_limit(choice: Choice, gym: Gym) -> Bool {
   kind = choice.exercise.bar else return true
-  choice.limit_kg == choice.target.aim_kg
-    or (choice.limit_kg > choice.target.aim_kg
+  choice.limit_kg == choice.due_kg
+    or (choice.limit_kg > choice.due_kg
       and every bar in gym.bars { not is_of_kind(bar, kind) or bar.kg >= choice.limit_kg })
 }
 
@@ -204,20 +212,49 @@ fn Session.prospect(
   }
 
   if @weather is :rough and not exercise.safe_in_rough_weather { return :blocked(:rough_weather) }
-  key = key_of(exercise.name)
-  past = last_sets.get(key) else History()
-  last = if exercise.bar is none { past.last } else { past.last_loaded }
-  var target = progression.target_after(last, exercise, @long_break, now)
-  if @lightest_failed.get(key) is some(failed) { target = target.capped_at(failed) }
-  aim_kg: Kg = if exercise.bar is none { 0 } else { target.aim_kg }
-  reason = progression.reason_for(aim_kg, last, @long_break, now)
-  kind = exercise.bar
-    else return :possible(Choice { exercise, limit_kg: 0, extra_reps: 0, target, reason })
+  past = last_sets.get(key_of(exercise.name)) else History()
+  kind = exercise.bar else return :possible(@choice_without_bar(exercise, past, now))
   lightest = gym.bars.filter(bar => is_of_kind(bar, kind)).min_by(bar => bar.kg)
     else return :blocked(:no_bar)
+
+  with_light = @target_after(past.last_counted(), exercise, now)
+  without_light = @target_after(past.last_loaded, exercise, now)
+  (last, target) = if with_light.aim_kg >= without_light.aim_kg {
+    (past.last_counted(), with_light)
+  } else {
+    (past.last_loaded, without_light)
+  }
+
   if past.rules_out_bar or lightest.kg > target.ceiling_kg { return :blocked(:bar_too_heavy) }
-  extra_reps = extra_reps_in(gym, kind, exercise, aim_kg)
-  :possible(Choice { exercise, limit_kg: max(aim_kg, lightest.kg), extra_reps, target, reason })
+  due_kg = target.aim_kg
+  extra_reps = extra_reps_in(gym, kind, exercise, due_kg)
+
+  // A set that isn't light joins the history without light sets, so it keeps what that has earned.
+  goal_kg = if extra_reps > 0 { target.goal_kg } else { max(target.goal_kg, without_light.goal_kg) }
+  reason = progression.reason_for(due_kg, last, @long_break, now)
+  limit_kg = max(due_kg, lightest.kg)
+  :possible(Choice { exercise, limit_kg, due_kg, extra_reps, goal_kg, reason })
+}
+
+fn Session.choice_without_bar(self, exercise: Exercise, past: History, now: Moment) -> Choice {
+  Choice {
+    exercise,
+    limit_kg: 0,
+    due_kg: 0,
+    extra_reps: 0,
+    goal_kg: @target_after(past.last, exercise, now).goal_kg,
+    reason: progression.reason_for(0, past.last, @long_break, now),
+  }
+}
+
+// What follows from `last`, but no more than was failed earlier in this session.
+fn Session.target_after(self, last: LastSet?, exercise: Exercise, now: Moment) -> Target {
+  usual = progression.target_after(last, exercise, @long_break, now)
+  if @lightest_failed.get(key_of(exercise.name)) is some(failed) {
+    usual.capped_at(failed)
+  } else {
+    usual
+  }
 }
 
 // The repetitions that make up for this gym's plates. Searching those is most of a plan's work, so
@@ -281,23 +318,14 @@ fn trim(edit plan: List<Planned>, slots: [Slot], picks: [Pick], time_left: Durat
 
 fn prescribe(slot: Size, choice: Choice, gym: Gym) -> Prescription {
   claim is_equipped(result, gym) and result.kg() <= choice.limit_kg
-  claim result.exercise == choice.exercise and result.goal_kg == choice.target.goal_kg
-  claim if has_right_limit(choice, gym) { is_rounded_from(choice.target.aim_kg.units, result, gym) }
+  claim result.exercise == choice.exercise and result.goal_kg == choice.goal_kg
+  claim if has_right_limit(choice, gym) { is_rounded_from(choice.due_kg.units, result, gym) }
 
-  Choice { exercise, limit_kg, extra_reps, target, reason } = choice
+  Choice { exercise, limit_kg, due_kg, extra_reps, goal_kg, reason } = choice
   load = exercise.bar.map(
     kind => loading.heaviest(gym, kind, limit_kg) else panic("the lightest bar is within the limit")
   )
-  due_kg: Kg = if exercise.bar is none { 0 } else { target.aim_kg }
-  Prescription {
-    slot,
-    exercise,
-    loading: load,
-    due_kg,
-    extra_reps,
-    goal_kg: target.goal_kg,
-    reason,
-  }
+  Prescription { slot, exercise, loading: load, due_kg, extra_reps, goal_kg, reason }
 }
 
 // Counts a prescribed set as done, and starts the rest that follows it.

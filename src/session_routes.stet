@@ -165,13 +165,14 @@ fn report_in(edit state: State, tx: Tx, id: Str, done: Report) -> SessionReply {
     fail refused(why)
   }
 
+  outcome = progression.outcome_of(set.exercise, set.target_reps(), done.reps, done.effort)
   log_set(edit state, tx, id, LoggedSet {
     exercise: set.exercise.name,
     gym: gym_id,
     kg: set.kg(),
     reps: done.reps,
     effort: done.effort,
-    failed: progression.outcome_of(set.exercise, done.reps, done.effort) is :failed,
+    failed: outcome is :failed,
     at: tx.now,
   })
 

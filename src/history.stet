@@ -1,6 +1,7 @@
 // What the next set of one exercise follows from. The same name may be done with a bar and without.
 import server/store
-import ./progression { LastSet, after_own_set }
+import ./progression { LastSet, RepsDone, after_own_set }
+import ./repetitions { BodyWeightSet }
 import ./values { Kg }
 
 pub type History {
@@ -11,6 +12,8 @@ pub type History {
 
   // The same, with each completed light set at its worth. It's none while the two don't differ.
   pub readonly last_at_worth: LastSet? = none,
+
+  pub readonly last_body_weight: BodyWeightSet? = none,
 
   // A set at 0 kg has failed, and no set has been completed since.
   pub readonly rules_out_bar: Bool = false,
@@ -82,6 +85,11 @@ pub fn History.add_light(edit self, set: LastSet, worth_kg: Kg) {
   @last = set
   @last_at_worth = LastSet { ..set, kg: worth_kg }
   @rules_out_bar = false
+}
+
+pub fn History.add_body_weight(edit self, set: LastSet, done: RepsDone) {
+  @add(set)
+  @last_body_weight = BodyWeightSet { done, is_easy: set.outcome is :easy, at: set.at }
 }
 
 pub fn History.add_own(edit self, kg: Kg, failed: Bool, now: Moment) {

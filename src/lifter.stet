@@ -233,7 +233,9 @@ pub fn Lifter.report(
   outcome = progression.outcome_of(set.exercise, set.target_reps(), reps, effort)
   last = LastSet { kg: set.kg(), goal_kg: set.goal_kg, outcome, at: now }
   edit past = @last_sets.get_or_insert(key_of(set.exercise.name), History())
-  if set.is_light() and outcome is not :failed {
+  if set.loading is none {
+    past.add_body_weight(last, set.counted(reps))
+  } else if set.is_light() and outcome is not :failed {
     past.add_light(last, repetitions.worth(set.exercise, set.kg(), set.counted(reps)))
   } else {
     past.add(last)

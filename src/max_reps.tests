@@ -208,3 +208,52 @@ test "a lifter who has only done light sets is still due the starting load" with
     expect next_of(rig.visit(home_gym)) == "5 at 140.00, due 140.00, first_time"
   })
 }
+
+const push_ups = `
+  {"name":"Push-ups","long_break":{"days":14,"lower_by_percent":20},
+   "exercises":[{"name":"Push-up","reps":10,"max_reps":14}],
+   "workouts":[{"name":"A","blocks":[{"exercise":"Push-up","sets":10}]}]}
+  `
+
+test "a body-weight exercise progresses by repetitions" with scenarios {
+  with_server(() => {
+    rig = crew(home_gym, push_ups)
+    var shown = rig.start()
+    expect next_of(shown) == "10 at 0.00, due 0.00, first_time"
+    for target in [11, 12, 13, 14, 14] {
+      shown = report(rig.ann, shown, 15, 6)
+      expect next_of(shown) == "{target} at 0.00, due 0.00, same_load"
+    }
+
+    wait(day * 14)
+    shown = rig.start()
+    expect next_of(shown) == "11 at 0.00, due 0.00, long_break"
+    for (reps, effort, target) in [(11, 8, 11), (11, 6, 12), (11, 6, 11), (9, 6, 10)] {
+      shown = report(rig.ann, shown, reps, effort)
+      expect shown.int_at("next.target_reps") == target
+    }
+
+    expect rig.ann.get("/sets?exercise=push-up").json_at("sets.0.failed") == "true"
+  })
+}
+
+test "a body-weight target follows any program, but not own sets or sets with a bar"
+    with scenarios {
+  with_server(() => {
+    unloaded = ten_squats.replace(`"bar":"barbell","start_kg":140,`, "")
+    rig = crew(home_gym, without_max_reps(unloaded))
+    expect report(rig.ann, rig.start(), 9, 6).int_at("next.target_reps") == 5
+    expect rig.cal.put("/programs/{rig.program}", unloaded).status() == 200
+    second = rig.visit(home_gym)
+    expect second.int_at("next.target_reps") == 6
+    _ = report(rig.ann, second, 6, 6)
+
+    wait(day * 13)
+    rig.squat(0, working: true, reps: 18)
+    loaded = Crew { ..rig, program: rig.cal.post("/programs", ten_squats).text_at("id") }
+    _ = report(rig.ann, loaded.visit(small), 20, 6)
+    expect next_of(rig.visit(home_gym)) == "7 at 0.00, due 0.00, back_off"
+    wait(day)
+    expect next_of(rig.visit(home_gym)) == "5 at 0.00, due 0.00, back_off"
+  })
+}

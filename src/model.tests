@@ -115,6 +115,7 @@ pub data Done {
   goal: Int,
   outcome: Outcome,
   at: Moment,
+  reps: Int = 0,       // up to its target
   worth: Int? = none,  // if it was light, and completed
   is_own: Bool = false,
   is_for_record: Bool = false,
@@ -152,8 +153,11 @@ fn Session.set_of(self, lift: Lift, log: [Done], gym: Gym, now: Moment) -> Due? 
   followed = if second.aim > first.aim { second } else { first }
   Aim { aim, goal, most, restarts, reason } = followed
   range = exercise.range
-  kind = exercise.equipment.kind
-    else return Due { lift, weight: 0, target: range.reps, aim: 0, goal, reason }
+  kind = exercise.equipment.kind else {
+    target = range.nearest(@reps_without_bar(lift, log, now))
+    return Due { lift, weight: 0, target, aim: 0, goal, reason }
+  }
+
   loads = gym.loads(kind)
   allowed = loads.filter(load => {
     is_excused = @program.stop_at_empty_bar and load == loads.min()
@@ -164,6 +168,16 @@ fn Session.set_of(self, lift: Lift, log: [Done], gym: Gym, now: Moment) -> Due? 
   target = range.nearest(aim * (30 + range.reps) / weight - 30)
   carried = if target > range.reps { goal } else { max(goal, second.goal) }
   Due { lift, weight, target, aim, goal: carried, reason }
+}
+
+fn Session.reps_without_bar(self, lift: Lift, log: [Done], now: Moment) -> Int {
+  last =
+    log.last_where(done => done.lift == lift and done.weight == 0 and not done.is_own) else return 0
+  if now - last.at >= 24h * @program.break_days {
+    return last.reps * (100 - @program.lower_by.percent) / 100
+  }
+
+  last.reps + if last.outcome is :easy { 1 } else { 0 }
 }
 
 // What one history calls for. No load may be over `most`, and only an empty bar over a restart.
@@ -235,7 +249,7 @@ pub fn Session.judge(self, set: Due, reps: Int, is_low: Bool, now: Moment) -> Do
   Due { lift, weight, goal, target, .. } = set
   least = @program.exercises[Int(lift)].range.reps
   if reps < least {
-    return Done { lift, weight, goal, outcome: :failed, at: now }
+    return Done { lift, weight, goal, outcome: :failed, at: now, reps }
   }
 
   var worth: Int? = none
@@ -246,7 +260,7 @@ pub fn Session.judge(self, set: Due, reps: Int, is_low: Bool, now: Moment) -> Do
   }
 
   outcome: Outcome = if is_low and reps >= target { :easy } else { :held }
-  Done { lift, weight, goal, outcome, at: now, worth }
+  Done { lift, weight, goal, outcome, at: now, reps: min(reps, target), worth }
 }
 
 // What's due in each block, if anything is.

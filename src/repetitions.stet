@@ -1,6 +1,6 @@
 // Chooses how many repetitions to try for. A target is given as its extra repetitions, which are
 // those above the coach's `reps`.
-import ./program { Exercise }
+import ./program { Exercise, LongBreak }
 import ./progression { RepsDone }
 import ./values { Kg, PositiveKg, Weight }
 
@@ -17,6 +17,23 @@ pub fn extra_with_bar(exercise: Exercise, due_kg: Kg, kg: PositiveKg) -> ExtraRe
 // The load that would be as hard for the coach's `reps` as `done` repetitions of `kg` are.
 pub fn worth(exercise: Exercise, kg: Kg, done: RepsDone) -> Kg {
   Weight.units((kg.units * (base_reps + done)).ceil_div(base_reps + exercise.reps))
+}
+
+// A prescribed set without a bar. `done` leaves out any repetitions beyond its target.
+pub data BodyWeightSet { done: RepsDone, is_easy: Bool, at: Moment }
+
+pub fn extra_without_bar(
+  exercise: Exercise,
+  last: BodyWeightSet?,
+  rule: LongBreak,
+  now: Moment,
+) -> ExtraReps {
+  set = last else return 0
+  if now - set.at >= 24h * rule.days {
+    extra_for(exercise, set.done * (100 - rule.lower_by_percent) / 100)
+  } else {
+    extra_for(exercise, if set.is_easy { set.done + 1 } else { set.done })
+  }
 }
 
 fn extra_for(exercise: Exercise, target: Int) -> ExtraReps {

@@ -241,7 +241,7 @@ fn Session.choice_without_bar(self, exercise: Exercise, past: History, now: Mome
     exercise,
     limit_kg: 0,
     due_kg: 0,
-    extra_reps: 0,
+    extra_reps: repetitions.extra_without_bar(exercise, past.last_body_weight, @long_break, now),
     goal_kg: @target_after(past.last, exercise, now).goal_kg,
     reason: progression.reason_for(0, past.last, @long_break, now),
   }

@@ -30,9 +30,9 @@ fn squats_from(start_kg: Int) -> Text { ten_squats.replace("140", "{start_kg}") 
 fn without_max_reps(program: Str) -> Text { program.replace(`,"max_reps":20`, "") }
 
 // Starts a new session for Ann in that gym.
-fn Crew.visit(self, gym: Str, more: Str = "") -> Reply {
+fn Crew.visit(self, gym: Str) -> Reply {
   _ = @ann.delete("/session")
-  Crew { ..self, gym: @kim.post("/gyms", gym).text_at("id") }.start(more)
+  Crew { ..self, gym: @kim.post("/gyms", gym).text_at("id") }.start()
 }
 
 // Ann completes the program's first set at home, which is neither easy nor failed.
@@ -206,6 +206,16 @@ test "a lifter who has only done light sets is still due the starting load" with
     _ = report(rig.ann, rig.start(), 20, 8)
     wait(day * 21)
     expect next_of(rig.visit(home_gym)) == "5 at 140.00, due 140.00, first_time"
+  })
+}
+
+test "a short session allows time for the extra repetitions" with scenarios {
+  (program, target, kept) = each((Text(ten_squats), 20, 3), (without_max_reps(ten_squats), 5, 4))
+  with_server(() => {
+    first = crew(small, program).start(`,"minutes":11`)
+    expect next_of(first) == "{target} at 60.00, due 140.00, first_time"
+    expect first.int_at("plan.0.sets_left") == kept
+    expect first.int_at("plan.0.sets_trimmed") == 10 - kept
   })
 }
 

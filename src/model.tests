@@ -302,9 +302,10 @@ fn Session.end_of(self, sets: [Int], due: [Due?], now: Moment) -> Moment {
   var ready = max(now, @rest_until), end = now
   for at, count in sets {
     set = due[at] else continue
+    exercise = @program.exercises[Int(set.lift)]
     for _ in 0..count {
-      end = ready + 1s * set_seconds
-      ready = end + 1m * @program.exercises[Int(set.lift)].rest_minutes
+      end = ready + 1s * set_seconds + 3s * (set.target - exercise.range.reps)
+      ready = end + 1m * exercise.rest_minutes
     }
   }
 

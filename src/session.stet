@@ -86,6 +86,7 @@ pub data Session {
 }
 
 const extra_rest_after_failure = 60
+const seconds_per_extra_rep = 3
 
 pub fn Session.new(program: Program, workout: Workout, gym_id: Str, now: Moment) -> Session {
   claim result.follows(program, workout) and result.is_new(now) and result.gym_id == gym_id
@@ -300,11 +301,12 @@ fn trim(edit plan: List<Planned>, slots: [Slot], picks: [Pick], time_left: Durat
     }
 
     exercise = picks[at].choice?.exercise else slot.exercise
+    extra_reps = picks[at].choice?.extra_reps else 0
     sets = plan[at].sets_left
     wants.push(Want {
       sets,
       least: (slot.min_sets - slot.done).clamp(0, sets),
-      set_seconds: exercise.set_seconds,
+      set_seconds: exercise.set_seconds + seconds_per_extra_rep * extra_reps,
       rest_seconds: exercise.rest_seconds,
       is_started: slot.done > 0,
     })

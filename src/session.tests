@@ -114,6 +114,29 @@ test "sets that fit are kept, though another block has a shorter rest" {
   }
 }
 
+test "a later block, or its substitute, is timed by its own target" {
+  plank = Exercise { name: "Plank", reps: 1, rest_seconds: 0 }
+  heavy = Exercise { ..squat(), start_kg: 500, max_reps: 25, rest_seconds: 0 }
+  sled = Exercise { ..heavy, name: "Sled", bar: "sled", max_reps: none, substitutes: ["Squat"] }
+  var session = session_of([plank, sled, heavy])
+  session.set_conditions(Conditions { minutes: some(some(10)) }, start)
+  session.replan(Map(), rig(), start)
+
+  // A plank takes one minute, and 25 squats take two.
+  expect session.plan.map(line => line.sets_left) == [2, 2, 2]
+}
+
+test "the longest set can still be timed with the most repetitions" {
+  slow = Exercise { ..squat(), start_kg: 1_000, reps: 1, max_reps: 1_000, set_seconds: 3_600 }
+  thin = Gym { ..gym_with([]), bars: [gym.Bar { name: "Stick", kind: "barbell", kg: 1 }] }
+  for (minutes, kept) in [(221, 0), (222, 2)] {  // Two sets of 6,597 seconds, and one rest.
+    var session = session_of([slow])
+    session.set_conditions(Conditions { minutes: some(some(minutes)) }, start)
+    session.replan(Map(), thin, start)
+    expect session.plan[0].sets_left == kept
+  }
+}
+
 type Pace = Int where 1 <= it <= 400
 type Short = Minutes where it <= 45
 

@@ -1,13 +1,16 @@
 // Decides which sets to keep when there isn't time for them all.
-import ./program { RestSeconds, Seconds }
+import ./program { RestSeconds }
 
 pub type Sets = Int where 0 <= it <= 20
+
+// The coach's longest set, with time for the most extra repetitions.
+type SetSeconds = Int where 1 <= it <= 3_600 + 3 * 999
 
 // The sets that are left of one block. It isn't worth starting for fewer than `least`.
 pub data Want {
   sets: Sets,
   least: Sets,
-  set_seconds: Seconds,
+  set_seconds: SetSeconds,
   rest_seconds: RestSeconds,
   is_started: Bool,
 } where least <= sets

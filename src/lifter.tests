@@ -1,4 +1,4 @@
-import ./samples { gym_with, program_of, squat }
+import ./samples { gym_with, program_of, squat, two_weeks }
 import ./values { Kg, PositiveKg }
 
 const monday = Moment.epoch()
@@ -198,5 +198,68 @@ test "a set that was stored without its due_kg gets the one that it was aimed at
     expect Lifter.upgrade(LifterV1 { last_sets, session: stored, set_number, reported }) == ann
     if ann.next_set(gym, now) is not none { _ = ann.report(set_number, reps, effort, gym, now) }
     ann.end(now)
+  }
+}
+
+type Racks = Int where 0 <= it <= 3
+type Shortfall = Int where -2 <= it <= 4
+
+type Move =
+  | visit(Racks, Days, has_max_reps: Bool)
+  | lift(Shortfall, Effort)  // from the target
+  | own(PositiveKg, failed: Bool)
+
+// `alone` is the last set of a lifter who did just what Ann did, apart from completing light sets.
+test "light sets cost nothing, earn no more than was due, and hide no failure" (moves: [Move; 30]) {
+  gyms = [home(), gym_with([(10, 2), (5, 4)]), gym_with([(20, 2), (10, 2)]), gym_with([(20, 6)])]
+  var ann = Lifter {}, gym = home(), now = monday, exercise = squat(), alone: LastSet? = none
+  var failed_today: Kg = 1_000, just_failed: Kg = 1_000, earned: Kg = 1_000
+  for move in moves {
+    match move {
+      :visit(which, days, has_max_reps) => {
+        now += 24h * days
+        if ann.current(now) is not none { ann.end(now) }
+        (gym, failed_today) = (gyms[which], 1_000)
+        exercise = program.Exercise {
+          ..squat(),
+          start_kg: 100,
+          max_reps: if has_max_reps { 20 } else { none },
+        }
+
+        plan = program_of([exercise])
+        ann.start(Session(plan, plan.workouts[0], "gym", now), gym, now)
+      }
+      :lift(short, effort) => if ann.next_set(gym, now) is some(set) {
+        reps = set.target_reps() - short
+        _ = ann.report(ann.set_number, reps, effort, gym, now)
+        just_failed = if reps < 5 { set.kg() } else { 1_000 }
+        earned = 1_000
+        if reps >= 5 and set.target_reps() > 5 {
+          if short > 0 or effort >= 8 { earned = set.due_kg }
+        } else {
+          alone = LastSet {
+            kg: set.kg(),
+            goal_kg: progression.target_after(alone, exercise, two_weeks, now)
+              .capped_at(failed_today).goal_kg,
+            outcome: progression.outcome_of(exercise, 5, reps, effort),
+            at: now,
+          }
+        }
+
+        failed_today = min(failed_today, just_failed)
+      }
+      :own(kg, failed) => {
+        ann.add_own_set("Squat", kg, failed, gym, now)
+        alone = progression.after_own_set(alone, kg, failed, now)
+        just_failed = if failed { kg } else { 1_000 }
+        if failed { failed_today = min(failed_today, kg) } else { earned = 1_000 }
+      }
+    }
+
+    set = ann.next_set(gym, now) else continue
+    due_alone = progression.target_after(alone, exercise, two_weeks, now).aim_kg
+    expect set.due_kg >= min(due_alone, failed_today)
+    expect set.due_kg <= max(due_alone, earned)
+    expect set.kg() <= min(just_failed, failed_today)
   }
 }

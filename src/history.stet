@@ -1,6 +1,6 @@
 // What the next set of one exercise follows from. The same name may be done with a bar and without.
 import server/store
-import ./progression { LastSet, RepsDone, after_own_set }
+import ./progression { LastSet, RepsDone, after_own_set, never_asks_more }
 import ./repetitions { BodyWeightSet }
 import ./values { Kg }
 
@@ -69,6 +69,15 @@ pub spec fn History.follows(self, was: History, kg: Kg, failed: Bool) -> Bool {
     and @rules_out_bar == if failed { kg == 0 or was.rules_out_bar } else { false }
 }
 
+// Since `was`, the lifter logged a working or a failed set of their own.
+pub spec fn History.has_own_set(self, was: History, kg: Kg, failed: Bool, now: Moment) -> Bool {
+  @last_body_weight == was.last_body_weight
+    and if kg > 0 {
+      @last_loaded == after_own_set(was.last_loaded, kg, failed, now)
+        and @last_counted() == after_own_set(was.last_counted(), kg, failed, now)
+    }
+}
+
 pub fn History.add(edit self, set: LastSet) {
   @last = set
   if set.kg > 0 {
@@ -93,6 +102,10 @@ pub fn History.add_body_weight(edit self, set: LastSet, done: RepsDone) {
 }
 
 pub fn History.add_own(edit self, kg: Kg, failed: Bool, now: Moment) {
+  claim if failed { never_asks_more(@last, old @last) }
+  claim if failed { never_asks_more(@last_loaded, old @last_loaded) }
+  claim if failed { never_asks_more(@last_counted(), (old self).last_counted()) }
+
   @last = after_own_set(@last, kg, failed, now)
   if kg > 0 {
     @last_loaded = after_own_set(@last_loaded, kg, failed, now)

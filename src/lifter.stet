@@ -113,6 +113,27 @@ pub spec fn Lifter.has_same_next_set(self, was: Lifter) -> Bool {
     and set.extra_reps == earlier.extra_reps
 }
 
+// `set` was reported with `reps`, and became `last`. This is what that did to the rest of `was`.
+spec fn is_filed(set: Prescription, reps: Int, last: LastSet, was: History, past: History) -> Bool {
+  done = min(reps, set.exercise.reps + set.extra_reps)
+  if set.loading is none {
+    return past.last_body_weight is some(kept)
+      and kept.done == done
+      and kept.at == last.at
+      and kept.is_easy == (last.outcome is :easy)
+  }
+
+  past.last_body_weight == was.last_body_weight
+    and if set.kg() > 0 and set.extra_reps > 0 and reps >= set.exercise.reps {
+      past.last_loaded == was.last_loaded
+        and past.last_at_worth is some(counted)
+        and counted == LastSet { ..last, kg: counted.kg }
+        and repetitions.is_worth(counted.kg.units, set.exercise, set.kg(), done)
+    } else {
+      last.kg == 0 or (past.last_loaded == last and past.last_at_worth is none)
+    }
+}
+
 pub fn Lifter.start(edit self, take new: Session, gym: Gym, now: Moment) {
   proved require new.next is none
   claim fails == ((old self).current(now)?.next is not none)
@@ -204,7 +225,13 @@ pub fn Lifter.report(
       and (last.outcome is :failed) == (reps < result.exercise.reps)
       and last.outcome
         == progression.outcome_of(result.exercise, result.target_reps(), reps, effort)
-      and (last.kg == 0 or @history_of(result.exercise.name).last_loaded == last)
+      and is_filed(
+        result,
+        reps,
+        last,
+        (old self).history_of(result.exercise.name),
+        @history_of(result.exercise.name),
+      )
   }
 
   claim if succeeds {
@@ -261,12 +288,19 @@ pub fn Lifter.add_own_set(edit self, exercise: Str, kg: Kg, failed: Bool, gym: G
     other == key_of(exercise) or @last_sets.get(other) == (old @last_sets).get(other)
   }
 
+  // It acts on both histories with a bar, and doesn't move the target without one.
+  claim @history_of(exercise).has_own_set((old self).history_of(exercise), kg, failed, now)
+
   // The harm: nobody is given more weight for having failed.
   claim if failed {
     never_asks_more(@history_of(exercise).last, (old self).history_of(exercise).last)
       and never_asks_more(
         @history_of(exercise).last_loaded,
         (old self).history_of(exercise).last_loaded,
+      )
+      and never_asks_more(
+        @history_of(exercise).last_counted(),
+        (old self).history_of(exercise).last_counted(),
       )
   }
 

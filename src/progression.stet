@@ -33,6 +33,8 @@ fn without_goal(kg: Kg, failed: Bool, at: Moment) -> LastSet {
 
 // The last set, once the lifter has followed `last` with one of their own.
 pub fn after_own_set(last: LastSet?, kg: Kg, failed: Bool, now: Moment) -> LastSet {
+  claim if failed { never_asks_more(result, last) }
+
   own = without_goal(kg, failed, now)
   if not failed { return own }
   so_far = last?.attempts else Attempts {
@@ -132,6 +134,8 @@ pub spec fn earned_by(last: LastSet?, exercise: Exercise, rule: LongBreak, now: 
 
 // In any program and on any day, `last` calls for no more than `other`, and allows no more.
 pub spec fn never_asks_more(last: LastSet?, other: LastSet?) -> Bool {
+  opaque
+
   every exercise: Exercise, rule: LongBreak, now: Moment, kg: Kg {
     called_for(last, exercise, rule, now) <= called_for(other, exercise, rule, now)
       and if may_follow(kg, last, exercise, rule, now) {

@@ -1,5 +1,5 @@
 // One visit to a gym: what's left of the workout, and which set comes next.
-part session_rules
+part session_rules, proofs/session
 
 import json { Json }
 import ./gym { Gym }
@@ -9,7 +9,7 @@ import ./program { Block, Exercise, LongBreak, Program, SetCount, Workout }
 import ./progression {
   LastSet, Outcome, Reason, RepsDone, Target, called_for, earned_by, may_follow,
 }
-import ./repetitions { ExtraReps }
+import ./repetitions { ExtraReps, is_worth, target_with_bar, target_without_bar }
 import ./trimming { Want }
 import ./values { Kg, Name, key_of }
 
@@ -41,7 +41,7 @@ pub fn Prescription.kg(self) -> Kg { @loading?.kg else 0 }
 
 pub fn Prescription.target_reps(self) -> Int { @exercise.reps + @extra_reps }
 
-pub fn Prescription.is_light(self) -> Bool { @loading is not none and @extra_reps > 0 }
+pub fn Prescription.is_light(self) -> Bool { @kg() > 0 and @extra_reps > 0 }
 
 // Repetitions beyond the target earn nothing.
 pub fn Prescription.counted(self, reps: RepsDone) -> RepsDone { min(reps, @target_reps()) }
@@ -146,7 +146,8 @@ spec fn Session.is_right_choice(
   @allows_kg(choice.exercise, choice.limit_kg, last_sets, now)
     and @suits_weather(choice.exercise)
     and choice.due_kg.units == @aim(choice.exercise, last_sets, now)
-    and choice.goal_kg.units == @goal(choice.exercise, last_sets, now)
+    and choice.goal_kg.units == @goal(choice.exercise, choice.extra_reps, last_sets, now)
+    and @is_target(choice.extra_reps, choice.exercise, last_sets, gym, now)
     and has_right_limit(choice, gym)
     and @is_true_reason(choice.reason, choice.exercise, last_sets, now)
 }
@@ -173,9 +174,31 @@ pub fn Session.replan(edit self, last_sets: LastSets, gym: Gym, now: Moment) {
   }
 
   @next = none
-  at = @plan.find_where(line => line.sets_left > 0) else return
+  at = @plan.find_where(line => line.sets_left > 0) else {
+    prove every i, slot in @slots {
+      if slot.done < slot.sets and picks[i].choice is some(choice) {
+        @is_out_of_time(slot, choice.exercise, last_sets, gym, now)
+      }
+    } by {
+      if picks[i].choice is some(choice) { is_timed(self, slot, choice, last_sets, gym, now) }
+    }
+
+    prove every i, slot in @slots {
+      if slot.done < slot.sets {
+        picks[i].choice?.exercise == @exercise_for(slot, last_sets, gym, now)
+      }
+    }
+
+    return
+  }
+
   choice = picks[at].choice else panic("a slot with no exercise has no sets")
   @next = prescribe(at, choice, gym)
+  prove @next is some(set) and @is_due(set, last_sets, gym, now)
+  prove @is_right_choice(choice, last_sets, gym, now)
+  prove if @next is some(set) { @allows(set, last_sets, gym, now) } by {
+    if @next is some(set) { is_allowed(self, choice, set, last_sets, gym, now) }
+  }
 }
 
 fn Session.pick(self, slot: Slot, last_sets: LastSets, gym: Gym, now: Moment) -> Pick {
@@ -261,6 +284,8 @@ fn Session.target_after(self, last: LastSet?, exercise: Exercise, now: Moment) -
 // The repetitions that make up for this gym's plates. Searching those is most of a plan's work, so
 // it's only done here if the coach allows any.
 fn extra_reps_in(gym: Gym, kind: Str, exercise: Exercise, due_kg: Kg) -> ExtraReps {
+  claim if exercise.bar == kind { makes_up_for_plates(result, exercise, due_kg.units, gym) }
+
   if exercise.max_reps is none { return 0 }
   load = loading.heaviest(gym, kind, due_kg) else return 0  // Even an empty bar is more.
   repetitions.extra_with_bar(exercise, due_kg, load.kg)
@@ -285,7 +310,7 @@ fn trim(edit plan: List<Planned>, slots: [Slot], picks: [Pick], time_left: Durat
   claim if every line in plan { line.sets_left == 0 } {
     every at in 0..plan.size {
       if (old plan)[at].sets_left > 0 and picks[at].choice is some(choice) {
-        time_left.seconds() < least_seconds(slots[at], choice.exercise)
+        time_left.seconds() < least_seconds(slots[at], choice.exercise, choice.extra_reps)
       }
     }
   }
@@ -296,7 +321,8 @@ fn trim(edit plan: List<Planned>, slots: [Slot], picks: [Pick], time_left: Durat
     invariant every i in 0..at {
       wants[i].sets == plan[i].sets_left
         and if picks[i].choice is some(choice) {
-          trimming.first_step(wants[i]) <= least_seconds(slots[i], choice.exercise)
+          trimming.first_step(wants[i])
+            <= least_seconds(slots[i], choice.exercise, choice.extra_reps)
         }
     }
 
@@ -319,14 +345,22 @@ fn trim(edit plan: List<Planned>, slots: [Slot], picks: [Pick], time_left: Durat
 }
 
 fn prescribe(slot: Size, choice: Choice, gym: Gym) -> Prescription {
-  claim is_equipped(result, gym) and result.kg() <= choice.limit_kg
-  claim result.exercise == choice.exercise and result.goal_kg == choice.goal_kg
-  claim if has_right_limit(choice, gym) { is_rounded_from(choice.due_kg.units, result, gym) }
+  claim result.slot == slot and is_made_from(result, choice, gym)
 
   Choice { exercise, limit_kg, due_kg, extra_reps, goal_kg, reason } = choice
   load = exercise.bar.map(
     kind => loading.heaviest(gym, kind, limit_kg) else panic("the lightest bar is within the limit")
   )
+
+  prove if has_right_limit(choice, gym) and load is some(found) {
+    is_rounded_from(due_kg.units, exercise, found.kg, gym)
+  } by {
+    if load is some(found) and exercise.bar is some(kind) {
+      prove is_closest(found.kg, gym, kind, due_kg.units)
+      unfold is_rounded_from(due_kg.units, exercise, found.kg, gym)
+    }
+  }
+
   Prescription { slot, exercise, loading: load, due_kg, extra_reps, goal_kg, reason }
 }
 

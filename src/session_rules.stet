@@ -3,11 +3,13 @@ part of session
 
 // The next set keeps the rules and is the one that's due, and there is one unless nothing is due.
 pub spec fn Session.is_planned(self, last_sets: LastSets, gym: Gym, now: Moment) -> Bool {
+  opaque
+
   match @next {
     some(set) => @allows(set, last_sets, gym, now) and @is_due(set, last_sets, gym, now)
     none => every slot in @slots {
       if @exercise_for(slot, last_sets, gym, now) is some(exercise) {
-        @is_out_of_time(slot, exercise, now)
+        @is_out_of_time(slot, exercise, last_sets, gym, now)
       }
     }
   }
@@ -21,18 +23,38 @@ pub spec fn Session.allows(
   gym: Gym,
   now: Moment,
 ) -> Bool {
+  opaque
+
   @allows_kg(set.exercise, set.kg(), last_sets, now)
     and @suits_weather(set.exercise)
     and is_equipped(set, gym)
-    and is_rounded_from(@aim(set.exercise, last_sets, now), set, gym)
-    and set.goal_kg.units == @goal(set.exercise, last_sets, now)
+    and set.due_kg.units == @aim(set.exercise, last_sets, now)
+    and is_rounded_from(set.due_kg.units, set.exercise, set.kg(), gym)
+    and set.target_reps() == @target_for(set.exercise, set.kg(), last_sets, now)
+    and set.goal_kg.units == @goal(set.exercise, set.extra_reps, last_sets, now)
     and @is_true_reason(set.reason, set.exercise, last_sets, now)
 }
 
-// The set that this exercise's load and reason follow from. With a bar, it's one above 0 kg.
-spec fn last_set_for(exercise: Exercise, last_sets: LastSets) -> LastSet? {
-  past = try last_sets.get(key_of(exercise.name))
-  if exercise.bar is none { past.last } else { past.last_loaded }
+spec fn history_of(exercise: Exercise, last_sets: LastSets) -> History {
+  last_sets.get(key_of(exercise.name)) else History()
+}
+
+// The set that this exercise's load and reason follow from. With a bar, it's one above 0 kg, from
+// the history that's due more. A tie goes to the one that counts light sets.
+spec fn Session.last_set_for(
+  self,
+  exercise: Exercise,
+  last_sets: LastSets,
+  now: Moment,
+) -> LastSet? {
+  past = history_of(exercise, last_sets)
+  if exercise.bar is none { return past.last }
+  counted = past.last_at_worth else past.last_loaded
+  if @aim_after(past.last_loaded, exercise, now) > @aim_after(counted, exercise, now) {
+    past.last_loaded
+  } else {
+    counted
+  }
 }
 
 // A reason that names a direction is right about how the aim compares with the last set.
@@ -43,8 +65,8 @@ spec fn Session.is_true_reason(
   last_sets: LastSets,
   now: Moment,
 ) -> Bool {
-  last = last_set_for(exercise, last_sets) else return reason is :first_time
-  aim = if exercise.bar is none { 0 } else { @aim(exercise, last_sets, now) }
+  last = @last_set_for(exercise, last_sets, now) else return reason is :first_time
+  aim = @aim(exercise, last_sets, now)
   match reason {
     :first_time => false
     :step_up => aim > last.kg.units
@@ -54,26 +76,97 @@ spec fn Session.is_true_reason(
   }
 }
 
-// What the coach's numbers call for, but no more than was failed earlier in this session.
+// The load that's due.
 spec fn Session.aim(self, exercise: Exercise, last_sets: LastSets, now: Moment) -> Int {
-  key = key_of(exercise.name)
-  usual = called_for(last_set_for(exercise, last_sets), exercise, @long_break, now)
-  if @lightest_failed.get(key) is some(failed) { min(usual, failed.units) } else { usual }
+  if exercise.bar is none { return 0 }
+  @aim_after(@last_set_for(exercise, last_sets, now), exercise, now)
 }
 
-// The same, for the goal that the set carries on to the next.
-spec fn Session.goal(self, exercise: Exercise, last_sets: LastSets, now: Moment) -> Int {
-  key = key_of(exercise.name)
-  usual = earned_by(last_set_for(exercise, last_sets), exercise, @long_break, now)
-  if @lightest_failed.get(key) is some(failed) { min(usual, failed.units) } else { usual }
+// What the coach's numbers call for, but no more than was failed earlier in this session.
+spec fn Session.aim_after(self, last: LastSet?, exercise: Exercise, now: Moment) -> Int {
+  usual = called_for(last, exercise, @long_break, now)
+  if @lightest_failed.get(key_of(exercise.name)) is some(failed) {
+    min(usual, failed.units)
+  } else {
+    usual
+  }
+}
+
+// The same, for the goal that a set carries on to the next.
+spec fn Session.goal_after(self, last: LastSet?, exercise: Exercise, now: Moment) -> Int {
+  usual = earned_by(last, exercise, @long_break, now)
+  if @lightest_failed.get(key_of(exercise.name)) is some(failed) {
+    min(usual, failed.units)
+  } else {
+    usual
+  }
+}
+
+// A set that will be in the history without light sets carries that one's goal, if it's more.
+spec fn Session.goal(
+  self,
+  exercise: Exercise,
+  extra_reps: Int,
+  last_sets: LastSets,
+  now: Moment,
+) -> Int {
+  followed = @goal_after(@last_set_for(exercise, last_sets, now), exercise, now)
+  if exercise.bar is none or extra_reps > 0 { return followed }
+  max(followed, @goal_after(history_of(exercise, last_sets).last_loaded, exercise, now))
+}
+
+// The repetitions to try for, if the set's load is `kg`.
+spec fn Session.target_for(
+  self,
+  exercise: Exercise,
+  kg: Kg,
+  last_sets: LastSets,
+  now: Moment,
+) -> Int {
+  if exercise.bar is none {
+    target_without_bar(exercise, history_of(exercise, last_sets).last_body_weight, @long_break, now)
+  } else {
+    target_with_bar(exercise, @aim(exercise, last_sets, now), kg.units)
+  }
 }
 
 // The load is the heaviest that can be built up to `aim`, or the lightest bar if that's over it.
-pub spec fn is_rounded_from(aim: Int, set: Prescription, gym: Gym) -> Bool {
-  kind = set.exercise.bar else return true
-  is_closest(set.kg(), gym, kind, aim)
-    and (set.kg().units <= aim
-      or every bar in gym.bars { not is_of_kind(bar, kind) or bar.kg >= set.kg() })
+pub spec fn is_rounded_from(aim: Int, exercise: Exercise, kg: Kg, gym: Gym) -> Bool {
+  opaque
+
+  kind = exercise.bar else return true
+  is_closest(kg, gym, kind, aim)
+    and (kg.units <= aim or every bar in gym.bars { not is_of_kind(bar, kind) or bar.kg >= kg })
+}
+
+// The exercise's next set in this gym would have that many extra repetitions.
+spec fn Session.is_target(
+  self,
+  extra_reps: Int,
+  exercise: Exercise,
+  last_sets: LastSets,
+  gym: Gym,
+  now: Moment,
+) -> Bool {
+  opaque
+
+  if exercise.bar is none {
+    exercise.reps + extra_reps == @target_for(exercise, 0, last_sets, now)
+  } else {
+    makes_up_for_plates(extra_reps, exercise, @aim(exercise, last_sets, now), gym)
+  }
+}
+
+// Those are the extra repetitions for the load that this gym makes of `aim`.
+spec fn makes_up_for_plates(extra_reps: Int, exercise: Exercise, aim: Int, gym: Gym) -> Bool {
+  kind = exercise.bar else return true
+  every load: Loading {
+    if is_buildable(load, gym)
+        and is_of_kind(load.bar, kind)
+        and is_rounded_from(aim, exercise, load.kg, gym) {
+      exercise.reps + extra_reps == target_with_bar(exercise, aim, load.kg.units)
+    }
+  }
 }
 
 spec fn Session.suits_weather(self, exercise: Exercise) -> Bool {
@@ -88,7 +181,7 @@ spec fn Session.allows_kg(
   now: Moment,
 ) -> Bool {
   key = key_of(exercise.name)
-  may_follow(kg, last_set_for(exercise, last_sets), exercise, @long_break, now)
+  may_follow(kg, @last_set_for(exercise, last_sets, now), exercise, @long_break, now)
     and (kg == 0 or last_sets.get(key)?.rules_out_bar != true)
     and if @lightest_failed.get(key) is some(failed) { kg <= failed }
 }
@@ -147,15 +240,26 @@ spec fn Session.can_do(
 }
 
 // After the rest, there's no time for the block's `min_sets`, or for one more if it was started.
-spec fn Session.is_out_of_time(self, slot: Slot, exercise: Exercise, now: Moment) -> Bool {
-  @deadline is some(deadline)
-    and (deadline - max(now, @rest_until)).seconds() < least_seconds(slot, exercise)
+spec fn Session.is_out_of_time(
+  self,
+  slot: Slot,
+  exercise: Exercise,
+  last_sets: LastSets,
+  gym: Gym,
+  now: Moment,
+) -> Bool {
+  opaque
+
+  @deadline is some(deadline) and any extra_reps: ExtraReps {
+    @is_target(extra_reps, exercise, last_sets, gym, now)
+      and (deadline - max(now, @rest_until)).seconds() < least_seconds(slot, exercise, extra_reps)
+  }
 }
 
 // Those sets, and the rests between them.
-spec fn least_seconds(slot: Slot, exercise: Exercise) -> Int {
+spec fn least_seconds(slot: Slot, exercise: Exercise, extra_reps: Int) -> Int {
   sets = if slot.done > 0 { 1 } else { slot.min_sets }
-  sets * exercise.set_seconds + (sets - 1) * exercise.rest_seconds
+  sets * (exercise.set_seconds + 3 * extra_reps) + (sets - 1) * exercise.rest_seconds
 }
 
 // The session's copies are what the coach wrote for this workout.
@@ -252,7 +356,7 @@ pub proof fn restarts_lower(
   require session.allows(set, last_sets, gym, now)
 
   spec rule = session.long_break
-  claim if last_set_for(set.exercise, last_sets) is some(last)
+  claim if session.last_set_for(set.exercise, last_sets, now) is some(last)
       and now - last.at >= 24h * rule.days
       and 100 * set.kg().units > (100 - rule.lower_by_percent) * last.kg.units {
     rule.stop_at_empty_bar
@@ -275,4 +379,42 @@ pub proof fn never_adds_to_a_failure(
       and last.outcome is :failed {
     set.kg() <= last.kg
   }
+}
+
+// The harm: nobody is due less for having done light sets. `alone` is the last set with a bar that
+// they'd have without those, which may have earned less than the one that's kept. The second claim
+// keeps that true once this set is done.
+pub proof fn light_sets_cost_nothing(
+  session: Session,
+  set: Prescription,
+  alone: LastSet?,
+  last_sets: LastSets,
+  gym: Gym,
+  now: Moment,
+) {
+  require session.allows(set, last_sets, gym, now) and set.exercise.bar is not none
+  require match (history_of(set.exercise, last_sets).last_loaded, alone) {
+    (some(kept), some(own)) => own.goal_kg <= kept.goal_kg
+      and kept == LastSet { ..own, goal_kg: kept.goal_kg }
+    (none, none) => true
+    else => false
+  }
+
+  claim set.due_kg.units >= session.aim_after(alone, set.exercise, now)
+  claim set.is_light() or set.goal_kg.units >= session.goal_after(alone, set.exercise, now)
+}
+
+// The harm: however many repetitions are reported, a light set isn't worth more than was due.
+pub proof fn worth_is_at_most_due(
+  session: Session,
+  set: Prescription,
+  reps: RepsDone,
+  worth: Int,
+  last_sets: LastSets,
+  gym: Gym,
+  now: Moment,
+) {
+  require session.allows(set, last_sets, gym, now) and set.is_light()
+  require is_worth(worth, set.exercise, set.kg(), min(reps, set.target_reps()))
+  claim worth <= set.due_kg.units
 }

@@ -1,0 +1,44 @@
+// Why a right choice gives a set that keeps the rules, and is timed by that set's target.
+part of session
+
+proof fn is_allowed(
+  session: Session,
+  choice: Choice,
+  set: Prescription,
+  last_sets: LastSets,
+  gym: Gym,
+  now: Moment,
+) {
+  require session.is_right_choice(choice, last_sets, gym, now) and is_made_from(set, choice, gym)
+  claim session.allows(set, last_sets, gym, now)
+
+  prove is_rounded_from(set.due_kg.units, set.exercise, set.kg(), gym)
+  prove set.target_reps() == session.target_for(set.exercise, set.kg(), last_sets, now)
+}
+
+proof fn is_timed(
+  session: Session,
+  slot: Slot,
+  choice: Choice,
+  last_sets: LastSets,
+  gym: Gym,
+  now: Moment,
+) {
+  require session.is_target(choice.extra_reps, choice.exercise, last_sets, gym, now)
+  claim if session.deadline is some(deadline)
+      and (deadline - max(now, session.rest_until)).seconds()
+        < least_seconds(slot, choice.exercise, choice.extra_reps) {
+    session.is_out_of_time(slot, choice.exercise, last_sets, gym, now)
+  }
+}
+
+spec fn is_made_from(set: Prescription, choice: Choice, gym: Gym) -> Bool {
+  set.exercise == choice.exercise
+    and (set.due_kg, set.extra_reps) == (choice.due_kg, choice.extra_reps)
+    and (set.goal_kg, set.reason) == (choice.goal_kg, choice.reason)
+    and is_equipped(set, gym)
+    and set.kg() <= choice.limit_kg
+    and if has_right_limit(choice, gym) {
+      is_rounded_from(set.due_kg.units, set.exercise, set.kg(), gym)
+    }
+}

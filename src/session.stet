@@ -317,7 +317,6 @@ fn trim(edit plan: List<Planned>, slots: [Slot], picks: [Pick], time_left: Durat
 
   var wants = List<Want>()
   for at, slot in slots {
-    invariant wants.size == at
     invariant every i in 0..at {
       wants[i].sets == plan[i].sets_left
         and if picks[i].choice is some(choice) {

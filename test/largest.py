@@ -69,5 +69,28 @@ with Server() as server:
     [lift] = server.call("GET", "/progress")["exercises"]
     assert (lift["exercise"], lift["sets"], lift["best"]["kg"]) == ("Lift 99", 400, 1000)
 
+    # With max_reps, every block's target needs a search of its own.
+    ranged = [{**each, "max_reps": 1000, "substitutes": []} for each in PROGRAM["exercises"]]
+    server.call("PUT", f"/programs/{program}", {**PROGRAM, "exercises": ranged})
+    session = server.call("POST", "/session", {**wanted, "weather": "calm", "minutes": 720}, 201)
+    began = time.monotonic()
+    for _ in range(400):
+        check_load(session["next"])
+        report = {"number": session["next"]["number"], "reps": 1000, "effort": 6}
+        session = server.call("POST", "/session/sets", report)
+
+    print(f"{(time.monotonic() - began) / 400 * 1000:.1f} ms a set with max_reps")
+    assert session["status"] == "finished"
+
+    # The heaviest load that can be due, on the lightest bar that can be listed.
+    stick = {**GYM, "bars": [{"name": "Stick", "kind": "barbell", "kg": 0.01}], "plates": []}
+    server.call("PUT", f"/gyms/{gym}", stick)
+    session = server.call("POST", "/session", {**wanted, "weather": "calm"}, 201)
+    for _ in range(2):
+        given = session["next"]
+        assert (given["kg"], given["target_reps"], given["due_kg"]) == (0.01, 1000, 1000)
+        report = {"number": given["number"], "reps": 1000, "effort": 6}
+        session = server.call("POST", "/session/sets", report)
+
     server.process.terminate()
     assert server.process.wait(30) == 0

@@ -57,11 +57,12 @@ api /progress
 A session's `status` is `lifting`, `finished` or `gym_changed`. The last means that the keeper has
 taken away something that the next set needs, and `PATCH /session` with `{}` gets a new one.
 `per_side`, `take_off` and `put_on` are the plates for one side, in the order that they're handled.
-A set's `reason` says which way the load was aimed from the last set, before it was rounded to the
-plates: `step_up`, `same_load` or `back_off`, unless it's the `first_time` or follows a `long_break`.
+A set's `due_kg` is the load that it's aimed at, before rounding to the plates, or 0 without a bar.
+Its `reason` says which way that is from the last set: `step_up`, `same_load` or `back_off`, unless
+it's the `first_time` or follows a `long_break`. Its `target_reps` is how many repetitions to try for.
 
-When a session is planned again, the next set keeps its `number` if its block, exercise, bar and
-plates are unchanged. Otherwise it gets a number that was never used, as it does after each report
+When a session is planned again, the next set keeps its `number` if its block, exercise, bar, plates
+and target are unchanged. Otherwise it gets a number that was never used, as it does after each report
 and in each new session. A report with a wrong number changes nothing, and gets 409 with an `error`:
 
 | `error` | Meaning |
@@ -92,6 +93,7 @@ A block has an `exercise`, `sets` and `min_sets` (1). An exercise has a `name`, 
 | Field | Default | Meaning |
 |-|-|-|
 | `bar`, `start_kg` | body weight | The kind of bar, and the load for someone who has never done it |
+| `max_reps` | none | The highest target, which is above `reps` and at most 1,000. Without it, the target is `reps` |
 | `effort`, `step_kg` | 8, 2.5 | A set that's easier than `effort` earns a step |
 | `max_jump_kg` | 10 | The most that one set may be above the last |
 | `back_off_percent` | 10 | What comes off after a failed set, which is one that's short of `reps` |
@@ -101,15 +103,55 @@ A block has an `exercise`, `sets` and `min_sets` (1). An exercise has a `name`, 
 
 NOTES.md has the finer rules.
 
+## More repetitions where the plates fall short
+
+With `max_reps`, a set's target may be anywhere from `reps` up to that. A set still only fails if
+it's short of `reps`, and `/sets` and `/progress` show the real load and repetitions. Below, *done* is
+the repetitions that you report, but no more than the target.
+
+**With a bar,** the target is `due_kg` × (30 + `reps`) ÷ `kg` − 30, rounded down. If that's above
+`reps`, the set is *light*. A light set that you complete is *worth* `kg` × (30 + done) ÷ (30 +
+`reps`), rounded up to 0.01 kg, and it's only easy if you reach the target below the coach's effort.
+One that you fail is an ordinary failure, at the load on the bar. Your own sets are never light.
+
+In every program, your next set with a bar is worked out from two histories:
+1. Your sets, with each completed light one counted as a set at its worth.
+2. Your sets, as if the completed light ones hadn't been done.
+
+You follow whichever is due more, or the first on a tie. The step, the back-off, the largest jump,
+the long break and the `reason` are measured in that one, so you may come home to far more than was
+last on the bar. A load that you failed in this session still caps `due_kg`.
+
+Say that Squat has `reps` 5 and `max_reps` 20, a long break is 14 days and 20 percent, and the rig's
+plates stop at 80 kg:
+
+| Day | Gym | `due_kg` | You're given | Why |
+|-|-|-|-|-|
+| 0 | Home | 100 | 5 at 100 | It's `start_kg`. You do 5 with effort 8. |
+| 7 | Rig | 100 | 13 at 80 | 100 × 35 ÷ 80 − 30 is 13.75. You do 13 with effort 8, which is worth 98.29. |
+| 14 | Home | 98.29 | 5 at 97.5 | The second history has had a long break, and is due 80, so you follow the first. |
+
+Had you come home on day 8, the second history would have given you 100 again. Had the 13 been
+easy, you'd be due 102.5.
+
+**Without a bar,** the first target is `reps`. Later ones are what was done in your last prescribed
+set of that name without a bar, in any program, and one more if you reached its target below the
+coach's effort. If that set was a long break ago, there's no extra one, and the break's percentage
+comes off, rounded down. Your own sets and sets with a bar don't move this target.
+
+When a session is trimmed, each repetition of a target above `reps` adds 3 seconds to `set_seconds`.
+All of a block's remaining sets are timed like its next one, and a substitute has its own target.
+
 ## What's proved
 
 The numbers are those of the rules in NOTES.md. The last set is never one that's only for the record,
-and for an exercise with a bar, it's the last above 0 kg.
+and for an exercise with a bar, it's the last above 0 kg in the history that's due more, where a
+completed light set has its worth as its load.
 
 Whenever a set is prescribed:
 - Its bar is in the gym, the gym has a pair for each plate on a side, and they add up to the load (1).
-- It's no heavier than the last set of that exercise if that one failed, or than any that failed
-  earlier in the session (2).
+- It's no heavier than the latest set of that exercise if that one failed, whichever history is
+  followed, or than any that failed earlier in the session (2).
 - It has no bar if a set at 0 kg has failed and none has been completed since (2).
 - After a long break, it's the heaviest load that the gym can build that's lower than the last set
   by the coach's percentage (3). If that set failed and the back-off is larger, the back-off is taken
@@ -123,6 +165,10 @@ Whenever a set is prescribed:
 - After failed sets of the lifter's own, it may be lower than those exact loads. It keeps rules 2 to
   4 for the set before them too, and is aimed no higher than it would have been without them. How
   much lower is only tested.
+- Its `due_kg` is the load before that rounding, and its target is the one described above.
+- With a bar, it's due no less than the history without light sets calls for, under the same cap.
+  Unless it's light, it also carries on every step that was earned there (10).
+- If it's light, it isn't worth more than its `due_kg`, however many repetitions are reported (11).
 - A `reason` of `step_up`, `same_load` or `back_off` is true of where the load was aimed.
 - If the weather is rough, the coach marked the exercise as safe for it (5).
 - It's from a block that has sets left, and with no time limit, from the first that can be done. It's
@@ -131,24 +177,28 @@ Whenever a set is prescribed:
 
 When a session is planned, it only has no next set if each block is done, can't be done within the
 rules, or is out of time. That means no time for its `min_sets` and the rests between them, or for
-one more set once it's been started.
+one more set once it's been started, with 3 seconds for each extra repetition of its target.
 
 For the changes that `POST /session`, `PATCH /session`, `POST /session/sets` and `POST /sets` make:
 - The session's exercises, substitutes, sets and long break are those of the stored program as it
   starts, and they stay so. Its weather and deadline are what the lifter last said, and the loads
   that cap it are the ones that they failed in it.
-- The next set keeps its number if its block, exercise, bar and plates are unchanged, and it wasn't
-  just reported and isn't in a new session. Otherwise its number has never been used.
+- The next set keeps its number if its block, exercise, bar, plates and target are unchanged, and it
+  wasn't just reported and isn't in a new session. Otherwise its number has never been used.
 - The training rules refuse a report as `already_reported` exactly when its number was taken in this
   session. A number is taken at most once, in the change that logs its set (9). That each refusal is
   sent with its own `error` is only tested.
 - A report is logged with the prescribed load and the repetitions and effort that were sent, and its
   number is used up (6). A set of the lifter's own is logged as it was sent, and is only for the
   record if it's neither failed nor `working`.
+- The training rules put a completed light set in the first history at its worth, and leave the
+  second as it was. Any other set above 0 kg goes in both, unless it's only for the record. Only a
+  prescribed set without a bar changes what the next such target follows from.
 
 For the replies to `POST`, `PATCH` and `GET /session`, and to a report:
 - The `kg`, `bar` and `per_side` are the prescription's, and can be built in the gym as it's stored
   at that moment. A set is only held back, as `gym_changed`, if it can't be.
+- The `due_kg` and `target_reps` are the prescription's too.
 - Taking off `take_off` and putting on `put_on` turns the last reported set's plates into `per_side`.
 - Except for `GET`, the set has just been worked out, for that gym and that time.
 
@@ -178,18 +228,21 @@ none that would, apart from a block whose `min_sets` wouldn't.
 ## What's only tested
 
 src/histories.tests takes the server through generated programs, gyms and histories, and compares
-its sets, reasons, plans and log with a plain model. The histories have the lifter's own sets,
-changes of plates, program and weather, time limits, breaks, repeated and late reports, and crashes.
-That and the other tests cover:
+its sets, targets, reasons, plans and log with a plain model. The histories have light sets, the
+lifter's own sets, changes of plates, program and weather, time limits, breaks, repeated and late
+reports, and crashes. That and the other tests cover:
+- That rule 10 holds over a whole history, against a replay without its light sets. The proofs take
+  it one set at a time.
 - That trimming is given the right time and paces, which block comes next when time is short, and
   the counts and obstacles in `plan`.
 - That gyms and programs are saved as they were sent, and what `/sets` and `/progress` show.
 - When the `reason` is `long_break`, which bar and plates are chosen when several make the load, and
   that plate changes leave on what can stay.
-- That last sets which an earlier release stored are read as they were.
+- That last sets which an earlier release stored are read as they were, and that a set which it left
+  waiting gets its `due_kg`.
 - That a report is logged once through races, crashes and power failures.
 - That no reply lets an outsider tell that someone has trained. The access test can't make up a
   program with a `bar` and a `start_kg`, and says so in a note, so a scene covers those two.
 
 Ranges and quotas are checked at run time. test/largest.py runs the largest gym and workout through
-the built server, and slow/full_log.py fills a lifter's log.
+the built server, with and without `max_reps`, and slow/full_log.py fills a lifter's log.

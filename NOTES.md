@@ -2,19 +2,23 @@
 
 ## Open questions
 SPEC.md is a brief, so these were decided without the owner.
+- **What if the nearest load would break rule 2, 3 or 4?** The ticket for `round_to_nearest` doesn't
+  name those, so they win, and that set is rounded down. Someone who fails 97.5 kg isn't given 100,
+  and a restart at 78 kg isn't made 80, even if the next load down is 60.
+- **May a first set be rounded up, above `start_kg`?** No. With no set to jump from, the starting load
+  is the most that rule 4 allows. So a `start_kg` of 97.5 gives 80 where the plates make 80 or 100.
+- **May rounding undo a back-off?** Yes. If 100 kg is failed and 95 is due, the nearest load may be
+  100 again, each time that it's failed. Rule 2 only forbids a heavier one.
+- **May a failed set of the lifter's own lead to rounding up?** Yes, rarely. It never raises what's
+  due, but after light sets it can change which history is followed, and that one may allow a load
+  that the other didn't. That load is still no heavier than the failed one.
 - **What about stored data from before the bar had a history of its own?** Only each exercise's last
   set was kept, and the log isn't judged again. If that set was completed at 0 kg, the bar starts at
   `start_kg`, even if the log has a lighter or a failed set with the bar before it. A number that was
-  taken back then gets `not_the_next_set`, though its session may still be open. A body-weight
-  set from before `max_reps` isn't judged again either, so the first target after it is `reps`.
+  taken back then gets `not_the_next_set`, though its session may still be open.
 - **What if a lifter has only done light sets?** Their history without those is empty, so they're due
-  at least `start_kg`, as a `first_time`, however long they've been away. Likewise, once that history
-  has had a long break, another break doesn't lower it again. Rule 10 asks for both.
-- **Which steps does an ordinary set carry on?** Those of the history that was followed, or those of
-  the history without light sets if they're more. Otherwise a hard light set could cost a lifter the
-  load that they were climbing back to, against rule 10.
-- **Are the two histories compared before or after a failed load caps them?** After, since the cap is
-  part of `due_kg`. If it holds both down, that's a tie, which only affects the `reason`.
+  at least `start_kg`, as a `first_time`, however long they've been away. The owner doesn't want that
+  after months away, and will ask for the change separately.
 - **Should a login outlast a hitch?** It ends after 30 days, even if it's in use.
 - **What if a rule asks for less than the lightest bar?** Unless it's a long break that the coach
   lets stop at the empty bar, the rules win: the lifter gets a substitute, or the exercise is left
@@ -56,8 +60,14 @@ measured in the one that's due more, so a load may be far above the last that wa
   light sets of twelve need different names.
 - A completed set at or above the coach's effort keeps the load. Repetitions beyond the target earn
   nothing.
-- Loads are rounded down to the plates. Steps that the plates can't make add up until they can, or
-  until the lifter reaches a gym that can, but never to more than one jump above an easy set.
+- Without `round_to_nearest`, loads are rounded down to the plates. Steps that are rounded away add
+  up until the plates can make them, here or in another gym, but never to more than one jump above
+  an easy set.
+- A set that isn't light carries on the steps of the history that was followed, or those of the
+  history without light sets if they're more.
+- The two histories are compared after a failed load caps them. If it holds both down, that's a tie.
+- Once the history without light sets has had a long break, another doesn't lower it again.
+- A body-weight set from before `max_reps` isn't judged again, so the first target after it is `reps`.
 - Easy sets in a gym that's too light don't lose what was earned. Unless the other history is due
   more, the lifter climbs back in jumps.
 - If less is due than the lightest bar, that bar is given, unless it's above the starting load of a
@@ -84,7 +94,7 @@ measured in the one that's due more, so a load may be far above the last that wa
   working set becomes the last set, whatever its load. A logged set can't be edited.
 - A set that's only for the record doesn't plan the session again. Replies don't say which sets were
   only for the record.
-- A failed set of the lifter's own can only lower their next load, and doesn't end a long break.
+- A failed set of the lifter's own can only lower the load that's due, and doesn't end a long break.
   That load is the back-off from it, or what the set before it calls for without a step, if that's
   less. Several in a row count as one, at the lightest load and the time of the first.
 - A member who leaves takes their gyms, programs and training with them. Others keep their own logs.

@@ -33,6 +33,17 @@ pub spec fn is_closest(kg: Kg, gym: Gym, kind: Str, limit: Int) -> Bool {
   }
 }
 
+// Of the loads on that kind of bar that can be built within `limit`, none is nearer to `aim` than
+// `kg` is, or as near and lighter. Both are in hundredths of a kilogram.
+pub spec fn is_nearest(kg: Kg, gym: Gym, kind: Str, aim: Int, limit: Int) -> Bool {
+  every other: Loading {
+    if is_buildable(other, gym) and is_of_kind(other.bar, kind) and other.kg.units <= limit {
+      (kg.units - aim).abs() < (other.kg.units - aim).abs()
+        or ((kg.units - aim).abs() == (other.kg.units - aim).abs() and kg <= other.kg)
+    }
+  }
+}
+
 // A keeper may have changed the gym since this load was worked out.
 pub fn Loading.is_still_in(self, gym: Gym) -> Bool {
   claim result == is_buildable(self, gym)
@@ -82,6 +93,60 @@ pub fn heaviest(gym: Gym, kind: Str, limit: Kg) -> Loading? {
   }
 
   best
+}
+
+// Returns the load that's nearest to `aim` and at most `limit`, or the lighter of two that are as
+// near. It's none if every bar of that kind is heavier than `aim`.
+pub fn nearest(gym: Gym, kind: Str, aim: Kg, limit: Kg) -> Loading? {
+  require aim <= limit
+  claim if result is some(loading) {
+    is_buildable(loading, gym) and is_of_kind(loading.bar, kind) and loading.kg <= limit
+  }
+
+  claim if result is some(loading) { is_nearest(loading.kg, gym, kind, aim.units, limit.units) }
+  claim (result is none) == every bar in gym.bars { not is_of_kind(bar, kind) or bar.kg > aim }
+
+  below = try heaviest(gym, kind, aim)
+  if below.kg == aim or limit == aim { return below }
+  above = lightest_over(gym, kind, aim, limit) else return below
+  if above.kg - aim < aim - below.kg { above } else { below }
+}
+
+// Returns the lightest load that's over `floor` and at most `limit`, with the bar and plates that
+// `heaviest` would choose for it.
+fn lightest_over(gym: Gym, kind: Str, floor: Kg, limit: Kg) -> Loading? {
+  claim if result is some(loading) {
+    is_buildable(loading, gym) and is_of_kind(loading.bar, kind) and floor < loading.kg <= limit
+  }
+
+  claim every other: Loading {
+    if is_buildable(other, gym) and is_of_kind(other.bar, kind) and floor < other.kg <= limit {
+      result is some(loading) and loading.kg <= other.kg
+    }
+  }
+
+  rack = gym.plates.sorted_by(plates => plates.kg.units)
+  kinds_needed = kinds_needed_for_each_weight(rack, limit.units / 2)
+  var best: Loading? = none
+  for bar in gym.bars {
+    if not is_of_kind(bar, kind) { continue }
+    kg = next_load(bar, kinds_needed, floor, limit) else continue
+    if best is some(earlier) and earlier.kg <= kg { continue }
+    best = load_bar(bar, rack, kinds_needed, kg)
+  }
+
+  best
+}
+
+// The least that this bar can weigh that's over `floor` and at most `limit`.
+fn next_load(bar: Bar, kinds_needed: [Int?], floor: Kg, limit: Kg) -> Kg? {
+  if bar.kg > limit { return none }
+  least = if bar.kg > floor { 0 } else { (floor - bar.kg).units / 2 + 1 }
+  for side in least..(limit - bar.kg).units / 2 + 1 {
+    if kinds_needed[side] is not none { return bar.kg + values.Weight.units(2 * side) }
+  }
+
+  none
 }
 
 // Taking the heaviest plates that fit can miss a load: with 25s and 15s, 30 a side is two 15s. So

@@ -24,8 +24,8 @@ test "the bar is the one of the right kind that gets closest" {
 type Few = Int where 0 <= it <= 7
 type Limit = Kg where it <= 300
 
-// The model lists every load, by trying each number of pairs of each plate.
-test "no load that can be built is closer" (counts: [Few; 5], limit: Limit) {
+// A gym, and every load on its bar, found by trying each number of pairs of each plate.
+fn gym_and_loads(counts: [Few; 5]) -> (Gym, List<values.Weight>) {
   weights: [PositiveKg; 5] = [15, 1.13, 25, 2.5, 20.41]
   var plates = List<(PositiveKg, gym.PlateCount)>(), loads: List<values.Weight> = [20]
   for i, kg in weights {
@@ -35,8 +35,46 @@ test "no load that can be built is closer" (counts: [Few; 5], limit: Limit) {
     }
   }
 
-  found = heaviest(gym_with(plates), "barbell", limit)
+  (gym_with(plates), loads)
+}
+
+test "no load that can be built is closer" (counts: [Few; 5], limit: Limit) {
+  (rig, loads) = gym_and_loads(counts)
+  found = heaviest(rig, "barbell", limit)
   expect found?.kg.units == loads.filter(load => load <= limit).map(load => load.units).max()
+}
+
+test "the nearest load is within its limit, and is the lighter on a tie" {
+  coarse = gym_with([(20, 6), (10, 2)])
+  expect nearest(coarse, "barbell", 90, 1_000)?.kg == 80
+  expect nearest(coarse, "barbell", 90.01, 100)?.per_side is some([20, 20])
+  expect nearest(coarse, "barbell", 97.5, 99.99)?.kg == 80
+  expect nearest(coarse, "barbell", 999, 1_000)?.kg == 160
+  expect nearest(coarse, "barbell", 19.99, 100) is none
+}
+
+test "the nearest load may be another bar, even an empty one" {
+  var home = gym_with([(10, 4)])
+  home.bars = [Bar { name: "Short", kind: "barbell", kg: 15 }] + home.bars
+  expect nearest(home, "barbell", 18, 100)?.kg == 20
+  expect nearest(home, "barbell", 30, 100)?.kg == 35
+}
+
+test "no load is nearer, and it has the bar and plates that rounding down to it would" (
+  counts: [Few; 5],
+  aim: Limit,
+  room: Limit,
+) {
+  (rig, on_first) = gym_and_loads(counts)
+  two_bars = Gym { ..rig, bars: rig.bars + [Bar { name: "Thick", kind: "barbell", kg: 25 }] }
+  loads = (on_first + on_first.map(load => load + 5)).filter(load => load <= aim + room)
+  found = nearest(two_bars, "barbell", aim, aim + room) else {
+    expect aim < 20
+    return
+  }
+
+  expect loads.min_by(load => ((load - aim).units.abs(), load.units))?.units == found.kg.units
+  expect heaviest(two_bars, "barbell", found.kg) == found
 }
 
 test "a load stops being buildable when one of its plates or its bar goes" {

@@ -21,6 +21,7 @@ pub data Exercise {
   effort: Effort = 8,      // A set that's easier than this earns a step.
   step_kg: Kg = 2.5,
   max_jump_kg: Kg = 10,
+  round_to_nearest: Bool = false,  // With this, a load may be rounded up to the plates.
   back_off_percent: Percent = 10,  // How much comes off after a failed set.
   set_seconds: Seconds = 60,
   rest_seconds: RestSeconds = 120,

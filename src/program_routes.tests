@@ -55,3 +55,26 @@ test "max_reps is a whole number above the exercise's reps, and at most 1,000" w
 fn squats_up_to(max_reps: Str) -> Text {
   squats.replace(`"start_kg":60`, `"start_kg":60,"max_reps":` + max_reps)
 }
+
+test "round_to_nearest is true or false, and is false if it's left out" with scenarios {
+  with_server(() => {
+    cal = sign_up("cal")
+    for setting in ["1", "0", `"yes"`, `"true"`, "null"] {
+      expect cal.post("/programs", squats_rounded(setting)).status() == 400
+    }
+
+    expect cal.get("/programs").int_at("programs.size") == 0
+    for setting in ["true", "false"] {
+      path = "/programs/{cal.post("/programs", squats_rounded(setting)).text_at("id")}"
+      expect cal.get(path).json_at("exercises.0.round_to_nearest") == setting
+      scenarios.kill()
+      scenarios.start([])
+      expect cal.get(path).json_at("exercises.0.round_to_nearest") == setting
+      expect cal.get(path).json_at("exercises.1.round_to_nearest") == "false"
+    }
+  })
+}
+
+fn squats_rounded(setting: Str) -> Text {
+  squats.replace(`"start_kg":60`, `"start_kg":60,"round_to_nearest":` + setting)
+}

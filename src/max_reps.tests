@@ -1,23 +1,9 @@
 // Scenes in which a lifter is asked for more repetitions than the coach's `reps`.
 import server/scenarios { Reply, day, kill, wait }
-import ./scenes { Crew, crew, home_gym, number_of, report, with_server }
-
-// Every gym has one 20 kg barbell.
-fn gym_with(plates: Str) -> Text {
-  `{"name":"Gym","bars":[{"name":"Olympic","kind":"barbell","kg":20}],"plates":[P]}`.replace(
-    "P",
-    plates,
-  )
+import ./scenes {
+  Crew, coarse, crew, gym_with, home_gym, middle, next_of, number_of, opening, report, small,
+  with_server,
 }
-
-// It stops at 60 kg.
-const small = gym_with(`{"kg":10,"count":2},{"kg":5,"count":4}`)
-
-// It stops at 80 kg.
-const middle = gym_with(`{"kg":20,"count":2},{"kg":10,"count":2}`)
-
-// It goes up by 20 kg.
-const coarse = gym_with(`{"kg":20,"count":6},{"kg":10,"count":2}`)
 
 const ten_squats = `
   {"name":"Squats","long_break":{"days":14,"lower_by_percent":20},
@@ -28,24 +14,6 @@ const ten_squats = `
 fn squats_from(start_kg: Int) -> Text { ten_squats.replace("140", "{start_kg}") }
 
 fn without_max_reps(program: Str) -> Text { program.replace(`,"max_reps":20`, "") }
-
-// Starts a new session for Ann in that gym.
-fn Crew.visit(self, gym: Str) -> Reply {
-  _ = @ann.delete("/session")
-  Crew { ..self, gym: @kim.post("/gyms", gym).text_at("id") }.start()
-}
-
-// Ann completes the program's first set at home, which is neither easy nor failed.
-fn opening(program: Str) -> Crew {
-  rig = crew(home_gym, program)
-  expect report(rig.ann, rig.start(), 5, 8).status() == 200
-  rig
-}
-
-fn next_of(reply: Reply) -> Text {
-  (kg, due) = (reply.json_at("next.kg"), reply.json_at("next.due_kg"))
-  "{reply.int_at("next.target_reps")} at {kg}, due {due}, {reply.text_at("next.reason")}"
-}
 
 test "a light set that's failed is an ordinary failure, at the load on the bar" with scenarios {
   with_server(() => {

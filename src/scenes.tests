@@ -36,6 +36,23 @@ pub const home_gym = `
              {"kg":1.25,"count":2}]}
   `
 
+// A gym with one 20 kg barbell.
+pub fn gym_with(plates: Str) -> Text {
+  `{"name":"Gym","bars":[{"name":"Olympic","kind":"barbell","kg":20}],"plates":[P]}`.replace(
+    "P",
+    plates,
+  )
+}
+
+// It stops at 60 kg.
+pub const small = gym_with(`{"kg":10,"count":2},{"kg":5,"count":4}`)
+
+// It stops at 80 kg.
+pub const middle = gym_with(`{"kg":20,"count":2},{"kg":10,"count":2}`)
+
+// It goes up by 20 kg.
+pub const coarse = gym_with(`{"kg":20,"count":6},{"kg":10,"count":2}`)
+
 pub const squats = `
   {"name":"Squats","long_break":{"days":14,"lower_by_percent":20},
    "exercises":[
@@ -60,6 +77,24 @@ pub fn Crew.start(self, more: Str = "") -> Reply {
 }
 
 pub fn Crew.end(self) { expect @ann.delete("/session").status() == 204 }
+
+// Starts a new session for Ann in that gym.
+pub fn Crew.visit(self, gym: Str) -> Reply {
+  _ = @ann.delete("/session")
+  Crew { ..self, gym: @kim.post("/gyms", gym).text_at("id") }.start()
+}
+
+// Ann completes the program's first set at home, which is neither easy nor failed.
+pub fn opening(program: Str) -> Crew {
+  rig = crew(home_gym, program)
+  expect report(rig.ann, rig.start(), 5, 8).status() == 200
+  rig
+}
+
+pub fn next_of(reply: Reply) -> Text {
+  (kg, due) = (reply.json_at("next.kg"), reply.json_at("next.due_kg"))
+  "{reply.int_at("next.target_reps")} at {kg}, due {due}, {reply.text_at("next.reason")}"
+}
 
 // Logs a set of Ann's own.
 pub fn Crew.squat(self, kg: Int, failed: Bool = false, working: Bool = false, reps: Int = 5) {

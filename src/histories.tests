@@ -418,6 +418,7 @@ fn exercise_body(lift: Lift, exercise: model.Exercise) -> Text {
     ("effort", "{model.effort}"),
     ("step_kg", kg(exercise.step.weight)),
     ("max_jump_kg", kg(exercise.jump.weight)),
+    ("round_to_nearest", "{exercise.round_to_nearest}"),
     ("back_off_percent", "{exercise.back_off.percent}"),
     ("set_seconds", "{model.set_seconds}"),
     ("rest_seconds", "{60 * exercise.rest_minutes}"),

@@ -85,6 +85,7 @@ pub data Exercise {
   step: Gain,
   jump: Gain,
   back_off: Cut,
+  round_to_nearest: Bool,
   rest_minutes: Few,
   is_safe: Bool,
   substitutes: [Lift; 2],
@@ -164,7 +165,12 @@ fn Session.set_of(self, lift: Lift, log: [Done], gym: Gym, now: Moment) -> Due? 
     load <= most and (is_excused or restarts.all(restart => load <= restart))
   })
 
-  weight = try (allowed.filter(load => load <= aim).max() else allowed.min())
+  weight = if exercise.round_to_nearest {
+    try allowed.min_by(load => ((load - aim).abs(), load))
+  } else {
+    try (allowed.filter(load => load <= aim).max() else allowed.min())
+  }
+
   target = range.nearest(aim * (30 + range.reps) / weight - 30)
   carried = if target > range.reps { goal } else { max(goal, second.goal) }
   Due { lift, weight, target, aim, goal: carried, reason }

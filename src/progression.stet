@@ -49,9 +49,10 @@ pub fn after_own_set(last: LastSet?, kg: Kg, failed: Bool, now: Moment) -> LastS
 
 pub type Reason = first_time | same_load | step_up | back_off | long_break
 
-// The load is the heaviest that can be built up to `aim_kg`. If even the lightest bar is heavier,
-// that bar will do, up to `ceiling_kg`.
-pub data Target { goal_kg: Kg, aim_kg: Kg, ceiling_kg: Kg } where aim_kg <= ceiling_kg
+// The load is `aim_kg`, rounded to the plates, but never up to more than `highest_kg`. If even the
+// lightest bar is heavier, that bar will do, up to `ceiling_kg`.
+pub data Target { goal_kg: Kg, aim_kg: Kg, highest_kg: Kg, ceiling_kg: Kg }
+  where aim_kg <= highest_kg <= ceiling_kg
 
 pub fn outcome_of(exercise: Exercise, target_reps: Int, reps: RepsDone, effort: Effort) -> Outcome {
   claim (result is :failed) == (reps < exercise.reps)
@@ -167,6 +168,7 @@ pub fn target_after(last: LastSet?, exercise: Exercise, rule: LongBreak, now: Mo
   backed_off = target_after_set(attempts.as_one_set(), exercise, rule, now)
   Target {
     ..exactly(min(due.aim_kg, backed_off.aim_kg)),
+    highest_kg: min(due.highest_kg, backed_off.highest_kg),
     ceiling_kg: min(due.ceiling_kg, backed_off.ceiling_kg),
   }
 }
@@ -184,15 +186,16 @@ fn target_without_break(last: LastSet, exercise: Exercise) -> Target {
   match last.outcome {
     :failed => Target {
       ..exactly(lowered(last.kg, exercise.back_off_percent)),
+      highest_kg: last.kg,
       ceiling_kg: last.kg,
     }
-    :held => Target { ..exactly(last.kg), ceiling_kg: highest }
+    :held => Target { ..exactly(last.kg), highest_kg: highest, ceiling_kg: highest }
     :easy => {
       // Steps add up until coarse plates can make them, but easy sets in a gym that has run out of
       // plates earn nothing beyond one jump.
       earned = max(last.goal_kg, last.kg)
       aim_kg = min(raised(earned, exercise.step_kg), highest)
-      Target { goal_kg: max(earned, aim_kg), aim_kg, ceiling_kg: highest }
+      Target { goal_kg: max(earned, aim_kg), aim_kg, highest_kg: highest, ceiling_kg: highest }
     }
   }
 }
@@ -201,6 +204,7 @@ pub fn Target.capped_at(self, cap: Kg) -> Target {
   Target {
     goal_kg: min(@goal_kg, cap),
     aim_kg: min(@aim_kg, cap),
+    highest_kg: min(@highest_kg, cap),
     ceiling_kg: min(@ceiling_kg, cap),
   }
 }
@@ -213,7 +217,9 @@ pub fn reason_for(aim_kg: Kg, last: LastSet?, rule: LongBreak, now: Moment) -> R
   if aim_kg > set.kg { :step_up } else if aim_kg < set.kg { :back_off } else { :same_load }
 }
 
-fn exactly(kg: Kg) -> Target { Target { goal_kg: kg, aim_kg: kg, ceiling_kg: kg } }
+fn exactly(kg: Kg) -> Target {
+  Target { goal_kg: kg, aim_kg: kg, highest_kg: kg, ceiling_kg: kg }
+}
 
 fn raised(kg: Kg, by_kg: Kg) -> Kg { min(kg + by_kg, max_kg) }
 

@@ -21,7 +21,8 @@ test "the load starts at the coach's, and then follows the last set" {
   expect target_after(none, squat(), two_weeks, Moment.epoch()).aim_kg == 60
   expect after(100, 100, :easy).aim_kg == 102.5
   expect after(100, 105, :held).aim_kg == 100
-  expect after(100, 105, :failed) == Target { goal_kg: 90, aim_kg: 90, ceiling_kg: 100 }
+  expect after(100, 105, :failed)
+    == Target { goal_kg: 90, aim_kg: 90, highest_kg: 100, ceiling_kg: 100 }
   expect after(1_000, 1_000, :easy).aim_kg == 1_000
 }
 
@@ -31,7 +32,8 @@ test "steps that the plates couldn't make add up, as far as one jump" {
 }
 
 test "a lifter whose other gym is too light climbs back to their goal in jumps" {
-  expect after(60, 100, :easy) == Target { goal_kg: 100, aim_kg: 70, ceiling_kg: 70 }
+  expect after(60, 100, :easy)
+    == Target { goal_kg: 100, aim_kg: 70, highest_kg: 70, ceiling_kg: 70 }
 }
 
 test "a long break starts on the coach's day, and is measured from what was lifted" {

@@ -127,6 +127,7 @@ pub fn Session.set_conditions(edit self, conditions: Conditions, now: Moment) {
 // An exercise that can be done now, with the most that its next set should weigh.
 data Choice {
   exercise: Exercise,
+  aim_kg: Kg,  // What's due, or the lightest bar if that's more.
   limit_kg: Kg,
   due_kg: Kg,
   extra_reps: ExtraReps,
@@ -251,18 +252,20 @@ fn Session.prospect(
 
   if past.rules_out_bar or lightest.kg > target.ceiling_kg { return :blocked(:bar_too_heavy) }
   due_kg = target.aim_kg
-  extra_reps = extra_reps_in(gym, kind, exercise, due_kg)
+  highest_kg = if exercise.round_to_nearest { target.highest_kg } else { due_kg }
+  extra_reps = extra_reps_in(gym, kind, exercise, due_kg, highest_kg)
 
   // A set that isn't light joins the history without light sets, so it keeps what that has earned.
   goal_kg = if extra_reps > 0 { target.goal_kg } else { max(target.goal_kg, without_light.goal_kg) }
   reason = progression.reason_for(due_kg, last, @long_break, now)
-  limit_kg = max(due_kg, lightest.kg)
-  :possible(Choice { exercise, limit_kg, due_kg, extra_reps, goal_kg, reason })
+  (aim_kg, limit_kg) = (max(due_kg, lightest.kg), max(highest_kg, lightest.kg))
+  :possible(Choice { exercise, aim_kg, limit_kg, due_kg, extra_reps, goal_kg, reason })
 }
 
 fn Session.choice_without_bar(self, exercise: Exercise, past: History, now: Moment) -> Choice {
   Choice {
     exercise,
+    aim_kg: 0,
     limit_kg: 0,
     due_kg: 0,
     extra_reps: repetitions.extra_without_bar(exercise, past.last_body_weight, @long_break, now),
@@ -283,11 +286,11 @@ fn Session.target_after(self, last: LastSet?, exercise: Exercise, now: Moment) -
 
 // The repetitions that make up for this gym's plates. Searching those is most of a plan's work, so
 // it's only done here if the coach allows any.
-fn extra_reps_in(gym: Gym, kind: Str, exercise: Exercise, due_kg: Kg) -> ExtraReps {
+fn extra_reps_in(gym: Gym, kind: Str, exercise: Exercise, due_kg: Kg, highest_kg: Kg) -> ExtraReps {
   claim if exercise.bar == kind { makes_up_for_plates(result, exercise, due_kg.units, gym) }
 
   if exercise.max_reps is none { return 0 }
-  load = loading.heaviest(gym, kind, due_kg) else return 0  // Even an empty bar is more.
+  load = loading.nearest(gym, kind, due_kg, highest_kg) else return 0  // Even an empty bar is more.
   repetitions.extra_with_bar(exercise, due_kg, load.kg)
 }
 
@@ -346,9 +349,9 @@ fn trim(edit plan: List<Planned>, slots: [Slot], picks: [Pick], time_left: Durat
 fn prescribe(slot: Size, choice: Choice, gym: Gym) -> Prescription {
   claim result.slot == slot and is_made_from(result, choice, gym)
 
-  Choice { exercise, limit_kg, due_kg, extra_reps, goal_kg, reason } = choice
+  Choice { exercise, aim_kg, limit_kg, due_kg, extra_reps, goal_kg, reason } = choice
   load = exercise.bar.map(
-    kind => loading.heaviest(gym, kind, limit_kg) else panic("the lightest bar is within the limit")
+    kind => loading.nearest(gym, kind, aim_kg, limit_kg) else panic("a bar is within the aim")
   )
 
   prove if has_right_limit(choice, gym) and load is some(found) {

@@ -1,0 +1,138 @@
+// Scenes in which a load may be rounded up to the plates.
+import server/scenarios { Reply, day, wait }
+import ./scenes {
+  Crew, coarse, crew, gym_with, home_gym, next_of, number_of, opening, report, small, with_server,
+}
+
+const ten_squats = `
+  {"name":"Squats","long_break":{"days":14,"lower_by_percent":20},
+   "exercises":[{"name":"Squat","bar":"barbell","start_kg":97.5,"reps":5,"round_to_nearest":true}],
+   "workouts":[{"name":"A","blocks":[{"exercise":"Squat","sets":10}]}]}
+  `
+
+// `more` is further JSON fields of Squat, each after a comma.
+fn squats_from(start_kg: Str, more: Str = "") -> Text {
+  ten_squats.replace("97.5", start_kg + more)
+}
+
+fn with_short_bar(gym: Str, kind: Str) -> Text {
+  gym.replace(`}],"plates"`, `},{"name":"Short","kind":"K","kg":15}],"plates"`.replace("K", kind))
+}
+
+fn Crew.next_day(self, gym: Str) -> Reply {
+  wait(day)
+  @visit(gym)
+}
+
+test "a set that's rounded up counts at the load on the bar" with scenarios {
+  with_server(() => {
+    rig = opening(ten_squats)
+    set = rig.next_day(coarse)
+    expect next_of(set) == "5 at 100.00, due 97.50, same_load"
+    expect set.json_at("next.per_side") == "[20.00,20.00]"
+    _ = report(rig.ann, set, 5, 8)
+    logged = rig.ann.get("/sets?exercise=squat")
+    expect logged.int_at("sets.0.reps") == 5 and logged.json_at("sets.0.kg") == "100.00"
+    expect next_of(rig.next_day(home_gym)) == "5 at 100.00, due 100.00, same_load"
+  })
+}
+
+test "with the setting false or left out, a load is rounded down" with scenarios {
+  setting = each(`,"round_to_nearest":false`, "")
+  with_server(() => {
+    rig = opening(ten_squats.replace(`,"round_to_nearest":true`, setting))
+    expect next_of(rig.next_day(coarse)) == "5 at 80.00, due 97.50, same_load"
+  })
+}
+
+test "the nearest load may be above or below, and a tie goes to the lighter" with scenarios {
+  (due, gym, kg) = each(
+    ("87.50", coarse, 80),
+    ("90.00", coarse, 80),
+    ("92.50", coarse, 100),
+    ("140.00", small, 60),
+  )
+  with_server(() => {
+    expect next_of(opening(squats_from(due)).next_day(gym)) == "5 at {kg}.00, due {due}, same_load"
+  })
+}
+
+test "a step is taken from the load that was rounded up" with scenarios {
+  with_server(() => {
+    rig = opening(squats_from("60", `,"step_kg":2`))
+    third = report(rig.ann, rig.ann.get("/session"), 5, 6)
+    expect next_of(third) == "5 at 62.50, due 62.00, step_up"
+    expect third.json_at("next.changes.put_on") == "[1.25]"
+
+    fourth = report(rig.ann, third, 5, 6)
+    expect next_of(fourth) == "5 at 65.00, due 64.50, step_up"
+    expect fourth.json_at("next.changes.take_off") == "[1.25]"
+    expect fourth.json_at("next.changes.put_on") == "[2.50]"
+  })
+}
+
+test "only a set that's rounded down has extra repetitions" with scenarios {
+  with_server(() => {
+    rig = opening(squats_from("97.5", `,"max_reps":20`))
+    set = rig.next_day(coarse)
+    expect next_of(set) == "5 at 100.00, due 97.50, same_load"
+    expect rig.ann.patch("/session", `{"minutes":10}`).int_at("plan.0.sets_left") == 4
+    expect rig.ann.patch("/session", `{"minutes":null}`).status() == 200
+    expect next_of(report(rig.ann, set, 5, 6)) == "5 at 100.00, due 102.50, step_up"
+  })
+}
+
+test "repetitions make up for a load that's nearer below" with scenarios {
+  with_server(() => {
+    rig = opening(squats_from("87.5", `,"max_reps":20`))
+    expect next_of(rig.next_day(coarse)) == "8 at 80.00, due 87.50, same_load"
+  })
+}
+
+test "the nearest load is on any bar of the exercise's kind" with scenarios {
+  (kind, bar, kg) = each(("barbell", "Short", "95.00"), ("trap", "Olympic", "100.00"))
+  with_server(() => {
+    set = opening(squats_from("92.5")).next_day(with_short_bar(coarse, kind))
+    expect set.json_at("next.kg") == kg and set.text_at("next.bar") == bar
+    expect set.json_at("next.per_side") == "[20.00,20.00]"
+  })
+}
+
+test "new plates bring a set that was rounded up back down, with a new number" with scenarios {
+  with_server(() => {
+    rig = opening(ten_squats)
+    first = rig.next_day(coarse)
+    expect first.json_at("next.kg") == "100.00"
+    finer = home_gym.replace(`"count":8`, `"count":6`)
+    expect rig.kim.put("/gyms/{first.text_at("gym")}", finer).status() == 200
+    again = rig.ann.patch("/session", "\{}")
+    expect again.json_at("next.kg") == "97.50" and number_of(again) > number_of(first)
+  })
+}
+
+const trap_squats = `
+  {"name":"Trap squats","long_break":{"days":14,"lower_by_percent":20},
+   "exercises":[
+     {"name":"Trap squat","bar":"trap","start_kg":97.5,"reps":5,"round_to_nearest":FIRST,
+      "substitutes":["Squat"]},
+     {"name":"Squat","bar":"barbell","start_kg":97.5,"reps":5,"round_to_nearest":SECOND}],
+   "workouts":[{"name":"A","blocks":[{"exercise":"Trap squat","sets":10}]}]}
+  `
+
+test "a substitute follows its own setting" with scenarios {
+  (is_set, kg) = each((true, "100.00"), (false, "80.00"))
+  with_server(() => {
+    program = trap_squats.replace("FIRST", "{not is_set}").replace("SECOND", "{is_set}")
+    set = opening(program).next_day(coarse)
+    expect set.text_at("next.exercise") == "Squat" and set.json_at("next.kg") == kg
+  })
+}
+
+test "the setting does nothing without a bar" with scenarios {
+  with_server(() => {
+    rig = crew(home_gym, ten_squats.replace(`"bar":"barbell","start_kg":97.5,`, ""))
+    first = rig.start()
+    expect next_of(first) == "5 at 0.00, due 0.00, first_time"
+    expect next_of(report(rig.ann, first, 5, 6)) == "5 at 0.00, due 0.00, same_load"
+  })
+}

@@ -102,8 +102,9 @@ fn expect_fair(set: Prescription, seen: [Seen], visit: Int, now: Moment) {
 }
 
 test "no history of hitches and sets leads to a load that breaks a rule" (steps: List<Step>) {
-  press = program.Exercise { ..squat(), name: "Press", start_kg: 25, safe_in_rough_weather: true }
-  plan = program_of([program.Exercise { ..squat(), substitutes: ["Press"] }, press])
+  lift = program.Exercise { ..squat(), round_to_nearest: each(false, true) }
+  press = program.Exercise { ..lift, name: "Press", start_kg: 25, safe_in_rough_weather: true }
+  plan = program_of([program.Exercise { ..lift, substitutes: ["Press"] }, press])
   var ann = Lifter {}, gym = rig(), now = monday, seen = List<Seen>(), visit = 0, is_rough = false
   for step in steps {
     match step {
@@ -211,6 +212,7 @@ type Move =
 
 // `alone` is the last set of a lifter who did just what Ann did, apart from completing light sets.
 test "light sets cost nothing, earn no more than was due, and hide no failure" (moves: [Move; 30]) {
+  round_to_nearest = each(false, true)
   gyms = [home(), gym_with([(10, 2), (5, 4)]), gym_with([(20, 2), (10, 2)]), gym_with([(20, 6)])]
   var ann = Lifter {}, gym = home(), now = monday, exercise = squat(), alone: LastSet? = none
   var failed_today: Kg = 1_000, just_failed: Kg = 1_000, earned: Kg = 1_000
@@ -223,6 +225,7 @@ test "light sets cost nothing, earn no more than was due, and hide no failure" (
         exercise = program.Exercise {
           ..squat(),
           start_kg: 100,
+          round_to_nearest,
           max_reps: if has_max_reps { 20 } else { none },
         }
 

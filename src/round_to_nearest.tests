@@ -136,3 +136,66 @@ test "the setting does nothing without a bar" with scenarios {
     expect next_of(report(rig.ann, first, 5, 6)) == "5 at 0.00, due 0.00, same_load"
   })
 }
+
+test "a set is rounded up as far as a failed load, and no further" with scenarios {
+  (failed, expected) = each(("97.5", "80.00, due 92.62"), ("100", "100.00, due 95.00"))
+  with_server(() => {
+    rig = crew(home_gym, squats_from(failed, `,"back_off_percent":5`))
+    _ = report(rig.ann, rig.start(), 4, 10)
+    expect next_of(rig.next_day(coarse)) == "5 at {expected}, back_off"
+  })
+}
+
+test "a failed load holds rounding back for the rest of its session" with scenarios {
+  with_server(() => {
+    rig = opening(ten_squats)
+    _ = rig.next_day(coarse)
+    rig.squat(98, failed: true)
+    rig.squat(95, working: true)
+    expect next_of(rig.ann.get("/session")) == "5 at 80.00, due 95.00, same_load"
+    expect next_of(rig.next_day(coarse)) == "5 at 100.00, due 95.00, same_load"
+  })
+}
+
+test "a restart isn't rounded up, even if it may stop at the empty bar" with scenarios {
+  stops = each("false", "true")
+  with_server(() => {
+    program = squats_from("97.5", `,"max_reps":20`)
+    rig = opening(program.replace(`"days":14`, `"days":14,"stop_at_empty_bar":` + stops))
+    wait(day * 14)
+    expect next_of(rig.visit(coarse)) == "15 at 60.00, due 78.00, long_break"
+  })
+}
+
+test "a restart stops at the lightest empty bar, though another is nearer" with scenarios {
+  with_server(() => {
+    rig = opening(squats_from("22.5").replace(`"days":14`, `"days":14,"stop_at_empty_bar":true`))
+    wait(day * 14)
+    expect next_of(rig.visit(coarse)) == "5 at 20.00, due 18.00, long_break"
+    expect rig.visit(with_short_bar(coarse, "barbell")).json_at("next.kg") == "15.00"
+  })
+}
+
+test "a set is rounded up as far as the coach's largest jump, and no further" with scenarios {
+  (jump, kg) = each(("7.49", 80), ("7.5", 100))
+  with_server(() => {
+    rig = opening(squats_from("92.5", `,"max_jump_kg":` + jump))
+    expect next_of(rig.next_day(coarse)) == "5 at {kg}.00, due 92.50, same_load"
+  })
+}
+
+test "a first set isn't rounded up above the starting load" with scenarios {
+  with_server(() => {
+    expect next_of(crew(coarse, ten_squats).start()) == "5 at 80.00, due 97.50, first_time"
+  })
+}
+
+// NOTES.md asks whether a failed set should be able to do this.
+test "how far a set is rounded up depends on the history that's followed" with scenarios {
+  with_server(() => {
+    rig = crew(coarse, squats_from("97.5", `,"max_reps":20`))
+    expect next_of(report(rig.ann, rig.start(), 12, 8)) == "12 at 80.00, due 97.50, first_time"
+    rig.squat(105, failed: true)
+    expect next_of(rig.ann.get("/session")) == "5 at 100.00, due 94.50, back_off"
+  })
+}

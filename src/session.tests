@@ -67,6 +67,14 @@ test "a restart is the coach's amount lower, or the back-off if that's more, and
   expect next_kg(Exercise { ..squat(), back_off_percent: 40 }, last_squat(25, :failed, away)) == 20
 }
 
+test "a load isn't rounded up past the most that a load may be" {
+  var session = session_of([Exercise { ..squat(), round_to_nearest: true }])
+  session.replan(last_squat(999, :held), gym_with([(490, 2)]), start)
+  expect session.next?.kg() == 1_000
+  session.replan(last_squat(999, :held), gym_with([(490.01, 2)]), start)
+  expect session.next?.kg() == 20
+}
+
 test "an exercise whose bar isn't there is left out, and the plan says so" {
   var session = session_of([Exercise { ..squat(), bar: "trap bar" }, press()])
   session.replan(Map(), rig(), start)

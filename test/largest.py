@@ -36,11 +36,11 @@ def hundredths(kg):
     return round(kg * 100)
 
 
-def check_load(given):
+def check_load(given, rack=GYM["plates"]):
     bar = next(bar for bar in GYM["bars"] if bar["name"] == given["bar"])
     side = [hundredths(kg) for kg in given["per_side"]]
     assert hundredths(given["kg"]) == hundredths(bar["kg"]) + 2 * sum(side)
-    stock = {hundredths(plates["kg"]): plates["count"] for plates in GYM["plates"]}
+    stock = {hundredths(plates["kg"]): plates["count"] for plates in rack}
     assert all(2 * count <= stock[kg] for kg, count in Counter(side).items())
 
 
@@ -91,6 +91,28 @@ with Server() as server:
         assert (given["kg"], given["target_reps"], given["due_kg"]) == (0.01, 1000, 1000)
         report = {"number": given["number"], "reps": 1000, "effort": 6}
         session = server.call("POST", "/session/sets", report)
+
+    # With round_to_nearest too, every block needs a second search if what's due can't be built.
+    # These plates go up by 0.04 kg, and each lift is due 0.03 kg more than one of those loads.
+    even = [{"kg": (2 + 38 * i) / 100, "count": 100} for i in range(30)]
+    server.call("PUT", f"/gyms/{gym}", {**GYM, "plates": even})
+    rounded = [{**each, "round_to_nearest": True, "step_kg": 0.03} for each in ranged]
+    server.call("PUT", f"/programs/{program}", {**PROGRAM, "exercises": rounded})
+    server.call("DELETE", "/session", status=204)
+    for i in range(20):
+        own = {"exercise": f"Lift {i}", "gym": gym, "kg": 990.03, "reps": 5, "effort": 8}
+        server.call("POST", "/sets", {**own, "failed": False, "working": True}, 201)
+
+    session = server.call("POST", "/session", {**wanted, "weather": "calm", "minutes": 720}, 201)
+    began = time.monotonic()
+    for done in range(60):
+        given = session["next"]
+        check_load(given, even)
+        assert hundredths(given["kg"]) == hundredths(given["due_kg"]) + 1 == 99_004 + done % 20 * 4
+        report = {"number": given["number"], "reps": 5, "effort": 6}
+        session = server.call("POST", "/session/sets", report)
+
+    print(f"{(time.monotonic() - began) / 60 * 1000:.1f} ms a set with round_to_nearest too")
 
     server.process.terminate()
     assert server.process.wait(30) == 0

@@ -291,7 +291,7 @@ pub fn Lifter.add_own_set(edit self, exercise: Str, kg: Kg, failed: Bool, gym: G
   // It acts on both histories with a bar, and doesn't move the target without one.
   claim @history_of(exercise).has_own_set((old self).history_of(exercise), kg, failed, now)
 
-  // The harm: nobody is given more weight for having failed.
+  // The harm: nobody is due more weight for having failed.
   claim if failed {
     never_asks_more(@history_of(exercise).last, (old self).history_of(exercise).last)
       and never_asks_more(

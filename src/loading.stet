@@ -128,22 +128,47 @@ fn lightest_over(gym: Gym, kind: Str, floor: Kg, limit: Kg) -> Loading? {
   rack = gym.plates.sorted_by(plates => plates.kg.units)
   kinds_needed = kinds_needed_for_each_weight(rack, limit.units / 2)
   var best: Loading? = none
-  for bar in gym.bars {
+  for at, bar in gym.bars {
+    invariant every i in 0..at {
+      if is_of_kind(gym.bars[i], kind) { skips_no_load(best?.kg, gym.bars[i], rack, floor, limit) }
+    }
+
     if not is_of_kind(bar, kind) { continue }
-    kg = next_load(bar, kinds_needed, floor, limit) else continue
-    if best is some(earlier) and earlier.kg <= kg { continue }
-    best = load_bar(bar, rack, kinds_needed, kg)
+    loading = load_bar_over(bar, rack, kinds_needed, floor, limit) else continue
+    if best is some(earlier) and earlier.kg <= loading.kg { continue }
+    best = loading
+  }
+
+  prove every other: Loading {
+    if is_buildable(other, gym) {
+      can_make(rack, rack.size, other.per_side.sum(kg => kg.units))
+    }
+  } by {
+    sorted_rack_makes(gym.plates, rack, other.per_side)
   }
 
   best
 }
 
-// The least that this bar can weigh that's over `floor` and at most `limit`.
-fn next_load(bar: Bar, kinds_needed: [Int?], floor: Kg, limit: Kg) -> Kg? {
+// The lightest load on this bar that's over `floor` and at most `limit`.
+fn load_bar_over(bar: Bar, rack: [Plates], kinds_needed: [Int?], floor: Kg, limit: Kg) -> Loading? {
+  proved require lists_weights(kinds_needed, rack, rack.size)
+  claim skips_no_load(result?.kg, bar, rack, floor, limit)
+  claim if result is some(loading) {
+    loading.bar == bar
+      and floor < loading.kg <= limit
+      and has_pairs_for(rack, loading.per_side)
+      and loading.kg.units == bar.kg.units + 2 * loading.per_side.sum(kg => kg.units)
+  }
+
   if bar.kg > limit { return none }
   least = if bar.kg > floor { 0 } else { (floor - bar.kg).units / 2 + 1 }
   for side in least..(limit - bar.kg).units / 2 + 1 {
-    if kinds_needed[side] is not none { return bar.kg + values.Weight.units(2 * side) }
+    invariant every less in least..side { not can_make(rack, rack.size, less) }
+
+    if kinds_needed[side] is not none {
+      return load_bar(bar, rack, kinds_needed, bar.kg + values.Weight.units(2 * side))
+    }
   }
 
   none

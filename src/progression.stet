@@ -62,8 +62,8 @@ pub fn outcome_of(exercise: Exercise, target_reps: Int, reps: RepsDone, effort: 
   if reps >= target_reps and effort < exercise.effort { :easy } else { :held }
 }
 
-// Rules 2, 3 and 4 of NOTES.md, for a set of `kg` that follows `last`. Only an empty bar is given
-// above what's `called_for`, so only that can make use of `stop_at_empty_bar`.
+// Rules 2, 3 and 4 of NOTES.md, for a set of `kg` that follows `last`. Only the lightest bar is
+// given above `highest_after`, so only that can make use of `stop_at_empty_bar`.
 pub spec fn may_follow(
   kg: Kg,
   last: LastSet?,
@@ -123,6 +123,35 @@ spec fn called_for_by_set(last: LastSet?, exercise: Exercise, rule: LongBreak, n
   }
 }
 
+// The most that a load may be rounded up to, in hundredths of a kilogram.
+pub spec fn highest_after(last: LastSet?, exercise: Exercise, rule: LongBreak, now: Moment) -> Int {
+  attempts = last?.attempts else return highest_after_set(last, exercise, rule, now)
+  min(
+    highest_after_set(attempts.set_before(), exercise, rule, now),
+    highest_after_set(attempts.as_one_set(), exercise, rule, now),
+  )
+}
+
+spec fn highest_after_set(last: LastSet?, exercise: Exercise, rule: LongBreak, now: Moment) -> Int {
+  set = last else return exercise.start_kg.units
+  if now - set.at >= 24h * rule.days { return (100 - rule.lower_by_percent) * set.kg.units / 100 }
+  if set.outcome is :failed { return set.kg.units }
+  min(set.kg.units + exercise.max_jump_kg.units, 100_000)
+}
+
+// Nothing but rules 2, 3 and 4 holds a load back from being rounded up, and `stop_at_empty_bar`
+// excuses none.
+pub proof fn only_the_rules_limit_rounding(
+  kg: Kg,
+  last: LastSet?,
+  exercise: Exercise,
+  rule: LongBreak,
+  now: Moment,
+) {
+  claim (kg.units <= highest_after(last, exercise, rule, now))
+    == may_follow(kg, last, exercise, LongBreak { ..rule, stop_at_empty_bar: false }, now)
+}
+
 // Only an easy set carries a goal over, so what was earned before a break or a failure is gone.
 pub spec fn earned_by(last: LastSet?, exercise: Exercise, rule: LongBreak, now: Moment) -> Int {
   aim = called_for(last, exercise, rule, now)
@@ -153,6 +182,7 @@ pub fn target_after(last: LastSet?, exercise: Exercise, rule: LongBreak, now: Mo
 
   claim result.aim_kg.units == called_for(last, exercise, rule, now)
   claim result.goal_kg.units == earned_by(last, exercise, rule, now)
+  claim result.highest_kg.units == highest_after(last, exercise, rule, now)
 
   // A break takes off no more than the coach said, and a set that was completed costs nothing.
   claim if last is some(set) and set.outcome is not :failed {

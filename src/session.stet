@@ -4,10 +4,10 @@ part session_rules, proofs/session
 import json { Json }
 import ./gym { Gym }
 import ./history { History }
-import ./loading { Loading, is_buildable, is_closest, is_of_kind }
+import ./loading { Loading, is_buildable, is_closest, is_nearest, is_of_kind }
 import ./program { Block, Exercise, LongBreak, Program, SetCount, Workout }
 import ./progression {
-  LastSet, Outcome, Reason, RepsDone, Target, called_for, earned_by, may_follow,
+  LastSet, Outcome, Reason, RepsDone, Target, called_for, earned_by, highest_after, may_follow,
 }
 import ./repetitions { ExtraReps, is_worth, target_with_bar, target_without_bar }
 import ./trimming { Want }
@@ -124,16 +124,18 @@ pub fn Session.set_conditions(edit self, conditions: Conditions, now: Moment) {
   if conditions.weather is some(weather) { @weather = weather }
 }
 
-// An exercise that can be done now, with the most that its next set should weigh.
+// An exercise that can be done now, with what its next set should weigh.
 data Choice {
   exercise: Exercise,
-  aim_kg: Kg,  // What's due, or the lightest bar if that's more.
-  limit_kg: Kg,
+  aim_kg: Kg,      // What's due, or the lightest bar if that's more.
+  highest_kg: Kg,  // Plates may take it no higher than this.
   due_kg: Kg,
   extra_reps: ExtraReps,
   goal_kg: Kg,
   reason: Reason,
-}
+} where due_kg <= highest_kg
+
+fn Choice.limit_kg(self) -> Kg { max(@aim_kg, @highest_kg) }
 
 type Prospect = possible(Choice) | blocked(Obstacle)
 
@@ -144,20 +146,21 @@ spec fn Session.is_right_choice(
   gym: Gym,
   now: Moment,
 ) -> Bool {
-  @allows_kg(choice.exercise, choice.limit_kg, last_sets, now)
+  @allows_kg(choice.exercise, choice.limit_kg(), last_sets, now)
     and @suits_weather(choice.exercise)
     and choice.due_kg.units == @aim(choice.exercise, last_sets, now)
+    and choice.highest_kg.units == @highest(choice.exercise, last_sets, now)
     and choice.goal_kg.units == @goal(choice.exercise, choice.extra_reps, last_sets, now)
     and @is_target(choice.extra_reps, choice.exercise, last_sets, gym, now)
-    and has_right_limit(choice, gym)
+    and has_right_aim(choice, gym)
     and @is_true_reason(choice.reason, choice.exercise, last_sets, now)
 }
 
-spec fn has_right_limit(choice: Choice, gym: Gym) -> Bool {
+spec fn has_right_aim(choice: Choice, gym: Gym) -> Bool {
   kind = choice.exercise.bar else return true
-  choice.limit_kg == choice.due_kg
-    or (choice.limit_kg > choice.due_kg
-      and every bar in gym.bars { not is_of_kind(bar, kind) or bar.kg >= choice.limit_kg })
+  choice.aim_kg == choice.due_kg
+    or (choice.aim_kg > choice.due_kg
+      and every bar in gym.bars { not is_of_kind(bar, kind) or bar.kg >= choice.aim_kg })
 }
 
 // How a slot can be done now. If its own exercise has an `obstacle`, the choice is a substitute.
@@ -258,15 +261,15 @@ fn Session.prospect(
   // A set that isn't light joins the history without light sets, so it keeps what that has earned.
   goal_kg = if extra_reps > 0 { target.goal_kg } else { max(target.goal_kg, without_light.goal_kg) }
   reason = progression.reason_for(due_kg, last, @long_break, now)
-  (aim_kg, limit_kg) = (max(due_kg, lightest.kg), max(highest_kg, lightest.kg))
-  :possible(Choice { exercise, aim_kg, limit_kg, due_kg, extra_reps, goal_kg, reason })
+  aim_kg = max(due_kg, lightest.kg)
+  :possible(Choice { exercise, aim_kg, highest_kg, due_kg, extra_reps, goal_kg, reason })
 }
 
 fn Session.choice_without_bar(self, exercise: Exercise, past: History, now: Moment) -> Choice {
   Choice {
     exercise,
     aim_kg: 0,
-    limit_kg: 0,
+    highest_kg: 0,
     due_kg: 0,
     extra_reps: repetitions.extra_without_bar(exercise, past.last_body_weight, @long_break, now),
     goal_kg: @target_after(past.last, exercise, now).goal_kg,
@@ -287,7 +290,10 @@ fn Session.target_after(self, last: LastSet?, exercise: Exercise, now: Moment) -
 // The repetitions that make up for this gym's plates. Searching those is most of a plan's work, so
 // it's only done here if the coach allows any.
 fn extra_reps_in(gym: Gym, kind: Str, exercise: Exercise, due_kg: Kg, highest_kg: Kg) -> ExtraReps {
-  claim if exercise.bar == kind { makes_up_for_plates(result, exercise, due_kg.units, gym) }
+  require due_kg <= highest_kg
+  claim if exercise.bar == kind {
+    makes_up_for_plates(result, exercise, due_kg.units, highest_kg.units, gym)
+  }
 
   if exercise.max_reps is none { return 0 }
   load = loading.nearest(gym, kind, due_kg, highest_kg) else return 0  // Even an empty bar is more.
@@ -349,17 +355,19 @@ fn trim(edit plan: List<Planned>, slots: [Slot], picks: [Pick], time_left: Durat
 fn prescribe(slot: Size, choice: Choice, gym: Gym) -> Prescription {
   claim result.slot == slot and is_made_from(result, choice, gym)
 
-  Choice { exercise, aim_kg, limit_kg, due_kg, extra_reps, goal_kg, reason } = choice
+  Choice { exercise, aim_kg, highest_kg, due_kg, extra_reps, goal_kg, reason } = choice
   load = exercise.bar.map(
-    kind => loading.nearest(gym, kind, aim_kg, limit_kg) else panic("a bar is within the aim")
+    kind => loading.nearest(gym, kind, aim_kg, choice.limit_kg())
+      else panic("a bar is within the aim")
   )
 
-  prove if has_right_limit(choice, gym) and load is some(found) {
-    is_rounded_from(due_kg.units, exercise, found.kg, gym)
+  prove if has_right_aim(choice, gym) and load is some(found) {
+    is_rounded_from(due_kg.units, highest_kg.units, exercise, found.kg, gym)
   } by {
     if load is some(found) and exercise.bar is some(kind) {
-      prove is_closest(found.kg, gym, kind, due_kg.units)
-      unfold is_rounded_from(due_kg.units, exercise, found.kg, gym)
+      no_load_is_under_the_lightest_bar(aim_kg, gym, kind)
+      prove is_nearest(found.kg, gym, kind, due_kg.units, highest_kg.units)
+      unfold is_rounded_from(due_kg.units, highest_kg.units, exercise, found.kg, gym)
     }
   }
 

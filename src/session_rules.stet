@@ -29,7 +29,13 @@ pub spec fn Session.allows(
     and @suits_weather(set.exercise)
     and is_equipped(set, gym)
     and set.due_kg.units == @aim(set.exercise, last_sets, now)
-    and is_rounded_from(set.due_kg.units, set.exercise, set.kg(), gym)
+    and is_rounded_from(
+      set.due_kg.units,
+      @highest(set.exercise, last_sets, now),
+      set.exercise,
+      set.kg(),
+      gym,
+    )
     and set.target_reps() == @target_for(set.exercise, set.kg(), last_sets, now)
     and set.goal_kg.units == @goal(set.exercise, set.extra_reps, last_sets, now)
     and @is_true_reason(set.reason, set.exercise, last_sets, now)
@@ -115,6 +121,19 @@ spec fn Session.goal(
   max(followed, @goal_after(history_of(exercise, last_sets).last_loaded, exercise, now))
 }
 
+// The most that the load may be rounded to. Without `round_to_nearest`, that's what is due.
+spec fn Session.highest(self, exercise: Exercise, last_sets: LastSets, now: Moment) -> Int {
+  claim result >= @aim(exercise, last_sets, now)
+
+  if exercise.bar is none or not exercise.round_to_nearest { return @aim(exercise, last_sets, now) }
+  usual = highest_after(@last_set_for(exercise, last_sets, now), exercise, @long_break, now)
+  if @lightest_failed.get(key_of(exercise.name)) is some(failed) {
+    min(usual, failed.units)
+  } else {
+    usual
+  }
+}
+
 // The repetitions to try for, if the set's load is `kg`.
 spec fn Session.target_for(
   self,
@@ -130,13 +149,14 @@ spec fn Session.target_for(
   }
 }
 
-// The load is the heaviest that can be built up to `aim`, or the lightest bar if that's over it.
-pub spec fn is_rounded_from(aim: Int, exercise: Exercise, kg: Kg, gym: Gym) -> Bool {
+// The load is the nearest to `aim` that can be built up to `highest`, or the lightest bar if that's
+// over it.
+pub spec fn is_rounded_from(aim: Int, highest: Int, exercise: Exercise, kg: Kg, gym: Gym) -> Bool {
   opaque
 
   kind = exercise.bar else return true
-  is_closest(kg, gym, kind, aim)
-    and (kg.units <= aim or every bar in gym.bars { not is_of_kind(bar, kind) or bar.kg >= kg })
+  is_nearest(kg, gym, kind, aim, highest)
+    and (kg.units <= highest or every bar in gym.bars { not is_of_kind(bar, kind) or bar.kg >= kg })
 }
 
 // The exercise's next set in this gym would have that many extra repetitions.
@@ -153,17 +173,24 @@ spec fn Session.is_target(
   if exercise.bar is none {
     exercise.reps + extra_reps == @target_for(exercise, 0, last_sets, now)
   } else {
-    makes_up_for_plates(extra_reps, exercise, @aim(exercise, last_sets, now), gym)
+    (aim, highest) = (@aim(exercise, last_sets, now), @highest(exercise, last_sets, now))
+    makes_up_for_plates(extra_reps, exercise, aim, highest, gym)
   }
 }
 
 // Those are the extra repetitions for the load that this gym makes of `aim`.
-spec fn makes_up_for_plates(extra_reps: Int, exercise: Exercise, aim: Int, gym: Gym) -> Bool {
+spec fn makes_up_for_plates(
+  extra_reps: Int,
+  exercise: Exercise,
+  aim: Int,
+  highest: Int,
+  gym: Gym,
+) -> Bool {
   kind = exercise.bar else return true
   every load: Loading {
     if is_buildable(load, gym)
         and is_of_kind(load.bar, kind)
-        and is_rounded_from(aim, exercise, load.kg, gym) {
+        and is_rounded_from(aim, highest, exercise, load.kg, gym) {
       exercise.reps + extra_reps == target_with_bar(exercise, aim, load.kg.units)
     }
   }
@@ -417,4 +444,59 @@ pub proof fn worth_is_at_most_due(
   require session.allows(set, last_sets, gym, now) and set.is_light()
   require is_worth(worth, set.exercise, set.kg(), min(reps, set.target_reps()))
   claim worth <= set.due_kg.units
+}
+
+// Without `round_to_nearest`, the load is the heaviest that can be built up to what's due, or the
+// lightest bar if that's over it.
+pub proof fn rounds_down_unless_asked(
+  session: Session,
+  set: Prescription,
+  last_sets: LastSets,
+  gym: Gym,
+  now: Moment,
+) {
+  require session.allows(set, last_sets, gym, now) and not set.exercise.round_to_nearest
+  claim if set.exercise.bar is some(kind) { is_rounded_down(set.kg(), set.due_kg, gym, kind) }
+}
+
+spec fn is_rounded_down(kg: Kg, due_kg: Kg, gym: Gym, kind: Str) -> Bool {
+  is_closest(kg, gym, kind, due_kg.units)
+    and (kg <= due_kg or every bar in gym.bars { not is_of_kind(bar, kind) or bar.kg >= kg })
+}
+
+// The harm: nobody is left further from what's due than rounding down would leave them.
+pub proof fn is_never_further_than_rounding_down(
+  session: Session,
+  set: Prescription,
+  down: Loading,
+  last_sets: LastSets,
+  gym: Gym,
+  now: Moment,
+) {
+  require session.allows(set, last_sets, gym, now) and is_buildable(down, gym)
+  require set.exercise.bar is some(kind)
+    and set.loading is some(load)
+    and is_of_kind(load.bar, kind)
+    and is_of_kind(down.bar, kind)
+    and is_rounded_down(down.kg, set.due_kg, gym, kind)
+  claim (set.kg().units - set.due_kg.units).abs() <= (down.kg.units - set.due_kg.units).abs()
+
+  highest = session.highest(set.exercise, last_sets, now)
+  prove is_rounded_from(set.due_kg.units, highest, set.exercise, set.kg(), gym)
+  prove is_equipped(set, gym)
+  if set.exercise.bar is some(kind) and set.loading is some(load) {
+    nearest_is_no_further(load, down, set.due_kg, highest, gym, kind)
+  }
+}
+
+// The harm: nobody is asked for extra repetitions of more than was due.
+pub proof fn rounding_up_adds_no_reps(
+  session: Session,
+  set: Prescription,
+  last_sets: LastSets,
+  gym: Gym,
+  now: Moment,
+) {
+  require session.allows(set, last_sets, gym, now) and set.kg() > set.due_kg
+  claim set.target_reps() == set.exercise.reps and not set.is_light()
 }

@@ -36,6 +36,16 @@ spec fn leaves_no_room(kg: Kg, bar: Bar, rack: [Plates], limit: Kg) -> Bool {
   }
 }
 
+// If the rack can bring this bar to a load that's over `floor` and within `limit`, there's a `kg`,
+// and it's no heavier than that.
+spec fn skips_no_load(kg: Kg?, bar: Bar, rack: [Plates], floor: Kg, limit: Kg) -> Bool {
+  every side: Int {
+    if can_make(rack, rack.size, side) and floor.units < bar.kg.units + 2 * side <= limit.units {
+      kg is some(found) and found.units <= bar.kg.units + 2 * side
+    }
+  }
+}
+
 proof fn one_pair_fewer(rack: [Plates], at: Int, pairs: Int, weight: Int) {
   require 0 <= at < rack.size and pairs > 0 and can_make_with(rack, at, pairs, weight)
   claim can_make(rack, at, weight - pairs * rack[at].kg.units)

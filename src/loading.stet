@@ -164,8 +164,6 @@ fn load_bar_over(bar: Bar, rack: [Plates], kinds_needed: [Int?], floor: Kg, limi
   if bar.kg > limit { return none }
   least = if bar.kg > floor { 0 } else { (floor - bar.kg).units / 2 + 1 }
   for side in least..(limit - bar.kg).units / 2 + 1 {
-    invariant every less in least..side { not can_make(rack, rack.size, less) }
-
     if kinds_needed[side] is not none {
       return load_bar(bar, rack, kinds_needed, bar.kg + values.Weight.units(2 * side))
     }

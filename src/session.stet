@@ -366,7 +366,6 @@ fn prescribe(slot: Size, choice: Choice, gym: Gym) -> Prescription {
   } by {
     if load is some(found) and exercise.bar is some(kind) {
       no_load_is_under_the_lightest_bar(aim_kg, gym, kind)
-      prove is_nearest(found.kg, gym, kind, due_kg.units, highest_kg.units)
       unfold is_rounded_from(due_kg.units, highest_kg.units, exercise, found.kg, gym)
     }
   }

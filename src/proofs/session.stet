@@ -66,7 +66,4 @@ proof fn nearest_is_no_further(
     or every bar in gym.bars { not is_of_kind(bar, kind) or bar.kg >= load.kg }
   require is_rounded_down(down.kg, due_kg, gym, kind)
   claim (load.kg.units - due_kg.units).abs() <= (down.kg.units - due_kg.units).abs()
-
-  prove load.kg >= load.bar.kg and down.kg >= down.bar.kg
-  prove if down.kg.units > highest { load.kg == down.kg }
 }

@@ -73,7 +73,7 @@ and in each new session. A report with a wrong number changes nothing, and gets 
 Later loads follow from a completed set of your own only if it has `"working": true`. Any other, such
 as a warm-up or a heavy single, is only for the record. It's listed and totalled, and counts toward
 the limits, but it changes no load or reason, clears no failure, and doesn't end or put off a long
-break. A failed set counts whatever `working` says, and can only lower your loads.
+break. A failed set counts whatever `working` says, and can only lower what you're due.
 
 One name may be done both with a bar and without. With a bar, the load, the reason and the days of a
 break follow from your sets above 0 kg, and with none you start at `start_kg`. But a failed set at
@@ -96,12 +96,27 @@ A block has an `exercise`, `sets` and `min_sets` (1). An exercise has a `name`, 
 | `max_reps` | none | The highest target, which is above `reps` and at most 1,000. Without it, the target is `reps` |
 | `effort`, `step_kg` | 8, 2.5 | A set that's easier than `effort` earns a step |
 | `max_jump_kg` | 10 | The most that one set may be above the last |
+| `round_to_nearest` | false | Whether the load is the nearest to `due_kg`, above or below. Otherwise it's rounded down |
 | `back_off_percent` | 10 | What comes off after a failed set, which is one that's short of `reps` |
 | `set_seconds`, `rest_seconds` | 60, 120 | How long a set takes, and the rest after it |
 | `safe_in_rough_weather` | false | Whether it may be done in rough weather |
 | `substitutes` | none | Exercises to try in order, if the weather or the gym's bars rule it out |
 
 NOTES.md has the finer rules.
+
+## Rounding to the nearest load
+
+With `round_to_nearest`, you get the load nearest to `due_kg` that the gym can build, on any bar of
+the exercise's kind, or the lighter of two that are as near. If you squat 97.5 kg and the rig's plates
+make 80 or 100, that's 100. `due_kg` and `reason` are from before the rounding. A set that's rounded
+up has the target `reps`, and counts at the load on the bar. A substitute follows its own setting,
+and without a bar the setting does nothing.
+
+A set is still rounded down if the nearer load would be above any of these:
+- The last set, if you failed it, or any set that you failed in this session.
+- What the coach's percentage leaves after a long break, even with `stop_at_empty_bar`.
+- The last set plus `max_jump_kg`, or `start_kg` for a `first_time`.
+- 1,000 kg.
 
 ## More repetitions where the plates fall short
 
@@ -160,6 +175,9 @@ Whenever a set is prescribed:
   set.
 - At other times, it's what the coach's start, step or back-off calls for, or a load that failed
   earlier in the session if that's less, rounded in the same way.
+- With `round_to_nearest`, it's the next load up instead, exactly when that's nearer to `due_kg` and
+  is within the limits listed above (2 to 4). So it's never further from `due_kg` than rounding down
+  would leave it. If it's rounded up, its target is `reps`.
 - It's no more than the coach's largest jump above the last set, or than the starting load if
   it's the first (4). That last set may be a working set of the lifter's own, at any load.
 - After failed sets of the lifter's own, it may be lower than those exact loads. It keeps rules 2 to
@@ -245,4 +263,5 @@ reports, and crashes. That and the other tests cover:
   program with a `bar` and a `start_kg`, and says so in a note, so a scene covers those two.
 
 Ranges and quotas are checked at run time. test/largest.py runs the largest gym and workout through
-the built server, with and without `max_reps`, and slow/full_log.py fills a lifter's log.
+the built server, with and without `max_reps` and `round_to_nearest`, and slow/full_log.py fills a
+lifter's log.

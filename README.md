@@ -116,6 +116,7 @@ A set is still rounded down if the nearer load would be above any of these:
 - The last set, if you failed it, or any set that you failed in this session.
 - What the coach's percentage leaves after a long break, even with `stop_at_empty_bar`.
 - The last set plus `max_jump_kg`, or `start_kg` for a `first_time`.
+- After failed sets of your own, the same limits for the set before them.
 - 1,000 kg.
 
 ## More repetitions where the plates fall short

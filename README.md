@@ -160,43 +160,50 @@ All of a block's remaining sets are timed like its next one, and a substitute ha
 
 ## What's proved
 
-The numbers are those of the rules in NOTES.md. The last set is never one that's only for the record,
-and for an exercise with a bar, it's the last above 0 kg in the history that's due more, where a
-completed light set has its worth as its load.
+The numbers are those of the rules in NOTES.md. Below, *the last set* is never one that's only for the
+record. With a bar, it's the last above 0 kg in the history that's due more, and a completed light set
+counts at its worth.
+
+So after light sets, jumps and long breaks aren't measured from what was last on the bar. Someone who
+has only done light sets is due at least `start_kg`, however long they've been away. If they've only
+done light sets since one long break, a second doesn't lower that restart.
 
 Whenever a set is prescribed:
 - Its bar is in the gym, the gym has a pair for each plate on a side, and they add up to the load (1).
 - It's no heavier than the latest set of that exercise if that one failed, whichever history is
   followed, or than any that failed earlier in the session (2).
-- It has no bar if a set at 0 kg has failed and none has been completed since (2).
+- It has no bar if that exercise was failed at 0 kg, and no prescribed or working set of it has been
+  completed since (2).
 - After a long break, it's the heaviest load that the gym can build that's lower than the last set
   by the coach's percentage (3). If that set failed and the back-off is larger, the back-off is taken
   instead. If no bar is that light, it's the lightest bar, which still has to be lower by the
   break's percentage. With `stop_at_empty_bar`, that empty bar need only be no heavier than the last
   set.
 - At other times, it's what the coach's start, step or back-off calls for, or a load that failed
-  earlier in the session if that's less, rounded in the same way.
+  earlier in the session if that's less. That's rounded down to the plates, or up to the lightest bar.
 - With `round_to_nearest`, it's the next load up instead, exactly when that's nearer to `due_kg` and
-  is within the limits listed above (2 to 4). So it's never further from `due_kg` than rounding down
-  would leave it. If it's rounded up, its target is `reps`.
+  is within the limits in "Rounding to the nearest load" (2 to 4). So it's never further from `due_kg`
+  than rounding down would leave it. If it's rounded up, its target is `reps`.
 - It's no more than the coach's largest jump above the last set, or than the starting load if
   it's the first (4). That last set may be a working set of the lifter's own, at any load.
-- After failed sets of the lifter's own, it may be lower than those exact loads. It keeps rules 2 to
-  4 for the set before them too, and is aimed no higher than it would have been without them. How
-  much lower is only tested.
-- Its `due_kg` is the load before that rounding, and its target is the one described above.
-- With a bar, it's due no less than the history without light sets calls for, under the same cap.
-  Unless it's light, it also carries on every step that was earned there (10).
+- After failed sets of the lifter's own, it may be lower than these rules say. It keeps rules 2 to 4
+  for the set before them too, and is due no more than it would have been without them. How much
+  less is only tested.
+- Its `due_kg` is the load before rounding, and its target is the one in "More repetitions where the
+  plates fall short".
+- With a bar, it's due no less than the history without light sets calls for, unless a load that
+  failed in the session caps it. If it isn't light, it also keeps every step earned there (10).
 - If it's light, it isn't worth more than its `due_kg`, however many repetitions are reported (11).
-- A `reason` of `step_up`, `same_load` or `back_off` is true of where the load was aimed.
+- A `reason` of `step_up`, `same_load` or `back_off` is right about how `due_kg` compares with the
+  last set.
 - If the weather is rough, the coach marked the exercise as safe for it (5).
 - It's from a block that has sets left, and with no time limit, from the first that can be done. It's
   that block's own exercise if some load of that would keep the rules, or else the first such
   substitute.
 
-When a session is planned, it only has no next set if each block is done, can't be done within the
-rules, or is out of time. That means no time for its `min_sets` and the rests between them, or for
-one more set once it's been started, with 3 seconds for each extra repetition of its target.
+Planning only leaves a session `finished` if each block is done, can't be done within the rules, or is
+out of time. A block is out of time if its `min_sets` and the rests between them don't fit, or once
+it's been started, if one more set doesn't. Each extra repetition of its target takes 3 seconds.
 
 For the changes that `POST /session`, `PATCH /session`, `POST /session/sets` and `POST /sets` make:
 - The session's exercises, substitutes, sets and long break are those of the stored program as it
@@ -232,13 +239,20 @@ Also, given the time left and each block's pace, trimming keeps only sets that e
 none that would, apart from a block whose `min_sets` wouldn't.
 
 ### Where the proofs stop
-- They trust the library's sign-in, store and JSON, and say nothing of a request that panics.
+- A rule about what's *due* isn't one about the load on the bar. With `round_to_nearest`, a `back_off`
+  may be the very load that was just failed. A failed set of the lifter's own may raise the next load,
+  though not above the failed one, and a completed light set may lower it.
+- The proofs trust the library's sign-in, store and JSON, and say nothing of a request that panics.
 - The claims on a session's route begin with the request that was read, and end with the reply's
   record. The few lines around them, which read the clock and send that record, are only tested. A
   new route of that kind needs claims of its own.
+- It's proved that a report's load, and whether it failed, reach the training rules. That its effort
+  and exact repetitions do, and so earn the right step or target, is only tested. So is that
+  `POST /sets` plans again for the session's own gym.
 - The code and the claims both use `key_of` to say which names are the same, and that's only tested.
 - A set is judged by the time that it was prescribed, and not by when it's shown (see NOTES.md).
-- A repeat with the same `Idempotency-Key` gets the first reply, even if the gym has changed since.
+- A repeat with the same `Idempotency-Key` gets the first reply, even if the gym or the weather has
+  changed since, or a set has failed. After a day, it's taken as a new request (see REVIEWS.md).
 - The log is filed by member, exercise and time, and a route could read those without opening a set.
   It's only tested that none shows them to anyone else.
 - A server that refused every write would meet the routes' claims. It's proved that the training

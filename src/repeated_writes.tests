@@ -1,6 +1,7 @@
 // Scenes in which a write is sent again under its Idempotency-Key.
-import server/scenarios { TestClient, day, kill, wait }
-import ./scenes { crew, home_gym, log_in, next_of, own_set, report, squats, with_server }
+import tasks
+import server/scenarios { Reply, TestClient, day, kill, power_loss, wait }
+import ./scenes { crew, home_gym, log_in, next_of, own_set, report, sign_up, squats, with_server }
 
 fn keyed(member: TestClient, key: Str) -> TestClient { member.with_header("Idempotency-Key", key) }
 
@@ -24,5 +25,81 @@ test "a set that's sent again weeks later is logged once, and undoes no back-off
     late = keyed(ann, "k").post("/sets", working)
     expect late.status() == 201 and late.body == first.body
     expect ann.get("/progress").int_at("exercises.0.sets") == 3
+  })
+}
+
+data Sent { method: Text, route: Text, path: Text, body: Text, reply: Reply }
+
+// A lifter's app, which keeps each write that it has sent. A write's key is its place in that list.
+data App { sent: List<Sent> = [] }
+
+fn App.send(edit self, member: TestClient, route: Str, body: Str = "", id: Str = "") -> Reply {
+  [method, pattern] = route.words().list() else panic("a route is a method and a path")
+  path = pattern.replace(":id", id)
+  reply = keyed(member, "{@sent.size}").call(method, path, body)
+  expect reply.status() < 300
+  @sent.push(Sent { method, route, path, body, reply })
+  reply
+}
+
+fn App.send_every_write(edit self, member: TestClient) {
+  gym = @send(member, "POST /gyms", home_gym).text_at("id")
+  program = @send(member, "POST /programs", squats).text_at("id")
+  _ = @send(member, "PUT /gyms/:id", home_gym, gym)
+  _ = @send(member, "PUT /programs/:id", squats, program)
+  wanted = `{"program":"P","gym":"G","workout":"A"}`.replace("P", program).replace("G", gym)
+  number = @send(member, "POST /session", wanted).int_at("next.number")
+  _ = @send(member, "POST /session/sets", "\{\"number\":{number},\"reps\":5,\"effort\":8}")
+  _ = @send(member, "PATCH /session", `{"weather":"rough"}`)
+  _ = @send(member, "POST /sets", own_set(gym, "Squat", 100, failed: false, working: true))
+  _ = @send(member, "DELETE /session")
+  _ = @send(member, "DELETE /gyms/:id", id: gym)
+  _ = @send(member, "DELETE /programs/:id", id: program)
+  _ = @send(member, "POST /logout")
+}
+
+fn training_rows() -> List<scenarios.StoredRow> {
+  ["gyms", "programs", "lifters", "sets"].flat_map(table => scenarios.stored_rows(table))
+}
+
+// A key belongs to a member, so it can't outlast their account, or come before their login.
+const without_a_member = ["POST /join", "POST /login", "DELETE /me"]
+
+test "for 60 days, a repeat of any write gets its first reply and changes nothing" with scenarios {
+  with_server(() => {
+    var app = App {}
+    app.send_every_write(sign_up("ann"))
+
+    // A new route fails this until it's sent above.
+    for (method, pattern) in scenarios.served_routes() {
+      route = "{method} {pattern}"
+      expect method == "GET"
+        or without_a_member.has(route)
+        or app.sent.any(write => write.route == route)
+    }
+
+    rows = training_rows()
+    for time in [1m, 25h, day * 30, day * 29 - 1h - 2m] {
+      wait(time)
+      power_loss()
+      scenarios.start([])
+      ann = log_in("ann")
+      for key, write in app.sent {
+        again = keyed(ann, "{key}").call(write.method, write.path, write.body)
+        expect (again.status(), again.body) == (write.reply.status(), write.reply.body)
+        expect training_rows() == rows and ann.get("/gyms").status() == 200
+      }
+    }
+  })
+}
+
+test "when two devices send a set under one key at once, it's logged once" with scenarios {
+  with_server(() => {
+    home = crew(home_gym, squats)
+    devices = [keyed(home.ann, "k"), keyed(log_in("ann"), "k")]
+    working = own_set(home.gym, "Squat", 100, failed: false, working: true)
+    replies = simulate(only: [], () => tasks.map_index(2, i => devices[i].post("/sets", working)))
+    expect replies.all(reply => reply.status() == 201 and reply.body == replies[0].body)
+    expect home.ann.get("/progress").int_at("exercises.0.sets") == 1
   })
 }

@@ -19,6 +19,9 @@ SPEC.md is a brief, so these were decided without the owner.
 - **What if a lifter has only done light sets?** Their history without those is empty, so they're due
   at least `start_kg`, as a `first_time`, however long they've been away. The owner doesn't want that
   after months away, and will ask for the change separately.
+- **Do joining, logging in and leaving need keys?** A key belongs to a member who's signed in, so
+  these ignore it. A repeat of the first is refused as `taken`, of the second makes another login,
+  and of the third gets 401.
 - **Should a login outlast a hitch?** It ends after 30 days, even if it's in use.
 - **What if a rule asks for less than the lightest bar?** Unless it's a long break that the coach
   lets stop at the empty bar, the rules win: the lifter gets a substitute, or the exercise is left
@@ -50,6 +53,7 @@ SPEC.md is a brief, so these were decided without the owner.
 9. I'm told `already_reported` only if that set is in my log, and it's there once.
 10. Light sets that I complete never leave me due less than my other sets alone would.
 11. A light set never counts for more than was due.
+12. A write that I repeat with its key within 60 days is done once.
 
 A set with a bar is light if its `target_reps` is above the coach's `reps`. I have two histories: one
 counts each completed light set at its worth, and the other leaves those out. Rules 3 and 4 are
@@ -97,6 +101,8 @@ measured in the one that's due more, so a load may be far above the last that wa
 - A failed set of the lifter's own can only lower the load that's due, and doesn't end a long break.
   That load is the back-off from it, or what the set before it calls for without a step, if that's
   less. Several in a row count as one, at the lightest load and the time of the first.
+- A member may have 6,000,000 keys, which is 100,000 for each of the 60 days. A key that was first
+  used while keys lasted a day still ends after that day.
 - A member who leaves takes their gyms, programs and training with them. Others keep their own logs.
 - A load is at most 1,000 kg. A gym has up to 20 bars and 30 weights of plate, 100 of each. A program
   has up to 100 exercises with 5 substitutes each, and 50 workouts of 20 blocks of 20 sets, in a

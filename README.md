@@ -81,7 +81,9 @@ break follow from your sets above 0 kg, and with none you start at `start_kg`. B
 a prescribed or working set of that name.
 
 On a bad connection, send each write with an `Idempotency-Key` header, so that a repeat gets the
-first reply. Without one, a set that's sent twice to `POST /sets` is logged twice.
+first reply. A key lasts 60 days from its first use, through restarts and new logins. After that, or
+without one, a set that's sent twice to `POST /sets` is logged twice. `/join`, `/login` and
+`DELETE /me` ignore the key.
 
 A program's `long_break` has `days` and `lower_by_percent`, and may have `stop_at_empty_bar` (false).
 If that's true, and the percentage calls for less than the gym's lightest bar of that kind, you get
@@ -252,7 +254,7 @@ none that would, apart from a block whose `min_sets` wouldn't.
 - The code and the claims both use `key_of` to say which names are the same, and that's only tested.
 - A set is judged by the time that it was prescribed, and not by when it's shown (see NOTES.md).
 - A repeat with the same `Idempotency-Key` gets the first reply, even if the gym or the weather has
-  changed since, or a set has failed. After a day, it's taken as a new request (see REVIEWS.md).
+  changed since, or a set has failed.
 - The log is filed by member, exercise and time, and a route could read those without opening a set.
   It's only tested that none shows them to anyone else.
 - A server that refused every write would meet the routes' claims. It's proved that the training
@@ -274,6 +276,7 @@ reports, and crashes. That and the other tests cover:
 - That last sets which an earlier release stored are read as they were, and that a set which it left
   waiting gets its `due_kg`.
 - That a report is logged once through races, crashes and power failures.
+- That each write is done once under its key for 60 days, through restarts and new logins (12).
 - That no reply lets an outsider tell that someone has trained. The access test can't make up a
   program with a `bar` and a `start_kg`, and says so in a note, so a scene covers those two.
 

@@ -2,6 +2,7 @@
 import server/account
 import server/http { Anyone, NoLimit, Request, Response, SignedIn }
 import server/members
+import server/rules
 import server/verbs { Verbs }
 import ./state { database, State }
 
@@ -30,8 +31,17 @@ fn log_in(_: Anyone<NoLimit>, request: Request) -> Response {
   members.log_in_by_name(request, database)
 }
 
+// `members.log_out` ignores an Idempotency-Key, so a repeat would end a later login.
 fn log_out(caller: SignedIn<Text>, request: Request) -> Response {
-  members.log_out(request, caller, database)
+  logins = database.members().list_sessions(rules.caller(caller))
+  database.write(request, caller, (_, tx) => {
+    tx.allow_when_full()
+    if logins.first_where(login => login.is_current) is some(login) {
+      members.end_session(edit tx, caller.id, login.id, database)
+    }
+
+    http.empty(204)
+  })
 }
 
 // Ten minutes after logging in, a member has to send their password to do this.

@@ -22,6 +22,14 @@ import ./state { database }
 // that's made for them. That takes this claim and those on the two functions that it names.
 claim never uses private_rows.read_as except [access.viewer_for, access.writer_for]
 
+// A link can be down for a whole hitch, so an Idempotency-Key has to outlast one.
+const key_days = 60
+
+const store_options = saved_state.Options {
+  idempotency_key_ttl: 24h * key_days,
+  max_idempotency_keys_per_caller: 100_000 * key_days,  // The library's default is for one day.
+}
+
 fn add_routes(edit router: http.Router<Text>) {
   accounts.add_routes(edit router)
   gym_routes.add_routes(edit router)
@@ -46,7 +54,7 @@ fn main() {
 
   // Check the settings first, since opening the data may upgrade it, and that can't be undone.
   http_config.validate(host)
-  with saved_state.Store = database.open() {
+  with saved_state.Store = database.open(store_options) {
     // Up to four cores serve requests. They share what's provided above, and each has its own
     // copy of anything that's created inside this call.
     cores.each(config.core_count(port), _ => {

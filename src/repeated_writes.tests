@@ -93,6 +93,15 @@ test "for 60 days, a repeat of any write gets its first reply and changes nothin
   })
 }
 
+test "logging out ends just that login, with a new key or none" with scenarios {
+  has_key = each(false, true)
+  with_server(() => {
+    (phone, watch) = (sign_up("ann"), log_in("ann"))
+    expect (if has_key { keyed(watch, "k") } else { watch }).post("/logout", "").status() == 204
+    expect watch.get("/gyms").status() == 401 and phone.get("/gyms").status() == 200
+  })
+}
+
 test "when two devices send a set under one key at once, it's logged once" with scenarios {
   with_server(() => {
     home = crew(home_gym, squats)

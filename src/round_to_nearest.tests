@@ -199,3 +199,30 @@ test "how far a set is rounded up depends on the history that's followed" with s
     expect next_of(rig.ann.get("/session")) == "5 at 100.00, due 94.50, back_off"
   })
 }
+
+test "a failed load isn't given again by rounding up, in that session or the next" with scenarios {
+  with_server(() => {
+    rig = crew(coarse, squats_from("80"))
+    expect next_of(report(rig.ann, rig.start(), 2, 8)) == "5 at 60.00, due 72.00, back_off"
+    expect next_of(rig.next_day(coarse)) == "5 at 60.00, due 72.00, back_off"
+  })
+}
+
+test "a back-off is rounded down in any gym" with scenarios {
+  with_server(() => {
+    rig = crew(home_gym, squats_from("110"))
+    expect next_of(report(rig.ann, rig.start(), 2, 8)) == "5 at 97.50, due 99.00, back_off"
+    expect next_of(rig.next_day(coarse)) == "5 at 80.00, due 99.00, back_off"
+  })
+}
+
+test "a back-off is rounded down until light sets have made up for it" with scenarios {
+  with_server(() => {
+    rig = crew(coarse, squats_from("80", `,"max_reps":20`))
+    second = report(rig.ann, rig.start(), 2, 8)
+    expect next_of(second) == "12 at 60.00, due 72.00, back_off"
+    third = report(rig.ann, second, 5, 8)
+    expect next_of(third) == "12 at 60.00, due 72.00, back_off"
+    expect next_of(report(rig.ann, third, 12, 8)) == "5 at 80.00, due 72.00, same_load"
+  })
+}

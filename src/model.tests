@@ -152,7 +152,7 @@ fn Session.set_of(self, lift: Lift, log: [Done], gym: Gym, now: Moment) -> Due? 
   first = @aim_after(counted, lift, log, now)
   second = @aim_after(history.filter(done => done.worth is none), lift, log, now)
   followed = if second.aim > first.aim { second } else { first }
-  Aim { aim, goal, most, restarts, reason } = followed
+  Aim { aim, goal, most, restarts, reason, has_failed } = followed
   range = exercise.range
   kind = exercise.equipment.kind else {
     target = range.nearest(@reps_without_bar(lift, log, now))
@@ -165,7 +165,7 @@ fn Session.set_of(self, lift: Lift, log: [Done], gym: Gym, now: Moment) -> Due? 
     load <= most and (is_excused or restarts.all(restart => load <= restart))
   })
 
-  weight = if exercise.round_to_nearest {
+  weight = if exercise.round_to_nearest and not has_failed {
     try allowed.min_by(load => ((load - aim).abs(), load))
   } else {
     try (allowed.filter(load => load <= aim).max() else allowed.min())
@@ -187,7 +187,7 @@ fn Session.reps_without_bar(self, lift: Lift, log: [Done], now: Moment) -> Int {
 }
 
 // What one history calls for. No load may be over `most`, and only an empty bar over a restart.
-data Aim { aim: Int, goal: Int, most: Int, restarts: List<Int>, reason: Text }
+data Aim { aim: Int, goal: Int, most: Int, restarts: List<Int>, reason: Text, has_failed: Bool }
 
 fn Session.aim_after(self, history: [Done], lift: Lift, log: [Done], now: Moment) -> Aim {
   exercise = @program.exercises[Int(lift)]
@@ -240,7 +240,8 @@ fn Session.aim_after(self, history: [Done], lift: Lift, log: [Done], now: Moment
   is_break = (sets.last() else attempts.last()) is some(since)
     and now - since.at >= 24h * @program.break_days
   if exercise.equipment is :body { aim = 0 }
-  Aim { aim, goal, most, restarts, reason: reason_for(aim, history, is_break) }
+  has_failed = history.last()?.outcome == :failed
+  Aim { aim, goal, most, restarts, reason: reason_for(aim, history, is_break), has_failed }
 }
 
 fn reason_for(aim: Int, history: [Done], is_break: Bool) -> Text {

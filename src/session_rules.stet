@@ -459,6 +459,20 @@ pub proof fn rounds_down_unless_asked(
   claim if set.exercise.bar is some(kind) { is_rounded_down(set.kg(), set.due_kg, gym, kind) }
 }
 
+// The harm: nobody who has failed, or is told to back off, has the load rounded back up.
+pub proof fn no_back_off_is_rounded_up(
+  session: Session,
+  set: Prescription,
+  last_sets: LastSets,
+  gym: Gym,
+  now: Moment,
+) {
+  require session.allows(set, last_sets, gym, now)
+  require set.reason is :back_off
+    or session.last_set_for(set.exercise, last_sets, now)?.outcome == :failed
+  claim if set.exercise.bar is some(kind) { is_rounded_down(set.kg(), set.due_kg, gym, kind) }
+}
+
 spec fn is_rounded_down(kg: Kg, due_kg: Kg, gym: Gym, kind: Str) -> Bool {
   is_closest(kg, gym, kind, due_kg.units)
     and (kg <= due_kg or every bar in gym.bars { not is_of_kind(bar, kind) or bar.kg >= kg })

@@ -190,13 +190,12 @@ test "a first set isn't rounded up above the starting load" with scenarios {
   })
 }
 
-// NOTES.md asks whether a failed set should be able to do this.
-test "how far a set is rounded up depends on the history that's followed" with scenarios {
+test "failing a set of the lifter's own after a light one doesn't add weight" with scenarios {
   with_server(() => {
     rig = crew(coarse, squats_from("97.5", `,"max_reps":20`))
     expect next_of(report(rig.ann, rig.start(), 12, 8)) == "12 at 80.00, due 97.50, first_time"
-    rig.squat(105, failed: true)
-    expect next_of(rig.ann.get("/session")) == "5 at 100.00, due 94.50, back_off"
+    rig.squat(105, failed: true, reps: 0)
+    expect next_of(rig.ann.get("/session")) == "11 at 80.00, due 94.50, back_off"
   })
 }
 

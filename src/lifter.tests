@@ -7,6 +7,8 @@ fn rig() -> Gym { gym_with([(20, 4), (10, 2), (5, 2)]) }
 
 fn home() -> Gym { gym_with([(20, 4), (10, 2), (5, 2), (2.5, 2), (1.25, 2)]) }
 
+fn coarse() -> Gym { gym_with([(20, 6), (10, 2)]) }
+
 fn Lifter.start_squats(edit self, gym: Gym, now: Moment) {
   program = program_of([squat()])
   @start(Session(program, program.workouts[0], "gym", now), gym, now)
@@ -264,5 +266,54 @@ test "light sets cost nothing, earn no more than was due, and hide no failure" (
     expect set.due_kg >= min(due_alone, failed_today)
     expect set.due_kg <= max(due_alone, earned)
     expect set.kg() <= min(just_failed, failed_today)
+  }
+}
+
+type Start = Int where 30 <= it <= 60  // in steps of 2.5 kg
+
+// A lifter who makes moves, in a program that rounds to the nearest load.
+data Trainee { lifter: Lifter, exercise: program.Exercise, gym: Gym, now: Moment }
+
+fn Trainee.new(start: Start) -> Trainee {
+  start_kg = values.Weight.units(250 * start)
+  exercise = program.Exercise { ..squat(), start_kg, round_to_nearest: true }
+  var ann = Trainee { lifter: Lifter {}, exercise, gym: home(), now: monday }
+  ann.make(:visit(2, 0, true))
+  ann
+}
+
+fn Trainee.make(edit self, move: Move) {
+  match move {
+    :visit(which, days, has_max_reps) => {
+      @now += 24h * days
+      if @lifter.current(@now) is not none { @lifter.end(@now) }
+      @gym = [home(), gym_with([(10, 2), (5, 4)]), coarse(), gym_with([(20, 6)])][which]
+      @exercise.max_reps = if has_max_reps { 20 } else { none }
+      plan = program_of([@exercise])
+      @lifter.start(Session(plan, plan.workouts[0], "gym", @now), @gym, @now)
+    }
+    :lift(short, effort) => if @next() is some(set) {
+      _ = @lifter.report(@lifter.set_number, set.target_reps() - short, effort, @gym, @now)
+    }
+    :own(kg, failed) => @lifter.add_own_set("Squat", kg, failed, @gym, @now)
+  }
+}
+
+fn Trainee.next(self) -> Prescription? { @lifter.next_set(@gym, @now) }
+
+// Bo has done just what Ann has, and then fails a load near hers.
+test "a failed set of the lifter's own never raises their next load" (
+  start: Start,
+  moves: [Move; 12],
+) {
+  var ann = Trainee(start)
+  for move in moves {
+    ann.make(move)
+    set = ann.next() else continue
+    for percent in [90, 100, 103, 106, 109, 150] {
+      var bo = copy ann
+      bo.make(:own(min(values.Weight.units(set.due_kg.units * percent / 100 + 1), 1_000), true))
+      if bo.next() is some(after) { expect after.kg() <= set.kg() and after.due_kg <= set.due_kg }
+    }
   }
 }

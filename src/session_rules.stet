@@ -408,6 +408,29 @@ pub proof fn never_adds_to_a_failure(
   }
 }
 
+// The harm: nobody is given more, or is due more, for having failed a set of their own. They had
+// been given `earlier` in the session `was`, and since then they've failed `kg`.
+pub proof fn own_failure_raises_nothing(
+  was: Session,
+  earlier: Prescription,
+  sets_before: LastSets,
+  given_at: Moment,
+  kg: Kg,
+  session: Session,
+  set: Prescription,
+  last_sets: LastSets,
+  gym: Gym,
+  now: Moment,
+) {
+  require was.allows(earlier, sets_before, gym, given_at) and given_at <= now
+  require session.allows(set, last_sets, gym, now) and set.exercise == earlier.exercise
+  require session.long_break == was.long_break
+    and session.remembers(was, set.exercise.name, kg, true)
+  require history_of(set.exercise, last_sets)
+    .has_own_set(history_of(set.exercise, sets_before), kg, true, now)
+  claim set.due_kg <= earlier.due_kg and set.kg() <= earlier.kg()
+}
+
 // The harm: nobody is due less for having done light sets. `alone` is the last set with a bar that
 // they'd have without those, which may have earned less than the one that's kept. The second claim
 // keeps that true once this set is done.

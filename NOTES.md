@@ -2,16 +2,10 @@
 
 ## Open questions
 SPEC.md is a brief, so these were decided without the owner.
-- **What if the nearest load would break rule 2, 3 or 4?** The ticket for `round_to_nearest` doesn't
-  name those, so they win, and that set is rounded down. Someone who fails 97.5 kg isn't given 100,
-  and a restart at 78 kg isn't made 80, even if the next load down is 60.
-- **May a first set be rounded up, above `start_kg`?** No. With no set to jump from, the starting load
-  is the most that rule 4 allows. So a `start_kg` of 97.5 gives 80 where the plates make 80 or 100.
-- **May rounding undo a back-off?** Yes. If 100 kg is failed and 95 is due, the nearest load may be
-  100 again, each time that it's failed. Rule 2 only forbids a heavier one.
-- **May a failed set of the lifter's own lead to rounding up?** Yes, rarely. It never raises what's
-  due, but after light sets it can change which history is followed, and that one may allow a load
-  that the other didn't. That load is still no heavier than the failed one.
+- **May a failed set of the lifter's own bring back the empty bar?** Yes, rarely, since the rule for
+  the lightest bar is unchanged. Say that the bar is 20 kg, a restart of 19 rules it out, and their
+  light sets are due 18.5. Failing 20 makes both histories due 18, and the first allows the bar. So
+  they get it in place of a substitute. Rule 13 only compares two loads of the same exercise.
 - **What about stored data from before the bar had a history of its own?** Only each exercise's last
   set was kept, and the log isn't judged again. If that set was completed at 0 kg, the bar starts at
   `start_kg`, even if the log has a lighter or a failed set with the bar before it. A number that was
@@ -54,6 +48,7 @@ SPEC.md is a brief, so these were decided without the owner.
 10. Light sets that I complete never leave me due less than my other sets alone would.
 11. A light set never counts for more than was due.
 12. A write that I repeat with its key within 60 days is done once.
+13. A failed set of my own never raises my next load, and no back-off is rounded up to the nearest.
 
 A set with a bar is light if its `target_reps` is above the coach's `reps`. I have two histories: one
 counts each completed light set at its worth, and the other leaves those out. Rules 3 and 4 are
@@ -67,6 +62,8 @@ measured in the one that's due more, so a load may be far above the last that wa
 - Without `round_to_nearest`, loads are rounded down to the plates. Steps that are rounded away add
   up until the plates can make them, here or in another gym, but never to more than one jump above
   an easy set.
+- Rules 2 to 4 win over the nearest load, so a restart at 78 kg isn't made 80, even if the next load
+  down is 60. A first set isn't rounded above `start_kg`.
 - A set that isn't light carries on the steps of the history that was followed, or those of the
   history without light sets if they're more.
 - The two histories are compared after a failed load caps them. If it holds both down, that's a tie.
@@ -98,9 +95,10 @@ measured in the one that's due more, so a load may be far above the last that wa
   working set becomes the last set, whatever its load. A logged set can't be edited.
 - A set that's only for the record doesn't plan the session again. Replies don't say which sets were
   only for the record.
-- A failed set of the lifter's own can only lower the load that's due, and doesn't end a long break.
-  That load is the back-off from it, or what the set before it calls for without a step, if that's
-  less. Several in a row count as one, at the lightest load and the time of the first.
+- A failed set of the lifter's own doesn't end a long break. What's due is then the back-off from it,
+  or what the set before it calls for without a step, if that's less. Several in a row count as one,
+  at the lightest load and the time of the first. It plans the session again, so plates that have
+  been added since the last plan may still make a heavier load.
 - A member may have 6,000,000 keys, which is 100,000 for each of the 60 days. A key that was first
   used while keys lasted a day still ends after that day.
 - A member who leaves takes their gyms, programs and training with them. Others keep their own logs.

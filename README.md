@@ -73,7 +73,7 @@ and in each new session. A report with a wrong number changes nothing, and gets 
 Later loads follow from a completed set of your own only if it has `"working": true`. Any other, such
 as a warm-up or a heavy single, is only for the record. It's listed and totalled, and counts toward
 the limits, but it changes no load or reason, clears no failure, and doesn't end or put off a long
-break. A failed set counts whatever `working` says, and can only lower what you're due.
+break. A failed set counts whatever `working` says, and can only lower your load and what you're due.
 
 One name may be done both with a bar and without. With a bar, the load, the reason and the days of a
 break follow from your sets above 0 kg, and with none you start at `start_kg`. But a failed set at
@@ -114,11 +114,13 @@ make 80 or 100, that's 100. `due_kg` and `reason` are from before the rounding. 
 up has the target `reps`, and counts at the load on the bar. A substitute follows its own setting,
 and without a bar the setting does nothing.
 
-A set is still rounded down if the nearer load would be above any of these:
-- The last set, if you failed it, or any set that you failed in this session.
+A set is rounded down, as it is without the setting, if the last set failed in the history that you
+follow. That goes for your own sets too, and in any later session or gym.
+
+It's also rounded down if the nearer load would be above any of these:
+- Any set that you failed in this session.
 - What the coach's percentage leaves after a long break, even with `stop_at_empty_bar`.
 - The last set plus `max_jump_kg`, or `start_kg` for a `first_time`.
-- After failed sets of your own, the same limits for the set before them.
 - 1,000 kg.
 
 ## More repetitions where the plates fall short
@@ -241,9 +243,8 @@ Also, given the time left and each block's pace, trimming keeps only sets that e
 none that would, apart from a block whose `min_sets` wouldn't.
 
 ### Where the proofs stop
-- A rule about what's *due* isn't one about the load on the bar. With `round_to_nearest`, a `back_off`
-  may be the very load that was just failed. A failed set of the lifter's own may raise the next load,
-  though not above the failed one, and a completed light set may lower it.
+- A rule about what's *due* isn't one about the load on the bar. With `round_to_nearest`, a completed
+  light set may lower the next load. The lightest bar may be the very load that was just failed.
 - The proofs trust the library's sign-in, store and JSON, and say nothing of a request that panics.
 - The claims on a session's route begin with the request that was read, and end with the reply's
   record. The few lines around them, which read the clock and send that record, are only tested. A

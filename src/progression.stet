@@ -125,22 +125,14 @@ spec fn called_for_by_set(last: LastSet?, exercise: Exercise, rule: LongBreak, n
 
 // The most that a load may be rounded up to, in hundredths of a kilogram.
 pub spec fn highest_after(last: LastSet?, exercise: Exercise, rule: LongBreak, now: Moment) -> Int {
-  attempts = last?.attempts else return highest_after_set(last, exercise, rule, now)
-  min(
-    highest_after_set(attempts.set_before(), exercise, rule, now),
-    highest_after_set(attempts.as_one_set(), exercise, rule, now),
-  )
-}
-
-spec fn highest_after_set(last: LastSet?, exercise: Exercise, rule: LongBreak, now: Moment) -> Int {
   set = last else return exercise.start_kg.units
+  if set.outcome is :failed { return called_for(last, exercise, rule, now) }
   if now - set.at >= 24h * rule.days { return (100 - rule.lower_by_percent) * set.kg.units / 100 }
-  if set.outcome is :failed { return set.kg.units }
   min(set.kg.units + exercise.max_jump_kg.units, 100_000)
 }
 
-// Nothing but rules 2, 3 and 4 holds a load back from being rounded up, and `stop_at_empty_bar`
-// excuses none.
+// Unless the last set failed, nothing in a history but rules 3 and 4 holds a load back from being
+// rounded up, and `stop_at_empty_bar` excuses none.
 pub proof fn only_the_rules_limit_rounding(
   kg: Kg,
   last: LastSet?,
@@ -148,6 +140,7 @@ pub proof fn only_the_rules_limit_rounding(
   rule: LongBreak,
   now: Moment,
 ) {
+  require last?.outcome != :failed
   claim (kg.units <= highest_after(last, exercise, rule, now))
     == may_follow(kg, last, exercise, LongBreak { ..rule, stop_at_empty_bar: false }, now)
 }
@@ -198,7 +191,6 @@ pub fn target_after(last: LastSet?, exercise: Exercise, rule: LongBreak, now: Mo
   backed_off = target_after_set(attempts.as_one_set(), exercise, rule, now)
   Target {
     ..exactly(min(due.aim_kg, backed_off.aim_kg)),
-    highest_kg: min(due.highest_kg, backed_off.highest_kg),
     ceiling_kg: min(due.ceiling_kg, backed_off.ceiling_kg),
   }
 }
@@ -216,7 +208,6 @@ fn target_without_break(last: LastSet, exercise: Exercise) -> Target {
   match last.outcome {
     :failed => Target {
       ..exactly(lowered(last.kg, exercise.back_off_percent)),
-      highest_kg: last.kg,
       ceiling_kg: last.kg,
     }
     :held => Target { ..exactly(last.kg), highest_kg: highest, ceiling_kg: highest }

@@ -22,7 +22,7 @@ test "the load starts at the coach's, and then follows the last set" {
   expect after(100, 100, :easy).aim_kg == 102.5
   expect after(100, 105, :held).aim_kg == 100
   expect after(100, 105, :failed)
-    == Target { goal_kg: 90, aim_kg: 90, highest_kg: 100, ceiling_kg: 100 }
+    == Target { goal_kg: 90, aim_kg: 90, highest_kg: 90, ceiling_kg: 100 }
   expect after(1_000, 1_000, :easy).aim_kg == 1_000
 }
 

@@ -137,8 +137,8 @@ test "the setting does nothing without a bar" with scenarios {
   })
 }
 
-test "a set is rounded up as far as a failed load, and no further" with scenarios {
-  (failed, expected) = each(("97.5", "80.00, due 92.62"), ("100", "100.00, due 95.00"))
+test "a back-off is rounded down, however near the failed load is" with scenarios {
+  (failed, expected) = each(("97.5", "80.00, due 92.62"), ("100", "80.00, due 95.00"))
   with_server(() => {
     rig = crew(home_gym, squats_from(failed, `,"back_off_percent":5`))
     _ = report(rig.ann, rig.start(), 4, 10)

@@ -1,7 +1,8 @@
 // Scenes in which a load may be rounded up to the plates.
 import server/scenarios { Reply, day, wait }
 import ./scenes {
-  Crew, coarse, crew, gym_with, home_gym, next_of, number_of, opening, report, small, with_server,
+  Crew, coarse, crew, gym_with, home_gym, next_of, number_of, opening, own_set, report, small,
+  with_server,
 }
 
 const ten_squats = `
@@ -223,5 +224,58 @@ test "a back-off is rounded down until light sets have made up for it" with scen
     third = report(rig.ann, second, 5, 8)
     expect next_of(third) == "12 at 60.00, due 72.00, back_off"
     expect next_of(report(rig.ann, third, 12, 8)) == "5 at 80.00, due 72.00, same_load"
+  })
+}
+
+test "an all-out light set is followed by the same again" with scenarios {
+  (effort, expected) = each((10, "10 at 80.00"), (8, "5 at 100.00"))
+  with_server(() => {
+    rig = crew(coarse, squats_from("80", `,"max_reps":20`))
+    var shown = rig.start()
+    for _ in 0..5 {
+      shown = report(rig.ann, shown, shown.int_at("next.target_reps"), 6)
+    }
+
+    expect next_of(shown) == "10 at 80.00, due 92.50, step_up"
+    expect next_of(report(rig.ann, shown, 10, effort)) == "{expected}, due 91.43, same_load"
+  })
+}
+
+// Logs a completed set of Ann's own.
+fn Crew.complete(self, kg: Str, effort: Int, working: Bool) {
+  body = own_set(@gym, "Squat", 1, failed: false, working: working)
+    .replace(`"kg":1`, `"kg":` + kg)
+    .replace(`"effort":8`, "\"effort\":{effort}")
+  expect @ann.post("/sets", body).status() == 201
+}
+
+test "a load is rounded down after too hard a set, unless that's only for the record"
+    with scenarios {
+  is_own = each(false, true)
+  (effort, kg) = each((9, 80), (8, 100))
+  with_server(() => {
+    rig = crew(home_gym, ten_squats)
+    if is_own {
+      rig.complete("97.5", effort, working: true)
+    } else {
+      _ = report(rig.ann, rig.start(), 5, effort)
+    }
+
+    expect next_of(rig.next_day(coarse)) == "5 at {kg}.00, due 97.50, same_load"
+    for other_effort in [10, 1] {
+      rig.complete("97.5", other_effort, working: false)
+      rig.complete("0", other_effort, working: true)
+      expect next_of(rig.next_day(coarse)) == "5 at {kg}.00, due 97.50, same_load"
+    }
+  })
+}
+
+test "a set is too hard by the effort that's asked for now" with scenarios {
+  (asked, kg) = each((7, 80), (8, 100), (9, 100))
+  with_server(() => {
+    rig = opening(ten_squats)
+    program = squats_from("97.5", ",\"effort\":{asked}")
+    expect rig.cal.put("/programs/{rig.program}", program).status() == 200
+    expect next_of(rig.next_day(coarse)) == "5 at {kg}.00, due 97.50, same_load"
   })
 }

@@ -8,6 +8,7 @@ import ./scenes { log_in, sign_up, with_server }
 type Weight = Decimal(2)
 type Which = Int where 0 <= it <= 1
 type Offset = Int where -6 <= it <= 1
+type Effort = Int where 1 <= it <= 10
 type Minutes = Int where 0 <= it <= 25
 
 table Pause | time: Duration {
@@ -22,7 +23,7 @@ type Event =
   | nothing
   | pause(Pause)
   | come_back(Pause, program: Which, gym: Which, is_rough: Bool, minutes: Minutes?)
-  | own_set(Lift, Load?, failed: Bool, working: Bool)  // With no load, it's at 0 kg.
+  | own_set(Lift, Load?, Effort, failed: Bool, working: Bool)  // With no load, it's at 0 kg.
   | restock(Gym, replans: Bool)
   | rewrite(Which, Program)
   | set_weather(is_rough: Bool)
@@ -34,8 +35,9 @@ type Event =
 // How many repetitions a set that isn't failed gets.
 type Reach = target | over_target | under_target | coachs_reps
 
-// Something happens, and then the lifter does their next set, if they have one.
-data Turn { event: Event, outcome: Outcome, reach: Reach }
+// Something happens, and then the lifter does their next set, if they have one. One that's held
+// takes the coach's effort, or more if it `is_too_hard`.
+data Turn { event: Event, outcome: Outcome, reach: Reach, is_too_hard: Bool }
 
 test "the server gives the model's sets, and logs each once" (
   gyms: [Gym; 2],
@@ -49,7 +51,7 @@ test "the server gives the model's sets, and logs each once" (
       run.let_happen(turn.event)
       if run.visit is none { run.begin(0, 0, false, none) }
       run.expect_shown()
-      run.lift(turn.outcome, turn.reach)
+      run.lift(turn.outcome, turn.reach, turn.is_too_hard)
     }
 
     run.expect_log()
@@ -102,14 +104,14 @@ fn Run.let_happen(edit self, event: Event) {
       expect @ann.delete("/session").status() == if @visit is none { 404 } else { 204 }
       @begin(program, gym, is_rough, minutes)
     }
-    :own_set(lift, load, failed, working) => {
+    :own_set(lift, load, effort, failed, working) => {
       weight = load?.weight else 0
       body = object([
         ("exercise", json.quote(lift.name.upper_ascii())),
         ("gym", json.quote(@gym_ids[0])),
         ("kg", kg(weight)),
         ("reps", "5"),
-        ("effort", "1"),
+        ("effort", "{effort}"),
         ("failed", "{failed}"),
         ("working", "{working}"),
       ])
@@ -124,6 +126,7 @@ fn Run.let_happen(edit self, event: Event) {
         goal: weight,
         outcome,
         at: Clock.now(),
+        effort,
         is_own: true,
         is_for_record,
       })
@@ -163,7 +166,7 @@ fn Run.let_happen(edit self, event: Event) {
 
 fn Run.expect_refused(self, number: Int) {
   before = @ann.get("/session")
-  reply = @ann.post("/session/sets", report_body(number, 5, model.effort))
+  reply = @ann.post("/session/sets", report_body(number, 5, 8))
   expect "{reply.status()} {reply.text_at("error")}" == match @visit {
     none => "404 no_session"
     some(visit) if visit.reported.has(number) => "409 already_reported"
@@ -215,7 +218,7 @@ fn Run.adjust(edit self, fields: [(Text, Text)], change: fn(edit Session)) {
   @expect_planned(reply)
 }
 
-fn Run.lift(edit self, outcome: Outcome, reach: Reach) {
+fn Run.lift(edit self, outcome: Outcome, reach: Reach, is_too_hard: Bool) {
   edit visit = @visit else return
   given = visit.given.take() else return
   exercise = visit.session.program.exercises[Int(given.set.lift)]
@@ -228,8 +231,8 @@ fn Run.lift(edit self, outcome: Outcome, reach: Reach) {
 
   (reps, effort) = match outcome {
     :failed => (exercise.range.reps - 1, 1)
-    :held => (enough, model.effort)
-    :easy => (enough, model.effort - 1)
+    :held => (enough, exercise.effort + if is_too_hard { 1 } else { 0 })
+    :easy => (enough, exercise.effort - 1)
   }
 
   reply = @ann.post("/session/sets", report_body(given.number, reps, effort))
@@ -242,7 +245,7 @@ fn Run.lift(edit self, outcome: Outcome, reach: Reach) {
   if given.loaded is not none { visit.on_the_bar = given.loaded }
   visit.reported.push(given.number)
   @last_reported = given.number
-  @log.push(visit.session.judge(given.set, reps, effort < model.effort, Clock.now()))
+  @log.push(visit.session.judge(given.set, reps, effort, Clock.now()))
   if reply.text_at("status") == "lifting" {
     expect reply.int_at("next.rest_seconds") == rest.seconds()
   }
@@ -415,7 +418,7 @@ fn exercise_body(lift: Lift, exercise: model.Exercise) -> Text {
     ("start_kg", if kind is none { "0" } else { kg(exercise.start.weight) }),
     ("reps", "{exercise.range.reps}"),
     ("max_reps", exercise.range.max_reps.map(most => "{most}") else "null"),
-    ("effort", "{model.effort}"),
+    ("effort", "{exercise.effort}"),
     ("step_kg", kg(exercise.step.weight)),
     ("max_jump_kg", kg(exercise.jump.weight)),
     ("round_to_nearest", "{exercise.round_to_nearest}"),

@@ -77,10 +77,12 @@ pub table Range   | reps: Int | max_reps: Int? {
 fn Range.nearest(self, reps: Int) -> Int { max(@reps, min(reps, @max_reps else @reps)) }
 
 pub type Few = Int where 1 <= it <= 3
+pub type Asked = Int where 7 <= it <= 9
 
 pub data Exercise {
   equipment: Equipment,
   range: Range,
+  effort: Asked,
   start: Load,
   step: Gain,
   jump: Gain,
@@ -91,8 +93,7 @@ pub data Exercise {
   substitutes: [Lift; 2],
 }
 
-// Every exercise has these.
-pub const effort = 8
+// Every exercise has this.
 pub const set_seconds = 30
 
 pub data Block { lift: Lift, min_sets: Few, extra_sets: Few }
@@ -116,6 +117,7 @@ pub data Done {
   goal: Int,
   outcome: Outcome,
   at: Moment,
+  effort: Int,
   reps: Int = 0,       // up to its target
   worth: Int? = none,  // if it was light, and completed
   is_own: Bool = false,
@@ -165,7 +167,8 @@ fn Session.set_of(self, lift: Lift, log: [Done], gym: Gym, now: Moment) -> Due? 
     load <= most and (is_excused or restarts.all(restart => load <= restart))
   })
 
-  weight = if exercise.round_to_nearest and not has_failed {
+  was_too_hard = history.last() is some(latest) and latest.effort > exercise.effort
+  weight = if exercise.round_to_nearest and not has_failed and not was_too_hard {
     try allowed.min_by(load => ((load - aim).abs(), load))
   } else {
     try (allowed.filter(load => load <= aim).max() else allowed.min())
@@ -250,13 +253,13 @@ fn reason_for(aim: Int, history: [Done], is_break: Bool) -> Text {
   if aim > last.weight { "step_up" } else if aim < last.weight { "back_off" } else { "same_load" }
 }
 
-// The line that's logged when this set is reported with `reps`, at an effort that's `is_low` or
-// not.
-pub fn Session.judge(self, set: Due, reps: Int, is_low: Bool, now: Moment) -> Done {
+// The line that's logged when this set is reported with `reps` and `effort`.
+pub fn Session.judge(self, set: Due, reps: Int, effort: Int, now: Moment) -> Done {
   Due { lift, weight, goal, target, .. } = set
-  least = @program.exercises[Int(lift)].range.reps
+  exercise = @program.exercises[Int(lift)]
+  least = exercise.range.reps
   if reps < least {
-    return Done { lift, weight, goal, outcome: :failed, at: now, reps }
+    return Done { lift, weight, goal, outcome: :failed, at: now, effort, reps }
   }
 
   var worth: Int? = none
@@ -266,8 +269,8 @@ pub fn Session.judge(self, set: Due, reps: Int, is_low: Bool, now: Moment) -> Do
     worth = enough
   }
 
-  outcome: Outcome = if is_low and reps >= target { :easy } else { :held }
-  Done { lift, weight, goal, outcome, at: now, reps: min(reps, target), worth }
+  outcome: Outcome = if effort < exercise.effort and reps >= target { :easy } else { :held }
+  Done { lift, weight, goal, outcome, at: now, effort, reps: min(reps, target), worth }
 }
 
 // What's due in each block, if anything is.

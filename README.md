@@ -114,8 +114,11 @@ make 80 or 100, that's 100. `due_kg` and `reason` are from before the rounding. 
 up has the target `reps`, and counts at the load on the bar. A substitute follows its own setting,
 and without a bar the setting does nothing.
 
-A set is rounded down, as it is without the setting, if the last set failed in the history that you
-follow. That goes for your own sets too, and in any later session or gym.
+A set is rounded down, as it is without the setting, in these two cases. Both go for your own sets
+too, unless they're only for the record, and in any later session or gym:
+- The last set failed, in the history that you follow.
+- Your latest set of that exercise above 0 kg took more than the `effort` that's now asked for,
+  whichever history you follow.
 
 It's also rounded down if the nearer load would be above any of these:
 - Any set that you failed in this session.

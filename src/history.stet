@@ -1,5 +1,6 @@
 // What the next set of one exercise follows from. The same name may be done with a bar and without.
 import server/store
+import ./program { Effort }
 import ./progression { LastSet, RepsDone, after_own_set, never_asks_more }
 import ./repetitions { BodyWeightSet }
 import ./values { Kg }
@@ -12,6 +13,9 @@ pub type History {
 
   // The same, with each completed light set at its worth. It's none while the two don't differ.
   pub readonly last_at_worth: LastSet? = none,
+
+  // Of the latest set above 0 kg, light or not. Sets that an earlier release stored have none.
+  pub readonly last_effort: Effort? = none,
 
   pub readonly last_body_weight: BodyWeightSet? = none,
 
@@ -64,8 +68,9 @@ pub fn History.last_counted(self) -> LastSet? { @last_at_worth else @last_loaded
 
 // Since `was`, one set of `kg` was done. At 0 kg, all that it can do to the bar is to rule it out
 // by failing, and then only a completed set brings the bar back.
-pub spec fn History.follows(self, was: History, kg: Kg, failed: Bool) -> Bool {
+pub spec fn History.follows(self, was: History, kg: Kg, effort: Effort, failed: Bool) -> Bool {
   (kg > 0 or (@last_loaded == was.last_loaded and @last_at_worth == was.last_at_worth))
+    and @last_effort == (if kg > 0 { some(effort) } else { was.last_effort })
     and @rules_out_bar == if failed { kg == 0 or was.rules_out_bar } else { false }
 }
 
@@ -117,4 +122,9 @@ pub fn History.add_own(edit self, kg: Kg, failed: Bool, now: Moment) {
   }
 
   @rules_out_bar = failed and (kg == 0 or @rules_out_bar)
+}
+
+// Goes with each set that's added.
+pub fn History.note_effort(edit self, kg: Kg, effort: Effort) {
+  if kg > 0 { @last_effort = effort }
 }

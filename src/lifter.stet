@@ -238,6 +238,7 @@ pub fn Lifter.report(
     @history_of(result.exercise.name).follows(
       (old self).history_of(result.exercise.name),
       result.kg(),
+      effort,
       reps < result.exercise.reps,
     )
   }
@@ -268,6 +269,7 @@ pub fn Lifter.report(
     past.add(last)
   }
 
+  past.note_effort(set.kg(), effort)
   open.complete(set, outcome, now)
   @go_on_with(open, gym, now)
   @reported.push(number)
@@ -276,9 +278,17 @@ pub fn Lifter.report(
 
 // Takes a working or a failed set that the lifter chose for themselves. `gym` is their session's,
 // if they have one.
-pub fn Lifter.add_own_set(edit self, exercise: Str, kg: Kg, failed: Bool, gym: Gym, now: Moment) {
+pub fn Lifter.add_own_set(
+  edit self,
+  exercise: Str,
+  kg: Kg,
+  effort: Effort,
+  failed: Bool,
+  gym: Gym,
+  now: Moment,
+) {
   claim @is_planned(gym, now)
-  claim @history_of(exercise).follows((old self).history_of(exercise), kg, failed)
+  claim @history_of(exercise).follows((old self).history_of(exercise), kg, effort, failed)
   claim @history_of(exercise).last is some(last)
     and last.kg == kg
     and last.goal_kg == kg
@@ -317,7 +327,9 @@ pub fn Lifter.add_own_set(edit self, exercise: Str, kg: Kg, failed: Bool, gym: G
   }
 
   key = key_of(exercise)
-  @last_sets.get_or_insert(key, History()).add_own(kg, failed, now)
+  edit past = @last_sets.get_or_insert(key, History())
+  past.add_own(kg, failed, now)
+  past.note_effort(kg, effort)
   var open = copy @current(now) else {
     @session = none  // It may have expired, and then its next set is out of date.
     return

@@ -48,8 +48,8 @@ test "a set keeps its number for a new reason, but not for the same load from ot
   var ann = Lifter {}
   ann.start_squats(rig(), monday)
   number = ann.set_number
-  ann.add_own_set("Squat", 60, false, rig(), monday)
-  ann.add_own_set("Squat", 140, true, rig(), monday)
+  ann.add_own_set("Squat", 60, 8, false, rig(), monday)
+  ann.add_own_set("Squat", 140, 8, true, rig(), monday)
   ann.adjust(Conditions {}, home(), monday)
   expect ann.set_number == number and ann.session?.next?.reason == :back_off
   ann.adjust(Conditions {}, gym_with([(10, 4)]), monday)
@@ -129,7 +129,7 @@ test "no history of hitches and sets leads to a load that breaks a rule" (steps:
         })
       }
       // The onlooker doesn't see this, so it can't excuse a load that breaks a rule.
-      :fail_own_squat(kg) => ann.add_own_set("Squat", kg, true, gym, now)
+      :fail_own_squat(kg) => ann.add_own_set("Squat", kg, 8, true, gym, now)
       :switch_weather(weather) => if ann.current(now) is not none {
         is_rough = weather is :rough
         ann.adjust(Conditions { weather }, gym, now)
@@ -154,12 +154,12 @@ test "sets at 0 kg change nothing for the bar, unless a failed one rules it out"
     now += 24h * days
     match step {
       :unloaded(failed) => {
-        ann.add_own_set("Squat", 0, failed, home(), now)
+        ann.add_own_set("Squat", 0, 8, failed, home(), now)
         is_ruled_out = failed
       }
       :own(kg, failed) => {
-        ann.add_own_set("Squat", kg, failed, home(), now)
-        bo.add_own_set("Squat", kg, failed, home(), now)
+        ann.add_own_set("Squat", kg, 8, failed, home(), now)
+        bo.add_own_set("Squat", kg, 8, failed, home(), now)
         if not failed { is_ruled_out = false }
       }
       :lift(_, _) => {}
@@ -187,7 +187,7 @@ test "a set that was stored without its due_kg gets the one that it was aimed at
   steps: List<(Days, Place, Count, Effort)>,
 ) {
   var ann = Lifter {}, now = monday
-  ann.add_own_set("Squat", each(0, 100), false, home(), now)
+  ann.add_own_set("Squat", each(0, 100), 8, false, home(), now)
   for (days, place, reps, effort) in steps {
     now += 24h * days
     gym = if place is :at_sea { gym_with([(10, 2), (5, 4)]) } else { home() }
@@ -254,7 +254,7 @@ test "light sets cost nothing, earn no more than was due, and hide no failure" (
         failed_today = min(failed_today, just_failed)
       }
       :own(kg, failed) => {
-        ann.add_own_set("Squat", kg, failed, gym, now)
+        ann.add_own_set("Squat", kg, 8, failed, gym, now)
         alone = progression.after_own_set(alone, kg, failed, now)
         just_failed = if failed { kg } else { 1_000 }
         if failed { failed_today = min(failed_today, kg) } else { earned = 1_000 }
@@ -295,7 +295,7 @@ fn Trainee.make(edit self, move: Move) {
     :lift(short, effort) => if @next() is some(set) {
       _ = @lifter.report(@lifter.set_number, set.target_reps() - short, effort, @gym, @now)
     }
-    :own(kg, failed) => @lifter.add_own_set("Squat", kg, failed, @gym, @now)
+    :own(kg, failed) => @lifter.add_own_set("Squat", kg, 8, failed, @gym, @now)
   }
 }
 

@@ -255,7 +255,13 @@ fn Session.prospect(
 
   if past.rules_out_bar or lightest.kg > target.ceiling_kg { return :blocked(:bar_too_heavy) }
   due_kg = target.aim_kg
-  highest_kg = if exercise.round_to_nearest { target.highest_kg } else { due_kg }
+  was_too_hard = past.last_effort is some(effort) and effort > exercise.effort
+  highest_kg = if exercise.round_to_nearest and not was_too_hard {
+    target.highest_kg
+  } else {
+    due_kg
+  }
+
   extra_reps = extra_reps_in(gym, kind, exercise, due_kg, highest_kg)
 
   // A set that isn't light joins the history without light sets, so it keeps what that has earned.

@@ -240,7 +240,7 @@ fn own_set_in(edit state: State, tx: Tx, id: Str, own: OwnSet) -> LoggedSet {
   // Even planning again could change a load, if time has passed or the gym has changed.
   if is_for_record { return set }
   var lifter = access.writer_for(tx).lifter(state)
-  lifter.add_own_set(exercise, kg, failed, state.gym_of(lifter), tx.now)
+  lifter.add_own_set(exercise, kg, effort, failed, state.gym_of(lifter), tx.now)
   save(edit state, tx, lifter)
   set
 }

@@ -121,11 +121,18 @@ spec fn Session.goal(
   max(followed, @goal_after(history_of(exercise, last_sets).last_loaded, exercise, now))
 }
 
-// The most that the load may be rounded to. Without `round_to_nearest`, that's what is due.
+// The most that the load may be rounded to. Without `round_to_nearest`, or after a set that took
+// more effort than is asked for, that's what is due.
 spec fn Session.highest(self, exercise: Exercise, last_sets: LastSets, now: Moment) -> Int {
   claim result >= @aim(exercise, last_sets, now)
 
-  if exercise.bar is none or not exercise.round_to_nearest { return @aim(exercise, last_sets, now) }
+  if exercise.bar is none
+      or not exercise.round_to_nearest
+      or (history_of(exercise, last_sets).last_effort is some(effort)
+        and effort > exercise.effort) {
+    return @aim(exercise, last_sets, now)
+  }
+
   usual = highest_after(@last_set_for(exercise, last_sets, now), exercise, @long_break, now)
   if @lightest_failed.get(key_of(exercise.name)) is some(failed) {
     min(usual, failed.units)
@@ -493,6 +500,21 @@ pub proof fn no_back_off_is_rounded_up(
   require session.allows(set, last_sets, gym, now)
   require set.reason is :back_off
     or session.last_set_for(set.exercise, last_sets, now)?.outcome == :failed
+  claim if set.exercise.bar is some(kind) { is_rounded_down(set.kg(), set.due_kg, gym, kind) }
+}
+
+// The harm: nobody whose latest set with a bar took more effort than is asked for has the next one
+// rounded up, whichever history they follow.
+pub proof fn too_hard_a_set_stops_rounding_up(
+  session: Session,
+  set: Prescription,
+  last_sets: LastSets,
+  gym: Gym,
+  now: Moment,
+) {
+  require session.allows(set, last_sets, gym, now)
+  require history_of(set.exercise, last_sets).last_effort is some(effort)
+    and effort > set.exercise.effort
   claim if set.exercise.bar is some(kind) { is_rounded_down(set.kg(), set.due_kg, gym, kind) }
 }
 

@@ -37,7 +37,14 @@ fn put_set(edit state: State, member: Str, number: Int, owner: Str, set: LoggedS
 // Makes `last` the member's only last set.
 fn put_lifter(edit state: State, member: Str, last: LoggedSet) {
   var lifter = Lifter()
-  lifter.add_own_set(last.exercise, last.kg, last.failed, samples.gym_with([]), last.at)
+  lifter.add_own_set(
+    last.exercise,
+    last.kg,
+    last.effort,
+    last.failed,
+    samples.gym_with([]),
+    last.at,
+  )
   state.lifters.put(member, Private(member, lifter))
 }
 

@@ -168,12 +168,44 @@ test "a hard light set doesn't cost a lifter the load that they were climbing ba
   })
 }
 
-test "a lifter who has only done light sets is still due the starting load" with scenarios {
+test "a lifter who has only done light sets is due the starting load until a long break"
+    with scenarios {
+  with_server(() => {
+    rig = crew(coarse, squats_from(90))
+    _ = report(rig.ann, rig.start(), 9, 8)
+    wait(day * 13)
+    expect next_of(rig.visit(coarse)) == "9 at 80.00, due 90.00, first_time"
+  })
+}
+
+test "a lifter who has only done light sets restarts lower, and climbs from there" with scenarios {
+  with_server(() => {
+    rig = crew(coarse, squats_from(90))
+    _ = report(rig.ann, rig.start(), 9, 8)
+    wait(day * 21)
+    back = rig.visit(coarse)
+    expect next_of(back) == "12 at 60.00, due 72.00, long_break"
+    second = report(rig.ann, back, 12, 8)
+    expect next_of(second) == "12 at 60.00, due 72.00, same_load"
+    expect next_of(report(rig.ann, second, 12, 6)) == "13 at 60.00, due 74.50, step_up"
+  })
+}
+
+test "the starting load's break counts from the first light set, and a failure doesn't end it"
+    with scenarios {
   with_server(() => {
     rig = crew(small, ten_squats)
     _ = report(rig.ann, rig.start(), 20, 8)
-    wait(day * 21)
+    wait(day * 7)
+    _ = report(rig.ann, rig.visit(small), 20, 8)
+    wait(day * 6)
     expect next_of(rig.visit(home_gym)) == "5 at 140.00, due 140.00, first_time"
+    wait(day * 2)
+    kill()
+    scenarios.start([])
+    expect next_of(rig.visit(home_gym)) == "5 at 110.00, due 112.00, long_break"
+    rig.squat(200, failed: true)
+    expect next_of(rig.ann.get("/session")) == "5 at 110.00, due 112.00, long_break"
   })
 }
 

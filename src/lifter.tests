@@ -317,3 +317,24 @@ test "a failed set of the lifter's own never raises their next load" (
     }
   }
 }
+
+test "whatever sets a lifter has done, they restart lower after a long break" (
+  start: Start,
+  moves: [Move; 12],
+  back_at: Racks,
+) {
+  var ann = Trainee(start), most: Kg = 0  // that any set weighed or was due
+  for move in moves {
+    if move is :lift(_, _) and ann.next() is some(set) {
+      most = max(most, max(set.kg(), set.due_kg))
+    }
+
+    if move is :own(kg, _) { most = max(most, kg) }
+    ann.make(move)
+    var back = copy ann
+    back.make(:visit(back_at, 14, true))
+    if most > 0 and back.next() is some(set) {
+      expect set.reason == :long_break and max(set.kg(), set.due_kg) * 10 <= most * 8
+    }
+  }
+}

@@ -152,7 +152,7 @@ fn Session.set_of(self, lift: Lift, log: [Done], gym: Gym, now: Moment) -> Due? 
 
   counted = history.map(done => Done { ..done, weight: done.worth else done.weight })
   first = @aim_after(counted, lift, log, now)
-  second = @aim_after(history.filter(done => done.worth is none), lift, log, now)
+  second = @aim_after(@without_light_sets(history, now), lift, log, now)
   followed = if second.aim > first.aim { second } else { first }
   Aim { aim, goal, most, restarts, reason, has_failed } = followed
   range = exercise.range
@@ -177,6 +177,17 @@ fn Session.set_of(self, lift: Lift, log: [Done], gym: Gym, now: Moment) -> Due? 
   target = range.nearest(aim * (30 + range.reps) / weight - 30)
   carried = if target > range.reps { goal } else { max(goal, second.goal) }
   Due { lift, weight, target, aim, goal: carried, reason }
+}
+
+// If the only sets that were completed or prescribed are light, the starting load stands in for
+// them once the first was a long break ago.
+fn Session.without_light_sets(self, history: [Done], now: Moment) -> List<Done> {
+  others = history.filter(done => done.worth is none)
+  first = history.first_where(done => done.worth is not none) else return others
+  if others.any(done => not done.is_own or done.outcome is not :failed) { return others }
+  if now - first.at < 24h * @program.break_days { return others }
+  weight = @program.exercises[Int(first.lift)].start.weight
+  [Done { ..first, weight, goal: weight, outcome: :held, worth: none }] + others
 }
 
 fn Session.reps_without_bar(self, lift: Lift, log: [Done], now: Moment) -> Int {

@@ -10,9 +10,6 @@ SPEC.md is a brief, so these were decided without the owner.
   set was kept, and the log isn't judged again. If that set was completed at 0 kg, the bar starts at
   `start_kg`, even if the log has a lighter or a failed set with the bar before it. A number that was
   taken back then gets `not_the_next_set`, though its session may still be open.
-- **What if a lifter has only done light sets?** Their history without those is empty, so they're due
-  at least `start_kg`, as a `first_time`, however long they've been away. The owner doesn't want that
-  after months away, and will ask for the change separately.
 - **Do joining, logging in and leaving need keys?** A key belongs to a member who's signed in, so
   these ignore it. A repeat of the first is refused as `taken`, of the second makes another login,
   and of the third gets 401.
@@ -38,14 +35,15 @@ SPEC.md is a brief, so these were decided without the owner.
 1. I can build every load I'm given from a bar and plates that are in this gym, the same on each side.
 2. After I fail a set, I'm not given a heavier one of that exercise.
 3. After a long break, I restart lower by the amount that my coach stated, which may stop at the
-   empty bar.
+   empty bar. That holds even if I've only done light sets.
 4. I'm never given a bigger jump in load than my coach allows.
 5. In rough weather, I'm only given exercises that my coach marked as safe for it.
 6. A set that I report is recorded once, and isn't lost.
 7. Nobody else sees or changes my training, or changes my gyms and programs.
 8. A set that's only for the record never changes a load that I'm given.
 9. I'm told `already_reported` only if that set is in my log, and it's there once.
-10. Light sets that I complete never leave me due less than my other sets alone would.
+10. Light sets that I complete never leave me due less than my other sets alone would. But if I've
+    done no others, `start_kg` has a long break, which counts from the first of them.
 11. A light set never counts for more than was due.
 12. A write that I repeat with its key within 60 days is done once.
 13. A failed set of my own never raises my next load, and no back-off is rounded up to the nearest.
@@ -70,6 +68,9 @@ measured in the one that's due more, so a load may be far above the last that wa
   history without light sets if they're more.
 - The two histories are compared after a failed load caps them. If it holds both down, that's a tie.
 - Once the history without light sets has had a long break, another doesn't lower it again.
+- Someone who has only done light sets and failed sets of their own has `start_kg`'s long break too.
+  The load and the days are those of the program that they're following now. If their light sets
+  were stored before the first was kept, the days count from the last of those.
 - A body-weight set from before `max_reps` isn't judged again, so the first target after it is `reps`.
 - Easy sets in a gym that's too light don't lose what was earned. Unless the other history is due
   more, the lifter climbs back in jumps.

@@ -145,6 +145,10 @@ You follow whichever is due more, or the first on a tie. The step, the back-off,
 the long break and the `reason` are measured in that one, so you may come home to far more than was
 last on the bar. A load that you failed in this session still caps `due_kg`.
 
+If you've only done light sets, the second history is due `start_kg`, as a `first_time`, until a long
+break has passed since the first of them. From then on it's treated like a completed set of
+`start_kg` that was a long break ago, so more light sets don't put it back up.
+
 Say that Squat has `reps` 5 and `max_reps` 20, a long break is 14 days and 20 percent, and the rig's
 plates stop at 80 kg:
 
@@ -171,9 +175,10 @@ The numbers are those of the rules in NOTES.md. Below, *the last set* is never o
 record. With a bar, it's the last above 0 kg in the history that's due more, and a completed light set
 counts at its worth.
 
-So after light sets, jumps and long breaks aren't measured from what was last on the bar. Someone who
-has only done light sets is due at least `start_kg`, however long they've been away. If they've only
-done light sets since one long break, a second doesn't lower that restart.
+So after light sets, jumps and long breaks aren't measured from what was last on the bar. For someone
+who has only done light sets, `start_kg` counts as a completed set in the history without them, once
+the first was a long break ago. If they've only done light sets since one long break, a second
+doesn't lower that restart.
 
 Whenever a set is prescribed:
 - Its bar is in the gym, the gym has a pair for each plate on a side, and they add up to the load (1).

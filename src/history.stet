@@ -1,6 +1,6 @@
 // What the next set of one exercise follows from. The same name may be done with a bar and without.
 import server/store
-import ./program { Effort }
+import ./program { Effort, Exercise, LongBreak }
 import ./progression { LastSet, RepsDone, after_own_set, never_asks_more }
 import ./repetitions { BodyWeightSet }
 import ./values { Kg }
@@ -13,6 +13,9 @@ pub type History {
 
   // The same, with each completed light set at its worth. It's none while the two don't differ.
   pub readonly last_at_worth: LastSet? = none,
+
+  // When the first light set was completed. Read it through `lights_began`.
+  pub readonly first_light_at: Moment? = none,
 
   // Of the latest set above 0 kg, light or not. Sets that an earlier release stored have none.
   pub readonly last_effort: Effort? = none,
@@ -66,6 +69,19 @@ pub fn History.new() -> History { History {} }
 // The last set with a bar, in the history that counts light sets.
 pub fn History.last_counted(self) -> LastSet? { @last_at_worth else @last_loaded }
 
+// The same, in the history that leaves them out.
+pub fn History.last_without_light(
+  self,
+  exercise: Exercise,
+  rule: LongBreak,
+  now: Moment,
+) -> LastSet? {
+  progression.or_start(@last_loaded, @lights_began(), exercise, rule, now)
+}
+
+// An earlier release kept only the last light set, so its data counts from that one.
+pub fn History.lights_began(self) -> Moment? { @first_light_at else @last_at_worth?.idle_since() }
+
 // Since `was`, one set of `kg` was done. At 0 kg, all that it can do to the bar is to rule it out
 // by failing, and then only a completed set brings the bar back.
 pub spec fn History.follows(self, was: History, kg: Kg, effort: Effort, failed: Bool) -> Bool {
@@ -77,6 +93,7 @@ pub spec fn History.follows(self, was: History, kg: Kg, effort: Effort, failed: 
 // Since `was`, the lifter logged a working or a failed set of their own.
 pub spec fn History.has_own_set(self, was: History, kg: Kg, failed: Bool, now: Moment) -> Bool {
   @last_body_weight == was.last_body_weight
+    and @first_light_at == was.first_light_at
     and if kg > 0 {
       @last_loaded == after_own_set(was.last_loaded, kg, failed, now)
         and @last_counted() == after_own_set(was.last_counted(), kg, failed, now)
@@ -96,6 +113,7 @@ pub fn History.add(edit self, set: LastSet) {
 pub fn History.add_light(edit self, set: LastSet, worth_kg: Kg) {
   require set.outcome is not :failed
 
+  @first_light_at = min(@lights_began() else set.at, set.at)
   @last = set
   @last_at_worth = LastSet { ..set, kg: worth_kg }
   @rules_out_bar = false

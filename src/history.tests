@@ -30,3 +30,18 @@ test "a stored set at 0 kg only rules out the bar if it failed" {
   attempted = History.upgrade(stored(60, :held, [0]))
   expect attempted.last_loaded == stored(60, :held, []) and attempted.rules_out_bar
 }
+
+fn light_set(day: Int) -> LastSet {
+  LastSet { kg: 60, goal_kg: 140, outcome: :held, at: monday + 24h * day }
+}
+
+test "stored light sets count their break from the last that was kept, whatever follows it" {
+  var history = History()
+  for day in [0, 7] { history.add_light(light_set(day), 85.72) }
+  expect history.lights_began() == monday
+
+  history.first_light_at = none  // The last release didn't store this.
+  if each(false, true) { history.add_own(100, true, monday + 24h * 8) }
+  if each(false, true) { history.add_light(light_set(9), 85.72) }
+  expect history.lights_began() == monday + 24h * 7
+}

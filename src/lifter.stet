@@ -117,7 +117,8 @@ pub spec fn Lifter.has_same_next_set(self, was: Lifter) -> Bool {
 spec fn is_filed(set: Prescription, reps: Int, last: LastSet, was: History, past: History) -> Bool {
   done = min(reps, set.exercise.reps + set.extra_reps)
   if set.loading is none {
-    return past.last_body_weight is some(kept)
+    return past.first_light_at == was.first_light_at
+      and past.last_body_weight is some(kept)
       and kept.done == done
       and kept.at == last.at
       and kept.is_easy == (last.outcome is :easy)
@@ -126,6 +127,7 @@ spec fn is_filed(set: Prescription, reps: Int, last: LastSet, was: History, past
   past.last_body_weight == was.last_body_weight
     and if set.kg() > 0 and set.extra_reps > 0 and reps >= set.exercise.reps {
       past.last_loaded == was.last_loaded
+        and past.first_light_at == min(was.lights_began() else last.at, last.at)
         and past.last_at_worth is some(counted)
         and counted == LastSet { ..last, kg: counted.kg }
         and repetitions.is_worth(counted.kg.units, set.exercise, set.kg(), done)

@@ -212,12 +212,26 @@ type Move =
   | lift(Shortfall, Effort)  // from the target
   | own(PositiveKg, failed: Bool)
 
+fn target_alone(
+  alone: LastSet?,
+  first_light: Moment?,
+  exercise: program.Exercise,
+  now: Moment,
+) -> progression.Target {
+  target = progression.target_after(alone, exercise, two_weeks, now)
+  has_started = alone is some(set) and (set.attempts is none or set.attempts?.before is not none)
+  is_break = first_light is some(first) and now - first >= 24h * 14
+  if is_break and not has_started { target.capped_at(80) } else { target }
+}
+
 // `alone` is the last set of a lifter who did just what Ann did, apart from completing light sets.
+// If Ann has done only those, the starting load takes its place a long break after the first.
 test "light sets cost nothing, earn no more than was due, and hide no failure" (moves: [Move; 30]) {
   round_to_nearest = each(false, true)
   gyms = [home(), gym_with([(10, 2), (5, 4)]), gym_with([(20, 2), (10, 2)]), gym_with([(20, 6)])]
   var ann = Lifter {}, gym = home(), now = monday, exercise = squat(), alone: LastSet? = none
   var failed_today: Kg = 1_000, just_failed: Kg = 1_000, earned: Kg = 1_000
+  var first_light: Moment? = none
   for move in moves {
     match move {
       :visit(which, days, has_max_reps) => {
@@ -241,10 +255,11 @@ test "light sets cost nothing, earn no more than was due, and hide no failure" (
         earned = 1_000
         if reps >= 5 and set.target_reps() > 5 {
           if short > 0 or effort >= 8 { earned = set.due_kg }
+          first_light = first_light else now
         } else {
           alone = LastSet {
             kg: set.kg(),
-            goal_kg: progression.target_after(alone, exercise, two_weeks, now)
+            goal_kg: target_alone(alone, first_light, exercise, now)
               .capped_at(failed_today).goal_kg,
             outcome: progression.outcome_of(exercise, 5, reps, effort),
             at: now,
@@ -262,7 +277,7 @@ test "light sets cost nothing, earn no more than was due, and hide no failure" (
     }
 
     set = ann.next_set(gym, now) else continue
-    due_alone = progression.target_after(alone, exercise, two_weeks, now).aim_kg
+    due_alone = target_alone(alone, first_light, exercise, now).aim_kg
     expect set.due_kg >= min(due_alone, failed_today)
     expect set.due_kg <= max(due_alone, earned)
     expect set.kg() <= min(just_failed, failed_today)

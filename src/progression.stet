@@ -47,6 +47,42 @@ pub fn after_own_set(last: LastSet?, kg: Kg, failed: Bool, now: Moment) -> LastS
   LastSet { ..own, attempts: Attempts { ..so_far, lightest_kg, first_at } }
 }
 
+// The last set of a history that leaves out light sets, the first of which was at `lights_began`.
+// From a long break after that, the starting load counts as a completed set if no other does.
+pub fn or_start(
+  last: LastSet?,
+  lights_began: Moment?,
+  exercise: Exercise,
+  rule: LongBreak,
+  now: Moment,
+) -> LastSet? {
+  claim if lights_began is some(first) and now - first >= 24h * rule.days and is_unstarted(last) {
+    called_for(result, exercise, rule, now) == min(
+      called_for(last, exercise, rule, now),
+      (100 - rule.lower_by_percent) * exercise.start_kg.units / 100,
+    )
+  } else {
+    result == last
+  }
+
+  first = lights_began else return last
+  if now - first < 24h * rule.days { return last }
+  set = last else return without_goal(exercise.start_kg, false, first)
+  attempts = set.attempts else return set
+  before = attempts.before else EarlierSet { kg: exercise.start_kg, failed: false, at: first }
+  LastSet { ..set, attempts: Attempts { ..attempts, before } }
+}
+
+// The history has no set, apart from any attempts.
+spec fn is_unstarted(last: LastSet?) -> Bool {
+  last is none or (last?.attempts is some(attempts) and attempts.before is none)
+}
+
+// When the days of a long break are counted from. An attempt doesn't end one.
+pub fn LastSet.idle_since(self) -> Moment {
+  if @attempts is some(all) { all.before?.at else all.first_at } else { @at }
+}
+
 pub type Reason = first_time | same_load | step_up | back_off | long_break
 
 // The load is `aim_kg`, rounded to the plates, but never up to more than `highest_kg`. If even the
@@ -233,8 +269,7 @@ pub fn Target.capped_at(self, cap: Kg) -> Target {
 // Says why a set that follows `last` is aimed at `aim_kg`, which is after any cap.
 pub fn reason_for(aim_kg: Kg, last: LastSet?, rule: LongBreak, now: Moment) -> Reason {
   set = last else return :first_time
-  since = if set.attempts is some(all) { all.before?.at else all.first_at } else { set.at }
-  if now - since >= 24h * rule.days { return :long_break }
+  if now - set.idle_since() >= 24h * rule.days { return :long_break }
   if aim_kg > set.kg { :step_up } else if aim_kg < set.kg { :back_off } else { :same_load }
 }
 

@@ -246,11 +246,12 @@ fn Session.prospect(
     else return :blocked(:no_bar)
 
   with_light = @target_after(past.last_counted(), exercise, now)
-  without_light = @target_after(past.last_loaded, exercise, now)
+  alone = past.last_without_light(exercise, @long_break, now)
+  without_light = @target_after(alone, exercise, now)
   (last, target) = if with_light.aim_kg >= without_light.aim_kg {
     (past.last_counted(), with_light)
   } else {
-    (past.last_loaded, without_light)
+    (alone, without_light)
   }
 
   if past.rules_out_bar or lightest.kg > target.ceiling_kg { return :blocked(:bar_too_heavy) }

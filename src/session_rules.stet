@@ -56,8 +56,9 @@ spec fn Session.last_set_for(
   past = history_of(exercise, last_sets)
   if exercise.bar is none { return past.last }
   counted = past.last_at_worth else past.last_loaded
-  if @aim_after(past.last_loaded, exercise, now) > @aim_after(counted, exercise, now) {
-    past.last_loaded
+  alone = past.last_without_light(exercise, @long_break, now)
+  if @aim_after(alone, exercise, now) > @aim_after(counted, exercise, now) {
+    alone
   } else {
     counted
   }
@@ -118,7 +119,8 @@ spec fn Session.goal(
 ) -> Int {
   followed = @goal_after(@last_set_for(exercise, last_sets, now), exercise, now)
   if exercise.bar is none or extra_reps > 0 { return followed }
-  max(followed, @goal_after(history_of(exercise, last_sets).last_loaded, exercise, now))
+  alone = history_of(exercise, last_sets).last_without_light(exercise, @long_break, now)
+  max(followed, @goal_after(alone, exercise, now))
 }
 
 // The most that the load may be rounded to. Without `round_to_nearest`, or after a set that took
@@ -440,7 +442,8 @@ pub proof fn own_failure_raises_nothing(
 
 // The harm: nobody is due less for having done light sets. `alone` is the last set with a bar that
 // they'd have without those, which may have earned less than the one that's kept. The second claim
-// keeps that true once this set is done.
+// keeps that true once this set is done. Both give way to `or_start`, if light sets are all they've
+// done.
 pub proof fn light_sets_cost_nothing(
   session: Session,
   set: Prescription,
@@ -457,8 +460,10 @@ pub proof fn light_sets_cost_nothing(
     else => false
   }
 
-  claim set.due_kg.units >= session.aim_after(alone, set.exercise, now)
-  claim set.is_light() or set.goal_kg.units >= session.goal_after(alone, set.exercise, now)
+  spec began = history_of(set.exercise, last_sets).lights_began()
+  spec floor = progression.or_start(alone, began, set.exercise, session.long_break, now)
+  claim set.due_kg.units >= session.aim_after(floor, set.exercise, now)
+  claim set.is_light() or set.goal_kg.units >= session.goal_after(floor, set.exercise, now)
 }
 
 // The harm: however many repetitions are reported, a light set isn't worth more than was due.

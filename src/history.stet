@@ -1,7 +1,7 @@
 // What the next set of one exercise follows from. The same name may be done with a bar and without.
 import server/store
 import ./program { Effort, Exercise, LongBreak }
-import ./progression { LastSet, RepsDone, after_own_set, never_asks_more }
+import ./progression { LastSet, RepsDone, after_own_set, called_for, never_asks_more }
 import ./repetitions { BodyWeightSet }
 import ./values { Kg }
 
@@ -36,6 +36,11 @@ pub type History {
     } else {
       @last_at_worth is some(counted) and (counted.outcome, counted.at) == (set.outcome, set.at)
     }
+  }
+
+  // So a long break can't be missed by someone who has only done light sets.
+  claim if @last_loaded is none and @last_at_worth is some(set) and @first_light_at is some(first) {
+    first <= set.at
   }
 
 fn is_same(kept: LastSet?, set: LastSet) -> Bool {
@@ -96,8 +101,30 @@ pub spec fn History.has_own_set(self, was: History, kg: Kg, failed: Bool, now: M
     and @first_light_at == was.first_light_at
     and if kg > 0 {
       @last_loaded == after_own_set(was.last_loaded, kg, failed, now)
+        and (@last_at_worth is none) == (was.last_at_worth is none or not failed)
         and @last_counted() == after_own_set(was.last_counted(), kg, failed, now)
     }
+}
+
+// A failed set of the lifter's own ends both histories in a failure, and neither calls for more
+// than it did at any time before.
+pub proof fn own_failure_lowers_both(
+  was: History,
+  past: History,
+  kg: Kg,
+  exercise: Exercise,
+  rule: LongBreak,
+  earlier: Moment,
+  now: Moment,
+) {
+  require past.has_own_set(was, kg, true, now) and kg > 0 and earlier <= now
+
+  spec alone = past.last_without_light(exercise, rule, now)
+  claim past.last_counted()?.outcome == :failed and alone?.outcome == :failed
+  claim called_for(past.last_counted(), exercise, rule, now)
+    <= called_for(was.last_counted(), exercise, rule, earlier)
+  claim called_for(alone, exercise, rule, now)
+    <= called_for(was.last_without_light(exercise, rule, earlier), exercise, rule, earlier)
 }
 
 pub fn History.add(edit self, set: LastSet) {
@@ -113,7 +140,7 @@ pub fn History.add(edit self, set: LastSet) {
 pub fn History.add_light(edit self, set: LastSet, worth_kg: Kg) {
   require set.outcome is not :failed
 
-  @first_light_at = min(@lights_began() else set.at, set.at)
+  @first_light_at = min(@lights_began() else set.at, set.at)  // The clock may have been set back.
   @last = set
   @last_at_worth = LastSet { ..set, kg: worth_kg }
   @rules_out_bar = false

@@ -94,7 +94,7 @@ pub fn Lifter.next_set(self, gym: Gym, now: Moment) -> Prescription? {
   if set.loading is some(load) and not load.is_still_in(gym) { none } else { set }
 }
 
-spec fn Lifter.history_of(self, exercise: Str) -> History {
+pub spec fn Lifter.history_of(self, exercise: Str) -> History {
   @last_sets.get(key_of(exercise)) else History()
 }
 

@@ -158,6 +158,10 @@ fn report_in(edit state: State, tx: Tx, id: Str, done: Report) -> SessionReply {
       and open.remembers(was, set.exercise.name, set.kg(), done.reps < set.exercise.reps)
   }
 
+  claim if succeeds and session_in(old state, tx)?.next is some(set) and set.kg() > 0 {
+    lifter_in(state, tx)?.history_of(set.exercise.name).last_effort == done.effort
+  }
+
   var lifter = access.writer_for(tx).lifter(state)
   gym = state.gym_of(lifter)
   gym_id = copy lifter.session?.gym_id else fail refused(:no_session)
@@ -229,6 +233,10 @@ fn own_set_in(edit state: State, tx: Tx, id: Str, own: OwnSet) -> LoggedSet {
       and open.continues(was)
       and open.heeds(Conditions {}, was.weather, was.deadline, tx.now)
       and open.remembers(was, own.exercise, own.kg, own.failed)
+  }
+
+  claim if succeeds and not result.is_for_record and own.kg > 0 {
+    lifter_in(state, tx)?.history_of(own.exercise).last_effort == own.effort
   }
 
   OwnSet { exercise, gym, kg, reps, effort, failed, working } = own

@@ -402,6 +402,30 @@ pub proof fn restarts_lower(
   }
 }
 
+// The harm: someone who has only done light sets, and none for a long break, restarts lower than
+// the starting load, or than the last one's worth if that's more.
+pub proof fn restarts_lower_after_light_sets(
+  session: Session,
+  set: Prescription,
+  last_sets: LastSets,
+  gym: Gym,
+  now: Moment,
+) {
+  require session.allows(set, last_sets, gym, now) and set.exercise.bar is not none
+
+  spec rule = session.long_break
+  spec past = history_of(set.exercise, last_sets)
+  claim if past.last_loaded is none
+      and past.last_at_worth is some(light)
+      and light.outcome is not :failed
+      and now - light.at >= 24h * rule.days {
+    most = (100 - rule.lower_by_percent) * max(set.exercise.start_kg, light.kg).units
+    set.reason is not :first_time
+      and 100 * set.due_kg.units <= most
+      and (100 * set.kg().units <= most or rule.stop_at_empty_bar)
+  }
+}
+
 // The harm: nobody is given more than they last failed, whether or not that set had a bar.
 pub proof fn never_adds_to_a_failure(
   session: Session,
@@ -437,7 +461,28 @@ pub proof fn own_failure_raises_nothing(
     and session.remembers(was, set.exercise.name, kg, true)
   require history_of(set.exercise, last_sets)
     .has_own_set(history_of(set.exercise, sets_before), kg, true, now)
+
+  // `allows` says this too, but the prover needs to know that these calls return.
+  require if set.exercise.bar is some(kind)
+      and set.loading is some(load)
+      and earlier.loading is some(had) {
+    is_of_kind(load.bar, kind) and is_of_kind(had.bar, kind)
+  }
+
   claim set.due_kg <= earlier.due_kg and set.kg() <= earlier.kg()
+
+  exercise = set.exercise
+  if exercise.bar is some(kind) and set.loading is some(load) and earlier.loading is some(had) {
+    prove kg > 0
+    (before, past) = (history_of(exercise, sets_before), history_of(exercise, last_sets))
+    history.own_failure_lowers_both(before, past, kg, exercise, was.long_break, given_at, now)
+    prove set.due_kg <= earlier.due_kg
+    no_back_off_is_rounded_up(session, set, last_sets, gym, now)
+    highest = was.highest(exercise, sets_before, given_at)
+    prove is_rounded_from(earlier.due_kg.units, highest, exercise, had.kg, gym)
+    prove is_equipped(set, gym) and is_equipped(earlier, gym)
+    rounding_less_down_is_no_heavier(load, set.due_kg, had, earlier.due_kg, highest, gym, kind)
+  }
 }
 
 // The harm: nobody is due less for having done light sets. `alone` is the last set with a bar that

@@ -67,3 +67,19 @@ proof fn nearest_is_no_further(
   require is_rounded_down(down.kg, due_kg, gym, kind)
   claim (load.kg.units - due_kg.units).abs() <= (down.kg.units - due_kg.units).abs()
 }
+
+proof fn rounding_less_down_is_no_heavier(
+  down: Loading,
+  less_kg: Kg,
+  load: Loading,
+  due_kg: Kg,
+  highest: Int,
+  gym: Gym,
+  kind: Str,
+) {
+  require is_buildable(load, gym) and is_of_kind(load.bar, kind)
+  require is_buildable(down, gym) and is_of_kind(down.bar, kind)
+  require due_kg.units <= highest and is_nearest(load.kg, gym, kind, due_kg.units, highest)
+  require less_kg <= due_kg and is_rounded_down(down.kg, less_kg, gym, kind)
+  claim down.kg <= load.kg
+}

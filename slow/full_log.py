@@ -18,18 +18,19 @@ def timed(what, action):
 with Server() as server:
     server.sign_up("ann")
     empty = {"name": "Gym", "bars": [], "plates": []}
-    gyms = [server.call("POST", "/gyms", empty, 201)["id"] for _ in range(2)]
+    gyms = [server.call("POST", "/gyms", empty, 201, f"gym {i}")["id"] for i in range(2)]
 
-    def add_set(exercise, gym, status=201):
+    def add_set(exercise, gym, key, status=201):
         own = {"exercise": f"Lift {exercise}", "gym": gym, "kg": 1000, "reps": 1000, "effort": 8}
-        server.call("POST", "/sets", {**own, "failed": False, "working": True}, status)
+        server.call("POST", "/sets", {**own, "failed": False, "working": True}, status, key)
 
-    timed("99,000 sets of 20 exercises", lambda: [add_set(i % 20, gyms[i % 3 % 2]) for i in range(99_000)])
-    timed("a set each of 1,000 exercises", lambda: [add_set(i, gyms[0]) for i in range(1_000)])
-    add_set(0, gyms[0], 409)
+    timed("99,000 sets of 20 exercises", lambda: [add_set(i % 20, gyms[i % 3 % 2], f"a{i}") for i in range(99_000)])
+    timed("a set each of 1,000 exercises", lambda: [add_set(i, gyms[0], f"b{i}") for i in range(1_000)])
+    add_set(0, gyms[0], "one too many", 409)
 
     server.kill()
     timed("restart", server.start)
+    add_set(0, gyms[0], "a0")  # A repeat is still answered, though the log is full.
     exercises = timed("progress", lambda: server.call("GET", "/progress"))["exercises"]
     assert len(exercises) == 1_000 and sum(each["sets"] for each in exercises) == 100_000
     page = timed("a page of sets", lambda: server.call("GET", "/sets?exercise=lift+0&limit=200"))

@@ -26,8 +26,10 @@ class Server:
         self.process.kill()
         self.process.wait()
 
-    def call(self, method, path, body=None, status=200):
+    def call(self, method, path, body=None, status=200, key=None):
         headers = {"content-type": "application/json"}
+        if key:
+            headers["idempotency-key"] = key
         if self.token:
             headers["authorization"] = f"Bearer {self.token}"
         self.connection.request(method, path, None if body is None else json.dumps(body), headers)

@@ -67,6 +67,18 @@ test "a restart is the coach's amount lower, or the back-off if that's more, and
   expect next_kg(Exercise { ..squat(), back_off_percent: 40 }, last_squat(25, :failed, away)) == 20
 }
 
+// NOTES.md asks whether a failed set should be able to do this.
+test "whether the empty bar is allowed depends on the history that's followed" {
+  var last_sets = last_squat(23.75, :held, 24h * 14), session = session_of([squat()])
+  last_sets["squat"].add_light(LastSet { kg: 15, goal_kg: 19, outcome: :held, at: start }, 18.5)
+  session.replan(last_sets, rig(), start)
+  expect session.plan[0].obstacle == :bar_too_heavy
+
+  last_sets["squat"].add_own(20, true, start)
+  session.replan(last_sets, rig(), start)
+  expect session.next?.kg() == 20 and session.next?.due_kg == 18
+}
+
 test "a load isn't rounded up past the most that a load may be" {
   var session = session_of([Exercise { ..squat(), round_to_nearest: true }])
   session.replan(last_squat(999, :held), gym_with([(490, 2)]), start)

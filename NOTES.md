@@ -53,12 +53,11 @@ counts each completed light set at its worth, and the other leaves those out. Ru
 measured in the one that's due more, so a load may be far above the last that was on the bar.
 
 ## Other rules
-- An exercise is known by its name, ignoring case, in every gym and program. So heavy triples and
-  light sets of twelve need different names.
+- An exercise is known by its name, ignoring case, in every gym and program.
 - A completed set at or above the coach's effort earns no step. Repetitions beyond the target earn
   nothing.
-- A set that was stored before effort could stop rounding up isn't judged again, so it doesn't. A set
-  that's waiting when a new release starts keeps its load until the session is planned again.
+- A set that was stored without its effort in the history doesn't stop the next from being rounded
+  up. A set that's waiting when a new release starts keeps its load until it's planned again.
 - Without `round_to_nearest`, loads are rounded down to the plates. Steps that are rounded away add
   up until the plates can make them, here or in another gym, but never to more than one jump above
   an easy set.

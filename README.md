@@ -104,6 +104,10 @@ A block has an `exercise`, `sets` and `min_sets` (1). An exercise has a `name`, 
 | `safe_in_rough_weather` | false | Whether it may be done in rough weather |
 | `substitutes` | none | Exercises to try in order, if the weather or the gym's bars rule it out |
 
+**Programs share a load by the exercise's name, whatever their `reps`.** If your last Squat was a
+single at 140 kg, another coach's Squat of 15 repetitions starts at 140 too, and not at its
+`start_kg`. So give heavy and light versions of a lift different names.
+
 NOTES.md has the finer rules.
 
 ## Rounding to the nearest load
@@ -196,15 +200,22 @@ Whenever a set is prescribed:
 - With `round_to_nearest`, it's the next load up instead, exactly when that's nearer to `due_kg` and
   is within the limits in "Rounding to the nearest load" (2 to 4). So it's never further from `due_kg`
   than rounding down would leave it. If it's rounded up, its target is `reps`.
+- It's rounded down, or is the lightest bar, if it's a `back_off` (13), if the last set failed, or if
+  the latest set above 0 kg took more than the `effort` that's asked for.
+- For someone who has only done light sets, and none for a long break, it isn't a `first_time`. It's
+  due no more than the coach's percentage leaves of `start_kg`, or of the last one's worth if that's
+  more (3).
 - It's no more than the coach's largest jump above the last set, or than the starting load if
   it's the first (4). That last set may be a working set of the lifter's own, at any load.
 - After failed sets of the lifter's own, it may be lower than these rules say. It keeps rules 2 to 4
-  for the set before them too, and is due no more than it would have been without them. How much
-  less is only tested.
+  for the set before them too. With the same plates and the same settings, neither its load nor its
+  `due_kg` is above that of the set which was given before the failure (13). How much less is only
+  tested.
 - Its `due_kg` is the load before rounding, and its target is the one in "More repetitions where the
   plates fall short".
 - With a bar, it's due no less than the history without light sets calls for, unless a load that
   failed in the session caps it. If it isn't light, it also keeps every step earned there (10).
+  That history has the long break of `start_kg`, if light sets are all that have been done.
 - If it's light, it isn't worth more than its `due_kg`, however many repetitions are reported (11).
 - A `reason` of `step_up`, `same_load` or `back_off` is right about how `due_kg` compares with the
   last set.
@@ -229,8 +240,9 @@ For the changes that `POST /session`, `PATCH /session`, `POST /session/sets` and
 - A report is logged with the prescribed load and the repetitions and effort that were sent, and its
   number is used up (6). A set of the lifter's own is logged as it was sent, and is only for the
   record if it's neither failed nor `working`.
-- The training rules put a completed light set in the first history at its worth, and leave the
-  second as it was. Any other set above 0 kg goes in both, unless it's only for the record. Only a
+- The effort that's sent for a set above 0 kg is kept as the latest, unless it's only for the record.
+- The training rules put a completed light set in the first history at its worth, and leave it out
+  of the second. Any other set above 0 kg goes in both, unless it's only for the record. Only a
   prescribed set without a bar changes what the next such target follows from.
 
 For the replies to `POST`, `PATCH` and `GET /session`, and to a report:
@@ -253,13 +265,17 @@ none that would, apart from a block whose `min_sets` wouldn't.
 ### Where the proofs stop
 - A rule about what's *due* isn't one about the load on the bar. With `round_to_nearest`, a completed
   light set may lower the next load. The lightest bar may be the very load that was just failed.
+- Rule 13 compares two loads of one exercise. A failed set of the lifter's own may swap an exercise
+  for its substitute, or rarely bring back an empty bar (see NOTES.md).
+- It's proved what `start_kg` calls for after its long break. That the days count from the first light
+  set, and that it acts like a completed set for the lightest bar, is only tested.
 - The proofs trust the library's sign-in, store and JSON, and say nothing of a request that panics.
 - The claims on a session's route begin with the request that was read, and end with the reply's
   record. The few lines around them, which read the clock and send that record, are only tested. A
   new route of that kind needs claims of its own.
 - It's proved that a report's load, and whether it failed, reach the training rules. That its effort
-  and exact repetitions do, and so earn the right step or target, is only tested. So is that
-  `POST /sets` plans again for the session's own gym.
+  and exact repetitions earn the right step or target is only tested. So is that `POST /sets` plans
+  again for the session's own gym.
 - The code and the claims both use `key_of` to say which names are the same, and that's only tested.
 - A set is judged by the time that it was prescribed, and not by when it's shown (see NOTES.md).
 - A repeat with the same `Idempotency-Key` gets the first reply, even if the gym or the weather has
@@ -291,4 +307,4 @@ reports, and crashes. That and the other tests cover:
 
 Ranges and quotas are checked at run time. test/largest.py runs the largest gym and workout through
 the built server, with and without `max_reps` and `round_to_nearest`, and slow/full_log.py fills a
-lifter's log.
+lifter's log, with a key on every write.

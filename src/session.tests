@@ -67,7 +67,7 @@ test "a restart is the coach's amount lower, or the back-off if that's more, and
   expect next_kg(Exercise { ..squat(), back_off_percent: 40 }, last_squat(25, :failed, away)) == 20
 }
 
-// NOTES.md asks whether a failed set should be able to do this.
+// This is the example in NOTES.md, in which a failed set brings back the bar.
 test "whether the empty bar is allowed depends on the history that's followed" {
   var last_sets = last_squat(23.75, :held, 24h * 14), session = session_of([squat()])
   last_sets["squat"].add_light(LastSet { kg: 15, goal_kg: 19, outcome: :held, at: start }, 18.5)

@@ -1,5 +1,6 @@
 // Scenes in which a lifter is asked for more repetitions than the coach's `reps`.
 import server/scenarios { Reply, day, kill, wait }
+import ./bodies
 import ./scenes {
   Crew, coarse, crew, gym_with, home_gym, middle, next_of, number_of, opening, report, small,
   with_server,
@@ -206,6 +207,33 @@ test "the starting load's break counts from the first light set, and a failure d
     expect next_of(rig.visit(home_gym)) == "5 at 110.00, due 112.00, long_break"
     rig.squat(200, failed: true)
     expect next_of(rig.ann.get("/session")) == "5 at 110.00, due 112.00, long_break"
+  })
+}
+
+test "a second long break doesn't lower a restart that only light sets followed" with scenarios {
+  with_server(() => {
+    rig = opening(bodies.squats_from(140, max_reps: 20).body())
+    wait(day * 21)
+    light = rig.visit(small)
+    expect next_of(light) == "20 at 60.00, due 112.00, long_break"
+    _ = report(rig.ann, light, 20, 8)
+
+    wait(day * 28)  // Their logins have ended by now.
+    back = Crew { ..rig, ann: scenes.log_in("ann"), kim: scenes.log_in("kim") }
+    expect next_of(back.visit(home_gym)) == "5 at 110.00, due 112.00, long_break"
+  })
+}
+
+test "the starting load has its break though a failed set came before the light ones"
+    with scenarios {
+  with_server(() => {
+    rig = crew(home_gym, bodies.squats_from(140, max_reps: 20).body())
+    rig.squat(150, failed: true, reps: 0)
+    light = rig.visit(small)
+    expect next_of(light) == "20 at 60.00, due 135.00, back_off"
+    _ = report(rig.ann, light, 20, 8)
+    wait(day * 21)
+    expect next_of(rig.visit(home_gym)) == "5 at 110.00, due 112.00, long_break"
   })
 }
 

@@ -1,6 +1,7 @@
 // Scenes in which a write is sent again under its Idempotency-Key.
 import tasks
 import server/scenarios { Reply, TestClient, day, kill, power_loss, wait }
+import ./bodies
 import ./scenes { crew, home_gym, log_in, next_of, own_set, report, sign_up, squats, with_server }
 
 fn keyed(member: TestClient, key: Str) -> TestClient { member.with_header("Idempotency-Key", key) }
@@ -25,6 +26,32 @@ test "a set that's sent again weeks later is logged once, and undoes no back-off
     late = keyed(ann, "k").post("/sets", working)
     expect late.status() == 201 and late.body == first.body
     expect ann.get("/progress").int_at("exercises.0.sets") == 3
+  })
+}
+
+test "a key is forgotten after 60 days, and then its set is logged again" with scenarios {
+  with_server(() => {
+    home = crew(home_gym, bodies.squats_from(60).body())
+    working = own_set(home.gym, "Squat", 100, failed: false, working: true)
+    for (days_later, logged) in [(0, 1), (59, 1), (2, 2)] {
+      wait(day * days_later)
+      ann = log_in("ann")
+      expect keyed(ann, "k").post("/sets", working).status() == 201
+      expect ann.get("/progress").int_at("exercises.0.sets") == logged
+    }
+  })
+}
+
+test "a key can't be used for a different set" with scenarios {
+  with_server(() => {
+    home = crew(home_gym, bodies.squats_from(60).body())
+    ann = keyed(home.ann, "k")
+    first = ann.post("/sets", own_set(home.gym, "Squat", 100, failed: false, working: true))
+    second = ann.post("/sets", own_set(home.gym, "Squat", 90, failed: false, working: true))
+    expect first.status() == 201
+    expect second.status() == 409 and second.text_at("error") == "key_reused"
+    expect home.ann.get("/progress").int_at("exercises.0.sets") == 1
+    expect next_of(home.start()) == "5 at 100.00, due 100.00, same_load"
   })
 }
 

@@ -1,5 +1,6 @@
 // Scenes in which a load may be rounded up to the plates.
 import server/scenarios { Reply, day, wait }
+import ./bodies
 import ./scenes {
   Crew, coarse, crew, gym_with, home_gym, next_of, number_of, opening, own_set, report, small,
   with_server,
@@ -96,6 +97,25 @@ test "the nearest load is on any bar of the exercise's kind" with scenarios {
     set = opening(squats_from("92.5")).next_day(with_short_bar(coarse, kind))
     expect set.json_at("next.kg") == kg and set.text_at("next.bar") == bar
     expect set.json_at("next.per_side") == "[20.00,20.00]"
+  })
+}
+
+test "of two bars that make a load, the first listed is used, rounded up or not" with scenarios {
+  olympic = `{"name":"Olympic","kind":"barbell","kg":20}`
+  short = `{"name":"Short","kind":"barbell","kg":15}`
+  (bars, bar, per_side) = each(
+    ("{olympic},{short}", "Olympic", "[10.00,10.00]"),
+    ("{short},{olympic}", "Short", "[10.00,10.00,2.50]"),
+  )
+
+  (is_rounded, due) = each((false, "60.00"), (true, "59.00"))
+  with_server(() => {
+    gym = `{"name":"Gym","plates":[{"kg":10,"count":4},{"kg":2.5,"count":2}],"bars":[` + bars + "]}"
+    rig = crew(gym, bodies.squats_from(60, round_to_nearest: is_rounded).body())
+    if is_rounded { rig.squat(59, working: true) }
+    set = rig.start()
+    expect set.json_at("next.kg") == "60.00" and set.json_at("next.due_kg") == due
+    expect set.text_at("next.bar") == bar and set.json_at("next.per_side") == per_side
   })
 }
 

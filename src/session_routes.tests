@@ -1,4 +1,5 @@
 import server/scenarios { day, kill, wait }
+import ./bodies
 import ./samples
 import ./scenes {
   Crew, crew, hitch, home_gym, number_of, own_set, report, rig_gym, squats, with_server,
@@ -55,6 +56,18 @@ test "a failed set and a long break both count in another coach's program" with 
   })
 }
 
+test "programs share a load by the exercise's name, whatever their reps" with scenarios {
+  with_server(() => {
+    singles = bodies.sets_of(bodies.Exercise { ..bodies.squat, start_kg: 140, reps: 1 })
+    fifteens = bodies.sets_of(bodies.Exercise { ..bodies.squat, start_kg: 40, reps: 15 })
+    var home = crew(home_gym, singles.body())
+    expect report(home.ann, home.start(), 1, 8).status() == 200
+    wait(day)
+    home.program = home.kim.post("/programs", fifteens.body()).text_at("id")
+    expect scenes.next_of(home.visit(home_gym)) == "15 at 140.00, due 140.00, same_load"
+  })
+}
+
 test "a load isn't shown once the keeper has taken its plates away" with scenarios {
   with_server(() => {
     rig = crew()
@@ -70,6 +83,22 @@ test "a load isn't shown once the keeper has taken its plates away" with scenari
     expect last.status() == 200 and last.text_at("plan.1.obstacle") == "no_bar"
     expect rig.ann.delete("/session").status() == 204
     expect rig.start().text_at("field") == "gym"
+  })
+}
+
+test "a bar that's renamed is another bar, so its set gets a new number" with scenarios {
+  with_server(() => {
+    gym = scenes.gym_with(`{"kg":10,"count":4},{"kg":2.5,"count":2}`)
+    rig = crew(gym, bodies.squats_from(60).body())
+    first = rig.start()
+    expect rig.kim.put("/gyms/{rig.gym}", gym.replace("Olympic", "Deck")).status() == 200
+    expect rig.ann.get("/session").text_at("status") == "gym_changed"
+
+    again = rig.ann.patch("/session", `{}`)
+    expect next_of(again) == "Squat 60.00" and again.text_at("next.bar") == "Deck"
+    expect number_of(again) > number_of(first)
+    expect refusal(report(rig.ann, first, 5, 8)) == "409 not_the_next_set"
+    expect rig.ann.get("/progress").int_at("exercises.size") == 0
   })
 }
 
@@ -127,6 +156,21 @@ test "a failed set of the lifter's own caps their session" with scenarios {
     expect next_of(rig.ann.get("/session")) == "Squat 40.00"
     _ = rig.ann.post("/sets", own_set(rig.gym, "Squat", 70, failed: false, working: true))
     expect next_of(rig.ann.get("/session")) == "Squat 50.00"
+  })
+}
+
+test "a failed set only adds to the rest if it was prescribed" with scenarios {
+  with_server(() => {
+    home = crew(home_gym, bodies.squats_from(100).body())
+    _ = home.start()
+    home.squat(100, failed: true, reps: 2)
+    lowered = home.ann.get("/session")
+    expect scenes.next_of(lowered) == "5 at 90.00, due 90.00, back_off"
+    expect lowered.int_at("next.rest_seconds") == 0
+
+    again = report(home.ann, lowered, 2, 8)
+    expect scenes.next_of(again) == "5 at 80.00, due 81.00, back_off"
+    expect again.int_at("next.rest_seconds") == 180
   })
 }
 

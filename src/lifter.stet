@@ -5,7 +5,7 @@ import ./gym { Gym }
 import ./history { History }
 import ./program { Effort }
 import ./progression { LastSet, Outcome, RepsDone, never_asks_more }
-import ./session { Conditions, LastSets, Prescription, Session }
+import ./session { Conditions, Histories, Prescription, Session }
 import ./values { Kg, key_of }
 import ./loading
 import ./repetitions
@@ -14,7 +14,7 @@ import ./repetitions
 const session_lifetime = 12h
 
 pub type Lifter {
-  pub readonly last_sets: LastSets = Map(),
+  pub readonly histories: Histories = Map(),
   pub readonly session: Session? = none,
 
   // This goes up whenever the next set is a different one, so that a report can't be taken for
@@ -45,29 +45,30 @@ pub Lifter is Equal
 
 pub Lifter is store.Row {
   version = 2
+  histories as "last_sets"
 
   // A waiting set had no `due_kg`. It was aimed at its goal, unless that was over one jump away.
   fn upgrade(take old: LifterV1) -> Lifter {
-    LifterV1 { last_sets, session, set_number, reported } = take old
+    LifterV1 { histories, session, set_number, reported } = take old
     var waiting = session
     if edit waiting is some(open) and edit open.next is some(set) and set.loading is not none {
-      last = last_sets.get(key_of(set.exercise.name))?.last_loaded
+      last = histories.get(key_of(set.exercise.name))?.last_loaded
       set.due_kg = min(set.goal_kg, (last?.kg else set.goal_kg) + set.exercise.max_jump_kg)
     }
 
-    Lifter { last_sets, session: waiting, set_number, reported }
+    Lifter { histories, session: waiting, set_number, reported }
   }
 }
 
 type LifterV1 {
-  last_sets: LastSets = Map(),
+  histories: Histories = Map(),
   session: Session? = none,
   set_number: Size = 0,
   reported: List<Size> = [],
 }
   claim every number in @reported { number < @set_number }
 
-pub LifterV1 is store.Row
+pub LifterV1 is store.Row { histories as "last_sets" }
 
 pub fn Lifter.new() -> Lifter { Lifter {} }
 
@@ -95,11 +96,11 @@ pub fn Lifter.next_set(self, gym: Gym, now: Moment) -> Prescription? {
 }
 
 pub spec fn Lifter.history_of(self, exercise: Str) -> History {
-  @last_sets.get(key_of(exercise)) else History()
+  @histories.get(key_of(exercise)) else History()
 }
 
 pub spec fn Lifter.is_planned(self, gym: Gym, now: Moment) -> Bool {
-  if @session is some(open) { open.is_planned(@last_sets, gym, now) }
+  if @session is some(open) { open.is_planned(@histories, gym, now) }
 }
 
 // The lifter would do just the same for either: the block, the exercise, the bar, the plates and
@@ -146,7 +147,7 @@ pub fn Lifter.start(edit self, take new: Session, gym: Gym, now: Moment) {
       and identical(open, Session { ..old new, plan: open.plan, next: open.next })
   }
 
-  claim identical(@last_sets, old @last_sets)
+  claim identical(@histories, old @histories)
 
   if @current(now)?.next is not none { fail Refusal.already_lifting }
   @reported.clear()
@@ -165,7 +166,7 @@ pub fn Lifter.adjust(edit self, conditions: Conditions, gym: Gym, now: Moment) {
     (@set_number == old @set_number) == @has_same_next_set(old self)
   }
 
-  claim identical(@last_sets, old @last_sets)
+  claim identical(@histories, old @histories)
   claim if succeeds {
     (old @session) is some(was)
       and @session is some(open)
@@ -247,7 +248,7 @@ pub fn Lifter.report(
 
   claim if succeeds {
     every key: Text {
-      key == key_of(result.exercise.name) or @last_sets.get(key) == (old @last_sets).get(key)
+      key == key_of(result.exercise.name) or @histories.get(key) == (old @histories).get(key)
     }
   }
 
@@ -262,7 +263,7 @@ pub fn Lifter.report(
   if number != @set_number { fail Refusal.not_the_next_set }
   outcome = progression.outcome_of(set.exercise, set.target_reps(), reps, effort)
   last = LastSet { kg: set.kg(), goal_kg: set.goal_kg, outcome, at: now }
-  edit past = @last_sets.get_or_insert(key_of(set.exercise.name), History())
+  edit past = @histories.get_or_insert(key_of(set.exercise.name), History())
   if set.loading is none {
     past.add_body_weight(last, set.counted(reps))
   } else if set.is_light() and outcome is not :failed {
@@ -297,7 +298,7 @@ pub fn Lifter.add_own_set(
     and last.at == now
     and last.outcome == if failed { Outcome.failed } else { Outcome.held }
   claim every other: Text {
-    other == key_of(exercise) or @last_sets.get(other) == (old @last_sets).get(other)
+    other == key_of(exercise) or @histories.get(other) == (old @histories).get(other)
   }
 
   // It acts on both histories with a bar, and doesn't move the target without one.
@@ -329,7 +330,7 @@ pub fn Lifter.add_own_set(
   }
 
   key = key_of(exercise)
-  edit past = @last_sets.get_or_insert(key, History())
+  edit past = @histories.get_or_insert(key, History())
   past.add_own(kg, failed, now)
   past.note_effort(kg, effort)
   var open = copy @current(now) else {
@@ -343,7 +344,7 @@ pub fn Lifter.add_own_set(
 
 pub fn Lifter.end(edit self, now: Moment) {
   claim if succeeds { @session is none }
-  claim identical(@last_sets, old @last_sets)
+  claim identical(@histories, old @histories)
 
   if @current(now) is none { fail Refusal.no_session }
   @session = none
@@ -352,7 +353,7 @@ pub fn Lifter.end(edit self, now: Moment) {
 // A set that's waiting in `open` may have been done already, so it keeps its number if it stays.
 fn Lifter.go_on_with(edit self, take open: Session, gym: Gym, now: Moment) {
   waiting = copy open.next
-  open.replan(@last_sets, gym, now)
+  open.replan(@histories, gym, now)
   stays = waiting is some(was) and open.next is some(set) and set.is_same_set(was)
   if not stays { @set_number += 1 }
   @session = open

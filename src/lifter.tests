@@ -192,13 +192,13 @@ test "a set that was stored without its due_kg gets the one that it was aimed at
     now += 24h * days
     gym = if place is :at_sea { gym_with([(10, 2), (5, 4)]) } else { home() }
     ann.start_squats(gym, now)
-    Lifter { last_sets, session, set_number, reported } = ann
+    Lifter { histories, session, set_number, reported } = ann
     stored = session.map(open => Session {
       ..open,
       next: open.next.map(set => Prescription { ..set, due_kg: 0 }),
     })
 
-    expect Lifter.upgrade(LifterV1 { last_sets, session: stored, set_number, reported }) == ann
+    expect Lifter.upgrade(LifterV1 { histories, session: stored, set_number, reported }) == ann
     if ann.next_set(gym, now) is not none { _ = ann.report(set_number, reps, effort, gym, now) }
     ann.end(now)
   }

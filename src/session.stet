@@ -13,8 +13,8 @@ import ./repetitions { ExtraReps, is_worth, target_with_bar, target_without_bar 
 import ./trimming { Want }
 import ./values { Kg, Name, key_of }
 
-// Each exercise's last sets in any gym and any program, by `key_of` its name.
-pub type LastSets = Map<Text, History>
+// Each exercise's history, across all gyms and programs, by `key_of` its name.
+pub type Histories = Map<Text, History>
 
 // A block of the workout. It has copies of its exercises, so the coach's edits wait for the next
 // session.
@@ -142,18 +142,18 @@ type Prospect = possible(Choice) | blocked(Obstacle)
 spec fn Session.is_right_choice(
   self,
   choice: Choice,
-  last_sets: LastSets,
+  histories: Histories,
   gym: Gym,
   now: Moment,
 ) -> Bool {
-  @allows_kg(choice.exercise, choice.limit_kg(), last_sets, now)
+  @allows_kg(choice.exercise, choice.limit_kg(), histories, now)
     and @suits_weather(choice.exercise)
-    and choice.due_kg.units == @aim(choice.exercise, last_sets, now)
-    and choice.highest_kg.units == @highest(choice.exercise, last_sets, now)
-    and choice.goal_kg.units == @goal(choice.exercise, choice.extra_reps, last_sets, now)
-    and @is_target(choice.extra_reps, choice.exercise, last_sets, gym, now)
+    and choice.due_kg.units == @aim(choice.exercise, histories, now)
+    and choice.highest_kg.units == @highest(choice.exercise, histories, now)
+    and choice.goal_kg.units == @goal(choice.exercise, choice.extra_reps, histories, now)
+    and @is_target(choice.extra_reps, choice.exercise, histories, gym, now)
     and has_right_aim(choice, gym)
-    and @is_true_reason(choice.reason, choice.exercise, last_sets, now)
+    and @is_true_reason(choice.reason, choice.exercise, histories, now)
 }
 
 spec fn has_right_aim(choice: Choice, gym: Gym) -> Bool {
@@ -167,11 +167,11 @@ spec fn has_right_aim(choice: Choice, gym: Gym) -> Bool {
 data Pick { choice: Choice?, obstacle: Obstacle? }
 
 // Works out the rest of the session again, and its next set.
-pub fn Session.replan(edit self, last_sets: LastSets, gym: Gym, now: Moment) {
-  claim @is_planned(last_sets, gym, now)
+pub fn Session.replan(edit self, histories: Histories, gym: Gym, now: Moment) {
+  claim @is_planned(histories, gym, now)
   claim identical(self, Session { ..old self, plan: @plan, next: @next })
 
-  picks = @slots.map(slot => @pick(slot, last_sets, gym, now))
+  picks = @slots.map(slot => @pick(slot, histories, gym, now))
   @plan = List.filled_by(@slots.size, at => planned(@slots[at], picks[at]))
   if @deadline is some(deadline) {
     trim(edit @plan, @slots, picks, deadline - max(now, @rest_until))
@@ -181,15 +181,15 @@ pub fn Session.replan(edit self, last_sets: LastSets, gym: Gym, now: Moment) {
   at = @plan.find_where(line => line.sets_left > 0) else {
     prove every i, slot in @slots {
       if slot.done < slot.sets and picks[i].choice is some(choice) {
-        @is_out_of_time(slot, choice.exercise, last_sets, gym, now)
+        @is_out_of_time(slot, choice.exercise, histories, gym, now)
       }
     } by {
-      if picks[i].choice is some(choice) { is_timed(self, slot, choice, last_sets, gym, now) }
+      if picks[i].choice is some(choice) { is_timed(self, slot, choice, histories, gym, now) }
     }
 
     prove every i, slot in @slots {
       if slot.done < slot.sets {
-        picks[i].choice?.exercise == @exercise_for(slot, last_sets, gym, now)
+        picks[i].choice?.exercise == @exercise_for(slot, histories, gym, now)
       }
     }
 
@@ -198,28 +198,28 @@ pub fn Session.replan(edit self, last_sets: LastSets, gym: Gym, now: Moment) {
 
   choice = picks[at].choice else panic("a slot with no exercise has no sets")
   @next = prescribe(at, choice, gym)
-  prove @next is some(set) and @is_due(set, last_sets, gym, now)
-  prove @is_right_choice(choice, last_sets, gym, now)
-  prove if @next is some(set) { @allows(set, last_sets, gym, now) } by {
-    if @next is some(set) { is_allowed(self, choice, set, last_sets, gym, now) }
+  prove @next is some(set) and @is_due(set, histories, gym, now)
+  prove @is_right_choice(choice, histories, gym, now)
+  prove if @next is some(set) { @allows(set, histories, gym, now) } by {
+    if @next is some(set) { is_allowed(self, choice, set, histories, gym, now) }
   }
 }
 
-fn Session.pick(self, slot: Slot, last_sets: LastSets, gym: Gym, now: Moment) -> Pick {
-  claim if result.choice is some(choice) { @is_right_choice(choice, last_sets, gym, now) }
+fn Session.pick(self, slot: Slot, histories: Histories, gym: Gym, now: Moment) -> Pick {
+  claim if result.choice is some(choice) { @is_right_choice(choice, histories, gym, now) }
   claim if slot.done < slot.sets {
-    result.choice?.exercise == @exercise_for(slot, last_sets, gym, now)
+    result.choice?.exercise == @exercise_for(slot, histories, gym, now)
   }
 
-  obstacle = match @prospect(slot.exercise, last_sets, gym, now) {
+  obstacle = match @prospect(slot.exercise, histories, gym, now) {
     :possible(choice) => return Pick { choice, obstacle: none }
     :blocked(why) => why
   }
 
   for at, substitute in slot.substitutes {
-    invariant every i in 0..at { not @can_do(slot.substitutes[i], last_sets, gym, now) }
+    invariant every i in 0..at { not @can_do(slot.substitutes[i], histories, gym, now) }
 
-    if @prospect(substitute, last_sets, gym, now) is :possible(choice) {
+    if @prospect(substitute, histories, gym, now) is :possible(choice) {
       return Pick { choice, obstacle }
     }
   }
@@ -230,17 +230,17 @@ fn Session.pick(self, slot: Slot, last_sets: LastSets, gym: Gym, now: Moment) ->
 fn Session.prospect(
   self,
   exercise: Exercise,
-  last_sets: LastSets,
+  histories: Histories,
   gym: Gym,
   now: Moment,
 ) -> Prospect {
-  claim (result is :possible(_)) == @can_do(exercise, last_sets, gym, now)
+  claim (result is :possible(_)) == @can_do(exercise, histories, gym, now)
   claim if result is :possible(choice) {
-    choice.exercise == exercise and @is_right_choice(choice, last_sets, gym, now)
+    choice.exercise == exercise and @is_right_choice(choice, histories, gym, now)
   }
 
   if @weather is :rough and not exercise.safe_in_rough_weather { return :blocked(:rough_weather) }
-  past = last_sets.get(key_of(exercise.name)) else History()
+  past = histories.get(key_of(exercise.name)) else History()
   kind = exercise.bar else return :possible(@choice_without_bar(exercise, past, now))
   lightest = gym.bars.filter(bar => is_of_kind(bar, kind)).min_by(bar => bar.kg)
     else return :blocked(:no_bar)

@@ -13,15 +13,15 @@ fn session_of(exercises: [Exercise]) -> Session {
   Session(program, program.workouts[0], "rig", start)
 }
 
-fn last_squat(kg: Kg, outcome: Outcome, ago: Duration = 24h) -> LastSets {
+fn last_squat(kg: Kg, outcome: Outcome, ago: Duration = 24h) -> Histories {
   var squats = History()
   squats.add(LastSet { kg, goal_kg: kg, outcome, at: start - ago })
   Map.of_pairs([("squat", squats)])
 }
 
-fn next_kg(exercise: Exercise, last_sets: LastSets) -> Kg? {
+fn next_kg(exercise: Exercise, histories: Histories) -> Kg? {
   var session = session_of([exercise])
-  session.replan(last_sets, rig(), start)
+  session.replan(histories, rig(), start)
   session.next?.kg()
 }
 
@@ -69,13 +69,13 @@ test "a restart is the coach's amount lower, or the back-off if that's more, and
 
 // This is the example in NOTES.md, in which a failed set brings back the bar.
 test "whether the empty bar is allowed depends on the history that's followed" {
-  var last_sets = last_squat(23.75, :held, 24h * 14), session = session_of([squat()])
-  last_sets["squat"].add_light(LastSet { kg: 15, goal_kg: 19, outcome: :held, at: start }, 18.5)
-  session.replan(last_sets, rig(), start)
+  var histories = last_squat(23.75, :held, 24h * 14), session = session_of([squat()])
+  histories["squat"].add_light(LastSet { kg: 15, goal_kg: 19, outcome: :held, at: start }, 18.5)
+  session.replan(histories, rig(), start)
   expect session.plan[0].obstacle == :bar_too_heavy
 
-  last_sets["squat"].add_own(20, true, start)
-  session.replan(last_sets, rig(), start)
+  histories["squat"].add_own(20, true, start)
+  session.replan(histories, rig(), start)
   expect session.next?.kg() == 20 and session.next?.due_kg == 18
 }
 

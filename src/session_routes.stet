@@ -17,7 +17,7 @@ import ./session_reply { SessionReply }
 import ./state { database, State }
 import ./values { Kg, Name, key_of }
 
-// A lifter's row has the last set of each exercise, and every report writes it all.
+// A lifter's row has the history of each exercise, and every report writes it all.
 const max_exercises = 1_000
 
 pub fn add_routes(edit router: http.Router<Text>) {

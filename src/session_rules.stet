@@ -2,14 +2,14 @@
 part of session
 
 // The next set keeps the rules and is the one that's due, and there is one unless nothing is due.
-pub spec fn Session.is_planned(self, last_sets: LastSets, gym: Gym, now: Moment) -> Bool {
+pub spec fn Session.is_planned(self, histories: Histories, gym: Gym, now: Moment) -> Bool {
   opaque
 
   match @next {
-    some(set) => @allows(set, last_sets, gym, now) and @is_due(set, last_sets, gym, now)
+    some(set) => @allows(set, histories, gym, now) and @is_due(set, histories, gym, now)
     none => every slot in @slots {
-      if @exercise_for(slot, last_sets, gym, now) is some(exercise) {
-        @is_out_of_time(slot, exercise, last_sets, gym, now)
+      if @exercise_for(slot, histories, gym, now) is some(exercise) {
+        @is_out_of_time(slot, exercise, histories, gym, now)
       }
     }
   }
@@ -19,30 +19,30 @@ pub spec fn Session.is_planned(self, last_sets: LastSets, gym: Gym, now: Moment)
 pub spec fn Session.allows(
   self,
   set: Prescription,
-  last_sets: LastSets,
+  histories: Histories,
   gym: Gym,
   now: Moment,
 ) -> Bool {
   opaque
 
-  @allows_kg(set.exercise, set.kg(), last_sets, now)
+  @allows_kg(set.exercise, set.kg(), histories, now)
     and @suits_weather(set.exercise)
     and is_equipped(set, gym)
-    and set.due_kg.units == @aim(set.exercise, last_sets, now)
+    and set.due_kg.units == @aim(set.exercise, histories, now)
     and is_rounded_from(
       set.due_kg.units,
-      @highest(set.exercise, last_sets, now),
+      @highest(set.exercise, histories, now),
       set.exercise,
       set.kg(),
       gym,
     )
-    and set.target_reps() == @target_for(set.exercise, set.kg(), last_sets, now)
-    and set.goal_kg.units == @goal(set.exercise, set.extra_reps, last_sets, now)
-    and @is_true_reason(set.reason, set.exercise, last_sets, now)
+    and set.target_reps() == @target_for(set.exercise, set.kg(), histories, now)
+    and set.goal_kg.units == @goal(set.exercise, set.extra_reps, histories, now)
+    and @is_true_reason(set.reason, set.exercise, histories, now)
 }
 
-spec fn history_of(exercise: Exercise, last_sets: LastSets) -> History {
-  last_sets.get(key_of(exercise.name)) else History()
+spec fn history_of(exercise: Exercise, histories: Histories) -> History {
+  histories.get(key_of(exercise.name)) else History()
 }
 
 // The set that this exercise's load and reason follow from. With a bar, it's one above 0 kg, from
@@ -50,10 +50,10 @@ spec fn history_of(exercise: Exercise, last_sets: LastSets) -> History {
 spec fn Session.last_set_for(
   self,
   exercise: Exercise,
-  last_sets: LastSets,
+  histories: Histories,
   now: Moment,
 ) -> LastSet? {
-  past = history_of(exercise, last_sets)
+  past = history_of(exercise, histories)
   if exercise.bar is none { return past.last }
   counted = past.last_at_worth else past.last_loaded
   alone = past.last_without_light(exercise, @long_break, now)
@@ -69,11 +69,11 @@ spec fn Session.is_true_reason(
   self,
   reason: Reason,
   exercise: Exercise,
-  last_sets: LastSets,
+  histories: Histories,
   now: Moment,
 ) -> Bool {
-  last = @last_set_for(exercise, last_sets, now) else return reason is :first_time
-  aim = @aim(exercise, last_sets, now)
+  last = @last_set_for(exercise, histories, now) else return reason is :first_time
+  aim = @aim(exercise, histories, now)
   match reason {
     :first_time => false
     :step_up => aim > last.kg.units
@@ -84,9 +84,9 @@ spec fn Session.is_true_reason(
 }
 
 // The load that's due.
-spec fn Session.aim(self, exercise: Exercise, last_sets: LastSets, now: Moment) -> Int {
+spec fn Session.aim(self, exercise: Exercise, histories: Histories, now: Moment) -> Int {
   if exercise.bar is none { return 0 }
-  @aim_after(@last_set_for(exercise, last_sets, now), exercise, now)
+  @aim_after(@last_set_for(exercise, histories, now), exercise, now)
 }
 
 // What the coach's numbers call for, but no more than was failed earlier in this session.
@@ -114,28 +114,28 @@ spec fn Session.goal(
   self,
   exercise: Exercise,
   extra_reps: Int,
-  last_sets: LastSets,
+  histories: Histories,
   now: Moment,
 ) -> Int {
-  followed = @goal_after(@last_set_for(exercise, last_sets, now), exercise, now)
+  followed = @goal_after(@last_set_for(exercise, histories, now), exercise, now)
   if exercise.bar is none or extra_reps > 0 { return followed }
-  alone = history_of(exercise, last_sets).last_without_light(exercise, @long_break, now)
+  alone = history_of(exercise, histories).last_without_light(exercise, @long_break, now)
   max(followed, @goal_after(alone, exercise, now))
 }
 
 // The most that the load may be rounded to. Without `round_to_nearest`, or after a set that took
 // more effort than is asked for, that's what is due.
-spec fn Session.highest(self, exercise: Exercise, last_sets: LastSets, now: Moment) -> Int {
-  claim result >= @aim(exercise, last_sets, now)
+spec fn Session.highest(self, exercise: Exercise, histories: Histories, now: Moment) -> Int {
+  claim result >= @aim(exercise, histories, now)
 
   if exercise.bar is none
       or not exercise.round_to_nearest
-      or (history_of(exercise, last_sets).last_effort is some(effort)
+      or (history_of(exercise, histories).last_effort is some(effort)
         and effort > exercise.effort) {
-    return @aim(exercise, last_sets, now)
+    return @aim(exercise, histories, now)
   }
 
-  usual = highest_after(@last_set_for(exercise, last_sets, now), exercise, @long_break, now)
+  usual = highest_after(@last_set_for(exercise, histories, now), exercise, @long_break, now)
   if @lightest_failed.get(key_of(exercise.name)) is some(failed) {
     min(usual, failed.units)
   } else {
@@ -148,13 +148,13 @@ spec fn Session.target_for(
   self,
   exercise: Exercise,
   kg: Kg,
-  last_sets: LastSets,
+  histories: Histories,
   now: Moment,
 ) -> Int {
   if exercise.bar is none {
-    target_without_bar(exercise, history_of(exercise, last_sets).last_body_weight, @long_break, now)
+    target_without_bar(exercise, history_of(exercise, histories).last_body_weight, @long_break, now)
   } else {
-    target_with_bar(exercise, @aim(exercise, last_sets, now), kg.units)
+    target_with_bar(exercise, @aim(exercise, histories, now), kg.units)
   }
 }
 
@@ -173,16 +173,16 @@ spec fn Session.is_target(
   self,
   extra_reps: Int,
   exercise: Exercise,
-  last_sets: LastSets,
+  histories: Histories,
   gym: Gym,
   now: Moment,
 ) -> Bool {
   opaque
 
   if exercise.bar is none {
-    exercise.reps + extra_reps == @target_for(exercise, 0, last_sets, now)
+    exercise.reps + extra_reps == @target_for(exercise, 0, histories, now)
   } else {
-    (aim, highest) = (@aim(exercise, last_sets, now), @highest(exercise, last_sets, now))
+    (aim, highest) = (@aim(exercise, histories, now), @highest(exercise, histories, now))
     makes_up_for_plates(extra_reps, exercise, aim, highest, gym)
   }
 }
@@ -213,12 +213,12 @@ spec fn Session.allows_kg(
   self,
   exercise: Exercise,
   kg: Kg,
-  last_sets: LastSets,
+  histories: Histories,
   now: Moment,
 ) -> Bool {
   key = key_of(exercise.name)
-  may_follow(kg, @last_set_for(exercise, last_sets, now), exercise, @long_break, now)
-    and (kg == 0 or last_sets.get(key)?.rules_out_bar != true)
+  may_follow(kg, @last_set_for(exercise, histories, now), exercise, @long_break, now)
+    and (kg == 0 or histories.get(key)?.rules_out_bar != true)
     and if @lightest_failed.get(key) is some(failed) { kg <= failed }
 }
 
@@ -234,14 +234,14 @@ pub spec fn is_equipped(set: Prescription, gym: Gym) -> Bool {
 spec fn Session.is_due(
   self,
   set: Prescription,
-  last_sets: LastSets,
+  histories: Histories,
   gym: Gym,
   now: Moment,
 ) -> Bool {
   set.slot < @slots.size
-    and @exercise_for(@slots[set.slot], last_sets, gym, now) == set.exercise
+    and @exercise_for(@slots[set.slot], histories, gym, now) == set.exercise
     and if @deadline is none {
-      every at in 0..set.slot { @exercise_for(@slots[at], last_sets, gym, now) is none }
+      every at in 0..set.slot { @exercise_for(@slots[at], histories, gym, now) is none }
     }
 }
 
@@ -249,13 +249,13 @@ spec fn Session.is_due(
 spec fn Session.exercise_for(
   self,
   slot: Slot,
-  last_sets: LastSets,
+  histories: Histories,
   gym: Gym,
   now: Moment,
 ) -> Exercise? {
   if slot.done >= slot.sets { return none }
-  if @can_do(slot.exercise, last_sets, gym, now) { return slot.exercise }
-  at = try slot.substitutes.find_where(exercise => @can_do(exercise, last_sets, gym, now))
+  if @can_do(slot.exercise, histories, gym, now) { return slot.exercise }
+  at = try slot.substitutes.find_where(exercise => @can_do(exercise, histories, gym, now))
   slot.substitutes[at]
 }
 
@@ -263,14 +263,14 @@ spec fn Session.exercise_for(
 spec fn Session.can_do(
   self,
   exercise: Exercise,
-  last_sets: LastSets,
+  histories: Histories,
   gym: Gym,
   now: Moment,
 ) -> Bool {
   @suits_weather(exercise)
     and if exercise.bar is some(kind) {
       any bar in gym.bars {
-        is_of_kind(bar, kind) and @allows_kg(exercise, bar.kg, last_sets, now)
+        is_of_kind(bar, kind) and @allows_kg(exercise, bar.kg, histories, now)
       }
     }
 }
@@ -280,14 +280,14 @@ spec fn Session.is_out_of_time(
   self,
   slot: Slot,
   exercise: Exercise,
-  last_sets: LastSets,
+  histories: Histories,
   gym: Gym,
   now: Moment,
 ) -> Bool {
   opaque
 
   @deadline is some(deadline) and any extra_reps: ExtraReps {
-    @is_target(extra_reps, exercise, last_sets, gym, now)
+    @is_target(extra_reps, exercise, histories, gym, now)
       and (deadline - max(now, @rest_until)).seconds() < least_seconds(slot, exercise, extra_reps)
   }
 }
@@ -385,14 +385,14 @@ pub spec fn Session.counts(
 pub proof fn restarts_lower(
   session: Session,
   set: Prescription,
-  last_sets: LastSets,
+  histories: Histories,
   gym: Gym,
   now: Moment,
 ) {
-  require session.allows(set, last_sets, gym, now)
+  require session.allows(set, histories, gym, now)
 
   spec rule = session.long_break
-  claim if session.last_set_for(set.exercise, last_sets, now) is some(last)
+  claim if session.last_set_for(set.exercise, histories, now) is some(last)
       and now - last.at >= 24h * rule.days
       and 100 * set.kg().units > (100 - rule.lower_by_percent) * last.kg.units {
     rule.stop_at_empty_bar
@@ -407,14 +407,14 @@ pub proof fn restarts_lower(
 pub proof fn restarts_lower_after_light_sets(
   session: Session,
   set: Prescription,
-  last_sets: LastSets,
+  histories: Histories,
   gym: Gym,
   now: Moment,
 ) {
-  require session.allows(set, last_sets, gym, now) and set.exercise.bar is not none
+  require session.allows(set, histories, gym, now) and set.exercise.bar is not none
 
   spec rule = session.long_break
-  spec past = history_of(set.exercise, last_sets)
+  spec past = history_of(set.exercise, histories)
   claim if past.last_loaded is none
       and past.last_at_worth is some(light)
       and light.outcome is not :failed
@@ -430,12 +430,12 @@ pub proof fn restarts_lower_after_light_sets(
 pub proof fn never_adds_to_a_failure(
   session: Session,
   set: Prescription,
-  last_sets: LastSets,
+  histories: Histories,
   gym: Gym,
   now: Moment,
 ) {
-  require session.allows(set, last_sets, gym, now)
-  claim if last_sets.get(key_of(set.exercise.name))?.last is some(last)
+  require session.allows(set, histories, gym, now)
+  claim if histories.get(key_of(set.exercise.name))?.last is some(last)
       and last.outcome is :failed {
     set.kg() <= last.kg
   }
@@ -446,21 +446,21 @@ pub proof fn never_adds_to_a_failure(
 pub proof fn own_failure_raises_nothing(
   was: Session,
   earlier: Prescription,
-  sets_before: LastSets,
+  histories_before: Histories,
   given_at: Moment,
   kg: Kg,
   session: Session,
   set: Prescription,
-  last_sets: LastSets,
+  histories: Histories,
   gym: Gym,
   now: Moment,
 ) {
-  require was.allows(earlier, sets_before, gym, given_at) and given_at <= now
-  require session.allows(set, last_sets, gym, now) and set.exercise == earlier.exercise
+  require was.allows(earlier, histories_before, gym, given_at) and given_at <= now
+  require session.allows(set, histories, gym, now) and set.exercise == earlier.exercise
   require session.long_break == was.long_break
     and session.remembers(was, set.exercise.name, kg, true)
-  require history_of(set.exercise, last_sets)
-    .has_own_set(history_of(set.exercise, sets_before), kg, true, now)
+  require history_of(set.exercise, histories)
+    .has_own_set(history_of(set.exercise, histories_before), kg, true, now)
 
   // `allows` says this too, but the prover needs to know that these calls return.
   require if set.exercise.bar is some(kind)
@@ -474,11 +474,11 @@ pub proof fn own_failure_raises_nothing(
   exercise = set.exercise
   if exercise.bar is some(kind) and set.loading is some(load) and earlier.loading is some(had) {
     prove kg > 0
-    (before, past) = (history_of(exercise, sets_before), history_of(exercise, last_sets))
+    (before, past) = (history_of(exercise, histories_before), history_of(exercise, histories))
     history.own_failure_lowers_both(before, past, kg, exercise, was.long_break, given_at, now)
     prove set.due_kg <= earlier.due_kg
-    no_back_off_is_rounded_up(session, set, last_sets, gym, now)
-    highest = was.highest(exercise, sets_before, given_at)
+    no_back_off_is_rounded_up(session, set, histories, gym, now)
+    highest = was.highest(exercise, histories_before, given_at)
     prove is_rounded_from(earlier.due_kg.units, highest, exercise, had.kg, gym)
     prove is_equipped(set, gym) and is_equipped(earlier, gym)
     rounding_less_down_is_no_heavier(load, set.due_kg, had, earlier.due_kg, highest, gym, kind)
@@ -493,19 +493,19 @@ pub proof fn light_sets_cost_nothing(
   session: Session,
   set: Prescription,
   alone: LastSet?,
-  last_sets: LastSets,
+  histories: Histories,
   gym: Gym,
   now: Moment,
 ) {
-  require session.allows(set, last_sets, gym, now) and set.exercise.bar is not none
-  require match (history_of(set.exercise, last_sets).last_loaded, alone) {
+  require session.allows(set, histories, gym, now) and set.exercise.bar is not none
+  require match (history_of(set.exercise, histories).last_loaded, alone) {
     (some(kept), some(own)) => own.goal_kg <= kept.goal_kg
       and kept == LastSet { ..own, goal_kg: kept.goal_kg }
     (none, none) => true
     else => false
   }
 
-  spec began = history_of(set.exercise, last_sets).lights_began()
+  spec began = history_of(set.exercise, histories).lights_began()
   spec floor = progression.or_start(alone, began, set.exercise, session.long_break, now)
   claim set.due_kg.units >= session.aim_after(floor, set.exercise, now)
   claim set.is_light() or set.goal_kg.units >= session.goal_after(floor, set.exercise, now)
@@ -517,11 +517,11 @@ pub proof fn worth_is_at_most_due(
   set: Prescription,
   reps: RepsDone,
   worth: Int,
-  last_sets: LastSets,
+  histories: Histories,
   gym: Gym,
   now: Moment,
 ) {
-  require session.allows(set, last_sets, gym, now) and set.is_light()
+  require session.allows(set, histories, gym, now) and set.is_light()
   require is_worth(worth, set.exercise, set.kg(), min(reps, set.target_reps()))
   claim worth <= set.due_kg.units
 }
@@ -531,11 +531,11 @@ pub proof fn worth_is_at_most_due(
 pub proof fn rounds_down_unless_asked(
   session: Session,
   set: Prescription,
-  last_sets: LastSets,
+  histories: Histories,
   gym: Gym,
   now: Moment,
 ) {
-  require session.allows(set, last_sets, gym, now) and not set.exercise.round_to_nearest
+  require session.allows(set, histories, gym, now) and not set.exercise.round_to_nearest
   claim if set.exercise.bar is some(kind) { is_rounded_down(set.kg(), set.due_kg, gym, kind) }
 }
 
@@ -543,13 +543,13 @@ pub proof fn rounds_down_unless_asked(
 pub proof fn no_back_off_is_rounded_up(
   session: Session,
   set: Prescription,
-  last_sets: LastSets,
+  histories: Histories,
   gym: Gym,
   now: Moment,
 ) {
-  require session.allows(set, last_sets, gym, now)
+  require session.allows(set, histories, gym, now)
   require set.reason is :back_off
-    or session.last_set_for(set.exercise, last_sets, now)?.outcome == :failed
+    or session.last_set_for(set.exercise, histories, now)?.outcome == :failed
   claim if set.exercise.bar is some(kind) { is_rounded_down(set.kg(), set.due_kg, gym, kind) }
 }
 
@@ -558,12 +558,12 @@ pub proof fn no_back_off_is_rounded_up(
 pub proof fn too_hard_a_set_stops_rounding_up(
   session: Session,
   set: Prescription,
-  last_sets: LastSets,
+  histories: Histories,
   gym: Gym,
   now: Moment,
 ) {
-  require session.allows(set, last_sets, gym, now)
-  require history_of(set.exercise, last_sets).last_effort is some(effort)
+  require session.allows(set, histories, gym, now)
+  require history_of(set.exercise, histories).last_effort is some(effort)
     and effort > set.exercise.effort
   claim if set.exercise.bar is some(kind) { is_rounded_down(set.kg(), set.due_kg, gym, kind) }
 }
@@ -578,11 +578,11 @@ pub proof fn is_never_further_than_rounding_down(
   session: Session,
   set: Prescription,
   down: Loading,
-  last_sets: LastSets,
+  histories: Histories,
   gym: Gym,
   now: Moment,
 ) {
-  require session.allows(set, last_sets, gym, now) and is_buildable(down, gym)
+  require session.allows(set, histories, gym, now) and is_buildable(down, gym)
   require set.exercise.bar is some(kind)
     and set.loading is some(load)
     and is_of_kind(load.bar, kind)
@@ -590,7 +590,7 @@ pub proof fn is_never_further_than_rounding_down(
     and is_rounded_down(down.kg, set.due_kg, gym, kind)
   claim (set.kg().units - set.due_kg.units).abs() <= (down.kg.units - set.due_kg.units).abs()
 
-  highest = session.highest(set.exercise, last_sets, now)
+  highest = session.highest(set.exercise, histories, now)
   prove is_rounded_from(set.due_kg.units, highest, set.exercise, set.kg(), gym)
   prove is_equipped(set, gym)
   if set.exercise.bar is some(kind) and set.loading is some(load) {
@@ -602,10 +602,10 @@ pub proof fn is_never_further_than_rounding_down(
 pub proof fn rounding_up_adds_no_reps(
   session: Session,
   set: Prescription,
-  last_sets: LastSets,
+  histories: Histories,
   gym: Gym,
   now: Moment,
 ) {
-  require session.allows(set, last_sets, gym, now) and set.kg() > set.due_kg
+  require session.allows(set, histories, gym, now) and set.kg() > set.due_kg
   claim set.target_reps() == set.exercise.reps and not set.is_light()
 }

@@ -8,7 +8,7 @@ import ./gym { Gym }
 import ./lifter { Lifter }
 import ./program { Program }
 import ./progress { LoggedSet }
-import ./session { LastSets }
+import ./session { Histories }
 import ./values { key_of }
 
 // Anyone who knows this row's id may read it, and only its author may change it.
@@ -134,7 +134,7 @@ pub State is saved_state.Stored {
     kept_one_set = tx.keeps_rule("a change logs at most one set", one_set)
     proved require kept_one_set
 
-    // Loads follow from the last sets, so the next three rules tie those to the log.
+    // Loads follow from the histories, so the next three rules tie those to the log.
     viewer = access.writer_for(tx)
     logged_is_last = sets.all_changes(before.sets, ((_, exercise, _), _, now) => {
       if now is some(row) {
@@ -144,7 +144,7 @@ pub State is saved_state.Stored {
           and (set.is_for_record
             or (lifters.get(user) is some(stored)
               and viewer.open(stored) is some(lifter)
-              and lifter.last_sets.get(exercise)?.last is some(last)
+              and lifter.histories.get(exercise)?.last is some(last)
               and (last.kg, last.at, last.outcome is :failed) == (set.kg, set.at, set.failed)))
       } else {
         true
@@ -154,15 +154,15 @@ pub State is saved_state.Stored {
     kept_logged_is_last = tx.keeps_rule("a new set becomes its exercise's last", logged_is_last)
     proved require kept_logged_is_last
 
-    last_is_logged = lifters.all_changes(before.lifters, (_, was, now) => {
+    change_is_logged = lifters.all_changes(before.lifters, (_, was, now) => {
       if now is none { return is_leaving }
-      moved_between(last_sets_in(was, viewer), last_sets_in(now, viewer)).all(exercise => {
+      changed_between(histories_in(was, viewer), histories_in(now, viewer)).all(exercise => {
         sets.count_under((user, exercise)) > before.sets.count_under((user, exercise))
       })
     })
 
-    kept_last_is_logged = tx.keeps_rule("a last set only moves when one is logged", last_is_logged)
-    proved require kept_last_is_logged
+    kept_change_is_logged = tx.keeps_rule("only a logged set changes a history", change_is_logged)
+    proved require kept_change_is_logged
 
     only_recorded = sets.all_changes(before.sets, (_, _, now) => {
       is_for_record = now is some(row) and viewer.open(row) is some(set) and set.is_for_record
@@ -174,29 +174,29 @@ pub State is saved_state.Stored {
   }
 }
 
-const no_sets: LastSets = Map()
+const no_histories: Histories = Map()
 
-fn last_sets_in(row: Private<Lifter>?, viewer: access.Viewer) -> read LastSets {
+fn histories_in(row: Private<Lifter>?, viewer: access.Viewer) -> read Histories {
   if row is some(stored) and viewer.open(stored) is some(lifter) {
-    lifter.last_sets
+    lifter.histories
   } else {
-    no_sets
+    no_histories
   }
 }
 
-// The exercises whose last set was added, changed or dropped.
-fn moved_between(before: LastSets, after: LastSets) -> List<Text> {
+// The exercises whose history was added, changed or dropped.
+fn changed_between(before: Histories, after: Histories) -> List<Text> {
   claim every key in result { before.get(key) != after.get(key) }
   claim every key: Text { before.get(key) == after.get(key) or result.has(key) }
 
-  var moved = List<Text>()
-  for key, last in after {
-    if before.get(key) != last { moved.push(key) }
+  var changed = List<Text>()
+  for key, history in after {
+    if before.get(key) != history { changed.push(key) }
   }
 
   for key, _ in before {
-    if not after.has(key) { moved.push(key) }
+    if not after.has(key) { changed.push(key) }
   }
 
-  moved
+  changed
 }

@@ -34,7 +34,7 @@ fn put_set(edit state: State, member: Str, number: Int, owner: Str, set: LoggedS
   state.sets.put((member, "squat", "{number}"), Private(owner, set))
 }
 
-// Makes `last` the member's only last set.
+// Leaves the member with one history, whose only set is `last`.
 fn put_lifter(edit state: State, member: Str, last: LoggedSet) {
   var lifter = Lifter()
   lifter.add_own_set(
@@ -165,8 +165,8 @@ test "a new set becomes its exercise's last" {
   }
 }
 
-test "a last set only moves when one is logged" {
-  rule = "a last set only moves when one is logged"
+test "only a logged set changes a history" {
+  rule = "only a logged set changes a history"
   heavier = LoggedSet { ..squat(), kg: 70 }
   expect broken_by_member((state, ann) => put_lifter(edit state, ann, heavier)) == rule
   expect broken_by_member((state, ann) => state.lifters.put(ann, Private(ann, Lifter()))) == rule

@@ -5,30 +5,30 @@ proof fn is_allowed(
   session: Session,
   choice: Choice,
   set: Prescription,
-  last_sets: LastSets,
+  histories: Histories,
   gym: Gym,
   now: Moment,
 ) {
-  require session.is_right_choice(choice, last_sets, gym, now) and is_made_from(set, choice, gym)
-  claim session.allows(set, last_sets, gym, now)
+  require session.is_right_choice(choice, histories, gym, now) and is_made_from(set, choice, gym)
+  claim session.allows(set, histories, gym, now)
 
   prove is_rounded_from(set.due_kg.units, choice.highest_kg.units, set.exercise, set.kg(), gym)
-  prove set.target_reps() == session.target_for(set.exercise, set.kg(), last_sets, now)
+  prove set.target_reps() == session.target_for(set.exercise, set.kg(), histories, now)
 }
 
 proof fn is_timed(
   session: Session,
   slot: Slot,
   choice: Choice,
-  last_sets: LastSets,
+  histories: Histories,
   gym: Gym,
   now: Moment,
 ) {
-  require session.is_target(choice.extra_reps, choice.exercise, last_sets, gym, now)
+  require session.is_target(choice.extra_reps, choice.exercise, histories, gym, now)
   claim if session.deadline is some(deadline)
       and (deadline - max(now, session.rest_until)).seconds()
         < least_seconds(slot, choice.exercise, choice.extra_reps) {
-    session.is_out_of_time(slot, choice.exercise, last_sets, gym, now)
+    session.is_out_of_time(slot, choice.exercise, histories, gym, now)
   }
 }
 

@@ -1,7 +1,7 @@
 // What the next set of one exercise follows from. The same name may be done with a bar and without.
 import server/store
 import ./program { Effort, Exercise, LongBreak }
-import ./progression { LastSet, RepsDone, after_own_set, called_for, never_asks_more }
+import ./progression { LastSet, RepsDone, after_own_set, due_after, never_asks_more }
 import ./repetitions { BodyWeightSet }
 import ./values { Kg }
 
@@ -121,10 +121,10 @@ pub proof fn own_failure_lowers_both(
 
   spec alone = past.last_without_light(exercise, rule, now)
   claim past.last_counted()?.outcome == :failed and alone?.outcome == :failed
-  claim called_for(past.last_counted(), exercise, rule, now)
-    <= called_for(was.last_counted(), exercise, rule, earlier)
-  claim called_for(alone, exercise, rule, now)
-    <= called_for(was.last_without_light(exercise, rule, earlier), exercise, rule, earlier)
+  claim due_after(past.last_counted(), exercise, rule, now)
+    <= due_after(was.last_counted(), exercise, rule, earlier)
+  claim due_after(alone, exercise, rule, now)
+    <= due_after(was.last_without_light(exercise, rule, earlier), exercise, rule, earlier)
 }
 
 pub fn History.add(edit self, set: LastSet) {

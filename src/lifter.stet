@@ -47,7 +47,7 @@ pub Lifter is store.Row {
   version = 2
   histories as "last_sets"
 
-  // A waiting set had no `due_kg`. It was aimed at its goal, unless that was over one jump away.
+  // A waiting set had no `due_kg`. It was due its goal, unless that was over one jump away.
   fn upgrade(take old: LifterV1) -> Lifter {
     LifterV1 { histories, session, set_number, reported } = take old
     var waiting = session

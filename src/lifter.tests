@@ -183,7 +183,7 @@ test "sets at 0 kg change nothing for the bar, unless a failed one rules it out"
   }
 }
 
-test "a set that was stored without its due_kg gets the one that it was aimed at" (
+test "a set that was stored without its due_kg gets the load that was due" (
   steps: List<(Days, Place, Count, Effort)>,
 ) {
   var ann = Lifter {}, now = monday
@@ -212,16 +212,16 @@ type Move =
   | lift(Shortfall, Effort)  // from the target
   | own(PositiveKg, failed: Bool)
 
-fn target_alone(
+fn load_alone(
   alone: LastSet?,
   first_light: Moment?,
   exercise: program.Exercise,
   now: Moment,
-) -> progression.Target {
-  target = progression.target_after(alone, exercise, two_weeks, now)
+) -> progression.NextLoad {
+  load = progression.load_after(alone, exercise, two_weeks, now)
   has_started = alone is some(set) and (set.attempts is none or set.attempts?.before is not none)
   is_break = first_light is some(first) and now - first >= 24h * 14
-  if is_break and not has_started { target.capped_at(80) } else { target }
+  if is_break and not has_started { load.capped_at(80) } else { load }
 }
 
 // `alone` is the last set of a lifter who did just what Ann did, apart from completing light sets.
@@ -259,8 +259,7 @@ test "light sets cost nothing, earn no more than was due, and hide no failure" (
         } else {
           alone = LastSet {
             kg: set.kg(),
-            goal_kg: target_alone(alone, first_light, exercise, now)
-              .capped_at(failed_today).goal_kg,
+            goal_kg: load_alone(alone, first_light, exercise, now).capped_at(failed_today).goal_kg,
             outcome: progression.outcome_of(exercise, 5, reps, effort),
             at: now,
           }
@@ -277,7 +276,7 @@ test "light sets cost nothing, earn no more than was due, and hide no failure" (
     }
 
     set = ann.next_set(gym, now) else continue
-    due_alone = target_alone(alone, first_light, exercise, now).aim_kg
+    due_alone = load_alone(alone, first_light, exercise, now).due_kg
     expect set.due_kg >= min(due_alone, failed_today)
     expect set.due_kg <= max(due_alone, earned)
     expect set.kg() <= min(just_failed, failed_today)

@@ -33,13 +33,13 @@ pub spec fn is_closest(kg: Kg, gym: Gym, kind: Str, limit: Int) -> Bool {
   }
 }
 
-// Of the loads on that kind of bar that can be built within `limit`, none is nearer to `aim` than
+// Of the loads on that kind of bar that can be built within `limit`, none is nearer to `due` than
 // `kg` is, or as near and lighter. Both are in hundredths of a kilogram.
-pub spec fn is_nearest(kg: Kg, gym: Gym, kind: Str, aim: Int, limit: Int) -> Bool {
+pub spec fn is_nearest(kg: Kg, gym: Gym, kind: Str, due: Int, limit: Int) -> Bool {
   every other: Loading {
     if is_buildable(other, gym) and is_of_kind(other.bar, kind) and other.kg.units <= limit {
-      (kg.units - aim).abs() < (other.kg.units - aim).abs()
-        or ((kg.units - aim).abs() == (other.kg.units - aim).abs() and kg <= other.kg)
+      (kg.units - due).abs() < (other.kg.units - due).abs()
+        or ((kg.units - due).abs() == (other.kg.units - due).abs() and kg <= other.kg)
     }
   }
 }
@@ -57,6 +57,22 @@ pub fn Loading.is_still_in(self, gym: Gym) -> Bool {
 }
 
 pub fn is_of_kind(bar: Bar, kind: Str) -> Bool { key_of(bar.kind) == key_of(kind) }
+
+// Returns the lightest bar of that kind, empty. Of two that weigh the same, it takes the one that's
+// listed first.
+pub fn lightest(gym: Gym, kind: Str) -> Loading? {
+  claim if result is some(loading) {
+    is_buildable(loading, gym)
+      and is_of_kind(loading.bar, kind)
+      and loading.kg == loading.bar.kg
+      and every bar in gym.bars { not is_of_kind(bar, kind) or bar.kg >= loading.kg }
+  }
+
+  claim (result is none) == every bar in gym.bars { not is_of_kind(bar, kind) }
+
+  bar = try gym.bars.filter(each => is_of_kind(each, kind)).min_by(each => each.kg)
+  Loading { bar, per_side: [], kg: bar.kg }
+}
 
 // Returns the heaviest load that's at most `limit`, or none if every bar of that kind is heavier.
 // If two bars make the same load, it takes the one that's listed first.
@@ -95,21 +111,21 @@ pub fn heaviest(gym: Gym, kind: Str, limit: Kg) -> Loading? {
   best
 }
 
-// Returns the load that's nearest to `aim` and at most `limit`, or the lighter of two that are as
-// near. It's none if every bar of that kind is heavier than `aim`.
-pub fn nearest(gym: Gym, kind: Str, aim: Kg, limit: Kg) -> Loading? {
-  require aim <= limit
+// Returns the load that's nearest to `due` and at most `limit`, or the lighter of two that are as
+// near. It's none if every bar of that kind is heavier than `due`.
+pub fn nearest(gym: Gym, kind: Str, due: Kg, limit: Kg) -> Loading? {
+  require due <= limit
   claim if result is some(loading) {
     is_buildable(loading, gym) and is_of_kind(loading.bar, kind) and loading.kg <= limit
   }
 
-  claim if result is some(loading) { is_nearest(loading.kg, gym, kind, aim.units, limit.units) }
-  claim (result is none) == every bar in gym.bars { not is_of_kind(bar, kind) or bar.kg > aim }
+  claim if result is some(loading) { is_nearest(loading.kg, gym, kind, due.units, limit.units) }
+  claim (result is none) == every bar in gym.bars { not is_of_kind(bar, kind) or bar.kg > due }
 
-  below = try heaviest(gym, kind, aim)
-  if below.kg == aim or limit == aim { return below }
-  above = lightest_over(gym, kind, aim, limit) else return below
-  if above.kg - aim < aim - below.kg { above } else { below }
+  below = try heaviest(gym, kind, due)
+  if below.kg == due or limit == due { return below }
+  above = lightest_over(gym, kind, due, limit) else return below
+  if above.kg - due < due - below.kg { above } else { below }
 }
 
 // Returns the lightest load that's over `floor` and at most `limit`, with the bar and plates that

@@ -21,6 +21,17 @@ test "the bar is the one of the right kind that gets closest" {
   expect heaviest(home, "trap bar", 40) is none
 }
 
+test "the lightest load is an empty bar of that kind, and the first listed on a tie" {
+  var home = gym_with([(10, 4)])
+  for (name, kind, kg) in [("Curl", "ez", 7), ("Short", "barbell", 15), ("Spare", "barbell", 15)] {
+    home.bars = home.bars + [Bar { name, kind, kg: values.Weight.units(100 * kg) }]
+  }
+
+  expect lightest(home, "barbell")?.bar.name == "Short"
+  expect lightest(home, "barbell") == heaviest(home, "barbell", 15)
+  expect lightest(home, "trap bar") is none
+}
+
 type Few = Int where 0 <= it <= 7
 type Limit = Kg where it <= 300
 
@@ -62,18 +73,18 @@ test "the nearest load may be another bar, even an empty one" {
 
 test "no load is nearer, and it has the bar and plates that rounding down to it would" (
   counts: [Few; 5],
-  aim: Limit,
+  due: Limit,
   room: Limit,
 ) {
   (rig, on_first) = gym_and_loads(counts)
   two_bars = Gym { ..rig, bars: rig.bars + [Bar { name: "Thick", kind: "barbell", kg: 25 }] }
-  loads = (on_first + on_first.map(load => load + 5)).filter(load => load <= aim + room)
-  found = nearest(two_bars, "barbell", aim, aim + room) else {
-    expect aim < 20
+  loads = (on_first + on_first.map(load => load + 5)).filter(load => load <= due + room)
+  found = nearest(two_bars, "barbell", due, due + room) else {
+    expect due < 20
     return
   }
 
-  expect loads.min_by(load => ((load - aim).units.abs(), load.units))?.units == found.kg.units
+  expect loads.min_by(load => ((load - due).units.abs(), load.units))?.units == found.kg.units
   expect heaviest(two_bars, "barbell", found.kg) == found
 }
 

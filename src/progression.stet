@@ -57,8 +57,8 @@ pub fn or_start(
   now: Moment,
 ) -> LastSet? {
   claim if lights_began is some(first) and now - first >= 24h * rule.days and is_unstarted(last) {
-    called_for(result, exercise, rule, now) == min(
-      called_for(last, exercise, rule, now),
+    due_after(result, exercise, rule, now) == min(
+      due_after(last, exercise, rule, now),
       (100 - rule.lower_by_percent) * exercise.start_kg.units / 100,
     )
   } else {
@@ -85,10 +85,13 @@ pub fn LastSet.idle_since(self) -> Moment {
 
 pub type Reason = first_time | same_load | step_up | back_off | long_break
 
-// The load is `aim_kg`, rounded to the plates, but never up to more than `highest_kg`. If even the
-// lightest bar is heavier, that bar will do, up to `ceiling_kg`.
-pub data Target { goal_kg: Kg, aim_kg: Kg, highest_kg: Kg, ceiling_kg: Kg }
-  where aim_kg <= highest_kg <= ceiling_kg
+// What one history says about the next set's load.
+pub data NextLoad {
+  goal_kg: Kg,            // What the lifter has earned, which may take more than one jump to reach.
+  due_kg: Kg,             // The load, before it's rounded to the plates.
+  rounding_limit_kg: Kg,  // The most that it may be rounded up to.
+  allowed_kg: Kg,         // The most that keeps rules 2 to 4. A bar that's heavier can't be used.
+} where due_kg <= rounding_limit_kg <= allowed_kg
 
 pub fn outcome_of(exercise: Exercise, target_reps: Int, reps: RepsDone, effort: Effort) -> Outcome {
   claim (result is :failed) == (reps < exercise.reps)
@@ -99,7 +102,7 @@ pub fn outcome_of(exercise: Exercise, target_reps: Int, reps: RepsDone, effort: 
 }
 
 // Rules 2, 3 and 4 of NOTES.md, for a set of `kg` that follows `last`. Only the lightest bar is
-// given above `highest_after`, so only that can make use of `stop_at_empty_bar`.
+// given above `rounding_limit_after`, so only that can make use of `stop_at_empty_bar`.
 pub spec fn may_follow(
   kg: Kg,
   last: LastSet?,
@@ -133,15 +136,15 @@ spec fn may_follow_set(
 
 // The load that the coach's numbers call for, in hundredths of a kilogram. The case for a long
 // break is rule 3.
-pub spec fn called_for(last: LastSet?, exercise: Exercise, rule: LongBreak, now: Moment) -> Int {
-  attempts = last?.attempts else return called_for_by_set(last, exercise, rule, now)
+pub spec fn due_after(last: LastSet?, exercise: Exercise, rule: LongBreak, now: Moment) -> Int {
+  attempts = last?.attempts else return due_after_set(last, exercise, rule, now)
   min(
-    called_for_by_set(attempts.set_before(), exercise, rule, now),
-    called_for_by_set(attempts.as_one_set(), exercise, rule, now),
+    due_after_set(attempts.set_before(), exercise, rule, now),
+    due_after_set(attempts.as_one_set(), exercise, rule, now),
   )
 }
 
-spec fn called_for_by_set(last: LastSet?, exercise: Exercise, rule: LongBreak, now: Moment) -> Int {
+spec fn due_after_set(last: LastSet?, exercise: Exercise, rule: LongBreak, now: Moment) -> Int {
   set = last else return exercise.start_kg.units
   if now - set.at >= 24h * rule.days {
     after_break = (100 - rule.lower_by_percent) * set.kg.units / 100
@@ -160,9 +163,14 @@ spec fn called_for_by_set(last: LastSet?, exercise: Exercise, rule: LongBreak, n
 }
 
 // The most that a load may be rounded up to, in hundredths of a kilogram.
-pub spec fn highest_after(last: LastSet?, exercise: Exercise, rule: LongBreak, now: Moment) -> Int {
+pub spec fn rounding_limit_after(
+  last: LastSet?,
+  exercise: Exercise,
+  rule: LongBreak,
+  now: Moment,
+) -> Int {
   set = last else return exercise.start_kg.units
-  if set.outcome is :failed { return called_for(last, exercise, rule, now) }
+  if set.outcome is :failed { return due_after(last, exercise, rule, now) }
   if now - set.at >= 24h * rule.days { return (100 - rule.lower_by_percent) * set.kg.units / 100 }
   min(set.kg.units + exercise.max_jump_kg.units, 100_000)
 }
@@ -177,17 +185,17 @@ pub proof fn only_the_rules_limit_rounding(
   now: Moment,
 ) {
   require last?.outcome != :failed
-  claim (kg.units <= highest_after(last, exercise, rule, now))
+  claim (kg.units <= rounding_limit_after(last, exercise, rule, now))
     == may_follow(kg, last, exercise, LongBreak { ..rule, stop_at_empty_bar: false }, now)
 }
 
 // Only an easy set carries a goal over, so what was earned before a break or a failure is gone.
-pub spec fn earned_by(last: LastSet?, exercise: Exercise, rule: LongBreak, now: Moment) -> Int {
-  aim = called_for(last, exercise, rule, now)
+pub spec fn goal_after(last: LastSet?, exercise: Exercise, rule: LongBreak, now: Moment) -> Int {
+  due = due_after(last, exercise, rule, now)
   if last is some(set) and set.outcome is :easy and now - set.at < 24h * rule.days {
-    max(aim, max(set.goal_kg, set.kg).units)
+    max(due, max(set.goal_kg, set.kg).units)
   } else {
-    aim
+    due
   }
 }
 
@@ -196,85 +204,85 @@ pub spec fn never_asks_more(last: LastSet?, other: LastSet?) -> Bool {
   opaque
 
   every exercise: Exercise, rule: LongBreak, now: Moment, kg: Kg {
-    called_for(last, exercise, rule, now) <= called_for(other, exercise, rule, now)
+    due_after(last, exercise, rule, now) <= due_after(other, exercise, rule, now)
       and if may_follow(kg, last, exercise, rule, now) {
         may_follow(kg, other, exercise, rule, now)
       }
   }
 }
 
-pub fn target_after(last: LastSet?, exercise: Exercise, rule: LongBreak, now: Moment) -> Target {
-  claim may_follow(result.ceiling_kg, last, exercise, rule, now)
+pub fn load_after(last: LastSet?, exercise: Exercise, rule: LongBreak, now: Moment) -> NextLoad {
+  claim may_follow(result.allowed_kg, last, exercise, rule, now)
   claim every kg: Kg {
-    if may_follow(kg, last, exercise, rule, now) { kg <= result.ceiling_kg }
+    if may_follow(kg, last, exercise, rule, now) { kg <= result.allowed_kg }
   }
 
-  claim result.aim_kg.units == called_for(last, exercise, rule, now)
-  claim result.goal_kg.units == earned_by(last, exercise, rule, now)
-  claim result.highest_kg.units == highest_after(last, exercise, rule, now)
+  claim result.due_kg.units == due_after(last, exercise, rule, now)
+  claim result.goal_kg.units == goal_after(last, exercise, rule, now)
+  claim result.rounding_limit_kg.units == rounding_limit_after(last, exercise, rule, now)
 
   // A break takes off no more than the coach said, and a set that was completed costs nothing.
   claim if last is some(set) and set.outcome is not :failed {
     if now - set.at >= 24h * rule.days {
-      result.aim_kg.units == (100 - rule.lower_by_percent) * set.kg.units / 100
+      result.due_kg.units == (100 - rule.lower_by_percent) * set.kg.units / 100
     } else {
-      result.aim_kg >= set.kg
+      result.due_kg >= set.kg
     }
   }
 
-  attempts = last?.attempts else return target_after_set(last, exercise, rule, now)
-  due = target_after_set(attempts.set_before(), exercise, rule, now)
-  backed_off = target_after_set(attempts.as_one_set(), exercise, rule, now)
-  Target {
-    ..exactly(min(due.aim_kg, backed_off.aim_kg)),
-    ceiling_kg: min(due.ceiling_kg, backed_off.ceiling_kg),
+  attempts = last?.attempts else return load_after_set(last, exercise, rule, now)
+  usual = load_after_set(attempts.set_before(), exercise, rule, now)
+  backed_off = load_after_set(attempts.as_one_set(), exercise, rule, now)
+  NextLoad {
+    ..exactly(min(usual.due_kg, backed_off.due_kg)),
+    allowed_kg: min(usual.allowed_kg, backed_off.allowed_kg),
   }
 }
 
-fn target_after_set(last: LastSet?, exercise: Exercise, rule: LongBreak, now: Moment) -> Target {
+fn load_after_set(last: LastSet?, exercise: Exercise, rule: LongBreak, now: Moment) -> NextLoad {
   set = last else return exactly(exercise.start_kg)
-  usual = target_without_break(set, exercise)
+  usual = load_without_break(set, exercise)
   if now - set.at < 24h * rule.days { return usual }
   restart = usual.capped_at(lowered(set.kg, rule.lower_by_percent))
-  if rule.stop_at_empty_bar { Target { ..restart, ceiling_kg: set.kg } } else { restart }
+  if rule.stop_at_empty_bar { NextLoad { ..restart, allowed_kg: set.kg } } else { restart }
 }
 
-fn target_without_break(last: LastSet, exercise: Exercise) -> Target {
-  highest = raised(last.kg, exercise.max_jump_kg)
+fn load_without_break(last: LastSet, exercise: Exercise) -> NextLoad {
+  allowed_kg = raised(last.kg, exercise.max_jump_kg)
   match last.outcome {
-    :failed => Target {
+    :failed => NextLoad {
       ..exactly(lowered(last.kg, exercise.back_off_percent)),
-      ceiling_kg: last.kg,
+      allowed_kg: last.kg,
     }
-    :held => Target { ..exactly(last.kg), highest_kg: highest, ceiling_kg: highest }
+    :held => NextLoad { ..exactly(last.kg), rounding_limit_kg: allowed_kg, allowed_kg }
     :easy => {
       // Steps add up until coarse plates can make them, but easy sets in a gym that has run out of
       // plates earn nothing beyond one jump.
       earned = max(last.goal_kg, last.kg)
-      aim_kg = min(raised(earned, exercise.step_kg), highest)
-      Target { goal_kg: max(earned, aim_kg), aim_kg, highest_kg: highest, ceiling_kg: highest }
+      due_kg = min(raised(earned, exercise.step_kg), allowed_kg)
+      NextLoad { goal_kg: max(earned, due_kg), due_kg, rounding_limit_kg: allowed_kg, allowed_kg }
     }
   }
 }
 
-pub fn Target.capped_at(self, cap: Kg) -> Target {
-  Target {
+pub fn NextLoad.capped_at(self, cap: Kg) -> NextLoad {
+  NextLoad {
     goal_kg: min(@goal_kg, cap),
-    aim_kg: min(@aim_kg, cap),
-    highest_kg: min(@highest_kg, cap),
-    ceiling_kg: min(@ceiling_kg, cap),
+    due_kg: min(@due_kg, cap),
+    rounding_limit_kg: min(@rounding_limit_kg, cap),
+    allowed_kg: min(@allowed_kg, cap),
   }
 }
 
-// Says why a set that follows `last` is aimed at `aim_kg`, which is after any cap.
-pub fn reason_for(aim_kg: Kg, last: LastSet?, rule: LongBreak, now: Moment) -> Reason {
+// Says why a set that follows `last` is due `due_kg`, which is after any cap.
+pub fn reason_for(due_kg: Kg, last: LastSet?, rule: LongBreak, now: Moment) -> Reason {
   set = last else return :first_time
   if now - set.idle_since() >= 24h * rule.days { return :long_break }
-  if aim_kg > set.kg { :step_up } else if aim_kg < set.kg { :back_off } else { :same_load }
+  if due_kg > set.kg { :step_up } else if due_kg < set.kg { :back_off } else { :same_load }
 }
 
-fn exactly(kg: Kg) -> Target {
-  Target { goal_kg: kg, aim_kg: kg, highest_kg: kg, ceiling_kg: kg }
+fn exactly(kg: Kg) -> NextLoad {
+  NextLoad { goal_kg: kg, due_kg: kg, rounding_limit_kg: kg, allowed_kg: kg }
 }
 
 fn raised(kg: Kg, by_kg: Kg) -> Kg { min(kg + by_kg, max_kg) }

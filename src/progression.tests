@@ -1,8 +1,8 @@
 import ./samples { squat, two_weeks }
 
-fn after(kg: Kg, goal_kg: Kg, outcome: Outcome, away: Duration = 2m) -> Target {
+fn after(kg: Kg, goal_kg: Kg, outcome: Outcome, away: Duration = 2m) -> NextLoad {
   last = LastSet { kg, goal_kg, outcome, at: Moment.epoch() }
-  target_after(last, squat(), two_weeks, Moment.epoch() + away)
+  load_after(last, squat(), two_weeks, Moment.epoch() + away)
 }
 
 test "a set is failed if it's short of its repetitions, whatever the effort" {
@@ -18,32 +18,32 @@ test "a set is only easy if it reaches its target, but isn't failed for missing 
 }
 
 test "the load starts at the coach's, and then follows the last set" {
-  expect target_after(none, squat(), two_weeks, Moment.epoch()).aim_kg == 60
-  expect after(100, 100, :easy).aim_kg == 102.5
-  expect after(100, 105, :held).aim_kg == 100
+  expect load_after(none, squat(), two_weeks, Moment.epoch()).due_kg == 60
+  expect after(100, 100, :easy).due_kg == 102.5
+  expect after(100, 105, :held).due_kg == 100
   expect after(100, 105, :failed)
-    == Target { goal_kg: 90, aim_kg: 90, highest_kg: 90, ceiling_kg: 100 }
-  expect after(1_000, 1_000, :easy).aim_kg == 1_000
+    == NextLoad { goal_kg: 90, due_kg: 90, rounding_limit_kg: 90, allowed_kg: 100 }
+  expect after(1_000, 1_000, :easy).due_kg == 1_000
 }
 
 test "steps that the plates couldn't make add up, as far as one jump" {
-  expect after(100, 105, :easy).aim_kg == 107.5
+  expect after(100, 105, :easy).due_kg == 107.5
   expect after(100, 110, :easy).goal_kg == 110
 }
 
 test "a lifter whose other gym is too light climbs back to their goal in jumps" {
   expect after(60, 100, :easy)
-    == Target { goal_kg: 100, aim_kg: 70, highest_kg: 70, ceiling_kg: 70 }
+    == NextLoad { goal_kg: 100, due_kg: 70, rounding_limit_kg: 70, allowed_kg: 70 }
 }
 
 test "a long break starts on the coach's day, and is measured from what was lifted" {
-  expect after(100, 110, :easy, 24h * 14 - 1ms).aim_kg == 110
+  expect after(100, 110, :easy, 24h * 14 - 1ms).due_kg == 110
   expect after(100, 110, :easy, 24h * each(14, 15, 36_500)) == exactly(80)
   expect after(100, 100, :failed, 24h * 14) == exactly(80)
-  expect after(100, 100, :failed, -24h * 30).aim_kg == 90  // The clock was set back.
+  expect after(100, 100, :failed, -24h * 30).due_kg == 90  // The clock was set back.
 }
 
-test "the reason is the way that the load is aimed, unless it's the first or follows a break" {
+test "the reason is which way the load that's due has moved, unless it's the first or follows a break" {
   start = Moment.epoch()
   last = LastSet { kg: 100, goal_kg: 100, outcome: :easy, at: start }
   eve = start + 24h * 14 - 1ms

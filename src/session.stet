@@ -7,7 +7,8 @@ import ./history { History }
 import ./loading { Loading, is_buildable, is_closest, is_nearest, is_of_kind }
 import ./program { Block, Exercise, LongBreak, Program, SetCount, Workout }
 import ./progression {
-  LastSet, Outcome, Reason, RepsDone, Target, called_for, earned_by, highest_after, may_follow,
+  LastSet, Outcome, Reason, RepsDone, NextLoad, due_after, goal_after, rounding_limit_after,
+  may_follow,
 }
 import ./repetitions { ExtraReps, is_worth, target_with_bar, target_without_bar }
 import ./trimming { Want }
@@ -31,7 +32,7 @@ pub data Prescription {
   slot: Size,
   exercise: Exercise,
   loading: Loading?,
-  due_kg: Kg = 0,  // The load that it's aimed at, before that's rounded to the plates.
+  due_kg: Kg = 0,  // The load before it's rounded to the plates.
   extra_reps: ExtraReps = 0,
   goal_kg: Kg,
   reason: Reason,
@@ -127,15 +128,12 @@ pub fn Session.set_conditions(edit self, conditions: Conditions, now: Moment) {
 // An exercise that can be done now, with what its next set should weigh.
 data Choice {
   exercise: Exercise,
-  aim_kg: Kg,      // What's due, or the lightest bar if that's more.
-  highest_kg: Kg,  // Plates may take it no higher than this.
   due_kg: Kg,
+  rounding_limit_kg: Kg,
   extra_reps: ExtraReps,
   goal_kg: Kg,
   reason: Reason,
-} where due_kg <= highest_kg
-
-fn Choice.limit_kg(self) -> Kg { max(@aim_kg, @highest_kg) }
+} where due_kg <= rounding_limit_kg
 
 type Prospect = possible(Choice) | blocked(Obstacle)
 
@@ -146,21 +144,13 @@ spec fn Session.is_right_choice(
   gym: Gym,
   now: Moment,
 ) -> Bool {
-  @allows_kg(choice.exercise, choice.limit_kg(), histories, now)
-    and @suits_weather(choice.exercise)
-    and choice.due_kg.units == @aim(choice.exercise, histories, now)
-    and choice.highest_kg.units == @highest(choice.exercise, histories, now)
+  @can_do(choice.exercise, histories, gym, now)
+    and @allows_kg(choice.exercise, choice.rounding_limit_kg, histories, now)
+    and choice.due_kg.units == @due(choice.exercise, histories, now)
+    and choice.rounding_limit_kg.units == @rounding_limit(choice.exercise, histories, now)
     and choice.goal_kg.units == @goal(choice.exercise, choice.extra_reps, histories, now)
     and @is_target(choice.extra_reps, choice.exercise, histories, gym, now)
-    and has_right_aim(choice, gym)
     and @is_true_reason(choice.reason, choice.exercise, histories, now)
-}
-
-spec fn has_right_aim(choice: Choice, gym: Gym) -> Bool {
-  kind = choice.exercise.bar else return true
-  choice.aim_kg == choice.due_kg
-    or (choice.aim_kg > choice.due_kg
-      and every bar in gym.bars { not is_of_kind(bar, kind) or bar.kg >= choice.aim_kg })
 }
 
 // How a slot can be done now. If its own exercise has an `obstacle`, the choice is a substitute.
@@ -198,7 +188,7 @@ pub fn Session.replan(edit self, histories: Histories, gym: Gym, now: Moment) {
 
   choice = picks[at].choice else panic("a slot with no exercise has no sets")
   @next = prescribe(at, choice, gym)
-  prove @next is some(set) and @is_due(set, histories, gym, now)
+  prove @next is some(set) and @is_in_turn(set, histories, gym, now)
   prove @is_right_choice(choice, histories, gym, now)
   prove if @next is some(set) { @allows(set, histories, gym, now) } by {
     if @next is some(set) { is_allowed(self, choice, set, histories, gym, now) }
@@ -242,51 +232,48 @@ fn Session.prospect(
   if @weather is :rough and not exercise.safe_in_rough_weather { return :blocked(:rough_weather) }
   past = histories.get(key_of(exercise.name)) else History()
   kind = exercise.bar else return :possible(@choice_without_bar(exercise, past, now))
-  lightest = gym.bars.filter(bar => is_of_kind(bar, kind)).min_by(bar => bar.kg)
-    else return :blocked(:no_bar)
+  lightest = loading.lightest(gym, kind) else return :blocked(:no_bar)
 
-  with_light = @target_after(past.last_counted(), exercise, now)
+  with_light = @load_after(past.last_counted(), exercise, now)
   alone = past.last_without_light(exercise, @long_break, now)
-  without_light = @target_after(alone, exercise, now)
-  (last, target) = if with_light.aim_kg >= without_light.aim_kg {
+  without_light = @load_after(alone, exercise, now)
+  (last, load) = if with_light.due_kg >= without_light.due_kg {
     (past.last_counted(), with_light)
   } else {
     (alone, without_light)
   }
 
-  if past.rules_out_bar or lightest.kg > target.ceiling_kg { return :blocked(:bar_too_heavy) }
-  due_kg = target.aim_kg
+  if past.rules_out_bar or lightest.kg > load.allowed_kg { return :blocked(:bar_too_heavy) }
+  due_kg = load.due_kg
   was_too_hard = past.last_effort is some(effort) and effort > exercise.effort
-  highest_kg = if exercise.round_to_nearest and not was_too_hard {
-    target.highest_kg
+  rounding_limit_kg = if exercise.round_to_nearest and not was_too_hard {
+    load.rounding_limit_kg
   } else {
     due_kg
   }
 
-  extra_reps = extra_reps_in(gym, kind, exercise, due_kg, highest_kg)
+  extra_reps = extra_reps_in(gym, kind, exercise, due_kg, rounding_limit_kg)
 
   // A set that isn't light joins the history without light sets, so it keeps what that has earned.
-  goal_kg = if extra_reps > 0 { target.goal_kg } else { max(target.goal_kg, without_light.goal_kg) }
+  goal_kg = if extra_reps > 0 { load.goal_kg } else { max(load.goal_kg, without_light.goal_kg) }
   reason = progression.reason_for(due_kg, last, @long_break, now)
-  aim_kg = max(due_kg, lightest.kg)
-  :possible(Choice { exercise, aim_kg, highest_kg, due_kg, extra_reps, goal_kg, reason })
+  :possible(Choice { exercise, due_kg, rounding_limit_kg, extra_reps, goal_kg, reason })
 }
 
 fn Session.choice_without_bar(self, exercise: Exercise, past: History, now: Moment) -> Choice {
   Choice {
     exercise,
-    aim_kg: 0,
-    highest_kg: 0,
     due_kg: 0,
+    rounding_limit_kg: 0,
     extra_reps: repetitions.extra_without_bar(exercise, past.last_body_weight, @long_break, now),
-    goal_kg: @target_after(past.last, exercise, now).goal_kg,
+    goal_kg: @load_after(past.last, exercise, now).goal_kg,
     reason: progression.reason_for(0, past.last, @long_break, now),
   }
 }
 
 // What follows from `last`, but no more than was failed earlier in this session.
-fn Session.target_after(self, last: LastSet?, exercise: Exercise, now: Moment) -> Target {
-  usual = progression.target_after(last, exercise, @long_break, now)
+fn Session.load_after(self, last: LastSet?, exercise: Exercise, now: Moment) -> NextLoad {
+  usual = progression.load_after(last, exercise, @long_break, now)
   if @lightest_failed.get(key_of(exercise.name)) is some(failed) {
     usual.capped_at(failed)
   } else {
@@ -296,14 +283,22 @@ fn Session.target_after(self, last: LastSet?, exercise: Exercise, now: Moment) -
 
 // The repetitions that make up for this gym's plates. Searching those is most of a plan's work, so
 // it's only done here if the coach allows any.
-fn extra_reps_in(gym: Gym, kind: Str, exercise: Exercise, due_kg: Kg, highest_kg: Kg) -> ExtraReps {
-  require due_kg <= highest_kg
+fn extra_reps_in(
+  gym: Gym,
+  kind: Str,
+  exercise: Exercise,
+  due_kg: Kg,
+  rounding_limit_kg: Kg,
+) -> ExtraReps {
+  require due_kg <= rounding_limit_kg
   claim if exercise.bar == kind {
-    makes_up_for_plates(result, exercise, due_kg.units, highest_kg.units, gym)
+    makes_up_for_plates(result, exercise, due_kg.units, rounding_limit_kg.units, gym)
   }
 
   if exercise.max_reps is none { return 0 }
-  load = loading.nearest(gym, kind, due_kg, highest_kg) else return 0  // Even an empty bar is more.
+
+  // Even an empty bar is more.
+  load = loading.nearest(gym, kind, due_kg, rounding_limit_kg) else return 0
   repetitions.extra_with_bar(exercise, due_kg, load.kg)
 }
 
@@ -362,22 +357,16 @@ fn trim(edit plan: List<Planned>, slots: [Slot], picks: [Pick], time_left: Durat
 fn prescribe(slot: Size, choice: Choice, gym: Gym) -> Prescription {
   claim result.slot == slot and is_made_from(result, choice, gym)
 
-  Choice { exercise, aim_kg, highest_kg, due_kg, extra_reps, goal_kg, reason } = choice
-  load = exercise.bar.map(
-    kind => loading.nearest(gym, kind, aim_kg, choice.limit_kg())
-      else panic("a bar is within the aim")
-  )
-
-  prove if has_right_aim(choice, gym) and load is some(found) {
-    is_rounded_from(due_kg.units, highest_kg.units, exercise, found.kg, gym)
-  } by {
-    if load is some(found) and exercise.bar is some(kind) {
-      no_load_is_under_the_lightest_bar(aim_kg, gym, kind)
-      unfold is_rounded_from(due_kg.units, highest_kg.units, exercise, found.kg, gym)
-    }
-  }
-
+  Choice { exercise, due_kg, rounding_limit_kg, extra_reps, goal_kg, reason } = choice
+  load = exercise.bar.map(kind => rounded(gym, kind, due_kg, rounding_limit_kg))
   Prescription { slot, exercise, loading: load, due_kg, extra_reps, goal_kg, reason }
+}
+
+// The load that this gym makes of `due_kg`. If every bar is heavier, it's the lightest, empty.
+fn rounded(gym: Gym, kind: Str, due_kg: Kg, rounding_limit_kg: Kg) -> Loading {
+  loading.nearest(gym, kind, due_kg, rounding_limit_kg)
+    else loading.lightest(gym, kind)
+    else panic("an exercise is only chosen if the gym has its bar")
 }
 
 // Counts a prescribed set as done, and starts the rest that follows it.

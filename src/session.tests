@@ -37,7 +37,7 @@ test "the blocks are done in order, and then the session is over" {
   expect given == List<Text>.filled(3, "Squat 60.00") + List<Text>.filled(3, "Press 30.00")
 }
 
-test "the empty bar is given if the target is lower, unless a rule forbids it" {
+test "the empty bar is given if less is due, unless a rule forbids it" {
   expect next_kg(squat(), last_squat(20, :failed)) == 20
   expect next_kg(squat(), last_squat(15, :held)) == 20
   expect next_kg(squat(), last_squat(15, :failed)) is none

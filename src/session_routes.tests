@@ -174,7 +174,7 @@ test "a failed set only adds to the rest if it was prescribed" with scenarios {
   })
 }
 
-test "a set's reason doesn't promise a load that it isn't aimed at" with scenarios {
+test "a set's reason doesn't promise a load that isn't due" with scenarios {
   with_server(() => {
     rig = crew()
     _ = rig.start()

@@ -6,7 +6,7 @@ pub spec fn Session.is_planned(self, histories: Histories, gym: Gym, now: Moment
   opaque
 
   match @next {
-    some(set) => @allows(set, histories, gym, now) and @is_due(set, histories, gym, now)
+    some(set) => @allows(set, histories, gym, now) and @is_in_turn(set, histories, gym, now)
     none => every slot in @slots {
       if @exercise_for(slot, histories, gym, now) is some(exercise) {
         @is_out_of_time(slot, exercise, histories, gym, now)
@@ -28,10 +28,10 @@ pub spec fn Session.allows(
   @allows_kg(set.exercise, set.kg(), histories, now)
     and @suits_weather(set.exercise)
     and is_equipped(set, gym)
-    and set.due_kg.units == @aim(set.exercise, histories, now)
+    and set.due_kg.units == @due(set.exercise, histories, now)
     and is_rounded_from(
       set.due_kg.units,
-      @highest(set.exercise, histories, now),
+      @rounding_limit(set.exercise, histories, now),
       set.exercise,
       set.kg(),
       gym,
@@ -57,14 +57,14 @@ spec fn Session.last_set_for(
   if exercise.bar is none { return past.last }
   counted = past.last_at_worth else past.last_loaded
   alone = past.last_without_light(exercise, @long_break, now)
-  if @aim_after(alone, exercise, now) > @aim_after(counted, exercise, now) {
+  if @due_after(alone, exercise, now) > @due_after(counted, exercise, now) {
     alone
   } else {
     counted
   }
 }
 
-// A reason that names a direction is right about how the aim compares with the last set.
+// A reason that names a direction is right about how what's due compares with the last set.
 spec fn Session.is_true_reason(
   self,
   reason: Reason,
@@ -73,25 +73,25 @@ spec fn Session.is_true_reason(
   now: Moment,
 ) -> Bool {
   last = @last_set_for(exercise, histories, now) else return reason is :first_time
-  aim = @aim(exercise, histories, now)
+  due = @due(exercise, histories, now)
   match reason {
     :first_time => false
-    :step_up => aim > last.kg.units
-    :same_load => aim == last.kg.units
-    :back_off => aim < last.kg.units
-    :long_break => aim <= last.kg.units
+    :step_up => due > last.kg.units
+    :same_load => due == last.kg.units
+    :back_off => due < last.kg.units
+    :long_break => due <= last.kg.units
   }
 }
 
 // The load that's due.
-spec fn Session.aim(self, exercise: Exercise, histories: Histories, now: Moment) -> Int {
+spec fn Session.due(self, exercise: Exercise, histories: Histories, now: Moment) -> Int {
   if exercise.bar is none { return 0 }
-  @aim_after(@last_set_for(exercise, histories, now), exercise, now)
+  @due_after(@last_set_for(exercise, histories, now), exercise, now)
 }
 
 // What the coach's numbers call for, but no more than was failed earlier in this session.
-spec fn Session.aim_after(self, last: LastSet?, exercise: Exercise, now: Moment) -> Int {
-  usual = called_for(last, exercise, @long_break, now)
+spec fn Session.due_after(self, last: LastSet?, exercise: Exercise, now: Moment) -> Int {
+  usual = due_after(last, exercise, @long_break, now)
   if @lightest_failed.get(key_of(exercise.name)) is some(failed) {
     min(usual, failed.units)
   } else {
@@ -101,7 +101,7 @@ spec fn Session.aim_after(self, last: LastSet?, exercise: Exercise, now: Moment)
 
 // The same, for the goal that a set carries on to the next.
 spec fn Session.goal_after(self, last: LastSet?, exercise: Exercise, now: Moment) -> Int {
-  usual = earned_by(last, exercise, @long_break, now)
+  usual = goal_after(last, exercise, @long_break, now)
   if @lightest_failed.get(key_of(exercise.name)) is some(failed) {
     min(usual, failed.units)
   } else {
@@ -125,17 +125,17 @@ spec fn Session.goal(
 
 // The most that the load may be rounded to. Without `round_to_nearest`, or after a set that took
 // more effort than is asked for, that's what is due.
-spec fn Session.highest(self, exercise: Exercise, histories: Histories, now: Moment) -> Int {
-  claim result >= @aim(exercise, histories, now)
+spec fn Session.rounding_limit(self, exercise: Exercise, histories: Histories, now: Moment) -> Int {
+  claim result >= @due(exercise, histories, now)
 
   if exercise.bar is none
       or not exercise.round_to_nearest
       or (history_of(exercise, histories).last_effort is some(effort)
         and effort > exercise.effort) {
-    return @aim(exercise, histories, now)
+    return @due(exercise, histories, now)
   }
 
-  usual = highest_after(@last_set_for(exercise, histories, now), exercise, @long_break, now)
+  usual = rounding_limit_after(@last_set_for(exercise, histories, now), exercise, @long_break, now)
   if @lightest_failed.get(key_of(exercise.name)) is some(failed) {
     min(usual, failed.units)
   } else {
@@ -154,18 +154,25 @@ spec fn Session.target_for(
   if exercise.bar is none {
     target_without_bar(exercise, history_of(exercise, histories).last_body_weight, @long_break, now)
   } else {
-    target_with_bar(exercise, @aim(exercise, histories, now), kg.units)
+    target_with_bar(exercise, @due(exercise, histories, now), kg.units)
   }
 }
 
-// The load is the nearest to `aim` that can be built up to `highest`, or the lightest bar if that's
-// over it.
-pub spec fn is_rounded_from(aim: Int, highest: Int, exercise: Exercise, kg: Kg, gym: Gym) -> Bool {
+// The load is the nearest to `due` that can be built up to `rounding_limit`, or the lightest bar if
+// that's over it.
+pub spec fn is_rounded_from(
+  due: Int,
+  rounding_limit: Int,
+  exercise: Exercise,
+  kg: Kg,
+  gym: Gym,
+) -> Bool {
   opaque
 
   kind = exercise.bar else return true
-  is_nearest(kg, gym, kind, aim, highest)
-    and (kg.units <= highest or every bar in gym.bars { not is_of_kind(bar, kind) or bar.kg >= kg })
+  is_nearest(kg, gym, kind, due, rounding_limit)
+    and (kg.units <= rounding_limit
+      or every bar in gym.bars { not is_of_kind(bar, kind) or bar.kg >= kg })
 }
 
 // The exercise's next set in this gym would have that many extra repetitions.
@@ -182,25 +189,26 @@ spec fn Session.is_target(
   if exercise.bar is none {
     exercise.reps + extra_reps == @target_for(exercise, 0, histories, now)
   } else {
-    (aim, highest) = (@aim(exercise, histories, now), @highest(exercise, histories, now))
-    makes_up_for_plates(extra_reps, exercise, aim, highest, gym)
+    (due, rounding_limit) =
+      (@due(exercise, histories, now), @rounding_limit(exercise, histories, now))
+    makes_up_for_plates(extra_reps, exercise, due, rounding_limit, gym)
   }
 }
 
-// Those are the extra repetitions for the load that this gym makes of `aim`.
+// Those are the extra repetitions for the load that this gym makes of `due`.
 spec fn makes_up_for_plates(
   extra_reps: Int,
   exercise: Exercise,
-  aim: Int,
-  highest: Int,
+  due: Int,
+  rounding_limit: Int,
   gym: Gym,
 ) -> Bool {
   kind = exercise.bar else return true
   every load: Loading {
     if is_buildable(load, gym)
         and is_of_kind(load.bar, kind)
-        and is_rounded_from(aim, highest, exercise, load.kg, gym) {
-      exercise.reps + extra_reps == target_with_bar(exercise, aim, load.kg.units)
+        and is_rounded_from(due, rounding_limit, exercise, load.kg, gym) {
+      exercise.reps + extra_reps == target_with_bar(exercise, due, load.kg.units)
     }
   }
 }
@@ -231,7 +239,7 @@ pub spec fn is_equipped(set: Prescription, gym: Gym) -> Bool {
 }
 
 // The set is from the first block that has something to do, unless time is short.
-spec fn Session.is_due(
+spec fn Session.is_in_turn(
   self,
   set: Prescription,
   histories: Histories,
@@ -478,10 +486,12 @@ pub proof fn own_failure_raises_nothing(
     history.own_failure_lowers_both(before, past, kg, exercise, was.long_break, given_at, now)
     prove set.due_kg <= earlier.due_kg
     no_back_off_is_rounded_up(session, set, histories, gym, now)
-    highest = was.highest(exercise, histories_before, given_at)
-    prove is_rounded_from(earlier.due_kg.units, highest, exercise, had.kg, gym)
+    rounding_limit = was.rounding_limit(exercise, histories_before, given_at)
+    prove is_rounded_from(earlier.due_kg.units, rounding_limit, exercise, had.kg, gym)
     prove is_equipped(set, gym) and is_equipped(earlier, gym)
-    rounding_less_down_is_no_heavier(load, set.due_kg, had, earlier.due_kg, highest, gym, kind)
+    rounding_less_down_is_no_heavier(
+      load, set.due_kg, had, earlier.due_kg, rounding_limit, gym, kind,
+    )
   }
 }
 
@@ -507,7 +517,7 @@ pub proof fn light_sets_cost_nothing(
 
   spec began = history_of(set.exercise, histories).lights_began()
   spec floor = progression.or_start(alone, began, set.exercise, session.long_break, now)
-  claim set.due_kg.units >= session.aim_after(floor, set.exercise, now)
+  claim set.due_kg.units >= session.due_after(floor, set.exercise, now)
   claim set.is_light() or set.goal_kg.units >= session.goal_after(floor, set.exercise, now)
 }
 
@@ -590,11 +600,11 @@ pub proof fn is_never_further_than_rounding_down(
     and is_rounded_down(down.kg, set.due_kg, gym, kind)
   claim (set.kg().units - set.due_kg.units).abs() <= (down.kg.units - set.due_kg.units).abs()
 
-  highest = session.highest(set.exercise, histories, now)
-  prove is_rounded_from(set.due_kg.units, highest, set.exercise, set.kg(), gym)
+  rounding_limit = session.rounding_limit(set.exercise, histories, now)
+  prove is_rounded_from(set.due_kg.units, rounding_limit, set.exercise, set.kg(), gym)
   prove is_equipped(set, gym)
   if set.exercise.bar is some(kind) and set.loading is some(load) {
-    nearest_is_no_further(load, down, set.due_kg, highest, gym, kind)
+    nearest_is_no_further(load, down, set.due_kg, rounding_limit, gym, kind)
   }
 }
 

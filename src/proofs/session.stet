@@ -12,7 +12,13 @@ proof fn is_allowed(
   require session.is_right_choice(choice, histories, gym, now) and is_made_from(set, choice, gym)
   claim session.allows(set, histories, gym, now)
 
-  prove is_rounded_from(set.due_kg.units, choice.highest_kg.units, set.exercise, set.kg(), gym)
+  prove is_rounded_from(
+    set.due_kg.units,
+    choice.rounding_limit_kg.units,
+    set.exercise,
+    set.kg(),
+    gym,
+  )
   prove set.target_reps() == session.target_for(set.exercise, set.kg(), histories, now)
 }
 
@@ -37,32 +43,28 @@ spec fn is_made_from(set: Prescription, choice: Choice, gym: Gym) -> Bool {
     and (set.due_kg, set.extra_reps) == (choice.due_kg, choice.extra_reps)
     and (set.goal_kg, set.reason) == (choice.goal_kg, choice.reason)
     and is_equipped(set, gym)
-    and set.kg() <= choice.limit_kg()
-    and if has_right_aim(choice, gym) {
-      is_rounded_from(set.due_kg.units, choice.highest_kg.units, set.exercise, set.kg(), gym)
-    }
-}
-
-proof fn no_load_is_under_the_lightest_bar(kg: Kg, gym: Gym, kind: Str) {
-  claim if every bar in gym.bars { not is_of_kind(bar, kind) or bar.kg >= kg } {
-    every load: Loading {
-      if is_buildable(load, gym) and is_of_kind(load.bar, kind) { load.kg >= kg }
-    }
-  }
+    and is_rounded_from(
+      set.due_kg.units,
+      choice.rounding_limit_kg.units,
+      set.exercise,
+      set.kg(),
+      gym,
+    )
 }
 
 proof fn nearest_is_no_further(
   load: Loading,
   down: Loading,
   due_kg: Kg,
-  highest: Int,
+  rounding_limit: Int,
   gym: Gym,
   kind: Str,
 ) {
   require is_buildable(load, gym) and is_of_kind(load.bar, kind)
   require is_buildable(down, gym) and is_of_kind(down.bar, kind)
-  require due_kg.units <= highest and is_nearest(load.kg, gym, kind, due_kg.units, highest)
-  require load.kg.units <= highest
+  require due_kg.units <= rounding_limit
+    and is_nearest(load.kg, gym, kind, due_kg.units, rounding_limit)
+  require load.kg.units <= rounding_limit
     or every bar in gym.bars { not is_of_kind(bar, kind) or bar.kg >= load.kg }
   require is_rounded_down(down.kg, due_kg, gym, kind)
   claim (load.kg.units - due_kg.units).abs() <= (down.kg.units - due_kg.units).abs()
@@ -73,13 +75,14 @@ proof fn rounding_less_down_is_no_heavier(
   less_kg: Kg,
   load: Loading,
   due_kg: Kg,
-  highest: Int,
+  rounding_limit: Int,
   gym: Gym,
   kind: Str,
 ) {
   require is_buildable(load, gym) and is_of_kind(load.bar, kind)
   require is_buildable(down, gym) and is_of_kind(down.bar, kind)
-  require due_kg.units <= highest and is_nearest(load.kg, gym, kind, due_kg.units, highest)
+  require due_kg.units <= rounding_limit
+    and is_nearest(load.kg, gym, kind, due_kg.units, rounding_limit)
   require less_kg <= due_kg and is_rounded_down(down.kg, less_kg, gym, kind)
   claim down.kg <= load.kg
 }

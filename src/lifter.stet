@@ -111,12 +111,12 @@ pub spec fn Lifter.has_same_next_set(self, was: Lifter) -> Bool {
     and set.slot == earlier.slot
     and set.exercise == earlier.exercise
     and set.loading == earlier.loading
-    and set.extra_reps == earlier.extra_reps
+    and set.target_reps() == earlier.target_reps()
 }
 
 // `set` was reported with `reps`, and became `last`. This is what that did to the rest of `was`.
 spec fn is_filed(set: Prescription, reps: Int, last: LastSet, was: History, past: History) -> Bool {
-  done = min(reps, set.exercise.reps + set.extra_reps)
+  done = min(reps, set.target_reps())
   if set.loading is none {
     return past.first_light_at == was.first_light_at
       and past.last_body_weight is some(kept)
@@ -126,7 +126,7 @@ spec fn is_filed(set: Prescription, reps: Int, last: LastSet, was: History, past
   }
 
   past.last_body_weight == was.last_body_weight
-    and if set.kg() > 0 and set.extra_reps > 0 and reps >= set.exercise.reps {
+    and if set.kg() > 0 and set.target_reps() > set.exercise.reps and reps >= set.exercise.reps {
       past.last_loaded == was.last_loaded
         and past.first_light_at == min(was.lights_began() else last.at, last.at)
         and past.last_at_worth is some(counted)

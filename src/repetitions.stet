@@ -1,10 +1,7 @@
-// Chooses how many repetitions to try for. A target is given as its extra repetitions, which are
-// those above the coach's `reps`.
-import ./program { Exercise, LongBreak }
+// Chooses a set's target, which is how many repetitions to try for.
+import ./program { Exercise, LongBreak, Reps }
 import ./progression { RepsDone }
 import ./values { Kg, PositiveKg, Weight }
-
-pub type ExtraReps = Int where 0 <= it <= 999
 
 // A prescribed set without a bar. `done` leaves out any repetitions beyond its target.
 pub data BodyWeightSet { done: RepsDone, is_easy: Bool, at: Moment }
@@ -45,10 +42,10 @@ pub spec fn is_worth(worth: Int, exercise: Exercise, kg: Kg, done: Int) -> Bool 
 }
 
 // Makes up for a bar that has `kg` on it when `due_kg` is due.
-pub fn extra_with_bar(exercise: Exercise, due_kg: Kg, kg: PositiveKg) -> ExtraReps {
-  claim exercise.reps + result == target_with_bar(exercise, due_kg.units, kg.units)
+pub fn choose_with_bar(exercise: Exercise, due_kg: Kg, kg: PositiveKg) -> Reps {
+  claim result == target_with_bar(exercise, due_kg.units, kg.units)
 
-  extra_for(exercise, due_kg.units * (base_reps + exercise.reps) / kg.units - base_reps)
+  clamped(exercise, due_kg.units * (base_reps + exercise.reps) / kg.units - base_reps)
 }
 
 // The load that would be as hard for the coach's `reps` as `done` repetitions of `kg` are.
@@ -58,22 +55,22 @@ pub fn worth(exercise: Exercise, kg: Kg, done: RepsDone) -> Kg {
   Weight.units((kg.units * (base_reps + done)).ceil_div(base_reps + exercise.reps))
 }
 
-pub fn extra_without_bar(
+pub fn choose_without_bar(
   exercise: Exercise,
   last: BodyWeightSet?,
   rule: LongBreak,
   now: Moment,
-) -> ExtraReps {
-  claim exercise.reps + result == target_without_bar(exercise, last, rule, now)
+) -> Reps {
+  claim result == target_without_bar(exercise, last, rule, now)
 
-  set = last else return 0
+  set = last else return exercise.reps
   if now - set.at >= 24h * rule.days {
-    extra_for(exercise, set.done * (100 - rule.lower_by_percent) / 100)
+    clamped(exercise, set.done * (100 - rule.lower_by_percent) / 100)
   } else {
-    extra_for(exercise, if set.is_easy { set.done + 1 } else { set.done })
+    clamped(exercise, if set.is_easy { set.done + 1 } else { set.done })
   }
 }
 
-fn extra_for(exercise: Exercise, target: Int) -> ExtraReps {
-  target.clamp(exercise.reps, exercise.max_reps else exercise.reps) - exercise.reps
+fn clamped(exercise: Exercise, target: Int) -> Reps {
+  target.clamp(exercise.reps, exercise.max_reps else exercise.reps)
 }

@@ -3,12 +3,12 @@ import ./samples { squat, two_weeks }
 fn squat_up_to(max_reps: program.Reps) -> Exercise { Exercise { ..squat(), max_reps } }
 
 test "a target with a bar is rounded down, and kept between reps and max_reps" {
-  expect extra_with_bar(squat_up_to(20), 100, 80) == 8
-  expect extra_with_bar(squat_up_to(20), 72, 70) == 1
-  expect extra_with_bar(squat_up_to(20), each(71.99, 70, 18, 0), 70) == 0
-  expect extra_with_bar(squat_up_to(20), 140, 60) == 15
-  expect extra_with_bar(squat_up_to(1_000), 1_000, 0.01) == 995
-  expect extra_with_bar(squat(), 140, 60) == 0
+  expect choose_with_bar(squat_up_to(20), 100, 80) == 13
+  expect choose_with_bar(squat_up_to(20), 72, 70) == 6
+  expect choose_with_bar(squat_up_to(20), each(71.99, 70, 18, 0), 70) == 5
+  expect choose_with_bar(squat_up_to(20), 140, 60) == 20
+  expect choose_with_bar(squat_up_to(1_000), 1_000, 0.01) == 1_000
+  expect choose_with_bar(squat(), 140, 60) == 5
 }
 
 test "a set's worth is rounded up" {
@@ -20,7 +20,7 @@ test "a set's worth is rounded up" {
 fn push_ups_after(done: RepsDone, is_easy: Bool, away: Duration = 2m) -> Int {
   push_up = Exercise { name: "Push-up", reps: 10, max_reps: 1_000 }
   last = BodyWeightSet { done, is_easy, at: Moment.epoch() }
-  10 + extra_without_bar(push_up, last, two_weeks, Moment.epoch() + away)
+  choose_without_bar(push_up, last, two_weeks, Moment.epoch() + away)
 }
 
 test "a target without a bar follows the last set, and a long break lowers it once" {

@@ -5,12 +5,12 @@ import json { Json }
 import ./gym { Gym }
 import ./history { History }
 import ./loading { Loading, is_buildable, is_closest, is_nearest, is_of_kind }
-import ./program { Block, Exercise, LongBreak, Program, SetCount, Workout }
+import ./program { Block, Exercise, LongBreak, Program, Reps, SetCount, Workout }
 import ./progression {
   LastSet, Outcome, Reason, RepsDone, NextLoad, due_after, goal_after, rounding_limit_after,
   may_follow,
 }
-import ./repetitions { ExtraReps, is_worth, target_with_bar, target_without_bar }
+import ./repetitions { is_worth, target_with_bar, target_without_bar }
 import ./trimming { Want }
 import ./values { Kg, Name, key_of }
 
@@ -27,22 +27,29 @@ pub data Slot {
   done: Size = 0,
 }
 
+pub type ExtraReps = Int where 0 <= it <= 999
+
 // A set that the lifter has been told to do. One that uses body weight has no `loading`.
 pub data Prescription {
   slot: Size,
   exercise: Exercise,
   loading: Loading?,
-  due_kg: Kg = 0,  // The load before it's rounded to the plates.
-  extra_reps: ExtraReps = 0,
+  due_kg: Kg = 0,             // The load before it's rounded to the plates.
+  extra_reps: ExtraReps = 0,  // This is how its target is stored. Read it by `target_reps`.
   goal_kg: Kg,
   reason: Reason,
 }
 
 pub fn Prescription.kg(self) -> Kg { @loading?.kg else 0 }
 
-pub fn Prescription.target_reps(self) -> Int { @exercise.reps + @extra_reps }
+pub fn Prescription.target_reps(self) -> Int {
+  // Other claims rely on this one, since they call this function too.
+  claim result == @exercise.reps + @extra_reps
 
-pub fn Prescription.is_light(self) -> Bool { @kg() > 0 and @extra_reps > 0 }
+  @exercise.reps + @extra_reps
+}
+
+pub fn Prescription.is_light(self) -> Bool { @kg() > 0 and @target_reps() > @exercise.reps }
 
 // Repetitions beyond the target earn nothing.
 pub fn Prescription.counted(self, reps: RepsDone) -> RepsDone { min(reps, @target_reps()) }
@@ -52,7 +59,7 @@ pub fn Prescription.is_same_set(self, other: Prescription) -> Bool {
   @slot == other.slot
     and @exercise == other.exercise
     and @loading == other.loading
-    and @extra_reps == other.extra_reps
+    and @target_reps() == other.target_reps()
 }
 
 pub type Weather = calm | rough
@@ -87,7 +94,7 @@ pub data Session {
 }
 
 const extra_rest_after_failure = 60
-const seconds_per_extra_rep = 3
+const seconds_per_rep = 3  // for each that a target is above the coach's `reps`
 
 pub fn Session.new(program: Program, workout: Workout, gym_id: Str, now: Moment) -> Session {
   claim result.follows(program, workout) and result.is_new(now) and result.gym_id == gym_id
@@ -130,10 +137,10 @@ data Choice {
   exercise: Exercise,
   due_kg: Kg,
   rounding_limit_kg: Kg,
-  extra_reps: ExtraReps,
+  target_reps: Reps,
   goal_kg: Kg,
   reason: Reason,
-} where due_kg <= rounding_limit_kg
+} where due_kg <= rounding_limit_kg and target_reps >= exercise.reps
 
 type Prospect = possible(Choice) | blocked(Obstacle)
 
@@ -148,8 +155,8 @@ spec fn Session.is_right_choice(
     and @allows_kg(choice.exercise, choice.rounding_limit_kg, histories, now)
     and choice.due_kg.units == @due(choice.exercise, histories, now)
     and choice.rounding_limit_kg.units == @rounding_limit(choice.exercise, histories, now)
-    and choice.goal_kg.units == @goal(choice.exercise, choice.extra_reps, histories, now)
-    and @is_target(choice.extra_reps, choice.exercise, histories, gym, now)
+    and choice.goal_kg.units == @goal(choice.exercise, choice.target_reps, histories, now)
+    and @is_target(choice.target_reps, choice.exercise, histories, gym, now)
     and @is_true_reason(choice.reason, choice.exercise, histories, now)
 }
 
@@ -252,12 +259,17 @@ fn Session.prospect(
     due_kg
   }
 
-  extra_reps = extra_reps_in(gym, kind, exercise, due_kg, rounding_limit_kg)
+  target_reps = choose_target(gym, kind, exercise, due_kg, rounding_limit_kg)
 
   // A set that isn't light joins the history without light sets, so it keeps what that has earned.
-  goal_kg = if extra_reps > 0 { load.goal_kg } else { max(load.goal_kg, without_light.goal_kg) }
+  goal_kg = if target_reps > exercise.reps {
+    load.goal_kg
+  } else {
+    max(load.goal_kg, without_light.goal_kg)
+  }
+
   reason = progression.reason_for(due_kg, last, @long_break, now)
-  :possible(Choice { exercise, due_kg, rounding_limit_kg, extra_reps, goal_kg, reason })
+  :possible(Choice { exercise, due_kg, rounding_limit_kg, target_reps, goal_kg, reason })
 }
 
 fn Session.choice_without_bar(self, exercise: Exercise, past: History, now: Moment) -> Choice {
@@ -265,7 +277,7 @@ fn Session.choice_without_bar(self, exercise: Exercise, past: History, now: Mome
     exercise,
     due_kg: 0,
     rounding_limit_kg: 0,
-    extra_reps: repetitions.extra_without_bar(exercise, past.last_body_weight, @long_break, now),
+    target_reps: repetitions.choose_without_bar(exercise, past.last_body_weight, @long_break, now),
     goal_kg: @load_after(past.last, exercise, now).goal_kg,
     reason: progression.reason_for(0, past.last, @long_break, now),
   }
@@ -281,25 +293,25 @@ fn Session.load_after(self, last: LastSet?, exercise: Exercise, now: Moment) -> 
   }
 }
 
-// The repetitions that make up for this gym's plates. Searching those is most of a plan's work, so
-// it's only done here if the coach allows any.
-fn extra_reps_in(
+// The target that makes up for this gym's plates. Searching those is most of a plan's work, so
+// it's only done here if the coach allows more repetitions.
+fn choose_target(
   gym: Gym,
   kind: Str,
   exercise: Exercise,
   due_kg: Kg,
   rounding_limit_kg: Kg,
-) -> ExtraReps {
+) -> Reps {
   require due_kg <= rounding_limit_kg
   claim if exercise.bar == kind {
     makes_up_for_plates(result, exercise, due_kg.units, rounding_limit_kg.units, gym)
   }
 
-  if exercise.max_reps is none { return 0 }
+  if exercise.max_reps is none { return exercise.reps }
 
   // Even an empty bar is more.
-  load = loading.nearest(gym, kind, due_kg, rounding_limit_kg) else return 0
-  repetitions.extra_with_bar(exercise, due_kg, load.kg)
+  load = rounded(gym, kind, due_kg, rounding_limit_kg)
+  repetitions.choose_with_bar(exercise, due_kg, load.kg)
 }
 
 fn planned(slot: Slot, pick: Pick) -> Planned {
@@ -321,7 +333,7 @@ fn trim(edit plan: List<Planned>, slots: [Slot], picks: [Pick], time_left: Durat
   claim if every line in plan { line.sets_left == 0 } {
     every at in 0..plan.size {
       if (old plan)[at].sets_left > 0 and picks[at].choice is some(choice) {
-        time_left.seconds() < least_seconds(slots[at], choice.exercise, choice.extra_reps)
+        time_left.seconds() < least_seconds(slots[at], choice.exercise, choice.target_reps)
       }
     }
   }
@@ -332,17 +344,17 @@ fn trim(edit plan: List<Planned>, slots: [Slot], picks: [Pick], time_left: Durat
       wants[i].sets == plan[i].sets_left
         and if picks[i].choice is some(choice) {
           trimming.first_step(wants[i])
-            <= least_seconds(slots[i], choice.exercise, choice.extra_reps)
+            <= least_seconds(slots[i], choice.exercise, choice.target_reps)
         }
     }
 
     exercise = picks[at].choice?.exercise else slot.exercise
-    extra_reps = picks[at].choice?.extra_reps else 0
+    target_reps = picks[at].choice?.target_reps else exercise.reps
     sets = plan[at].sets_left
     wants.push(Want {
       sets,
       least: (slot.min_sets - slot.done).clamp(0, sets),
-      set_seconds: exercise.set_seconds + seconds_per_extra_rep * extra_reps,
+      set_seconds: exercise.set_seconds + seconds_per_rep * (target_reps - exercise.reps),
       rest_seconds: exercise.rest_seconds,
       is_started: slot.done > 0,
     })
@@ -357,8 +369,9 @@ fn trim(edit plan: List<Planned>, slots: [Slot], picks: [Pick], time_left: Durat
 fn prescribe(slot: Size, choice: Choice, gym: Gym) -> Prescription {
   claim result.slot == slot and is_made_from(result, choice, gym)
 
-  Choice { exercise, due_kg, rounding_limit_kg, extra_reps, goal_kg, reason } = choice
+  Choice { exercise, due_kg, rounding_limit_kg, target_reps, goal_kg, reason } = choice
   load = exercise.bar.map(kind => rounded(gym, kind, due_kg, rounding_limit_kg))
+  extra_reps = target_reps - exercise.reps
   Prescription { slot, exercise, loading: load, due_kg, extra_reps, goal_kg, reason }
 }
 

@@ -66,7 +66,7 @@ pub spec fn SessionReply.shows(self, lifter: Lifter, gym: Gym) -> Bool {
 spec fn NextSet.describes(self, set: Prescription, open: Session) -> Bool {
   @exercise == set.exercise.name
     and @reps == set.exercise.reps
-    and @target_reps == set.exercise.reps + set.extra_reps
+    and @target_reps == set.target_reps()
     and @effort == set.exercise.effort
     and @due_kg == set.due_kg
     and @reason == set.reason

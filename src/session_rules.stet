@@ -37,7 +37,7 @@ pub spec fn Session.allows(
       gym,
     )
     and set.target_reps() == @target_for(set.exercise, set.kg(), histories, now)
-    and set.goal_kg.units == @goal(set.exercise, set.extra_reps, histories, now)
+    and set.goal_kg.units == @goal(set.exercise, set.target_reps(), histories, now)
     and @is_true_reason(set.reason, set.exercise, histories, now)
 }
 
@@ -113,12 +113,12 @@ spec fn Session.goal_after(self, last: LastSet?, exercise: Exercise, now: Moment
 spec fn Session.goal(
   self,
   exercise: Exercise,
-  extra_reps: Int,
+  target_reps: Int,
   histories: Histories,
   now: Moment,
 ) -> Int {
   followed = @goal_after(@last_set_for(exercise, histories, now), exercise, now)
-  if exercise.bar is none or extra_reps > 0 { return followed }
+  if exercise.bar is none or target_reps > exercise.reps { return followed }
   alone = history_of(exercise, histories).last_without_light(exercise, @long_break, now)
   max(followed, @goal_after(alone, exercise, now))
 }
@@ -175,10 +175,10 @@ pub spec fn is_rounded_from(
       or every bar in gym.bars { not is_of_kind(bar, kind) or bar.kg >= kg })
 }
 
-// The exercise's next set in this gym would have that many extra repetitions.
+// The exercise's next set in this gym would have that target.
 spec fn Session.is_target(
   self,
-  extra_reps: Int,
+  target_reps: Int,
   exercise: Exercise,
   histories: Histories,
   gym: Gym,
@@ -187,17 +187,17 @@ spec fn Session.is_target(
   opaque
 
   if exercise.bar is none {
-    exercise.reps + extra_reps == @target_for(exercise, 0, histories, now)
+    target_reps == @target_for(exercise, 0, histories, now)
   } else {
     (due, rounding_limit) =
       (@due(exercise, histories, now), @rounding_limit(exercise, histories, now))
-    makes_up_for_plates(extra_reps, exercise, due, rounding_limit, gym)
+    makes_up_for_plates(target_reps, exercise, due, rounding_limit, gym)
   }
 }
 
-// Those are the extra repetitions for the load that this gym makes of `due`.
+// That's the target for the load that this gym makes of `due`.
 spec fn makes_up_for_plates(
-  extra_reps: Int,
+  target_reps: Int,
   exercise: Exercise,
   due: Int,
   rounding_limit: Int,
@@ -208,7 +208,7 @@ spec fn makes_up_for_plates(
     if is_buildable(load, gym)
         and is_of_kind(load.bar, kind)
         and is_rounded_from(due, rounding_limit, exercise, load.kg, gym) {
-      exercise.reps + extra_reps == target_with_bar(exercise, due, load.kg.units)
+      target_reps == target_with_bar(exercise, due, load.kg.units)
     }
   }
 }
@@ -294,16 +294,17 @@ spec fn Session.is_out_of_time(
 ) -> Bool {
   opaque
 
-  @deadline is some(deadline) and any extra_reps: ExtraReps {
-    @is_target(extra_reps, exercise, histories, gym, now)
-      and (deadline - max(now, @rest_until)).seconds() < least_seconds(slot, exercise, extra_reps)
+  @deadline is some(deadline) and any target_reps: Reps {
+    @is_target(target_reps, exercise, histories, gym, now)
+      and (deadline - max(now, @rest_until)).seconds() < least_seconds(slot, exercise, target_reps)
   }
 }
 
 // Those sets, and the rests between them.
-spec fn least_seconds(slot: Slot, exercise: Exercise, extra_reps: Int) -> Int {
+spec fn least_seconds(slot: Slot, exercise: Exercise, target_reps: Int) -> Int {
   sets = if slot.done > 0 { 1 } else { slot.min_sets }
-  sets * (exercise.set_seconds + 3 * extra_reps) + (sets - 1) * exercise.rest_seconds
+  sets * (exercise.set_seconds + 3 * (target_reps - exercise.reps))
+    + (sets - 1) * exercise.rest_seconds
 }
 
 // The session's copies are what the coach wrote for this workout.

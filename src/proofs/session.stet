@@ -30,17 +30,17 @@ proof fn is_timed(
   gym: Gym,
   now: Moment,
 ) {
-  require session.is_target(choice.extra_reps, choice.exercise, histories, gym, now)
+  require session.is_target(choice.target_reps, choice.exercise, histories, gym, now)
   claim if session.deadline is some(deadline)
       and (deadline - max(now, session.rest_until)).seconds()
-        < least_seconds(slot, choice.exercise, choice.extra_reps) {
+        < least_seconds(slot, choice.exercise, choice.target_reps) {
     session.is_out_of_time(slot, choice.exercise, histories, gym, now)
   }
 }
 
 spec fn is_made_from(set: Prescription, choice: Choice, gym: Gym) -> Bool {
   set.exercise == choice.exercise
-    and (set.due_kg, set.extra_reps) == (choice.due_kg, choice.extra_reps)
+    and (set.due_kg, set.target_reps()) == (choice.due_kg, choice.target_reps)
     and (set.goal_kg, set.reason) == (choice.goal_kg, choice.reason)
     and is_equipped(set, gym)
     and is_rounded_from(

@@ -1,5 +1,3 @@
-import ./progression { Outcome }
-
 const monday = Moment.epoch()
 
 // What the last release stored after this set and then these failed sets of the lifter's own.
@@ -37,11 +35,11 @@ fn light_set(day: Int) -> LastSet {
 
 test "stored light sets count their break from the last that was kept, whatever follows it" {
   var history = History()
-  for day in [0, 7] { history.add_light(light_set(day), 85.72) }
+  for day in [0, 7] { history.put_light(light_set(day), 85.72) }
   expect history.lights_began() == monday
 
   history.first_light_at = none  // The last release didn't store this.
-  if each(false, true) { history.add_own(100, true, monday + 24h * 8) }
-  if each(false, true) { history.add_light(light_set(9), 85.72) }
+  if each(false, true) { history.add_own_set(100, 8, true, monday + 24h * 8) }
+  if each(false, true) { history.put_light(light_set(9), 85.72) }
   expect history.lights_began() == monday + 24h * 7
 }

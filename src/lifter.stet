@@ -3,9 +3,10 @@
 import server/store
 import ./gym { Gym }
 import ./history { History }
+import ./prescription { Prescription }
 import ./program { Effort }
 import ./progression { LastSet, Outcome, RepsDone, never_asks_more }
-import ./session { Conditions, Histories, Prescription, Session }
+import ./session { Conditions, Histories, Session }
 import ./values { Kg, key_of }
 import ./loading
 import ./repetitions
@@ -114,29 +115,6 @@ pub spec fn Lifter.has_same_next_set(self, was: Lifter) -> Bool {
     and set.target_reps() == earlier.target_reps()
 }
 
-// `set` was reported with `reps`, and became `last`. This is what that did to the rest of `was`.
-spec fn is_filed(set: Prescription, reps: Int, last: LastSet, was: History, past: History) -> Bool {
-  done = min(reps, set.target_reps())
-  if set.loading is none {
-    return past.first_light_at == was.first_light_at
-      and past.last_body_weight is some(kept)
-      and kept.done == done
-      and kept.at == last.at
-      and kept.is_easy == (last.outcome is :easy)
-  }
-
-  past.last_body_weight == was.last_body_weight
-    and if set.kg() > 0 and set.target_reps() > set.exercise.reps and reps >= set.exercise.reps {
-      past.last_loaded == was.last_loaded
-        and past.first_light_at == min(was.lights_began() else last.at, last.at)
-        and past.last_at_worth is some(counted)
-        and counted == LastSet { ..last, kg: counted.kg }
-        and repetitions.is_worth(counted.kg.units, set.exercise, set.kg(), done)
-    } else {
-      last.kg == 0 or (past.last_loaded == last and past.last_at_worth is none)
-    }
-}
-
 pub fn Lifter.start(edit self, take new: Session, gym: Gym, now: Moment) {
   proved require new.next is none
   claim fails == ((old self).current(now)?.next is not none)
@@ -220,30 +198,8 @@ pub fn Lifter.report(
 
   // Later sets follow from this one, and other exercises aren't affected.
   claim if succeeds {
-    @history_of(result.exercise.name).last is some(last)
-      and last.kg == result.kg()
-      and last.goal_kg == result.goal_kg
-      and last.at == now
-      and last.attempts is none
-      and (last.outcome is :failed) == (reps < result.exercise.reps)
-      and last.outcome
-        == progression.outcome_of(result.exercise, result.target_reps(), reps, effort)
-      and is_filed(
-        result,
-        reps,
-        last,
-        (old self).history_of(result.exercise.name),
-        @history_of(result.exercise.name),
-      )
-  }
-
-  claim if succeeds {
-    @history_of(result.exercise.name).follows(
-      (old self).history_of(result.exercise.name),
-      result.kg(),
-      effort,
-      reps < result.exercise.reps,
-    )
+    @history_of(result.exercise.name)
+      .has_prescribed_set((old self).history_of(result.exercise.name), result, reps, effort, now)
   }
 
   claim if succeeds {
@@ -261,19 +217,9 @@ pub fn Lifter.report(
   if @reported.any(taken => taken == number) { fail Refusal.already_reported }
   set = open.next.take() else fail Refusal.not_the_next_set
   if number != @set_number { fail Refusal.not_the_next_set }
-  outcome = progression.outcome_of(set.exercise, set.target_reps(), reps, effort)
-  last = LastSet { kg: set.kg(), goal_kg: set.goal_kg, outcome, at: now }
-  edit past = @histories.get_or_insert(key_of(set.exercise.name), History())
-  if set.loading is none {
-    past.add_body_weight(last, set.counted(reps))
-  } else if set.is_light() and outcome is not :failed {
-    past.add_light(last, repetitions.worth(set.exercise, set.kg(), set.counted(reps)))
-  } else {
-    past.add(last)
-  }
-
-  past.note_effort(set.kg(), effort)
-  open.complete(set, outcome, now)
+  edit history = @histories.get_or_insert(key_of(set.exercise.name), History())
+  history.add_prescribed_set(set, reps, effort, now)
+  open.complete(set, set.outcome(reps, effort), now)
   @go_on_with(open, gym, now)
   @reported.push(number)
   set
@@ -291,18 +237,10 @@ pub fn Lifter.add_own_set(
   now: Moment,
 ) {
   claim @is_planned(gym, now)
-  claim @history_of(exercise).follows((old self).history_of(exercise), kg, effort, failed)
-  claim @history_of(exercise).last is some(last)
-    and last.kg == kg
-    and last.goal_kg == kg
-    and last.at == now
-    and last.outcome == if failed { Outcome.failed } else { Outcome.held }
+  claim @history_of(exercise).has_own_set((old self).history_of(exercise), kg, effort, failed, now)
   claim every other: Text {
     other == key_of(exercise) or @histories.get(other) == (old @histories).get(other)
   }
-
-  // It acts on both histories with a bar, and doesn't move the target without one.
-  claim @history_of(exercise).has_own_set((old self).history_of(exercise), kg, failed, now)
 
   // The harm: nobody is due more weight for having failed.
   claim if failed {
@@ -330,9 +268,7 @@ pub fn Lifter.add_own_set(
   }
 
   key = key_of(exercise)
-  edit past = @histories.get_or_insert(key, History())
-  past.add_own(kg, failed, now)
-  past.note_effort(kg, effort)
+  @histories.get_or_insert(key, History()).add_own_set(kg, effort, failed, now)
   var open = copy @current(now) else {
     @session = none  // It may have expired, and then its next set is out of date.
     return

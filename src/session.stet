@@ -5,7 +5,8 @@ import json { Json }
 import ./gym { Gym }
 import ./history { History }
 import ./loading { Loading, is_buildable, is_closest, is_nearest, is_of_kind }
-import ./program { Block, Exercise, LongBreak, Program, Reps, SetCount, Workout }
+import ./prescription { Prescription }
+import ./program { Block, Effort, Exercise, LongBreak, Program, Reps, SetCount, Workout }
 import ./progression {
   LastSet, Outcome, Reason, RepsDone, NextLoad, due_after, goal_after, rounding_limit_after,
   may_follow,
@@ -25,41 +26,6 @@ pub data Slot {
   sets: SetCount,
   min_sets: SetCount,
   done: Size = 0,
-}
-
-pub type ExtraReps = Int where 0 <= it <= 999
-
-// A set that the lifter has been told to do. One that uses body weight has no `loading`.
-pub data Prescription {
-  slot: Size,
-  exercise: Exercise,
-  loading: Loading?,
-  due_kg: Kg = 0,             // The load before it's rounded to the plates.
-  extra_reps: ExtraReps = 0,  // This is how its target is stored. Read it by `target_reps`.
-  goal_kg: Kg,
-  reason: Reason,
-}
-
-pub fn Prescription.kg(self) -> Kg { @loading?.kg else 0 }
-
-pub fn Prescription.target_reps(self) -> Int {
-  // Other claims rely on this one, since they call this function too.
-  claim result == @exercise.reps + @extra_reps
-
-  @exercise.reps + @extra_reps
-}
-
-pub fn Prescription.is_light(self) -> Bool { @kg() > 0 and @target_reps() > @exercise.reps }
-
-// Repetitions beyond the target earn nothing.
-pub fn Prescription.counted(self, reps: RepsDone) -> RepsDone { min(reps, @target_reps()) }
-
-// Whether the lifter would do the same for both. What's due, and why, may differ.
-pub fn Prescription.is_same_set(self, other: Prescription) -> Bool {
-  @slot == other.slot
-    and @exercise == other.exercise
-    and @loading == other.loading
-    and @target_reps() == other.target_reps()
 }
 
 pub type Weather = calm | rough

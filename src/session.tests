@@ -13,9 +13,17 @@ fn session_of(exercises: [Exercise]) -> Session {
   Session(program, program.workouts[0], "rig", start)
 }
 
+// A set of Squat. Its plates don't matter to a history.
+fn squat_at(kg: Kg) -> Prescription {
+  load = Loading { bar: rig().bars[0], per_side: [], kg }
+  Prescription { slot: 0, exercise: squat(), loading: load, goal_kg: kg, reason: :same_load }
+}
+
 fn last_squat(kg: Kg, outcome: Outcome, ago: Duration = 24h) -> Histories {
+  reps: RepsDone = if outcome is :failed { 4 } else { 5 }
+  effort: Effort = if outcome is :easy { 7 } else { 8 }
   var squats = History()
-  squats.add(LastSet { kg, goal_kg: kg, outcome, at: start - ago })
+  squats.add_prescribed_set(squat_at(kg), reps, effort, start - ago)
   Map.of_pairs([("squat", squats)])
 }
 
@@ -70,11 +78,12 @@ test "a restart is the coach's amount lower, or the back-off if that's more, and
 // This is the example in NOTES.md, in which a failed set brings back the bar.
 test "whether the empty bar is allowed depends on the history that's followed" {
   var histories = last_squat(23.75, :held, 24h * 14), session = session_of([squat()])
-  histories["squat"].add_light(LastSet { kg: 15, goal_kg: 19, outcome: :held, at: start }, 18.5)
+  light = Prescription { ..squat_at(17.5), goal_kg: 19, extra_reps: 3 }
+  histories["squat"].add_prescribed_set(light, 7, 8, start)  // That's worth 18.5 kg.
   session.replan(histories, rig(), start)
   expect session.plan[0].obstacle == :bar_too_heavy
 
-  histories["squat"].add_own(20, true, start)
+  histories["squat"].add_own_set(20, 8, true, start)
   session.replan(histories, rig(), start)
   expect session.next?.kg() == 20 and session.next?.due_kg == 18
 }

@@ -4,8 +4,9 @@ import ./gym { Gym }
 import ./lifter { Lifter }
 import ./loading
 import ./plate_changes { PlateChanges }
+import ./prescription { Prescription }
 import ./progression { Reason }
-import ./session { Planned, Prescription, Session, Weather }
+import ./session { Planned, Session, Weather }
 import ./values { Kg, PositiveKg }
 
 type Status = lifting | gym_changed | finished

@@ -169,14 +169,13 @@ fn report_in(edit state: State, tx: Tx, id: Str, done: Report) -> SessionReply {
     fail refused(why)
   }
 
-  outcome = progression.outcome_of(set.exercise, set.target_reps(), done.reps, done.effort)
   log_set(edit state, tx, id, LoggedSet {
     exercise: set.exercise.name,
     gym: gym_id,
     kg: set.kg(),
     reps: done.reps,
     effort: done.effort,
-    failed: outcome is :failed,
+    failed: set.outcome(done.reps, done.effort) is :failed,
     at: tx.now,
   })
 

@@ -1,6 +1,8 @@
 // What the claims ask of a session and its next set. None of this runs.
 part of session
 
+import ./prescription { Prescription }
+
 // The next set keeps the rules and is the one that's due, and there is one unless nothing is due.
 pub spec fn Session.is_planned(self, histories: Histories, gym: Gym, now: Moment) -> Bool {
   opaque
@@ -458,6 +460,7 @@ pub proof fn own_failure_raises_nothing(
   histories_before: Histories,
   given_at: Moment,
   kg: Kg,
+  effort: Effort,
   session: Session,
   set: Prescription,
   histories: Histories,
@@ -469,7 +472,7 @@ pub proof fn own_failure_raises_nothing(
   require session.long_break == was.long_break
     and session.remembers(was, set.exercise.name, kg, true)
   require history_of(set.exercise, histories)
-    .has_own_set(history_of(set.exercise, histories_before), kg, true, now)
+    .has_own_set(history_of(set.exercise, histories_before), kg, effort, true, now)
 
   // `allows` says this too, but the prover needs to know that these calls return.
   require if set.exercise.bar is some(kind)
@@ -484,7 +487,9 @@ pub proof fn own_failure_raises_nothing(
   if exercise.bar is some(kind) and set.loading is some(load) and earlier.loading is some(had) {
     prove kg > 0
     (before, past) = (history_of(exercise, histories_before), history_of(exercise, histories))
-    history.own_failure_lowers_both(before, past, kg, exercise, was.long_break, given_at, now)
+    history.own_failure_lowers_both(
+      before, past, kg, effort, exercise, was.long_break, given_at, now,
+    )
     prove set.due_kg <= earlier.due_kg
     no_back_off_is_rounded_up(session, set, histories, gym, now)
     rounding_limit = was.rounding_limit(exercise, histories_before, given_at)

@@ -1,6 +1,8 @@
 // Why a right choice gives a set that keeps the rules, and is timed by that set's target.
 part of session
 
+import ../prescription
+
 proof fn is_allowed(
   session: Session,
   choice: Choice,

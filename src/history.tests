@@ -16,17 +16,17 @@ test "a stored last set is kept, and is the bar's too if every set was loaded" (
   history = History.upgrade(last)
   expect history.last == last
   if kg > 0 and not attempts.has(0) {
-    expect history.last_loaded == last and not history.rules_out_bar
+    expect history.stored_without_light == last and not history.rules_out_bar
   }
 }
 
 test "a stored set at 0 kg only rules out the bar if it failed" {
   completed = History.upgrade(stored(0, :held, []))
-  expect completed.last_loaded is none and not completed.rules_out_bar
+  expect completed.stored_without_light is none and not completed.rules_out_bar
   expect History.upgrade(stored(0, :failed, each([], [50]))).rules_out_bar
 
   attempted = History.upgrade(stored(60, :held, [0]))
-  expect attempted.last_loaded == stored(60, :held, []) and attempted.rules_out_bar
+  expect attempted.stored_without_light == stored(60, :held, []) and attempted.rules_out_bar
 }
 
 fn light_set(day: Int) -> LastSet {

@@ -53,7 +53,7 @@ pub Lifter is store.Row {
     LifterV1 { histories, session, set_number, reported } = take old
     var waiting = session
     if edit waiting is some(open) and edit open.next is some(set) and set.loading is not none {
-      last = histories.get(key_of(set.exercise.name))?.last_loaded
+      last = histories.get(key_of(set.exercise.name))?.stored_without_light
       set.due_kg = min(set.goal_kg, (last?.kg else set.goal_kg) + set.exercise.max_jump_kg)
     }
 
@@ -246,12 +246,12 @@ pub fn Lifter.add_own_set(
   claim if failed {
     never_asks_more(@history_of(exercise).last, (old self).history_of(exercise).last)
       and never_asks_more(
-        @history_of(exercise).last_loaded,
-        (old self).history_of(exercise).last_loaded,
+        @history_of(exercise).stored_without_light,
+        (old self).history_of(exercise).stored_without_light,
       )
       and never_asks_more(
-        @history_of(exercise).last_counted(),
-        (old self).history_of(exercise).last_counted(),
+        @history_of(exercise).last_with_light(),
+        (old self).history_of(exercise).last_with_light(),
       )
   }
 

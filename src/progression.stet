@@ -27,7 +27,7 @@ pub fn Attempts.set_before(self) -> LastSet? {
 
 fn Attempts.as_one_set(self) -> LastSet { without_goal(@lightest_kg, true, @first_at) }
 
-fn without_goal(kg: Kg, failed: Bool, at: Moment) -> LastSet {
+pub fn without_goal(kg: Kg, failed: Bool, at: Moment) -> LastSet {
   LastSet { kg, goal_kg: kg, outcome: if failed { :failed } else { :held }, at }
 }
 
@@ -45,37 +45,6 @@ pub fn after_own_set(last: LastSet?, kg: Kg, failed: Bool, now: Moment) -> LastS
 
   (lightest_kg, first_at) = (min(so_far.lightest_kg, kg), min(so_far.first_at, now))
   LastSet { ..own, attempts: Attempts { ..so_far, lightest_kg, first_at } }
-}
-
-// The last set of a history that leaves out light sets, the first of which was at `lights_began`.
-// From a long break after that, the starting load counts as a completed set if no other does.
-pub fn or_start(
-  last: LastSet?,
-  lights_began: Moment?,
-  exercise: Exercise,
-  rule: LongBreak,
-  now: Moment,
-) -> LastSet? {
-  claim if lights_began is some(first) and now - first >= 24h * rule.days and is_unstarted(last) {
-    due_after(result, exercise, rule, now) == min(
-      due_after(last, exercise, rule, now),
-      (100 - rule.lower_by_percent) * exercise.start_kg.units / 100,
-    )
-  } else {
-    result == last
-  }
-
-  first = lights_began else return last
-  if now - first < 24h * rule.days { return last }
-  set = last else return without_goal(exercise.start_kg, false, first)
-  attempts = set.attempts else return set
-  before = attempts.before else EarlierSet { kg: exercise.start_kg, failed: false, at: first }
-  LastSet { ..set, attempts: Attempts { ..attempts, before } }
-}
-
-// The history has no set, apart from any attempts.
-spec fn is_unstarted(last: LastSet?) -> Bool {
-  last is none or (last?.attempts is some(attempts) and attempts.before is none)
 }
 
 // When the days of a long break are counted from. An attempt doesn't end one.

@@ -3,7 +3,7 @@ part session_rules, proofs/session
 
 import json { Json }
 import ./gym { Gym }
-import ./history { History }
+import ./history { History, own_failure_lowers_both }
 import ./loading { Loading, is_buildable, is_closest, is_nearest, is_of_kind }
 import ./prescription { Prescription }
 import ./program { Block, Effort, Exercise, LongBreak, Program, Reps, SetCount, Workout }
@@ -203,22 +203,22 @@ fn Session.prospect(
   }
 
   if @weather is :rough and not exercise.safe_in_rough_weather { return :blocked(:rough_weather) }
-  past = histories.get(key_of(exercise.name)) else History()
-  kind = exercise.bar else return :possible(@choice_without_bar(exercise, past, now))
+  history = histories.get(key_of(exercise.name)) else History()
+  kind = exercise.bar else return :possible(@choice_without_bar(exercise, history, now))
   lightest = loading.lightest(gym, kind) else return :blocked(:no_bar)
 
-  with_light = @load_after(past.last_counted(), exercise, now)
-  alone = past.last_without_light(exercise, @long_break, now)
+  with_light = @load_after(history.last_with_light(), exercise, now)
+  alone = history.last_without_light(exercise, @long_break, now)
   without_light = @load_after(alone, exercise, now)
   (last, load) = if with_light.due_kg >= without_light.due_kg {
-    (past.last_counted(), with_light)
+    (history.last_with_light(), with_light)
   } else {
     (alone, without_light)
   }
 
-  if past.rules_out_bar or lightest.kg > load.allowed_kg { return :blocked(:bar_too_heavy) }
+  if history.rules_out_bar or lightest.kg > load.allowed_kg { return :blocked(:bar_too_heavy) }
   due_kg = load.due_kg
-  was_too_hard = past.last_effort is some(effort) and effort > exercise.effort
+  was_too_hard = history.last_effort is some(effort) and effort > exercise.effort
   rounding_limit_kg = if exercise.round_to_nearest and not was_too_hard {
     load.rounding_limit_kg
   } else {
@@ -238,14 +238,16 @@ fn Session.prospect(
   :possible(Choice { exercise, due_kg, rounding_limit_kg, target_reps, goal_kg, reason })
 }
 
-fn Session.choice_without_bar(self, exercise: Exercise, past: History, now: Moment) -> Choice {
+fn Session.choice_without_bar(self, exercise: Exercise, history: History, now: Moment) -> Choice {
   Choice {
     exercise,
     due_kg: 0,
     rounding_limit_kg: 0,
-    target_reps: repetitions.choose_without_bar(exercise, past.last_body_weight, @long_break, now),
-    goal_kg: @load_after(past.last, exercise, now).goal_kg,
-    reason: progression.reason_for(0, past.last, @long_break, now),
+    target_reps: repetitions.choose_without_bar(
+      exercise, history.last_body_weight, @long_break, now,
+    ),
+    goal_kg: @load_after(history.last, exercise, now).goal_kg,
+    reason: progression.reason_for(0, history.last, @long_break, now),
   }
 }
 

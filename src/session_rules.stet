@@ -55,14 +55,14 @@ spec fn Session.last_set_for(
   histories: Histories,
   now: Moment,
 ) -> LastSet? {
-  past = history_of(exercise, histories)
-  if exercise.bar is none { return past.last }
-  counted = past.last_at_worth else past.last_loaded
-  alone = past.last_without_light(exercise, @long_break, now)
-  if @due_after(alone, exercise, now) > @due_after(counted, exercise, now) {
-    alone
+  history = history_of(exercise, histories)
+  if exercise.bar is none { return history.last }
+  with_light = history.stored_with_light else history.stored_without_light
+  without_light = history.last_without_light(exercise, @long_break, now)
+  if @due_after(without_light, exercise, now) > @due_after(with_light, exercise, now) {
+    without_light
   } else {
-    counted
+    with_light
   }
 }
 
@@ -121,8 +121,8 @@ spec fn Session.goal(
 ) -> Int {
   followed = @goal_after(@last_set_for(exercise, histories, now), exercise, now)
   if exercise.bar is none or target_reps > exercise.reps { return followed }
-  alone = history_of(exercise, histories).last_without_light(exercise, @long_break, now)
-  max(followed, @goal_after(alone, exercise, now))
+  without_light = history_of(exercise, histories).last_without_light(exercise, @long_break, now)
+  max(followed, @goal_after(without_light, exercise, now))
 }
 
 // The most that the load may be rounded to. Without `round_to_nearest`, or after a set that took
@@ -425,9 +425,9 @@ pub proof fn restarts_lower_after_light_sets(
   require session.allows(set, histories, gym, now) and set.exercise.bar is not none
 
   spec rule = session.long_break
-  spec past = history_of(set.exercise, histories)
-  claim if past.last_loaded is none
-      and past.last_at_worth is some(light)
+  spec history = history_of(set.exercise, histories)
+  claim if history.stored_without_light is none
+      and history.stored_with_light is some(light)
       and light.outcome is not :failed
       and now - light.at >= 24h * rule.days {
     most = (100 - rule.lower_by_percent) * max(set.exercise.start_kg, light.kg).units
@@ -486,10 +486,8 @@ pub proof fn own_failure_raises_nothing(
   exercise = set.exercise
   if exercise.bar is some(kind) and set.loading is some(load) and earlier.loading is some(had) {
     prove kg > 0
-    (before, past) = (history_of(exercise, histories_before), history_of(exercise, histories))
-    history.own_failure_lowers_both(
-      before, past, kg, effort, exercise, was.long_break, given_at, now,
-    )
+    (before, history) = (history_of(exercise, histories_before), history_of(exercise, histories))
+    own_failure_lowers_both(before, history, kg, effort, exercise, was.long_break, given_at, now)
     prove set.due_kg <= earlier.due_kg
     no_back_off_is_rounded_up(session, set, histories, gym, now)
     rounding_limit = was.rounding_limit(exercise, histories_before, given_at)
@@ -501,28 +499,28 @@ pub proof fn own_failure_raises_nothing(
   }
 }
 
-// The harm: nobody is due less for having done light sets. `alone` is the last set with a bar that
-// they'd have without those, which may have earned less than the one that's kept. The second claim
-// keeps that true once this set is done. Both give way to `or_start`, if light sets are all they've
-// done.
+// The harm: nobody is due less for having done light sets. `replayed` is the last set with a bar
+// that they'd have without those, which may have earned less than the one that's kept. The second
+// claim keeps that true once this set is done. Both give way to `or_starting_load`, if light sets
+// are all they've done.
 pub proof fn light_sets_cost_nothing(
   session: Session,
   set: Prescription,
-  alone: LastSet?,
+  replayed: LastSet?,
   histories: Histories,
   gym: Gym,
   now: Moment,
 ) {
   require session.allows(set, histories, gym, now) and set.exercise.bar is not none
-  require match (history_of(set.exercise, histories).last_loaded, alone) {
+  require match (history_of(set.exercise, histories).stored_without_light, replayed) {
     (some(kept), some(own)) => own.goal_kg <= kept.goal_kg
       and kept == LastSet { ..own, goal_kg: kept.goal_kg }
     (none, none) => true
     else => false
   }
 
-  spec began = history_of(set.exercise, histories).lights_began()
-  spec floor = progression.or_start(alone, began, set.exercise, session.long_break, now)
+  spec floor = history_of(set.exercise, histories)
+    .or_starting_load(replayed, set.exercise, session.long_break, now)
   claim set.due_kg.units >= session.due_after(floor, set.exercise, now)
   claim set.is_light() or set.goal_kg.units >= session.goal_after(floor, set.exercise, now)
 }

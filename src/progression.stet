@@ -56,11 +56,10 @@ pub type Reason = first_time | same_load | step_up | back_off | long_break
 
 // What one history says about the next set's load.
 pub data NextLoad {
-  goal_kg: Kg,            // What the lifter has earned, which may take more than one jump to reach.
-  due_kg: Kg,             // The load, before it's rounded to the plates.
-  rounding_limit_kg: Kg,  // The most that it may be rounded up to.
-  allowed_kg: Kg,         // The most that keeps rules 2 to 4. A bar that's heavier can't be used.
-} where due_kg <= rounding_limit_kg <= allowed_kg
+  goal_kg: Kg,     // What the lifter has earned, which may take more than one jump to reach.
+  due_kg: Kg,      // The load, before it's rounded to the plates.
+  allowed_kg: Kg,  // The most that keeps rules 2 to 4, however the load is rounded.
+} where due_kg <= allowed_kg
 
 pub fn outcome_of(exercise: Exercise, target_reps: Int, reps: RepsDone, effort: Effort) -> Outcome {
   claim (result is :failed) == (reps < exercise.reps)
@@ -188,7 +187,6 @@ pub fn load_after(last: LastSet?, exercise: Exercise, rule: LongBreak, now: Mome
 
   claim result.due_kg.units == due_after(last, exercise, rule, now)
   claim result.goal_kg.units == goal_after(last, exercise, rule, now)
-  claim result.rounding_limit_kg.units == rounding_limit_after(last, exercise, rule, now)
 
   // A break takes off no more than the coach said, and a set that was completed costs nothing.
   claim if last is some(set) and set.outcome is not :failed {
@@ -223,13 +221,13 @@ fn load_without_break(last: LastSet, exercise: Exercise) -> NextLoad {
       ..exactly(lowered(last.kg, exercise.back_off_percent)),
       allowed_kg: last.kg,
     }
-    :held => NextLoad { ..exactly(last.kg), rounding_limit_kg: allowed_kg, allowed_kg }
+    :held => NextLoad { ..exactly(last.kg), allowed_kg }
     :easy => {
       // Steps add up until coarse plates can make them, but easy sets in a gym that has run out of
       // plates earn nothing beyond one jump.
       earned = max(last.goal_kg, last.kg)
       due_kg = min(raised(earned, exercise.step_kg), allowed_kg)
-      NextLoad { goal_kg: max(earned, due_kg), due_kg, rounding_limit_kg: allowed_kg, allowed_kg }
+      NextLoad { goal_kg: max(earned, due_kg), due_kg, allowed_kg }
     }
   }
 }
@@ -238,9 +236,24 @@ pub fn NextLoad.capped_at(self, cap: Kg) -> NextLoad {
   NextLoad {
     goal_kg: min(@goal_kg, cap),
     due_kg: min(@due_kg, cap),
-    rounding_limit_kg: min(@rounding_limit_kg, cap),
     allowed_kg: min(@allowed_kg, cap),
   }
+}
+
+// Whether the set that follows `last` may be rounded up, as far as its `allowed_kg`. `last_effort`
+// is that of the latest set above 0 kg, which may be in the other history.
+pub fn may_round_up(
+  last: LastSet?,
+  last_effort: Effort?,
+  exercise: Exercise,
+  rule: LongBreak,
+  now: Moment,
+) -> Bool {
+  // Rounding up would undo a back-off or a restart, or add weight for someone who's struggling.
+  has_failed = last?.outcome == :failed
+  is_restart = last is some(set) and now - set.at >= 24h * rule.days
+  was_too_hard = last_effort is some(effort) and effort > exercise.effort
+  exercise.round_to_nearest and not (has_failed or is_restart or was_too_hard)
 }
 
 // Says why a set that follows `last` is due `due_kg`, which is after any cap.
@@ -250,9 +263,7 @@ pub fn reason_for(due_kg: Kg, last: LastSet?, rule: LongBreak, now: Moment) -> R
   if due_kg > set.kg { :step_up } else if due_kg < set.kg { :back_off } else { :same_load }
 }
 
-fn exactly(kg: Kg) -> NextLoad {
-  NextLoad { goal_kg: kg, due_kg: kg, rounding_limit_kg: kg, allowed_kg: kg }
-}
+fn exactly(kg: Kg) -> NextLoad { NextLoad { goal_kg: kg, due_kg: kg, allowed_kg: kg } }
 
 fn raised(kg: Kg, by_kg: Kg) -> Kg { min(kg + by_kg, max_kg) }
 

@@ -102,7 +102,7 @@ pub fn Session.set_conditions(edit self, conditions: Conditions, now: Moment) {
 data Choice {
   exercise: Exercise,
   due_kg: Kg,
-  rounding_limit_kg: Kg,
+  rounding_limit_kg: Kg,  // The most that it may be rounded up to, unless every bar is heavier.
   target_reps: Reps,
   goal_kg: Kg,
   reason: Reason,
@@ -205,37 +205,58 @@ fn Session.prospect(
   if @weather is :rough and not exercise.safe_in_rough_weather { return :blocked(:rough_weather) }
   history = histories.get(key_of(exercise.name)) else History()
   kind = exercise.bar else return :possible(@choice_without_bar(exercise, history, now))
-  lightest = loading.lightest(gym, kind) else return :blocked(:no_bar)
-
-  with_light = @load_after(history.last_with_light(), exercise, now)
-  alone = history.last_without_light(exercise, @long_break, now)
-  without_light = @load_after(alone, exercise, now)
-  (last, load) = if with_light.due_kg >= without_light.due_kg {
-    (history.last_with_light(), with_light)
-  } else {
-    (alone, without_light)
+  empty_bar = loading.lightest(gym, kind) else return :blocked(:no_bar)
+  followed = @choose_history(exercise, history, now)
+  if history.rules_out_bar or empty_bar.kg > followed.load.allowed_kg {
+    return :blocked(:bar_too_heavy)
   }
 
-  if history.rules_out_bar or lightest.kg > load.allowed_kg { return :blocked(:bar_too_heavy) }
-  due_kg = load.due_kg
-  was_too_hard = history.last_effort is some(effort) and effort > exercise.effort
-  rounding_limit_kg = if exercise.round_to_nearest and not was_too_hard {
-    load.rounding_limit_kg
-  } else {
-    due_kg
-  }
+  :possible(@choice_with_bar(exercise, followed, history.last_effort, gym, kind, now))
+}
 
+// The history that a set with a bar follows: its last set, and what comes after that.
+data Followed { last: LastSet?, load: NextLoad, goal_without_light_kg: Kg }
+
+// It's the one that's due more, and a tie goes to the one with light sets.
+fn Session.choose_history(self, exercise: Exercise, history: History, now: Moment) -> Followed {
+  last_with_light = history.last_with_light()
+  last_without_light = history.last_without_light(exercise, @long_break, now)
+  with_light = @load_after(last_with_light, exercise, now)
+  without_light = @load_after(last_without_light, exercise, now)
+  goal_without_light_kg = without_light.goal_kg
+  if with_light.due_kg >= without_light.due_kg {
+    Followed { last: last_with_light, load: with_light, goal_without_light_kg }
+  } else {
+    Followed { last: last_without_light, load: without_light, goal_without_light_kg }
+  }
+}
+
+// A set that isn't light joins the history without light sets, so it keeps what that has earned.
+fn Followed.goal_kg(self, is_light: Bool) -> Kg {
+  if is_light { @load.goal_kg } else { max(@load.goal_kg, @goal_without_light_kg) }
+}
+
+fn Session.choice_with_bar(
+  self,
+  exercise: Exercise,
+  followed: Followed,
+  last_effort: Effort?,
+  gym: Gym,
+  kind: Str,
+  now: Moment,
+) -> Choice {
+  NextLoad { due_kg, allowed_kg, .. } = followed.load
+  may_round_up = progression.may_round_up(followed.last, last_effort, exercise, @long_break, now)
+  rounding_limit_kg = if may_round_up { allowed_kg } else { due_kg }
   target_reps = choose_target(gym, kind, exercise, due_kg, rounding_limit_kg)
-
-  // A set that isn't light joins the history without light sets, so it keeps what that has earned.
-  goal_kg = if target_reps > exercise.reps {
-    load.goal_kg
-  } else {
-    max(load.goal_kg, without_light.goal_kg)
+  Choice {
+    exercise,
+    due_kg,
+    rounding_limit_kg,
+    target_reps,
+    goal_kg: followed.goal_kg(is_light: target_reps > exercise.reps),
+    reason: progression.reason_for(due_kg, followed.last, @long_break, now),
   }
-
-  reason = progression.reason_for(due_kg, last, @long_break, now)
-  :possible(Choice { exercise, due_kg, rounding_limit_kg, target_reps, goal_kg, reason })
 }
 
 fn Session.choice_without_bar(self, exercise: Exercise, history: History, now: Moment) -> Choice {

@@ -141,6 +141,12 @@ pub fn Session.replan(edit self, histories: Histories, gym: Gym, now: Moment) {
   }
 
   @next = none
+  prove every i, slot in @slots {
+    if slot.done < slot.sets {
+      picks[i].choice?.exercise == @exercise_for(slot, histories, gym, now)
+    }
+  }
+
   at = @plan.find_where(line => line.sets_left > 0) else {
     prove every i, slot in @slots {
       if slot.done < slot.sets and picks[i].choice is some(choice) {
@@ -148,12 +154,6 @@ pub fn Session.replan(edit self, histories: Histories, gym: Gym, now: Moment) {
       }
     } by {
       if picks[i].choice is some(choice) { is_timed(self, slot, choice, histories, gym, now) }
-    }
-
-    prove every i, slot in @slots {
-      if slot.done < slot.sets {
-        picks[i].choice?.exercise == @exercise_for(slot, histories, gym, now)
-      }
     }
 
     return
@@ -297,8 +297,6 @@ fn choose_target(
   }
 
   if exercise.max_reps is none { return exercise.reps }
-
-  // Even an empty bar is more.
   load = rounded(gym, kind, due_kg, rounding_limit_kg)
   repetitions.choose_with_bar(exercise, due_kg, load.kg)
 }
@@ -366,6 +364,10 @@ fn prescribe(slot: Size, choice: Choice, gym: Gym) -> Prescription {
 
 // The load that this gym makes of `due_kg`. If every bar is heavier, it's the lightest, empty.
 fn rounded(gym: Gym, kind: Str, due_kg: Kg, rounding_limit_kg: Kg) -> Loading {
+  require due_kg <= rounding_limit_kg
+  claim is_buildable(result, gym) and is_of_kind(result.bar, kind)
+  claim is_rounded(result.kg, gym, kind, due_kg.units, rounding_limit_kg.units)
+
   loading.nearest(gym, kind, due_kg, rounding_limit_kg)
     else loading.lightest(gym, kind)
     else panic("an exercise is only chosen if the gym has its bar")

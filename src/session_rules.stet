@@ -160,8 +160,7 @@ spec fn Session.target_for(
   }
 }
 
-// The load is the nearest to `due` that can be built up to `rounding_limit`, or the lightest bar if
-// that's over it.
+// If the exercise has a bar, `kg` is what this gym makes of `due`.
 pub spec fn is_rounded_from(
   due: Int,
   rounding_limit: Int,
@@ -172,6 +171,14 @@ pub spec fn is_rounded_from(
   opaque
 
   kind = exercise.bar else return true
+  is_rounded(kg, gym, kind, due, rounding_limit)
+}
+
+// The load is the nearest to `due` that can be built up to `rounding_limit`, or the lightest bar if
+// that's over it.
+spec fn is_rounded(kg: Kg, gym: Gym, kind: Str, due: Int, rounding_limit: Int) -> Bool {
+  opaque
+
   is_nearest(kg, gym, kind, due, rounding_limit)
     and (kg.units <= rounding_limit
       or every bar in gym.bars { not is_of_kind(bar, kind) or bar.kg >= kg })

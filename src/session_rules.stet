@@ -1,8 +1,6 @@
 // What the claims ask of a session and its next set. None of this runs.
 part of session
 
-import ./prescription { Prescription }
-
 // The next set keeps the rules and is the one that's due, and there is one unless nothing is due.
 pub spec fn Session.is_planned(self, histories: Histories, gym: Gym, now: Moment) -> Bool {
   opaque

@@ -127,7 +127,7 @@ spec fn is_unstarted(last: LastSet?) -> Bool {
   last is none or (last?.attempts is some(attempts) and attempts.before is none)
 }
 
-// When the first light set was completed. Data from before that was stored counts from the last.
+// When the first light set was completed. Old rows lack that, so they count from their last one.
 fn History.lights_began(self) -> Moment? { @first_light_at else @stored_with_light?.idle_since() }
 
 // Adds a set that was reported with `reps` and `effort`.

@@ -1,5 +1,6 @@
 // One visit to a gym: what's left of the workout, and which set comes next.
-part session_choice, session_rules, proofs/session
+part session_choice, next_set_terms, session_change_terms
+part proofs/numbered_rules, proofs/rounding, proofs/session_choice
 
 import json { Json }
 import ./gym { Gym }
@@ -8,8 +9,8 @@ import ./loading { Loading, is_buildable, is_closest, is_nearest, is_of_kind }
 import ./prescription { Prescription }
 import ./program { Block, Effort, Exercise, LongBreak, Program, Reps, SetCount, Workout }
 import ./progression {
-  LastSet, Outcome, Reason, RepsDone, NextLoad, due_after, goal_after, rounding_limit_after,
-  may_follow,
+  LastSet, NextLoad, Outcome, Reason, RepsDone, due_after, goal_after, may_follow,
+  rounding_limit_after,
 }
 import ./repetitions { is_worth, target_with_bar, target_without_bar }
 import ./trimming { Want }

@@ -67,38 +67,3 @@ proof fn is_timed(
     session.is_out_of_time(slot, choice.exercise, histories, gym, now)
   }
 }
-
-proof fn nearest_is_no_further(
-  load: Loading,
-  down: Loading,
-  due_kg: Kg,
-  rounding_limit: Int,
-  gym: Gym,
-  kind: Str,
-) {
-  require is_buildable(load, gym) and is_of_kind(load.bar, kind)
-  require is_buildable(down, gym) and is_of_kind(down.bar, kind)
-  require due_kg.units <= rounding_limit
-    and is_nearest(load.kg, gym, kind, due_kg.units, rounding_limit)
-  require load.kg.units <= rounding_limit
-    or every bar in gym.bars { not is_of_kind(bar, kind) or bar.kg >= load.kg }
-  require is_rounded_down(down.kg, due_kg, gym, kind)
-  claim (load.kg.units - due_kg.units).abs() <= (down.kg.units - due_kg.units).abs()
-}
-
-proof fn rounding_less_down_is_no_heavier(
-  down: Loading,
-  less_kg: Kg,
-  load: Loading,
-  due_kg: Kg,
-  rounding_limit: Int,
-  gym: Gym,
-  kind: Str,
-) {
-  require is_buildable(load, gym) and is_of_kind(load.bar, kind)
-  require is_buildable(down, gym) and is_of_kind(down.bar, kind)
-  require due_kg.units <= rounding_limit
-    and is_nearest(load.kg, gym, kind, due_kg.units, rounding_limit)
-  require less_kg <= due_kg and is_rounded_down(down.kg, less_kg, gym, kind)
-  claim down.kg <= load.kg
-}

@@ -1,4 +1,4 @@
-import ./samples { gym_with }
+import ./samples { coarse, gym_with }
 
 fn side_for(plates: [(PositiveKg, gym.PlateCount)], limit: Kg) -> List<PositiveKg>? {
   heaviest(gym_with(plates), "barbell", limit)?.per_side
@@ -56,7 +56,6 @@ test "no load that can be built is closer" (counts: [Few; 5], limit: Limit) {
 }
 
 test "the nearest load is within its limit, and is the lighter on a tie" {
-  coarse = gym_with([(20, 6), (10, 2)])
   expect nearest(coarse, "barbell", 90, 1_000)?.kg == 80
   expect nearest(coarse, "barbell", 90.01, 100)?.per_side is some([20, 20])
   expect nearest(coarse, "barbell", 97.5, 99.99)?.kg == 80

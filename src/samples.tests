@@ -6,11 +6,29 @@ import ./values { PositiveKg }
 // A gym with one 20 kg barbell.
 pub fn gym_with(plates: [(PositiveKg, PlateCount)]) -> Gym {
   Gym {
-    name: "Rig",
+    name: "Gym",
     bars: [Bar { name: "Olympic", kind: "barbell", kg: 20 }],
     plates: plates.map(((kg, count)) => Plates { kg, count }),
   }
 }
+
+// Its loads go up by 2.5 kg.
+pub const home = Gym { ..gym_with([(20, 8), (10, 2), (5, 2), (2.5, 2), (1.25, 2)]), name: "Home" }
+
+// Its loads go up by 10 kg, since one of its 2.5 kg plates went overboard.
+pub const rig = Gym { ..gym_with([(20, 4), (10, 2), (5, 2), (2.5, 1)]), name: "Rig" }
+
+// Its loads go up by 20 kg.
+pub const coarse = gym_with([(20, 6), (10, 2)])
+
+// Its loads go up by 40 kg.
+pub const only_twenties = gym_with([(20, 6)])
+
+// It stops at 60 kg.
+pub const small = gym_with([(10, 2), (5, 4)])
+
+// It stops at 80 kg.
+pub const middle = gym_with([(20, 2), (10, 2)])
 
 pub fn squat() -> Exercise {
   Exercise { name: "Squat", bar: "barbell", start_kg: 60, reps: 5 }

@@ -1,8 +1,6 @@
-import ./samples { gym_with, program_of, squat }
+import ./samples { gym_with, program_of, rig, squat }
 
 const start = Moment.epoch()
-
-fn rig() -> Gym { gym_with([(20, 4), (10, 2), (5, 2)]) }
 
 fn press() -> Exercise {
   Exercise { name: "Press", bar: "barbell", start_kg: 35, reps: 8 }
@@ -15,7 +13,7 @@ fn session_of(exercises: [Exercise]) -> Session {
 
 // A set of Squat. Its plates don't matter to a history.
 fn squat_at(kg: Kg) -> Prescription {
-  load = Loading { bar: rig().bars[0], per_side: [], kg }
+  load = Loading { bar: rig.bars[0], per_side: [], kg }
   Prescription { slot: 0, exercise: squat(), loading: load, goal_kg: kg, reason: :same_load }
 }
 
@@ -29,17 +27,17 @@ fn last_squat(kg: Kg, outcome: Outcome, ago: Duration = 24h) -> Histories {
 
 fn next_kg(exercise: Exercise, histories: Histories) -> Kg? {
   var session = session_of([exercise])
-  session.replan(histories, rig(), start)
+  session.replan(histories, rig, start)
   session.next?.kg()
 }
 
 test "the blocks are done in order, and then the session is over" {
   var session = session_of([squat(), press()]), given = List<Text>()
-  session.replan(Map(), rig(), start)
+  session.replan(Map(), rig, start)
   while copy session.next is some(set) {
     given.push("{set.exercise.name} {set.kg()}")
     session.complete(set, :held, start)
-    session.replan(Map(), rig(), start)
+    session.replan(Map(), rig, start)
   }
 
   expect given == List<Text>.filled(3, "Squat 60.00") + List<Text>.filled(3, "Press 30.00")
@@ -56,14 +54,14 @@ test "a break stops at the empty bar only if that keeps every other rule" {
   away = 24h * 14
   var session = session_of([squat()])
   session.long_break.stop_at_empty_bar = true
-  session.replan(last_squat(each(20, 24.99), each(Outcome.all), away), rig(), start)
+  session.replan(last_squat(each(20, 24.99), each(Outcome.all), away), rig, start)
   expect session.next?.kg() == 20 and session.next?.reason == :long_break
 
-  session.replan(last_squat(19.99, :easy, away), rig(), start)
+  session.replan(last_squat(19.99, :easy, away), rig, start)
   expect session.plan[0].obstacle == :bar_too_heavy
 
   session.note_failure("squat", 15)
-  session.replan(last_squat(22.5, :held, away), rig(), start)
+  session.replan(last_squat(22.5, :held, away), rig, start)
   expect session.plan[0].obstacle == :bar_too_heavy
 }
 
@@ -80,11 +78,11 @@ test "whether the empty bar is allowed depends on the history that's followed" {
   var histories = last_squat(23.75, :held, 24h * 14), session = session_of([squat()])
   light = Prescription { ..squat_at(17.5), goal_kg: 19, extra_reps: 3 }
   histories["squat"].add_prescribed_set(light, 7, 8, start)  // That's worth 18.5 kg.
-  session.replan(histories, rig(), start)
+  session.replan(histories, rig, start)
   expect session.plan[0].obstacle == :bar_too_heavy
 
   histories["squat"].add_own_set(20, 8, true, start)
-  session.replan(histories, rig(), start)
+  session.replan(histories, rig, start)
   expect session.next?.kg() == 20 and session.next?.due_kg == 18
 }
 
@@ -98,17 +96,17 @@ test "a load isn't rounded up past the most that a load may be" {
 
 test "an exercise whose bar isn't there is left out, and the plan says so" {
   var session = session_of([Exercise { ..squat(), bar: "trap bar" }, press()])
-  session.replan(Map(), rig(), start)
+  session.replan(Map(), rig, start)
   expect session.plan[0] == Planned { exercise: "Squat", obstacle: :no_bar }
   expect session.next?.exercise.name == "Press"
 }
 
 test "a failed set earns a longer rest, and caps the load for the rest of the session" {
   var session = session_of([squat()])
-  session.replan(Map(), rig(), start)
+  session.replan(Map(), rig, start)
   session.complete(session.next else panic("there's a first set"), :failed, start)
   expect session.rest_seconds == 180
-  session.replan(last_squat(70, :easy), rig(), start)
+  session.replan(last_squat(70, :easy), rig, start)
   expect session.next?.kg() == 60
 }
 
@@ -121,11 +119,11 @@ test "an exercise is swapped for its first substitute that can be done" {
     Exercise { ..safe, name: "Floor press" },
   ])
 
-  session.replan(last_squat(15, :failed), rig(), start)
+  session.replan(last_squat(15, :failed), rig, start)
   expect session.plan[0].obstacle == :bar_too_heavy and session.next?.exercise.name == "Press"
 
   session.set_conditions(Conditions { weather: :rough }, start)
-  session.replan(Map(), rig(), start)
+  session.replan(Map(), rig, start)
   expect session.plan[0].substitute == "Floor press" and session.next?.kg() == 30
   expect session.plan[1] == Planned { exercise: "Press", obstacle: :rough_weather }
 }
@@ -138,7 +136,7 @@ test "sets that fit are kept, though another block has a shorter rest" {
   for (exercises, minutes, kept) in [([squat(), plank], 4, [2, 0]), ([plank, squat()], 6, [2, 2])] {
     var session = session_of(exercises)
     session.set_conditions(Conditions { minutes: some(some(minutes)) }, start)
-    session.replan(Map(), rig(), start)
+    session.replan(Map(), rig, start)
     expect session.plan.map(line => line.sets_left) == kept
   }
 }
@@ -149,7 +147,7 @@ test "a later block, or its substitute, is timed by its own target" {
   sled = Exercise { ..heavy, name: "Sled", bar: "sled", max_reps: none, substitutes: ["Squat"] }
   var session = session_of([plank, sled, heavy])
   session.set_conditions(Conditions { minutes: some(some(10)) }, start)
-  session.replan(Map(), rig(), start)
+  session.replan(Map(), rig, start)
 
   // A plank takes one minute, and 25 squats take two.
   expect session.plan.map(line => line.sets_left) == [2, 2, 2]
@@ -179,13 +177,13 @@ test "a lifter who keeps the coach's pace does the whole plan, and finishes in t
   ])
 
   session.set_conditions(Conditions { minutes: some(some(minutes)) }, start)
-  session.replan(Map(), rig(), start)
+  session.replan(Map(), rig, start)
   promised = session.plan.sum(line => line.sets_left)
   while copy session.next is some(set) {
     done_at = session.rest_until + 1s * set.exercise.set_seconds
     expect done_at <= start + 1m * minutes
     session.complete(set, :held, done_at)
-    session.replan(Map(), rig(), done_at)
+    session.replan(Map(), rig, done_at)
   }
 
   expect session.slots.sum(slot => slot.done) >= promised
@@ -214,7 +212,7 @@ test "a plan ends in time, and wouldn't if any more were kept" (paces: [Pace; 6]
 
   var session = session_of(exercises)
   session.set_conditions(Conditions { minutes: some(some(minutes)) }, start)
-  session.replan(Map(), rig(), start)
+  session.replan(Map(), rig, start)
   kept = session.plan.map(line => Int(line.sets_left))
   expect seconds_for(kept, exercises) <= 60 * minutes
   for at, slot in session.slots {

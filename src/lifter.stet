@@ -5,11 +5,10 @@ import ./gym { Gym }
 import ./history { History }
 import ./prescription { Prescription }
 import ./program { Effort }
-import ./progression { LastSet, Outcome, RepsDone, never_asks_more }
+import ./progression { RepsDone, never_asks_more }
 import ./session { Conditions, Histories, Session }
 import ./values { Kg, key_of }
 import ./loading
-import ./repetitions
 
 // A session that's left open ends after a shift, so its loads can't be picked up after a break.
 const session_lifetime = 12h

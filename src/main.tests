@@ -4,7 +4,7 @@ import server/access_test { Customer }
 import server/request_search
 import server/scenarios { day, power_loss, start, wait }
 import server/two_worlds
-import ./scenes { crew, hitch, log_in, rig_gym, sign_up, with_server }
+import ./scenes { Crew, hitch, log_in, rig_gym, sign_up, with_server }
 
 // A program with every optional field. The tests make up bodies from it, with one value for each
 // field's name, so it has to be called what its exercise is, or no block would find that.
@@ -55,16 +55,16 @@ test "each route keeps members apart" with scenarios {
 // `start_kg`, which are refused unless they come together.
 test "an exercise's bar and starting load are kept apart too" with scenarios {
   with_server(() => {
-    rig = crew()
-    before = rig.cal.get("/programs/{rig.program}").body
-    for (outsider, status) in [(rig.kim, 403), (rig.ann, 403), (scenarios.anonymous(), 401)] {
-      expect outsider.put("/programs/{rig.program}", every_field).status() == status
+    crew = Crew()
+    before = crew.cal.get("/programs/{crew.program}").body
+    for (outsider, status) in [(crew.kim, 403), (crew.ann, 403), (scenarios.anonymous(), 401)] {
+      expect outsider.put("/programs/{crew.program}", every_field).status() == status
     }
 
     heavier = hitch.replace(`"start_kg":60`, `"start_kg":100`)
-    expect rig.kim.post("/programs", heavier).status() == 201
-    expect rig.cal.get("/programs/{rig.program}").body == before
-    expect rig.start().json_at("next.kg") == "60.00"
+    expect crew.kim.post("/programs", heavier).status() == 201
+    expect crew.cal.get("/programs/{crew.program}").body == before
+    expect crew.start().json_at("next.kg") == "60.00"
   })
 }
 
@@ -86,22 +86,22 @@ test "an old login needs the password to delete the account" with scenarios {
 test "nobody else can tell that Ann has trained, not even her coach or her keeper" with scenarios {
   set_time_limit(5m)
   two_worlds.run(with_server, worlds => {
-    rig = crew()
+    crew = Crew()
     _ = worlds.secretly(
-      owner: rig.ann,
-      outsiders: [rig.cal, rig.kim, scenarios.anonymous()],
+      owner: crew.ann,
+      outsiders: [crew.cal, crew.kim, scenarios.anonymous()],
       () => {
         for working in [false, true] {
-          _ = rig.ann.post("/sets", scenes.own_set(rig.gym, "Curl", 20, false, working))
+          _ = crew.ann.post("/sets", scenes.own_set(crew.gym, "Curl", 20, false, working))
         }
 
-        scenes.report(rig.ann, rig.start(), 3, 10)
+        scenes.report(crew.ann, crew.start(), 3, 10)
       },
     )
 
     // A program's names have to agree, so the test can't make up this request itself.
-    for (outsider, status) in [(rig.cal, 200), (rig.kim, 403), (scenarios.anonymous(), 401)] {
-      expect outsider.put("/programs/{rig.program}", every_field).status() == status
+    for (outsider, status) in [(crew.cal, 200), (crew.kim, 403), (scenarios.anonymous(), 401)] {
+      expect outsider.put("/programs/{crew.program}", every_field).status() == status
     }
 
     worlds.also_get(["/sets?exercise=squat"])
@@ -110,52 +110,53 @@ test "nobody else can tell that Ann has trained, not even her coach or her keepe
 
 test "when a phone and a watch report the same set at once, it counts once" with scenarios {
   with_server(() => {
-    rig = crew()
-    shown = rig.start()
-    replies = simulate(only: [], () => tasks.map_index(2, _ => scenes.report(rig.ann, shown, 5, 8)))
+    crew = Crew()
+    shown = crew.start()
+    replies =
+      simulate(only: [], () => tasks.map_index(2, _ => scenes.report(crew.ann, shown, 5, 8)))
     expect replies.map(reply => reply.status()).sorted() == [200, 409]
     expect replies.any(reply => reply.contains("already_reported"))
-    expect rig.ann.get("/sets?exercise=squat").int_at("sets.size") == 1
+    expect crew.ann.get("/sets?exercise=squat").int_at("sets.size") == 1
   })
 }
 
 test "a report that crosses a change of minutes is taken" with scenarios {
   with_server(() => {
-    rig = crew()
-    shown = rig.start()
+    crew = Crew()
+    shown = crew.start()
     statuses = simulate(only: [], () => tasks.map_index(2, i => {
       reply = if i == 0 {
-        rig.ann.patch("/session", `{"minutes":30}`)
+        crew.ann.patch("/session", `{"minutes":30}`)
       } else {
-        scenes.report(rig.ann, shown, 5, 8)
+        scenes.report(crew.ann, shown, 5, 8)
       }
 
       reply.status()
     }))
 
     expect statuses == [200, 200]
-    expect rig.ann.get("/sets?exercise=squat").int_at("sets.size") == 1
+    expect crew.ann.get("/sets?exercise=squat").int_at("sets.size") == 1
   })
 }
 
 test "when the keeper removes plates during a report, the old load isn't shown afterward"
     with scenarios {
   with_server(() => {
-    rig = crew()
-    shown = rig.start()
+    crew = Crew()
+    shown = crew.start()
     fewer = rig_gym.replace(`"count":4`, `"count":0`)
     statuses = simulate(only: [], () => tasks.map_index(2, i => {
       reply = if i == 0 {
-        scenes.report(rig.ann, shown, 5, 8)
+        scenes.report(crew.ann, shown, 5, 8)
       } else {
-        rig.kim.put("/gyms/{rig.gym}", fewer)
+        crew.kim.put("/gyms/{crew.gym}", fewer)
       }
 
       reply.status()
     }))
 
     expect statuses == [200, 200]
-    after = rig.ann.get("/session")
+    after = crew.ann.get("/session")
     expect after.text_at("status") == "gym_changed" or after.json_at("next.kg") == "50.00"
   })
 }
@@ -165,40 +166,40 @@ test "whatever fails, a failed set that's sent again is recorded once, and lower
     with scenarios {
   set_time_limit(5m)
   with_server(() => {
-    rig = crew()
-    shown = rig.start()
-    first = simulate(() => scenes.report(rig.ann, shown, 3, 10))
-    was_saved = rig.ann.get("/sets?exercise=squat").int_at("sets.size") == 1
+    crew = Crew()
+    shown = crew.start()
+    first = simulate(() => scenes.report(crew.ann, shown, 3, 10))
+    was_saved = crew.ann.get("/sets?exercise=squat").int_at("sets.size") == 1
     if first.end is :status(200) { expect was_saved }
-    again = scenes.report(rig.ann, shown, 3, 10)
+    again = scenes.report(crew.ann, shown, 3, 10)
     expect again.status() == if was_saved { 409 } else { 200 }
     expect again.contains("already_reported") == was_saved
 
     power_loss()
     start([])
-    expect rig.ann.get("/sets?exercise=squat").int_at("sets.size") == 1
-    expect rig.ann.get("/session").json_at("next.kg") == "50.00"
+    expect crew.ann.get("/sets?exercise=squat").int_at("sets.size") == 1
+    expect crew.ann.get("/session").json_at("next.kg") == "50.00"
   })
 }
 
 test "a keeper who leaves takes their gym along, and lifters keep their progress" with scenarios {
   with_server(() => {
-    rig = crew()
-    _ = scenes.report(rig.ann, rig.start(), 5, 8)
-    expect rig.kim.delete("/me").status() == 204
-    expect scenarios.becomes_true(10m, () => rig.ann.get("/gyms/{rig.gym}").status() == 404)
-    expect rig.ann.get("/session").text_at("status") == "gym_changed"
-    expect rig.ann.get("/progress").int_at("exercises.0.sets") == 1
+    crew = Crew()
+    _ = scenes.report(crew.ann, crew.start(), 5, 8)
+    expect crew.kim.delete("/me").status() == 204
+    expect scenarios.becomes_true(10m, () => crew.ann.get("/gyms/{crew.gym}").status() == 404)
+    expect crew.ann.get("/session").text_at("status") == "gym_changed"
+    expect crew.ann.get("/progress").int_at("exercises.0.sets") == 1
   })
 }
 
 // Her gym goes in the same change as her log, so it would stay if the rules kept the log.
 test "a lifter who has logged sets can still leave" with scenarios {
   with_server(() => {
-    var rig = crew()
-    rig.gym = rig.ann.post("/gyms", rig_gym).text_at("id")
-    _ = scenes.report(rig.ann, rig.start(), 5, 8)
-    expect rig.ann.delete("/me").status() == 204
-    expect scenarios.becomes_true(10m, () => rig.kim.get("/gyms/{rig.gym}").status() == 404)
+    var crew = Crew()
+    crew.gym = crew.ann.post("/gyms", rig_gym).text_at("id")
+    _ = scenes.report(crew.ann, crew.start(), 5, 8)
+    expect crew.ann.delete("/me").status() == 204
+    expect scenarios.becomes_true(10m, () => crew.kim.get("/gyms/{crew.gym}").status() == 404)
   })
 }

@@ -2,8 +2,7 @@
 import server/scenarios { Reply, day, kill, wait }
 import ./bodies
 import ./scenes {
-  Crew, coarse, crew, gym_with, home_gym, middle, next_of, number_of, opening, report, small,
-  with_server,
+  Crew, coarse, gym_with, home_gym, middle, next_of, number_of, opening, report, small, with_server,
 }
 
 const ten_squats = `
@@ -18,109 +17,109 @@ fn without_max_reps(program: Str) -> Text { program.replace(`,"max_reps":20`, ""
 
 test "a light set that's failed is an ordinary failure, at the load on the bar" with scenarios {
   with_server(() => {
-    rig = opening(squats_from(140))
+    crew = opening(squats_from(140))
     wait(day)
-    light = rig.visit(small)
+    light = crew.visit(small)
     expect next_of(light) == "20 at 60.00, due 140.00, same_load" and light.int_at("next.reps") == 5
-    expect next_of(report(rig.ann, light, 4, 8)) == "7 at 50.00, due 54.00, back_off"
-    expect next_of(rig.visit(home_gym)) == "6 at 52.50, due 54.00, back_off"
+    expect next_of(report(crew.ann, light, 4, 8)) == "7 at 50.00, due 54.00, back_off"
+    expect next_of(crew.visit(home_gym)) == "6 at 52.50, due 54.00, back_off"
   })
 }
 
 test "a set keeps its number for a new due_kg, but not for a new target" with scenarios {
   with_server(() => {
-    rig = opening(squats_from(140))
-    first = rig.visit(small)
-    rig.squat(100, working: true)
-    same = rig.ann.get("/session")
+    crew = opening(squats_from(140))
+    first = crew.visit(small)
+    crew.squat(100, working: true)
+    same = crew.ann.get("/session")
     expect next_of(same) == "20 at 60.00, due 100.00, same_load"
     expect number_of(same) == number_of(first)
 
-    rig.squat(70, working: true)
-    expect next_of(rig.ann.get("/session")) == "10 at 60.00, due 70.00, same_load"
-    expect report(rig.ann, first, 20, 8).text_at("error") == "not_the_next_set"
+    crew.squat(70, working: true)
+    expect next_of(crew.ann.get("/session")) == "10 at 60.00, due 70.00, same_load"
+    expect report(crew.ann, first, 20, 8).text_at("error") == "not_the_next_set"
   })
 }
 
 test "a light set costs nothing at home, and doesn't put off the heavy sets' break" with scenarios {
   with_server(() => {
-    rig = opening(squats_from(140))
+    crew = opening(squats_from(140))
     wait(day * 7)
-    light = rig.visit(small)
+    light = crew.visit(small)
     expect next_of(light) == "20 at 60.00, due 140.00, same_load"
-    _ = report(rig.ann, light, 25, 8)
-    logged = rig.ann.get("/sets?exercise=squat")
+    _ = report(crew.ann, light, 25, 8)
+    logged = crew.ann.get("/sets?exercise=squat")
     expect logged.int_at("sets.0.reps") == 25 and logged.json_at("sets.0.kg") == "60.00"
-    expect rig.ann.get("/progress").json_at("exercises.0.volume_kg") == "2200.00"
+    expect crew.ann.get("/progress").json_at("exercises.0.volume_kg") == "2200.00"
 
     wait(day)
-    expect next_of(rig.visit(home_gym)) == "5 at 140.00, due 140.00, same_load"
+    expect next_of(crew.visit(home_gym)) == "5 at 140.00, due 140.00, same_load"
     kill()
     scenarios.start([])
-    expect next_of(rig.visit(home_gym)) == "5 at 140.00, due 140.00, same_load"
+    expect next_of(crew.visit(home_gym)) == "5 at 140.00, due 140.00, same_load"
     wait(day * 6)
-    expect next_of(rig.visit(home_gym)) == "5 at 110.00, due 112.00, long_break"
+    expect next_of(crew.visit(home_gym)) == "5 at 110.00, due 112.00, long_break"
   })
 }
 
 test "without max_reps, a set in a small gym is an ordinary one" with scenarios {
   with_server(() => {
-    rig = opening(without_max_reps(squats_from(140)))
+    crew = opening(without_max_reps(squats_from(140)))
     wait(day * 7)
-    set = rig.visit(small)
+    set = crew.visit(small)
     expect next_of(set) == "5 at 60.00, due 140.00, same_load"
-    _ = report(rig.ann, set, 25, 8)
+    _ = report(crew.ann, set, 25, 8)
     wait(day)
-    expect next_of(rig.visit(home_gym)) == "5 at 60.00, due 60.00, same_load"
+    expect next_of(crew.visit(home_gym)) == "5 at 60.00, due 60.00, same_load"
   })
 }
 
 // A week after opening at 100 kg, Ann reports this for 13 at 80 kg. Returns the reply too.
 fn after_a_light_set(reps: Int, effort: Int) -> (Crew, Reply) {
-  rig = opening(squats_from(100))
+  crew = opening(squats_from(100))
   wait(day * 7)
-  light = rig.visit(middle)
+  light = crew.visit(middle)
   expect next_of(light) == "13 at 80.00, due 100.00, same_load"
-  (rig, report(rig.ann, light, reps, effort))
+  (crew, report(crew.ann, light, reps, effort))
 }
 
 test "a light set's worth holds off a break, and stops at its target" with scenarios {
   reps = each(13, 20)
   with_server(() => {
-    (rig, _) = after_a_light_set(reps, 8)
+    (crew, _) = after_a_light_set(reps, 8)
     wait(day * 7)
-    expect next_of(rig.visit(home_gym)) == "5 at 97.50, due 98.29, same_load"
+    expect next_of(crew.visit(home_gym)) == "5 at 97.50, due 98.29, same_load"
     wait(day * 7)
-    expect next_of(rig.visit(home_gym)) == "5 at 80.00, due 80.00, long_break"
+    expect next_of(crew.visit(home_gym)) == "5 at 80.00, due 80.00, long_break"
   })
 }
 
 test "an easy light set earns a step, in every program" with scenarios {
   with_server(() => {
-    (rig, next) = after_a_light_set(13, 6)
+    (crew, next) = after_a_light_set(13, 6)
     expect next_of(next) == "14 at 80.00, due 102.50, step_up"
     wait(day)
-    expect next_of(rig.visit(home_gym)) == "5 at 102.50, due 102.50, step_up"
+    expect next_of(crew.visit(home_gym)) == "5 at 102.50, due 102.50, step_up"
 
-    program = rig.kim.post("/programs", without_max_reps(ten_squats)).text_at("id")
-    expect next_of(Crew { ..rig, program }.visit(home_gym)) == "5 at 102.50, due 102.50, step_up"
+    program = crew.kim.post("/programs", without_max_reps(ten_squats)).text_at("id")
+    expect next_of(Crew { ..crew, program }.visit(home_gym)) == "5 at 102.50, due 102.50, step_up"
   })
 }
 
 test "a light set that's short of its target is worth less, but isn't failed" with scenarios {
   with_server(() => {
-    (rig, next) = after_a_light_set(9, 6)
+    (crew, next) = after_a_light_set(9, 6)
     expect next_of(next) == "13 at 80.00, due 100.00, same_load"
-    expect rig.ann.get("/sets?exercise=squat").json_at("sets.0.failed") == "false"
+    expect crew.ann.get("/sets?exercise=squat").json_at("sets.0.failed") == "false"
     wait(day * 7)
-    expect next_of(rig.visit(home_gym)) == "5 at 87.50, due 89.15, same_load"
+    expect next_of(crew.visit(home_gym)) == "5 at 87.50, due 89.15, same_load"
   })
 }
 
 test "repetitions carry a lifter from one coarse load to the next" with scenarios {
   with_server(() => {
-    rig = crew(coarse, squats_from(100))
-    var shown = report(rig.ann, rig.start(), 4, 8)
+    crew = Crew(coarse, squats_from(100))
+    var shown = report(crew.ann, crew.start(), 4, 8)
     for expected in [
       "9 at 80.00, due 90.00, back_off",
       "10 at 80.00, due 92.50, step_up",
@@ -130,23 +129,23 @@ test "repetitions carry a lifter from one coarse load to the next" with scenario
       "5 at 100.00, due 100.00, same_load",  // That load was failed in this session.
     ] {
       expect next_of(shown) == expected
-      shown = report(rig.ann, shown, shown.int_at("next.target_reps"), 6)
+      shown = report(crew.ann, shown, shown.int_at("next.target_reps"), 6)
     }
   })
 }
 
 test "a lifter's own sets act on both histories" with scenarios {
   with_server(() => {
-    rig = opening(squats_from(140))
+    crew = opening(squats_from(140))
     wait(day)
-    second = report(rig.ann, rig.visit(small), 20, 8)
-    rig.squat(150, failed: true)
-    lowered = rig.ann.get("/session")
+    second = report(crew.ann, crew.visit(small), 20, 8)
+    crew.squat(150, failed: true)
+    lowered = crew.ann.get("/session")
     expect next_of(lowered) == "20 at 60.00, due 135.00, back_off"
     expect number_of(lowered) == number_of(second)
 
-    rig.squat(70, working: true)
-    working = rig.ann.get("/session")
+    crew.squat(70, working: true)
+    working = crew.ann.get("/session")
     expect next_of(working) == "10 at 60.00, due 70.00, same_load"
     expect number_of(working) > number_of(second)
   })
@@ -155,71 +154,71 @@ test "a lifter's own sets act on both histories" with scenarios {
 test "a hard light set doesn't cost a lifter the load that they were climbing back to"
     with scenarios {
   with_server(() => {
-    rig = opening(without_max_reps(ten_squats))
-    _ = report(rig.ann, rig.visit(small), 5, 6)
-    expect rig.cal.put("/programs/{rig.program}", ten_squats).status() == 200
-    light = rig.visit(gym_with(`{"kg":15,"count":2}`))
+    crew = opening(without_max_reps(ten_squats))
+    _ = report(crew.ann, crew.visit(small), 5, 6)
+    expect crew.cal.put("/programs/{crew.program}", ten_squats).status() == 200
+    light = crew.visit(gym_with(`{"kg":15,"count":2}`))
     expect next_of(light) == "19 at 50.00, due 70.00, step_up"
-    _ = report(rig.ann, light, 19, 8)
+    _ = report(crew.ann, light, 19, 8)
 
     // Both histories are due 70 kg, so the reason is the first's.
-    tied = rig.visit(home_gym)
+    tied = crew.visit(home_gym)
     expect next_of(tied) == "5 at 70.00, due 70.00, same_load"
-    expect next_of(report(rig.ann, tied, 5, 6)) == "5 at 80.00, due 80.00, step_up"
+    expect next_of(report(crew.ann, tied, 5, 6)) == "5 at 80.00, due 80.00, step_up"
   })
 }
 
 test "a lifter who has only done light sets is due the starting load until a long break"
     with scenarios {
   with_server(() => {
-    rig = crew(coarse, squats_from(90))
-    _ = report(rig.ann, rig.start(), 9, 8)
+    crew = Crew(coarse, squats_from(90))
+    _ = report(crew.ann, crew.start(), 9, 8)
     wait(day * 13)
-    expect next_of(rig.visit(coarse)) == "9 at 80.00, due 90.00, first_time"
+    expect next_of(crew.visit(coarse)) == "9 at 80.00, due 90.00, first_time"
   })
 }
 
 test "a lifter who has only done light sets restarts lower, and climbs from there" with scenarios {
   with_server(() => {
-    rig = crew(coarse, squats_from(90))
-    _ = report(rig.ann, rig.start(), 9, 8)
+    crew = Crew(coarse, squats_from(90))
+    _ = report(crew.ann, crew.start(), 9, 8)
     wait(day * 21)
-    back = rig.visit(coarse)
+    back = crew.visit(coarse)
     expect next_of(back) == "12 at 60.00, due 72.00, long_break"
-    second = report(rig.ann, back, 12, 8)
+    second = report(crew.ann, back, 12, 8)
     expect next_of(second) == "12 at 60.00, due 72.00, same_load"
-    expect next_of(report(rig.ann, second, 12, 6)) == "13 at 60.00, due 74.50, step_up"
+    expect next_of(report(crew.ann, second, 12, 6)) == "13 at 60.00, due 74.50, step_up"
   })
 }
 
 test "the starting load's break counts from the first light set, and a failure doesn't end it"
     with scenarios {
   with_server(() => {
-    rig = crew(small, ten_squats)
-    _ = report(rig.ann, rig.start(), 20, 8)
+    crew = Crew(small, ten_squats)
+    _ = report(crew.ann, crew.start(), 20, 8)
     wait(day * 7)
-    _ = report(rig.ann, rig.visit(small), 20, 8)
+    _ = report(crew.ann, crew.visit(small), 20, 8)
     wait(day * 6)
-    expect next_of(rig.visit(home_gym)) == "5 at 140.00, due 140.00, first_time"
+    expect next_of(crew.visit(home_gym)) == "5 at 140.00, due 140.00, first_time"
     wait(day * 2)
     kill()
     scenarios.start([])
-    expect next_of(rig.visit(home_gym)) == "5 at 110.00, due 112.00, long_break"
-    rig.squat(200, failed: true)
-    expect next_of(rig.ann.get("/session")) == "5 at 110.00, due 112.00, long_break"
+    expect next_of(crew.visit(home_gym)) == "5 at 110.00, due 112.00, long_break"
+    crew.squat(200, failed: true)
+    expect next_of(crew.ann.get("/session")) == "5 at 110.00, due 112.00, long_break"
   })
 }
 
 test "a second long break doesn't lower a restart that only light sets followed" with scenarios {
   with_server(() => {
-    rig = opening(bodies.squats_from(140, max_reps: 20).body())
+    crew = opening(bodies.squats_from(140, max_reps: 20).body())
     wait(day * 21)
-    light = rig.visit(small)
+    light = crew.visit(small)
     expect next_of(light) == "20 at 60.00, due 112.00, long_break"
-    _ = report(rig.ann, light, 20, 8)
+    _ = report(crew.ann, light, 20, 8)
 
     wait(day * 28)  // Their logins have ended by now.
-    back = Crew { ..rig, ann: scenes.log_in("ann"), kim: scenes.log_in("kim") }
+    back = Crew { ..crew, ann: scenes.log_in("ann"), kim: scenes.log_in("kim") }
     expect next_of(back.visit(home_gym)) == "5 at 110.00, due 112.00, long_break"
   })
 }
@@ -227,20 +226,20 @@ test "a second long break doesn't lower a restart that only light sets followed"
 test "the starting load has its break though a failed set came before the light ones"
     with scenarios {
   with_server(() => {
-    rig = crew(home_gym, bodies.squats_from(140, max_reps: 20).body())
-    rig.squat(150, failed: true, reps: 0)
-    light = rig.visit(small)
+    crew = Crew(home_gym, bodies.squats_from(140, max_reps: 20).body())
+    crew.squat(150, failed: true, reps: 0)
+    light = crew.visit(small)
     expect next_of(light) == "20 at 60.00, due 135.00, back_off"
-    _ = report(rig.ann, light, 20, 8)
+    _ = report(crew.ann, light, 20, 8)
     wait(day * 21)
-    expect next_of(rig.visit(home_gym)) == "5 at 110.00, due 112.00, long_break"
+    expect next_of(crew.visit(home_gym)) == "5 at 110.00, due 112.00, long_break"
   })
 }
 
 test "a short session allows time for the extra repetitions" with scenarios {
   (program, target, kept) = each((Text(ten_squats), 20, 3), (without_max_reps(ten_squats), 5, 4))
   with_server(() => {
-    first = crew(small, program).start(`,"minutes":11`)
+    first = Crew(small, program).start(`,"minutes":11`)
     expect next_of(first) == "{target} at 60.00, due 140.00, first_time"
     expect first.int_at("plan.0.sets_left") == kept
     expect first.int_at("plan.0.sets_trimmed") == 10 - kept
@@ -255,23 +254,23 @@ const push_ups = `
 
 test "a body-weight exercise progresses by repetitions" with scenarios {
   with_server(() => {
-    rig = crew(home_gym, push_ups)
-    var shown = rig.start()
+    crew = Crew(home_gym, push_ups)
+    var shown = crew.start()
     expect next_of(shown) == "10 at 0.00, due 0.00, first_time"
     for target in [11, 12, 13, 14, 14] {
-      shown = report(rig.ann, shown, 15, 6)
+      shown = report(crew.ann, shown, 15, 6)
       expect next_of(shown) == "{target} at 0.00, due 0.00, same_load"
     }
 
     wait(day * 14)
-    shown = rig.start()
+    shown = crew.start()
     expect next_of(shown) == "11 at 0.00, due 0.00, long_break"
     for (reps, effort, target) in [(11, 8, 11), (11, 6, 12), (11, 6, 11), (9, 6, 10)] {
-      shown = report(rig.ann, shown, reps, effort)
+      shown = report(crew.ann, shown, reps, effort)
       expect shown.int_at("next.target_reps") == target
     }
 
-    expect rig.ann.get("/sets?exercise=push-up").json_at("sets.0.failed") == "true"
+    expect crew.ann.get("/sets?exercise=push-up").json_at("sets.0.failed") == "true"
   })
 }
 
@@ -279,19 +278,19 @@ test "a body-weight target follows any program, but not own sets or sets with a 
     with scenarios {
   with_server(() => {
     unloaded = ten_squats.replace(`"bar":"barbell","start_kg":140,`, "")
-    rig = crew(home_gym, without_max_reps(unloaded))
-    expect report(rig.ann, rig.start(), 9, 6).int_at("next.target_reps") == 5
-    expect rig.cal.put("/programs/{rig.program}", unloaded).status() == 200
-    second = rig.visit(home_gym)
+    crew = Crew(home_gym, without_max_reps(unloaded))
+    expect report(crew.ann, crew.start(), 9, 6).int_at("next.target_reps") == 5
+    expect crew.cal.put("/programs/{crew.program}", unloaded).status() == 200
+    second = crew.visit(home_gym)
     expect second.int_at("next.target_reps") == 6
-    _ = report(rig.ann, second, 6, 6)
+    _ = report(crew.ann, second, 6, 6)
 
     wait(day * 13)
-    rig.squat(0, working: true, reps: 18)
-    loaded = Crew { ..rig, program: rig.cal.post("/programs", ten_squats).text_at("id") }
-    _ = report(rig.ann, loaded.visit(small), 20, 6)
-    expect next_of(rig.visit(home_gym)) == "7 at 0.00, due 0.00, back_off"
+    crew.squat(0, working: true, reps: 18)
+    loaded = Crew { ..crew, program: crew.cal.post("/programs", ten_squats).text_at("id") }
+    _ = report(crew.ann, loaded.visit(small), 20, 6)
+    expect next_of(crew.visit(home_gym)) == "7 at 0.00, due 0.00, back_off"
     wait(day)
-    expect next_of(rig.visit(home_gym)) == "5 at 0.00, due 0.00, back_off"
+    expect next_of(crew.visit(home_gym)) == "5 at 0.00, due 0.00, back_off"
   })
 }

@@ -1,17 +1,17 @@
 import server/scenarios
-import ./scenes { crew, report, rig_gym, with_server }
+import ./scenes { Crew, report, rig_gym, with_server }
 
 test "progress is added up across gyms, and for each one" with scenarios {
   with_server(() => {
-    var rig = crew()
-    _ = report(rig.ann, report(rig.ann, rig.start(), 5, 6), 5, 6)
-    _ = rig.ann.delete("/session")
-    _ = rig.kim.delete("/gyms/{rig.gym}")
+    var crew = Crew()
+    _ = report(crew.ann, report(crew.ann, crew.start(), 5, 6), 5, 6)
+    _ = crew.ann.delete("/session")
+    _ = crew.kim.delete("/gyms/{crew.gym}")
 
-    rig.gym = rig.ann.post("/gyms", rig_gym.replace("Rig", "Garage")).text_at("id")
-    _ = report(rig.ann, rig.start(), 2, 10)
+    crew.gym = crew.ann.post("/gyms", rig_gym.replace("Rig", "Garage")).text_at("id")
+    _ = report(crew.ann, crew.start(), 2, 10)
 
-    all = rig.ann.get("/progress")
+    all = crew.ann.get("/progress")
     expect all.int_at("exercises.size") == 1 and all.int_at("exercises.0.sets") == 3
     expect all.json_at("exercises.0.volume_kg") == "740.00"
     expect all.json_at("exercises.0.best.kg") == "60.00"
@@ -19,11 +19,11 @@ test "progress is added up across gyms, and for each one" with scenarios {
     expect all.int_at("exercises.0.gyms.0.sets") == 2
     expect all.text_at("exercises.0.gyms.1.name") == "Garage"
     expect all.json_at("exercises.0.gyms.1.best") == "null"
-    expect rig.cal.get("/progress").int_at("exercises.size") == 0
+    expect crew.cal.get("/progress").int_at("exercises.size") == 0
 
-    newest = rig.ann.get("/sets?exercise=SQUAT&limit=2")
+    newest = crew.ann.get("/sets?exercise=SQUAT&limit=2")
     expect newest.json_at("sets.0.failed") == "true" and newest.int_at("sets.size") == 2
-    oldest = rig.ann.get("/sets?exercise=SQUAT&from={newest.text_at("next")}")
+    oldest = crew.ann.get("/sets?exercise=SQUAT&from={newest.text_at("next")}")
     expect oldest.int_at("sets.size") == 1 and oldest.json_at("next") == "null"
   })
 }

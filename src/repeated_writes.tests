@@ -2,22 +2,22 @@
 import tasks
 import server/scenarios { Reply, TestClient, day, kill, power_loss, wait }
 import ./bodies
-import ./scenes { crew, home_gym, log_in, next_of, own_set, report, sign_up, squats, with_server }
+import ./scenes { Crew, home_gym, log_in, next_of, own_set, report, sign_up, squats, with_server }
 
 fn keyed(member: TestClient, key: Str) -> TestClient { member.with_header("Idempotency-Key", key) }
 
 test "a set that's sent again weeks later is logged once, and undoes no back-off" with scenarios {
   with_server(() => {
-    home = crew(home_gym, squats)
-    working = own_set(home.gym, "Squat", 100, failed: false, working: true)
-    first = keyed(home.ann, "k").post("/sets", working)
-    _ = report(home.ann, report(home.ann, home.start(), 2, 10), 2, 10)
+    crew = Crew(home_gym, squats)
+    working = own_set(crew.gym, "Squat", 100, failed: false, working: true)
+    first = keyed(crew.ann, "k").post("/sets", working)
+    _ = report(crew.ann, report(crew.ann, crew.start(), 2, 10), 2, 10)
 
     wait(25h)
-    again = keyed(home.ann, "k").post("/sets", working)
+    again = keyed(crew.ann, "k").post("/sets", working)
     expect again.status() == 201 and again.body == first.body
-    expect home.ann.get("/progress").int_at("exercises.0.sets") == 3
-    expect next_of(home.start()) == "5 at 80.00, due 81.00, back_off"
+    expect crew.ann.get("/progress").int_at("exercises.0.sets") == 3
+    expect next_of(crew.start()) == "5 at 80.00, due 81.00, back_off"
 
     wait(day * 58)
     kill()
@@ -31,8 +31,8 @@ test "a set that's sent again weeks later is logged once, and undoes no back-off
 
 test "a key is forgotten after 60 days, and then its set is logged again" with scenarios {
   with_server(() => {
-    home = crew(home_gym, bodies.squats_from(60).body())
-    working = own_set(home.gym, "Squat", 100, failed: false, working: true)
+    crew = Crew(home_gym, bodies.squats_from(60).body())
+    working = own_set(crew.gym, "Squat", 100, failed: false, working: true)
     for (days_later, logged) in [(0, 1), (59, 1), (2, 2)] {
       wait(day * days_later)
       ann = log_in("ann")
@@ -44,14 +44,14 @@ test "a key is forgotten after 60 days, and then its set is logged again" with s
 
 test "a key can't be used for a different set" with scenarios {
   with_server(() => {
-    home = crew(home_gym, bodies.squats_from(60).body())
-    ann = keyed(home.ann, "k")
-    first = ann.post("/sets", own_set(home.gym, "Squat", 100, failed: false, working: true))
-    second = ann.post("/sets", own_set(home.gym, "Squat", 90, failed: false, working: true))
+    crew = Crew(home_gym, bodies.squats_from(60).body())
+    ann = keyed(crew.ann, "k")
+    first = ann.post("/sets", own_set(crew.gym, "Squat", 100, failed: false, working: true))
+    second = ann.post("/sets", own_set(crew.gym, "Squat", 90, failed: false, working: true))
     expect first.status() == 201
     expect second.status() == 409 and second.text_at("error") == "key_reused"
-    expect home.ann.get("/progress").int_at("exercises.0.sets") == 1
-    expect next_of(home.start()) == "5 at 100.00, due 100.00, same_load"
+    expect crew.ann.get("/progress").int_at("exercises.0.sets") == 1
+    expect next_of(crew.start()) == "5 at 100.00, due 100.00, same_load"
   })
 }
 
@@ -131,11 +131,11 @@ test "logging out ends just that login, with a new key or none" with scenarios {
 
 test "when two devices send a set under one key at once, it's logged once" with scenarios {
   with_server(() => {
-    home = crew(home_gym, squats)
-    devices = [keyed(home.ann, "k"), keyed(log_in("ann"), "k")]
-    working = own_set(home.gym, "Squat", 100, failed: false, working: true)
+    crew = Crew(home_gym, squats)
+    devices = [keyed(crew.ann, "k"), keyed(log_in("ann"), "k")]
+    working = own_set(crew.gym, "Squat", 100, failed: false, working: true)
     replies = simulate(only: [], () => tasks.map_index(2, i => devices[i].post("/sets", working)))
     expect replies.all(reply => reply.status() == 201 and reply.body == replies[0].body)
-    expect home.ann.get("/progress").int_at("exercises.0.sets") == 1
+    expect crew.ann.get("/progress").int_at("exercises.0.sets") == 1
   })
 }

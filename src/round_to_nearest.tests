@@ -2,7 +2,7 @@
 import server/scenarios { Reply, day, wait }
 import ./bodies
 import ./scenes {
-  Crew, coarse, crew, gym_with, home_gym, next_of, number_of, opening, own_set, report, small,
+  Crew, coarse, gym_with, home_gym, next_of, number_of, opening, own_set, report, small,
   with_server,
 }
 
@@ -28,22 +28,22 @@ fn Crew.next_day(self, gym: Str) -> Reply {
 
 test "a set that's rounded up counts at the load on the bar" with scenarios {
   with_server(() => {
-    rig = opening(ten_squats)
-    set = rig.next_day(coarse)
+    crew = opening(ten_squats)
+    set = crew.next_day(coarse)
     expect next_of(set) == "5 at 100.00, due 97.50, same_load"
     expect set.json_at("next.per_side") == "[20.00,20.00]"
-    _ = report(rig.ann, set, 5, 8)
-    logged = rig.ann.get("/sets?exercise=squat")
+    _ = report(crew.ann, set, 5, 8)
+    logged = crew.ann.get("/sets?exercise=squat")
     expect logged.int_at("sets.0.reps") == 5 and logged.json_at("sets.0.kg") == "100.00"
-    expect next_of(rig.next_day(home_gym)) == "5 at 100.00, due 100.00, same_load"
+    expect next_of(crew.next_day(home_gym)) == "5 at 100.00, due 100.00, same_load"
   })
 }
 
 test "with the setting false or left out, a load is rounded down" with scenarios {
   setting = each(`,"round_to_nearest":false`, "")
   with_server(() => {
-    rig = opening(ten_squats.replace(`,"round_to_nearest":true`, setting))
-    expect next_of(rig.next_day(coarse)) == "5 at 80.00, due 97.50, same_load"
+    crew = opening(ten_squats.replace(`,"round_to_nearest":true`, setting))
+    expect next_of(crew.next_day(coarse)) == "5 at 80.00, due 97.50, same_load"
   })
 }
 
@@ -61,12 +61,12 @@ test "the nearest load may be above or below, and a tie goes to the lighter" wit
 
 test "a step is taken from the load that was rounded up" with scenarios {
   with_server(() => {
-    rig = opening(squats_from("60", `,"step_kg":2`))
-    third = report(rig.ann, rig.ann.get("/session"), 5, 6)
+    crew = opening(squats_from("60", `,"step_kg":2`))
+    third = report(crew.ann, crew.ann.get("/session"), 5, 6)
     expect next_of(third) == "5 at 62.50, due 62.00, step_up"
     expect third.json_at("next.changes.put_on") == "[1.25]"
 
-    fourth = report(rig.ann, third, 5, 6)
+    fourth = report(crew.ann, third, 5, 6)
     expect next_of(fourth) == "5 at 65.00, due 64.50, step_up"
     expect fourth.json_at("next.changes.take_off") == "[1.25]"
     expect fourth.json_at("next.changes.put_on") == "[2.50]"
@@ -75,19 +75,19 @@ test "a step is taken from the load that was rounded up" with scenarios {
 
 test "only a set that's rounded down has extra repetitions" with scenarios {
   with_server(() => {
-    rig = opening(squats_from("97.5", `,"max_reps":20`))
-    set = rig.next_day(coarse)
+    crew = opening(squats_from("97.5", `,"max_reps":20`))
+    set = crew.next_day(coarse)
     expect next_of(set) == "5 at 100.00, due 97.50, same_load"
-    expect rig.ann.patch("/session", `{"minutes":10}`).int_at("plan.0.sets_left") == 4
-    expect rig.ann.patch("/session", `{"minutes":null}`).status() == 200
-    expect next_of(report(rig.ann, set, 5, 6)) == "5 at 100.00, due 102.50, step_up"
+    expect crew.ann.patch("/session", `{"minutes":10}`).int_at("plan.0.sets_left") == 4
+    expect crew.ann.patch("/session", `{"minutes":null}`).status() == 200
+    expect next_of(report(crew.ann, set, 5, 6)) == "5 at 100.00, due 102.50, step_up"
   })
 }
 
 test "repetitions make up for a load that's nearer below" with scenarios {
   with_server(() => {
-    rig = opening(squats_from("87.5", `,"max_reps":20`))
-    expect next_of(rig.next_day(coarse)) == "8 at 80.00, due 87.50, same_load"
+    crew = opening(squats_from("87.5", `,"max_reps":20`))
+    expect next_of(crew.next_day(coarse)) == "8 at 80.00, due 87.50, same_load"
   })
 }
 
@@ -111,9 +111,9 @@ test "of two bars that make a load, the first listed is used, rounded up or not"
   (is_rounded, due) = each((false, "60.00"), (true, "59.00"))
   with_server(() => {
     gym = `{"name":"Gym","plates":[{"kg":10,"count":4},{"kg":2.5,"count":2}],"bars":[` + bars + "]}"
-    rig = crew(gym, bodies.squats_from(60, round_to_nearest: is_rounded).body())
-    if is_rounded { rig.squat(59, working: true) }
-    set = rig.start()
+    crew = Crew(gym, bodies.squats_from(60, round_to_nearest: is_rounded).body())
+    if is_rounded { crew.squat(59, working: true) }
+    set = crew.start()
     expect set.json_at("next.kg") == "60.00" and set.json_at("next.due_kg") == due
     expect set.text_at("next.bar") == bar and set.json_at("next.per_side") == per_side
   })
@@ -121,12 +121,12 @@ test "of two bars that make a load, the first listed is used, rounded up or not"
 
 test "new plates bring a set that was rounded up back down, with a new number" with scenarios {
   with_server(() => {
-    rig = opening(ten_squats)
-    first = rig.next_day(coarse)
+    crew = opening(ten_squats)
+    first = crew.next_day(coarse)
     expect first.json_at("next.kg") == "100.00"
     finer = home_gym.replace(`"count":8`, `"count":6`)
-    expect rig.kim.put("/gyms/{first.text_at("gym")}", finer).status() == 200
-    again = rig.ann.patch("/session", "\{}")
+    expect crew.kim.put("/gyms/{first.text_at("gym")}", finer).status() == 200
+    again = crew.ann.patch("/session", "\{}")
     expect again.json_at("next.kg") == "97.50" and number_of(again) > number_of(first)
   })
 }
@@ -151,30 +151,30 @@ test "a substitute follows its own setting" with scenarios {
 
 test "the setting does nothing without a bar" with scenarios {
   with_server(() => {
-    rig = crew(home_gym, ten_squats.replace(`"bar":"barbell","start_kg":97.5,`, ""))
-    first = rig.start()
+    crew = Crew(home_gym, ten_squats.replace(`"bar":"barbell","start_kg":97.5,`, ""))
+    first = crew.start()
     expect next_of(first) == "5 at 0.00, due 0.00, first_time"
-    expect next_of(report(rig.ann, first, 5, 6)) == "5 at 0.00, due 0.00, same_load"
+    expect next_of(report(crew.ann, first, 5, 6)) == "5 at 0.00, due 0.00, same_load"
   })
 }
 
 test "a back-off is rounded down, however near the failed load is" with scenarios {
   (failed, expected) = each(("97.5", "80.00, due 92.62"), ("100", "80.00, due 95.00"))
   with_server(() => {
-    rig = crew(home_gym, squats_from(failed, `,"back_off_percent":5`))
-    _ = report(rig.ann, rig.start(), 4, 10)
-    expect next_of(rig.next_day(coarse)) == "5 at {expected}, back_off"
+    crew = Crew(home_gym, squats_from(failed, `,"back_off_percent":5`))
+    _ = report(crew.ann, crew.start(), 4, 10)
+    expect next_of(crew.next_day(coarse)) == "5 at {expected}, back_off"
   })
 }
 
 test "a failed load holds rounding back for the rest of its session" with scenarios {
   with_server(() => {
-    rig = opening(ten_squats)
-    _ = rig.next_day(coarse)
-    rig.squat(98, failed: true)
-    rig.squat(95, working: true)
-    expect next_of(rig.ann.get("/session")) == "5 at 80.00, due 95.00, same_load"
-    expect next_of(rig.next_day(coarse)) == "5 at 100.00, due 95.00, same_load"
+    crew = opening(ten_squats)
+    _ = crew.next_day(coarse)
+    crew.squat(98, failed: true)
+    crew.squat(95, working: true)
+    expect next_of(crew.ann.get("/session")) == "5 at 80.00, due 95.00, same_load"
+    expect next_of(crew.next_day(coarse)) == "5 at 100.00, due 95.00, same_load"
   })
 }
 
@@ -182,91 +182,83 @@ test "a restart isn't rounded up, even if it may stop at the empty bar" with sce
   stops = each("false", "true")
   with_server(() => {
     program = squats_from("97.5", `,"max_reps":20`)
-    rig = opening(program.replace(`"days":14`, `"days":14,"stop_at_empty_bar":` + stops))
+    crew = opening(program.replace(`"days":14`, `"days":14,"stop_at_empty_bar":` + stops))
     wait(day * 14)
-    expect next_of(rig.visit(coarse)) == "15 at 60.00, due 78.00, long_break"
+    expect next_of(crew.visit(coarse)) == "15 at 60.00, due 78.00, long_break"
   })
 }
 
 test "a restart stops at the lightest empty bar, though another is nearer" with scenarios {
   with_server(() => {
-    rig = opening(squats_from("22.5").replace(`"days":14`, `"days":14,"stop_at_empty_bar":true`))
+    crew = opening(squats_from("22.5").replace(`"days":14`, `"days":14,"stop_at_empty_bar":true`))
     wait(day * 14)
-    expect next_of(rig.visit(coarse)) == "5 at 20.00, due 18.00, long_break"
-    expect rig.visit(with_short_bar(coarse, "barbell")).json_at("next.kg") == "15.00"
+    expect next_of(crew.visit(coarse)) == "5 at 20.00, due 18.00, long_break"
+    expect crew.visit(with_short_bar(coarse, "barbell")).json_at("next.kg") == "15.00"
   })
 }
 
 test "a set is rounded up as far as the coach's largest jump, and no further" with scenarios {
   (jump, kg) = each(("7.49", 80), ("7.5", 100))
   with_server(() => {
-    rig = opening(squats_from("92.5", `,"max_jump_kg":` + jump))
-    expect next_of(rig.next_day(coarse)) == "5 at {kg}.00, due 92.50, same_load"
+    crew = opening(squats_from("92.5", `,"max_jump_kg":` + jump))
+    expect next_of(crew.next_day(coarse)) == "5 at {kg}.00, due 92.50, same_load"
   })
 }
 
 test "a first set isn't rounded up above the starting load" with scenarios {
   with_server(() => {
-    expect next_of(crew(coarse, ten_squats).start()) == "5 at 80.00, due 97.50, first_time"
+    expect next_of(Crew(coarse, ten_squats).start()) == "5 at 80.00, due 97.50, first_time"
   })
 }
 
 test "failing a set of the lifter's own after a light one doesn't add weight" with scenarios {
   with_server(() => {
-    rig = crew(coarse, squats_from("97.5", `,"max_reps":20`))
-    expect next_of(report(rig.ann, rig.start(), 12, 8)) == "12 at 80.00, due 97.50, first_time"
-    rig.squat(105, failed: true, reps: 0)
-    expect next_of(rig.ann.get("/session")) == "11 at 80.00, due 94.50, back_off"
+    crew = Crew(coarse, squats_from("97.5", `,"max_reps":20`))
+    expect next_of(report(crew.ann, crew.start(), 12, 8)) == "12 at 80.00, due 97.50, first_time"
+    crew.squat(105, failed: true, reps: 0)
+    expect next_of(crew.ann.get("/session")) == "11 at 80.00, due 94.50, back_off"
   })
 }
 
 test "a failed load isn't given again by rounding up, in that session or the next" with scenarios {
   with_server(() => {
-    rig = crew(coarse, squats_from("80"))
-    expect next_of(report(rig.ann, rig.start(), 2, 8)) == "5 at 60.00, due 72.00, back_off"
-    expect next_of(rig.next_day(coarse)) == "5 at 60.00, due 72.00, back_off"
+    crew = Crew(coarse, squats_from("80"))
+    expect next_of(report(crew.ann, crew.start(), 2, 8)) == "5 at 60.00, due 72.00, back_off"
+    expect next_of(crew.next_day(coarse)) == "5 at 60.00, due 72.00, back_off"
   })
 }
 
 test "a back-off is rounded down in any gym" with scenarios {
   with_server(() => {
-    rig = crew(home_gym, squats_from("110"))
-    expect next_of(report(rig.ann, rig.start(), 2, 8)) == "5 at 97.50, due 99.00, back_off"
-    expect next_of(rig.next_day(coarse)) == "5 at 80.00, due 99.00, back_off"
+    crew = Crew(home_gym, squats_from("110"))
+    expect next_of(report(crew.ann, crew.start(), 2, 8)) == "5 at 97.50, due 99.00, back_off"
+    expect next_of(crew.next_day(coarse)) == "5 at 80.00, due 99.00, back_off"
   })
 }
 
 test "a back-off is rounded down until light sets have made up for it" with scenarios {
   with_server(() => {
-    rig = crew(coarse, squats_from("80", `,"max_reps":20`))
-    second = report(rig.ann, rig.start(), 2, 8)
+    crew = Crew(coarse, squats_from("80", `,"max_reps":20`))
+    second = report(crew.ann, crew.start(), 2, 8)
     expect next_of(second) == "12 at 60.00, due 72.00, back_off"
-    third = report(rig.ann, second, 5, 8)
+    third = report(crew.ann, second, 5, 8)
     expect next_of(third) == "12 at 60.00, due 72.00, back_off"
-    expect next_of(report(rig.ann, third, 12, 8)) == "5 at 80.00, due 72.00, same_load"
+    expect next_of(report(crew.ann, third, 12, 8)) == "5 at 80.00, due 72.00, same_load"
   })
 }
 
 test "an all-out light set is followed by the same again" with scenarios {
   (effort, expected) = each((10, "10 at 80.00"), (8, "5 at 100.00"))
   with_server(() => {
-    rig = crew(coarse, squats_from("80", `,"max_reps":20`))
-    var shown = rig.start()
+    crew = Crew(coarse, squats_from("80", `,"max_reps":20`))
+    var shown = crew.start()
     for _ in 0..5 {
-      shown = report(rig.ann, shown, shown.int_at("next.target_reps"), 6)
+      shown = report(crew.ann, shown, shown.int_at("next.target_reps"), 6)
     }
 
     expect next_of(shown) == "10 at 80.00, due 92.50, step_up"
-    expect next_of(report(rig.ann, shown, 10, effort)) == "{expected}, due 91.43, same_load"
+    expect next_of(report(crew.ann, shown, 10, effort)) == "{expected}, due 91.43, same_load"
   })
-}
-
-// Logs a completed set of Ann's own.
-fn Crew.complete(self, kg: Str, effort: Int, working: Bool) {
-  body = own_set(@gym, "Squat", 1, failed: false, working: working)
-    .replace(`"kg":1`, `"kg":` + kg)
-    .replace(`"effort":8`, "\"effort\":{effort}")
-  expect @ann.post("/sets", body).status() == 201
 }
 
 test "a load is rounded down after too hard a set, unless that's only for the record"
@@ -274,18 +266,18 @@ test "a load is rounded down after too hard a set, unless that's only for the re
   is_own = each(false, true)
   (effort, kg) = each((9, 80), (8, 100))
   with_server(() => {
-    rig = crew(home_gym, ten_squats)
+    crew = Crew(home_gym, ten_squats)
     if is_own {
-      rig.complete("97.5", effort, working: true)
+      crew.squat(97.5, working: true, effort: effort)
     } else {
-      _ = report(rig.ann, rig.start(), 5, effort)
+      _ = report(crew.ann, crew.start(), 5, effort)
     }
 
-    expect next_of(rig.next_day(coarse)) == "5 at {kg}.00, due 97.50, same_load"
+    expect next_of(crew.next_day(coarse)) == "5 at {kg}.00, due 97.50, same_load"
     for other_effort in [10, 1] {
-      rig.complete("97.5", other_effort, working: false)
-      rig.complete("0", other_effort, working: true)
-      expect next_of(rig.next_day(coarse)) == "5 at {kg}.00, due 97.50, same_load"
+      crew.squat(97.5, working: false, effort: other_effort)
+      crew.squat(0, working: true, effort: other_effort)
+      expect next_of(crew.next_day(coarse)) == "5 at {kg}.00, due 97.50, same_load"
     }
   })
 }
@@ -293,9 +285,9 @@ test "a load is rounded down after too hard a set, unless that's only for the re
 test "a set is too hard by the effort that's asked for now" with scenarios {
   (asked, kg) = each((7, 80), (8, 100), (9, 100))
   with_server(() => {
-    rig = opening(ten_squats)
+    crew = opening(ten_squats)
     program = squats_from("97.5", ",\"effort\":{asked}")
-    expect rig.cal.put("/programs/{rig.program}", program).status() == 200
-    expect next_of(rig.next_day(coarse)) == "5 at {kg}.00, due 97.50, same_load"
+    expect crew.cal.put("/programs/{crew.program}", program).status() == 200
+    expect next_of(crew.next_day(coarse)) == "5 at {kg}.00, due 97.50, same_load"
   })
 }

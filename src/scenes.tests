@@ -2,6 +2,7 @@
 import json
 import server/scenarios { Reply, TestClient, anonymous, as_user }
 import ./main
+import ./values { Weight }
 
 pub fn with_server(scene: fn()) { scenarios.run(main.main, scene) }
 
@@ -64,7 +65,7 @@ pub const squats = `
 // Kim keeps the gym, and Cal has written the program that Ann follows.
 pub data Crew { kim: TestClient, cal: TestClient, ann: TestClient, gym: Text, program: Text }
 
-pub fn crew(gym_body: Str = rig_gym, program_body: Str = hitch) -> Crew {
+pub fn Crew.new(gym_body: Str = rig_gym, program_body: Str = hitch) -> Crew {
   (kim, cal) = (sign_up("kim"), sign_up("cal"))
   gym = kim.post("/gyms", gym_body).text_at("id")
   program = cal.post("/programs", program_body).text_at("id")
@@ -86,19 +87,28 @@ pub fn Crew.visit(self, gym: Str) -> Reply {
 
 // Ann completes the program's first set at home, which is neither easy nor failed.
 pub fn opening(program: Str) -> Crew {
-  rig = crew(home_gym, program)
-  expect report(rig.ann, rig.start(), 5, 8).status() == 200
-  rig
+  crew = Crew(home_gym, program)
+  expect report(crew.ann, crew.start(), 5, 8).status() == 200
+  crew
 }
 
+// The next set's target, load, what's due and why.
 pub fn next_of(reply: Reply) -> Text {
   (kg, due) = (reply.json_at("next.kg"), reply.json_at("next.due_kg"))
   "{reply.int_at("next.target_reps")} at {kg}, due {due}, {reply.text_at("next.reason")}"
 }
 
 // Logs a set of Ann's own.
-pub fn Crew.squat(self, kg: Int, failed: Bool = false, working: Bool = false, reps: Int = 5) {
-  expect @ann.post("/sets", own_set(@gym, "Squat", kg, failed, working, reps)).status() == 201
+pub fn Crew.squat(
+  self,
+  kg: Weight,
+  failed: Bool = false,
+  working: Bool = false,
+  reps: Int = 5,
+  effort: Int = 8,
+) {
+  body = own_set(@gym, "Squat", kg, failed, working, reps, effort)
+  expect @ann.post("/sets", body).status() == 201
 }
 
 pub fn number_of(reply: Reply) -> Int { reply.int_at("next.number") }
@@ -114,17 +124,18 @@ pub fn report(lifter: TestClient, shown: Reply, reps: Int, effort: Int) -> Reply
 pub fn own_set(
   gym: Str,
   exercise: Str,
-  kg: Int,
+  kg: Weight,
   failed: Bool,
   working: Bool = false,
   reps: Int = 5,
+  effort: Int = 8,
 ) -> Text {
   body = json.object()
     .put("exercise", exercise)
     .put("gym", gym)
     .put("kg", kg)
     .put("reps", reps)
-    .put("effort", 8)
+    .put("effort", effort)
     .put("failed", failed)
   if working { body.put("working", true).finish() } else { body.finish() }
 }

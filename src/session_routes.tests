@@ -2,57 +2,58 @@ import server/scenarios { day, kill, wait }
 import ./bodies
 import ./samples
 import ./scenes {
-  Crew, crew, hitch, home_gym, number_of, own_set, report, rig_gym, squats, with_server,
+  Crew, hitch, home_gym, next_of, number_of, own_set, report, rig_gym, squats, with_server,
 }
 import ./state { Authored }
 
-fn next_of(reply: scenarios.Reply) -> Text {
+// The next set's exercise and load.
+fn lift_of(reply: scenarios.Reply) -> Text {
   "{reply.text_at("next.exercise")} {reply.json_at("next.kg")}"
 }
 
-fn next_and_reason(reply: scenarios.Reply) -> Text {
-  "{next_of(reply)} {reply.text_at("next.reason")}"
+fn lift_and_reason(reply: scenarios.Reply) -> Text {
+  "{lift_of(reply)} {reply.text_at("next.reason")}"
 }
 
 fn refusal(reply: scenarios.Reply) -> Text { "{reply.status()} {reply.text_at("error")}" }
 
 test "each report is answered with the next load, the plate changes and the rest" with scenarios {
   with_server(() => {
-    rig = crew()
-    var shown = rig.start()
-    expect shown.status() == 201 and next_of(shown) == "Squat 60.00"
-    expect rig.start().status() == 409
+    crew = Crew()
+    var shown = crew.start()
+    expect shown.status() == 201 and lift_of(shown) == "Squat 60.00"
+    expect crew.start().status() == 409
 
-    shown = report(rig.ann, shown, 5, 6)
-    expect next_of(shown) == "Squat 60.00" and shown.int_at("next.rest_seconds") == 120
-    shown = report(rig.ann, shown, 5, 6)
-    expect next_of(shown) == "Squat 70.00" and shown.json_at("next.per_side") == "[20.00,5.00]"
+    shown = report(crew.ann, shown, 5, 6)
+    expect lift_of(shown) == "Squat 60.00" and shown.int_at("next.rest_seconds") == 120
+    shown = report(crew.ann, shown, 5, 6)
+    expect lift_of(shown) == "Squat 70.00" and shown.json_at("next.per_side") == "[20.00,5.00]"
     expect shown.json_at("next.changes") == `{"take_off":[],"put_on":[5.00]}`
-    expect rig.ann.get("/session").body == shown.body
+    expect crew.ann.get("/session").body == shown.body
 
-    shown = report(rig.ann, shown, 5, 9)
-    expect next_of(shown) == "Floor press 40.00"
+    shown = report(crew.ann, shown, 5, 9)
+    expect lift_of(shown) == "Floor press 40.00"
     expect shown.json_at("next.changes") == `{"take_off":[5.00,20.00],"put_on":[10.00]}`
-    for _ in 0..2 { shown = report(rig.ann, shown, 8, 8) }
+    for _ in 0..2 { shown = report(crew.ann, shown, 8, 8) }
     expect shown.text_at("status") == "finished" and shown.json_at("next") == "null"
-    expect next_of(rig.start()) == "Squat 70.00"
+    expect lift_of(crew.start()) == "Squat 70.00"
   })
 }
 
 test "a failed set and a long break both count in another coach's program" with scenarios {
   with_server(() => {
-    var rig = crew()
-    expect next_of(report(rig.ann, rig.start(), 3, 10)) == "Squat 50.00"
-    expect rig.ann.delete("/session").status() == 204
+    var crew = Crew()
+    expect lift_of(report(crew.ann, crew.start(), 3, 10)) == "Squat 50.00"
+    expect crew.ann.delete("/session").status() == 204
 
     heavier = hitch.replace("Squat", "SQUAT").replace(`"start_kg":60`, `"start_kg":100`)
-    rig.program = rig.kim.post("/programs", heavier).text_at("id")
-    expect next_of(rig.start()) == "SQUAT 50.00"
+    crew.program = crew.kim.post("/programs", heavier).text_at("id")
+    expect lift_of(crew.start()) == "SQUAT 50.00"
 
     wait(day * 14)
-    expect rig.ann.get("/session").status() == 404
-    back = rig.start()
-    expect next_of(back) == "SQUAT 40.00" and back.text_at("next.reason") == "long_break"
+    expect crew.ann.get("/session").status() == 404
+    back = crew.start()
+    expect lift_of(back) == "SQUAT 40.00" and back.text_at("next.reason") == "long_break"
   })
 }
 
@@ -60,76 +61,76 @@ test "programs share a load by the exercise's name, whatever their reps" with sc
   with_server(() => {
     singles = bodies.sets_of(bodies.Exercise { ..bodies.squat, start_kg: 140, reps: 1 })
     fifteens = bodies.sets_of(bodies.Exercise { ..bodies.squat, start_kg: 40, reps: 15 })
-    var home = crew(home_gym, singles.body())
-    expect report(home.ann, home.start(), 1, 8).status() == 200
+    var crew = Crew(home_gym, singles.body())
+    expect report(crew.ann, crew.start(), 1, 8).status() == 200
     wait(day)
-    home.program = home.kim.post("/programs", fifteens.body()).text_at("id")
-    expect scenes.next_of(home.visit(home_gym)) == "15 at 140.00, due 140.00, same_load"
+    crew.program = crew.kim.post("/programs", fifteens.body()).text_at("id")
+    expect next_of(crew.visit(home_gym)) == "15 at 140.00, due 140.00, same_load"
   })
 }
 
 test "a load isn't shown once the keeper has taken its plates away" with scenarios {
   with_server(() => {
-    rig = crew()
-    _ = rig.start()
-    _ = rig.kim.put("/gyms/{rig.gym}", rig_gym.replace(`"count":4`, `"count":1`))
-    stale = rig.ann.get("/session")
+    crew = Crew()
+    _ = crew.start()
+    _ = crew.kim.put("/gyms/{crew.gym}", rig_gym.replace(`"count":4`, `"count":1`))
+    stale = crew.ann.get("/session")
     expect stale.text_at("status") == "gym_changed" and stale.json_at("next") == "null"
-    shown = rig.ann.patch("/session", `{}`)
-    expect next_of(shown) == "Squat 50.00"
+    shown = crew.ann.patch("/session", `{}`)
+    expect lift_of(shown) == "Squat 50.00"
 
-    expect rig.kim.delete("/gyms/{rig.gym}").status() == 204
-    last = report(rig.ann, shown, 5, 8)
+    expect crew.kim.delete("/gyms/{crew.gym}").status() == 204
+    last = report(crew.ann, shown, 5, 8)
     expect last.status() == 200 and last.text_at("plan.1.obstacle") == "no_bar"
-    expect rig.ann.delete("/session").status() == 204
-    expect rig.start().text_at("field") == "gym"
+    expect crew.ann.delete("/session").status() == 204
+    expect crew.start().text_at("field") == "gym"
   })
 }
 
 test "a bar that's renamed is another bar, so its set gets a new number" with scenarios {
   with_server(() => {
     gym = scenes.gym_with(`{"kg":10,"count":4},{"kg":2.5,"count":2}`)
-    rig = crew(gym, bodies.squats_from(60).body())
-    first = rig.start()
-    expect rig.kim.put("/gyms/{rig.gym}", gym.replace("Olympic", "Deck")).status() == 200
-    expect rig.ann.get("/session").text_at("status") == "gym_changed"
+    crew = Crew(gym, bodies.squats_from(60).body())
+    first = crew.start()
+    expect crew.kim.put("/gyms/{crew.gym}", gym.replace("Olympic", "Deck")).status() == 200
+    expect crew.ann.get("/session").text_at("status") == "gym_changed"
 
-    again = rig.ann.patch("/session", `{}`)
-    expect next_of(again) == "Squat 60.00" and again.text_at("next.bar") == "Deck"
+    again = crew.ann.patch("/session", `{}`)
+    expect lift_of(again) == "Squat 60.00" and again.text_at("next.bar") == "Deck"
     expect number_of(again) > number_of(first)
-    expect refusal(report(rig.ann, first, 5, 8)) == "409 not_the_next_set"
-    expect rig.ann.get("/progress").int_at("exercises.size") == 0
+    expect refusal(report(crew.ann, first, 5, 8)) == "409 not_the_next_set"
+    expect crew.ann.get("/progress").int_at("exercises.size") == 0
   })
 }
 
 test "rough weather swaps an exercise until the sea is calm again" with scenarios {
   with_server(() => {
-    rig = crew()
-    first = rig.start(`,"weather":"rough"`)
-    expect next_of(first) == "Wall sit 0.00" and first.json_at("next.bar") == "null"
+    crew = Crew()
+    first = crew.start(`,"weather":"rough"`)
+    expect lift_of(first) == "Wall sit 0.00" and first.json_at("next.bar") == "null"
     expect first.text_at("plan.0.obstacle") == "rough_weather"
-    expect next_of(report(rig.ann, first, 1, 5)) == "Wall sit 0.00"
-    expect next_of(rig.ann.patch("/session", `{}`)) == "Wall sit 0.00"
+    expect lift_of(report(crew.ann, first, 1, 5)) == "Wall sit 0.00"
+    expect lift_of(crew.ann.patch("/session", `{}`)) == "Wall sit 0.00"
 
-    calm = rig.ann.patch("/session", `{"weather":"calm"}`)
-    expect next_of(calm) == "Squat 60.00" and calm.int_at("plan.0.sets_left") == 2
-    expect next_of(rig.ann.patch("/session", `{"weather":"rough"}`)) == "Wall sit 0.00"
-    expect report(rig.ann, calm, 5, 8).status() == 409
+    calm = crew.ann.patch("/session", `{"weather":"calm"}`)
+    expect lift_of(calm) == "Squat 60.00" and calm.int_at("plan.0.sets_left") == 2
+    expect lift_of(crew.ann.patch("/session", `{"weather":"rough"}`)) == "Wall sit 0.00"
+    expect report(crew.ann, calm, 5, 8).status() == 409
   })
 }
 
 test "a short session is trimmed, and again when the time changes" with scenarios {
   with_server(() => {
-    rig = crew()
-    first = rig.start(`,"minutes":11`)
+    crew = Crew()
+    first = crew.start(`,"minutes":11`)
     expect first.int_at("plan.0.sets_left") == 3 and first.int_at("plan.1.sets_trimmed") == 1
 
     wait(4m)  // The first set took three minutes too long.
-    late = report(rig.ann, first, 5, 8)
+    late = report(crew.ann, first, 5, 8)
     expect late.int_at("plan.0.sets_left") == 1 and late.int_at("plan.1.sets_left") == 1
 
-    expect rig.ann.patch("/session", `{"minutes":0}`).text_at("status") == "finished"
-    free = rig.ann.patch("/session", `{"minutes":null}`)
+    expect crew.ann.patch("/session", `{"minutes":0}`).text_at("status") == "finished"
+    free = crew.ann.patch("/session", `{"minutes":null}`)
     expect free.int_at("plan.0.sets_left") == 2 and free.int_at("plan.1.sets_left") == 2
   })
 }
@@ -137,181 +138,181 @@ test "a short session is trimmed, and again when the time changes" with scenario
 test "a working set of the lifter's own brings back an exercise that a break put below the bar"
     with scenarios {
   with_server(() => {
-    rig = crew()
-    empty_bar = own_set(rig.gym, "squat", 20, failed: false, working: true)
-    expect rig.ann.post("/sets", empty_bar).status() == 201
+    crew = Crew()
+    empty_bar = own_set(crew.gym, "squat", 20, failed: false, working: true)
+    expect crew.ann.post("/sets", empty_bar).status() == 201
     wait(day * 14)
-    expect rig.start().text_at("plan.0.obstacle") == "bar_too_heavy"
-    expect rig.ann.post("/sets", empty_bar).status() == 201
-    expect next_of(rig.ann.get("/session")) == "Squat 20.00"
-    expect rig.ann.get("/progress").int_at("exercises.0.sets") == 2
+    expect crew.start().text_at("plan.0.obstacle") == "bar_too_heavy"
+    expect crew.ann.post("/sets", empty_bar).status() == 201
+    expect lift_of(crew.ann.get("/session")) == "Squat 20.00"
+    expect crew.ann.get("/progress").int_at("exercises.0.sets") == 2
   })
 }
 
 test "a failed set of the lifter's own caps their session" with scenarios {
   with_server(() => {
-    rig = crew()
-    _ = rig.start()
-    _ = rig.ann.post("/sets", own_set(rig.gym, "Squat", 50, failed: true))
-    expect next_of(rig.ann.get("/session")) == "Squat 40.00"
-    _ = rig.ann.post("/sets", own_set(rig.gym, "Squat", 70, failed: false, working: true))
-    expect next_of(rig.ann.get("/session")) == "Squat 50.00"
+    crew = Crew()
+    _ = crew.start()
+    _ = crew.ann.post("/sets", own_set(crew.gym, "Squat", 50, failed: true))
+    expect lift_of(crew.ann.get("/session")) == "Squat 40.00"
+    _ = crew.ann.post("/sets", own_set(crew.gym, "Squat", 70, failed: false, working: true))
+    expect lift_of(crew.ann.get("/session")) == "Squat 50.00"
   })
 }
 
 test "a failed set only adds to the rest if it was prescribed" with scenarios {
   with_server(() => {
-    home = crew(home_gym, bodies.squats_from(100).body())
-    _ = home.start()
-    home.squat(100, failed: true, reps: 2)
-    lowered = home.ann.get("/session")
-    expect scenes.next_of(lowered) == "5 at 90.00, due 90.00, back_off"
+    crew = Crew(home_gym, bodies.squats_from(100).body())
+    _ = crew.start()
+    crew.squat(100, failed: true, reps: 2)
+    lowered = crew.ann.get("/session")
+    expect next_of(lowered) == "5 at 90.00, due 90.00, back_off"
     expect lowered.int_at("next.rest_seconds") == 0
 
-    again = report(home.ann, lowered, 2, 8)
-    expect scenes.next_of(again) == "5 at 80.00, due 81.00, back_off"
+    again = report(crew.ann, lowered, 2, 8)
+    expect next_of(again) == "5 at 80.00, due 81.00, back_off"
     expect again.int_at("next.rest_seconds") == 180
   })
 }
 
 test "a set's reason doesn't promise a load that isn't due" with scenarios {
   with_server(() => {
-    rig = crew()
-    _ = rig.start()
-    _ = rig.ann.post("/sets", own_set(rig.gym, "Squat", 50, failed: true))
-    _ = rig.ann.post("/sets", own_set(rig.gym, "Squat", 70, failed: false, working: true))
-    capped = rig.ann.get("/session")
-    expect next_of(capped) == "Squat 50.00" and capped.text_at("next.reason") == "back_off"
-    again = report(rig.ann, capped, 5, 5)
-    expect next_of(again) == "Squat 50.00" and again.text_at("next.reason") == "same_load"
+    crew = Crew()
+    _ = crew.start()
+    _ = crew.ann.post("/sets", own_set(crew.gym, "Squat", 50, failed: true))
+    _ = crew.ann.post("/sets", own_set(crew.gym, "Squat", 70, failed: false, working: true))
+    capped = crew.ann.get("/session")
+    expect lift_of(capped) == "Squat 50.00" and capped.text_at("next.reason") == "back_off"
+    again = report(crew.ann, capped, 5, 5)
+    expect lift_of(again) == "Squat 50.00" and again.text_at("next.reason") == "same_load"
 
-    unloaded = report(rig.ann, rig.ann.patch("/session", `{"weather":"rough"}`), 1, 5)
-    expect next_of(unloaded) == "Wall sit 0.00" and unloaded.text_at("next.reason") == "same_load"
+    unloaded = report(crew.ann, crew.ann.patch("/session", `{"weather":"rough"}`), 1, 5)
+    expect lift_of(unloaded) == "Wall sit 0.00" and unloaded.text_at("next.reason") == "same_load"
   })
 }
 
 test "failing at a load of the lifter's own choosing doesn't raise their next" with scenarios {
   with_server(() => {
-    rig = crew()
-    too_heavy = own_set(rig.gym, "Squat", 130, failed: true)
-    _ = rig.ann.post("/sets", too_heavy)
-    first = rig.start()
-    expect next_of(first) == "Squat 60.00"  // That's the coach's starting load.
+    crew = Crew()
+    too_heavy = own_set(crew.gym, "Squat", 130, failed: true)
+    _ = crew.ann.post("/sets", too_heavy)
+    first = crew.start()
+    expect lift_of(first) == "Squat 60.00"  // That's the coach's starting load.
 
-    _ = report(rig.ann, first, 5, 8)
-    _ = rig.ann.post("/sets", too_heavy)
-    second = rig.ann.get("/session")
-    expect next_of(second) == "Squat 60.00"
+    _ = report(crew.ann, first, 5, 8)
+    _ = crew.ann.post("/sets", too_heavy)
+    second = crew.ann.get("/session")
+    expect lift_of(second) == "Squat 60.00"
 
-    expect next_of(report(rig.ann, second, 3, 10)) == "Squat 50.00"
-    _ = rig.ann.delete("/session")
-    _ = rig.ann.post("/sets", too_heavy)
-    expect next_of(rig.start()) == "Squat 50.00"
+    expect lift_of(report(crew.ann, second, 3, 10)) == "Squat 50.00"
+    _ = crew.ann.delete("/session")
+    _ = crew.ann.post("/sets", too_heavy)
+    expect lift_of(crew.start()) == "Squat 50.00"
   })
 }
 
 test "failing at the old load after a long break doesn't undo the lower restart" with scenarios {
   with_server(() => {
-    rig = crew()
-    _ = rig.ann.post("/sets", own_set(rig.gym, "Squat", 100, failed: false, working: true))
+    crew = Crew()
+    _ = crew.ann.post("/sets", own_set(crew.gym, "Squat", 100, failed: false, working: true))
     wait(day * 14)
-    _ = rig.ann.post("/sets", own_set(rig.gym, "Squat", 100, failed: true))
-    back = rig.start()
-    expect next_of(back) == "Squat 80.00" and back.text_at("next.reason") == "long_break"
+    _ = crew.ann.post("/sets", own_set(crew.gym, "Squat", 100, failed: true))
+    back = crew.start()
+    expect lift_of(back) == "Squat 80.00" and back.text_at("next.reason") == "long_break"
   })
 }
 
 test "a heavy single and a warm-up are only for the record, and a working set isn't"
     with scenarios {
   with_server(() => {
-    home = crew(home_gym, squats)
-    second = report(home.ann, home.start(), 5, 8)
+    crew = Crew(home_gym, squats)
+    second = report(crew.ann, crew.start(), 5, 8)
     for (reps, kg) in [(1, 140), (10, 20)] {
-      home.squat(kg, reps: reps)
-      shown = home.ann.get("/session")
-      expect next_and_reason(shown) == "Squat 60.00 same_load"
+      crew.squat(values.Weight(kg), reps: reps)
+      shown = crew.ann.get("/session")
+      expect lift_and_reason(shown) == "Squat 60.00 same_load"
       expect number_of(shown) == number_of(second)
     }
 
-    totals = home.ann.get("/progress")
+    totals = crew.ann.get("/progress")
     expect totals.int_at("exercises.0.sets") == 3
     expect totals.json_at("exercises.0.best.kg") == "140.00"
 
-    home.squat(100, working: true)
-    heavier = home.ann.get("/session")
-    expect next_of(heavier) == "Squat 100.00"
+    crew.squat(100, working: true)
+    heavier = crew.ann.get("/session")
+    expect lift_of(heavier) == "Squat 100.00"
     expect number_of(heavier) > number_of(second)
   })
 }
 
 test "a set for the record clears no failure, and doesn't put off a long break" with scenarios {
   with_server(() => {
-    home = crew(home_gym, squats)
-    _ = report(home.ann, home.start(), 3, 10)
-    home.end()
+    crew = Crew(home_gym, squats)
+    _ = report(crew.ann, crew.start(), 3, 10)
+    crew.end()
     wait(day * 13)
-    home.squat(80)
-    expect next_and_reason(home.start()) == "Squat 52.50 back_off"
-    home.end()
+    crew.squat(80)
+    expect lift_and_reason(crew.start()) == "Squat 52.50 back_off"
+    crew.end()
     wait(day)
-    expect next_and_reason(home.start()) == "Squat 47.50 long_break"
+    expect lift_and_reason(crew.start()) == "Squat 47.50 long_break"
   })
 }
 
 test "a set for the record leaves the next set as it is, though planning again wouldn't"
     with scenarios {
   with_server(() => {
-    home = crew(home_gym, squats)
-    _ = report(home.ann, home.start(), 5, 8)
-    home.end()
+    crew = Crew(home_gym, squats)
+    _ = report(crew.ann, crew.start(), 5, 8)
+    crew.end()
     wait(day * 14 - 1h)
-    first = home.start(`,"minutes":30`)
+    first = crew.start(`,"minutes":30`)
     wait(2h)
-    home.squat(20)
-    expect next_of(first) == "Squat 60.00" and home.ann.get("/session").body == first.body
-    expect not home.ann.get("/sets?exercise=squat").contains("record")
+    crew.squat(20)
+    expect lift_of(first) == "Squat 60.00" and crew.ann.get("/session").body == first.body
+    expect not crew.ann.get("/sets?exercise=squat").contains("record")
   })
 }
 
 test "a set is still taken after the minutes change, and its repeat is told apart" with scenarios {
   with_server(() => {
-    home = crew(home_gym, squats)
-    first = home.start()
-    expect number_of(home.ann.patch("/session", `{"minutes":30}`)) == number_of(first)
-    second = report(home.ann, first, 3, 10)
-    expect next_of(second) == "Squat 52.50" and number_of(second) > number_of(first)
-    expect report(home.ann, second, 5, 8).status() == 200
-    expect refusal(report(home.ann, first, 3, 10)) == "409 already_reported"
+    crew = Crew(home_gym, squats)
+    first = crew.start()
+    expect number_of(crew.ann.patch("/session", `{"minutes":30}`)) == number_of(first)
+    second = report(crew.ann, first, 3, 10)
+    expect lift_of(second) == "Squat 52.50" and number_of(second) > number_of(first)
+    expect report(crew.ann, second, 5, 8).status() == 200
+    expect refusal(report(crew.ann, first, 3, 10)) == "409 already_reported"
 
     kill()
     scenarios.start([])
-    expect refusal(report(home.ann, first, 3, 10)) == "409 already_reported"
-    expect home.ann.get("/sets?exercise=squat").int_at("sets.size") == 2
+    expect refusal(report(crew.ann, first, 3, 10)) == "409 already_reported"
+    expect crew.ann.get("/sets?exercise=squat").int_at("sets.size") == 2
   })
 }
 
 test "a set that's swapped out and back has a new number, and the old one wasn't reported"
     with scenarios {
   with_server(() => {
-    home = crew(home_gym, squats)
-    first = home.start()
-    rough = home.ann.patch("/session", `{"weather":"rough"}`)
-    expect next_of(rough) == "Split squat 0.00" and number_of(rough) > number_of(first)
-    calm = home.ann.patch("/session", `{"weather":"calm"}`)
-    expect next_of(calm) == "Squat 60.00" and number_of(calm) > number_of(rough)
-    expect refusal(report(home.ann, first, 5, 8)) == "409 not_the_next_set"
-    expect home.ann.get("/progress").int_at("exercises.size") == 0
+    crew = Crew(home_gym, squats)
+    first = crew.start()
+    rough = crew.ann.patch("/session", `{"weather":"rough"}`)
+    expect lift_of(rough) == "Split squat 0.00" and number_of(rough) > number_of(first)
+    calm = crew.ann.patch("/session", `{"weather":"calm"}`)
+    expect lift_of(calm) == "Squat 60.00" and number_of(calm) > number_of(rough)
+    expect refusal(report(crew.ann, first, 5, 8)) == "409 not_the_next_set"
+    expect crew.ann.get("/progress").int_at("exercises.size") == 0
   })
 }
 
 test "a repeat is known as one when no sets are left, but not in the next session" with scenarios {
   with_server(() => {
-    home = crew(home_gym, squats.replace(`"sets":5`, `"sets":1`))
-    only = home.start()
-    expect report(home.ann, only, 5, 8).text_at("status") == "finished"
-    expect refusal(report(home.ann, only, 5, 8)) == "409 already_reported"
-    expect number_of(home.start()) > number_of(only)
-    expect refusal(report(home.ann, only, 5, 8)) == "409 not_the_next_set"
+    crew = Crew(home_gym, squats.replace(`"sets":5`, `"sets":1`))
+    only = crew.start()
+    expect report(crew.ann, only, 5, 8).text_at("status") == "finished"
+    expect refusal(report(crew.ann, only, 5, 8)) == "409 already_reported"
+    expect number_of(crew.start()) > number_of(only)
+    expect refusal(report(crew.ann, only, 5, 8)) == "409 not_the_next_set"
   })
 }
 
@@ -321,11 +322,11 @@ fn stopping_at_empty_bar(program: Str) -> Text {
 
 // Ann does one set at the program's starting load, and comes back to `gym` three weeks later.
 fn back_after_a_break(program: Str, gym: Str = home_gym) -> scenarios.Reply {
-  home = crew(home_gym, program)
-  _ = report(home.ann, home.start(), 5, 8)
-  expect home.kim.put("/gyms/{home.gym}", gym).status() == 200
+  crew = Crew(home_gym, program)
+  _ = report(crew.ann, crew.start(), 5, 8)
+  expect crew.kim.put("/gyms/{crew.gym}", gym).status() == 200
   wait(day * 21)
-  home.start()
+  crew.start()
 }
 
 fn for_a_novice() -> Text { squats.replace(`"start_kg":60`, `"start_kg":22.5`) }
@@ -333,7 +334,7 @@ fn for_a_novice() -> Text { squats.replace(`"start_kg":60`, `"start_kg":22.5`) }
 test "a coach can have a long break stop at the empty bar" with scenarios {
   with_server(() => {
     back = back_after_a_break(stopping_at_empty_bar(for_a_novice()))
-    expect next_and_reason(back) == "Squat 20.00 long_break"
+    expect lift_and_reason(back) == "Squat 20.00 long_break"
     expect back.json_at("next.per_side") == "[]"
   })
 }
@@ -347,7 +348,7 @@ test "the empty bar isn't given unless the coach says so, or if it's over the la
 
   with_server(() => {
     back = back_after_a_break(program, gym)
-    expect next_of(back) == "Split squat 0.00"
+    expect lift_of(back) == "Split squat 0.00"
     expect back.text_at("plan.0.obstacle") == "bar_too_heavy"
   })
 }
@@ -355,7 +356,7 @@ test "the empty bar isn't given unless the coach says so, or if it's over the la
 test "stopping at the empty bar changes nothing where the percentage can be met" with scenarios {
   program = each(Text(squats), stopping_at_empty_bar(squats))
   with_server(() => {
-    expect next_and_reason(back_after_a_break(program)) == "Squat 47.50 long_break"
+    expect lift_and_reason(back_after_a_break(program)) == "Squat 47.50 long_break"
   })
 }
 
@@ -364,63 +365,63 @@ fn Crew.squat_unloaded(self, reps: Int) {
   unloaded = squats.replace(`"bar":"barbell","start_kg":60,`, "")
   at_sea = Crew { ..self, program: @cal.post("/programs", unloaded).text_at("id") }
   set = at_sea.start()
-  expect next_of(set) == "Squat 0.00" and report(@ann, set, reps, 8).status() == 200
+  expect lift_of(set) == "Squat 0.00" and report(@ann, set, reps, 8).status() == 200
   @end()
 }
 
 test "a body-weight set doesn't count toward the bar's load" with scenarios {
   with_server(() => {
-    home = crew(home_gym, squats)
-    home.squat_unloaded(5)
-    first = home.start()
-    expect next_and_reason(first) == "Squat 60.00 first_time"
-    _ = report(home.ann, first, 5, 6)
-    home.end()
-    home.squat_unloaded(5)
-    expect next_and_reason(home.start()) == "Squat 62.50 step_up"
+    crew = Crew(home_gym, squats)
+    crew.squat_unloaded(5)
+    first = crew.start()
+    expect lift_and_reason(first) == "Squat 60.00 first_time"
+    _ = report(crew.ann, first, 5, 6)
+    crew.end()
+    crew.squat_unloaded(5)
+    expect lift_and_reason(crew.start()) == "Squat 62.50 step_up"
   })
 }
 
 test "a failed body-weight set rules out the bar until a set is completed" with scenarios {
   with_server(() => {
-    home = crew(home_gym, squats)
-    _ = report(home.ann, home.start(), 5, 8)
-    home.end()
-    home.squat_unloaded(3)
-    expect home.start().text_at("plan.0.obstacle") == "bar_too_heavy"
-    home.end()
-    home.squat_unloaded(5)
-    expect next_and_reason(home.start()) == "Squat 60.00 same_load"
+    crew = Crew(home_gym, squats)
+    _ = report(crew.ann, crew.start(), 5, 8)
+    crew.end()
+    crew.squat_unloaded(3)
+    expect crew.start().text_at("plan.0.obstacle") == "bar_too_heavy"
+    crew.end()
+    crew.squat_unloaded(5)
+    expect lift_and_reason(crew.start()) == "Squat 60.00 same_load"
   })
 }
 
 test "a failed set at 0 kg rules out the bar all session, and one for the record doesn't end that"
     with scenarios {
   with_server(() => {
-    home = crew(home_gym, stopping_at_empty_bar(squats))
-    home.squat(0, failed: true)
-    home.squat(60)
-    expect home.start().text_at("plan.0.obstacle") == "bar_too_heavy"
-    home.squat(50, working: true)
-    expect next_of(home.ann.get("/session")) == "Squat 50.00"
+    crew = Crew(home_gym, stopping_at_empty_bar(squats))
+    crew.squat(0, failed: true)
+    crew.squat(60)
+    expect crew.start().text_at("plan.0.obstacle") == "bar_too_heavy"
+    crew.squat(50, working: true)
+    expect lift_of(crew.ann.get("/session")) == "Squat 50.00"
 
-    home.squat(0, failed: true)
-    home.squat(0, working: true)
-    expect home.ann.get("/session").text_at("plan.0.obstacle") == "bar_too_heavy"
-    home.end()
-    expect next_and_reason(home.start()) == "Squat 50.00 same_load"
+    crew.squat(0, failed: true)
+    crew.squat(0, working: true)
+    expect crew.ann.get("/session").text_at("plan.0.obstacle") == "bar_too_heavy"
+    crew.end()
+    expect lift_and_reason(crew.start()) == "Squat 50.00 same_load"
   })
 }
 
 test "a body-weight set doesn't put off the bar's long break" with scenarios {
   with_server(() => {
-    home = crew(home_gym, squats)
-    _ = report(home.ann, home.start(), 5, 8)
-    home.end()
+    crew = Crew(home_gym, squats)
+    _ = report(crew.ann, crew.start(), 5, 8)
+    crew.end()
     wait(day * 13)
-    home.squat_unloaded(5)
+    crew.squat_unloaded(5)
     wait(day)
-    expect next_and_reason(home.start()) == "Squat 47.50 long_break"
+    expect lift_and_reason(crew.start()) == "Squat 47.50 long_break"
   })
 }
 

@@ -1,5 +1,11 @@
 import server/scenarios
-import ./scenes { rig_gym, sign_up, with_server }
+import ./scenes { sign_up, with_server }
+
+// This is text, so that a test can make it something that no Gym could be.
+const rig_gym = `
+  {"name":"Rig","bars":[{"name":"Olympic","kind":"barbell","kg":20}],
+   "plates":[{"kg":20,"count":4},{"kg":10,"count":2},{"kg":5,"count":2},{"kg":2.5,"count":1}]}
+  `
 
 test "a keeper lists a gym" with scenarios {
   with_server(() => {

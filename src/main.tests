@@ -1,10 +1,13 @@
 // Tests that cover every route, on a simulated network, disk and clock.
+import json
 import tasks
 import server/access_test { Customer }
 import server/request_search
 import server/scenarios { day, power_loss, start, wait }
 import server/two_worlds
-import ./scenes { Crew, hitch, log_in, rig_gym, sign_up, with_server }
+import ./gym { Gym }
+import ./samples { rig, rig_with_twenties }
+import ./scenes { Crew, add_gym, hitch, log_in, sign_up, with_server }
 
 // A program with every optional field. The tests make up bodies from it, with one value for each
 // field's name, so it has to be called what its exercise is, or no block would find that.
@@ -19,7 +22,8 @@ const every_field = `
 
 fn set_up_customer(name: Str) -> Customer {
   (member, spare) = (sign_up(name), log_in(name))
-  (gym, program) = (rig_gym.replace("Rig", "{name} gym"), hitch.replace("Hitch", "{name} program"))
+  (gym, program) =
+    (json.encode(Gym { ..rig, name: "{name} gym" }), hitch.replace("Hitch", "{name} program"))
   gym_id = member.post("/gyms", gym).text_at("id")
   program_id = member.post("/programs", program).text_at("id")
   expect member.put("/gyms/{gym_id}", gym).status() == 200
@@ -144,7 +148,7 @@ test "when the keeper removes plates during a report, the old load isn't shown a
   with_server(() => {
     crew = Crew()
     shown = crew.start()
-    fewer = rig_gym.replace(`"count":4`, `"count":0`)
+    fewer = json.encode(rig_with_twenties(0))
     statuses = simulate(only: [], () => tasks.map_index(2, i => {
       reply = if i == 0 {
         scenes.report(crew.ann, shown, 5, 8)
@@ -197,7 +201,7 @@ test "a keeper who leaves takes their gym along, and lifters keep their progress
 test "a lifter who has logged sets can still leave" with scenarios {
   with_server(() => {
     var crew = Crew()
-    crew.gym = crew.ann.post("/gyms", rig_gym).text_at("id")
+    crew.gym = add_gym(crew.ann, rig)
     _ = scenes.report(crew.ann, crew.start(), 5, 8)
     expect crew.ann.delete("/me").status() == 204
     expect scenarios.becomes_true(10m, () => crew.kim.get("/gyms/{crew.gym}").status() == 404)

@@ -1,9 +1,8 @@
 // Scenes in which a lifter is asked for more repetitions than the coach's `reps`.
 import server/scenarios { Reply, day, kill, wait }
 import ./bodies
-import ./scenes {
-  Crew, coarse, gym_with, home_gym, middle, next_of, number_of, opening, report, small, with_server,
-}
+import ./samples { coarse, gym_with, home, middle, small }
+import ./scenes { Crew, log_in, next_of, number_of, opening, report, with_server }
 
 const ten_squats = `
   {"name":"Squats","long_break":{"days":14,"lower_by_percent":20},
@@ -22,7 +21,7 @@ test "a light set that's failed is an ordinary failure, at the load on the bar" 
     light = crew.visit(small)
     expect next_of(light) == "20 at 60.00, due 140.00, same_load" and light.int_at("next.reps") == 5
     expect next_of(report(crew.ann, light, 4, 8)) == "7 at 50.00, due 54.00, back_off"
-    expect next_of(crew.visit(home_gym)) == "6 at 52.50, due 54.00, back_off"
+    expect next_of(crew.visit(home)) == "6 at 52.50, due 54.00, back_off"
   })
 }
 
@@ -53,12 +52,12 @@ test "a light set costs nothing at home, and doesn't put off the heavy sets' bre
     expect crew.ann.get("/progress").json_at("exercises.0.volume_kg") == "2200.00"
 
     wait(day)
-    expect next_of(crew.visit(home_gym)) == "5 at 140.00, due 140.00, same_load"
+    expect next_of(crew.visit(home)) == "5 at 140.00, due 140.00, same_load"
     kill()
     scenarios.start([])
-    expect next_of(crew.visit(home_gym)) == "5 at 140.00, due 140.00, same_load"
+    expect next_of(crew.visit(home)) == "5 at 140.00, due 140.00, same_load"
     wait(day * 6)
-    expect next_of(crew.visit(home_gym)) == "5 at 110.00, due 112.00, long_break"
+    expect next_of(crew.visit(home)) == "5 at 110.00, due 112.00, long_break"
   })
 }
 
@@ -70,7 +69,7 @@ test "without max_reps, a set in a small gym is an ordinary one" with scenarios 
     expect next_of(set) == "5 at 60.00, due 140.00, same_load"
     _ = report(crew.ann, set, 25, 8)
     wait(day)
-    expect next_of(crew.visit(home_gym)) == "5 at 60.00, due 60.00, same_load"
+    expect next_of(crew.visit(home)) == "5 at 60.00, due 60.00, same_load"
   })
 }
 
@@ -88,9 +87,9 @@ test "a light set's worth holds off a break, and stops at its target" with scena
   with_server(() => {
     (crew, _) = after_a_light_set(reps, 8)
     wait(day * 7)
-    expect next_of(crew.visit(home_gym)) == "5 at 97.50, due 98.29, same_load"
+    expect next_of(crew.visit(home)) == "5 at 97.50, due 98.29, same_load"
     wait(day * 7)
-    expect next_of(crew.visit(home_gym)) == "5 at 80.00, due 80.00, long_break"
+    expect next_of(crew.visit(home)) == "5 at 80.00, due 80.00, long_break"
   })
 }
 
@@ -99,10 +98,10 @@ test "an easy light set earns a step, in every program" with scenarios {
     (crew, next) = after_a_light_set(13, 6)
     expect next_of(next) == "14 at 80.00, due 102.50, step_up"
     wait(day)
-    expect next_of(crew.visit(home_gym)) == "5 at 102.50, due 102.50, step_up"
+    expect next_of(crew.visit(home)) == "5 at 102.50, due 102.50, step_up"
 
     program = crew.kim.post("/programs", without_max_reps(ten_squats)).text_at("id")
-    expect next_of(Crew { ..crew, program }.visit(home_gym)) == "5 at 102.50, due 102.50, step_up"
+    expect next_of(Crew { ..crew, program }.visit(home)) == "5 at 102.50, due 102.50, step_up"
   })
 }
 
@@ -112,7 +111,7 @@ test "a light set that's short of its target is worth less, but isn't failed" wi
     expect next_of(next) == "13 at 80.00, due 100.00, same_load"
     expect crew.ann.get("/sets?exercise=squat").json_at("sets.0.failed") == "false"
     wait(day * 7)
-    expect next_of(crew.visit(home_gym)) == "5 at 87.50, due 89.15, same_load"
+    expect next_of(crew.visit(home)) == "5 at 87.50, due 89.15, same_load"
   })
 }
 
@@ -157,12 +156,12 @@ test "a hard light set doesn't cost a lifter the load that they were climbing ba
     crew = opening(without_max_reps(ten_squats))
     _ = report(crew.ann, crew.visit(small), 5, 6)
     expect crew.cal.put("/programs/{crew.program}", ten_squats).status() == 200
-    light = crew.visit(gym_with(`{"kg":15,"count":2}`))
+    light = crew.visit(gym_with([(15, 2)]))
     expect next_of(light) == "19 at 50.00, due 70.00, step_up"
     _ = report(crew.ann, light, 19, 8)
 
     // Both histories are due 70 kg, so the reason is the first's.
-    tied = crew.visit(home_gym)
+    tied = crew.visit(home)
     expect next_of(tied) == "5 at 70.00, due 70.00, same_load"
     expect next_of(report(crew.ann, tied, 5, 6)) == "5 at 80.00, due 80.00, step_up"
   })
@@ -199,11 +198,11 @@ test "the starting load's break counts from the first light set, and a failure d
     wait(day * 7)
     _ = report(crew.ann, crew.visit(small), 20, 8)
     wait(day * 6)
-    expect next_of(crew.visit(home_gym)) == "5 at 140.00, due 140.00, first_time"
+    expect next_of(crew.visit(home)) == "5 at 140.00, due 140.00, first_time"
     wait(day * 2)
     kill()
     scenarios.start([])
-    expect next_of(crew.visit(home_gym)) == "5 at 110.00, due 112.00, long_break"
+    expect next_of(crew.visit(home)) == "5 at 110.00, due 112.00, long_break"
     crew.squat(200, failed: true)
     expect next_of(crew.ann.get("/session")) == "5 at 110.00, due 112.00, long_break"
   })
@@ -218,21 +217,21 @@ test "a second long break doesn't lower a restart that only light sets followed"
     _ = report(crew.ann, light, 20, 8)
 
     wait(day * 28)  // Their logins have ended by now.
-    back = Crew { ..crew, ann: scenes.log_in("ann"), kim: scenes.log_in("kim") }
-    expect next_of(back.visit(home_gym)) == "5 at 110.00, due 112.00, long_break"
+    back = Crew { ..crew, ann: log_in("ann"), kim: log_in("kim") }
+    expect next_of(back.visit(home)) == "5 at 110.00, due 112.00, long_break"
   })
 }
 
 test "the starting load has its break though a failed set came before the light ones"
     with scenarios {
   with_server(() => {
-    crew = Crew(home_gym, bodies.squats_from(140, max_reps: 20).body())
+    crew = Crew(home, bodies.squats_from(140, max_reps: 20).body())
     crew.squat(150, failed: true, reps: 0)
     light = crew.visit(small)
     expect next_of(light) == "20 at 60.00, due 135.00, back_off"
     _ = report(crew.ann, light, 20, 8)
     wait(day * 21)
-    expect next_of(crew.visit(home_gym)) == "5 at 110.00, due 112.00, long_break"
+    expect next_of(crew.visit(home)) == "5 at 110.00, due 112.00, long_break"
   })
 }
 
@@ -254,7 +253,7 @@ const push_ups = `
 
 test "a body-weight exercise progresses by repetitions" with scenarios {
   with_server(() => {
-    crew = Crew(home_gym, push_ups)
+    crew = Crew(home, push_ups)
     var shown = crew.start()
     expect next_of(shown) == "10 at 0.00, due 0.00, first_time"
     for target in [11, 12, 13, 14, 14] {
@@ -278,10 +277,10 @@ test "a body-weight target follows any program, but not own sets or sets with a 
     with scenarios {
   with_server(() => {
     unloaded = ten_squats.replace(`"bar":"barbell","start_kg":140,`, "")
-    crew = Crew(home_gym, without_max_reps(unloaded))
+    crew = Crew(home, without_max_reps(unloaded))
     expect report(crew.ann, crew.start(), 9, 6).int_at("next.target_reps") == 5
     expect crew.cal.put("/programs/{crew.program}", unloaded).status() == 200
-    second = crew.visit(home_gym)
+    second = crew.visit(home)
     expect second.int_at("next.target_reps") == 6
     _ = report(crew.ann, second, 6, 6)
 
@@ -289,8 +288,8 @@ test "a body-weight target follows any program, but not own sets or sets with a 
     crew.squat(0, working: true, reps: 18)
     loaded = Crew { ..crew, program: crew.cal.post("/programs", ten_squats).text_at("id") }
     _ = report(crew.ann, loaded.visit(small), 20, 6)
-    expect next_of(crew.visit(home_gym)) == "7 at 0.00, due 0.00, back_off"
+    expect next_of(crew.visit(home)) == "7 at 0.00, due 0.00, back_off"
     wait(day)
-    expect next_of(crew.visit(home_gym)) == "5 at 0.00, due 0.00, back_off"
+    expect next_of(crew.visit(home)) == "5 at 0.00, due 0.00, back_off"
   })
 }

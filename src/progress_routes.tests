@@ -1,5 +1,7 @@
 import server/scenarios
-import ./scenes { Crew, report, rig_gym, with_server }
+import ./gym { Gym }
+import ./samples { rig }
+import ./scenes { Crew, add_gym, report, with_server }
 
 test "progress is added up across gyms, and for each one" with scenarios {
   with_server(() => {
@@ -8,7 +10,7 @@ test "progress is added up across gyms, and for each one" with scenarios {
     _ = crew.ann.delete("/session")
     _ = crew.kim.delete("/gyms/{crew.gym}")
 
-    crew.gym = crew.ann.post("/gyms", rig_gym.replace("Rig", "Garage")).text_at("id")
+    crew.gym = add_gym(crew.ann, Gym { ..rig, name: "Garage" })
     _ = report(crew.ann, crew.start(), 2, 10)
 
     all = crew.ann.get("/progress")

@@ -1,14 +1,16 @@
 // Scenes in which a write is sent again under its Idempotency-Key.
+import json
 import tasks
 import server/scenarios { Reply, TestClient, day, kill, power_loss, wait }
 import ./bodies
-import ./scenes { Crew, home_gym, log_in, next_of, own_set, report, sign_up, squats, with_server }
+import ./samples { home }
+import ./scenes { Crew, log_in, next_of, own_set, report, sign_up, squats, with_server }
 
 fn keyed(member: TestClient, key: Str) -> TestClient { member.with_header("Idempotency-Key", key) }
 
 test "a set that's sent again weeks later is logged once, and undoes no back-off" with scenarios {
   with_server(() => {
-    crew = Crew(home_gym, squats)
+    crew = Crew(home, squats)
     working = own_set(crew.gym, "Squat", 100, failed: false, working: true)
     first = keyed(crew.ann, "k").post("/sets", working)
     _ = report(crew.ann, report(crew.ann, crew.start(), 2, 10), 2, 10)
@@ -31,7 +33,7 @@ test "a set that's sent again weeks later is logged once, and undoes no back-off
 
 test "a key is forgotten after 60 days, and then its set is logged again" with scenarios {
   with_server(() => {
-    crew = Crew(home_gym, bodies.squats_from(60).body())
+    crew = Crew(home, bodies.squats_from(60).body())
     working = own_set(crew.gym, "Squat", 100, failed: false, working: true)
     for (days_later, logged) in [(0, 1), (59, 1), (2, 2)] {
       wait(day * days_later)
@@ -44,7 +46,7 @@ test "a key is forgotten after 60 days, and then its set is logged again" with s
 
 test "a key can't be used for a different set" with scenarios {
   with_server(() => {
-    crew = Crew(home_gym, bodies.squats_from(60).body())
+    crew = Crew(home, bodies.squats_from(60).body())
     ann = keyed(crew.ann, "k")
     first = ann.post("/sets", own_set(crew.gym, "Squat", 100, failed: false, working: true))
     second = ann.post("/sets", own_set(crew.gym, "Squat", 90, failed: false, working: true))
@@ -70,9 +72,9 @@ fn App.send(edit self, member: TestClient, route: Str, body: Str = "", id: Str =
 }
 
 fn App.send_every_write(edit self, member: TestClient) {
-  gym = @send(member, "POST /gyms", home_gym).text_at("id")
+  gym = @send(member, "POST /gyms", json.encode(home)).text_at("id")
   program = @send(member, "POST /programs", squats).text_at("id")
-  _ = @send(member, "PUT /gyms/:id", home_gym, gym)
+  _ = @send(member, "PUT /gyms/:id", json.encode(home), gym)
   _ = @send(member, "PUT /programs/:id", squats, program)
   wanted = `{"program":"P","gym":"G","workout":"A"}`.replace("P", program).replace("G", gym)
   number = @send(member, "POST /session", wanted).int_at("next.number")
@@ -131,7 +133,7 @@ test "logging out ends just that login, with a new key or none" with scenarios {
 
 test "when two devices send a set under one key at once, it's logged once" with scenarios {
   with_server(() => {
-    crew = Crew(home_gym, squats)
+    crew = Crew(home, squats)
     devices = [keyed(crew.ann, "k"), keyed(log_in("ann"), "k")]
     working = own_set(crew.gym, "Squat", 100, failed: false, working: true)
     replies = simulate(only: [], () => tasks.map_index(2, i => devices[i].post("/sets", working)))

@@ -1,10 +1,9 @@
 // Scenes in which a load may be rounded up to the plates.
 import server/scenarios { Reply, day, wait }
 import ./bodies
-import ./scenes {
-  Crew, coarse, gym_with, home_gym, next_of, number_of, opening, own_set, report, small,
-  with_server,
-}
+import ./gym { Bar, Gym }
+import ./samples { coarse, gym_with, home, olympic, small }
+import ./scenes { Crew, next_of, number_of, opening, report, with_server }
 
 const ten_squats = `
   {"name":"Squats","long_break":{"days":14,"lower_by_percent":20},
@@ -17,11 +16,11 @@ fn squats_from(start_kg: Str, more: Str = "") -> Text {
   ten_squats.replace("97.5", start_kg + more)
 }
 
-fn with_short_bar(gym: Str, kind: Str) -> Text {
-  gym.replace(`}],"plates"`, `},{"name":"Short","kind":"K","kg":15}],"plates"`.replace("K", kind))
-}
+const short = Bar { name: "Short", kind: "barbell", kg: 15 }
 
-fn Crew.next_day(self, gym: Str) -> Reply {
+fn with_bar(gym: Gym, bar: Bar) -> Gym { Gym { ..gym, bars: gym.bars + [bar] } }
+
+fn Crew.next_day(self, gym: Gym) -> Reply {
   wait(day)
   @visit(gym)
 }
@@ -35,7 +34,7 @@ test "a set that's rounded up counts at the load on the bar" with scenarios {
     _ = report(crew.ann, set, 5, 8)
     logged = crew.ann.get("/sets?exercise=squat")
     expect logged.int_at("sets.0.reps") == 5 and logged.json_at("sets.0.kg") == "100.00"
-    expect next_of(crew.next_day(home_gym)) == "5 at 100.00, due 100.00, same_load"
+    expect next_of(crew.next_day(home)) == "5 at 100.00, due 100.00, same_load"
   })
 }
 
@@ -94,23 +93,21 @@ test "repetitions make up for a load that's nearer below" with scenarios {
 test "the nearest load is on any bar of the exercise's kind" with scenarios {
   (kind, bar, kg) = each(("barbell", "Short", "95.00"), ("trap", "Olympic", "100.00"))
   with_server(() => {
-    set = opening(squats_from("92.5")).next_day(with_short_bar(coarse, kind))
+    set = opening(squats_from("92.5")).next_day(with_bar(coarse, Bar { ..short, kind }))
     expect set.json_at("next.kg") == kg and set.text_at("next.bar") == bar
     expect set.json_at("next.per_side") == "[20.00,20.00]"
   })
 }
 
 test "of two bars that make a load, the first listed is used, rounded up or not" with scenarios {
-  olympic = `{"name":"Olympic","kind":"barbell","kg":20}`
-  short = `{"name":"Short","kind":"barbell","kg":15}`
   (bars, bar, per_side) = each(
-    ("{olympic},{short}", "Olympic", "[10.00,10.00]"),
-    ("{short},{olympic}", "Short", "[10.00,10.00,2.50]"),
+    ([olympic, short], "Olympic", "[10.00,10.00]"),
+    ([short, olympic], "Short", "[10.00,10.00,2.50]"),
   )
 
   (is_rounded, due) = each((false, "60.00"), (true, "59.00"))
   with_server(() => {
-    gym = `{"name":"Gym","plates":[{"kg":10,"count":4},{"kg":2.5,"count":2}],"bars":[` + bars + "]}"
+    gym = Gym { ..gym_with([(10, 4), (2.5, 2)]), bars: bars[..] }
     crew = Crew(gym, bodies.squats_from(60, round_to_nearest: is_rounded).body())
     if is_rounded { crew.squat(59, working: true) }
     set = crew.start()
@@ -124,8 +121,7 @@ test "new plates bring a set that was rounded up back down, with a new number" w
     crew = opening(ten_squats)
     first = crew.next_day(coarse)
     expect first.json_at("next.kg") == "100.00"
-    finer = home_gym.replace(`"count":8`, `"count":6`)
-    expect crew.kim.put("/gyms/{first.text_at("gym")}", finer).status() == 200
+    Crew { ..crew, gym: first.text_at("gym") }.restock(home)
     again = crew.ann.patch("/session", "\{}")
     expect again.json_at("next.kg") == "97.50" and number_of(again) > number_of(first)
   })
@@ -151,7 +147,7 @@ test "a substitute follows its own setting" with scenarios {
 
 test "the setting does nothing without a bar" with scenarios {
   with_server(() => {
-    crew = Crew(home_gym, ten_squats.replace(`"bar":"barbell","start_kg":97.5,`, ""))
+    crew = Crew(home, ten_squats.replace(`"bar":"barbell","start_kg":97.5,`, ""))
     first = crew.start()
     expect next_of(first) == "5 at 0.00, due 0.00, first_time"
     expect next_of(report(crew.ann, first, 5, 6)) == "5 at 0.00, due 0.00, same_load"
@@ -161,7 +157,7 @@ test "the setting does nothing without a bar" with scenarios {
 test "a back-off is rounded down, however near the failed load is" with scenarios {
   (failed, expected) = each(("97.5", "80.00, due 92.62"), ("100", "80.00, due 95.00"))
   with_server(() => {
-    crew = Crew(home_gym, squats_from(failed, `,"back_off_percent":5`))
+    crew = Crew(home, squats_from(failed, `,"back_off_percent":5`))
     _ = report(crew.ann, crew.start(), 4, 10)
     expect next_of(crew.next_day(coarse)) == "5 at {expected}, back_off"
   })
@@ -193,7 +189,7 @@ test "a restart stops at the lightest empty bar, though another is nearer" with 
     crew = opening(squats_from("22.5").replace(`"days":14`, `"days":14,"stop_at_empty_bar":true`))
     wait(day * 14)
     expect next_of(crew.visit(coarse)) == "5 at 20.00, due 18.00, long_break"
-    expect crew.visit(with_short_bar(coarse, "barbell")).json_at("next.kg") == "15.00"
+    expect crew.visit(with_bar(coarse, short)).json_at("next.kg") == "15.00"
   })
 }
 
@@ -230,7 +226,7 @@ test "a failed load isn't given again by rounding up, in that session or the nex
 
 test "a back-off is rounded down in any gym" with scenarios {
   with_server(() => {
-    crew = Crew(home_gym, squats_from("110"))
+    crew = Crew(home, squats_from("110"))
     expect next_of(report(crew.ann, crew.start(), 2, 8)) == "5 at 97.50, due 99.00, back_off"
     expect next_of(crew.next_day(coarse)) == "5 at 80.00, due 99.00, back_off"
   })
@@ -266,7 +262,7 @@ test "a load is rounded down after too hard a set, unless that's only for the re
   is_own = each(false, true)
   (effort, kg) = each((9, 80), (8, 100))
   with_server(() => {
-    crew = Crew(home_gym, ten_squats)
+    crew = Crew(home, ten_squats)
     if is_own {
       crew.squat(97.5, working: true, effort: effort)
     } else {

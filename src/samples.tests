@@ -1,15 +1,13 @@
-// Values that the tests of the training rules have in common.
+// Values that the tests have in common.
 import ./gym { Bar, Gym, PlateCount, Plates }
 import ./program { Block, Exercise, LongBreak, Program, Workout }
 import ./values { PositiveKg }
 
-// A gym with one 20 kg barbell.
+pub const olympic = Bar { name: "Olympic", kind: "barbell", kg: 20 }
+
+// A gym with just that bar.
 pub fn gym_with(plates: [(PositiveKg, PlateCount)]) -> Gym {
-  Gym {
-    name: "Gym",
-    bars: [Bar { name: "Olympic", kind: "barbell", kg: 20 }],
-    plates: plates.map(((kg, count)) => Plates { kg, count }),
-  }
+  Gym { name: "Gym", bars: [olympic], plates: plates.map(((kg, count)) => Plates { kg, count }) }
 }
 
 // Its loads go up by 2.5 kg.
@@ -17,6 +15,18 @@ pub const home = Gym { ..gym_with([(20, 8), (10, 2), (5, 2), (2.5, 2), (1.25, 2)
 
 // Its loads go up by 10 kg, since one of its 2.5 kg plates went overboard.
 pub const rig = Gym { ..gym_with([(20, 4), (10, 2), (5, 2), (2.5, 1)]), name: "Rig" }
+
+// The rig, once it has only `count` of its 20 kg plates.
+pub fn rig_with_twenties(count: PlateCount) -> Gym {
+  Gym {
+    ..rig,
+    plates: rig.plates.map(plates => if plates.kg == 20 {
+      Plates { kg: 20, count }
+    } else {
+      plates
+    }),
+  }
+}
 
 // Its loads go up by 20 kg.
 pub const coarse = gym_with([(20, 6), (10, 2)])

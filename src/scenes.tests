@@ -1,7 +1,9 @@
 // What the tests that run the whole server have in common.
 import json
 import server/scenarios { Reply, TestClient, anonymous, as_user }
+import ./gym { Gym }
 import ./main
+import ./samples
 import ./values { Weight }
 
 pub fn with_server(scene: fn()) { scenarios.run(main.main, scene) }
@@ -14,12 +16,6 @@ fn enter(path: Str, name: Str) -> TestClient {
   as_user(name).with_login(anonymous().post(path, "name={name}&password={name}+password", :form))
 }
 
-// Its loads go up by 10 kg, since one of its 2.5 kg plates went overboard.
-pub const rig_gym = `
-  {"name":"Rig","bars":[{"name":"Olympic","kind":"barbell","kg":20}],
-   "plates":[{"kg":20,"count":4},{"kg":10,"count":2},{"kg":5,"count":2},{"kg":2.5,"count":1}]}
-  `
-
 pub const hitch = `
   {"name":"Hitch","long_break":{"days":14,"lower_by_percent":20},
    "exercises":[
@@ -30,30 +26,6 @@ pub const hitch = `
      {"exercise":"Squat","sets":3,"min_sets":2},{"exercise":"Floor press","sets":2}]}]}
   `
 
-// Its loads go up by 2.5 kg.
-pub const home_gym = `
-  {"name":"Home","bars":[{"name":"Olympic","kind":"barbell","kg":20}],
-   "plates":[{"kg":20,"count":8},{"kg":10,"count":2},{"kg":5,"count":2},{"kg":2.5,"count":2},
-             {"kg":1.25,"count":2}]}
-  `
-
-// A gym with one 20 kg barbell.
-pub fn gym_with(plates: Str) -> Text {
-  `{"name":"Gym","bars":[{"name":"Olympic","kind":"barbell","kg":20}],"plates":[P]}`.replace(
-    "P",
-    plates,
-  )
-}
-
-// It stops at 60 kg.
-pub const small = gym_with(`{"kg":10,"count":2},{"kg":5,"count":4}`)
-
-// It stops at 80 kg.
-pub const middle = gym_with(`{"kg":20,"count":2},{"kg":10,"count":2}`)
-
-// It goes up by 20 kg.
-pub const coarse = gym_with(`{"kg":20,"count":6},{"kg":10,"count":2}`)
-
 pub const squats = `
   {"name":"Squats","long_break":{"days":14,"lower_by_percent":20},
    "exercises":[
@@ -62,14 +34,19 @@ pub const squats = `
    "workouts":[{"name":"A","blocks":[{"exercise":"Squat","sets":5}]}]}
   `
 
+// Returns its id.
+pub fn add_gym(keeper: TestClient, gym: Gym) -> Text {
+  keeper.post("/gyms", json.encode(gym)).text_at("id")
+}
+
 // Kim keeps the gym, and Cal has written the program that Ann follows.
 pub data Crew { kim: TestClient, cal: TestClient, ann: TestClient, gym: Text, program: Text }
 
-pub fn Crew.new(gym_body: Str = rig_gym, program_body: Str = hitch) -> Crew {
+pub fn Crew.new(gym: Gym = samples.rig, program_body: Str = hitch) -> Crew {
   (kim, cal) = (sign_up("kim"), sign_up("cal"))
-  gym = kim.post("/gyms", gym_body).text_at("id")
+  gym_id = add_gym(kim, gym)
   program = cal.post("/programs", program_body).text_at("id")
-  Crew { kim, cal, ann: sign_up("ann"), gym, program }
+  Crew { kim, cal, ann: sign_up("ann"), gym: gym_id, program }
 }
 
 // Starts a session for Ann. `more` is further JSON fields, each after a comma.
@@ -77,17 +54,21 @@ pub fn Crew.start(self, more: Str = "") -> Reply {
   @ann.post("/session", "\{\"program\":\"{@program}\",\"workout\":\"a\",\"gym\":\"{@gym}\"{more}}")
 }
 
+pub fn Crew.restock(self, gym: Gym) {
+  expect @kim.put("/gyms/{@gym}", json.encode(gym)).status() == 200
+}
+
 pub fn Crew.end(self) { expect @ann.delete("/session").status() == 204 }
 
 // Starts a new session for Ann in that gym.
-pub fn Crew.visit(self, gym: Str) -> Reply {
+pub fn Crew.visit(self, gym: Gym) -> Reply {
   _ = @ann.delete("/session")
-  Crew { ..self, gym: @kim.post("/gyms", gym).text_at("id") }.start()
+  Crew { ..self, gym: add_gym(@kim, gym) }.start()
 }
 
 // Ann completes the program's first set at home, which is neither easy nor failed.
 pub fn opening(program: Str) -> Crew {
-  crew = Crew(home_gym, program)
+  crew = Crew(samples.home, program)
   expect report(crew.ann, crew.start(), 5, 8).status() == 200
   crew
 }

@@ -1,9 +1,8 @@
 import server/scenarios { day, kill, wait }
 import ./bodies
-import ./samples
-import ./scenes {
-  Crew, hitch, home_gym, next_of, number_of, own_set, report, rig_gym, squats, with_server,
-}
+import ./gym { Bar }
+import ./samples { gym_with, home, olympic, rig_with_twenties }
+import ./scenes { Crew, hitch, next_of, number_of, own_set, report, squats, with_server }
 import ./state { Authored }
 
 // The next set's exercise and load.
@@ -61,11 +60,11 @@ test "programs share a load by the exercise's name, whatever their reps" with sc
   with_server(() => {
     singles = bodies.sets_of(bodies.Exercise { ..bodies.squat, start_kg: 140, reps: 1 })
     fifteens = bodies.sets_of(bodies.Exercise { ..bodies.squat, start_kg: 40, reps: 15 })
-    var crew = Crew(home_gym, singles.body())
+    var crew = Crew(home, singles.body())
     expect report(crew.ann, crew.start(), 1, 8).status() == 200
     wait(day)
     crew.program = crew.kim.post("/programs", fifteens.body()).text_at("id")
-    expect next_of(crew.visit(home_gym)) == "15 at 140.00, due 140.00, same_load"
+    expect next_of(crew.visit(home)) == "15 at 140.00, due 140.00, same_load"
   })
 }
 
@@ -73,7 +72,7 @@ test "a load isn't shown once the keeper has taken its plates away" with scenari
   with_server(() => {
     crew = Crew()
     _ = crew.start()
-    _ = crew.kim.put("/gyms/{crew.gym}", rig_gym.replace(`"count":4`, `"count":1`))
+    crew.restock(rig_with_twenties(1))
     stale = crew.ann.get("/session")
     expect stale.text_at("status") == "gym_changed" and stale.json_at("next") == "null"
     shown = crew.ann.patch("/session", `{}`)
@@ -89,10 +88,10 @@ test "a load isn't shown once the keeper has taken its plates away" with scenari
 
 test "a bar that's renamed is another bar, so its set gets a new number" with scenarios {
   with_server(() => {
-    gym = scenes.gym_with(`{"kg":10,"count":4},{"kg":2.5,"count":2}`)
+    gym = gym_with([(10, 4), (2.5, 2)])
     crew = Crew(gym, bodies.squats_from(60).body())
     first = crew.start()
-    expect crew.kim.put("/gyms/{crew.gym}", gym.replace("Olympic", "Deck")).status() == 200
+    crew.restock(Gym { ..gym, bars: [Bar { ..olympic, name: "Deck" }] })
     expect crew.ann.get("/session").text_at("status") == "gym_changed"
 
     again = crew.ann.patch("/session", `{}`)
@@ -162,7 +161,7 @@ test "a failed set of the lifter's own caps their session" with scenarios {
 
 test "a failed set only adds to the rest if it was prescribed" with scenarios {
   with_server(() => {
-    crew = Crew(home_gym, bodies.squats_from(100).body())
+    crew = Crew(home, bodies.squats_from(100).body())
     _ = crew.start()
     crew.squat(100, failed: true, reps: 2)
     lowered = crew.ann.get("/session")
@@ -225,7 +224,7 @@ test "failing at the old load after a long break doesn't undo the lower restart"
 test "a heavy single and a warm-up are only for the record, and a working set isn't"
     with scenarios {
   with_server(() => {
-    crew = Crew(home_gym, squats)
+    crew = Crew(home, squats)
     second = report(crew.ann, crew.start(), 5, 8)
     for (reps, kg) in [(1, 140), (10, 20)] {
       crew.squat(values.Weight(kg), reps: reps)
@@ -247,7 +246,7 @@ test "a heavy single and a warm-up are only for the record, and a working set is
 
 test "a set for the record clears no failure, and doesn't put off a long break" with scenarios {
   with_server(() => {
-    crew = Crew(home_gym, squats)
+    crew = Crew(home, squats)
     _ = report(crew.ann, crew.start(), 3, 10)
     crew.end()
     wait(day * 13)
@@ -262,7 +261,7 @@ test "a set for the record clears no failure, and doesn't put off a long break" 
 test "a set for the record leaves the next set as it is, though planning again wouldn't"
     with scenarios {
   with_server(() => {
-    crew = Crew(home_gym, squats)
+    crew = Crew(home, squats)
     _ = report(crew.ann, crew.start(), 5, 8)
     crew.end()
     wait(day * 14 - 1h)
@@ -276,7 +275,7 @@ test "a set for the record leaves the next set as it is, though planning again w
 
 test "a set is still taken after the minutes change, and its repeat is told apart" with scenarios {
   with_server(() => {
-    crew = Crew(home_gym, squats)
+    crew = Crew(home, squats)
     first = crew.start()
     expect number_of(crew.ann.patch("/session", `{"minutes":30}`)) == number_of(first)
     second = report(crew.ann, first, 3, 10)
@@ -294,7 +293,7 @@ test "a set is still taken after the minutes change, and its repeat is told apar
 test "a set that's swapped out and back has a new number, and the old one wasn't reported"
     with scenarios {
   with_server(() => {
-    crew = Crew(home_gym, squats)
+    crew = Crew(home, squats)
     first = crew.start()
     rough = crew.ann.patch("/session", `{"weather":"rough"}`)
     expect lift_of(rough) == "Split squat 0.00" and number_of(rough) > number_of(first)
@@ -307,7 +306,7 @@ test "a set that's swapped out and back has a new number, and the old one wasn't
 
 test "a repeat is known as one when no sets are left, but not in the next session" with scenarios {
   with_server(() => {
-    crew = Crew(home_gym, squats.replace(`"sets":5`, `"sets":1`))
+    crew = Crew(home, squats.replace(`"sets":5`, `"sets":1`))
     only = crew.start()
     expect report(crew.ann, only, 5, 8).text_at("status") == "finished"
     expect refusal(report(crew.ann, only, 5, 8)) == "409 already_reported"
@@ -321,10 +320,10 @@ fn stopping_at_empty_bar(program: Str) -> Text {
 }
 
 // Ann does one set at the program's starting load, and comes back to `gym` three weeks later.
-fn back_after_a_break(program: Str, gym: Str = home_gym) -> scenarios.Reply {
-  crew = Crew(home_gym, program)
+fn back_after_a_break(program: Str, gym: Gym = home) -> scenarios.Reply {
+  crew = Crew(home, program)
   _ = report(crew.ann, crew.start(), 5, 8)
-  expect crew.kim.put("/gyms/{crew.gym}", gym).status() == 200
+  crew.restock(gym)
   wait(day * 21)
   crew.start()
 }
@@ -342,8 +341,8 @@ test "a coach can have a long break stop at the empty bar" with scenarios {
 test "the empty bar isn't given unless the coach says so, or if it's over the last set"
     with scenarios {
   (program, gym) = each(
-    (for_a_novice(), Text(home_gym)),
-    (stopping_at_empty_bar(for_a_novice()), home_gym.replace(`"kg":20}]`, `"kg":25}]`)),
+    (for_a_novice(), home),
+    (stopping_at_empty_bar(for_a_novice()), Gym { ..home, bars: [Bar { ..olympic, kg: 25 }] }),
   )
 
   with_server(() => {
@@ -371,7 +370,7 @@ fn Crew.squat_unloaded(self, reps: Int) {
 
 test "a body-weight set doesn't count toward the bar's load" with scenarios {
   with_server(() => {
-    crew = Crew(home_gym, squats)
+    crew = Crew(home, squats)
     crew.squat_unloaded(5)
     first = crew.start()
     expect lift_and_reason(first) == "Squat 60.00 first_time"
@@ -384,7 +383,7 @@ test "a body-weight set doesn't count toward the bar's load" with scenarios {
 
 test "a failed body-weight set rules out the bar until a set is completed" with scenarios {
   with_server(() => {
-    crew = Crew(home_gym, squats)
+    crew = Crew(home, squats)
     _ = report(crew.ann, crew.start(), 5, 8)
     crew.end()
     crew.squat_unloaded(3)
@@ -398,7 +397,7 @@ test "a failed body-weight set rules out the bar until a set is completed" with 
 test "a failed set at 0 kg rules out the bar all session, and one for the record doesn't end that"
     with scenarios {
   with_server(() => {
-    crew = Crew(home_gym, stopping_at_empty_bar(squats))
+    crew = Crew(home, stopping_at_empty_bar(squats))
     crew.squat(0, failed: true)
     crew.squat(60)
     expect crew.start().text_at("plan.0.obstacle") == "bar_too_heavy"
@@ -415,7 +414,7 @@ test "a failed set at 0 kg rules out the bar all session, and one for the record
 
 test "a body-weight set doesn't put off the bar's long break" with scenarios {
   with_server(() => {
-    crew = Crew(home_gym, squats)
+    crew = Crew(home, squats)
     _ = report(crew.ann, crew.start(), 5, 8)
     crew.end()
     wait(day * 13)
@@ -432,7 +431,7 @@ fn add_own(edit state: State, member: Str, exercise: Name, id: Int, working: Boo
 
 test "a lifter has at most 1,000 exercises, counting those that are only for the record" {
   var state = State {}
-  state.gyms.put("rig", Authored { author: "kim", content: samples.gym_with([]) })
+  state.gyms.put("rig", Authored { author: "kim", content: gym_with([]) })
   for member in ["al", "bo"] { add_own(edit state, member, "Curl", 0, true) }
   for i in 0..10 { add_own(edit state, "ann", "1", 1_000 + i, false) }
   for i in 0..1_000 { add_own(edit state, "ann", "{i}", i, working: i % 10 == 0) }

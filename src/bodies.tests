@@ -31,18 +31,27 @@ pub data Program is Json {
   workouts: List<Workout>,
 }
 
-pub fn Program.body(self) -> Text { json.encode(self) }
+pub fn Program.stopping_at_empty_bar(self, stops: Bool = true) -> Program {
+  Program { ..self, long_break: LongBreak { ..@long_break, stop_at_empty_bar: stops } }
+}
 
 // A program whose one workout, "A", is a block of this exercise.
-pub fn sets_of(exercise: Exercise, sets: Int = 20) -> Program {
+pub fn sets_of(exercise: Exercise, sets: Int = 20, substitute: Exercise? = none) -> Program {
+  exercises: List<Exercise> = match substitute {
+    none => [exercise]
+    some(other) => [Exercise { ..exercise, substitutes: [other.name] }, other]
+  }
+
   Program {
     name: "One block",
-    exercises: [exercise],
+    exercises,
     workouts: [Workout { name: "A", blocks: [Block { exercise: exercise.name, sets }] }],
   }
 }
 
 pub const squat = Exercise { name: "Squat", bar: "barbell", start_kg: 60, reps: 5 }
+pub const unloaded_squat = Exercise { name: "Squat", reps: 5 }
+pub const split_squat = Exercise { name: "Split squat", reps: 5, safe_in_rough_weather: true }
 
 // Twenty sets of Squat.
 pub fn squats_from(
@@ -51,4 +60,32 @@ pub fn squats_from(
   round_to_nearest: Bool? = none,
 ) -> Program {
   sets_of(Exercise { ..squat, start_kg, max_reps, round_to_nearest })
+}
+
+// Five sets of Squat, which has a substitute without a bar.
+pub const squats = sets_of(squat, 5, split_squat)
+
+// Two blocks, the first of which has to be swapped in rough weather.
+pub const hitch = Program {
+  name: "Hitch",
+  exercises: [
+    Exercise { ..squat, step_kg: 5, substitutes: ["Wall sit"] },
+    Exercise {
+      name: "Floor press",
+      bar: "barbell",
+      start_kg: 40,
+      reps: 8,
+      safe_in_rough_weather: true,
+    },
+    Exercise { name: "Wall sit", reps: 1, rest_seconds: 60, safe_in_rough_weather: true },
+  ],
+  workouts: [
+    Workout {
+      name: "A",
+      blocks: [
+        Block { exercise: "Squat", sets: 3, min_sets: 2 },
+        Block { exercise: "Floor press", sets: 2 },
+      ],
+    },
+  ],
 }

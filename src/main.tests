@@ -5,40 +5,50 @@ import server/access_test { Customer }
 import server/request_search
 import server/scenarios { day, power_loss, start, wait }
 import server/two_worlds
+import ./bodies { Block, Exercise, Program, Workout, hitch }
 import ./gym { Gym }
 import ./samples { rig, rig_with_twenties }
-import ./scenes { Crew, add_gym, hitch, log_in, sign_up, with_server }
+import ./scenes { Crew, add_gym, log_in, session_body, sign_up, with_server }
 
 // A program with every optional field. The tests make up bodies from it, with one value for each
 // field's name, so it has to be called what its exercise is, or no block would find that.
-const every_field = `
-  {"name":"Squat","long_break":{"days":14,"lower_by_percent":20,"stop_at_empty_bar":true},
-   "exercises":[
-     {"name":"Squat","bar":"barbell","start_kg":60,"reps":5,"max_reps":20,"effort":7,
-      "step_kg":5,"max_jump_kg":20,"back_off_percent":15,"set_seconds":45,"rest_seconds":90,
-      "safe_in_rough_weather":true,"substitutes":["Squat"]}],
-   "workouts":[{"name":"A","blocks":[{"exercise":"Squat","sets":3,"min_sets":2}]}]}
-  `
+fn every_field(name: Str = "Squat") -> Text {
+  exercise = Exercise {
+    name,
+    bar: "barbell",
+    start_kg: 60,
+    reps: 5,
+    max_reps: 20,
+    effort: 7,
+    step_kg: 5,
+    max_jump_kg: 20,
+    back_off_percent: 15,
+    set_seconds: 45,
+    rest_seconds: 90,
+    safe_in_rough_weather: true,
+    substitutes: [name],
+  }
+
+  workout = Workout { name: "A", blocks: [Block { exercise: name, sets: 3, min_sets: 2 }] }
+  json.encode(Program { name, exercises: [exercise], workouts: [workout] }.stopping_at_empty_bar())
+}
 
 fn set_up_customer(name: Str) -> Customer {
   (member, spare) = (sign_up(name), log_in(name))
-  (gym, program) =
-    (json.encode(Gym { ..rig, name: "{name} gym" }), hitch.replace("Hitch", "{name} program"))
+  gym = json.encode(Gym { ..rig, name: "{name} gym" })
+  program = json.encode(Program { ..hitch, name: "{name} program" })
   gym_id = member.post("/gyms", gym).text_at("id")
   program_id = member.post("/programs", program).text_at("id")
   expect member.put("/gyms/{gym_id}", gym).status() == 200
   expect member.put("/programs/{program_id}", program).status() == 200
-  first = member.post(
-    "/session",
-    `{"program":"P","gym":"G","workout":"A"}`.replace("P", program_id).replace("G", gym_id),
-  )
+  first = member.post("/session", session_body(program_id, gym_id))
   expect scenes.report(member, first, 5, 6).status() == 200
   expect member.get("/sets?exercise=squat").int_at("sets.size") == 1
   for working in [false, true] {
     expect member.post("/sets", scenes.own_set(gym_id, "Curl", 20, false, working)).status() == 201
   }
 
-  full = every_field.replace("Squat", "{name} lift")
+  full = every_field("{name} lift")
   full_id = member.post("/programs", full).text_at("id")
   expect member.put("/programs/{full_id}", full).status() == 200
   Customer { people: [member], leavers: [(spare, spare.new_request("POST", "/logout", ""))] }
@@ -62,11 +72,12 @@ test "an exercise's bar and starting load are kept apart too" with scenarios {
     crew = Crew()
     before = crew.cal.get("/programs/{crew.program}").body
     for (outsider, status) in [(crew.kim, 403), (crew.ann, 403), (scenarios.anonymous(), 401)] {
-      expect outsider.put("/programs/{crew.program}", every_field).status() == status
+      expect outsider.put("/programs/{crew.program}", every_field()).status() == status
     }
 
-    heavier = hitch.replace(`"start_kg":60`, `"start_kg":100`)
-    expect crew.kim.post("/programs", heavier).status() == 201
+    var heavier = copy hitch
+    heavier.exercises[0].start_kg = 100
+    expect crew.kim.post("/programs", json.encode(heavier)).status() == 201
     expect crew.cal.get("/programs/{crew.program}").body == before
     expect crew.start().json_at("next.kg") == "60.00"
   })
@@ -105,7 +116,7 @@ test "nobody else can tell that Ann has trained, not even her coach or her keepe
 
     // A program's names have to agree, so the test can't make up this request itself.
     for (outsider, status) in [(crew.cal, 200), (crew.kim, 403), (scenarios.anonymous(), 401)] {
-      expect outsider.put("/programs/{crew.program}", every_field).status() == status
+      expect outsider.put("/programs/{crew.program}", every_field()).status() == status
     }
 
     worlds.also_get(["/sets?exercise=squat"])

@@ -1,22 +1,12 @@
 // Scenes in which a lifter is asked for more repetitions than the coach's `reps`.
 import server/scenarios { Reply, day, kill, wait }
-import ./bodies
+import ./bodies { Exercise, sets_of, squats_from, unloaded_squat }
 import ./samples { coarse, gym_with, home, middle, small }
-import ./scenes { Crew, log_in, next_of, number_of, opening, report, with_server }
-
-const ten_squats = `
-  {"name":"Squats","long_break":{"days":14,"lower_by_percent":20},
-   "exercises":[{"name":"Squat","bar":"barbell","start_kg":140,"reps":5,"max_reps":20}],
-   "workouts":[{"name":"A","blocks":[{"exercise":"Squat","sets":10}]}]}
-  `
-
-fn squats_from(start_kg: Int) -> Text { ten_squats.replace("140", "{start_kg}") }
-
-fn without_max_reps(program: Str) -> Text { program.replace(`,"max_reps":20`, "") }
+import ./scenes { Crew, add_program, log_in, next_of, number_of, opening, report, with_server }
 
 test "a light set that's failed is an ordinary failure, at the load on the bar" with scenarios {
   with_server(() => {
-    crew = opening(squats_from(140))
+    crew = opening(squats_from(140, max_reps: 20))
     wait(day)
     light = crew.visit(small)
     expect next_of(light) == "20 at 60.00, due 140.00, same_load" and light.int_at("next.reps") == 5
@@ -27,7 +17,7 @@ test "a light set that's failed is an ordinary failure, at the load on the bar" 
 
 test "a set keeps its number for a new due_kg, but not for a new target" with scenarios {
   with_server(() => {
-    crew = opening(squats_from(140))
+    crew = opening(squats_from(140, max_reps: 20))
     first = crew.visit(small)
     crew.squat(100, working: true)
     same = crew.ann.get("/session")
@@ -42,7 +32,7 @@ test "a set keeps its number for a new due_kg, but not for a new target" with sc
 
 test "a light set costs nothing at home, and doesn't put off the heavy sets' break" with scenarios {
   with_server(() => {
-    crew = opening(squats_from(140))
+    crew = opening(squats_from(140, max_reps: 20))
     wait(day * 7)
     light = crew.visit(small)
     expect next_of(light) == "20 at 60.00, due 140.00, same_load"
@@ -63,7 +53,7 @@ test "a light set costs nothing at home, and doesn't put off the heavy sets' bre
 
 test "without max_reps, a set in a small gym is an ordinary one" with scenarios {
   with_server(() => {
-    crew = opening(without_max_reps(squats_from(140)))
+    crew = opening(squats_from(140))
     wait(day * 7)
     set = crew.visit(small)
     expect next_of(set) == "5 at 60.00, due 140.00, same_load"
@@ -75,7 +65,7 @@ test "without max_reps, a set in a small gym is an ordinary one" with scenarios 
 
 // A week after opening at 100 kg, Ann reports this for 13 at 80 kg. Returns the reply too.
 fn after_a_light_set(reps: Int, effort: Int) -> (Crew, Reply) {
-  crew = opening(squats_from(100))
+  crew = opening(squats_from(100, max_reps: 20))
   wait(day * 7)
   light = crew.visit(middle)
   expect next_of(light) == "13 at 80.00, due 100.00, same_load"
@@ -100,7 +90,7 @@ test "an easy light set earns a step, in every program" with scenarios {
     wait(day)
     expect next_of(crew.visit(home)) == "5 at 102.50, due 102.50, step_up"
 
-    program = crew.kim.post("/programs", without_max_reps(ten_squats)).text_at("id")
+    program = add_program(crew.kim, squats_from(140))
     expect next_of(Crew { ..crew, program }.visit(home)) == "5 at 102.50, due 102.50, step_up"
   })
 }
@@ -117,7 +107,7 @@ test "a light set that's short of its target is worth less, but isn't failed" wi
 
 test "repetitions carry a lifter from one coarse load to the next" with scenarios {
   with_server(() => {
-    crew = Crew(coarse, squats_from(100))
+    crew = Crew(coarse, squats_from(100, max_reps: 20))
     var shown = report(crew.ann, crew.start(), 4, 8)
     for expected in [
       "9 at 80.00, due 90.00, back_off",
@@ -135,7 +125,7 @@ test "repetitions carry a lifter from one coarse load to the next" with scenario
 
 test "a lifter's own sets act on both histories" with scenarios {
   with_server(() => {
-    crew = opening(squats_from(140))
+    crew = opening(squats_from(140, max_reps: 20))
     wait(day)
     second = report(crew.ann, crew.visit(small), 20, 8)
     crew.squat(150, failed: true)
@@ -153,9 +143,9 @@ test "a lifter's own sets act on both histories" with scenarios {
 test "a hard light set doesn't cost a lifter the load that they were climbing back to"
     with scenarios {
   with_server(() => {
-    crew = opening(without_max_reps(ten_squats))
+    crew = opening(squats_from(140))
     _ = report(crew.ann, crew.visit(small), 5, 6)
-    expect crew.cal.put("/programs/{crew.program}", ten_squats).status() == 200
+    crew.rewrite(squats_from(140, max_reps: 20))
     light = crew.visit(gym_with([(15, 2)]))
     expect next_of(light) == "19 at 50.00, due 70.00, step_up"
     _ = report(crew.ann, light, 19, 8)
@@ -170,7 +160,7 @@ test "a hard light set doesn't cost a lifter the load that they were climbing ba
 test "a lifter who has only done light sets is due the starting load until a long break"
     with scenarios {
   with_server(() => {
-    crew = Crew(coarse, squats_from(90))
+    crew = Crew(coarse, squats_from(90, max_reps: 20))
     _ = report(crew.ann, crew.start(), 9, 8)
     wait(day * 13)
     expect next_of(crew.visit(coarse)) == "9 at 80.00, due 90.00, first_time"
@@ -179,7 +169,7 @@ test "a lifter who has only done light sets is due the starting load until a lon
 
 test "a lifter who has only done light sets restarts lower, and climbs from there" with scenarios {
   with_server(() => {
-    crew = Crew(coarse, squats_from(90))
+    crew = Crew(coarse, squats_from(90, max_reps: 20))
     _ = report(crew.ann, crew.start(), 9, 8)
     wait(day * 21)
     back = crew.visit(coarse)
@@ -193,7 +183,7 @@ test "a lifter who has only done light sets restarts lower, and climbs from ther
 test "the starting load's break counts from the first light set, and a failure doesn't end it"
     with scenarios {
   with_server(() => {
-    crew = Crew(small, ten_squats)
+    crew = Crew(small, squats_from(140, max_reps: 20))
     _ = report(crew.ann, crew.start(), 20, 8)
     wait(day * 7)
     _ = report(crew.ann, crew.visit(small), 20, 8)
@@ -210,7 +200,7 @@ test "the starting load's break counts from the first light set, and a failure d
 
 test "a second long break doesn't lower a restart that only light sets followed" with scenarios {
   with_server(() => {
-    crew = opening(bodies.squats_from(140, max_reps: 20).body())
+    crew = opening(squats_from(140, max_reps: 20))
     wait(day * 21)
     light = crew.visit(small)
     expect next_of(light) == "20 at 60.00, due 112.00, long_break"
@@ -225,7 +215,7 @@ test "a second long break doesn't lower a restart that only light sets followed"
 test "the starting load has its break though a failed set came before the light ones"
     with scenarios {
   with_server(() => {
-    crew = Crew(home, bodies.squats_from(140, max_reps: 20).body())
+    crew = Crew(home, squats_from(140, max_reps: 20))
     crew.squat(150, failed: true, reps: 0)
     light = crew.visit(small)
     expect next_of(light) == "20 at 60.00, due 135.00, back_off"
@@ -236,24 +226,18 @@ test "the starting load has its break though a failed set came before the light 
 }
 
 test "a short session allows time for the extra repetitions" with scenarios {
-  (program, target, kept) = each((Text(ten_squats), 20, 3), (without_max_reps(ten_squats), 5, 4))
+  (max_reps, target, kept) = each((some(20), 20, 3), (none, 5, 4))
   with_server(() => {
-    first = Crew(small, program).start(`,"minutes":11`)
+    first = Crew(small, squats_from(140, max_reps)).start(`,"minutes":11`)
     expect next_of(first) == "{target} at 60.00, due 140.00, first_time"
     expect first.int_at("plan.0.sets_left") == kept
-    expect first.int_at("plan.0.sets_trimmed") == 10 - kept
+    expect first.int_at("plan.0.sets_trimmed") == 20 - kept
   })
 }
 
-const push_ups = `
-  {"name":"Push-ups","long_break":{"days":14,"lower_by_percent":20},
-   "exercises":[{"name":"Push-up","reps":10,"max_reps":14}],
-   "workouts":[{"name":"A","blocks":[{"exercise":"Push-up","sets":10}]}]}
-  `
-
 test "a body-weight exercise progresses by repetitions" with scenarios {
   with_server(() => {
-    crew = Crew(home, push_ups)
+    crew = Crew(home, sets_of(Exercise { name: "Push-up", reps: 10, max_reps: 14 }))
     var shown = crew.start()
     expect next_of(shown) == "10 at 0.00, due 0.00, first_time"
     for target in [11, 12, 13, 14, 14] {
@@ -276,17 +260,16 @@ test "a body-weight exercise progresses by repetitions" with scenarios {
 test "a body-weight target follows any program, but not own sets or sets with a bar"
     with scenarios {
   with_server(() => {
-    unloaded = ten_squats.replace(`"bar":"barbell","start_kg":140,`, "")
-    crew = Crew(home, without_max_reps(unloaded))
+    crew = Crew(home, sets_of(unloaded_squat))
     expect report(crew.ann, crew.start(), 9, 6).int_at("next.target_reps") == 5
-    expect crew.cal.put("/programs/{crew.program}", unloaded).status() == 200
+    crew.rewrite(sets_of(Exercise { ..unloaded_squat, max_reps: 20 }))
     second = crew.visit(home)
     expect second.int_at("next.target_reps") == 6
     _ = report(crew.ann, second, 6, 6)
 
     wait(day * 13)
     crew.squat(0, working: true, reps: 18)
-    loaded = Crew { ..crew, program: crew.cal.post("/programs", ten_squats).text_at("id") }
+    loaded = Crew { ..crew, program: add_program(crew.cal, squats_from(140, max_reps: 20)) }
     _ = report(crew.ann, loaded.visit(small), 20, 6)
     expect next_of(crew.visit(home)) == "7 at 0.00, due 0.00, back_off"
     wait(day)

@@ -2,9 +2,9 @@
 import json
 import tasks
 import server/scenarios { Reply, TestClient, day, kill, power_loss, wait }
-import ./bodies
+import ./bodies { squats, squats_from }
 import ./samples { home }
-import ./scenes { Crew, log_in, next_of, own_set, report, sign_up, squats, with_server }
+import ./scenes { Crew, log_in, next_of, own_set, report, session_body, sign_up, with_server }
 
 fn keyed(member: TestClient, key: Str) -> TestClient { member.with_header("Idempotency-Key", key) }
 
@@ -33,7 +33,7 @@ test "a set that's sent again weeks later is logged once, and undoes no back-off
 
 test "a key is forgotten after 60 days, and then its set is logged again" with scenarios {
   with_server(() => {
-    crew = Crew(home, bodies.squats_from(60).body())
+    crew = Crew(home, squats_from(60))
     working = own_set(crew.gym, "Squat", 100, failed: false, working: true)
     for (days_later, logged) in [(0, 1), (59, 1), (2, 2)] {
       wait(day * days_later)
@@ -46,7 +46,7 @@ test "a key is forgotten after 60 days, and then its set is logged again" with s
 
 test "a key can't be used for a different set" with scenarios {
   with_server(() => {
-    crew = Crew(home, bodies.squats_from(60).body())
+    crew = Crew(home, squats_from(60))
     ann = keyed(crew.ann, "k")
     first = ann.post("/sets", own_set(crew.gym, "Squat", 100, failed: false, working: true))
     second = ann.post("/sets", own_set(crew.gym, "Squat", 90, failed: false, working: true))
@@ -73,11 +73,10 @@ fn App.send(edit self, member: TestClient, route: Str, body: Str = "", id: Str =
 
 fn App.send_every_write(edit self, member: TestClient) {
   gym = @send(member, "POST /gyms", json.encode(home)).text_at("id")
-  program = @send(member, "POST /programs", squats).text_at("id")
+  program = @send(member, "POST /programs", json.encode(squats)).text_at("id")
   _ = @send(member, "PUT /gyms/:id", json.encode(home), gym)
-  _ = @send(member, "PUT /programs/:id", squats, program)
-  wanted = `{"program":"P","gym":"G","workout":"A"}`.replace("P", program).replace("G", gym)
-  number = @send(member, "POST /session", wanted).int_at("next.number")
+  _ = @send(member, "PUT /programs/:id", json.encode(squats), program)
+  number = @send(member, "POST /session", session_body(program, gym)).int_at("next.number")
   _ = @send(member, "POST /session/sets", "\{\"number\":{number},\"reps\":5,\"effort\":8}")
   _ = @send(member, "PATCH /session", `{"weather":"rough"}`)
   _ = @send(member, "POST /sets", own_set(gym, "Squat", 100, failed: false, working: true))

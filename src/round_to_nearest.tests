@@ -1,21 +1,12 @@
 // Scenes in which a load may be rounded up to the plates.
 import server/scenarios { Reply, day, wait }
-import ./bodies
+import ./bodies { Exercise, sets_of, squat, squats_from, unloaded_squat }
 import ./gym { Bar, Gym }
 import ./samples { coarse, gym_with, home, olympic, small }
 import ./scenes { Crew, next_of, number_of, opening, report, with_server }
+import ./values { Weight }
 
-const ten_squats = `
-  {"name":"Squats","long_break":{"days":14,"lower_by_percent":20},
-   "exercises":[{"name":"Squat","bar":"barbell","start_kg":97.5,"reps":5,"round_to_nearest":true}],
-   "workouts":[{"name":"A","blocks":[{"exercise":"Squat","sets":10}]}]}
-  `
-
-// `more` is further JSON fields of Squat, each after a comma.
-fn squats_from(start_kg: Str, more: Str = "") -> Text {
-  ten_squats.replace("97.5", start_kg + more)
-}
-
+const rounded_squat = Exercise { ..squat, start_kg: 97.5, round_to_nearest: true }
 const short = Bar { name: "Short", kind: "barbell", kg: 15 }
 
 fn with_bar(gym: Gym, bar: Bar) -> Gym { Gym { ..gym, bars: gym.bars + [bar] } }
@@ -27,7 +18,7 @@ fn Crew.next_day(self, gym: Gym) -> Reply {
 
 test "a set that's rounded up counts at the load on the bar" with scenarios {
   with_server(() => {
-    crew = opening(ten_squats)
+    crew = opening(sets_of(rounded_squat))
     set = crew.next_day(coarse)
     expect next_of(set) == "5 at 100.00, due 97.50, same_load"
     expect set.json_at("next.per_side") == "[20.00,20.00]"
@@ -39,28 +30,29 @@ test "a set that's rounded up counts at the load on the bar" with scenarios {
 }
 
 test "with the setting false or left out, a load is rounded down" with scenarios {
-  setting = each(`,"round_to_nearest":false`, "")
+  setting = each(some(false), none)
   with_server(() => {
-    crew = opening(ten_squats.replace(`,"round_to_nearest":true`, setting))
+    crew = opening(squats_from(97.5, round_to_nearest: setting))
     expect next_of(crew.next_day(coarse)) == "5 at 80.00, due 97.50, same_load"
   })
 }
 
 test "the nearest load may be above or below, and a tie goes to the lighter" with scenarios {
   (due, gym, kg) = each(
-    ("87.50", coarse, 80),
-    ("90.00", coarse, 80),
-    ("92.50", coarse, 100),
-    ("140.00", small, 60),
+    (Weight(87.5), coarse, 80),
+    (Weight(90), coarse, 80),
+    (Weight(92.5), coarse, 100),
+    (Weight(140), small, 60),
   )
   with_server(() => {
-    expect next_of(opening(squats_from(due)).next_day(gym)) == "5 at {kg}.00, due {due}, same_load"
+    expect next_of(opening(squats_from(due, round_to_nearest: true)).next_day(gym))
+      == "5 at {kg}.00, due {due}, same_load"
   })
 }
 
 test "a step is taken from the load that was rounded up" with scenarios {
   with_server(() => {
-    crew = opening(squats_from("60", `,"step_kg":2`))
+    crew = opening(sets_of(Exercise { ..rounded_squat, start_kg: 60, step_kg: 2 }))
     third = report(crew.ann, crew.ann.get("/session"), 5, 6)
     expect next_of(third) == "5 at 62.50, due 62.00, step_up"
     expect third.json_at("next.changes.put_on") == "[1.25]"
@@ -74,7 +66,7 @@ test "a step is taken from the load that was rounded up" with scenarios {
 
 test "only a set that's rounded down has extra repetitions" with scenarios {
   with_server(() => {
-    crew = opening(squats_from("97.5", `,"max_reps":20`))
+    crew = opening(squats_from(97.5, max_reps: 20, round_to_nearest: true))
     set = crew.next_day(coarse)
     expect next_of(set) == "5 at 100.00, due 97.50, same_load"
     expect crew.ann.patch("/session", `{"minutes":10}`).int_at("plan.0.sets_left") == 4
@@ -85,7 +77,7 @@ test "only a set that's rounded down has extra repetitions" with scenarios {
 
 test "repetitions make up for a load that's nearer below" with scenarios {
   with_server(() => {
-    crew = opening(squats_from("87.5", `,"max_reps":20`))
+    crew = opening(squats_from(87.5, max_reps: 20, round_to_nearest: true))
     expect next_of(crew.next_day(coarse)) == "8 at 80.00, due 87.50, same_load"
   })
 }
@@ -93,7 +85,8 @@ test "repetitions make up for a load that's nearer below" with scenarios {
 test "the nearest load is on any bar of the exercise's kind" with scenarios {
   (kind, bar, kg) = each(("barbell", "Short", "95.00"), ("trap", "Olympic", "100.00"))
   with_server(() => {
-    set = opening(squats_from("92.5")).next_day(with_bar(coarse, Bar { ..short, kind }))
+    set = opening(squats_from(92.5, round_to_nearest: true))
+      .next_day(with_bar(coarse, Bar { ..short, kind }))
     expect set.json_at("next.kg") == kg and set.text_at("next.bar") == bar
     expect set.json_at("next.per_side") == "[20.00,20.00]"
   })
@@ -108,7 +101,7 @@ test "of two bars that make a load, the first listed is used, rounded up or not"
   (is_rounded, due) = each((false, "60.00"), (true, "59.00"))
   with_server(() => {
     gym = Gym { ..gym_with([(10, 4), (2.5, 2)]), bars: bars[..] }
-    crew = Crew(gym, bodies.squats_from(60, round_to_nearest: is_rounded).body())
+    crew = Crew(gym, squats_from(60, round_to_nearest: is_rounded))
     if is_rounded { crew.squat(59, working: true) }
     set = crew.start()
     expect set.json_at("next.kg") == "60.00" and set.json_at("next.due_kg") == due
@@ -118,7 +111,7 @@ test "of two bars that make a load, the first listed is used, rounded up or not"
 
 test "new plates bring a set that was rounded up back down, with a new number" with scenarios {
   with_server(() => {
-    crew = opening(ten_squats)
+    crew = opening(sets_of(rounded_squat))
     first = crew.next_day(coarse)
     expect first.json_at("next.kg") == "100.00"
     Crew { ..crew, gym: first.text_at("gym") }.restock(home)
@@ -127,19 +120,18 @@ test "new plates bring a set that was rounded up back down, with a new number" w
   })
 }
 
-const trap_squats = `
-  {"name":"Trap squats","long_break":{"days":14,"lower_by_percent":20},
-   "exercises":[
-     {"name":"Trap squat","bar":"trap","start_kg":97.5,"reps":5,"round_to_nearest":FIRST,
-      "substitutes":["Squat"]},
-     {"name":"Squat","bar":"barbell","start_kg":97.5,"reps":5,"round_to_nearest":SECOND}],
-   "workouts":[{"name":"A","blocks":[{"exercise":"Trap squat","sets":10}]}]}
-  `
-
 test "a substitute follows its own setting" with scenarios {
   (is_set, kg) = each((true, "100.00"), (false, "80.00"))
   with_server(() => {
-    program = trap_squats.replace("FIRST", "{not is_set}").replace("SECOND", "{is_set}")
+    trap_squat = Exercise {
+      ..rounded_squat,
+      name: "Trap squat",
+      bar: "trap",
+      round_to_nearest: not is_set,
+    }
+
+    program =
+      sets_of(trap_squat, substitute: Exercise { ..rounded_squat, round_to_nearest: is_set })
     set = opening(program).next_day(coarse)
     expect set.text_at("next.exercise") == "Squat" and set.json_at("next.kg") == kg
   })
@@ -147,7 +139,7 @@ test "a substitute follows its own setting" with scenarios {
 
 test "the setting does nothing without a bar" with scenarios {
   with_server(() => {
-    crew = Crew(home, ten_squats.replace(`"bar":"barbell","start_kg":97.5,`, ""))
+    crew = Crew(home, sets_of(Exercise { ..unloaded_squat, round_to_nearest: true }))
     first = crew.start()
     expect next_of(first) == "5 at 0.00, due 0.00, first_time"
     expect next_of(report(crew.ann, first, 5, 6)) == "5 at 0.00, due 0.00, same_load"
@@ -155,9 +147,9 @@ test "the setting does nothing without a bar" with scenarios {
 }
 
 test "a back-off is rounded down, however near the failed load is" with scenarios {
-  (failed, expected) = each(("97.5", "80.00, due 92.62"), ("100", "80.00, due 95.00"))
+  (failed, expected) = each((Weight(97.5), "80.00, due 92.62"), (Weight(100), "80.00, due 95.00"))
   with_server(() => {
-    crew = Crew(home, squats_from(failed, `,"back_off_percent":5`))
+    crew = Crew(home, sets_of(Exercise { ..rounded_squat, start_kg: failed, back_off_percent: 5 }))
     _ = report(crew.ann, crew.start(), 4, 10)
     expect next_of(crew.next_day(coarse)) == "5 at {expected}, back_off"
   })
@@ -165,7 +157,7 @@ test "a back-off is rounded down, however near the failed load is" with scenario
 
 test "a failed load holds rounding back for the rest of its session" with scenarios {
   with_server(() => {
-    crew = opening(ten_squats)
+    crew = opening(sets_of(rounded_squat))
     _ = crew.next_day(coarse)
     crew.squat(98, failed: true)
     crew.squat(95, working: true)
@@ -175,10 +167,10 @@ test "a failed load holds rounding back for the rest of its session" with scenar
 }
 
 test "a restart isn't rounded up, even if it may stop at the empty bar" with scenarios {
-  stops = each("false", "true")
+  stops = each(false, true)
   with_server(() => {
-    program = squats_from("97.5", `,"max_reps":20`)
-    crew = opening(program.replace(`"days":14`, `"days":14,"stop_at_empty_bar":` + stops))
+    program = squats_from(97.5, max_reps: 20, round_to_nearest: true)
+    crew = opening(program.stopping_at_empty_bar(stops))
     wait(day * 14)
     expect next_of(crew.visit(coarse)) == "15 at 60.00, due 78.00, long_break"
   })
@@ -186,7 +178,7 @@ test "a restart isn't rounded up, even if it may stop at the empty bar" with sce
 
 test "a restart stops at the lightest empty bar, though another is nearer" with scenarios {
   with_server(() => {
-    crew = opening(squats_from("22.5").replace(`"days":14`, `"days":14,"stop_at_empty_bar":true`))
+    crew = opening(squats_from(22.5, round_to_nearest: true).stopping_at_empty_bar())
     wait(day * 14)
     expect next_of(crew.visit(coarse)) == "5 at 20.00, due 18.00, long_break"
     expect crew.visit(with_bar(coarse, short)).json_at("next.kg") == "15.00"
@@ -194,22 +186,23 @@ test "a restart stops at the lightest empty bar, though another is nearer" with 
 }
 
 test "a set is rounded up as far as the coach's largest jump, and no further" with scenarios {
-  (jump, kg) = each(("7.49", 80), ("7.5", 100))
+  (jump, kg) = each((Weight(7.49), 80), (Weight(7.5), 100))
   with_server(() => {
-    crew = opening(squats_from("92.5", `,"max_jump_kg":` + jump))
+    crew = opening(sets_of(Exercise { ..rounded_squat, start_kg: 92.5, max_jump_kg: jump }))
     expect next_of(crew.next_day(coarse)) == "5 at {kg}.00, due 92.50, same_load"
   })
 }
 
 test "a first set isn't rounded up above the starting load" with scenarios {
   with_server(() => {
-    expect next_of(Crew(coarse, ten_squats).start()) == "5 at 80.00, due 97.50, first_time"
+    expect next_of(Crew(coarse, sets_of(rounded_squat)).start())
+      == "5 at 80.00, due 97.50, first_time"
   })
 }
 
 test "failing a set of the lifter's own after a light one doesn't add weight" with scenarios {
   with_server(() => {
-    crew = Crew(coarse, squats_from("97.5", `,"max_reps":20`))
+    crew = Crew(coarse, squats_from(97.5, max_reps: 20, round_to_nearest: true))
     expect next_of(report(crew.ann, crew.start(), 12, 8)) == "12 at 80.00, due 97.50, first_time"
     crew.squat(105, failed: true, reps: 0)
     expect next_of(crew.ann.get("/session")) == "11 at 80.00, due 94.50, back_off"
@@ -218,7 +211,7 @@ test "failing a set of the lifter's own after a light one doesn't add weight" wi
 
 test "a failed load isn't given again by rounding up, in that session or the next" with scenarios {
   with_server(() => {
-    crew = Crew(coarse, squats_from("80"))
+    crew = Crew(coarse, squats_from(80, round_to_nearest: true))
     expect next_of(report(crew.ann, crew.start(), 2, 8)) == "5 at 60.00, due 72.00, back_off"
     expect next_of(crew.next_day(coarse)) == "5 at 60.00, due 72.00, back_off"
   })
@@ -226,7 +219,7 @@ test "a failed load isn't given again by rounding up, in that session or the nex
 
 test "a back-off is rounded down in any gym" with scenarios {
   with_server(() => {
-    crew = Crew(home, squats_from("110"))
+    crew = Crew(home, squats_from(110, round_to_nearest: true))
     expect next_of(report(crew.ann, crew.start(), 2, 8)) == "5 at 97.50, due 99.00, back_off"
     expect next_of(crew.next_day(coarse)) == "5 at 80.00, due 99.00, back_off"
   })
@@ -234,7 +227,7 @@ test "a back-off is rounded down in any gym" with scenarios {
 
 test "a back-off is rounded down until light sets have made up for it" with scenarios {
   with_server(() => {
-    crew = Crew(coarse, squats_from("80", `,"max_reps":20`))
+    crew = Crew(coarse, squats_from(80, max_reps: 20, round_to_nearest: true))
     second = report(crew.ann, crew.start(), 2, 8)
     expect next_of(second) == "12 at 60.00, due 72.00, back_off"
     third = report(crew.ann, second, 5, 8)
@@ -246,7 +239,7 @@ test "a back-off is rounded down until light sets have made up for it" with scen
 test "an all-out light set is followed by the same again" with scenarios {
   (effort, expected) = each((10, "10 at 80.00"), (8, "5 at 100.00"))
   with_server(() => {
-    crew = Crew(coarse, squats_from("80", `,"max_reps":20`))
+    crew = Crew(coarse, squats_from(80, max_reps: 20, round_to_nearest: true))
     var shown = crew.start()
     for _ in 0..5 {
       shown = report(crew.ann, shown, shown.int_at("next.target_reps"), 6)
@@ -262,7 +255,7 @@ test "a load is rounded down after too hard a set, unless that's only for the re
   is_own = each(false, true)
   (effort, kg) = each((9, 80), (8, 100))
   with_server(() => {
-    crew = Crew(home, ten_squats)
+    crew = Crew(home, sets_of(rounded_squat))
     if is_own {
       crew.squat(97.5, working: true, effort: effort)
     } else {
@@ -281,9 +274,9 @@ test "a load is rounded down after too hard a set, unless that's only for the re
 test "a set is too hard by the effort that's asked for now" with scenarios {
   (asked, kg) = each((7, 80), (8, 100), (9, 100))
   with_server(() => {
-    crew = opening(ten_squats)
-    program = squats_from("97.5", ",\"effort\":{asked}")
-    expect crew.cal.put("/programs/{crew.program}", program).status() == 200
+    crew = opening(sets_of(rounded_squat))
+    program = sets_of(Exercise { ..rounded_squat, effort: asked })
+    crew.rewrite(program)
     expect next_of(crew.next_day(coarse)) == "5 at {kg}.00, due 97.50, same_load"
   })
 }

@@ -1,6 +1,7 @@
 // What the tests that run the whole server have in common.
 import json
 import server/scenarios { Reply, TestClient, anonymous, as_user }
+import ./bodies { Program }
 import ./gym { Gym }
 import ./main
 import ./samples
@@ -16,46 +17,41 @@ fn enter(path: Str, name: Str) -> TestClient {
   as_user(name).with_login(anonymous().post(path, "name={name}&password={name}+password", :form))
 }
 
-pub const hitch = `
-  {"name":"Hitch","long_break":{"days":14,"lower_by_percent":20},
-   "exercises":[
-     {"name":"Squat","bar":"barbell","start_kg":60,"reps":5,"step_kg":5,"substitutes":["Wall sit"]},
-     {"name":"Floor press","bar":"barbell","start_kg":40,"reps":8,"safe_in_rough_weather":true},
-     {"name":"Wall sit","reps":1,"rest_seconds":60,"safe_in_rough_weather":true}],
-   "workouts":[{"name":"A","blocks":[
-     {"exercise":"Squat","sets":3,"min_sets":2},{"exercise":"Floor press","sets":2}]}]}
-  `
-
-pub const squats = `
-  {"name":"Squats","long_break":{"days":14,"lower_by_percent":20},
-   "exercises":[
-     {"name":"Squat","bar":"barbell","start_kg":60,"reps":5,"substitutes":["Split squat"]},
-     {"name":"Split squat","reps":5,"safe_in_rough_weather":true}],
-   "workouts":[{"name":"A","blocks":[{"exercise":"Squat","sets":5}]}]}
-  `
-
-// Returns its id.
+// These two return the new id.
 pub fn add_gym(keeper: TestClient, gym: Gym) -> Text {
   keeper.post("/gyms", json.encode(gym)).text_at("id")
+}
+
+pub fn add_program(coach: TestClient, program: Program) -> Text {
+  coach.post("/programs", json.encode(program)).text_at("id")
 }
 
 // Kim keeps the gym, and Cal has written the program that Ann follows.
 pub data Crew { kim: TestClient, cal: TestClient, ann: TestClient, gym: Text, program: Text }
 
-pub fn Crew.new(gym: Gym = samples.rig, program_body: Str = hitch) -> Crew {
+pub fn Crew.new(gym: Gym = samples.rig, program: Program = bodies.hitch) -> Crew {
   (kim, cal) = (sign_up("kim"), sign_up("cal"))
   gym_id = add_gym(kim, gym)
-  program = cal.post("/programs", program_body).text_at("id")
-  Crew { kim, cal, ann: sign_up("ann"), gym: gym_id, program }
+  program_id = add_program(cal, program)
+  Crew { kim, cal, ann: sign_up("ann"), gym: gym_id, program: program_id }
 }
 
-// Starts a session for Ann. `more` is further JSON fields, each after a comma.
+// The body for POST /session. `more` is further JSON fields, each after a comma.
+pub fn session_body(program: Str, gym: Str, more: Str = "") -> Text {
+  "\{\"program\":\"{program}\",\"workout\":\"a\",\"gym\":\"{gym}\"{more}}"
+}
+
+// Starts a session for Ann.
 pub fn Crew.start(self, more: Str = "") -> Reply {
-  @ann.post("/session", "\{\"program\":\"{@program}\",\"workout\":\"a\",\"gym\":\"{@gym}\"{more}}")
+  @ann.post("/session", session_body(@program, @gym, more))
 }
 
 pub fn Crew.restock(self, gym: Gym) {
   expect @kim.put("/gyms/{@gym}", json.encode(gym)).status() == 200
+}
+
+pub fn Crew.rewrite(self, program: Program) {
+  expect @cal.put("/programs/{@program}", json.encode(program)).status() == 200
 }
 
 pub fn Crew.end(self) { expect @ann.delete("/session").status() == 204 }
@@ -67,7 +63,7 @@ pub fn Crew.visit(self, gym: Gym) -> Reply {
 }
 
 // Ann completes the program's first set at home, which is neither easy nor failed.
-pub fn opening(program: Str) -> Crew {
+pub fn opening(program: Program) -> Crew {
   crew = Crew(samples.home, program)
   expect report(crew.ann, crew.start(), 5, 8).status() == 200
   crew

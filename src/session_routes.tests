@@ -1,8 +1,10 @@
 import server/scenarios { day, kill, wait }
-import ./bodies
+import ./bodies {
+  Exercise, Program, sets_of, split_squat, squat, squats, squats_from, unloaded_squat,
+}
 import ./gym { Bar }
 import ./samples { gym_with, home, olympic, rig_with_twenties }
-import ./scenes { Crew, hitch, next_of, number_of, own_set, report, squats, with_server }
+import ./scenes { Crew, add_program, next_of, number_of, own_set, report, with_server }
 import ./state { Authored }
 
 // The next set's exercise and load.
@@ -45,8 +47,8 @@ test "a failed set and a long break both count in another coach's program" with 
     expect lift_of(report(crew.ann, crew.start(), 3, 10)) == "Squat 50.00"
     expect crew.ann.delete("/session").status() == 204
 
-    heavier = hitch.replace("Squat", "SQUAT").replace(`"start_kg":60`, `"start_kg":100`)
-    crew.program = crew.kim.post("/programs", heavier).text_at("id")
+    heavier = sets_of(Exercise { ..squat, name: "SQUAT", start_kg: 100 })
+    crew.program = add_program(crew.kim, heavier)
     expect lift_of(crew.start()) == "SQUAT 50.00"
 
     wait(day * 14)
@@ -58,12 +60,12 @@ test "a failed set and a long break both count in another coach's program" with 
 
 test "programs share a load by the exercise's name, whatever their reps" with scenarios {
   with_server(() => {
-    singles = bodies.sets_of(bodies.Exercise { ..bodies.squat, start_kg: 140, reps: 1 })
-    fifteens = bodies.sets_of(bodies.Exercise { ..bodies.squat, start_kg: 40, reps: 15 })
-    var crew = Crew(home, singles.body())
+    singles = sets_of(Exercise { ..squat, start_kg: 140, reps: 1 })
+    fifteens = sets_of(Exercise { ..squat, start_kg: 40, reps: 15 })
+    var crew = Crew(home, singles)
     expect report(crew.ann, crew.start(), 1, 8).status() == 200
     wait(day)
-    crew.program = crew.kim.post("/programs", fifteens.body()).text_at("id")
+    crew.program = add_program(crew.kim, fifteens)
     expect next_of(crew.visit(home)) == "15 at 140.00, due 140.00, same_load"
   })
 }
@@ -89,7 +91,7 @@ test "a load isn't shown once the keeper has taken its plates away" with scenari
 test "a bar that's renamed is another bar, so its set gets a new number" with scenarios {
   with_server(() => {
     gym = gym_with([(10, 4), (2.5, 2)])
-    crew = Crew(gym, bodies.squats_from(60).body())
+    crew = Crew(gym, squats_from(60))
     first = crew.start()
     crew.restock(Gym { ..gym, bars: [Bar { ..olympic, name: "Deck" }] })
     expect crew.ann.get("/session").text_at("status") == "gym_changed"
@@ -161,7 +163,7 @@ test "a failed set of the lifter's own caps their session" with scenarios {
 
 test "a failed set only adds to the rest if it was prescribed" with scenarios {
   with_server(() => {
-    crew = Crew(home, bodies.squats_from(100).body())
+    crew = Crew(home, squats_from(100))
     _ = crew.start()
     crew.squat(100, failed: true, reps: 2)
     lowered = crew.ann.get("/session")
@@ -306,7 +308,7 @@ test "a set that's swapped out and back has a new number, and the old one wasn't
 
 test "a repeat is known as one when no sets are left, but not in the next session" with scenarios {
   with_server(() => {
-    crew = Crew(home, squats.replace(`"sets":5`, `"sets":1`))
+    crew = Crew(home, sets_of(squat, 1))
     only = crew.start()
     expect report(crew.ann, only, 5, 8).text_at("status") == "finished"
     expect refusal(report(crew.ann, only, 5, 8)) == "409 already_reported"
@@ -315,12 +317,8 @@ test "a repeat is known as one when no sets are left, but not in the next sessio
   })
 }
 
-fn stopping_at_empty_bar(program: Str) -> Text {
-  program.replace(`"lower_by_percent":20`, `"lower_by_percent":20,"stop_at_empty_bar":true`)
-}
-
 // Ann does one set at the program's starting load, and comes back to `gym` three weeks later.
-fn back_after_a_break(program: Str, gym: Gym = home) -> scenarios.Reply {
+fn back_after_a_break(program: Program, gym: Gym = home) -> scenarios.Reply {
   crew = Crew(home, program)
   _ = report(crew.ann, crew.start(), 5, 8)
   crew.restock(gym)
@@ -328,11 +326,11 @@ fn back_after_a_break(program: Str, gym: Gym = home) -> scenarios.Reply {
   crew.start()
 }
 
-fn for_a_novice() -> Text { squats.replace(`"start_kg":60`, `"start_kg":22.5`) }
+const for_a_novice = sets_of(Exercise { ..squat, start_kg: 22.5 }, 5, split_squat)
 
 test "a coach can have a long break stop at the empty bar" with scenarios {
   with_server(() => {
-    back = back_after_a_break(stopping_at_empty_bar(for_a_novice()))
+    back = back_after_a_break(for_a_novice.stopping_at_empty_bar())
     expect lift_and_reason(back) == "Squat 20.00 long_break"
     expect back.json_at("next.per_side") == "[]"
   })
@@ -341,8 +339,8 @@ test "a coach can have a long break stop at the empty bar" with scenarios {
 test "the empty bar isn't given unless the coach says so, or if it's over the last set"
     with scenarios {
   (program, gym) = each(
-    (for_a_novice(), home),
-    (stopping_at_empty_bar(for_a_novice()), Gym { ..home, bars: [Bar { ..olympic, kg: 25 }] }),
+    (for_a_novice, home),
+    (for_a_novice.stopping_at_empty_bar(), Gym { ..home, bars: [Bar { ..olympic, kg: 25 }] }),
   )
 
   with_server(() => {
@@ -353,7 +351,7 @@ test "the empty bar isn't given unless the coach says so, or if it's over the la
 }
 
 test "stopping at the empty bar changes nothing where the percentage can be met" with scenarios {
-  program = each(Text(squats), stopping_at_empty_bar(squats))
+  program = each(squats, squats.stopping_at_empty_bar())
   with_server(() => {
     expect lift_and_reason(back_after_a_break(program)) == "Squat 47.50 long_break"
   })
@@ -361,8 +359,7 @@ test "stopping at the empty bar changes nothing where the percentage can be met"
 
 // Ann has a session of one body-weight Squat, which is completed at 5 repetitions.
 fn Crew.squat_unloaded(self, reps: Int) {
-  unloaded = squats.replace(`"bar":"barbell","start_kg":60,`, "")
-  at_sea = Crew { ..self, program: @cal.post("/programs", unloaded).text_at("id") }
+  at_sea = Crew { ..self, program: add_program(@cal, sets_of(unloaded_squat)) }
   set = at_sea.start()
   expect lift_of(set) == "Squat 0.00" and report(@ann, set, reps, 8).status() == 200
   @end()
@@ -397,7 +394,7 @@ test "a failed body-weight set rules out the bar until a set is completed" with 
 test "a failed set at 0 kg rules out the bar all session, and one for the record doesn't end that"
     with scenarios {
   with_server(() => {
-    crew = Crew(home, stopping_at_empty_bar(squats))
+    crew = Crew(home, squats.stopping_at_empty_bar())
     crew.squat(0, failed: true)
     crew.squat(60)
     expect crew.start().text_at("plan.0.obstacle") == "bar_too_heavy"

@@ -1,6 +1,7 @@
 const monday = Moment.epoch()
 
-// What the last release stored after this set and then these failed sets of the lifter's own.
+// A History's first version was just a LastSet. This is what that had after one set, and then
+// these failed sets of the lifter's own.
 fn stored(kg: Kg, outcome: Outcome, attempts: [Kg]) -> LastSet {
   var last = LastSet { kg, goal_kg: kg, outcome, at: monday }
   for at, attempt in attempts { last = after_own_set(last, attempt, true, monday + 1h * at) }
@@ -38,7 +39,7 @@ test "stored light sets count their break from the last that was kept, whatever 
   for day in [0, 7] { history.put_light(light_set(day), 85.72) }
   expect history.lights_began() == monday
 
-  history.first_light_at = none  // The last release didn't store this.
+  history.first_light_at = none  // as in a row from before this field was added
   if each(false, true) { history.add_own_set(100, 8, true, monday + 24h * 8) }
   if each(false, true) { history.put_light(light_set(9), 85.72) }
   expect history.lights_began() == monday + 24h * 7

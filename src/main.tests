@@ -22,6 +22,7 @@ fn every_field(name: Str = "Squat") -> Text {
     effort: 7,
     step_kg: 5,
     max_jump_kg: 20,
+    round_to_nearest: true,
     back_off_percent: 15,
     set_seconds: 45,
     rest_seconds: 90,

@@ -2,7 +2,7 @@
 // replies with model.tests.
 import json
 import server/scenarios { Reply, TestClient, kill, move_clock, start }
-import ./model { Bar, Done, Due, Gym, Lift, Load, Outcome, Program, Session }
+import ./model { Bar, Done, NextSet, Gym, Lift, Load, Outcome, Program, Session }
 import ./scenes { log_in, sign_up, with_server }
 
 type Weight = Decimal(2)
@@ -60,7 +60,7 @@ test "the server gives the model's sets, and logs each once" (
 
 // A bar, and the plates on one side of it.
 data Loaded { bar: Bar, side: List<Int> }
-data Given { number: Int, block: Size, set: Due, loaded: Loaded? }
+data Given { number: Int, block: Size, set: NextSet, loaded: Loaded? }
 
 data Visit {
   session: Session,
@@ -257,7 +257,7 @@ fn Run.lift(edit self, outcome: Outcome, reach: Reach, is_too_hard: Bool) {
 fn Run.expect_planned(edit self, reply: Reply) {
   edit visit = @visit else panic("only a session is planned")
   (gym, now) = (@gyms[visit.gym], Clock.now())
-  due = visit.session.due(@log, gym, now)
+  next_sets = visit.session.next_sets(@log, gym, now)
   var kept = List<Int>()
   for at in 0..3 {
     kept.push(reply.int_at("plan.{at}.sets_left"))
@@ -267,7 +267,7 @@ fn Run.expect_planned(edit self, reply: Reply) {
   // The server read the clock a moment before this test did, so an exact fit may go either way.
   expect [-1s, 1s].any(moment => {
     session = Session { ..visit.session, deadline: visit.session.deadline.map(at => at + moment) }
-    kept == session.sets_kept(due, now)
+    kept == session.sets_kept(next_sets, now)
   })
 
   waiting = visit.given.take()
@@ -276,10 +276,10 @@ fn Run.expect_planned(edit self, reply: Reply) {
     return
   }
 
-  set = due[block] else panic("a block with sets has something due")
+  set = next_sets[block] else panic("a block with sets has something due")
   expect reply.text_at("next.exercise") == set.lift.name
   expect reply.json_at("next.kg") == kg(set.weight)
-  expect reply.json_at("next.due_kg") == kg(set.aim)
+  expect reply.json_at("next.due_kg") == kg(set.due)
   expect reply.int_at("next.target_reps") == set.target
   expect reply.text_at("next.reason") == set.reason
   loaded = loaded_in(reply)

@@ -1,5 +1,6 @@
-// A slow, plain version of the training rules, written from NOTES.md. It shares no code with the
-// server, and works everything out from the log. Weights are in hundredths of a kilogram.
+// A slow, plain version of the training rules, written from README.md and NOTES.md. It shares no
+// code with the server, and works everything out from the log. Weights are in hundredths of a
+// kilogram.
 
 // There are few choices of each thing, so that generated steps keep meeting one another.
 pub type Lift = squat | press | row
@@ -134,10 +135,10 @@ pub data Session {
   done: [Int; 3] = [0; 3],
 }
 
-pub data Due { lift: Lift, weight: Int, target: Int, aim: Int, goal: Int, reason: Text }
+pub data NextSet { lift: Lift, weight: Int, target: Int, due: Int, goal: Int, reason: Text }
 
 // The set of this exercise that's due, or none if it can't be done.
-fn Session.set_of(self, lift: Lift, log: [Done], gym: Gym, now: Moment) -> Due? {
+fn Session.set_of(self, lift: Lift, log: [Done], gym: Gym, now: Moment) -> NextSet? {
   exercise = @program.exercises[Int(lift)]
   if @is_rough and not exercise.is_safe { return none }
   var history = log.filter(done => done.lift == lift and not done.is_for_record)
@@ -150,15 +151,15 @@ fn Session.set_of(self, lift: Lift, log: [Done], gym: Gym, now: Moment) -> Due? 
     history.retain(done => done.weight > 0)
   }
 
-  counted = history.map(done => Done { ..done, weight: done.worth else done.weight })
-  first = @aim_after(counted, lift, log, now)
-  second = @aim_after(@without_light_sets(history, now), lift, log, now)
-  followed = if second.aim > first.aim { second } else { first }
-  Aim { aim, goal, most, restarts, reason, has_failed } = followed
+  at_worth = history.map(done => Done { ..done, weight: done.worth else done.weight })
+  with_light = @load_after(at_worth, lift, log, now)
+  without_light = @load_after(@without_light_sets(history, now), lift, log, now)
+  followed = if without_light.due > with_light.due { without_light } else { with_light }
+  NextLoad { due, goal, most, restarts, reason, has_failed } = followed
   range = exercise.range
   kind = exercise.equipment.kind else {
     target = range.nearest(@reps_without_bar(lift, log, now))
-    return Due { lift, weight: 0, target, aim: 0, goal, reason }
+    return NextSet { lift, weight: 0, target, due: 0, goal, reason }
   }
 
   loads = gym.loads(kind)
@@ -169,14 +170,14 @@ fn Session.set_of(self, lift: Lift, log: [Done], gym: Gym, now: Moment) -> Due? 
 
   was_too_hard = history.last() is some(latest) and latest.effort > exercise.effort
   weight = if exercise.round_to_nearest and not has_failed and not was_too_hard {
-    try allowed.min_by(load => ((load - aim).abs(), load))
+    try allowed.min_by(load => ((load - due).abs(), load))
   } else {
-    try (allowed.filter(load => load <= aim).max() else allowed.min())
+    try (allowed.filter(load => load <= due).max() else allowed.min())
   }
 
-  target = range.nearest(aim * (30 + range.reps) / weight - 30)
-  carried = if target > range.reps { goal } else { max(goal, second.goal) }
-  Due { lift, weight, target, aim, goal: carried, reason }
+  target = range.nearest(due * (30 + range.reps) / weight - 30)
+  carried = if target > range.reps { goal } else { max(goal, without_light.goal) }
+  NextSet { lift, weight, target, due, goal: carried, reason }
 }
 
 // If the only sets that were completed or prescribed are light, the starting load stands in for
@@ -201,12 +202,19 @@ fn Session.reps_without_bar(self, lift: Lift, log: [Done], now: Moment) -> Int {
 }
 
 // What one history calls for. No load may be over `most`, and only an empty bar over a restart.
-data Aim { aim: Int, goal: Int, most: Int, restarts: List<Int>, reason: Text, has_failed: Bool }
+data NextLoad {
+  due: Int,
+  goal: Int,
+  most: Int,
+  restarts: List<Int>,
+  reason: Text,
+  has_failed: Bool,
+}
 
-fn Session.aim_after(self, history: [Done], lift: Lift, log: [Done], now: Moment) -> Aim {
+fn Session.load_after(self, history: [Done], lift: Lift, log: [Done], now: Moment) -> NextLoad {
   exercise = @program.exercises[Int(lift)]
-  var aim = if exercise.equipment is :body { 0 } else { exercise.start.weight }
-  var goal = aim, most = aim, caps = List<Int>(), restarts = List<Int>()
+  var due = if exercise.equipment is :body { 0 } else { exercise.start.weight }
+  var goal = due, most = due, caps = List<Int>(), restarts = List<Int>()
 
   // Failed sets of the lifter's own at the end of the log earn nothing, and only set caps.
   var sets = copy history, attempts = List<Done>()
@@ -218,13 +226,13 @@ fn Session.aim_after(self, history: [Done], lift: Lift, log: [Done], now: Moment
   if sets.last() is some(last) {
     most = if last.outcome is :failed { last.weight } else { last.weight + exercise.jump.weight }
     earned = max(last.goal, last.weight)
-    aim = match last.outcome {
+    due = match last.outcome {
       :failed => last.weight * (100 - exercise.back_off.percent) / 100
       :held => last.weight
       :easy => min(earned + exercise.step.weight, most)
     }
 
-    goal = if last.outcome is :easy { max(earned, aim) } else { aim }
+    goal = if last.outcome is :easy { max(earned, due) } else { due }
     if now - last.at >= 24h * @program.break_days {
       restarts.push(last.weight * (100 - @program.lower_by.percent) / 100)
       caps.push(last.weight)
@@ -232,9 +240,9 @@ fn Session.aim_after(self, history: [Done], lift: Lift, log: [Done], now: Moment
   }
 
   if attempts.map(done => done.weight).min() is some(lightest) {
-    if sets.last() is some(last) { aim = min(aim, last.weight) }
-    aim = min(aim, lightest * (100 - exercise.back_off.percent) / 100)
-    goal = aim
+    if sets.last() is some(last) { due = min(due, last.weight) }
+    due = min(due, lightest * (100 - exercise.back_off.percent) / 100)
+    goal = due
     caps.push(lightest)
     if attempts.any(done => now - done.at >= 24h * @program.break_days) {
       restarts.push(lightest * (100 - @program.lower_by.percent) / 100)
@@ -247,26 +255,26 @@ fn Session.aim_after(self, history: [Done], lift: Lift, log: [Done], now: Moment
 
   for cap in caps { most = min(most, cap) }
   for cap in caps + restarts {
-    aim = min(aim, cap)
+    due = min(due, cap)
     goal = min(goal, cap)
   }
 
   is_break = (sets.last() else attempts.last()) is some(since)
     and now - since.at >= 24h * @program.break_days
-  if exercise.equipment is :body { aim = 0 }
+  if exercise.equipment is :body { due = 0 }
   has_failed = history.last()?.outcome == :failed
-  Aim { aim, goal, most, restarts, reason: reason_for(aim, history, is_break), has_failed }
+  NextLoad { due, goal, most, restarts, reason: reason_for(due, history, is_break), has_failed }
 }
 
-fn reason_for(aim: Int, history: [Done], is_break: Bool) -> Text {
+fn reason_for(due: Int, history: [Done], is_break: Bool) -> Text {
   last = history.last() else return "first_time"
   if is_break { return "long_break" }
-  if aim > last.weight { "step_up" } else if aim < last.weight { "back_off" } else { "same_load" }
+  if due > last.weight { "step_up" } else if due < last.weight { "back_off" } else { "same_load" }
 }
 
 // The line that's logged when this set is reported with `reps` and `effort`.
-pub fn Session.judge(self, set: Due, reps: Int, effort: Int, now: Moment) -> Done {
-  Due { lift, weight, goal, target, .. } = set
+pub fn Session.judge(self, set: NextSet, reps: Int, effort: Int, now: Moment) -> Done {
+  NextSet { lift, weight, goal, target, .. } = set
   exercise = @program.exercises[Int(lift)]
   least = exercise.range.reps
   if reps < least {
@@ -285,7 +293,7 @@ pub fn Session.judge(self, set: Due, reps: Int, effort: Int, now: Moment) -> Don
 }
 
 // What's due in each block, if anything is.
-pub fn Session.due(self, log: [Done], gym: Gym, now: Moment) -> List<Due?> {
+pub fn Session.next_sets(self, log: [Done], gym: Gym, now: Moment) -> List<NextSet?> {
   List.filled_by(3, at => {
     block = @program.blocks[at]
     if @done[at] == block.sets() { return none }
@@ -295,8 +303,8 @@ pub fn Session.due(self, log: [Done], gym: Gym, now: Moment) -> List<Due?> {
 }
 
 // How many sets of each block are kept. Sets are added one at a time for as long as they fit.
-pub fn Session.sets_kept(self, due: [Due?], now: Moment) -> List<Int> {
-  wanted = List.filled_by(3, at => if due[at] is none {
+pub fn Session.sets_kept(self, next_sets: [NextSet?], now: Moment) -> List<Int> {
+  wanted = List.filled_by(3, at => if next_sets[at] is none {
     0
   } else {
     @program.blocks[at].sets() - @done[at]
@@ -309,7 +317,7 @@ pub fn Session.sets_kept(self, due: [Due?], now: Moment) -> List<Int> {
       while kept[at] < wanted[at] and (is_extra or @done[at] + kept[at] < block.min_sets) {
         var more = copy kept
         more[at] += if @done[at] + kept[at] == 0 { block.min_sets } else { 1 }
-        if @end_of(more, due, now) > deadline { break }
+        if @end_of(more, next_sets, now) > deadline { break }
         kept = more
       }
     }
@@ -319,10 +327,10 @@ pub fn Session.sets_kept(self, due: [Due?], now: Moment) -> List<Int> {
 }
 
 // When a lifter who keeps the coach's pace would put the bar down for the last time.
-fn Session.end_of(self, sets: [Int], due: [Due?], now: Moment) -> Moment {
+fn Session.end_of(self, sets: [Int], next_sets: [NextSet?], now: Moment) -> Moment {
   var ready = max(now, @rest_until), end = now
   for at, count in sets {
-    set = due[at] else continue
+    set = next_sets[at] else continue
     exercise = @program.exercises[Int(set.lift)]
     for _ in 0..count {
       end = ready + 1s * set_seconds + 3s * (set.target - exercise.range.reps)

@@ -27,19 +27,16 @@ These are the ones that neither SPEC.md nor README.md gives.
 ### Loads
 - An exercise is known by its name, ignoring case, in every gym and program.
 - Weights are in kilograms, to two places, so a 45 lb plate is 20.41.
-- A completed set at or above the coach's effort earns no step. Repetitions beyond the target earn
-  nothing.
-- Steps that are rounded away add up until the plates can make them, here or in another gym, but
-  never to more than one jump above an easy set. So easy sets in a gym that's too light don't lose
-  what was earned. Unless the other history is due more, the lifter climbs back in jumps.
+- Steps that were earned go with the lifter to another gym, so easy sets in one that's too light don't
+  lose them. Unless the other history is due more, the lifter climbs back in jumps. No new step is
+  earned beyond one jump above an easy set.
 - A set that isn't light carries on the steps of the history that was followed, or those of the
   history without light sets if they're more.
 - The two histories are compared after a failed load caps them. If it holds both down, that's a tie.
 
 ### Failed sets, and the lifter's own
-- A failed set holds down the next set of that exercise, whenever and wherever that is, and the rest
-  of the session. After that the load may climb again. A set at 0 kg doesn't count as the next after
-  one with a bar.
+- Once its session is over, a failed set only holds down the next set of that exercise, and then the
+  load may climb again. A set at 0 kg doesn't count as the next after one with a bar.
 - A failed prescribed set adds a minute to the rest, and a failed set of the lifter's own doesn't.
   The rest is advice, and an early report is taken.
 - A set of the lifter's own counts as done now, earns no step, and doesn't count toward a block. A
@@ -52,11 +49,8 @@ These are the ones that neither SPEC.md nor README.md gives.
   don't say which sets those were.
 
 ### Long breaks
-- A long break is counted for each exercise, and starts at exactly the coach's number of days. It
-  takes the coach's percentage off the last load in the history that's followed. After a failed set,
-  the larger of that and the back-off applies.
-- A long break lowers the load once, however long it was. Light sets don't end it in the history
-  without them, so a second break doesn't lower that one again.
+- A long break starts at exactly the coach's number of days, and lowers the load once, however long
+  it was.
 - Someone who has only done light sets and failed sets of their own has `start_kg`'s long break too.
   The load and the days are those of the program that they're following now.
 - A set that was prescribed just before a long break began keeps its load until it's reported or the
@@ -80,14 +74,13 @@ These are the ones that neither SPEC.md nor README.md gives.
 ### Sessions
 - A lifter has one session at a time, and it ends 12 hours after it starts. It keeps the program as
   it was at the start, and follows the gym as it changes. A deleted gym has no equipment.
-- The lifter says whether the weather is rough.
 - When time is short, each block in order gets its `min_sets`, if they fit, before any gets more. A
   block that has been started keeps what fits, and the session's last set needs no rest. This is
   worked out again after each set.
 - A substitute has its own history, repetitions and target, and its sets count toward the block that
   it stands in for. Its own substitutes aren't tried.
-- Without a bar, the `reason` counts a long break from the last set of any kind. The target counts it
-  from the last prescribed set without a bar, so the two may disagree.
+- Without a bar, the `reason` counts a long break from the last set of any kind, so it may disagree
+  with the target.
 
 ### Members and limits
 - Whoever writes a program is its coach, and whoever lists a gym is its keeper, so lifters can list
